@@ -1,0 +1,79 @@
+// These tests run the real server on a simulated network, disk and clock.
+import json
+import tasks
+import server/access_test { Customer }
+import server/request_search
+import server/scenarios { Reply, TestClient, anonymous, as_user, kill, start }
+
+fn with_server(scenario: fn()) { scenarios.run(main, scenario) }
+
+fn credentials(name: Str) -> Text {
+  json.object().put("name", name).put("password", "a long password").finish()
+}
+
+fn sign_up(name: Str) -> TestClient {
+  as_user(name).with_login(anonymous().post("/join", credentials(name)))
+}
+
+fn log_in(name: Str) -> TestClient {
+  as_user(name).with_login(anonymous().post("/login", credentials(name)))
+}
+
+fn save(editor: TestClient, title: Str, base_revision: Int, text: Str) -> Reply {
+  body = json.object().put("base_revision", base_revision).put("text", text).finish()
+  editor.put("/pages/{title}", body)
+}
+
+test "a member saves a page, anyone reads it, and it survives a crash" with scenarios {
+  with_server(() => {
+    title = "Talk:Tea%2FArchive%201"
+    expect anonymous().get("/pages/{title}").status() == 404
+    expect save(anonymous(), title, 0, "Hello").status() == 401
+    expect save(sign_up("Ann"), title, 0, "Hello").int_at("revision") == 1
+
+    kill()
+    start([])
+    page = anonymous().get("/pages/{title}")
+    expect page.text_at("title") == "Talk:Tea/Archive 1" and page.text_at("text") == "Hello"
+  })
+}
+
+test "a bad title or base revision is refused" with scenarios {
+  with_server(() => {
+    ann = sign_up("Ann")
+    for title in ["%20Tea", "t".repeat(256), "a%E2%80%AEb"] {
+      expect save(ann, title, 0, "").status() == 400
+    }
+
+    expect save(ann, "Tea", -1, "").status() == 400
+    expect save(ann, "Tea", 1, "").status() == 409
+  })
+}
+
+test "of two saves from the same revision, one wins and the other is told" with scenarios {
+  with_server(() => {
+    editors = [sign_up("Ann"), sign_up("Bo")]
+    statuses = simulate(only: [], () => {
+      tasks.map_index(2, i => save(editors[i], "Tea", 0, editors[i].name).status())
+    })
+
+    expect statuses.sorted() == [200, 409]
+    winner = editors[if statuses[0] == 200 { 0 } else { 1 }]
+    expect anonymous().get("/pages/Tea").text_at("text") == winner.name
+  })
+}
+
+fn set_up_customer(name: Str) -> Customer {
+  owner = sign_up(name)
+  _ = save(owner, "Talk:{name}", 0, "Hello")
+  Customer { people: [owner, log_in(name)] }
+}
+
+test "each route keeps members apart, except that pages are everyone's" with scenarios {
+  set_time_limit(5m)
+  access_test.run(with_server, set_up_customer, [:shared("/pages/*")])
+}
+
+test "no sequence of requests breaks a rule" (seed: request_search.Seed) with scenarios {
+  request_search.run(with_server, seed, set_up_customer)
+}

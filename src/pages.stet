@@ -1,0 +1,52 @@
+// The routes that read and save pages.
+import error
+import json { Json }
+import unicode
+import server/http { Anyone, Request, Response, SignedIn, WithSlashes }
+import server/verbs { Verbs }
+import ./state { database, Page }
+
+const max_page_bytes = 2 << 20
+
+pub fn add_routes(edit router: http.Router<Text>) {
+  router.read("GET /pages/:title*", show)
+
+  // JSON can take six bytes to spell one.
+  router.with(http.Options { max_body: 6 * max_page_bytes + 1024 }, group => {
+    group.write("PUT /pages/:title*", save)
+  })
+}
+
+data PageView is Json { title: Text, revision: Int, text: Text }
+
+fn show(_: Anyone, request: Request, title: WithSlashes) -> PageView {
+  database.read(request, state => {
+    page = error.found(state.pages.get(title.text))
+    PageView { title: title.text, revision: page.revision, text: page.text }
+  })
+}
+
+type PageText = Text where it.size <= max_page_bytes
+type BaseRevision = Int where it >= 0
+
+// `base_revision` is the revision that the editor started from, or 0 for a new page.
+data Save is Json { base_revision: BaseRevision, text: PageText }
+data Saved is Json { revision: Int }
+
+fn is_valid_title(title: Str) -> Bool {
+  if unicode.trim(title) != title or not (1 <= title.size <= 255) { return false }
+  not title.chars.any(c => c.is_unsafe_to_print())
+}
+
+fn save(caller: SignedIn<Text>, request: Request, title: WithSlashes, form: Save) -> Response {
+  error.check(is_valid_title(title.text), "that isn't a valid title", code: "bad_title")
+  database.write(request, caller, (state, _) => {
+    latest = state.pages.get(title.text)?.revision else 0
+    if form.base_revision != latest {
+      fail error.conflict("base_revision isn't the page's latest revision", code: "edit_conflict")
+    }
+
+    state.pages.put(title.text, Page { revision: latest + 1, text: form.text })
+    http.json_of(200, Saved { revision: latest + 1 })
+  })
+}
