@@ -1,8 +1,11 @@
 // Signing up, logging in and logging out. An account can't be renamed or deleted, since whoever
 // took its name next would inherit its signatures.
+import error
+import server/account
 import server/http { Anyone, NoLimit, Request, Response, SignedIn }
 import server/members
 import server/verbs { Verbs }
+import ./signatures
 import ./state { database }
 
 pub fn add_routes(edit router: http.Router<Text>) {
@@ -17,6 +20,11 @@ pub fn add_routes(edit router: http.Router<Text>) {
 
 // server/members limits the rate of these two itself.
 fn join(_: Anyone<NoLimit>, request: Request) -> Response {
+  error.check(
+    signatures.can_sign(account.text_in(request, "name")),
+    "a name is one word, with no brackets, bars or long dashes",
+    code: "bad_name",
+  )
   members.sign_up_by_name(request, database)
 }
 

@@ -38,6 +38,14 @@ test "a member saves a page, anyone reads it, and it survives a crash" with scen
   })
 }
 
+test "nobody joins under a name that can't sign, or that signs as someone else" with scenarios {
+  with_server(() => {
+    _ = sign_up("Ann")
+    expect anonymous().post("/join", credentials("ANN")).status() == 409
+    expect anonymous().post("/join", credentials("Not Ann")).status() == 400
+  })
+}
+
 test "a bad title or base revision is refused" with scenarios {
   with_server(() => {
     ann = sign_up("Ann")

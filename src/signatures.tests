@@ -1,0 +1,53 @@
+const nine = "09:00, 1 March 2027 (UTC)"
+
+fn read_as(line: Str) -> Text {
+  (words, signature) = split(line) else return "unsigned"
+  "{words}/{signature.name}/{time.format(signature.at)}"
+}
+
+test "a plain signature is the word before the time" {
+  expect read_as("Yes. Ann {nine}") == "Yes./Ann/2027-03-01T09:00:00.000Z"
+  expect read_as("Émile 23:59, 29 February 2028 (UTC) ") == "/Émile/2028-02-29T23:59:00.000Z"
+  dash = each("--", " —", " – ", " -", "---")
+  expect split("Yes.{dash}Mary-Ann {nine}")?.1.name == "Mary-Ann"
+}
+
+test "a linked signature names the link's target" {
+  link = each(
+    "[[User:Ann]]",
+    "[[User:Ann|Annie B]]",
+    "[[User:Ann|Ann]] ([[User talk:Ann|talk]])",
+    "[[User:Ann|Ann]] ([[User talk:Bo|talk]])",
+  )
+  expect read_as("Ask [[User:Bo]]. {link} {nine}")
+    == "Ask [[User:Bo]]./Ann/2027-03-01T09:00:00.000Z"
+}
+
+test "a mention isn't a signature" {
+  expect split("Thanks, [[User:Bo]] Ann {nine}")?.1.name == "Ann"
+}
+
+test "a line is unsigned unless it ends in a name and a real time" {
+  line = each(
+    "",
+    "Yes. Ann",
+    nine,
+    "Yes. -- {nine}",
+    "Ann wrote at {nine} that it's so",
+    "Ann 24:00, 1 March 2027 (UTC)",
+    "Ann 09:00, 29 February 2027 (UTC)",
+    "Ann 09:00, +1 March 2027 (UTC)",
+    "Ann 09:00, 1 Smarch 2027 (UTC)",
+    "Ann 09:00, 1 March 99999999999999999999 (UTC)",
+  )
+  expect split(line) is none
+}
+
+test "a name that can sign is read back in both forms" (words: Text, name: Text) {
+  if not can_sign(name) or not (1 <= name.size <= 64) { return }
+  expect split("{words} {name} {nine}")?.1.name == name
+  expect split("{words} [[User:{name}|me]] {nine}")?.1.name == name
+}
+
+expect can_sign("Mary-Ann") and can_sign("राम")
+expect not ["Ann Lee", "a|b", "[[a]]", "a--b", "-a", "a—b"].any(name => can_sign(name))
