@@ -1,0 +1,122 @@
+// Reads one save of a page as sections and comments. It knows nothing of earlier saves.
+import error
+import ./signatures { Signature }
+
+const max_comments = 5_000
+const max_sections = 2_000
+const max_heading_bytes = 1_000
+
+// Both lists are in the page's order, and refer to their items by position.
+pub data Outline { sections: List<Section> = [], comments: List<Comment> = [] }
+
+// Comments above the first heading are in a section of level 0, which has no heading.
+pub data Section { heading: Text, level: Int, parent: Size? }
+
+// `text` includes the signature, and leaves out indentation and blank lines.
+pub data Comment { section: Size, depth: Int, parent: Size?, signature: Signature, text: Text }
+
+// The section and those that it's nested in, from the inside out.
+pub fn Outline.enclosing(self, section: Size) -> List<Size> {
+  var found: List<Size> = [section], at = section
+  while @sections[at].parent is some(parent) {
+    found.push(parent)
+    at = parent
+  }
+
+  found
+}
+
+data Line { markers: Str, text: Str }
+
+fn Line.depth(self) -> Int { @markers.size }
+
+const indent_markers = ascii_set(":*#")
+
+pub fn parse(page: Str) -> Outline {
+  var outline = Outline {}
+  var unsigned = List<Line>()  // since the last signature or heading
+  var depths = List<Int>()     // of this section's comments
+  for raw in page.split('\n') {
+    if read_heading(raw) is some((heading, level)) {
+      outline.add_section(heading, level)
+      unsigned.clear()
+      depths.clear()
+      continue
+    }
+
+    indent = raw.skip(0, indent_markers)
+    line = Line { markers: raw[..indent], text: raw[indent..].trim() }
+    if line.text.is_empty() { continue }
+    (_, signature) = signatures.split(line.text) else {
+      unsigned.push(line)
+      continue
+    }
+
+    depth = comment_depth(unsigned, line)
+    var text = ""
+    for earlier in unsigned[comment_start(unsigned, depth)..] { text.add("{earlier.text}\n") }
+    text.add(line.text)
+
+    if outline.sections.is_empty() { outline.add_section("", 0) }
+    if outline.comments.size == max_comments { fail too_large("a page may have 5,000 comments") }
+    first = outline.comments.size - depths.size
+    parent = parent_among(depths, depth).map(at => Size(first + at))
+    section = outline.sections.size - 1
+    outline.comments.push(Comment { section, depth, parent, signature, text })
+    depths.push(depth)
+    unsigned.clear()
+  }
+
+  outline
+}
+
+fn too_large(limit: error.Sentence) -> error.Error { error.new(413, limit, code: "page_too_large") }
+
+// Reads a line such as "== Tea ==", whose level is 2.
+fn read_heading(line: Str) -> (Str, Int)? {
+  var heading = line.trim_end(), level = 0
+  while level < 6 and heading.strip_prefix("=")?.strip_suffix("=") is some(inner) {
+    heading = inner
+    level += 1
+  }
+
+  if level == 0 or heading.trim_chars("=").is_blank() { return none }
+  (heading.trim(), level)
+}
+
+fn Outline.add_section(edit self, heading: Str, level: Int) {
+  if @sections.size == max_sections { fail too_large("a page may have 2,000 sections") }
+  if heading.size > max_heading_bytes { fail too_large("a heading may have 1,000 bytes") }
+  parent = @sections.find_last_where(section => 0 < section.level < level)
+  @sections.push(Section { heading, level, parent })
+}
+
+// A comment is as deep as its signed line, unless that's the last item of a list which the comment
+// itself introduced.
+fn comment_depth(unsigned: [Line], signed: Line) -> Int {
+  depth = signed.depth()
+  ends_list =
+    signed.markers.bytes.last() is some('*' | '#') and unsigned.last()?.markers == signed.markers
+  is_introduced = unsigned.last_where(line => line.depth() < depth)?.depth() == depth - 1
+  if ends_list and is_introduced { depth - 1 } else { depth }
+}
+
+// Where a comment begins among the unsigned lines above its signature. It begins at its own depth,
+// and never goes further out.
+fn comment_start(unsigned: [Line], depth: Int) -> Size {
+  var start = unsigned.size
+  for at in reverse 0..unsigned.size {
+    if unsigned[at].depth() < depth { break }
+    if unsigned[at].depth() == depth { start = at }
+  }
+
+  start
+}
+
+// A comment answers the nearest one above it that's indented less.
+fn parent_among(depths: [Int], depth: Int) -> Size? {
+  claim if result is some(parent) { parent < depths.size and depths[parent] < depth }
+  claim every at in ((result else -1) + 1)..depths.size { depths[at] >= depth }
+
+  depths.find_last_where(earlier => earlier < depth)
+}
