@@ -4,7 +4,9 @@ import json { Json }
 import unicode
 import server/http { Anyone, Request, Response, SignedIn, WithSlashes }
 import server/verbs { Verbs }
-import ./state { database, Page }
+import ./saving
+import ./state { CommentId, database, Person }
+import ./wikitext
 
 const max_page_bytes = 2 << 20
 
@@ -31,7 +33,12 @@ type BaseRevision = Int where it >= 0
 
 // `base_revision` is the revision that the editor started from, or 0 for a new page.
 data Save is Json { base_revision: BaseRevision, text: PageText }
-data Saved is Json { revision: Int }
+
+data Saved is Json {
+  revision: Int,
+  new_comments: List<CommentId>,
+  forged_comments: List<CommentId>,
+}
 
 fn is_valid_title(title: Str) -> Bool {
   if unicode.trim(title) != title or not (1 <= title.size <= 255) { return false }
@@ -40,13 +47,24 @@ fn is_valid_title(title: Str) -> Bool {
 
 fn save(caller: SignedIn<Text>, request: Request, title: WithSlashes, form: Save) -> Response {
   error.check(is_valid_title(title.text), "that isn't a valid title", code: "bad_title")
-  database.write(request, caller, (state, _) => {
-    latest = state.pages.get(title.text)?.revision else 0
-    if form.base_revision != latest {
-      fail error.conflict("base_revision isn't the page's latest revision", code: "edit_conflict")
+  outline = request.compute(() => Frozen.of(wikitext.parse(form.text)))
+  database.write(request, caller, (state, tx) => {
+    member = tx.members.get(tx.user_id) else panic("a member is never removed")
+    saver = Person { id: tx.user_id, name: member.name }
+    draft = saving.Draft {
+      title: title.text,
+      base_revision: form.base_revision,
+      text: form.text,
+      outline,
     }
 
-    state.pages.put(title.text, Page { revision: latest + 1, text: form.text })
-    http.json_of(200, Saved { revision: latest + 1 })
+    added = saving.save(edit state, edit tx, saver, draft)
+    saved = Saved {
+      revision: form.base_revision + 1,
+      new_comments: added.filter(id => not state.comment(id).is_forged()),
+      forged_comments: added.filter(id => state.comment(id).is_forged()),
+    }
+
+    http.json_of(200, saved)
   })
 }

@@ -1,6 +1,43 @@
-// Helpers that write the pages for tests.
+// Helpers that write and save pages for tests.
+import server/saved_state { Tx }
+import ./saving
+import ./state { CommentId, Page, Person, State }
+import ./wikitext
 
 // A signature from this many minutes after nine.
 pub fn signed(name: Str, minute: Int = 0) -> Text {
   "{name} {(9 + minute / 60).zero_pad(2)}:{(minute % 60).zero_pad(2)}, 1 March 2027 (UTC)"
+}
+
+// A wiki with no server around it. Each editor's id is their name.
+pub data Wiki { state: State, tx: Tx }
+
+pub fn Wiki.new() -> Wiki {
+  Wiki { state: State {}, tx: saved_state.fake_tx("", Moment.epoch()) }
+}
+
+// Saves these lines as the page, and returns the new comments.
+pub fn Wiki.save(edit self, editor: Str, title: Str, lines: [Text]) -> List<CommentId> {
+  text = lines.join("\n")
+  outline = wikitext.parse(text)
+  draft = saving.Draft { title, base_revision: @page(title).revision, text, outline }
+  saving.save(edit @state, edit @tx, Person { id: editor, name: editor }, draft)
+}
+
+pub fn Wiki.page(self, title: Str) -> Page { @state.pages.get(title) else Page {} }
+
+pub fn Wiki.ids(self, title: Str) -> List<CommentId> {
+  @page(title).comments.map(standing => standing.id)
+}
+
+pub const tea = "== Tea =="
+pub const question = "Should the milk go in first? {signed("Ann")}"
+pub const answer = ":Only if the cup is cold. {signed("Bo", 1)}"
+
+// A wiki whose page "Talk" has Ann's question and Bo's answer.
+pub fn discussion() -> Wiki {
+  var wiki = Wiki()
+  _ = wiki.save("Ann", "Talk", [tea, question])
+  _ = wiki.save("Bo", "Talk", [tea, question, answer])
+  wiki
 }

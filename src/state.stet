@@ -1,28 +1,97 @@
 // The stored data, and the rules that every change to it follows.
 import server/saved_state { Tx }
 import server/store
+import ./signatures { Signature }
+import ./wikitext { Fingerprint }
 
-pub data Page { revision: Int, text: Text }
+// Later ids sort after earlier ones.
+pub type CommentId = Text
+
+pub data Person { id: Text, name: Text }
+
+pub fn Person.is_named(self, name: Str) -> Bool {
+  signatures.name_key(@name) == signatures.name_key(name)
+}
+
+// A page's latest save, and what was found in it.
+pub data Page { revision: Int = 0, text: Text = "", comments: List<Standing> = [] }
+
+// A comment where it stands on a page. `parent` is a position in the page's list.
+pub data Standing {
+  id: CommentId,
+  fingerprint: Fingerprint,
+  place: Fingerprint,
+  depth: Int,
+  parent: Size?,
+}
+
+// A comment as it was first saved. The row is added once and never changes, wherever the comment
+// goes afterward.
+pub data Comment {
+  signature: Signature,
+  saver: Person,
+  saved_at: Moment,
+  page: Text,
+  fingerprint: Fingerprint,
+  reply_to: CommentId?,
+}
+
+pub fn Comment.is_forged(self) -> Bool { not @saver.is_named(@signature.name) }
+
+// One of the texts that a comment has had, and who first saved it.
+pub data Wording { text: Text, saver: Person }
+
+// How a comment was last seen, so that it's recognized when it turns up somewhere else.
+pub data Trace { fingerprint: Fingerprint, place: Fingerprint }
 
 pub type State {
   pub pages: store.Table<Text, Page> = store.Table(),  // by title
+  pub comments: store.Table<CommentId, Comment> = store.Table(),
+  pub wordings: store.Table<(Fingerprint, CommentId), Wording> = store.Table(),
+  pub traces: store.Table<CommentId, Trace> = store.Table(),
 }
 
 pub State is store.Tables
 
 pub const database = saved_state.Database<State>.new()
 
+pub fn State.comment(self, id: Str) -> Comment {
+  @comments.get(id) else panic("a comment is never removed")
+}
+
+pub fn State.wording(self, fingerprint: Fingerprint, id: Str) -> Wording {
+  @wordings.get((fingerprint, id)) else panic("each wording that was saved is kept")
+}
+
+pub fn State.trace(self, id: Str) -> Trace {
+  @traces.get(id) else panic("each comment has a trace")
+}
+
 pub State is saved_state.Stored {
   keeps_members = true
 
   fn rules(before: State, after: State, edit tx: Tx) {
     // A new table won't compile until it's listed here. Give it a rule, or write `name: _`.
-    State { pages } = after
+    State { pages, comments, wordings, traces: _ } = after
 
     in_order = pages.all_changes(before.pages, (_, earlier, later) => {
       later is some(page) and page.revision - 1 == (earlier?.revision else 0)
     })
 
     tx.guard_rule("each save of a page is its next revision", in_order)
+
+    is_kept = comments.all_old_rows(before.comments, _ => false)
+      and wordings.all_old_rows(before.wordings, _ => false)
+    tx.guard_rule("what was once saved is kept as it was", is_kept)
+
+    true_saver =
+      comments.all_new_values(before.comments, row => row.saver.id, id => id == tx.user_id)
+    tx.guard_rule("a comment records who really saved it", true_saver)
+
+    truly_new = comments.all_changes(before.comments, (_, _, later) => {
+      later is some(comment) and before.wordings.count_under(comment.fingerprint) == 0
+    })
+
+    tx.guard_rule("a text that was saved before is never a new comment", truly_new)
   }
 }

@@ -13,14 +13,44 @@ fn is_allowed(user_id: Str, make_edit: fn(edit State)) -> Bool {
 fn sample() -> State {
   var state = State {}
   state.pages.put("Tea", page_at(1))
+  state.comments.put("c1", comment_by("ann", [1; 32]))
+  state.wordings.put(([1; 32], "c1"), Wording { text: "Hello", saver: person("ann") })
   state
 }
 
-fn page_at(revision: Int) -> Page { Page { revision, text: "" } }
+fn person(id: Str) -> Person { Person { id, name: id } }
+
+fn comment_by(id: Str, fingerprint: Fingerprint) -> Comment {
+  Comment {
+    signature: Signature { name: id, at: Moment.epoch() },
+    saver: person(id),
+    saved_at: Moment.epoch(),
+    page: "Tea",
+    fingerprint,
+    reply_to: none,
+  }
+}
+
+fn page_at(revision: Int) -> Page { Page { revision } }
 
 test "each save of a page is its next revision" {
   expect is_allowed("ann", state => state.pages.put("Tea", page_at(2)))
   expect is_allowed("ann", state => state.pages.put("Milk", page_at(1)))
   expect not is_allowed("ann", state => state.pages.put("Tea", page_at(3)))
   expect not is_allowed("ann", state => state.pages.remove("Tea"))
+}
+
+test "what was once saved is kept as it was" {
+  expect not is_allowed("ann", state => state.comments.put("c1", comment_by("ann", [2; 32])))
+  expect not is_allowed("ann", state => state.comments.remove("c1"))
+  expect not is_allowed("ann", state => state.wordings.remove(([1; 32], "c1")))
+}
+
+test "a comment records who really saved it" {
+  expect is_allowed("bo", state => state.comments.put("c2", comment_by("bo", [2; 32])))
+  expect not is_allowed("bo", state => state.comments.put("c2", comment_by("ann", [2; 32])))
+}
+
+test "a text that was saved before is never a new comment" {
+  expect not is_allowed("ann", state => state.comments.put("c2", comment_by("ann", [1; 32])))
 }

@@ -1,5 +1,6 @@
 // Reads one save of a page as sections and comments. It knows nothing of earlier saves.
 import error
+import sha256
 import ./signatures { Signature }
 
 const max_comments = 5_000
@@ -13,7 +14,20 @@ pub data Outline { sections: List<Section> = [], comments: List<Comment> = [] }
 pub data Section { heading: Text, level: Int, parent: Size? }
 
 // `text` includes the signature, and leaves out indentation and blank lines.
-pub data Comment { section: Size, depth: Int, parent: Size?, signature: Signature, text: Text }
+pub data Comment {
+  section: Size,
+  depth: Int,
+  parent: Size?,
+  signature: Signature,
+  text: Text,
+  fingerprint: Fingerprint,
+  place: Fingerprint,  // that of the comment which it answers, or else of its heading
+}
+
+// Two texts have the same fingerprint if they differ only in spacing and line breaks.
+pub type Fingerprint = [u8; 32]
+
+fn fingerprint_of(text: Str) -> Fingerprint { sha256.sha256(text.words().list().join(" ")) }
 
 // The section and those that it's nested in, from the inside out.
 pub fn Outline.enclosing(self, section: Size) -> List<Size> {
@@ -57,12 +71,9 @@ pub fn parse(page: Str) -> Outline {
     for earlier in unsigned[comment_start(unsigned, depth)..] { text.add("{earlier.text}\n") }
     text.add(line.text)
 
-    if outline.sections.is_empty() { outline.add_section("", 0) }
-    if outline.comments.size == max_comments { fail too_large("a page may have 5,000 comments") }
     first = outline.comments.size - depths.size
     parent = parent_among(depths, depth).map(at => Size(first + at))
-    section = outline.sections.size - 1
-    outline.comments.push(Comment { section, depth, parent, signature, text })
+    outline.add_comment(depth, parent, signature, text)
     depths.push(depth)
     unsigned.clear()
   }
@@ -89,6 +100,16 @@ fn Outline.add_section(edit self, heading: Str, level: Int) {
   if heading.size > max_heading_bytes { fail too_large("a heading may have 1,000 bytes") }
   parent = @sections.find_last_where(section => 0 < section.level < level)
   @sections.push(Section { heading, level, parent })
+}
+
+fn Outline.add_comment(edit self, depth: Int, parent: Size?, signature: Signature, text: Str) {
+  if @comments.size == max_comments { fail too_large("a page may have 5,000 comments") }
+  if @sections.is_empty() { @add_section("", 0) }
+  section = @sections.size - 1
+  fingerprint = fingerprint_of(text)
+  place =
+    parent.map(at => @comments[at].fingerprint) else fingerprint_of(@sections[section].heading)
+  @comments.push(Comment { section, depth, parent, signature, text, fingerprint, place })
 }
 
 // A comment is as deep as its signed line, unless that's the last item of a list which the comment

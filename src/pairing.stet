@@ -1,0 +1,48 @@
+// Pairs the things in a new save, its items, with the known things that they might be, its
+// candidates. Both are given by position. Callers try their strongest evidence first, since a pair
+// is never undone.
+
+pub type Pairing { pub readonly partners: List<Size?>, taken: Set<Size> }
+
+pub fn Pairing.new(item_count: Size) -> Pairing {
+  Pairing { partners: List.filled(item_count, none), taken: Set() }
+}
+
+pub fn Pairing.free_items(self) -> List<Size> {
+  var free = List<Size>()
+  for item, partner in @partners {
+    if partner is none { free.push(item) }
+  }
+
+  free
+}
+
+pub fn Pairing.is_taken(self, candidate: Size) -> Bool { @taken.has(candidate) }
+
+// Does nothing unless both are free.
+fn Pairing.pair(edit self, item: Size, candidate: Size) {
+  if @partners[item] is not none or @taken.has(candidate) { return }
+  @partners[item] = candidate
+  @taken.add(candidate)
+}
+
+// Pairs each free item with the first free candidate that has the item's key among its own.
+pub fn Pairing.pair_by_key<I, C, K: Key + Copy + Owned>(
+  edit self,
+  items: [I],
+  candidates: [C],
+  item_key: fn(I) -> K?,
+  candidate_keys: fn(C) -> List<K>,
+) {
+  var waiting = Map<K, List<Size>>()  // The first candidate is last.
+  for at in reverse 0..candidates.size {
+    if @taken.has(at) { continue }
+    for key in candidate_keys(candidates[at]) { waiting.get_or_insert(key, []).push(at) }
+  }
+
+  for item in @free_items() {
+    key = item_key(items[item]) else continue
+    edit queue = waiting.get(key) else continue
+    while @partners[item] is none and queue.pop() is some(candidate) { @pair(item, candidate) }
+  }
+}
