@@ -46,3 +46,30 @@ pub fn Pairing.pair_by_key<I, C, K: Key + Copy + Owned>(
     while @partners[item] is none and queue.pop() is some(candidate) { @pair(item, candidate) }
   }
 }
+
+// Pairs those that have the same key, from the highest score down. A score of none rules a pair
+// out, and ties go in order.
+pub fn Pairing.pair_by_score<I, C, K: Key + Copy + Owned>(
+  edit self,
+  items: [I],
+  candidates: [C],
+  item_key: fn(I) -> K,
+  candidate_key: fn(C) -> K,
+  score: fn(I, C) -> Int?,
+) {
+  var groups = Map<K, List<Size>>()
+  for at, candidate in candidates {
+    if not @taken.has(at) { groups.get_or_insert(candidate_key(candidate), []).push(at) }
+  }
+
+  var offers = List<(Int, Size, Size)>()
+  for item in @free_items() {
+    for candidate in groups.get(item_key(items[item])) else continue {
+      points = score(items[item], candidates[candidate]) else continue
+      offers.push((points, item, candidate))
+    }
+  }
+
+  offers.sort_by_int(offer => -offer.0)
+  for (_, item, candidate) in offers { @pair(item, candidate) }
+}

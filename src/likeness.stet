@@ -1,0 +1,58 @@
+// Judges whether one comment's words could be an edit of another's.
+import fnv
+
+// Two texts are alike if they have at least this percentage in common.
+const threshold = 60
+
+// A text, prepared so that comparing it takes one pass.
+pub type Profile { text: Text, words: List<Word> }  // `words` is sorted
+
+data Word is Ordered { hash: u64, size: Int }
+
+pub fn Profile.new(text: Str) -> Profile {
+  words = text.words().map(word => Word { hash: fnv.hash_64(word), size: word.size })
+  Profile { text, words: words.sorted() }
+}
+
+// Returns a percentage that ranks how alike the two are, or none if they aren't.
+pub fn Profile.likeness(self, other: Profile) -> Int? {
+  best = max(shared_ends(@text, other.text), shared_words(@words, other.words))
+  if best >= threshold { return best }
+  if adds_lines(@text, other.text) or adds_lines(other.text, @text) { threshold } else { none }
+}
+
+// This finds a single change, even one that leaves no word of a short comment as it was.
+fn shared_ends(a: [u8], b: [u8]) -> Int {
+  shorter = min(a.size, b.size)
+  var head = 0, tail = 0
+  while head < shorter and a[head] == b[head] { head += 1 }
+  while head + tail < shorter and a[a.size - 1 - tail] == b[b.size - 1 - tail] { tail += 1 }
+  percentage(2 * (head + tail), a.size + b.size)
+}
+
+// This finds changes that are spread through a longer comment. Short words count for less.
+fn shared_words(a: [Word], b: [Word]) -> Int {
+  var i = 0, j = 0, shared = 0
+  while i < a.size and j < b.size {
+    if a[i] == b[j] {
+      shared += a[i].size
+      i += 1
+      j += 1
+    } else if a[i] < b[j] {
+      i += 1
+    } else {
+      j += 1
+    }
+  }
+
+  percentage(2 * shared, a.sum(word => word.size) + b.sum(word => word.size))
+}
+
+fn percentage(part: Int, whole: Int) -> Int {
+  if whole == 0 { 100 } else { 100 * part / whole }
+}
+
+// A comment takes in the unsigned lines above it, such as a note on where it was moved from.
+fn adds_lines(longer: Str, shorter: Str) -> Bool {
+  longer.strip_suffix(shorter)?.ends_with("\n") == true
+}
