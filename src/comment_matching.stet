@@ -1,13 +1,20 @@
 // Works out which of a save's comments have been seen before, on this page or on any other.
+import ./edit_matching
 import ./pairing { Pairing }
-import ./state { CommentId, Page, State }
+import ./state { CommentId, Page, Person, State }
 import ./wikitext { Fingerprint }
 
 // A known comment that one in the save might be.
 data Candidate { id: CommentId, place: Fingerprint, fingerprints: List<Fingerprint> }
 
 // For each written comment, returns the known one that it is, or none if it's truly new.
-pub fn identify(state: State, earlier: Page, written: [wikitext.Comment]) -> List<CommentId?> {
+pub fn identify(
+  state: State,
+  earlier: Page,
+  written: [wikitext.Comment],
+  saver: Person,
+  now: Moment,
+) -> List<CommentId?> {
   var pairing = Pairing(written.size)
   var candidates = earlier.comments.map(standing => {
     Candidate { id: standing.id, place: standing.place, fingerprints: [standing.fingerprint] }
@@ -15,13 +22,33 @@ pub fn identify(state: State, earlier: Page, written: [wikitext.Comment]) -> Lis
 
   pair_exact(edit pairing, written, candidates)
 
-  candidates += from_other_saves(state, earlier, pairing.free_items().map(at => written[at]))
+  add_history(edit candidates, state, pairing.free_items().map(at => written[at].fingerprint))
   pair_exact(edit pairing, written, candidates)
 
-  List.filled_by(written.size, at => {
+  var known = List.filled_by(written.size, at => {
     pairing.partners[at].map(partner => candidates[partner].id)
       else first_with(state, written[at].fingerprint)
   })
+
+  var left = edit_matching.Leftovers { saver, now }, positions = List<Size>()
+  for at, standing in earlier.comments {
+    left.accounted_for.add(standing.id)
+    if not pairing.is_taken(at) { left.missing.push(standing) }
+  }
+
+  was_here = copy left.accounted_for
+  for at, comment in written {
+    if known[at] is some(id) {
+      left.accounted_for.add(id)
+      if not was_here.has(id) { left.moved_into.add(comment.section) }
+    } else {
+      left.written.push(comment)
+      positions.push(at)
+    }
+  }
+
+  for at, id in edit_matching.identify(state, left) { known[positions[at]] = id }
+  known
 }
 
 // One save may have the same "Done." under several comments, so the place breaks ties.
@@ -40,20 +67,23 @@ fn pair_exact(edit pairing: Pairing, written: [wikitext.Comment], candidates: [C
   )
 }
 
-// The comments that have had one of these texts, and weren't in the page's last save.
-fn from_other_saves(state: State, earlier: Page, unknown: [wikitext.Comment]) -> List<Candidate> {
-  here = Set.of(earlier.comments.map(standing => standing.id))
-  var found = Map<CommentId, Candidate>()
-  for fingerprint in Set.of(unknown.map(comment => comment.fingerprint)) {
+// Adds the comments that have ever had one of these texts. If one is a candidate already, its text
+// is being changed back.
+fn add_history(edit candidates: List<Candidate>, state: State, fingerprints: [Fingerprint]) {
+  var history = Map<CommentId, List<Fingerprint>>()
+  for fingerprint in Set.of(fingerprints) {
     for (_, id) in state.wordings.all().under(fingerprint).keys() {
-      if here.has(id) { continue }
-      edit candidate =
-        found.get_or_insert(id, Candidate { id, place: state.trace(id).place, fingerprints: [] })
-      candidate.fingerprints.push(fingerprint)
+      history.get_or_insert(id, []).push(fingerprint)
     }
   }
 
-  found.values()
+  for edit candidate in candidates {
+    if history.swap_remove(candidate.id) is some(texts) { candidate.fingerprints += texts }
+  }
+
+  for id in history.keys().sorted() {
+    candidates.push(Candidate { id, place: state.trace(id).place, fingerprints: history[id] })
+  }
 }
 
 // A known text that's left without a partner is one more copy of the comment that first had it.

@@ -41,3 +41,5 @@ pub fn discussion() -> Wiki {
   _ = wiki.save("Bo", "Talk", [tea, question, answer])
   wiki
 }
+
+pub fn Wiki.wait(edit self, time: Duration) { @tx = saved_state.fake_tx("", @tx.now + time) }

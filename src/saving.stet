@@ -15,7 +15,7 @@ pub fn save(edit state: State, edit tx: Tx, saver: Person, draft: Draft) -> List
     fail error.conflict("base_revision isn't the page's latest revision", code: "edit_conflict")
   }
 
-  known = comment_matching.identify(state, earlier, draft.outline.comments)
+  known = comment_matching.identify(state, earlier, draft.outline.comments, saver, tx.now)
   var page = Page { revision: earlier.revision + 1, text: draft.text }, added = List<CommentId>()
   for at, written in draft.outline.comments {
     wikitext.Comment { signature, fingerprint, place, depth, parent, .. } = written
@@ -31,8 +31,11 @@ pub fn save(edit state: State, edit tx: Tx, saver: Person, draft: Draft) -> List
         reply_to,
       })
 
-      state.wordings.insert((fingerprint, id), Wording { text: written.text, saver })
       added.push(id)
+    }
+
+    if not state.wordings.has((fingerprint, id)) {
+      state.wordings.insert((fingerprint, id), Wording { text: written.text, signature, saver })
     }
 
     seen = Trace { fingerprint, place }

@@ -16,6 +16,14 @@ pub fn Person.is_named(self, name: Str) -> Bool {
 // A page's latest save, and what was found in it.
 pub data Page { revision: Int = 0, text: Text = "", comments: List<Standing> = [] }
 
+pub data PageIndexes { comment: store.Index<CommentId> }
+
+pub PageIndexes is store.Indexes<Text, Page> {
+  fn add_keys(edit self, _title: Text, page: Page) {
+    for standing in page.comments { @comment.add(standing.id) }
+  }
+}
+
 // A comment where it stands on a page. `parent` is a position in the page's list.
 pub data Standing {
   id: CommentId,
@@ -39,15 +47,24 @@ pub data Comment {
 pub fn Comment.is_forged(self) -> Bool { not @saver.is_named(@signature.name) }
 
 // One of the texts that a comment has had, and who first saved it.
-pub data Wording { text: Text, saver: Person }
+pub data Wording { text: Text, signature: Signature, saver: Person }
+
+pub data WordingIndexes { signature: store.Index<(Text, Moment)> }
+
+pub WordingIndexes is store.Indexes<(Fingerprint, CommentId), Wording> {
+  fn add_keys(edit self, _key: (Fingerprint, CommentId), wording: Wording) {
+    @signature.add(wording.signature.key())
+  }
+}
 
 // How a comment was last seen, so that it's recognized when it turns up somewhere else.
 pub data Trace { fingerprint: Fingerprint, place: Fingerprint }
 
 pub type State {
-  pub pages: store.Table<Text, Page> = store.Table(),  // by title
+  pub pages: store.Table<Text, Page, store.InMemory, PageIndexes> = store.Table(),  // by title
   pub comments: store.Table<CommentId, Comment> = store.Table(),
-  pub wordings: store.Table<(Fingerprint, CommentId), Wording> = store.Table(),
+  pub wordings: store.Table<(Fingerprint, CommentId), Wording, store.InMemory, WordingIndexes> =
+    store.Table(),
   pub traces: store.Table<CommentId, Trace> = store.Table(),
 }
 
@@ -66,6 +83,8 @@ pub fn State.wording(self, fingerprint: Fingerprint, id: Str) -> Wording {
 pub fn State.trace(self, id: Str) -> Trace {
   @traces.get(id) else panic("each comment has a trace")
 }
+
+pub fn State.is_on_a_page(self, id: Str) -> Bool { @pages.count_by(it => it.comment, id) > 0 }
 
 pub State is saved_state.Stored {
   keeps_members = true

@@ -14,7 +14,8 @@ fn sample() -> State {
   var state = State {}
   state.pages.put("Tea", page_at(1))
   state.comments.put("c1", comment_by("ann", [1; 32]))
-  state.wordings.put(([1; 32], "c1"), Wording { text: "Hello", saver: person("ann") })
+  signature = state.comment("c1").signature
+  state.wordings.put(([1; 32], "c1"), Wording { text: "Hello", signature, saver: person("ann") })
   state
 }
 

@@ -1,0 +1,159 @@
+// Works out which texts that have never been saved before are edits of known comments.
+import ./likeness { Profile }
+import ./pairing { Pairing }
+import ./signatures { Signature }
+import ./state { CommentId, Person, Standing, State }
+import ./wikitext { Fingerprint }
+
+// For this long after a comment is saved, its author may write another with the same signature.
+// That allows for a clock that's a little off, and for an edit conflict.
+const same_signature_window = 10m
+
+// What the exact matches have left to explain.
+pub data Leftovers {
+  saver: Person,
+  now: Moment,
+  written: List<wikitext.Comment> = [],  // the texts that have never been saved
+  missing: List<Standing> = [],  // what the page's last save had, and this one seems not to
+  accounted_for: Set<CommentId> = Set(),  // what either save of the page is known to have
+  moved_into: Set<Size> = Set(),  // the sections that have a comment from another page
+}
+
+type Whereabouts = left_this_page | on_no_page | on_another_page
+
+// A known comment that may have been edited.
+data Suspect {
+  id: CommentId,
+  signature: Signature,
+  place: Fingerprint,
+  profile: Profile,
+  whereabouts: Whereabouts,
+  is_forged: Bool,
+  is_fresh: Bool,
+}
+
+data Unknown {
+  signature: Signature,
+  place: Fingerprint,
+  section: Size,
+  profile: Profile,
+  is_savers: Bool,
+}
+
+// For each of the written texts, returns the comment that it's an edit of, if any.
+pub fn identify(state: State, left: Leftovers) -> List<CommentId?> {
+  unknown = left.written.map(comment => Unknown {
+    signature: comment.signature,
+    place: comment.place,
+    section: comment.section,
+    profile: Profile(wikitext.words(comment.text)),
+    is_savers: left.saver.is_named(comment.signature.name),
+  })
+
+  suspects = find_suspects(state, left)
+  var pairing = Pairing(unknown.size), moved_into = copy left.moved_into
+  for clue in Clue.all {
+    pairing.pair_by_score(
+      unknown,
+      suspects,
+      comment => clue.group(comment.signature, comment.place),
+      suspect => clue.group(suspect.signature, suspect.place),
+      (comment, suspect) => clue.score(comment, suspect, moved_into),
+    )
+    for at, partner in pairing.partners {
+      if partner is some(suspect) and suspects[suspect].whereabouts is not :left_this_page {
+        moved_into.add(unknown[at].section)
+      }
+    }
+  }
+
+  pairing.partners.map(partner => partner.map(at => suspects[at].id))
+}
+
+// The signs of an edit, from the strongest to the weakest. All but `signed_again` need the same
+// signature.
+type Clue =
+  | corrected               // One left this page, and the words are alike.
+  | rewritten               // One left the same place on this page.
+  | signed_again            // The same, with words that are alike and a new time.
+  | moved_and_corrected     // One from somewhere else has words that are alike.
+  | moved_with_others       // The same, where it might have been its author's second comment.
+  | restored_and_rewritten  // One that's on no page was last in the same place.
+  | moved_and_rewritten     // One left another place on this page.
+
+// Only a comment and a suspect in the same group are compared.
+fn Clue.group(self, signature: Signature, place: Fingerprint) -> (Text, Moment?, Fingerprint?) {
+  (name, at) = signature.key()
+  if self is :signed_again { (name, none, place) } else { (name, at, none) }
+}
+
+fn Clue.score(self, comment: Unknown, suspect: Suspect, moved_into: Set<Size>) -> Int? {
+  left_here = suspect.whereabouts is :left_this_page
+  same_place = comment.place == suspect.place
+
+  // Otherwise a forger could silence someone, by planting comments under their future signatures.
+  may_be_rewritten = not (suspect.is_forged and comment.is_savers)
+
+  // People do write much the same thing on two pages within a minute.
+  may_be_second = comment.is_savers
+    and suspect.is_fresh
+    and suspect.whereabouts is :on_another_page
+    and not same_place
+
+  (applies, needs_likeness) = match self {
+    :corrected => (left_here, true)
+    :rewritten => (left_here and same_place and may_be_rewritten, false)
+    :signed_again => (left_here and not suspect.is_forged, true)
+    :moved_and_corrected => (not left_here and not may_be_second, true)
+    :moved_with_others => (may_be_second and moved_into.has(comment.section), true)
+    :restored_and_rewritten =>
+      (suspect.whereabouts is :on_no_page and same_place and may_be_rewritten, false)
+    :moved_and_rewritten => (left_here and may_be_rewritten, false)
+  }
+
+  if not applies { return none }
+  likeness = if needs_likeness { try comment.profile.likeness(suspect.profile) } else { 0 }
+  2 * likeness + if same_place { 1 } else { 0 }
+}
+
+fn find_suspects(state: State, left: Leftovers) -> List<Suspect> {
+  if left.written.is_empty() { return [] }
+  var suspects = left.missing.map(standing => {
+    suspect_for(state, standing.id, standing.fingerprint, standing.place, :left_this_page, left.now)
+  })
+
+  var seen = copy left.accounted_for
+  for key in Set.of(left.written.map(comment => comment.signature.key())) {
+    for (_, id) in state.wordings.all_with_key(it => it.signature, key).keys() {
+      if not seen.add(id) { continue }
+      trace = state.trace(id)
+      whereabouts: Whereabouts = if state.is_on_a_page(id) { :on_another_page } else { :on_no_page }
+      suspect = suspect_for(state, id, trace.fingerprint, trace.place, whereabouts, left.now)
+
+      // It may have been signed again since it had this signature.
+      suspects.push(Suspect { ..suspect, signature: Signature { name: key.0, at: key.1 } })
+    }
+  }
+
+  suspects
+}
+
+fn suspect_for(
+  state: State,
+  id: Str,
+  fingerprint: Fingerprint,
+  place: Fingerprint,
+  whereabouts: Whereabouts,
+  now: Moment,
+) -> Suspect {
+  (comment, wording) = (state.comment(id), state.wording(fingerprint, id))
+  Suspect {
+    id,
+    signature: wording.signature,
+    place,
+    profile: Profile(wikitext.words(wording.text)),
+    whereabouts,
+    is_forged: comment.is_forged(),
+    is_fresh: now - comment.saved_at < same_signature_window,
+  }
+}

@@ -1,0 +1,63 @@
+import ./samples { answer, discussion, question, signed, tea, Wiki }
+
+const corrected = answer.replace("cold", "cool")
+const rewritten = ":On second thoughts, never. {signed("Bo", 1)}"
+
+test "an edit isn't new, whoever makes it, and nor is undoing it" {
+  var wiki = discussion()
+  (ids, editor) = (wiki.ids("Talk"), each("Bo", "Cy"))
+  signed_again = corrected.replace("09:01", "09:30")
+  edited = each(corrected, rewritten, signed_again, rewritten[1..])
+  expect wiki.save(editor, "Talk", [tea, question, edited]) == [] and wiki.ids("Talk") == ids
+  expect wiki.save(editor, "Talk", [tea, question, answer]) == [] and wiki.ids("Talk") == ids
+}
+
+test "a comment that's replaced by another with a new time is new" {
+  var wiki = discussion()
+  expect wiki.save("Bo", "Talk", [tea, question, rewritten.replace("09:01", "09:30")]).size == 1
+}
+
+test "an edit is told from a second comment in the same minute and place" {
+  var wiki = discussion()
+  id = wiki.ids("Talk")[1]
+  expect wiki.save("Bo", "Talk", [tea, question, rewritten, corrected]) == [wiki.ids("Talk")[1]]
+  expect wiki.ids("Talk")[2] == id
+}
+
+test "a section that's corrected and renamed as it's archived has nothing new" {
+  var wiki = discussion()
+  (ids, editor) = (wiki.ids("Talk"), each("Ann", "Bo", "Cy"))
+  if each(true, false) { _ = wiki.save(editor, "Talk", []) }
+  lines = ["== Milk ==", question.replace("milk", "cream"), corrected]
+  expect wiki.save(editor, "Archive", lines) == [] and wiki.ids("Archive") == ids
+}
+
+test "a comment that's rewritten as it's restored isn't new" {
+  var wiki = discussion()
+  _ = wiki.save("Cy", "Talk", [tea, question])
+  expect wiki.save("Bo", "Talk", [tea, question, rewritten]) == []
+}
+
+test "like words on another page are a second comment, but only while the first is fresh" {
+  var wiki = discussion()
+  other = ["== Coffee ==", "And for coffee? {signed("Cy")}"]
+  _ = wiki.save("Cy", "Other", other)
+  is_fresh = each(true, false)
+  if not is_fresh { wiki.wait(1h) }
+  expect wiki.save("Bo", "Other", other + [corrected]).size == if is_fresh { 1 } else { 0 }
+}
+
+test "a planted forgery doesn't swallow the real comment" {
+  var wiki = Wiki()
+  _ = wiki.save("Ann", "Talk", [tea, question])
+  _ = wiki.save("Mal", "Talk", [tea, question, rewritten])
+  if each(true, false) { _ = wiki.save("Mal", "Talk", [tea, question]) }
+  added = wiki.save("Bo", "Talk", [tea, question, answer])
+  expect added.size == 1 and not wiki.state.comment(added[0]).is_forged()
+}
+
+test "other words under a borrowed signature are a forgery" {
+  var wiki = discussion()
+  added = wiki.save("Mal", "Talk", [tea, question, answer, each(rewritten, corrected)])
+  expect added.size == 1 and wiki.state.comment(added[0]).is_forged()
+}
