@@ -20,7 +20,7 @@ pub fn Pairing.free_items(self) -> List<Size> {
 pub fn Pairing.is_taken(self, candidate: Size) -> Bool { @taken.has(candidate) }
 
 // Does nothing unless both are free.
-fn Pairing.pair(edit self, item: Size, candidate: Size) {
+pub fn Pairing.pair(edit self, item: Size, candidate: Size) {
   if @partners[item] is not none or @taken.has(candidate) { return }
   @partners[item] = candidate
   @taken.add(candidate)

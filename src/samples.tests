@@ -1,7 +1,7 @@
 // Helpers that write and save pages for tests.
 import server/saved_state { Tx }
 import ./saving
-import ./state { CommentId, Page, Person, State }
+import ./state { CommentId, Page, Person, SectionId, State }
 import ./wikitext
 
 // A signature from this many minutes after nine.
@@ -43,3 +43,7 @@ pub fn discussion() -> Wiki {
 }
 
 pub fn Wiki.wait(edit self, time: Duration) { @tx = saved_state.fake_tx("", @tx.now + time) }
+
+pub fn Wiki.section_ids(self, title: Str) -> List<SectionId> {
+  @page(title).sections.map(standing => standing.id)
+}

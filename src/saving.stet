@@ -2,7 +2,11 @@
 import error
 import server/saved_state { Tx }
 import ./comment_matching
-import ./state { Comment, CommentId, Page, Person, Standing, State, Trace, Wording }
+import ./section_matching
+import ./state {
+  Comment, CommentId, Page, Person, Section, SectionId, Standing, StandingSection, State, Trace,
+  Wording,
+}
 import ./wikitext { Outline }
 
 // `outline` is what `text` parses as.
@@ -10,15 +14,23 @@ pub data Draft { title: Str, base_revision: Int, text: Str, outline: read Outlin
 
 // Returns the comments that are truly new.
 pub fn save(edit state: State, edit tx: Tx, saver: Person, draft: Draft) -> List<CommentId> {
-  earlier = state.pages.get(draft.title) else Page {}
+  Draft { title, outline, .. } = draft
+  earlier = state.pages.get(title) else Page {}
   if draft.base_revision != earlier.revision {
     fail error.conflict("base_revision isn't the page's latest revision", code: "edit_conflict")
   }
 
-  known = comment_matching.identify(state, earlier, draft.outline.comments, saver, tx.now)
-  var page = Page { revision: earlier.revision + 1, text: draft.text }, added = List<CommentId>()
-  for at, written in draft.outline.comments {
-    wikitext.Comment { signature, fingerprint, place, depth, parent, .. } = written
+  known = comment_matching.identify(state, earlier, outline.comments, saver, tx.now)
+  known_sections = section_matching.identify(state, title, earlier, outline, known)
+  var page = Page { revision: earlier.revision + 1, text: draft.text }
+  for at, section in outline.sections {
+    page.sections.push(StandingSection { id: known_sections[at] else tx.new_id(), section })
+  }
+
+  var added = List<CommentId>(), openers = Map<SectionId, CommentId>()
+  for at, written in outline.comments {
+    wikitext.Comment { signature, fingerprint, place, section, depth, parent, .. } = written
+    sections = wikitext.enclosing(outline.sections, section).map(each => page.sections[each].id)
     id = known[at] else tx.new_id()
     if known[at] is none {
       reply_to = parent.map(above => page.comments[above].id)
@@ -26,7 +38,7 @@ pub fn save(edit state: State, edit tx: Tx, saver: Person, draft: Draft) -> List
         signature,
         saver,
         saved_at: tx.now,
-        page: draft.title,
+        page: title,
         fingerprint,
         reply_to,
       })
@@ -38,11 +50,40 @@ pub fn save(edit state: State, edit tx: Tx, saver: Person, draft: Draft) -> List
       state.wordings.insert((fingerprint, id), Wording { text: written.text, signature, saver })
     }
 
-    seen = Trace { fingerprint, place }
-    if state.traces.get(id) != seen { state.traces.put(id, seen) }
-    page.comments.push(Standing { id, fingerprint, place, depth, parent })
+    page.comments.push(Standing { id, fingerprint, place, section, depth, parent })
+    remember_comment(edit state, id, written, sections)
+    for each in sections {
+      if not openers.has(each) { openers[each] = id }
+    }
   }
 
-  state.pages.put(draft.title, page)
+  remember_sections(edit state, title, page.sections, openers)
+  state.pages.put(title, page)
   added
+}
+
+// This and `remember_sections` write only what has changed, since most of a page seldom does.
+fn remember_comment(edit state: State, id: Str, written: wikitext.Comment, sections: [SectionId]) {
+  last = state.traces.get(id)
+  var seen = Trace {
+    fingerprint: written.fingerprint,
+    place: written.place,
+    sections: last?.sections else [],
+  }
+
+  for section in sections { seen.sections.push_unique(section) }
+  if last != seen { state.traces.put(id, seen) }
+}
+
+fn remember_sections(
+  edit state: State,
+  title: Str,
+  sections: [StandingSection],
+  openers: Map<SectionId, CommentId>,
+) {
+  for standing in sections {
+    wikitext.Section { heading, level, .. } = standing.section
+    seen = Section { page: title, heading, level, opener: openers.get(standing.id) }
+    if state.sections.get(standing.id) != seen { state.sections.put(standing.id, seen) }
+  }
 }

@@ -6,6 +6,7 @@ import ./wikitext { Fingerprint }
 
 // Later ids sort after earlier ones.
 pub type CommentId = Text
+pub type SectionId = Text
 
 pub data Person { id: Text, name: Text }
 
@@ -14,21 +15,30 @@ pub fn Person.is_named(self, name: Str) -> Bool {
 }
 
 // A page's latest save, and what was found in it.
-pub data Page { revision: Int = 0, text: Text = "", comments: List<Standing> = [] }
+pub data Page {
+  revision: Int = 0,
+  text: Text = "",
+  sections: List<StandingSection> = [],
+  comments: List<Standing> = [],
+}
 
-pub data PageIndexes { comment: store.Index<CommentId> }
+pub data PageIndexes { comment: store.Index<CommentId>, section: store.Index<SectionId> }
 
 pub PageIndexes is store.Indexes<Text, Page> {
   fn add_keys(edit self, _title: Text, page: Page) {
     for standing in page.comments { @comment.add(standing.id) }
+    for standing in page.sections { @section.add(standing.id) }
   }
 }
 
-// A comment where it stands on a page. `parent` is a position in the page's list.
+pub data StandingSection { id: SectionId, section: wikitext.Section }
+
+// A comment where it stands on a page. `section` and `parent` are positions in the page's lists.
 pub data Standing {
   id: CommentId,
   fingerprint: Fingerprint,
   place: Fingerprint,
+  section: Size,
   depth: Int,
   parent: Size?,
 }
@@ -58,7 +68,22 @@ pub WordingIndexes is store.Indexes<(Fingerprint, CommentId), Wording> {
 }
 
 // How a comment was last seen, so that it's recognized when it turns up somewhere else.
-pub data Trace { fingerprint: Fingerprint, place: Fingerprint }
+pub data Trace {
+  fingerprint: Fingerprint,
+  place: Fingerprint,
+  sections: List<SectionId> = [],  // each one that it has ever been in
+}
+
+// How a section was last seen. `opener` is its first comment, which may be in a subsection.
+pub data Section { page: Text, heading: Text, level: Int, opener: CommentId? }
+
+pub data SectionIndexes { empty: store.Index<(Text, Text)> }
+
+pub SectionIndexes is store.Indexes<SectionId, Section> {
+  fn add_keys(edit self, _id: SectionId, section: Section) {
+    if section.opener is none { @empty.add((section.page, section.heading)) }
+  }
+}
 
 pub type State {
   pub pages: store.Table<Text, Page, store.InMemory, PageIndexes> = store.Table(),  // by title
@@ -66,6 +91,7 @@ pub type State {
   pub wordings: store.Table<(Fingerprint, CommentId), Wording, store.InMemory, WordingIndexes> =
     store.Table(),
   pub traces: store.Table<CommentId, Trace> = store.Table(),
+  pub sections: store.Table<SectionId, Section, store.InMemory, SectionIndexes> = store.Table(),
 }
 
 pub State is store.Tables
@@ -84,6 +110,10 @@ pub fn State.trace(self, id: Str) -> Trace {
   @traces.get(id) else panic("each comment has a trace")
 }
 
+pub fn State.section(self, id: Str) -> Section {
+  @sections.get(id) else panic("a section is never removed")
+}
+
 pub fn State.is_on_a_page(self, id: Str) -> Bool { @pages.count_by(it => it.comment, id) > 0 }
 
 pub State is saved_state.Stored {
@@ -91,7 +121,7 @@ pub State is saved_state.Stored {
 
   fn rules(before: State, after: State, edit tx: Tx) {
     // A new table won't compile until it's listed here. Give it a rule, or write `name: _`.
-    State { pages, comments, wordings, traces: _ } = after
+    State { pages, comments, wordings, traces: _, sections: _ } = after
 
     in_order = pages.all_changes(before.pages, (_, earlier, later) => {
       later is some(page) and page.revision - 1 == (earlier?.revision else 0)

@@ -37,9 +37,9 @@ pub type Fingerprint = [u8; 32]
 fn fingerprint_of(text: Str) -> Fingerprint { sha256.sha256(text.words().list().join(" ")) }
 
 // The section and those that it's nested in, from the inside out.
-pub fn Outline.enclosing(self, section: Size) -> List<Size> {
+pub fn enclosing(sections: [Section], section: Size) -> List<Size> {
   var found: List<Size> = [section], at = section
-  while @sections[at].parent is some(parent) {
+  while sections[at].parent is some(parent) {
     found.push(parent)
     at = parent
   }

@@ -45,8 +45,8 @@ test "unsigned lines at another depth or in another section are nobody's" {
 test "sections nest by level, and the top of the page encloses none" {
   outline = parse("a {ann}\n==A==\n==== B ==== \n=== C ===\n== D = E ==\n====\n= not one")
   expect outline.sections.map(section => section.heading) == ["", "A", "B", "C", "D = E"]
-  expect outline.enclosing(2) == [2, 1] and outline.enclosing(3) == [3, 1]
-  expect outline.enclosing(4) == [4]
+  expect enclosing(outline.sections, 2) == [2, 1] and enclosing(outline.sections, 3) == [3, 1]
+  expect enclosing(outline.sections, 4) == [4]
 }
 
 test "a page over a limit is refused" {

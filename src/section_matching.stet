@@ -1,0 +1,174 @@
+// Works out which known section each one in a save is. A heading can be renamed or reused, so a
+// section is known first by its comments, including those in its subsections.
+import ./pairing { Pairing }
+import ./state { CommentId, Page, SectionId, State }
+import ./wikitext { Outline }
+
+// A section in this save or the last, with those of its comments that aren't new.
+data Group { heading: Text, level: Int, comments: Set<CommentId> = Set() }
+
+// For each of the outline's sections, returns the known one that it is, or none if it's new.
+// `known` has the same for its comments.
+pub fn identify(
+  state: State,
+  title: Str,
+  earlier: Page,
+  outline: Outline,
+  known: [CommentId?],
+) -> List<SectionId?> {
+  written = group(outline.sections, known.size, at => (outline.comments[at].section, known[at]))
+  here = group(earlier.sections.map(standing => standing.section), earlier.comments.size, at => {
+    (earlier.comments[at].section, some(earlier.comments[at].id))
+  })
+
+  var pairing = Pairing(written.size)
+  pair_by_comments(edit pairing, written, here)
+  pair_by_heading(edit pairing, written, here)
+  pair_by_position(edit pairing, written, here)
+
+  var ids = pairing.partners.map(partner => partner.map(at => copy earlier.sections[at].id))
+  var used = Set.of(ids.filter_map(id => id))
+  for (_, at, id) in arrivals(state, written, pairing.free_items()) {
+    if ids[at] is none and used.add(id) { ids[at] = id }
+  }
+
+  for at, section in written {
+    if ids[at] is none {
+      ids[at] = restored_empty(state, title, section.heading, edit used)
+    }
+  }
+
+  ids
+}
+
+fn group(
+  sections: [wikitext.Section],
+  comment_count: Size,
+  comment_at: fn(Size) -> (Size, CommentId?),
+) -> List<Group> {
+  var groups = sections.map(section => Group { heading: section.heading, level: section.level })
+  for position in 0..comment_count {
+    (section, some(id)) = comment_at(position) else continue
+    for at in wikitext.enclosing(sections, section) { groups[at].comments.add(id) }
+  }
+
+  groups
+}
+
+fn pair_by_comments(edit pairing: Pairing, written: [Group], here: [Group]) {
+  var holders = Map<CommentId, List<Size>>()
+  for at, section in here {
+    for id in section.comments { holders.get_or_insert(id, []).push(at) }
+  }
+
+  var shared = Map<(Size, Size), Int>()
+  for item, section in written {
+    for id in section.comments {
+      for candidate in holders.get(id) else continue { shared.increment((item, candidate)) }
+    }
+  }
+
+  var offers = shared.keys()
+  offers.sort_by(((item, candidate)) => {
+    (now, was) = (written[item], here[candidate])
+    size_gap = (now.comments.size - was.comments.size).abs()
+    (now.heading != was.heading, -shared[(item, candidate)], size_gap, now.level != was.level)
+  })
+
+  // If both headings are still there, and one was empty and now the other is, then the comments
+  // were moved and nothing was renamed.
+  (were_empty, are_empty) = (empty_headings(here), empty_headings(written))
+  for (item, candidate) in offers {
+    (now, was) = (written[item].heading, here[candidate].heading)
+    if now != was and were_empty.has(now) and are_empty.has(was) { continue }
+    pairing.pair(item, candidate)
+  }
+}
+
+fn empty_headings(sections: [Group]) -> Set<Text> {
+  var headings = Set<Text>()
+  for section in sections {
+    if section.comments.is_empty() { headings.add(section.heading) }
+  }
+
+  headings
+}
+
+fn pair_by_heading(edit pairing: Pairing, written: [Group], here: [Group]) {
+  pairing.pair_by_key(
+    written,
+    here,
+    section => some((copy section.heading, section.comments.is_empty())),
+    section => [(copy section.heading, section.comments.is_empty())],
+  )
+  pairing.pair_by_key(
+    written,
+    here,
+    section => some(copy section.heading),
+    section => [copy section.heading],
+  )
+}
+
+// A section with no comments was renamed if a new heading has the same neighbor above or below.
+fn pair_by_position(edit pairing: Pairing, written: [Group], here: [Group]) {
+  for is_upward in [true, false] {
+    written_neighbors = neighbors(written, is_upward, at => pairing.partners[at])
+    here_neighbors = neighbors(here, is_upward, at => if pairing.is_taken(at) { at } else { none })
+    pairing.pair_by_key(
+      written_neighbors,
+      here_neighbors,
+      key => key,
+      key => {
+        if key is some(neighbor) { [neighbor] } else { [] }
+      },
+    )
+  }
+}
+
+// For each section that has no comments, the nearest paired one, or -1 for the page's edge.
+fn neighbors(sections: [Group], is_upward: Bool, paired_as: fn(Size) -> Size?) -> List<Int?> {
+  var found = List<Int?>.filled(sections.size, none), nearest: Int = -1
+  for step in 0..sections.size {
+    at = if is_upward { step } else { sections.size - 1 - step }
+    if sections[at].comments.is_empty() { found[at] = nearest }
+    if paired_as(at) is some(candidate) { nearest = candidate }
+  }
+
+  found
+}
+
+type Rank = (Bool, Bool, Int, Bool)  // The lowest is the best.
+
+// The sections that these may have been moved or restored from, with the likeliest first. Taking a
+// few replies from a discussion that goes on doesn't count as moving it.
+fn arrivals(state: State, written: [Group], free: [Size]) -> List<(Rank, Size, SectionId)> {
+  var offers = List<(Rank, Size, SectionId)>()
+  for at in free {
+    now = written[at]
+    var shared = Map<SectionId, Int>()
+    for comment in now.comments {
+      for id in state.trace(comment).sections { shared.increment(id) }
+    }
+
+    for id, count in shared {
+      was = state.section(id)
+      same_heading = now.heading == was.heading
+      has_opener = was.opener is some(opener) and now.comments.has(opener)
+      goes_on = was.opener is not none and state.pages.count_by(it => it.section, id) > 0
+      if same_heading or has_opener or not goes_on {
+        offers.push(((not same_heading, not has_opener, -count, now.level != was.level), at, id))
+      }
+    }
+  }
+
+  offers.sorted()
+}
+
+// A section that had no comments when it was removed can only be known by its heading.
+fn restored_empty(state: State, title: Str, heading: Str, edit used: Set<SectionId>) -> SectionId? {
+  for row in state.sections.all_with_key(it => it.empty, (title, heading)) {
+    if used.add(row.key()) { return row.key() }
+  }
+
+  none
+}

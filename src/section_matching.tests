@@ -1,0 +1,65 @@
+import ./samples { answer, discussion, question, signed, tea, Wiki }
+
+const milk = "== Milk =="
+const other = "Whole or skimmed? {signed("Cy", 2)}"
+
+// Saves one version of a page and then the others. For each section of the last, returns its
+// position in the first, or -1 if it's new.
+fn follow(versions: [List<Text>]) -> List<Int> {
+  var wiki = Wiki()
+  _ = wiki.save("Cy", "Talk", versions[0])
+  first = wiki.section_ids("Talk")
+  for version in versions[1..] { _ = wiki.save("Cy", "Talk", version) }
+  wiki.section_ids("Talk").map(id => first.find(id) else -1)
+}
+
+test "a section follows its comments, whatever happens to the headings" {
+  both = [tea, question, milk, other]
+  expect follow([both, ["== A ==", other, "== B ==", question, answer]]) == [1, 0]
+  expect follow([both, [milk, question, tea, other]]) == [0, 1]
+  expect follow([both, [tea, other, tea, question]]) == [1, 0]
+  expect follow([[tea, question], [tea, other, milk, question]]) == [-1, 0]
+}
+
+test "a section keeps its identity as subsections come and go" {
+  nested = [tea, "=== Part ===", question, answer]
+  expect follow([[tea, question, answer], nested]) == [0, -1]
+  expect follow([nested, ["== A ==", "=== B ===", question, answer]]) == [0, 1]
+  expect follow([nested, [milk, question, answer]]) == [0]
+}
+
+test "moving a section's only comment to an empty one renames neither" {
+  expect follow([[tea, question, milk], [tea, milk, question]]) == [0, 1]
+}
+
+test "a section with no comments is known by its heading, or else its neighbors" {
+  expect follow([[tea, milk], [milk, tea]]) == [1, 0]
+  expect follow([[tea, milk], ["== A ==", question, "== B =="]]) == [0, 1]
+  expect follow([[tea, question, milk, "== C =="], ["== B ==", "== C ==", tea, question]])
+    == [1, 2, 0]
+  expect follow([[milk, tea, question], [tea, question, "== A =="]]) == [1, -1]
+}
+
+test "sections come back after the page is blanked or a heading is lost" {
+  page = [tea, question, milk, other, "== Empty =="]
+  expect follow([page, each([], [tea, question, other], [question, other]), page]) == [0, 1, 2]
+}
+
+test "a new section doesn't take over a removed one" {
+  expect follow([[tea, question], [milk, other]]) == [-1]
+  expect follow([[tea, question], [], [tea, other]]) == [-1]
+}
+
+test "a section is the same in the archive, in either order and under any heading" {
+  var wiki = discussion()
+  ids = wiki.section_ids("Talk")
+  _ = wiki.save("Cy", "Talk", each([], [tea], [tea, question, answer]))
+  _ = wiki.save("Cy", "Archive", [each(tea, milk), question, answer])
+  expect wiki.section_ids("Archive") == ids
+}
+
+test "taking one reply elsewhere starts a new section" {
+  var wiki = discussion()
+  _ = wiki.save("Cy", "Other", [milk, answer])
+  expect wiki.section_ids("Other") != wiki.section_ids("Talk")
+}
