@@ -4,6 +4,7 @@ import tasks
 import server/access_test { Customer }
 import server/request_search
 import server/scenarios { Reply, TestClient, anonymous, as_user, kill, start }
+import ./samples { answer, question, signed, tea }
 
 fn with_server(scenario: fn()) { scenarios.run(main, scenario) }
 
@@ -22,6 +23,22 @@ fn log_in(name: Str) -> TestClient {
 fn save(editor: TestClient, title: Str, base_revision: Int, text: Str) -> Reply {
   body = json.object().put("base_revision", base_revision).put("text", text).finish()
   editor.put("/pages/{title}", body)
+}
+
+// Saves these lines over the page's latest revision.
+fn edit_page(editor: TestClient, title: Str, lines: [Text]) -> Reply {
+  page = editor.get("/pages/{title}")
+  base_revision = if page.status() == 404 { 0 } else { page.int_at("revision") }
+  saved = save(editor, title, base_revision, lines.join("\n"))
+  expect saved.status() == 200
+  saved
+}
+
+// For each item of a list in the reply, these fields with spaces between them.
+fn fields(reply: Reply, list: Str, names: [Str]) -> List<Text> {
+  List.filled_by(reply.int_at("{list}.size"), at => {
+    names.map(name => reply.json_at("{list}.{at}.{name}").replace("\"", "")).join(" ")
+  })
 }
 
 test "a member saves a page, anyone reads it, and it survives a crash" with scenarios {
@@ -68,6 +85,30 @@ test "of two saves from the same revision, one wins and the other is told" with 
     expect statuses.sorted() == [200, 409]
     winner = editors[if statuses[0] == 200 { 0 } else { 1 }]
     expect anonymous().get("/pages/Tea").text_at("text") == winner.name
+  })
+}
+
+test "a page shows who replied to whom, and flags words that aren't their signer's" with scenarios {
+  with_server(() => {
+    (ann, bo, mal) = (sign_up("Ann"), sign_up("Bo"), sign_up("Mal"))
+    asked = edit_page(ann, "Talk", [tea, question]).json_at("new_comments.0")
+    _ = edit_page(bo, "Talk", [tea, question, answer])
+    forgery = "::I resign. {signed("Ann", 2)}"
+    saved = edit_page(mal, "Talk", [tea, question.replace("first", "last"), answer, forgery])
+    expect saved.int_at("new_comments.size") == 0 and saved.int_at("forged_comments.size") == 1
+
+    page = anonymous().get("/pages/Talk")
+    expect fields(page, "sections.0.comments", ["author", "flag", "signed_as", "saved_by"])
+      == ["null altered Ann Mal", "Bo null Bo Bo", "null forged Ann Mal"]
+    expect page.json_at("sections.0.comments.1.reply_to") == asked
+
+    // Ann's own words are hers again, whoever puts them back. Moving Bo's doesn't change what he
+    // was answering.
+    _ = edit_page(mal, "Talk", [tea, question, forgery[2..], answer])
+    moved = anonymous().get("/pages/Talk")
+    expect moved.text_at("sections.0.comments.0.author") == "Ann"
+    expect moved.json_at("sections.0.comments.2.reply_to") == asked
+    expect moved.json_at("sections.0.comments.2.parent") == saved.json_at("forged_comments.0")
   })
 }
 

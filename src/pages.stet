@@ -1,11 +1,13 @@
 // The routes that read and save pages.
 import error
+import format { Flat }
 import json { Json }
 import unicode
 import server/http { Anyone, Request, Response, SignedIn, WithSlashes }
 import server/verbs { Verbs }
+import ./attribution { Quote }
 import ./saving
-import ./state { CommentId, database, Person }
+import ./state { CommentId, database, Person, SectionId }
 import ./wikitext
 
 const max_page_bytes = 2 << 20
@@ -19,12 +21,52 @@ pub fn add_routes(edit router: http.Router<Text>) {
   })
 }
 
-data PageView is Json { title: Text, revision: Int, text: Text }
+data PageView is Json { title: Text, revision: Int, text: Text, sections: List<SectionView> }
+
+data SectionView is Json {
+  id: SectionId,
+  heading: Text,
+  level: Int,
+  comments: List<CommentView> = [],
+}
+
+// Anyone can move a comment under another, so `parent` only says where it stands. `reply_to` is
+// what it answered when it was first saved, on `first_page`.
+data CommentView {
+  id: CommentId,
+  quote: Flat<Quote>,
+  depth: Int,
+  parent: CommentId?,
+  reply_to: CommentId?,
+  first_page: Text,
+}
+
+CommentView is Json { writes_null = true }
 
 fn show(_: Anyone, request: Request, title: WithSlashes) -> PageView {
   database.read(request, state => {
     page = error.found(state.pages.get(title.text))
-    PageView { title: title.text, revision: page.revision, text: page.text }
+    var sections = page.sections.map(standing => {
+      SectionView {
+        id: standing.id,
+        heading: standing.section.heading,
+        level: standing.section.level,
+      }
+    })
+
+    for standing in page.comments {
+      comment = state.comment(standing.id)
+      sections[standing.section].comments.push(CommentView {
+        id: standing.id,
+        quote: Flat(attribution.quote(comment, state.wording(standing.fingerprint, standing.id))),
+        depth: standing.depth,
+        parent: standing.parent.map(at => page.comments[at].id),
+        reply_to: comment.reply_to,
+        first_page: comment.page,
+      })
+    }
+
+    PageView { title: title.text, revision: page.revision, text: page.text, sections }
   })
 }
 
