@@ -7,14 +7,21 @@ import server/auth
 import server/config
 import server/http
 import server/members
+import server/private_rows
 import server/saved_state
+import ./access
 import ./accounts
 import ./pages
 import ./state { database }
+import ./subscribing
+
+// With the claims in access.stet, this means that a subscription can only be read for its member.
+claim never uses private_rows.read_as except [access.viewer_for, access.writer_for]
 
 fn add_routes(edit router: http.Router<Text>) {
   accounts.add_routes(edit router)
   pages.add_routes(edit router)
+  subscribing.add_routes(edit router)
   router.health("/healthz", () => true)
 }
 

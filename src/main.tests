@@ -112,15 +112,49 @@ test "a page shows who replied to whom, and flags words that aren't their signer
   })
 }
 
-fn set_up_customer(name: Str) -> Customer {
-  owner = sign_up(name)
-  _ = save(owner, "Talk:{name}", 0, "Hello")
-  Customer { people: [owner, log_in(name)] }
+// The id of the page's first section.
+fn section_of(title: Str) -> Text { anonymous().get("/pages/{title}").text_at("sections.0.id") }
+
+fn subscribe(member: TestClient, section: Str) {
+  expect member.put("/subscriptions/{section}", "").status() == 204
 }
 
-test "each route keeps members apart, except that pages are everyone's" with scenarios {
+test "a subscription follows its section's heading and page, until it's ended" with scenarios {
+  with_server(() => {
+    (ann, bo) = (sign_up("Ann"), sign_up("Bo"))
+    expect ann.put("/subscriptions/nothing", "").status() == 404
+    _ = edit_page(ann, "Talk", [tea, question])
+    section = section_of("Talk")
+    for _ in 0..2 { subscribe(ann, section) }
+
+    _ = edit_page(bo, "Talk", [])
+    _ = edit_page(bo, "Archive", ["== Milk ==", question])
+    expect fields(ann.get("/subscriptions"), "items", ["heading", "now_on"]) == ["Milk [Archive]"]
+    expect bo.get("/subscriptions").int_at("items.size") == 0
+
+    for _ in 0..2 {
+      expect ann.delete("/subscriptions/{section}").status() == 204
+    }
+
+    expect ann.get("/subscriptions").int_at("items.size") == 0
+  })
+}
+
+fn set_up_customer(name: Str) -> Customer {
+  (owner, spare) = (sign_up(name), log_in(name))
+  _ = edit_page(owner, "Talk:{name}", [tea, "Is it ready? {signed(name)}"])
+  subscribe(owner, section_of("Talk:{name}"))
+  Customer { people: [owner], leavers: [(spare, spare.new_request("POST", "/logout", ""))] }
+}
+
+test "each route keeps members apart, except that pages and sections are everyone's"
+    with scenarios {
   set_time_limit(5m)
-  access_test.run(with_server, set_up_customer, [:shared("/pages/*")])
+  access_test.run(with_server, set_up_customer, [
+    :shared("/pages/*"),
+    :shared_input("PUT /subscriptions/:section", "section"),
+    :shared_input("DELETE /subscriptions/:section", "section"),
+  ])
 }
 
 test "no sequence of requests breaks a rule" (seed: request_search.Seed) with scenarios {

@@ -41,6 +41,7 @@ pub fn save(edit state: State, edit tx: Tx, saver: Person, draft: Draft) -> List
         page: title,
         fingerprint,
         reply_to,
+        sections,
       })
 
       added.push(id)

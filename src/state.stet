@@ -1,7 +1,9 @@
 // The stored data, and the rules that every change to it follows.
+import server/private_rows { Private }
 import server/saved_state { Tx }
 import server/store
 import ./signatures { Signature }
+import ./subscription { Subscription }
 import ./wikitext { Fingerprint }
 
 // Later ids sort after earlier ones.
@@ -52,9 +54,20 @@ pub data Comment {
   page: Text,
   fingerprint: Fingerprint,
   reply_to: CommentId?,
+  sections: List<SectionId>,  // from the inside out
 }
 
 pub fn Comment.is_forged(self) -> Bool { not @saver.is_named(@signature.name) }
+
+pub data CommentIndexes { announced_in: store.Index<SectionId> }
+
+// This is all that announcing a comment takes, so it can't happen twice.
+pub CommentIndexes is store.Indexes<CommentId, Comment> {
+  fn add_keys(edit self, _id: CommentId, comment: Comment) {
+    if comment.is_forged() { return }
+    for section in comment.sections { @announced_in.add(section) }
+  }
+}
 
 // One of the texts that a comment has had, and who first saved it.
 pub data Wording { text: Text, signature: Signature, saver: Person }
@@ -87,11 +100,13 @@ pub SectionIndexes is store.Indexes<SectionId, Section> {
 
 pub type State {
   pub pages: store.Table<Text, Page, store.InMemory, PageIndexes> = store.Table(),  // by title
-  pub comments: store.Table<CommentId, Comment> = store.Table(),
+  pub comments: store.Table<CommentId, Comment, store.InMemory, CommentIndexes> = store.Table(),
   pub wordings: store.Table<(Fingerprint, CommentId), Wording, store.InMemory, WordingIndexes> =
     store.Table(),
   pub traces: store.Table<CommentId, Trace> = store.Table(),
   pub sections: store.Table<SectionId, Section, store.InMemory, SectionIndexes> = store.Table(),
+  // by member
+  pub subscriptions: store.Table<(Text, SectionId), Private<Subscription>> = store.Table(),
 }
 
 pub State is store.Tables
@@ -116,12 +131,19 @@ pub fn State.section(self, id: Str) -> Section {
 
 pub fn State.is_on_a_page(self, id: Str) -> Bool { @pages.count_by(it => it.comment, id) > 0 }
 
+// Anyone can paste a section onto any number of pages, so replies name only this many.
+const max_pages_named = 20
+
+pub fn State.pages_with_section(self, id: Str) -> List<Text> {
+  @pages.all_with_key(it => it.section, id).limit(max_pages_named).keys()
+}
+
 pub State is saved_state.Stored {
   keeps_members = true
 
   fn rules(before: State, after: State, edit tx: Tx) {
     // A new table won't compile until it's listed here. Give it a rule, or write `name: _`.
-    State { pages, comments, wordings, traces: _, sections: _ } = after
+    State { pages, comments, wordings, traces: _, sections: _, subscriptions } = after
 
     in_order = pages.all_changes(before.pages, (_, earlier, later) => {
       later is some(page) and page.revision - 1 == (earlier?.revision else 0)
@@ -142,5 +164,17 @@ pub State is saved_state.Stored {
     })
 
     tx.guard_rule("a text that was saved before is never a new comment", truly_new)
+
+    only_own = subscriptions.all_changes(before.subscriptions, ((member, _), _, later) => {
+      member == tx.user_id and (later is none or later?.owner == tx.user_id)
+    })
+
+    tx.guard_rule("a member can change only their own subscriptions", only_own)
+
+    tx.guard_rule(
+      "a member has at most 5,000 subscriptions",
+      subscriptions.count_under(tx.user_id) <= 5_000,
+      message: "You have too many subscriptions. End some, and then clear your inbox.",
+    )
   }
 }

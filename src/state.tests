@@ -16,7 +16,12 @@ fn sample() -> State {
   state.comments.put("c1", comment_by("ann", [1; 32]))
   signature = state.comment("c1").signature
   state.wordings.put(([1; 32], "c1"), Wording { text: "Hello", signature, saver: person("ann") })
+  subscribe(edit state, "ann", 0)
   state
+}
+
+fn subscribe(edit state: State, member: Str, section: Int) {
+  state.subscriptions.put((member, "s{section}"), Private(member, Subscription {}))
 }
 
 fn person(id: Str) -> Person { Person { id, name: id } }
@@ -29,6 +34,7 @@ fn comment_by(id: Str, fingerprint: Fingerprint) -> Comment {
     page: "Tea",
     fingerprint,
     reply_to: none,
+    sections: [],
   }
 }
 
@@ -54,4 +60,17 @@ test "a comment records who really saved it" {
 
 test "a text that was saved before is never a new comment" {
   expect not is_allowed("ann", state => state.comments.put("c2", comment_by("ann", [1; 32])))
+}
+
+test "a member can change only their own subscriptions" {
+  expect is_allowed("ann", state => state.subscriptions.remove(("ann", "s0")))
+  expect not is_allowed("bo", state => state.subscriptions.remove(("ann", "s0")))
+  expect not is_allowed("bo", state => subscribe(edit state, "ann", 1))
+  anns = Private("ann", Subscription {})
+  expect not is_allowed("bo", state => state.subscriptions.put(("bo", "s0"), anns))
+}
+
+test "a member has at most 5,000 subscriptions" {
+  expect is_allowed("ann", state => for i in 1..5_000 { subscribe(edit state, "ann", i) })
+  expect not is_allowed("ann", state => for i in 1..5_001 { subscribe(edit state, "ann", i) })
 }
