@@ -4,6 +4,7 @@ import tasks
 import server/access_test { Customer }
 import server/request_search
 import server/scenarios { Reply, TestClient, anonymous, as_user, kill, start }
+import server/two_worlds
 import ./samples { answer, question, signed, tea }
 
 fn with_server(scenario: fn()) { scenarios.run(main, scenario) }
@@ -140,10 +141,118 @@ test "a subscription follows its section's heading and page, until it's ended" w
   })
 }
 
+// The first word of each comment in the member's inbox.
+fn inbox_of(member: TestClient, query: Str = "") -> List<Text> {
+  fields(member.get("/inbox{query}"), "items", ["text"]).map(text => copy text.cut(' ').0)
+}
+
+// Ann asks her question on the page "Talk", and subscribes to it.
+fn ann_asks() -> TestClient {
+  ann = sign_up("Ann")
+  _ = edit_page(ann, "Talk", [tea, question])
+  subscribe(ann, section_of("Talk"))
+  ann
+}
+
+test "a subscriber gets each real reply once, through renaming, archiving and restoring"
+    with scenarios {
+  with_server(() => {
+    (ann, bo, mal) = (ann_asks(), sign_up("Bo"), sign_up("Mal"))
+    var lines: List<Text> = ["== Milk ==", question, answer]
+    _ = edit_page(bo, "Talk", lines)
+    _ = edit_page(mal, "Talk", lines + [":Forged {signed("Bo", 2)}"])
+    _ = edit_page(bo, "Archive", lines)
+    _ = edit_page(bo, "Talk", [])
+    _ = edit_page(bo, "Archive", [])
+    lines[2] = answer.replace("Only", "Never")
+    _ = edit_page(mal, "Talk", lines + ["::Quite {signed("Mal", 3)}"])
+    _ = edit_page(ann, "Talk", lines + ["::Thanks {signed("Ann", 4)}"])
+
+    expect inbox_of(ann) == ["Quite", "Only"] and inbox_of(bo) == []
+    expect fields(ann.get("/inbox"), "items", ["author", "is_reply_to_you", "heading", "now_on"])
+      == ["Mal false Milk []", "Bo true Milk [Talk]"]
+  })
+}
+
+test "an answer to a forgery isn't a reply to the person it names" with scenarios {
+  with_server(() => {
+    (ann, bo) = (ann_asks(), sign_up("Bo"))
+    _ = edit_page(bo, "Talk", [tea, question, "I resign. {signed("Ann", 1)}", answer])
+    expect fields(ann.get("/inbox"), "items", ["author", "is_reply_to_you"]) == ["Bo false"]
+  })
+}
+
+test "an inbox has what came while its owner subscribed, until it's cleared" with scenarios {
+  with_server(() => {
+    (ann, bo) = (ann_asks(), sign_up("Bo"))
+    section = section_of("Talk")
+    var lines: List<Text> = [tea, question, "=== Part ==="]
+    for minute, word in ["a", "b", "missed", "c", "d"] {
+      lines.push("{word} {signed("Bo", minute)}")
+      saved = edit_page(bo, "Talk", lines)
+      if word == "b" { _ = ann.delete("/subscriptions/{section}") }
+      if word == "missed" { subscribe(ann, section) }
+      if word == "c" {
+        subscribe(ann, ann.get("/pages/Talk").text_at("sections.1.id"))
+      }
+
+      expect saved.int_at("new_comments.size") == 1
+    }
+
+    expect inbox_of(ann) == ["d", "c", "b", "a"] and inbox_of(ann, "?limit=3") == ["d", "c", "b"]
+    next = ann.get("/inbox?limit=3").text_at("next")
+    expect inbox_of(ann, "?from={next}") == ["a"]
+    expect inbox_of(ann, "?from={ann.get("/inbox?limit=2").text_at("next")}") == ["b", "a"]
+    expect ann.get("/inbox?limit=4").json_at("next") == "null"
+
+    expect ann.post("/inbox/clear", `{"through":"z"}`).status() == 404
+    expect ann.post("/inbox/clear", json.object().put("through", next).finish()).status() == 204
+    expect inbox_of(ann) == ["d", "c"]
+  })
+}
+
+test "whatever fails, an acknowledged reply is announced, and a retry isn't announced again"
+    with scenarios {
+  with_server(() => {
+    ann = ann_asks()
+    editors = [sign_up("Bo"), sign_up("Cy")]
+    replies = editors[..].map(editor => "\n:{editor.name} agrees. {signed(editor.name, 1)}")
+    saves = simulate(() => {
+      tasks.map_index(2, i => save(editors[i], "Talk", 1, "{tea}\n{question}{replies[i]}"))
+    })
+
+    for i, editor in editors {
+      if saves[i].end is :status(200) { expect inbox_of(ann).has(editor.name) }
+    }
+
+    for i, editor in editors {
+      text = editor.get("/pages/Talk").text_at("text")
+      _ = edit_page(editor, "Talk", [text.replace(replies[i], "") + replies[i]])
+    }
+
+    expect inbox_of(ann).sorted() == ["Bo", "Cy"]
+  })
+}
+
+test "nobody else can tell that Ann subscribes" with scenarios {
+  two_worlds.run(with_server, worlds => {
+    (ann, bo) = (set_up_customer("ann").people[0], set_up_customer("bo").people[0])
+    section = section_of("Talk:bo")
+    _ = worlds.secretly(
+      owner: ann,
+      outsiders: [bo, anonymous()],
+      () => ann.put("/subscriptions/{section}", ""),
+    )
+  })
+}
+
 fn set_up_customer(name: Str) -> Customer {
   (owner, spare) = (sign_up(name), log_in(name))
-  _ = edit_page(owner, "Talk:{name}", [tea, "Is it ready? {signed(name)}"])
-  subscribe(owner, section_of("Talk:{name}"))
+  (title, friend) = ("Talk:{name}", "friend.of.{name}")
+  asked: List<Text> = [tea, "Is it ready? {signed(name)}"]
+  _ = edit_page(owner, title, asked)
+  subscribe(owner, section_of(title))
+  _ = edit_page(sign_up(friend), title, asked + [":Yes, {name}. {signed(friend)}"])
   Customer { people: [owner], leavers: [(spare, spare.new_request("POST", "/logout", ""))] }
 }
 
@@ -154,6 +263,7 @@ test "each route keeps members apart, except that pages and sections are everyon
     :shared("/pages/*"),
     :shared_input("PUT /subscriptions/:section", "section"),
     :shared_input("DELETE /subscriptions/:section", "section"),
+    :shared_input("POST /inbox/clear", "through"),
   ])
 }
 

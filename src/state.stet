@@ -131,11 +131,15 @@ pub fn State.section(self, id: Str) -> Section {
 
 pub fn State.is_on_a_page(self, id: Str) -> Bool { @pages.count_by(it => it.comment, id) > 0 }
 
-// Anyone can paste a section onto any number of pages, so replies name only this many.
+// Anyone can paste a section or a comment onto any number of pages, so replies name only this many.
 const max_pages_named = 20
 
 pub fn State.pages_with_section(self, id: Str) -> List<Text> {
   @pages.all_with_key(it => it.section, id).limit(max_pages_named).keys()
+}
+
+pub fn State.pages_with_comment(self, id: Str) -> List<Text> {
+  @pages.all_with_key(it => it.comment, id).limit(max_pages_named).keys()
 }
 
 pub State is saved_state.Stored {
