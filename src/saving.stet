@@ -2,6 +2,7 @@
 import error
 import server/saved_state { Tx }
 import ./comment_matching
+import ./edit_log
 import ./section_matching
 import ./state {
   Comment, CommentId, Page, Person, Section, SectionId, Standing, StandingSection, State, Trace,
@@ -27,12 +28,12 @@ pub fn save(edit state: State, edit tx: Tx, saver: Person, draft: Draft) -> List
     page.sections.push(StandingSection { id: known_sections[at] else tx.new_id(), section })
   }
 
-  var added = List<CommentId>(), openers = Map<SectionId, CommentId>()
+  var added = List<CommentId>()
   for at, written in outline.comments {
     wikitext.Comment { signature, fingerprint, place, section, depth, parent, .. } = written
-    sections = wikitext.enclosing(outline.sections, section).map(each => page.sections[each].id)
     id = known[at] else tx.new_id()
     if known[at] is none {
+      sections = section_ids(outline, page, section)
       reply_to = parent.map(above => page.comments[above].id)
       state.comments.insert(id, Comment {
         signature,
@@ -52,37 +53,36 @@ pub fn save(edit state: State, edit tx: Tx, saver: Person, draft: Draft) -> List
     }
 
     page.comments.push(Standing { id, fingerprint, place, section, depth, parent })
-    remember_comment(edit state, id, written, sections)
-    for each in sections {
-      if not openers.has(each) { openers[each] = id }
-    }
   }
 
-  remember_sections(edit state, title, page.sections, openers)
+  edit_log.record(edit state, edit tx, saver, title, earlier, page, Set.of(added))
+  remember(edit state, title, outline, page)
   state.pages.put(title, page)
   added
 }
 
-// This and `remember_sections` write only what has changed, since most of a page seldom does.
-fn remember_comment(edit state: State, id: Str, written: wikitext.Comment, sections: [SectionId]) {
-  last = state.traces.get(id)
-  var seen = Trace {
-    fingerprint: written.fingerprint,
-    place: written.place,
-    sections: last?.sections else [],
-  }
-
-  for section in sections { seen.sections.push_unique(section) }
-  if last != seen { state.traces.put(id, seen) }
+// The ids of a section and of those that it's nested in.
+fn section_ids(outline: Outline, page: Page, section: Size) -> List<SectionId> {
+  wikitext.enclosing(outline.sections, section).map(at => page.sections[at].id)
 }
 
-fn remember_sections(
-  edit state: State,
-  title: Str,
-  sections: [StandingSection],
-  openers: Map<SectionId, CommentId>,
-) {
-  for standing in sections {
+// Notes how each comment and section now looks. It writes only what has changed, since most of a
+// page seldom does.
+fn remember(edit state: State, title: Str, outline: Outline, page: Page) {
+  var openers = Map<SectionId, CommentId>()
+  for standing in page.comments {
+    Standing { id, fingerprint, place, .. } = standing
+    last = state.traces.get(id)
+    var seen = Trace { fingerprint, place, sections: last?.sections else [] }
+    for section in section_ids(outline, page, standing.section) {
+      seen.sections.push_unique(section)
+      if not openers.has(section) { openers[section] = id }
+    }
+
+    if last != seen { state.traces.put(id, seen) }
+  }
+
+  for standing in page.sections {
     wikitext.Section { heading, level, .. } = standing.section
     seen = Section { page: title, heading, level, opener: openers.get(standing.id) }
     if state.sections.get(standing.id) != seen { state.sections.put(standing.id, seen) }

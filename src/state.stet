@@ -98,6 +98,35 @@ pub SectionIndexes is store.Indexes<SectionId, Section> {
   }
 }
 
+pub table EditKind | is_move: Bool {
+  forged           | false  // It's new, and signed with a name other than its saver's.
+  reworded         | false
+  removed          | false
+  moved            | true  // It left this page for another.
+  pasted           | true  // It came to this page, as a copy or from wherever it had been.
+}
+
+// Something that `editor` did to a comment that isn't theirs, with its wording before and after.
+pub data Edit {
+  kind: EditKind,
+  comment: CommentId,
+  before: Fingerprint?,
+  after: Fingerprint?,
+  editor: Person,
+  at: Moment,
+  page: Text,
+  revision: Int,
+}
+
+pub data EditIndexes { comment: store.Index<CommentId>, list: store.Index<Text> }
+
+pub EditIndexes is store.Indexes<Text, Edit> {
+  fn add_keys(edit self, _id: Text, row: Edit) {
+    @comment.add(row.comment)
+    @list.add(if row.kind.is_move { "moves" } else { "edits" })
+  }
+}
+
 pub type State {
   pub pages: store.Table<Text, Page, store.InMemory, PageIndexes> = store.Table(),  // by title
   pub comments: store.Table<CommentId, Comment, store.InMemory, CommentIndexes> = store.Table(),
@@ -105,6 +134,7 @@ pub type State {
     store.Table(),
   pub traces: store.Table<CommentId, Trace> = store.Table(),
   pub sections: store.Table<SectionId, Section, store.InMemory, SectionIndexes> = store.Table(),
+  pub edits: store.Table<Text, Edit, store.InMemory, EditIndexes> = store.Table(),
   // by member
   pub subscriptions: store.Table<(Text, SectionId), Private<Subscription>> = store.Table(),
 }
@@ -147,7 +177,7 @@ pub State is saved_state.Stored {
 
   fn rules(before: State, after: State, edit tx: Tx) {
     // A new table won't compile until it's listed here. Give it a rule, or write `name: _`.
-    State { pages, comments, wordings, traces: _, sections: _, subscriptions } = after
+    State { pages, comments, wordings, traces: _, sections: _, edits, subscriptions } = after
 
     in_order = pages.all_changes(before.pages, (_, earlier, later) => {
       later is some(page) and page.revision - 1 == (earlier?.revision else 0)
@@ -168,6 +198,16 @@ pub State is saved_state.Stored {
     })
 
     tx.guard_rule("a text that was saved before is never a new comment", truly_new)
+
+    true_log = edits.all_changes(before.edits, (_, earlier, later) => match (earlier, later) {
+      (none, some(added)) => added.editor.id == tx.user_id
+      (some(was), some(now)) => was.kind is :removed
+        and was.editor.id == tx.user_id
+        and now == Edit { ..was, kind: :moved }
+      (_, none) => false
+    })
+
+    tx.guard_rule("a logged edit is kept, though its editor may complete a move", true_log)
 
     only_own = subscriptions.all_changes(before.subscriptions, ((member, _), _, later) => {
       member == tx.user_id and (later is none or later?.owner == tx.user_id)

@@ -16,6 +16,7 @@ fn sample() -> State {
   state.comments.put("c1", comment_by("ann", [1; 32]))
   signature = state.comment("c1").signature
   state.wordings.put(([1; 32], "c1"), Wording { text: "Hello", signature, saver: person("ann") })
+  state.edits.put("e1", edit_by("bo", :removed))
   subscribe(edit state, "ann", 0)
   state
 }
@@ -36,6 +37,11 @@ fn comment_by(id: Str, fingerprint: Fingerprint) -> Comment {
     reply_to: none,
     sections: [],
   }
+}
+
+fn edit_by(id: Str, kind: EditKind) -> Edit {
+  (editor, at) = (person(id), Moment.epoch())
+  Edit { kind, comment: "c1", before: none, after: none, editor, at, page: "Tea", revision: 1 }
 }
 
 fn page_at(revision: Int) -> Page { Page { revision } }
@@ -73,4 +79,11 @@ test "a member can change only their own subscriptions" {
 test "a member has at most 5,000 subscriptions" {
   expect is_allowed("ann", state => for i in 1..5_000 { subscribe(edit state, "ann", i) })
   expect not is_allowed("ann", state => for i in 1..5_001 { subscribe(edit state, "ann", i) })
+}
+
+test "a logged edit is kept, though its editor may complete a move" {
+  expect is_allowed("bo", state => state.edits.put(each("e1", "e2"), edit_by("bo", :moved)))
+  expect not is_allowed("ann", state => state.edits.put(each("e1", "e2"), edit_by("bo", :moved)))
+  expect not is_allowed("bo", state => state.edits.put("e1", edit_by("ann", :moved)))
+  expect not is_allowed("bo", state => state.edits.remove("e1"))
 }

@@ -1,0 +1,59 @@
+import ./samples { answer, discussion, question, signed, tea, Wiki }
+
+const altered = answer.replace("cold", "hot")
+
+fn log_of(wiki: Wiki) -> List<Text> {
+  wiki.state.edits.all().values().map(row => {
+    "{row.editor.name} {row.kind.name} {wiki.state.comment(row.comment).signature.name}"
+  })
+}
+
+test "changing, removing or forging someone's words is logged" {
+  var wiki = discussion()
+  _ = wiki.save("Mal", "Talk", [tea, altered, "I resign. {signed("Cy")}"])
+  expect log_of(wiki) == ["Mal reworded Bo", "Mal forged Cy", "Mal removed Ann"]
+}
+
+test "editing one's own words, or only the layout of others', isn't" {
+  var wiki = discussion()
+  _ = wiki.save("Bo", "Talk", [tea, question, altered])
+  _ = wiki.save("Cy", "Talk", [
+    "== Milk ==",
+    ":{altered}",
+    question.replace("the milk", "the  milk"),
+  ])
+  _ = wiki.save("Bo", "Talk", [tea, question])
+  expect log_of(wiki) == []
+}
+
+test "putting back words that their author withdrew is logged" {
+  var wiki = discussion()
+  _ = wiki.save("Bo", "Talk", [tea, question, altered])
+  _ = wiki.save("Mal", "Talk", [tea, question, answer])
+  expect log_of(wiki) == ["Mal reworded Bo"]
+}
+
+test "archiving is a move in either order, and an edit on the way is still logged" {
+  var wiki = discussion()
+  if each(true, false) { _ = wiki.save("Ann", "Talk", []) }
+  _ = wiki.save("Ann", "Archive", [tea, question, altered])
+  _ = wiki.save("Ann", "Talk", [])
+  expect log_of(wiki).sorted() == ["Ann moved Bo", "Ann pasted Bo", "Ann reworded Bo"]
+}
+
+test "a removal stays one when it's undone, or when someone else rescues the comment" {
+  var wiki = discussion()
+  _ = wiki.save("Mal", "Talk", [tea, question])
+  (editor, title) = each(("Mal", "Talk"), ("Bo", "Talk"), ("Cy", "Archive"))
+  _ = wiki.save(editor, title, wiki.page(title).text.lines().map(line => copy line) + [answer])
+  _ = wiki.save("Mal", "Hidden", [answer])
+  expect log_of(wiki)[0] == "Mal removed Bo"
+}
+
+test "each copy of a comment is watched" {
+  var wiki = discussion()
+  _ = wiki.save("Bo", "Talk", [tea, question, answer, answer])
+  _ = wiki.save("Mal", "Talk", [tea, question, altered, answer])
+  _ = wiki.save("Mal", "Talk", [tea, question, altered])
+  expect log_of(wiki) == ["Mal reworded Bo", "Mal removed Bo"]
+}
