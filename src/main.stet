@@ -11,6 +11,7 @@ import server/private_rows
 import server/saved_state
 import ./access
 import ./accounts
+import ./admin
 import ./inbox
 import ./pages
 import ./state { database }
@@ -24,6 +25,7 @@ fn add_routes(edit router: http.Router<Text>) {
   pages.add_routes(edit router)
   subscribing.add_routes(edit router)
   inbox.add_routes(edit router)
+  admin.add_routes(edit router)
   router.health("/healthz", () => true)
 }
 
@@ -35,11 +37,12 @@ fn main() {
   system.private_file_modes()  // so that this machine's other users can't read what it saves
   host = settings.host("HOST") else "127.0.0.1"
   port = settings.port("PORT") else 8080
-  http_config = http.Config { max_body: 65_536 }
+  http_config = http.Config { max_body: 65_536, staff_role: 1 }
 
   // Check the settings first, since opening the data may upgrade it, and that can't be undone.
   http_config.validate(host)
   with saved_state.Store = database.open() {
+    members.add_admin_from_env("ADMIN_NAME", "ADMIN_PASSWORD", database)
     cores.each(config.core_count(port), _ => {
       http.serve(
         host,

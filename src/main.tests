@@ -7,7 +7,9 @@ import server/scenarios { Reply, TestClient, anonymous, as_user, kill, start }
 import server/two_worlds
 import ./samples { answer, question, signed, tea }
 
-fn with_server(scenario: fn()) { scenarios.run(main, scenario) }
+fn with_server(scenario: fn()) {
+  scenarios.run(main, settings: ["ADMIN_NAME=Root", "ADMIN_PASSWORD=a long password"], scenario)
+}
 
 fn credentials(name: Str) -> Text {
   json.object().put("name", name).put("password", "a long password").finish()
@@ -234,6 +236,29 @@ test "whatever fails, an acknowledged reply is announced, and a retry isn't anno
   })
 }
 
+test "only administrators see the edits to other people's words" with scenarios {
+  with_server(() => {
+    (ann, mal, root) = (ann_asks(), sign_up("Mal"), log_in("Root"))
+    altered = question.replace("first", "last")
+    _ = edit_page(mal, "Talk", [tea, altered, answer])
+    _ = edit_page(mal, "Talk", [])
+    _ = edit_page(mal, "Archive", [tea, altered])
+
+    edits = root.get("/admin/edits")
+    expect fields(edits, "items", ["editor", "kind", "page", "revision", "now_on"])
+      == ["Mal removed Talk 3 []", "Mal forged Talk 2 []", "Mal reworded Talk 2 [Archive]"]
+    expect edits.text_at("items.2.before.text") == question
+    expect edits.text_at("items.2.after.text") == altered
+    next = root.get("/admin/edits?limit=2").text_at("next")
+    expect fields(root.get("/admin/edits?from={next}"), "items", ["kind"]) == ["reworded"]
+    expect fields(root.get("/admin/moves"), "items", ["kind"]) == ["pasted", "moved"]
+
+    for path in ["/admin/edits", "/admin/moves"] {
+      expect ann.get(path).status() == 403 and anonymous().get(path).status() == 401
+    }
+  })
+}
+
 test "nobody else can tell that Ann subscribes" with scenarios {
   two_worlds.run(with_server, worlds => {
     (ann, bo) = (set_up_customer("ann").people[0], set_up_customer("bo").people[0])
@@ -253,7 +278,12 @@ fn set_up_customer(name: Str) -> Customer {
   _ = edit_page(owner, title, asked)
   subscribe(owner, section_of(title))
   _ = edit_page(sign_up(friend), title, asked + [":Yes, {name}. {signed(friend)}"])
-  Customer { people: [owner], leavers: [(spare, spare.new_request("POST", "/logout", ""))] }
+  Customer {
+    people: [owner],
+    staff: [log_in("Root")],
+    staff_only: ["/admin/*"],
+    leavers: [(spare, spare.new_request("POST", "/logout", ""))],
+  }
 }
 
 test "each route keeps members apart, except that pages and sections are everyone's"
