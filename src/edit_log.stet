@@ -70,7 +70,8 @@ fn compare(
     partner = pairing.partners[at]
     if partner is none { changes.push(Change { kind: :pasted, comment, after }) }
     before = partner.map(was => earlier[was].fingerprint) else state.trace(comment).fingerprint
-    if before != after {
+    if before != after
+        and state.wording(before, comment).text != state.wording(after, comment).text {
       changes.push(Change { kind: :reworded, comment, before, after })
     }
   }

@@ -6,8 +6,8 @@ import ./edit_log
 import ./section_matching
 import ./state {
   Comment, CommentId, Page, Person, Section, SectionId, Standing, StandingSection, State, Trace,
-  Wording,
 }
+import ./unsigned_lines
 import ./wikitext { Outline }
 
 // `outline` is what `text` parses as.
@@ -23,11 +23,12 @@ pub fn save(edit state: State, edit tx: Tx, saver: Person, draft: Draft) -> List
 
   known = comment_matching.identify(state, earlier, outline.comments, saver, tx.now)
   known_sections = section_matching.identify(state, title, earlier, outline, known)
-  var page = Page { revision: earlier.revision + 1, text: draft.text }
+  var page = Page { revision: earlier.revision + 1, text: draft.text, unsigned: outline.unsigned }
   for at, section in outline.sections {
     page.sections.push(StandingSection { id: known_sections[at] else tx.new_id(), section })
   }
 
+  unsigned = Set.of(earlier.unsigned.lines().map(line => copy line))
   var added = List<CommentId>()
   for at, written in outline.comments {
     wikitext.Comment { signature, fingerprint, place, section, depth, parent, .. } = written
@@ -49,7 +50,13 @@ pub fn save(edit state: State, edit tx: Tx, saver: Person, draft: Draft) -> List
     }
 
     if not state.wordings.has((fingerprint, id)) {
-      state.wordings.insert((fingerprint, id), Wording { text: written.text, signature, saver })
+      wording = match state.traces.get(id) {
+        some(last) =>
+          unsigned_lines.next_wording(written, saver, state.wording(last.fingerprint, id))
+        none => unsigned_lines.first_wording(written, saver, unsigned)
+      }
+
+      state.wordings.insert((fingerprint, id), wording)
     }
 
     page.comments.push(Standing { id, fingerprint, place, section, depth, parent })

@@ -22,6 +22,7 @@ pub data Page {
   text: Text = "",
   sections: List<StandingSection> = [],
   comments: List<Standing> = [],
+  unsigned: Text = "",  // the lines that are in no comment
 }
 
 pub data PageIndexes { comment: store.Index<CommentId>, section: store.Index<SectionId> }
@@ -69,8 +70,9 @@ pub CommentIndexes is store.Indexes<CommentId, Comment> {
   }
 }
 
-// One of the texts that a comment has had, and who first saved it.
-pub data Wording { text: Text, signature: Signature, saver: Person }
+// One of the texts that a comment has had, and who first saved it. `above` has the unsigned lines
+// that were parsed with it, but aren't part of it.
+pub data Wording { above: Text = "", text: Text, signature: Signature, saver: Person }
 
 pub data WordingIndexes { signature: store.Index<(Text, Moment)> }
 

@@ -7,8 +7,9 @@ const max_comments = 5_000
 const max_sections = 2_000
 const max_heading_bytes = 1_000
 
-// Both lists are in the page's order, and refer to their items by position.
-pub data Outline { sections: List<Section> = [], comments: List<Comment> = [] }
+// Both lists are in the page's order, and refer to their items by position. `unsigned` has the
+// lines that are in no comment, without their indentation.
+pub data Outline { sections: List<Section> = [], comments: List<Comment> = [], unsigned: Text = "" }
 
 // Comments above the first heading are in a section of level 0, which has no heading.
 pub data Section { heading: Text, level: Int, parent: Size? }
@@ -60,6 +61,7 @@ pub fn parse(page: Str) -> Outline {
   for raw in page.split('\n') {
     if read_heading(raw) is some((heading, level)) {
       outline.add_section(heading, level)
+      outline.unsigned.add(text_of(unsigned))
       unsigned.clear()
       depths.clear()
       continue
@@ -74,9 +76,9 @@ pub fn parse(page: Str) -> Outline {
     }
 
     depth = comment_depth(unsigned, line)
-    var text = ""
-    for earlier in unsigned[comment_start(unsigned, depth)..] { text.add("{earlier.text}\n") }
-    text.add(line.text)
+    start = comment_start(unsigned, depth)
+    outline.unsigned.add(text_of(unsigned[..start]))
+    text = text_of(unsigned[start..]) + line.text
 
     first = outline.comments.size - depths.size
     parent = parent_among(depths, depth).map(at => Size(first + at))
@@ -85,7 +87,14 @@ pub fn parse(page: Str) -> Outline {
     unsigned.clear()
   }
 
+  outline.unsigned.add(text_of(unsigned))
   outline
+}
+
+fn text_of(lines: [Line]) -> Text {
+  var text = ""
+  for line in lines { text.add("{line.text}\n") }
+  text
 }
 
 fn too_large(limit: error.Sentence) -> error.Error { error.new(413, limit, code: "page_too_large") }

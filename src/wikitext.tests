@@ -39,7 +39,8 @@ test "signed items under an unsigned question are separate comments" {
 }
 
 test "unsigned lines at another depth or in another section are nobody's" {
-  expect texts("lost\n== Tea ==\nlost\n:a {ann}\n::lost\n:b {ann}\n:lost") == ["a", "b"]
+  page = "1\n== Tea ==\n2\n:a {ann}\n::3\n:b {ann}\n:4"
+  expect texts(page) == ["a", "b"] and parse(page).unsigned == "1\n2\n3\n4\n"
 }
 
 test "sections nest by level, and the top of the page encloses none" {

@@ -1,0 +1,50 @@
+import ./attribution
+import ./samples { answer, question, signed, tea, Wiki }
+
+const stray = ":I am a teapot."
+
+// Ann's question, with an unsigned line under it that Bo's answer then lands below.
+fn with_stray_line() -> Wiki {
+  var wiki = Wiki()
+  _ = wiki.save("Ann", "Talk", [tea, question])
+  _ = wiki.save("Cy", "Talk", [tea, question, stray])
+  _ = wiki.save("Bo", "Talk", [tea, question, stray, answer])
+  wiki
+}
+
+fn last_quote(wiki: Wiki, title: Str) -> (Text?, Text) {
+  standing = wiki.page(title).comments.last() else panic("the page has no comments")
+  wording = wiki.state.wording(standing.fingerprint, standing.id)
+  quote = attribution.quote(wiki.state.comment(standing.id), wording)
+  (quote.author, quote.text)
+}
+
+test "a line that was already there isn't part of the reply below it, wherever they go" {
+  var wiki = with_stray_line()
+  expect last_quote(wiki, "Talk") == (some("Bo"), answer[1..])
+  _ = wiki.save("Ann", "Archive", [tea, question, stray, answer])
+  expect last_quote(wiki, "Archive") == (some("Bo"), answer[1..])
+  _ = wiki.save("Bo", "Talk", [tea, question, stray, answer.replace("cold", "hot")])
+  expect last_quote(wiki, "Talk") == (some("Bo"), answer[1..].replace("cold", "hot"))
+}
+
+test "signing or removing that line doesn't alter the reply" {
+  var wiki = with_stray_line()
+  _ = wiki.save("Cy", "Talk", [tea, question, each("", "{stray} {signed("Cy")}"), answer])
+  expect last_quote(wiki, "Talk") == (some("Bo"), answer[1..]) and wiki.state.edits.size() == 0
+}
+
+test "a line that's slipped in above a comment alters it" {
+  var wiki = with_stray_line()
+  _ = wiki.save("Mal", "Talk", [tea, question, stray, answer, ":I resign."])
+  _ = wiki.save("Mal", "Talk", [tea, question, stray, ":I resign.", answer])
+  expect last_quote(wiki, "Talk").0 is none and wiki.state.edits.size() == 1
+}
+
+test "a late signature covers all of the lines" {
+  var wiki = Wiki()
+  _ = wiki.save("Ann", "Talk", [tea, "One.", "Two."])
+  ending = "Two.{each(" ", "\n")}{signed("Ann")}"
+  _ = wiki.save("Ann", "Talk", [tea, "One.", ending])
+  expect last_quote(wiki, "Talk") == (some("Ann"), "One.\n{ending}")
+}
