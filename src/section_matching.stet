@@ -5,7 +5,14 @@ import ./state { CommentId, Page, SectionId, State }
 import ./wikitext { Outline }
 
 // A section in this save or the last, with those of its comments that aren't new.
-data Group { heading: Text, level: Int, comments: Set<CommentId> = Set() }
+data Group {
+  heading: Text,
+  level: Int,
+  comments: Set<CommentId> = Set(),
+  opener: CommentId? = none,
+}
+
+fn Group.has(self, comment: CommentId?) -> Bool { comment is some(id) and @comments.has(id) }
 
 // For each of the outline's sections, returns the known one that it is, or none if it's new.
 // `known` has the same for its comments.
@@ -21,17 +28,23 @@ pub fn identify(
     (earlier.comments[at].section, some(earlier.comments[at].id))
   })
 
-  var pairing = Pairing(written.size)
-  pair_by_comments(edit pairing, written, here)
-  pair_by_heading(edit pairing, written, here)
-  pair_by_position(edit pairing, written, here)
-
-  var ids = pairing.partners.map(partner => partner.map(at => copy earlier.sections[at].id))
-  var used = Set.of(ids.filter_map(id => id))
+  // The candidates are this page's sections, and then those that may have arrived.
+  var pairing = Pairing(written.size), candidates = Map<SectionId, Size>()
+  for at, standing in earlier.sections { candidates[standing.id] = at }
+  pair_by_comments(edit pairing, state, written, here)
+  pair_with_empty(edit pairing, written, here)
   for (_, at, id) in arrivals(state, written, pairing.free_items()) {
-    if ids[at] is none and used.add(id) { ids[at] = id }
+    next = candidates.size
+    pairing.pair(at, candidates.get_or_insert(id, next))
   }
 
+  // All of this section's comments have gone, but its heading has stayed.
+  pairing.pair_by_key(written, here, now => some(copy now.heading), was => [copy was.heading])
+  pair_by_position(edit pairing, written, here)
+
+  candidate_ids = candidates.keys()
+  var ids = pairing.partners.map(partner => partner.map(at => copy candidate_ids[at]))
+  var used = Set.of(ids.filter_map(id => id))
   for at, section in written {
     if ids[at] is none {
       ids[at] = restored_empty(state, title, section.heading, edit used)
@@ -49,13 +62,16 @@ fn group(
   var groups = sections.map(section => Group { heading: section.heading, level: section.level })
   for position in 0..comment_count {
     (section, some(id)) = comment_at(position) else continue
-    for at in wikitext.enclosing(sections, section) { groups[at].comments.add(id) }
+    for at in wikitext.enclosing(sections, section) {
+      groups[at].comments.add(id)
+      if groups[at].opener is none { groups[at].opener = id }
+    }
   }
 
   groups
 }
 
-fn pair_by_comments(edit pairing: Pairing, written: [Group], here: [Group]) {
+fn pair_by_comments(edit pairing: Pairing, state: State, written: [Group], here: [Group]) {
   var holders = Map<CommentId, List<Size>>()
   for at, section in here {
     for id in section.comments { holders.get_or_insert(id, []).push(at) }
@@ -72,17 +88,34 @@ fn pair_by_comments(edit pairing: Pairing, written: [Group], here: [Group]) {
   offers.sort_by(((item, candidate)) => {
     (now, was) = (written[item], here[candidate])
     size_gap = (now.comments.size - was.comments.size).abs()
-    (now.heading != was.heading, -shared[(item, candidate)], size_gap, now.level != was.level)
+    count = shared[(item, candidate)]
+    (now.heading != was.heading, now.opener != was.opener, -count, size_gap, now.level != was.level)
   })
 
-  // If both headings are still there, and one was empty and now the other is, then the comments
-  // were moved and nothing was renamed.
   (were_empty, are_empty) = (empty_headings(here), empty_headings(written))
+  openers = Set.of(here.filter_map(section => section.opener))
   for (item, candidate) in offers {
-    (now, was) = (written[item].heading, here[candidate].heading)
-    if now != was and were_empty.has(now) and are_empty.has(was) { continue }
+    (now, was) = (written[item], here[candidate])
+
+    // If both headings are still there, and one was empty and now the other is, then the comments
+    // were moved and nothing was renamed.
+    if now.heading != was.heading and were_empty.has(now.heading) and are_empty.has(was.heading) {
+      continue
+    }
+
+    // A section that opens as another one did has only taken some of this one's replies.
+    if not now.has(was.opener) and now.opener is some(first) {
+      if openers.has(first) or (not holders.has(first) and opens_a_section(state, first)) {
+        continue
+      }
+    }
+
     pairing.pair(item, candidate)
   }
+}
+
+fn opens_a_section(state: State, comment: Str) -> Bool {
+  state.trace(comment).sections.any(id => state.section(id).opener == comment)
 }
 
 fn empty_headings(sections: [Group]) -> Set<Text> {
@@ -94,19 +127,16 @@ fn empty_headings(sections: [Group]) -> Set<Text> {
   headings
 }
 
-fn pair_by_heading(edit pairing: Pairing, written: [Group], here: [Group]) {
-  pairing.pair_by_key(
-    written,
-    here,
-    section => some((copy section.heading, section.comments.is_empty())),
-    section => [(copy section.heading, section.comments.is_empty())],
-  )
-  pairing.pair_by_key(
-    written,
-    here,
-    section => some(copy section.heading),
-    section => [copy section.heading],
-  )
+// A section that had no comments is known by its heading. One that still has none goes first.
+fn pair_with_empty(edit pairing: Pairing, written: [Group], here: [Group]) {
+  for is_still_empty in [true, false] {
+    pairing.pair_by_key(
+      written,
+      here,
+      now => if now.comments.is_empty() == is_still_empty { some(copy now.heading) } else { none },
+      was => if was.comments.is_empty() { [copy was.heading] } else { [] },
+    )
+  }
 }
 
 // A section with no comments was renamed if a new heading has the same neighbor above or below.
@@ -153,10 +183,10 @@ fn arrivals(state: State, written: [Group], free: [Size]) -> List<(Rank, Size, S
     for id, count in shared {
       was = state.section(id)
       same_heading = now.heading == was.heading
-      has_opener = was.opener is some(opener) and now.comments.has(opener)
       goes_on = was.opener is not none and state.pages.count_by(it => it.section, id) > 0
-      if same_heading or has_opener or not goes_on {
-        offers.push(((not same_heading, not has_opener, -count, now.level != was.level), at, id))
+      if same_heading or now.has(was.opener) or not goes_on {
+        rank = (now.opener != was.opener, not same_heading, -count, now.level != was.level)
+        offers.push((rank, at, id))
       }
     }
   }

@@ -63,3 +63,32 @@ test "taking one reply elsewhere starts a new section" {
   _ = wiki.save("Cy", "Other", [milk, answer])
   expect wiki.section_ids("Other") != wiki.section_ids("Talk")
 }
+
+test "a reply that's moved between sections with one heading doesn't swap them" {
+  expect follow([[tea, question, tea, other, answer], [tea, question, answer, tea, other]])
+    == [0, 1]
+}
+
+test "a restored section isn't taken for the one that had its heading meanwhile" {
+  expect follow([[tea, question], [], [tea, other], [tea, question]]) == [0]
+}
+
+test "a restored section isn't taken for one that its reply has been in" {
+  first = [tea, question, answer]
+  renamed = [milk, question, answer, tea, other]
+  expect follow([first, renamed, [milk, question, tea, other, answer], [], first]) == [0]
+}
+
+test "a heading that comes with a reply doesn't outweigh the opening comment" {
+  expect follow([[tea, question, milk, other, answer], [milk, question, answer, tea, other]])
+    == [0, 1]
+}
+
+test "giving the top comment its own heading leaves the rest where they were" {
+  expect follow([[tea, other, question, answer], [milk, other, tea, question, answer]]) == [-1, 0]
+}
+
+test "a restored section isn't taken for the one that it gets a reply back from" {
+  first = [tea, question, answer]
+  expect follow([first, [tea, question, milk, other, answer], [milk, other, answer], first]) == [0]
+}
