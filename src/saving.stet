@@ -3,6 +3,7 @@ import error
 import server/saved_state { Tx }
 import ./comment_matching
 import ./edit_log
+import ./quota
 import ./section_matching
 import ./state {
   Comment, CommentId, Page, Person, Section, SectionId, Standing, StandingSection, State, Trace,
@@ -21,6 +22,7 @@ pub fn save(edit state: State, edit tx: Tx, saver: Person, draft: Draft) -> List
     fail error.conflict("base_revision isn't the page's latest revision", code: "edit_conflict")
   }
 
+  rows_before = quota.row_count(state)
   known = comment_matching.identify(state, earlier, outline.comments, saver, tx.now)
   known_sections = section_matching.identify(state, title, earlier, outline, known)
   var page = Page { revision: earlier.revision + 1, text: draft.text, unsigned: outline.unsigned }
@@ -28,44 +30,62 @@ pub fn save(edit state: State, edit tx: Tx, saver: Person, draft: Draft) -> List
     page.sections.push(StandingSection { id: known_sections[at] else tx.new_id(), section })
   }
 
-  unsigned = Set.of(earlier.unsigned.lines().map(line => copy line))
   var added = List<CommentId>()
   for at, written in outline.comments {
     wikitext.Comment { signature, fingerprint, place, section, depth, parent, .. } = written
     id = known[at] else tx.new_id()
-    if known[at] is none {
-      sections = section_ids(outline, page, section)
-      reply_to = parent.map(above => page.comments[above].id)
-      state.comments.insert(id, Comment {
-        signature,
-        saver,
-        saved_at: tx.now,
-        page: title,
-        fingerprint,
-        reply_to,
-        sections,
-      })
-
-      added.push(id)
-    }
-
-    if not state.wordings.has((fingerprint, id)) {
-      wording = match state.traces.get(id) {
-        some(last) =>
-          unsigned_lines.next_wording(written, saver, state.wording(last.fingerprint, id))
-        none => unsigned_lines.first_wording(written, saver, unsigned)
-      }
-
-      state.wordings.insert((fingerprint, id), wording)
-    }
-
     page.comments.push(Standing { id, fingerprint, place, section, depth, parent })
+    if known[at] is not none { continue }
+    sections = section_ids(outline, page, section)
+    reply_to = parent.map(above => page.comments[above].id)
+    comment = Comment {
+      signature,
+      saver,
+      saved_at: tx.now,
+      page: title,
+      fingerprint,
+      reply_to,
+      sections,
+    }
+
+    state.comments.insert(id, comment)
+    added.push(id)
   }
 
+  wording_bytes = add_wordings(edit state, saver, earlier, outline, page)
   edit_log.record(edit state, edit tx, saver, title, earlier, page, Set.of(added))
   remember(edit state, title, outline, page)
   state.pages.put(title, page)
+
+  page_growth = max(draft.text.size - earlier.text.size, 0)
+  rows = quota.row_count(state) - rows_before
+  quota.charge(edit state, saver.id, tx.now, rows, page_growth + wording_bytes)
   added
+}
+
+// Stores each text that its comment hasn't had before, and returns their total size.
+fn add_wordings(
+  edit state: State,
+  saver: Person,
+  earlier: Page,
+  outline: Outline,
+  page: Page,
+) -> Int {
+  unsigned = Set.of(earlier.unsigned.lines().map(line => copy line))
+  var bytes = 0
+  for at, written in outline.comments {
+    id = page.comments[at].id
+    if state.wordings.has((written.fingerprint, id)) { continue }
+    wording = match state.traces.get(id) {
+      some(last) => unsigned_lines.next_wording(written, saver, state.wording(last.fingerprint, id))
+      none => unsigned_lines.first_wording(written, saver, unsigned)
+    }
+
+    state.wordings.insert((written.fingerprint, id), wording)
+    bytes += written.text.size
+  }
+
+  bytes
 }
 
 // The ids of a section and of those that it's nested in.

@@ -1,4 +1,5 @@
 // The stored data, and the rules that every change to it follows.
+import time
 import server/private_rows { Private }
 import server/saved_state { Tx }
 import server/store
@@ -129,6 +130,9 @@ pub EditIndexes is store.Indexes<Text, Edit> {
   }
 }
 
+// What a member's saves have added to the store on one day.
+pub data Usage { day: time.Date, bytes: Int }
+
 pub type State {
   pub pages: store.Table<Text, Page, store.InMemory, PageIndexes> = store.Table(),  // by title
   pub comments: store.Table<CommentId, Comment, store.InMemory, CommentIndexes> = store.Table(),
@@ -137,6 +141,7 @@ pub type State {
   pub traces: store.Table<CommentId, Trace> = store.Table(),
   pub sections: store.Table<SectionId, Section, store.InMemory, SectionIndexes> = store.Table(),
   pub edits: store.Table<Text, Edit, store.InMemory, EditIndexes> = store.Table(),
+  pub usage: store.Table<Text, Usage> = store.Table(),  // by member
   // by member
   pub subscriptions: store.Table<(Text, SectionId), Private<Subscription>> = store.Table(),
 }
@@ -179,7 +184,8 @@ pub State is saved_state.Stored {
 
   fn rules(before: State, after: State, edit tx: Tx) {
     // A new table won't compile until it's listed here. Give it a rule, or write `name: _`.
-    State { pages, comments, wordings, traces: _, sections: _, edits, subscriptions } = after
+    State { pages, comments, wordings, traces: _, sections: _, edits, usage: _, subscriptions } =
+      after
 
     in_order = pages.all_changes(before.pages, (_, earlier, later) => {
       later is some(page) and page.revision - 1 == (earlier?.revision else 0)

@@ -1,0 +1,31 @@
+// Limits how much one member's saves may add to the store in a day. Comments are kept for good, so
+// without it one member could fill the server.
+import error
+import time
+import ./state { State, Usage }
+
+const bytes_per_day = 100_000_000
+
+// Roughly what a row takes with its indexes, apart from any long text.
+const bytes_per_row = 500
+
+pub fn row_count(state: State) -> Int {
+  state.pages.size()
+    + state.comments.size()
+    + state.wordings.size()
+    + state.traces.size()
+    + state.sections.size()
+    + state.edits.size()
+}
+
+// Counts what a save has added, and fails if that's over the limit.
+pub fn charge(edit state: State, member: Str, now: Moment, rows: Int, text_bytes: Int) {
+  day = time.date(now)
+  used = if state.usage.get(member) is some(usage) and usage.day == day { usage.bytes } else { 0 }
+  bytes = used + rows * bytes_per_row + text_bytes
+  if bytes > bytes_per_day {
+    fail error.new(429, "your saves have added too much today", code: "over_quota")
+  }
+
+  state.usage.put(member, Usage { day, bytes })
+}

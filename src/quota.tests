@@ -1,0 +1,16 @@
+import ./samples { discussion, signed }
+
+test "a member who has added too much can still save what adds nothing, and starts again next day" {
+  var wiki = discussion()
+  charge(edit wiki.state, "Cy", wiki.tx.now, 0, bytes_per_day)
+  same: List<Text> = [wiki.page("Talk").text]
+  expect wiki.save("Cy", "Talk", same) == []
+  expect wiki.save("Cy", "Talk", same + ["Hello. {signed("Cy")}"]) fails error.Error {
+    status: 429,
+    ..,
+  }
+
+  expect wiki.save("Bo", "Other", ["Goodbye. {signed("Bo", 5)}"]).size == 1
+  wiki.wait(24h)
+  expect wiki.save("Cy", "Another", ["Again. {signed("Cy", 5)}"]).size == 1
+}
