@@ -5,18 +5,18 @@ import fnv
 const threshold = 60
 
 // A text, prepared so that comparing it takes one pass.
-pub type Profile { text: Text, words: List<Word> }  // `words` is sorted
+pub type Profile { text: Text, words: List<Word>, word_bytes: Int }  // `words` is sorted
 
 data Word is Ordered { hash: u64, size: Int }
 
 pub fn Profile.new(text: Str) -> Profile {
   words = text.words().map(word => Word { hash: fnv.hash_64(word), size: word.size })
-  Profile { text, words: words.sorted() }
+  Profile { text, words: words.sorted(), word_bytes: words.sum(word => word.size) }
 }
 
 // Returns a percentage that ranks how alike the two are, or none if they aren't.
 pub fn Profile.likeness(self, other: Profile) -> Int? {
-  best = max(shared_ends(@text, other.text), shared_words(@words, other.words))
+  best = max(shared_ends(@text, other.text), shared_words(self, other))
   if best >= threshold { return best }
   if adds_lines(@text, other.text) or adds_lines(other.text, @text) { threshold } else { none }
 }
@@ -31,7 +31,12 @@ fn shared_ends(a: [u8], b: [u8]) -> Int {
 }
 
 // This finds changes that are spread through a longer comment. Short words count for less.
-fn shared_words(a: [Word], b: [Word]) -> Int {
+fn shared_words(one: Profile, other: Profile) -> Int {
+  // A long text isn't read through for each short one that can't be like it.
+  total = one.word_bytes + other.word_bytes
+  if percentage(2 * min(one.word_bytes, other.word_bytes), total) < threshold { return 0 }
+
+  (a, b) = (one.words[..], other.words[..])
   var i = 0, j = 0, shared = 0
   while i < a.size and j < b.size {
     if a[i] == b[j] {
@@ -45,7 +50,7 @@ fn shared_words(a: [Word], b: [Word]) -> Int {
     }
   }
 
-  percentage(2 * shared, a.sum(word => word.size) + b.sum(word => word.size))
+  percentage(2 * shared, total)
 }
 
 fn percentage(part: Int, whole: Int) -> Int {

@@ -15,8 +15,8 @@ const max_page_bytes = 2 << 20
 pub fn add_routes(edit router: http.Router<Text>) {
   router.read("GET /pages/:title*", show)
 
-  // JSON can take six bytes to spell one.
-  router.with(http.Options { max_body: 6 * max_page_bytes + 1024 }, group => {
+  // JSON can take six bytes to spell one. The largest saves take about half a second.
+  router.with(http.Options { max_body: 6 * max_page_bytes + 1024, cpu: 5s }, group => {
     group.write("PUT /pages/:title*", save)
   })
 }

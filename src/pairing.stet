@@ -1,6 +1,10 @@
 // Pairs the things in a new save, its items, with the known things that they might be, its
 // candidates. Both are given by position. Callers try their strongest evidence first, since a pair
 // is never undone.
+import error
+
+// Other saves have to wait while these are made.
+const max_comparisons = 250_000
 
 pub type Pairing { pub readonly partners: List<Size?>, taken: Set<Size> }
 
@@ -60,6 +64,11 @@ pub fn Pairing.pair_by_score<I, C, K: Key + Copy + Owned>(
   var groups = Map<K, List<Size>>()
   for at, candidate in candidates {
     if not @taken.has(at) { groups.get_or_insert(candidate_key(candidate), []).push(at) }
+  }
+
+  comparisons = @free_items().sum(item => groups.get(item_key(items[item]))?.size else 0)
+  if comparisons > max_comparisons {
+    fail error.new(422, "this changes too many look-alike comments at once", code: "too_complex")
   }
 
   var offers = List<(Int, Size, Size)>()

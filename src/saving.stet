@@ -93,6 +93,10 @@ fn section_ids(outline: Outline, page: Page, section: Size) -> List<SectionId> {
   wikitext.enclosing(outline.sections, section).map(at => page.sections[at].id)
 }
 
+// Only a comment that's pasted far and wide reaches this, and the sections that it began in are
+// kept.
+const max_sections_traced = 50
+
 // Notes how each comment and section now looks. It writes only what has changed, since most of a
 // page seldom does.
 fn remember(edit state: State, title: Str, outline: Outline, page: Page) {
@@ -102,7 +106,7 @@ fn remember(edit state: State, title: Str, outline: Outline, page: Page) {
     last = state.traces.get(id)
     var seen = Trace { fingerprint, place, sections: last?.sections else [] }
     for section in section_ids(outline, page, standing.section) {
-      seen.sections.push_unique(section)
+      if seen.sections.size < max_sections_traced { seen.sections.push_unique(section) }
       if not openers.has(section) { openers[section] = id }
     }
 

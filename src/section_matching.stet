@@ -44,15 +44,13 @@ pub fn identify(
 
   candidate_ids = candidates.keys()
   var ids = pairing.partners.map(partner => partner.map(at => copy candidate_ids[at]))
-  var used = Set.of(ids.filter_map(id => id))
-  for at, section in written {
-    if ids[at] is none {
-      ids[at] = restored_empty(state, title, section.heading, edit used)
-    }
-  }
-
+  restore_empty(edit ids, state, title, written)
   ids
 }
+
+// A comment that's pasted all over a page says little about its sections, and weighing every copy
+// against every other would take too long.
+const max_copies_weighed = 3
 
 fn group(
   sections: [wikitext.Section],
@@ -60,8 +58,11 @@ fn group(
   comment_at: fn(Size) -> (Size, CommentId?),
 ) -> List<Group> {
   var groups = sections.map(section => Group { heading: section.heading, level: section.level })
+  var copies = Map<CommentId, Int>()
   for position in 0..comment_count {
     (section, some(id)) = comment_at(position) else continue
+    copies.increment(id)
+    if copies[id] > max_copies_weighed { continue }
     for at in wikitext.enclosing(sections, section) {
       groups[at].comments.add(id)
       if groups[at].opener is none { groups[at].opener = id }
@@ -195,10 +196,16 @@ fn arrivals(state: State, written: [Group], free: [Size]) -> List<(Rank, Size, S
 }
 
 // A section that had no comments when it was removed can only be known by its heading.
-fn restored_empty(state: State, title: Str, heading: Str, edit used: Set<SectionId>) -> SectionId? {
-  for row in state.sections.all_with_key(it => it.empty, (title, heading)) {
-    if used.add(row.key()) { return row.key() }
-  }
+fn restore_empty(edit ids: List<SectionId?>, state: State, title: Str, written: [Group]) {
+  used = Set.of(ids.filter_map(id => id))
+  var removed = Map<Text, List<SectionId>>()  // by heading, with the oldest last
+  for at, section in written {
+    if ids[at] is not none { continue }
+    edit waiting = removed.get_or_insert_by(section.heading, () => {
+      rows = state.sections.all_with_key(it => it.empty, (title, section.heading))
+      rows.reversed().keys().filter(id => not used.has(id))
+    })
 
-  none
+    ids[at] = waiting.pop()
+  }
 }

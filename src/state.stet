@@ -87,7 +87,7 @@ pub WordingIndexes is store.Indexes<(Fingerprint, CommentId), Wording> {
 pub data Trace {
   fingerprint: Fingerprint,
   place: Fingerprint,
-  sections: List<SectionId> = [],  // each one that it has ever been in
+  sections: List<SectionId> = [],  // those that it has been in
 }
 
 // How a section was last seen. `opener` is its first comment, which may be in a subsection.

@@ -1,0 +1,146 @@
+#!/usr/bin/env python3
+"""Runs the built server on the largest pages that it allows, and kills it to see what it kept."""
+import json
+import os
+import subprocess
+import time
+import urllib.error
+import urllib.request
+
+MAX_BYTES, MAX_COMMENTS, MAX_SECTIONS = 2 << 20, 5_000, 2_000
+PASSWORD = "a long password"
+
+
+def start():
+    settings = dict(os.environ, ADMIN_NAME="Root", ADMIN_PASSWORD=PASSWORD)
+    server = subprocess.Popen([os.environ["PROGRAM"]], env=settings, stdout=subprocess.PIPE)
+    assert server.stdout.readline(), "the server didn't start"
+    return server
+
+
+def call(token, method, path, body=None, expected=200):
+    headers = {"Content-Type": "application/json"}
+    if token:
+        headers["Authorization"] = "Bearer " + token
+    data = None if body is None else json.dumps(body).encode()
+    request = urllib.request.Request(os.environ["URL"] + path, data, headers, method=method)
+    began = time.monotonic()
+    try:
+        response = urllib.request.urlopen(request, timeout=60)
+    except urllib.error.HTTPError as refusal:
+        response = refusal
+    reply = response.read()
+    if time.monotonic() - began > 0.1:
+        print(f"{time.monotonic() - began:5.2f} s {method} {path}")
+    assert response.status == expected, (method, path, response.status, reply[:200])
+    return json.loads(reply) if reply else None
+
+
+def join(name):
+    return call(None, "POST", "/join", {"name": name, "password": PASSWORD})["token"]
+
+
+revisions = {}
+
+
+def save(token, title, text, expected=200):
+    body = {"base_revision": revisions.get(title, 0), "text": text}
+    saved = call(token, "PUT", "/pages/" + title, body, expected)
+    if expected == 200:
+        revisions[title] = saved["revision"]
+        return len(saved["new_comments"])
+
+
+def signed(name, minute):
+    at = time.gmtime(1_800_000_000 + 60 * minute)
+    return f"{name} {time.strftime('%H:%M, %d %B %Y', at)} (UTC)"
+
+
+def discussion(heading, word, comment_count):
+    """Bo's comments, dealt out among the most sections that a page may have."""
+    lines = []
+    for section in range(MAX_SECTIONS):
+        marks = "=" * (2 + section % 5)
+        lines.append(f"{marks} {heading} {section} {marks}")
+        for depth, number in enumerate(range(section, comment_count, MAX_SECTIONS)):
+            words = " ".join(f"{(number + 1) * n % 9973}" for n in range(1, 73))
+            lines.append(f"{':' * depth}{word} {words} {signed('Bo', number)}")
+    text = "\n".join(lines) + "\n"
+    assert len(text) <= MAX_BYTES
+    return text.ljust(MAX_BYTES)
+
+
+def count(token, path):
+    total, cursor = 0, ""
+    while cursor is not None:
+        part = call(token, "GET", f"{path}?limit=200&from={cursor}")
+        total, cursor = total + len(part["items"]), part["next"]
+    return total
+
+
+def main():
+    server = start()
+    try:
+        ann, bo, cy = join("Ann"), join("Bo"), join("Cy")
+        assert save(bo, "Talk", discussion("Topic", "Teh", MAX_SECTIONS)) == MAX_SECTIONS
+        for section in call(None, "GET", "/pages/Talk")["sections"]:
+            call(ann, "PUT", "/subscriptions/" + section["id"], expected=204)
+
+        replies = MAX_COMMENTS - MAX_SECTIONS
+        assert save(bo, "Talk", discussion("Topic", "Teh", MAX_COMMENTS)) == replies
+
+        # Every comment is corrected and every heading renamed, first in place and then on the way
+        # to the archive.
+        assert save(cy, "Talk", discussion("Subject", "The", MAX_COMMENTS)) == 0
+        assert save(cy, "Talk", "") == 0
+        assert save(cy, "Archive", discussion("Old", "Then", MAX_COMMENTS)) == 0
+        save(cy, "Archive", "x" * (MAX_BYTES + 1), expected=400)
+
+        # These are the shapes that make the most work for their size.
+        awkward = {
+            "Twins": f":Done. {signed('Ann', 0)}\n" * MAX_COMMENTS,
+            "Headings": "== A ==\n" * (MAX_SECTIONS - 1),
+            "Unsigned": "".join(f"{n:x}\n" for n in range(MAX_BYTES // 6)),
+            "Lines": "a\n" * (MAX_BYTES // 2 - 20) + signed("Ann", 1),
+            "Dashes": "-" * (MAX_BYTES - 50) + signed("Ann", 2),
+            "Escapes": "\x01" * (MAX_BYTES - 50) + " " + signed("Ann", 3),
+        }
+        for title, text in awkward.items():
+            save(ann, title, text)
+            assert save(ann, title, "b" + text) == 0
+            assert save(ann, title, "") == 0 and save(ann, title, text) == 0
+            assert call(None, "GET", "/pages/" + title)["text"] == text
+
+        copies = f"== A ==\nHello. {signed('Ann', 4)}\n"
+        assert [save(ann, "Copies", copies * n) for n in (1, MAX_SECTIONS, MAX_SECTIONS)] == [1, 0, 0]
+
+        # Comments with one signature are all compared with each other, up to a limit.
+        def look_alikes(word, count):
+            return "".join(f"{word} {n} {'so ' * 100}{signed('Ann', 5)}\n" for n in range(count))
+
+        assert save(ann, "Alike", look_alikes("Teh", 500)) == 500
+        assert save(ann, "Alike", look_alikes("The", 500)) == 0
+        save(ann, "Alike", look_alikes("Then", 501), expected=422)
+        assert save(ann, "Uneven", "so " * (MAX_BYTES // 3 - 20) + signed("Ann", 6)) == 1
+        short = "".join(f"{n} {signed('Ann', 6)}\n" for n in range(MAX_COMMENTS))
+        assert save(ann, "Uneven", short) == MAX_COMMENTS - 1
+
+        server.kill()
+        server.wait()
+        server = start()
+        assert count(ann, "/inbox") == replies
+        assert count(ann, "/subscriptions") == MAX_SECTIONS
+        root = call(None, "POST", "/login", {"name": "Root", "password": PASSWORD})["token"]
+        assert count(root, "/admin/edits") == count(root, "/admin/moves") == 2 * MAX_COMMENTS
+        newest = call(ann, "GET", "/inbox")["items"][0]
+        assert newest["now_on"] == ["Archive"] and newest["text"].startswith("Teh ")
+        call(ann, "POST", "/inbox/clear", {"through": newest["id"]}, 204)
+        assert count(ann, "/inbox") == 0
+
+        server.terminate()
+        assert server.wait(timeout=20) == 0
+    finally:
+        server.kill()
+
+
+main()
