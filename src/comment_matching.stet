@@ -15,6 +15,12 @@ pub fn identify(
   saver: Person,
   now: Moment,
 ) -> List<CommentId?> {
+  claim if succeeds {
+    result.size == written.size and every at in 0..written.size {
+      if result[at] is none { state.wordings.count_under(written[at].fingerprint) == 0 }
+    }
+  }
+
   var pairing = Pairing(written.size)
   var candidates = earlier.comments.map(standing => {
     Candidate { id: standing.id, place: standing.place, fingerprints: [standing.fingerprint] }
@@ -47,7 +53,10 @@ pub fn identify(
     }
   }
 
-  for at, id in edit_matching.identify(state, left) { known[positions[at]] = id }
+  for at, id in edit_matching.identify(state, left) {
+    if id is not none { known[positions[at]] = id }
+  }
+
   known
 }
 
@@ -88,5 +97,8 @@ fn add_history(edit candidates: List<Candidate>, state: State, fingerprints: [Fi
 
 // A known text that's left without a partner is one more copy of the comment that first had it.
 fn first_with(state: State, fingerprint: Fingerprint) -> CommentId? {
-  state.wordings.all().under(fingerprint).limit(1).keys().first()?.1
+  claim (result is none) == (state.wordings.count_under(fingerprint) == 0)
+
+  if state.wordings.count_under(fingerprint) == 0 { return none }
+  state.wordings.all().under(fingerprint).limit(1).keys()[0].1
 }

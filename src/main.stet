@@ -1,4 +1,15 @@
 // A service that works out who replied to whom from successive saves of discussion pages.
+//
+// A save is parsed by wikitext.stet, and saving.stet then compares it with what's known. Each rule
+// in NOTES.md is enforced here:
+// 1. A move isn't new: comment_matching.stet, edit_matching.stet and `State.rules`.
+// 2. A subscription survives a renaming: it names a section's id, which section_matching.stet
+//    keeps.
+// 3. No words are put in anyone's mouth: attribution.stet, and `CommentIndexes` in state.stet.
+// 4. Each new comment arrives once: an inbox is read from rows that never change (inbox.stet).
+// 5. Edits to others' words are listed: edit_log.stet and `State.rules`.
+// 6. No save is lost: `saving.save` checks its base revision in the change that stores it.
+// 7. Subscriptions are private: access.stet, the claim below and `State.rules`.
 
 import cores
 import settings

@@ -32,6 +32,12 @@ pub fn save(edit state: State, edit tx: Tx, saver: Person, draft: Draft) -> List
 
   var added = List<CommentId>()
   for at, written in outline.comments {
+    invariant every key: Text {
+      if state.comments.row(key) is some(row) and (old state).comments.row(key) is none {
+        (old state).wordings.count_under(row.fingerprint) == 0
+      }
+    }
+
     wikitext.Comment { signature, fingerprint, place, section, depth, parent, .. } = written
     id = known[at] else tx.new_id()
     page.comments.push(Standing { id, fingerprint, place, section, depth, parent })

@@ -191,21 +191,26 @@ pub State is saved_state.Stored {
       later is some(page) and page.revision - 1 == (earlier?.revision else 0)
     })
 
-    tx.guard_rule("each save of a page is its next revision", in_order)
+    kept_in_order = tx.keeps_rule("each save of a page is its next revision", in_order)
+    proved require kept_in_order
 
-    is_kept = comments.all_old_rows(before.comments, _ => false)
+    unchanged = comments.all_old_rows(before.comments, _ => false)
       and wordings.all_old_rows(before.wordings, _ => false)
-    tx.guard_rule("what was once saved is kept as it was", is_kept)
+    kept_unchanged = tx.keeps_rule("what was once saved is kept as it was", unchanged)
+    proved require kept_unchanged
 
     true_saver =
       comments.all_new_values(before.comments, row => row.saver.id, id => id == tx.user_id)
-    tx.guard_rule("a comment records who really saved it", true_saver)
+    kept_true_saver = tx.keeps_rule("a comment records who really saved it", true_saver)
+    proved require kept_true_saver
 
-    truly_new = comments.all_changes(before.comments, (_, _, later) => {
-      later is some(comment) and before.wordings.count_under(comment.fingerprint) == 0
+    truly_new = comments.all_changes(before.comments, (_, earlier, later) => {
+      (none, some(added)) = (earlier, later) else return true
+      before.wordings.count_under(added.fingerprint) == 0
     })
 
-    tx.guard_rule("a text that was saved before is never a new comment", truly_new)
+    kept_truly_new = tx.keeps_rule("a text that was saved before is never a new comment", truly_new)
+    proved require kept_truly_new
 
     true_log = edits.all_changes(before.edits, (_, earlier, later) => match (earlier, later) {
       (none, some(added)) => added.editor.id == tx.user_id
@@ -215,13 +220,16 @@ pub State is saved_state.Stored {
       (_, none) => false
     })
 
-    tx.guard_rule("a logged edit is kept, though its editor may complete a move", true_log)
+    kept_true_log =
+      tx.keeps_rule("a logged edit is kept, though its editor may complete a move", true_log)
+    proved require kept_true_log
 
     only_own = subscriptions.all_changes(before.subscriptions, ((member, _), _, later) => {
       member == tx.user_id and (later is none or later?.owner == tx.user_id)
     })
 
-    tx.guard_rule("a member can change only their own subscriptions", only_own)
+    kept_only_own = tx.keeps_rule("a member can change only their own subscriptions", only_own)
+    proved require kept_only_own
 
     tx.guard_rule(
       "a member has at most 5,000 subscriptions",
