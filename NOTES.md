@@ -22,3 +22,57 @@
 6. A save never wipes out another that its editor hasn't seen, and one that was acknowledged is
    never lost.
 7. Only I can see or change my subscriptions and my inbox.
+
+## Other rules
+
+**Names and signatures**
+- A name is one word, with no brackets, bars or long dashes, and doesn't begin with a hyphen. An
+  account can't be renamed or deleted.
+- A signature's name is compared without regard to ASCII case. In a link it's the target that
+  counts, and not the label. A plain name may follow a dash, as in `--Ann`.
+- A signature has to end its line. Its time has to be a real one, but isn't checked against the
+  clock. Other markup, including `~~~~`, is just text.
+
+**What a comment is**
+- It's as deep as its signed line, and takes in the unsigned lines above, back to the first at that
+  depth with none further out in between. It may also end in the last item of its own list.
+- Unsigned lines that the page already had aren't presented as part of a new comment below them,
+  unless the save only adds the signature. Unsigned text is nobody's, so edits to it aren't listed.
+- Spacing, line breaks and indentation aren't changes to a comment's words.
+
+**What counts as an edit, and so isn't new.** Words are alike if about 60% of them are the same.
+- Any text with the signature of a comment that leaves the page in the same save.
+- Words that are alike, in the same place and under the same name, with a new time.
+- Words that are alike, with the signature of a comment that's on another page or on none. If it's
+  on none, the same place is enough. A place is the parent comment, or else the heading.
+- But for ten minutes, an author's like words in a different place on a second page are a new
+  comment, unless other moved comments come with them.
+- A forged comment stays flagged. If its supposed signer writes unlike words under that signature,
+  they're a new comment.
+- An author who edits their altered comment makes all of its words their own again.
+
+**Sections and inboxes**
+- A section is known by its comments, then by its heading, and if it has no comments by its
+  neighbors. So a new heading in the place of an empty section counts as a renaming.
+- A subscription follows its section to other pages, and covers its subsections. If a section is
+  merged into another, its subscription is quiet until it's split off again. A second copy of a
+  section on the same page is a different section.
+- An inbox never has its owner's comments, or any from before they subscribed. It shows a comment
+  as it was first saved, even if that's since been changed or removed. Unsubscribing keeps what has
+  arrived.
+
+**The administrators' lists**
+- Authors' changes to their own comments aren't listed, nor are moves within a page.
+- A removal is a move if the comment is also on another page, or if the next thing that happens to
+  it is that the same editor pastes it on another page.
+
+**Limits**
+- A title has 1 to 255 bytes, and its case counts. A page has up to 2 MiB (400 if it has more), 5,000
+  comments and 2,000 sections, with headings of up to 1,000 bytes (413). Only its latest revision is
+  kept, along with every wording of its comments.
+- A save that needs over 250,000 comparisons, as when it edits over 500 comments that share one
+  signature, gets 422.
+- A member's saves may add about 100 MB in a UTC day (429).
+- A member may have 5,000 subscriptions, counting ended ones that still have comments in the inbox
+  (409).
+- `now_on` names at most 20 pages.

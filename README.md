@@ -1,4 +1,92 @@
 # Talk Page Reply Finder
 
-An HTTP service that works out who replied to whom from successive saves of a discussion page, and
-fills subscribers' inboxes.
+An HTTP service that works out who replied to whom from successive saves of freely editable
+discussion pages. Subscribers get the truly new comments in their inboxes, and administrators get a
+list of edits to other people's words.
+
+## Running it
+
+    stet build
+    ADMIN_NAME=Root ADMIN_PASSWORD='a long secret' tmp/main
+
+It listens on 127.0.0.1:8080 and keeps its data in data/, unless HOST, PORT and DATA say otherwise.
+To add another administrator, start it with another ADMIN_NAME.
+
+Here Ann asks a question and subscribes to it, and Bo renames the section as he answers:
+
+    url=127.0.0.1:8080
+    pick() { python3 -c "import json, sys; print(json.load(sys.stdin)$1)"; }
+    join() { curl -s $url/join --json '{"name": "'$1'", "password": "a long password"}' | pick '["token"]'; }
+    ann="Authorization: Bearer $(join Ann)"
+    bo="Authorization: Bearer $(join Bo)"
+
+    curl -s -X PUT $url/pages/Talk:Tea -H "$ann" --json '{"base_revision": 0, "text":
+      "== Milk ==\nFirst or last? Ann 09:00, 7 January 2027 (UTC)"}'
+    section=$(curl -s $url/pages/Talk:Tea | pick '["sections"][0]["id"]')
+    curl -s -X PUT $url/subscriptions/$section -H "$ann"
+
+    curl -s -X PUT $url/pages/Talk:Tea -H "$bo" --json '{"base_revision": 1, "text":
+      "== Pouring ==\nFirst or last? Ann 09:00, 7 January 2027 (UTC)\n:Last. Bo 09:05, 7 January 2027 (UTC)"}'
+    curl -s $url/inbox -H "$ann"
+
+## Pages
+
+A line such as `== Tea ==` starts a section, and more `=` signs make a subsection. Lines are
+indented with `:`, `*` or `#`. A comment is one or more lines, and its last ends in a signature:
+
+    Ann 09:00, 7 January 2027 (UTC)
+    [[User:Ann|Ann]] ([[User talk:Ann|talk]]) 09:00, 7 January 2027 (UTC)
+
+It answers the nearest comment above it in its section that's indented less. NOTES.md has the rest.
+
+## Routes
+
+| Route | Who | What it does |
+|-|-|-|
+| `POST /join`, `POST /login` | anyone | Takes `name` and `password`, and returns a bearer `token` |
+| `POST /logout` | members | Ends the session |
+| `GET /pages/TITLE` | anyone | The `text`, its `revision`, and its `sections` with their `comments`. Send a slash in a title as %2F |
+| `PUT /pages/TITLE` | members | Saves `text` over `base_revision`, which is 0 for a new page, or gets 409 if that isn't the latest. Returns the `revision`, `new_comments` and `forged_comments` |
+| `PUT`, `DELETE /subscriptions/SECTION` | members | Subscribes to a section by its id, or unsubscribes |
+| `GET /subscriptions` | members | Each section's present `heading`, and the pages that it's `now_on` |
+| `GET /inbox` | members | New comments, newest first, with `reply_to` and `is_reply_to_you` |
+| `POST /inbox/clear` | members | Drops the comment whose id is `through`, and all earlier ones |
+| `GET /admin/edits` | administrators | Who `reworded`, `removed` or `forged` whose comment, with the words `before` and `after` |
+| `GET /admin/moves` | administrators | Who `moved` someone's comment off a page, or `pasted` it onto one |
+| `GET /healthz` | anyone | Whether it's up |
+
+A list has `items` and `next`. Pass `next` as `?from=` for more, and `?limit=` for up to 200 at once.
+
+A comment has an `author` only if its words are that person's own. Otherwise its `flag` is `forged`
+(it was first saved by someone other than its signer) or `altered` (someone else has changed it),
+and `saved_by` says who saved those words. On a page, `parent` is the comment that it stands under
+now, and `reply_to` is the one that it answered when it was first saved.
+
+## How sure it is
+
+**Proved**
+- Once a comment's text is on record, from any page, it never becomes a new comment again, and the
+  record of a comment's first save never changes. Recording each text, telling that two are the
+  same, and recognizing a comment that's edited as it's moved are only tested.
+- A comment's record has the account that really saved it. It's flagged as forged exactly when the
+  name in its signature isn't the saver's, and a flagged comment has no author. Reading the
+  signature, looking up the saver's name, recording who saved each wording, and keeping forgeries
+  out of inboxes are only tested.
+- An administrators' entry names the account that made the save, and is never deleted. It can only
+  change from a removal to a move, by that same editor's save. That each edit gets an entry is only
+  tested.
+- Only a member can change their subscriptions, and a subscription's row can only be opened for its
+  member. That nobody can tell that it exists is only tested.
+- A page is never deleted, and its revision goes up by one with each change. Refusing a stale save
+  is only tested.
+
+**Only tested**
+- Parsing, finding a comment's parent, and following a section through renames and moves.
+- That a subscriber gets each new comment exactly once. Random sessions of replying, forging,
+  correcting, renaming, archiving and reverting are compared with a model that knows what each
+  editor really did.
+- Saves at the same time, crashes and disk faults, in simulation, and who may call each route.
+- The largest pages, in the built server (test/largest.py). One takes about half a second to save,
+  and other writes wait for it.
+
+**Checked at run time:** the size limits and quotas in NOTES.md.
