@@ -259,6 +259,72 @@ test "only administrators see the edits to other people's words" with scenarios 
   })
 }
 
+const five_past = "09:05, 7 January 2027 (UTC)"
+const milk: List<Text> = ["== Milk ==", "First or last? Ann 09:00, 7 January 2027 (UTC)"]
+
+// Ann subscribes to her question, and the editor adds this line under it. Returns Ann and the save.
+fn reply_to_ann(editor: Str, line: Str) -> (TestClient, Reply) {
+  ann = sign_up("Ann")
+  _ = edit_page(ann, "Talk", milk)
+  subscribe(ann, section_of("Talk"))
+  (ann, edit_page(sign_up(editor), "Talk", milk + ["{line} {five_past}"]))
+}
+
+// How many of a save's comments are new, and how many are forged.
+fn counts(saved: Reply) -> (Int, Int) {
+  (saved.int_at("new_comments.size"), saved.int_at("forged_comments.size"))
+}
+
+fn logged_edits() -> List<Text> {
+  fields(log_in("Root").get("/admin/edits"), "items", ["kind", "editor"])
+}
+
+test "a reply with a decorated signature reaches the subscriber as its signer's" with scenarios {
+  line = each(
+    ":Last. [[User:Bo|Bo]] ([[User talk:Bo|talk]] · [[Special:Contributions/Bo|contribs]])",
+    ":Last. <b>[[User:Bo|Bo]]</b>&nbsp;<sup>[[User talk:Bo|talk]]</sup>",
+    ":Last. '''[[User:Bo|Bo]]'''",
+    `:Last. <span style="color: red">[[user:Bo|B]]</span> [[User_talk:Bo|talk]]`,
+    ":As [[User:Ann|Ann]] says. [[User talk:Bo|Bo]]",
+    ":Thanks, <b>[[User:Ann|Ann]]</b> Bo",
+  )
+  with_server(() => {
+    (ann, saved) = reply_to_ann("Bo", line)
+    expect counts(saved) == (1, 0) and logged_edits() == []
+    expect fields(ann.get("/inbox"), "items", ["author", "signed_as", "flag", "is_reply_to_you"])
+      == ["Bo Bo null true"]
+  })
+}
+
+test "a signature whose links don't name its saver is forged" with scenarios {
+  (editor, line, signed_as) = each(
+    ("Mal", ":Last. <b>[[User:Bo|Bo]]</b> <sup>[[User talk:Mal|talk]]</sup>", "Bo"),
+    ("Bo", ":Last. [[Milk|see here]]", "here]]"),
+  )
+  with_server(() => {
+    (ann, saved) = reply_to_ann(editor, line)
+    expect counts(saved) == (0, 1) and inbox_of(ann) == []
+    page = ann.get("/pages/Talk")
+    expect fields(page, "sections.0.comments", ["author", "flag", "signed_as", "saved_by"])[1]
+      == "null forged {signed_as} {editor}"
+    expect logged_edits() == ["forged {editor}"]
+  })
+}
+
+test "a reply with a decorated signature isn't new when it's corrected or archived" with scenarios {
+  with_server(() => {
+    line = ":Last, so that it doesn't scald. '''[[User:Bo|Bo]]'''"
+    (ann, cy) = (reply_to_ann("Bo", line).0, sign_up("Cy"))
+    corrected = milk + ["{line.replace("scald", "burn")} {five_past}"]
+    expect counts(edit_page(cy, "Talk", corrected)) == (0, 0)
+    for title in each(["Talk", "Archive"], ["Archive", "Talk"]) {
+      expect counts(edit_page(cy, title, if title == "Talk" { [] } else { corrected })) == (0, 0)
+    }
+
+    expect inbox_of(ann) == ["Last,"] and logged_edits() == ["reworded Cy"]
+  })
+}
+
 test "nobody else can tell that Ann subscribes" with scenarios {
   two_worlds.run(with_server, worlds => {
     (ann, bo) = (set_up_customer("ann").people[0], set_up_customer("bo").people[0])
