@@ -10,6 +10,9 @@
   never announced, so it counts as a copy. Within one save, each "Done." is a comment of its own.
 - **Bringing in an existing page.** Whoever first saves it didn't write its comments, so they're
   all flagged. The spec has no exception for administrators, and so there's none here.
+- **A name with no letters.** Sign-up allows `★`, `·` and `&nbsp;`, so in `[[User:Bo]] ★` the signer
+  is `★`. That flags Bo's reply, and a member named `★` could save it unflagged, though under their
+  own name. Should a plain name need a letter or a digit?
 
 ## What must always hold
 
@@ -22,16 +25,22 @@
 6. A save never wipes out another that its editor hasn't seen, and one that was acknowledged is
    never lost.
 7. Only I can see or change my subscriptions and my inbox.
+8. A comment whose signature names me by the rule in README.md, and that I saved, is mine and
+   reaches subscribers. No decoration lets someone else sign with my name unflagged.
 
 ## Other rules
 
 **Names and signatures**
-- A name is one word, with no brackets, bars or long dashes, and doesn't begin with a hyphen. An
-  account can't be renamed or deleted.
-- A signature's name is compared without regard to ASCII case. In a link it's the target that
-  counts, and not the label. A plain name may follow a dash, as in `--Ann`.
-- A signature has to end its line. Its time has to be a real one, but isn't checked against the
-  clock. Other markup, including `~~~~`, is just text.
+- A name is one word of up to 64 bytes, with no square brackets, bars, slashes, long dashes or
+  invisible characters. It doesn't begin with a hyphen, and isn't `.` or `..`. An account can't be
+  renamed or deleted.
+- A signature's name is compared without regard to ASCII case. A plain name may follow a dash, as in
+  `--Ann`.
+- In a signature, a tag begins with `<` and a letter, `/` or `!`, and has no angle brackets inside.
+  A link inside a tag, or in another link's label, doesn't count. Letters and digits are those of
+  any script.
+- A signature's time has to be a real one, but isn't checked against the clock. Other markup,
+  including `~~~~`, is just text.
 
 **What a comment is**
 - It's as deep as its signed line, and takes in the unsigned lines above, back to the first at that

@@ -17,6 +17,13 @@ test "a comment that's replaced by another with a new time is new" {
   expect wiki.save("Bo", "Talk", [tea, question, rewritten.replace("09:01", "09:30")]).size == 1
 }
 
+test "a long signature doesn't make unlike comments alike" {
+  var wiki = Wiki()
+  bo = `<span style="font-family: serif; color: darkslateblue">[[User:Bo|Bo]]</span>`
+  _ = wiki.save("Bo", "Talk", [tea, "First. {signed(bo, 1)}"])
+  expect wiki.save("Bo", "Talk", [tea, "Never mind! {signed(bo, 30)}"]).size == 1
+}
+
 test "an edit is told from a second comment in the same minute and place" {
   var wiki = discussion()
   id = wiki.ids("Talk")[1]

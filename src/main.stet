@@ -10,6 +10,7 @@
 // 5. Edits to others' words are listed: edit_log.stet and `State.rules`.
 // 6. No save is lost: `saving.save` checks its base revision in the change that stores it.
 // 7. Subscriptions are private: access.stet, the claim below and `State.rules`.
+// 8. A decorated signature is its signer's alone: signatures.stet reads the name for rules 3 and 4.
 
 import cores
 import settings

@@ -6,6 +6,7 @@ import server/request_search
 import server/scenarios { Reply, TestClient, anonymous, as_user, kill, start }
 import server/two_worlds
 import ./samples { answer, question, signed, tea }
+import ./signatures
 
 fn with_server(scenario: fn()) {
   scenarios.run(main, settings: ["ADMIN_NAME=Root", "ADMIN_PASSWORD=a long password"], scenario)
@@ -63,6 +64,16 @@ test "nobody joins under a name that can't sign, or that signs as someone else" 
     _ = sign_up("Ann")
     expect anonymous().post("/join", credentials("ANN")).status() == 409
     expect anonymous().post("/join", credentials("Not Ann")).status() == 400
+  })
+}
+
+test "a word could be a member's name just when someone can join under it" with scenarios {
+  with_server(() => {
+    words = "</b> &nbsp; · ''' ) . .. ... a/b a\\b a]] -a key:a a\u{200b} a\u{a0}b ❤\u{fe0f} राम"
+    for word in words.words().map(word => copy word) + ["", "é".repeat(32), "a".repeat(65)] {
+      has_joined = anonymous().post("/join", credentials(word)).status() == 200
+      expect signatures.could_be_member(word) == has_joined
+    }
   })
 }
 

@@ -2,9 +2,14 @@
 //
 //     Ann 09:00, 1 March 2027 (UTC)
 //     [[User:Ann|Ann]] ([[User talk:Ann|talk]]) 09:00, 1 March 2027 (UTC)
+//
+// The second may be decorated, as with bold type or more links. README.md gives the rule.
 import time
+import server/account
+import ./decoration { Links }
 
 const max_name_bytes = 255
+const max_member_name_bytes = 64
 
 pub data Signature { name: Text, at: Moment }
 
@@ -19,12 +24,32 @@ pub fn can_sign(name: Str) -> Bool {
   not name.chars.any(c => c is '[' | ']' | '|') and plain_name(name) == name
 }
 
+// Whether sign-up allows this name. server/members doesn't offer its own part of the rule as a
+// function, so that's repeated here, and main.tests compares the two.
+pub fn could_be_member(name: Str) -> Bool {
+  1 <= name.size <= max_member_name_bytes
+    and can_sign(name)
+    and account.is_visible_name(name)
+    and not (name.has('/') or name == "." or name == "..")
+}
+
 // Splits a line into its words and the signature that ends it, or returns none if it isn't signed.
 pub fn split(line: Str) -> (Str, Signature)? {
   (signed, at) = try split_time(line)
-  (words, name) = split_link(signed) else split_plain(signed)
-  if not (1 <= name.size <= max_name_bytes) { return none }
+  (words, name) = split_name(signed)
+  if not fits(name) { return none }
   (words.trim_end(), Signature { name, at })
+}
+
+fn fits(name: Str) -> Bool { 1 <= name.size <= max_name_bytes }
+
+fn split_name(signed: Str) -> (Str, Str) {
+  simple = split_link(signed) else split_plain(signed)
+  if could_be_member(plain_name(signed)) { return simple }
+  (words, name) = split_decorated(signed) else return simple
+
+  // Where both give one name, the simple form is the surer guide to where the words end.
+  if fits(name) and name != simple.1 { (words, name) } else { simple }
 }
 
 fn split_time(line: Str) -> (Str, Moment)? {
@@ -52,6 +77,59 @@ fn number(digits: Str, max_digits: Int) -> Int? {
 fn last_word(text: Str) -> (Str, Str) {
   start = (text.bytes.find_last_where(b => b.is_space()) else -1) + 1
   (text[..start].trim_end(), text[start..])
+}
+
+fn split_decorated(signed: Str) -> (Str, Str)? {
+  links = Links(signed)
+  (before, name) =
+    try (last_link_to("User:", signed, links) else last_link_to("User talk:", signed, links))
+  (without_opening(before, name, links), name)
+}
+
+// Finds the last link with this prefix in the decoration that ends the text, and returns what comes
+// before it, and whom it names.
+fn last_link_to(prefix: Str, text: Str, links: Links) -> (Str, Str)? {
+  from text
+
+  var rest = text
+  loop {
+    (before, piece) = try decoration.last_piece(rest, links)
+    if piece is :link(target) and name_in(target, prefix) is some(name) { return (before, name) }
+    rest = before
+  }
+}
+
+fn name_in(target: Str, prefix: Str) -> Str? {
+  from target
+
+  start = target.first_bytes(prefix.size)
+  if not start.replace("_", " ").equals_no_case_ascii(prefix) { return none }
+  target[start.size..].trim()
+}
+
+// Drops the part of a signature that comes before its link. Left among the words, it would make all
+// of its signer's short comments look alike. Punctuation and other links may be words, and stay.
+fn without_opening(text: Str, signer: Str, links: Links) -> Str {
+  from text
+
+  var words = text, rest = text, is_joined = true  // to the link, with no space between
+  while decoration.last_piece(rest, links) is some((before, piece)) {
+    match piece {
+      :opening_tag => words = before
+      :closing_tag => if not is_joined { break }
+      :link(target) => {
+        name = name_in(target, "User:") else name_in(target, "User talk:")
+        if not is_joined or name != signer { break }
+        words = before
+      }
+      :entity | :symbol('\'') => if is_joined { words = before }
+      :symbol(symbol) => if symbol.is_space() { is_joined = false }
+    }
+
+    rest = before
+  }
+
+  words
 }
 
 // The link has to come just before the time. An earlier one only mentions someone.

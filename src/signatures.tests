@@ -23,6 +23,47 @@ test "a linked signature names the link's target" {
     == "Ask [[User:Bo]]./Ann/2027-03-01T09:00:00.000Z"
 }
 
+fn signer(text: Str) -> Text { split("{text} {nine}")?.1.name else "unsigned" }
+
+test signer {
+  // A word that could be a member's name comes first, even if it looks like decoration.
+  "[[User:Ann]] ★"                            => "★"
+  "[[User:Ann]]--Bo"                          => "Bo"
+  "[[User:Ann]] ."                            => "Ann"
+  "[[User:Ann]] {"★".repeat(22)}"             => "Ann"
+  "[[User:Ann]] —"                            => "Ann"
+  "[[User:Ann]]{"<b></b>".repeat(40)}"        => "Ann"
+
+  // Brackets that make no link or tag are only symbols.
+  "<sup>[[[User talk:Ann|talk]]]</sup>"       => "Ann"
+  "<[[User:Ann]]>"                            => "Ann"
+  "[[User:Ann]] ]]"                           => "Ann"
+
+  // The target is taken whole, and a label never counts.
+  "<b>[[User: Mary_Ann |Bo]]</b>"             => "Mary_Ann"
+  "<b>[[User:Ann/Essay|Ann]]</b>"             => "Ann/Essay"
+  "[[User:Ann|[[User:Bo|Bo]]]]"               => "Ann"
+  "<b>[[Tea|User:Ann]]</b>"                   => "<b>[[Tea|User:Ann]]</b>"
+
+  // A letter or a digit ends the decoration, and without a usable link the last word is the name.
+  "[[User:Ann]] <sup>é</sup>"                 => "<sup>é</sup>"
+  "[[User:Ann]] <3>[[Tea]]"                   => "<3>[[Tea]]"
+  "[[User:Ann]] nbsp;</b>"                    => "nbsp;</b>"
+  "<b>[[User:]]</b>"                          => "<b>[[User:]]</b>"
+  "<b>[[User:{"a".repeat(256)}|Ann Lee]]</b>" => "Lee]]</b>"
+  "[[Tea]] --"                                => "unsigned"
+}
+
+test "the markup around a link is part of the signature, and what comes before is not" {
+  words = each("", "Yes.", "See [[Tea]].", "[[User talk:Ann]]", "<big>👍</big>", "''So'' :)")
+  signature = each(
+    "'''[[User:Ann|Ann]]'''",
+    `<span style="color: red"> ★ <b>[[User:Ann]]</b></span>`,
+    "<b>[[User:Ann|A]]</b><i>[[User:Ann|nn]]</i>&nbsp;[[User talk:Ann|talk]]",
+  )
+  expect split("{words} {signature} {nine}")?.0 == words
+}
+
 test "a mention isn't a signature" {
   expect split("Thanks, [[User:Bo]] Ann {nine}")?.1.name == "Ann"
 }
@@ -45,7 +86,10 @@ test "a line is unsigned unless it ends in a name and a real time" {
 
 test "a name that can sign is read back in both forms" (words: Text, name: Text) {
   if not can_sign(name) or not (1 <= name.size <= 64) { return }
-  expect split("{words} {name} {nine}")?.1.name == name
+  if could_be_member(name) or not words.contains("[[") {
+    expect split("{words} {name} {nine}")?.1.name == name
+  }
+
   expect split("{words} [[User:{name}|me]] {nine}")?.1.name == name
 }
 
