@@ -58,6 +58,9 @@
   comment, unless other moved comments come with them.
 - A forged comment stays flagged. If its supposed signer writes unlike words under that signature,
   they're a new comment.
+- That includes an honest comment that was flagged before decorated signatures were read. It's
+  recognized by the name that its signature gives now, but a wording keeps its `signed_as`. To have
+  it announced, its author can sign it again with a new time.
 - An author who edits their altered comment makes all of its words their own again.
 
 **Sections and inboxes**

@@ -147,11 +147,12 @@ fn suspect_for(
   now: Moment,
 ) -> Suspect {
   (comment, wording) = (state.comment(id), state.wording(fingerprint, id))
+  (words, signature) = wikitext.split(wording.text)
   Suspect {
     id,
-    signature: wording.signature,
+    signature,
     place,
-    profile: Profile(wikitext.words(wording.text)),
+    profile: Profile(words),
     whereabouts,
     is_forged: comment.is_forged(),
     is_fresh: now - comment.saved_at < same_signature_window,

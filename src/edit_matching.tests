@@ -1,4 +1,5 @@
 import ./samples { answer, discussion, question, signed, tea, Wiki }
+import ./wikitext
 
 const corrected = answer.replace("cold", "cool")
 const rewritten = ":On second thoughts, never. {signed("Bo", 1)}"
@@ -61,6 +62,25 @@ test "a planted forgery doesn't swallow the real comment" {
   if each(true, false) { _ = wiki.save("Mal", "Talk", [tea, question]) }
   added = wiki.save("Bo", "Talk", [tea, question, answer])
   expect added.size == 1 and not wiki.state.comment(added[0]).is_forged()
+}
+
+test "a comment whose signature was misread keeps its flag, and isn't new when it's corrected" {
+  // Before decorated signatures were read, this was recorded with its last word as the name.
+  var wiki = Wiki()
+  bold = "'''[[User:Bo|Bo]]'''"
+  line = ":Only if the cup is cold. {signed(bold, 1)}"
+  var outline = wikitext.parse("{tea}\n{line}")
+  outline.comments[0].signature.name = bold
+  ids = wiki.save_as("Bo", "Talk", "{tea}\n{line}", outline)
+
+  (editor, title) = (each("Bo", "Cy"), each("Talk", "Archive"))
+  if each(true, false) { _ = wiki.save(editor, "Talk", []) }
+  edited = each(line, line.replace("cold", "cool"), line.replace("'''", ""))
+  expect wiki.save(editor, title, [tea, edited]) == [] and wiki.ids(title) == ids
+  expect wiki.state.comment(ids[0]).is_forged()
+
+  signed_again = wiki.save("Bo", title, [tea, edited.replace("09:01", "09:30")])
+  expect signed_again.size == 1 and not wiki.state.comment(signed_again[0]).is_forged()
 }
 
 test "other words under a borrowed signature are a forgery" {

@@ -2,7 +2,7 @@
 import server/saved_state { Tx }
 import ./saving
 import ./state { CommentId, Page, Person, SectionId, State }
-import ./wikitext
+import ./wikitext { Outline }
 
 // A signature from this many minutes after nine.
 pub fn signed(name: Str, minute: Int = 0) -> Text {
@@ -19,7 +19,17 @@ pub fn Wiki.new() -> Wiki {
 // Saves these lines as the page, and returns the new comments.
 pub fn Wiki.save(edit self, editor: Str, title: Str, lines: [Text]) -> List<CommentId> {
   text = lines.join("\n")
-  outline = wikitext.parse(text)
+  @save_as(editor, title, text, wikitext.parse(text))
+}
+
+// Saves a text as if it parsed as this outline, as it may have for an earlier release.
+pub fn Wiki.save_as(
+  edit self,
+  editor: Str,
+  title: Str,
+  text: Str,
+  outline: Outline,
+) -> List<CommentId> {
   draft = saving.Draft { title, base_revision: @page(title).revision, text, outline }
   saving.save(edit @state, edit @tx, Person { id: editor, name: editor }, draft)
 }

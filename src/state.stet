@@ -72,14 +72,15 @@ pub CommentIndexes is store.Indexes<CommentId, Comment> {
 }
 
 // One of the texts that a comment has had, and who first saved it. `above` has the unsigned lines
-// that were parsed with it, but aren't part of it.
+// that were parsed with it, but aren't part of it. `signature` is as it was read then. An
+// earlier release misread decorated ones, so to match a comment, read it from `text` again.
 pub data Wording { above: Text = "", text: Text, signature: Signature, saver: Person }
 
 pub data WordingIndexes { signature: store.Index<(Text, Moment)> }
 
 pub WordingIndexes is store.Indexes<(Fingerprint, CommentId), Wording> {
   fn add_keys(edit self, _key: (Fingerprint, CommentId), wording: Wording) {
-    @signature.add(wording.signature.key())
+    @signature.add(wikitext.split(wording.text).1.key())
   }
 }
 

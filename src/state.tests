@@ -15,7 +15,8 @@ fn sample() -> State {
   state.pages.put("Tea", page_at(1))
   state.comments.put("c1", comment_by("ann", [1; 32]))
   signature = state.comment("c1").signature
-  state.wordings.put(([1; 32], "c1"), Wording { text: "Hello", signature, saver: person("ann") })
+  text = "Hello. ann 00:00, 1 January 1970 (UTC)"
+  state.wordings.put(([1; 32], "c1"), Wording { text, signature, saver: person("ann") })
   state.edits.put("e1", edit_by("bo", :removed))
   subscribe(edit state, "ann", 0)
   state

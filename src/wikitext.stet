@@ -25,12 +25,15 @@ pub data Comment {
   place: Fingerprint,  // that of the comment which it answers, or else of its heading
 }
 
-// A comment's text without its signature.
-pub fn words(text: Str) -> Str {
+// Splits a comment's text into its words and its signature.
+pub fn split(text: Str) -> (Str, Signature) {
   start = (text.find_last('\n') else -1) + 1
-  (last_words, _) = signatures.split(text[start..]) else panic("a comment's last line is signed")
-  text[..start + last_words.size].trim_end()
+  (last_words, signature) =
+    signatures.split(text[start..]) else panic("a comment's last line is signed")
+  (text[..start + last_words.size].trim_end(), signature)
 }
+
+pub fn words(text: Str) -> Str { split(text).0 }
 
 // Two texts have the same fingerprint if they differ only in spacing and line breaks.
 pub type Fingerprint = [u8; 32]
