@@ -47,6 +47,9 @@
   depth with none further out in between. It may also end in the last item of its own list.
 - Unsigned lines that the page already had aren't presented as part of a new comment below them,
   unless the save only adds the signature. Unsigned text is nobody's, so edits to it aren't listed.
+- A line that was stored as unsigned before decorated signatures were read stays unsigned, on any
+  page, until its text is changed. Nobody knows who saved it. An example is one that ends in
+  `[[User:Bo]] --` and a time.
 - Spacing, line breaks and indentation aren't changes to a comment's words.
 
 **What counts as an edit, and so isn't new.** Words are alike if about 60% of them are the same.

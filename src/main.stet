@@ -2,7 +2,8 @@
 //
 // A save is parsed by wikitext.stet, and saving.stet then compares it with what's known. Each rule
 // in NOTES.md is enforced here:
-// 1. A move isn't new: comment_matching.stet, edit_matching.stet and `State.rules`.
+// 1. A move isn't new: comment_matching.stet, edit_matching.stet, overlooked.stet and
+//    `State.rules`.
 // 2. A subscription survives a renaming: it names a section's id, which section_matching.stet
 //    keeps.
 // 3. No words are put in anyone's mouth: attribution.stet, and `CommentIndexes` in state.stet.
@@ -25,6 +26,7 @@ import ./access
 import ./accounts
 import ./admin
 import ./inbox
+import ./overlooked
 import ./pages
 import ./state { database }
 import ./subscribing
@@ -55,6 +57,7 @@ fn main() {
   http_config.validate(host)
   with saved_state.Store = database.open() {
     members.add_admin_from_env("ADMIN_NAME", "ADMIN_PASSWORD", database)
+    overlooked.record()
     cores.each(config.core_count(port), _ => {
       http.serve(
         host,

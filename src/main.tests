@@ -3,10 +3,14 @@ import json
 import tasks
 import server/access_test { Customer }
 import server/request_search
+import server/rules
 import server/scenarios { Reply, TestClient, anonymous, as_user, kill, start }
 import server/two_worlds
 import ./samples { answer, question, signed, tea }
+import ./saving
 import ./signatures
+import ./state { Person }
+import ./wikitext
 
 fn with_server(scenario: fn()) {
   scenarios.run(main, settings: ["ADMIN_NAME=Root", "ADMIN_PASSWORD=a long password"], scenario)
@@ -333,6 +337,37 @@ test "a reply with a decorated signature isn't new when it's corrected or archiv
     }
 
     expect inbox_of(ann) == ["Last,"] and logged_edits() == ["reworded Cy"]
+  })
+}
+
+const dashed = ":I resign. [[User:Bo|Bo]] -- {five_past}"
+
+// Starts the server on a page from the release that didn't see that line's signature.
+fn main_on_old_data() -> u8 {
+  save_old_page() catch e { panic("the old page wasn't saved: {e}") }
+  main()
+}
+
+fn save_old_page() {
+  with saved_state.Store = database.open() {
+    database.change(rules.no_caller(), (state, tx) => {
+      if state.pages.has("Talk") { return }
+      (text, saver) = ("{tea}\n{dashed}", Person { id: tx.user_id, name: "Mal" })
+      outline = wikitext.parse_except(text, _ => true)
+      draft = saving.Draft { title: "Talk", base_revision: 0, text, outline }
+      _ = saving.save(edit state, edit tx, saver, draft)
+    })
+  }
+}
+
+test "a line that was saved as unsigned doesn't become the next editor's" with scenarios {
+  scenarios.run(main_on_old_data, () => {
+    editor = sign_up(each("Bo", "Cy"))
+    expect counts(edit_page(editor, "Talk", [tea, dashed])) == (0, 0)
+    _ = edit_page(editor, "Talk", [])
+    kill()
+    start([])
+    expect counts(edit_page(editor, "Archive", [tea, dashed])) == (0, 0)
   })
 }
 

@@ -6,9 +6,9 @@ import unicode
 import server/http { Anyone, Request, Response, SignedIn, WithSlashes }
 import server/verbs { Verbs }
 import ./attribution { Quote }
+import ./overlooked
 import ./saving
 import ./state { CommentId, database, Person, SectionId }
-import ./wikitext
 
 const max_page_bytes = 2 << 20
 
@@ -89,7 +89,7 @@ fn is_valid_title(title: Str) -> Bool {
 
 fn save(caller: SignedIn<Text>, request: Request, title: WithSlashes, form: Save) -> Response {
   error.check(is_valid_title(title.text), "that isn't a valid title", code: "bad_title")
-  outline = request.compute(() => Frozen.of(wikitext.parse(form.text)))
+  outline = database.read(request, state => Frozen.of(overlooked.parse(state, form.text)))
   database.write(request, caller, (state, tx) => {
     member = tx.members.get(tx.user_id) else panic("a member is never removed")
     saver = Person { id: tx.user_id, name: member.name }

@@ -1,5 +1,6 @@
 // Helpers that write and save pages for tests.
 import server/saved_state { Tx }
+import ./overlooked
 import ./saving
 import ./state { CommentId, Page, Person, SectionId, State }
 import ./wikitext { Outline }
@@ -19,7 +20,7 @@ pub fn Wiki.new() -> Wiki {
 // Saves these lines as the page, and returns the new comments.
 pub fn Wiki.save(edit self, editor: Str, title: Str, lines: [Text]) -> List<CommentId> {
   text = lines.join("\n")
-  @save_as(editor, title, text, wikitext.parse(text))
+  @save_as(editor, title, text, overlooked.parse(@state, text))
 }
 
 // Saves a text as if it parsed as this outline, as it may have for an earlier release.

@@ -142,7 +142,8 @@ pub type State {
   pub traces: store.Table<CommentId, Trace> = store.Table(),
   pub sections: store.Table<SectionId, Section, store.InMemory, SectionIndexes> = store.Table(),
   pub edits: store.Table<Text, Edit, store.InMemory, EditIndexes> = store.Table(),
-  pub usage: store.Table<Text, Usage> = store.Table(),  // by member
+  pub usage: store.Table<Text, Usage> = store.Table(),             // by member
+  pub overlooked: store.Table<Fingerprint, Bool> = store.Table(),  // a set of lines
   // by member
   pub subscriptions: store.Table<(Text, SectionId), Private<Subscription>> = store.Table(),
 }
@@ -185,8 +186,17 @@ pub State is saved_state.Stored {
 
   fn rules(before: State, after: State, edit tx: Tx) {
     // A new table won't compile until it's listed here. Give it a rule, or write `name: _`.
-    State { pages, comments, wordings, traces: _, sections: _, edits, usage: _, subscriptions } =
-      after
+    State {
+      pages,
+      comments,
+      wordings,
+      traces: _,
+      sections: _,
+      edits,
+      usage: _,
+      overlooked: _,
+      subscriptions,
+    } = after
 
     in_order = pages.all_changes(before.pages, (_, earlier, later) => {
       later is some(page) and page.revision - 1 == (earlier?.revision else 0)

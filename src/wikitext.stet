@@ -38,7 +38,7 @@ pub fn words(text: Str) -> Str { split(text).0 }
 // Two texts have the same fingerprint if they differ only in spacing and line breaks.
 pub type Fingerprint = [u8; 32]
 
-fn fingerprint_of(text: Str) -> Fingerprint { sha256.sha256(text.words().list().join(" ")) }
+pub fn fingerprint_of(text: Str) -> Fingerprint { sha256.sha256(text.words().list().join(" ")) }
 
 // The section and those that it's nested in, from the inside out.
 pub fn enclosing(sections: [Section], section: Size) -> List<Size> {
@@ -57,7 +57,10 @@ fn Line.depth(self) -> Int { @markers.size }
 
 const indent_markers = ascii_set(":*#")
 
-pub fn parse(page: Str) -> Outline {
+pub fn parse(page: Str) -> Outline { parse_except(page, _ => false) }
+
+// A line that passes the test is unsigned, even though it ends in a signature.
+pub fn parse_except(page: Str, stays_unsigned: fn(Str) -> Bool) -> Outline {
   var outline = Outline {}
   var unsigned = List<Line>()  // since the last signature or heading
   var depths = List<Int>()     // of this section's comments
@@ -73,7 +76,7 @@ pub fn parse(page: Str) -> Outline {
     indent = raw.skip(0, indent_markers)
     line = Line { markers: raw[..indent], text: raw[indent..].trim() }
     if line.text.is_empty() { continue }
-    (_, signature) = signatures.split(line.text) else {
+    signature = signature_of(line.text, stays_unsigned) else {
       unsigned.push(line)
       continue
     }
@@ -92,6 +95,11 @@ pub fn parse(page: Str) -> Outline {
 
   outline.unsigned.add(text_of(unsigned))
   outline
+}
+
+fn signature_of(line: Str, stays_unsigned: fn(Str) -> Bool) -> Signature? {
+  (_, signature) = try signatures.split(line)
+  if stays_unsigned(line) { none } else { signature }
 }
 
 fn text_of(lines: [Line]) -> Text {
