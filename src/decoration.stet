@@ -1,5 +1,5 @@
 // Reads the decoration that ends a text, from its end: links, tags, entities, and characters that
-// are neither letters nor digits. That takes linear time, however the brackets are arranged.
+// are neither letters nor digits. Nothing is rescanned, however the brackets are arranged.
 import unicode
 
 pub type Piece =
@@ -9,25 +9,27 @@ pub type Piece =
   | entity
   | symbol(Char)
 
-// Where each of a text's links starts, by where it ends.
-pub type Links { starts: Map<Int, Size> }
+// Where a text's links are, in the order that they end.
+pub type Links { spans: List<Span> }
+
+data Span { start: Size, end: Int }
 
 // Brackets are matched, so that a link in another's label is only part of that label.
 pub fn Links.new(text: Str) -> Links {
-  var starts = Map<Int, Size>(), open = List<Size>(), at = 0
+  var spans = List<Span>(), open = List<Size>(), at = 0
   while at < text.size {
     rest = text.bytes[at..]
     if rest.starts_with("[[") and not rest.starts_with("[[[") {
       open.push(at)
     } else if rest.starts_with("]]") and open.pop() is some(start) {
-      starts[at + 2] = start
+      spans.push(Span { start, end: at + 2 })
       at += 1
     }
 
     at += 1
   }
 
-  Links { starts }
+  Links { spans }
 }
 
 // If the text ends in decoration, returns what comes before its last piece, and that piece. `links`
@@ -35,11 +37,16 @@ pub fn Links.new(text: Str) -> Links {
 pub fn last_piece(text: Str, links: Links) -> (Str, Piece)? {
   from text
 
-  if links.starts.get(text.size) is some(start) {
-    return (text[..start], :link(text[start + 2..text.size - 2].cut('|').0))
-  }
+  last_link(text, links) else last_tag(text) else last_entity(text) else last_symbol(text)
+}
 
-  last_tag(text) else last_entity(text) else last_symbol(text)
+fn last_link(text: Str, links: Links) -> (Str, Piece)? {
+  from text
+
+  opened = try text.strip_suffix("]]")
+  span = try links.spans.get(links.spans.partition_point(span => span.end < text.size))
+  if span.end != text.size { return none }
+  (text[..span.start], :link(opened[span.start + 2..].cut('|').0))
 }
 
 const angle_brackets = ascii_set("<>")

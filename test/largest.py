@@ -111,6 +111,15 @@ def main():
             assert save(ann, title, "") == 0 and save(ann, title, text) == 0
             assert call(None, "GET", "/pages/" + title)["text"] == text
 
+        # The signer's link is at either end of a page's worth of decoration.
+        for number, piece in enumerate(["'", ">", "]]", "[[", "[[a]]", "<b>", "&a;", ";", "· "]):
+            di, link = join(f"Di{number}"), f"[[User talk:Di{number}]]"  # Each has its own quota.
+            filler = piece * ((MAX_BYTES - 100) // len(piece.encode()))
+            for side, name in enumerate([link + filler, filler + link]):
+                line = signed(name + "</b>", 2 * number + side)
+                assert save(di, f"Decorated{number}.{side}", "Teh end. " + line) == 1
+                assert save(di, f"Decorated{number}.{side}", "The end. " + line) == 0
+
         copies = f"== A ==\nHello. {signed('Ann', 4)}\n"
         assert [save(ann, "Copies", copies * n) for n in (1, MAX_SECTIONS, MAX_SECTIONS)] == [1, 0, 0]
 
