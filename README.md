@@ -112,6 +112,8 @@ now, and `reply_to` is the one that it answered when it was first saved.
 
 **Only tested**
 - Parsing, finding a comment's parent, and following a section through renames and moves.
+- Who signed a comment. Randomly decorated signatures are saved by their signer and by others.
+- That what was saved before decorated signatures were read keeps its flags, and isn't announced.
 - That a subscriber gets each new comment exactly once. Random sessions of replying, forging,
   correcting, renaming, archiving and reverting are compared with a model that knows what each
   editor really did.

@@ -44,6 +44,9 @@ pub fn split(line: Str) -> (Str, Signature)? {
 fn fits(name: Str) -> Bool { 1 <= name.size <= max_name_bytes }
 
 fn split_name(signed: Str) -> (Str, Str) {
+  // Stored comments are read again, so one that was signed by the simple forms has to stay signed.
+  claim if fits((split_link(signed) else split_plain(signed)).1) { fits(result.1) }
+
   simple = split_link(signed) else split_plain(signed)
   if could_be_member(plain_name(signed)) { return simple }
   (words, name) = split_decorated(signed) else return simple
