@@ -10,6 +10,9 @@
   never announced, so it counts as a copy. Within one save, each "Done." is a comment of its own.
 - **Bringing in an existing page.** Whoever first saves it didn't write its comments, so they're
   all flagged. The spec has no exception for administrators, and so there's none here.
+- **Words like a forgery's, from the person it names.** If Mal signs "Support." as Bo at 09:05, and
+  Bo then writes "I support." with that very time, it can't be told from Bo moving and correcting the
+  forgery. Rule 3 is put before rules 4 and 8, so it's flagged, and Bo has to sign it with a new time.
 - **A name with no letters.** Sign-up allows `★`, `·` and `&nbsp;`, so in `[[User:Bo]] ★` the signer
   is `★`. That flags Bo's reply, and a member named `★` could save it unflagged, though under their
   own name. Should a plain name need a letter or a digit?
@@ -59,8 +62,9 @@
   on none, the same place is enough. A place is the parent comment, or else the heading.
 - But for ten minutes, an author's like words in a different place on a second page are a new
   comment, unless other moved comments come with them.
-- A forged comment stays flagged. If its supposed signer writes unlike words under that signature,
-  they're a new comment.
+- A forged comment stays flagged, whoever edits or moves it. New words under its signature that are
+  like any that it has had are that comment, on any page, unless they're also like the real comment
+  that they'd be an edit of. If its supposed signer writes unlike words, they're a new comment.
 - That includes an honest comment that was flagged before decorated signatures were read. It's
   recognized by the name that its signature gives now, but a wording keeps its `signed_as`. To have
   it announced, its author can sign it again with a new time.

@@ -1,5 +1,6 @@
 // Works out which of a save's comments have been seen before, on this page or on any other.
 import ./edit_matching
+import ./forgeries
 import ./pairing { Pairing }
 import ./state { CommentId, Page, Person, State }
 import ./wikitext { Fingerprint }
@@ -57,6 +58,7 @@ pub fn identify(
     if id is not none { known[positions[at]] = id }
   }
 
+  forgeries.recognize(edit known, state, written, saver)
   known
 }
 

@@ -96,6 +96,7 @@ fn Clue.score(self, comment: Unknown, suspect: Suspect, moved_into: Set<Size>) -
 
   // People do write much the same thing on two pages within a minute.
   may_be_second = comment.is_savers
+    and not suspect.is_forged
     and suspect.is_fresh
     and suspect.whereabouts is :on_another_page
     and not same_place

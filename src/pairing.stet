@@ -6,6 +6,12 @@ import error
 // Other saves have to wait while these are made.
 const max_comparisons = 250_000
 
+pub fn check_comparisons(count: Int) {
+  if count > max_comparisons {
+    fail error.new(422, "this changes too many look-alike comments at once", code: "too_complex")
+  }
+}
+
 pub type Pairing { pub readonly partners: List<Size?>, taken: Set<Size> }
 
 pub fn Pairing.new(item_count: Size) -> Pairing {
@@ -67,9 +73,7 @@ pub fn Pairing.pair_by_score<I, C, K: Key + Copy + Owned>(
   }
 
   comparisons = @free_items().sum(item => groups.get(item_key(items[item]))?.size else 0)
-  if comparisons > max_comparisons {
-    fail error.new(422, "this changes too many look-alike comments at once", code: "too_complex")
-  }
+  check_comparisons(comparisons)
 
   var offers = List<(Int, Size, Size)>()
   for item in @free_items() {

@@ -130,6 +130,15 @@ def main():
         assert save(ann, "Alike", look_alikes("Teh", 500)) == 500
         assert save(ann, "Alike", look_alikes("The", 500)) == 0
         save(ann, "Alike", look_alikes("Then", 501), expected=422)
+
+        # So are new ones with each wording of the forgeries that have their signature.
+        def forgeries(word, count):
+            return look_alikes(word, count).replace(signed("Ann", 5), signed("Ann", 7))
+
+        assert save(cy, "Forged", forgeries("Teh", 500)) == 0
+        save(ann, "Forged", forgeries("Teh", 500) + forgeries("The", 501), expected=422)
+        assert save(ann, "Forged", forgeries("Teh", 500) + forgeries("The", 500)) == 0
+
         assert save(ann, "Uneven", "so " * (MAX_BYTES // 3 - 20) + signed("Ann", 6)) == 1
         short = "".join(f"{n} {signed('Ann', 6)}\n" for n in range(MAX_COMMENTS))
         assert save(ann, "Uneven", short) == MAX_COMMENTS - 1
@@ -140,7 +149,8 @@ def main():
         assert count(ann, "/inbox") == replies
         assert count(ann, "/subscriptions") == MAX_SECTIONS
         root = call(None, "POST", "/login", {"name": "Root", "password": PASSWORD})["token"]
-        assert count(root, "/admin/edits") == count(root, "/admin/moves") == 2 * MAX_COMMENTS
+        assert count(root, "/admin/edits") == 2 * MAX_COMMENTS + 1_000  # 500 forged, 500 reworded
+        assert count(root, "/admin/moves") == 2 * MAX_COMMENTS + 500  # and those were pasted
         newest = call(ann, "GET", "/inbox")["items"][0]
         assert newest["now_on"] == ["Archive"] and newest["text"].startswith("Teh ")
         call(ann, "POST", "/inbox/clear", {"through": newest["id"]}, 204)

@@ -1,0 +1,80 @@
+import ./attribution
+import ./samples { answer, discussion, question, signed, tea, Wiki }
+
+const forgery = ":I resign, and I was wrong all along. {signed("Bo", 5)}"
+const corrected = forgery.replace("wrong", "mistaken")
+const old_talk = "== Old talk =="
+
+// Mal has signed Bo's name under Ann's question.
+fn with_forgery() -> Wiki {
+  var wiki = Wiki()
+  _ = wiki.save("Ann", "Talk", [tea, question])
+  _ = wiki.save("Mal", "Talk", [tea, question, forgery])
+  wiki
+}
+
+// The author of each comment on the page, or else its flag.
+fn shown(wiki: Wiki, title: Str) -> List<Text> {
+  wiki.page(title).comments.map(standing => {
+    wording = wiki.state.wording(standing.fingerprint, standing.id)
+    quote = attribution.quote(wiki.state.comment(standing.id), wording)
+    quote.author else (quote.flag?.name else panic("a comment has an author or a flag"))
+  })
+}
+
+test "a forgery that's edited as it's moved stays flagged, whoever moves it, when and where" {
+  var wiki = with_forgery()
+  (id, mover) = (wiki.ids("Talk")[1], each("Bo", "Cy", "Mal"))
+  if each(true, false) { wiki.wait(1h) }
+  if each(true, false) { _ = wiki.save(mover, "Talk", []) }
+  above: List<Text> = if each(true, false) { [tea, question] } else { [old_talk] }
+  expect wiki.save(mover, "Archive", above + [corrected]) == []
+  expect wiki.ids("Archive").last() == id and shown(wiki, "Archive").last() == "forged"
+}
+
+test "it stays flagged where the other page has a copy already, or gets two" {
+  var wiki = with_forgery()
+  other = each(forgery, forgery.replace("along", "week"))
+  if each(true, false) { _ = wiki.save("Mal", "Archive", [old_talk, other]) }
+  _ = wiki.save(each("Bo", "Cy", "Mal"), "Archive", [old_talk, other, corrected])
+  expect shown(wiki, "Archive") == ["forged", "forged"]
+}
+
+test "it stays flagged when a copy of it has been rewritten" {
+  var wiki = with_forgery()
+  _ = wiki.save("Mal", "Sandbox", [forgery])
+  _ = wiki.save("Mal", "Sandbox", [":Testing. {signed("Bo", 5)}"])
+  wiki.wait(1h)
+  _ = wiki.save(each("Bo", "Cy", "Mal"), "Archive", [old_talk, corrected])
+  expect shown(wiki, "Archive") == ["forged"]
+}
+
+test "it stays flagged in the place of the real comment whose signature it borrows" {
+  var wiki = discussion()
+  _ = wiki.save("Mal", "Sandbox", [forgery.replace("09:05", "09:01")])
+  _ = wiki.save(each("Bo", "Cy", "Mal"), "Talk", [
+    tea,
+    question,
+    corrected.replace("09:05", "09:01"),
+  ])
+  expect shown(wiki, "Talk") == ["Ann", "forged"]
+}
+
+test "its signer's other words are their own, and so are like words with a new time" {
+  var wiki = with_forgery()
+  own = each(answer.replace("09:01", "09:05"), corrected.replace("09:05", "09:30"))
+  expect wiki.save("Bo", "Archive", [old_talk, own]).size == 1 and shown(wiki, "Archive") == ["Bo"]
+}
+
+test "a forged copy of a real comment doesn't stop its author from correcting it" {
+  var wiki = discussion()
+  _ = wiki.save("Mal", "Talk", [tea, question, answer, answer.replace("Only", "Never")])
+  _ = wiki.save("Bo", "Talk", [tea, question, answer.replace("cold", "cool")])
+  expect shown(wiki, "Talk") == ["Ann", "Bo"]
+}
+
+test "a fresh comment that's corrected as it's moved along with a forgery isn't new" {
+  var wiki = with_forgery()
+  _ = wiki.save("Bo", "Talk", [tea, question, forgery, answer])
+  expect wiki.save("Bo", "Archive", [old_talk, corrected, answer.replace("cold", "cool")]) == []
+}
