@@ -8,7 +8,7 @@ import ./section_matching
 import ./state {
   Comment, CommentId, Page, Person, Section, SectionId, Standing, StandingSection, State, Trace,
 }
-import ./unsigned_lines
+import ./unsigned_lines { Strays }
 import ./wikitext { Outline }
 
 // `outline` is what `text` parses as.
@@ -77,14 +77,14 @@ fn add_wordings(
   outline: Outline,
   page: Page,
 ) -> Int {
-  unsigned = Set.of(earlier.unsigned.lines().map(line => copy line))
+  strays = Strays(state, earlier, outline)
   var bytes = 0
   for at, written in outline.comments {
     id = page.comments[at].id
     if state.wordings.has((written.fingerprint, id)) { continue }
     wording = match state.traces.get(id) {
       some(last) => unsigned_lines.next_wording(written, saver, state.wording(last.fingerprint, id))
-      none => unsigned_lines.first_wording(written, saver, unsigned)
+      none => unsigned_lines.first_wording(written, saver, strays)
     }
 
     state.wordings.insert((written.fingerprint, id), wording)

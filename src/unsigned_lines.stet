@@ -1,14 +1,41 @@
 // A comment takes in the unsigned lines just above it. If those were there before it was written,
 // someone else may have left them, so they aren't presented as its author's words.
-import ./state { Person, Wording }
-import ./wikitext
+import ./state { Page, Person, State, Wording }
+import ./wikitext { Outline }
 
-// The first wording of a new comment. `unsigned` has the lines that were nobody's in the last save.
-pub fn first_wording(written: wikitext.Comment, saver: Person, unsigned: Set<Text>) -> Wording {
+// The lines that were nobody's in a page's last save, each with whether it's still unsigned.
+pub type Strays { lines: Map<Text, Bool> }
+
+pub fn Strays.new(state: State, earlier: Page, outline: Outline) -> Strays {
+  var lines = Map<Text, Bool>()
+  for line in earlier.unsigned.lines() { lines[line] = false }
+  for standing in earlier.comments {
+    for line in state.wording(standing.fingerprint, standing.id).above.lines() {
+      lines[line] = false
+    }
+  }
+
+  var strays = Strays { lines }
+  strays.mark_unsigned(outline.unsigned)
+  for comment in outline.comments {
+    if comment.text.cut_last('\n') is (leading, some(_)) { strays.mark_unsigned(leading) }
+  }
+
+  strays
+}
+
+fn Strays.mark_unsigned(edit self, text: Str) {
+  for line in text.split('\n') {
+    if edit @lines.get(line) is some(is_unsigned) { is_unsigned = true }
+  }
+}
+
+// The first wording of a new comment.
+pub fn first_wording(written: wikitext.Comment, saver: Person, strays: Strays) -> Wording {
   // Someone who forgot to sign comes back, and adds just the signature.
   last_words = wikitext.words(written.text.cut_last('\n').1 else written.text)
-  is_late_signature = last_words.is_empty() or unsigned.has(last_words)
-  (above, text) = split_off(written.text, line => not is_late_signature and unsigned.has(line))
+  is_late_signature = last_words.is_empty() or strays.lines.get(last_words) == false
+  (above, text) = split_off(written.text, line => not is_late_signature and strays.lines.has(line))
   Wording { above, text, signature: written.signature, saver }
 }
 

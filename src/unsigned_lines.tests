@@ -48,3 +48,20 @@ test "a late signature covers all of the lines" {
   _ = wiki.save("Ann", "Talk", [tea, "One.", ending])
   expect last_quote(wiki, "Talk") == (some("Ann"), "One.\n{ending}")
 }
+
+test "a line isn't part of a reply that's put between it and the comment below" {
+  var wiki = with_stray_line()
+  reply = ":Never. {signed("Di", 2)}"
+  _ = wiki.save("Di", "Talk", [tea, question, stray, reply, answer])
+  id = wiki.ids("Talk")[1]
+  expect wiki.state.wording(wiki.state.comment(id).fingerprint, id).text == reply[1..]
+}
+
+test "a reply isn't a late signature just because its words are also on the page unsigned" {
+  var wiki = Wiki()
+  lines: List<Text> = each(["Agreed.", tea, question, stray], [tea, question, ":Agreed.", stray])
+  _ = wiki.save("Ann", "Talk", [tea, question])
+  _ = wiki.save("Mal", "Talk", lines)
+  _ = wiki.save("Bo", "Talk", lines + [":Agreed. {signed("Bo", 1)}"])
+  expect last_quote(wiki, "Talk") == (some("Bo"), "Agreed. {signed("Bo", 1)}")
+}
