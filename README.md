@@ -100,8 +100,10 @@ now, and `reply_to` is the one that it answered when it was first saved.
   same, and recognizing a comment that's edited as it's moved are only tested.
 - A comment's record has the account that really saved it. It's flagged as forged exactly when the
   name in its signature isn't the saver's, and a flagged comment has no author. Reading the
-  signature, looking up the saver's name, recording who saved each wording, and keeping forgeries
-  out of inboxes are only tested.
+  signature, looking up the saver's name and recording who saved each wording are only tested.
+- No forgery reaches an inbox, and an answer to one is never a reply to the person it names. An
+  inbox has none of its owner's comments, and one reply lists no comment twice. That anything
+  arrives at all is only tested.
 - An administrators' entry names the account that made the save, and is never deleted. It can only
   change from a removal to a move, by that same editor's save. That each edit gets an entry is only
   tested.

@@ -20,7 +20,7 @@ pub fn add_routes(edit router: http.Router<Text>) {
 }
 
 // A comment as its author first saved it, whatever has been done to it since.
-data Notice {
+type Notice {
   id: CommentId,
   quote: Flat<Quote>,
   saved_at: Moment,
@@ -31,34 +31,61 @@ data Notice {
   heading: Text,
   now_on: List<Text>,
 }
+  // No forgery reaches an inbox.
+  claim @quote.value.flag is not some(:forged)
 
 Notice is Json { writes_null = true }
 
 fn list(caller: SignedIn<Text>, request: Request, wanted: Wanted) -> Listed<Notice> {
-  database.read(request, state => {
-    viewer = access.viewer_for(caller)
-    before: Str? = if wanted.from.is_empty() { none } else { wanted.from }
-    var items = List<Notice>(), text_bytes = 0
-    for id in newest(state, viewer, before, wanted.limit + 1) {
-      if items.size == wanted.limit or text_bytes >= max_text_bytes {
-        next = items[items.size - 1].id
-        return Listed { items, next }
-      }
+  database.read(request, state => notices(state, access.viewer_for(caller), wanted))
+}
 
-      found = notice(state, viewer, id)
-      text_bytes += found.quote.value.text.size
-      items.push(found)
+fn notices(state: State, viewer: Viewer, wanted: Wanted) -> Listed<Notice> {
+  claim every item in result.items { may_receive(state, viewer, item.id) }
+  claim is_newest_first(result.items.map(item => item.id))
+
+  before: Str? = if wanted.from.is_empty() { none } else { wanted.from }
+  var items = List<Notice>(), text_bytes = 0
+  for id in newest(state, viewer, before, wanted.limit + 1) {
+    if items.size == wanted.limit or text_bytes >= max_text_bytes {
+      next = items[items.size - 1].id
+      return Listed { items, next }
     }
 
-    Listed { items, next: none }
-  })
+    found = notice(state, viewer, id)
+    text_bytes += found.quote.value.text.size
+    items.push(found)
+  }
+
+  Listed { items, next: none }
+}
+
+// Someone else saved this comment, under their own name.
+spec fn may_receive(state: State, viewer: Viewer, id: Str) -> Bool {
+  state.comments.row(id) is some(comment)
+    and not comment.is_forged()
+    and comment.saver.id != viewer.id()
+}
+
+// This also means that no comment is there twice.
+spec fn is_newest_first(ids: [CommentId]) -> Bool {
+  every at in 1..ids.size { ids[at - 1] > ids[at] }
 }
 
 // The newest `count` comments in the viewer's inbox that came before this one, newest first.
 fn newest(state: State, viewer: Viewer, before: Str?, count: Size) -> List<CommentId> {
+  claim every id in result { may_receive(state, viewer, id) }
+  claim is_newest_first(result)
+
   var found = List<CommentId>()
   for row in state.subscriptions.all().under(viewer.id()).reversed() {
+    invariant every id in found { may_receive(state, viewer, id) }
+    invariant is_newest_first(found)
+
     for span in reverse viewer.open(row.value()).spans {
+      invariant every id in found { may_receive(state, viewer, id) }
+      invariant is_newest_first(found)
+
       // Once there are enough, only a newer comment can matter.
       after = if found.size == count { max(span.after, found[count - 1]) } else { span.after }
       more = newest_in(state, viewer, row.key().1, Span { ..span, after }, before, count)
@@ -82,6 +109,8 @@ fn newest_in(
   before: Str?,
   count: Size,
 ) -> List<CommentId> {
+  claim every id in result { may_receive(state, viewer, id) }
+
   var rows = state.comments.all_with_key(it => it.announced_in, section).after(span.after)
   if span.through is some(last) { rows = rows.through(last) }
   if before is some(id) { rows = rows.before(id) }
@@ -96,6 +125,17 @@ fn newest_in(
 }
 
 fn notice(state: State, viewer: Viewer, id: Str) -> Notice {
+  proved require may_receive(state, viewer, id)
+  claim result.id == id
+
+  // An answer to a forgery isn't a reply to the person whom it names.
+  claim if result.is_reply_to_you {
+    result.reply_to is some(parent_id)
+      and state.comments.row(parent_id) is some(answered)
+      and not answered.is_forged()
+      and answered.saver.id == viewer.id()
+  }
+
   comment = state.comment(id)
   parent = comment.reply_to.map(parent_id => state.comment(parent_id))
   Notice {

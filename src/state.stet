@@ -66,6 +66,12 @@ pub data CommentIndexes { announced_in: store.Index<SectionId> }
 // This is all that announcing a comment takes, so it can't happen twice.
 pub CommentIndexes is store.Indexes<CommentId, Comment> {
   fn add_keys(edit self, _id: CommentId, comment: Comment) {
+    claim every section: SectionId {
+      @announced_in.has(section)
+        == ((old self).announced_in.has(section)
+          or (not comment.is_forged() and comment.sections.has(section)))
+    }
+
     if comment.is_forged() { return }
     for section in comment.sections { @announced_in.add(section) }
   }
