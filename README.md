@@ -95,12 +95,13 @@ now, and `reply_to` is the one that it answered when it was first saved.
 ## How sure it is
 
 **Proved**
-- Once a comment's text is on record, from any page, it never becomes a new comment again, and the
-  record of a comment's first save never changes. Recording each text, telling that two are the
-  same, and recognizing a comment that's edited as it's moved are only tested.
-- A comment's record has the account that really saved it. It's flagged as forged exactly when the
-  name in its signature isn't the saver's, and a flagged comment has no author. Reading the
-  signature, looking up the saver's name and recording who saved each wording are only tested.
+- A save puts the text of each of its comments on record. A text that's on record, from any page,
+  never becomes a new comment again, and the record never changes. Telling that two texts are the
+  same, and recognizing a real comment that's edited as it's moved, are only tested.
+- A comment, and each wording of it, is recorded with the account and the name of whoever really
+  saved those words. It's flagged as forged exactly when the name in its signature isn't the
+  saver's, a flagged comment has no author, and an author is always the saver of the words shown.
+  Reading the signature, and leaving out others' unsigned lines above it, are only tested.
 - No forgery reaches an inbox, and an answer to one is never a reply to the person it names. An
   inbox has none of its owner's comments, and one reply lists no comment twice. That anything
   arrives at all is only tested.

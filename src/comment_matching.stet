@@ -18,7 +18,7 @@ pub fn identify(
 ) -> List<CommentId?> {
   claim if succeeds {
     result.size == written.size and every at in 0..written.size {
-      if result[at] is none { state.wordings.count_under(written[at].fingerprint) == 0 }
+      if result[at] is none { state.is_unseen(written[at].fingerprint) }
     }
   }
 
@@ -99,7 +99,7 @@ fn add_history(edit candidates: List<Candidate>, state: State, fingerprints: [Fi
 
 // A known text that's left without a partner is one more copy of the comment that first had it.
 fn first_with(state: State, fingerprint: Fingerprint) -> CommentId? {
-  claim (result is none) == (state.wordings.count_under(fingerprint) == 0)
+  claim (result is none) == state.is_unseen(fingerprint)
 
   if state.wordings.count_under(fingerprint) == 0 { return none }
   state.wordings.all().under(fingerprint).limit(1).keys()[0].1

@@ -8,14 +8,38 @@ import ./section_matching
 import ./state {
   Comment, CommentId, Page, Person, Section, SectionId, Standing, StandingSection, State, Trace,
 }
-import ./unsigned_lines { Strays }
-import ./wikitext { Outline }
+import ./wikitext { Fingerprint, Outline }
+import ./wordings
 
 // `outline` is what `text` parses as.
 pub data Draft { title: Str, base_revision: Int, text: Str, outline: read Outline }
 
 // Returns the comments that are truly new.
 pub fn save(edit state: State, edit tx: Tx, saver: Person, draft: Draft) -> List<CommentId> {
+  // Each of the draft's comments is then on the page, and its text is on record.
+  claim if succeeds {
+    state.pages.row(draft.title) is some(page)
+      and page.comments.size == draft.outline.comments.size
+      and every at, standing in page.comments {
+        standing.fingerprint == draft.outline.comments[at].fingerprint
+          and state.wordings.row((standing.fingerprint, standing.id)) is not none
+      }
+  }
+
+  // No words go on record but the draft's.
+  claim if succeeds {
+    wordings.adds_written_wordings(old state, state, draft.outline.comments)
+  }
+
+  // A new comment's first wording is its saver's.
+  claim if succeeds {
+    every id: CommentId {
+      if state.comments.row(id) is some(added) and (old state).comments.row(id) is none {
+        added.saver == saver and state.wordings.row((added.fingerprint, id))?.saver == saver
+      }
+    }
+  }
+
   Draft { title, outline, .. } = draft
   earlier = state.pages.get(title) else Page {}
   if draft.base_revision != earlier.revision {
@@ -30,35 +54,8 @@ pub fn save(edit state: State, edit tx: Tx, saver: Person, draft: Draft) -> List
     page.sections.push(StandingSection { id: known_sections[at] else tx.new_id(), section })
   }
 
-  var added = List<CommentId>()
-  for at, written in outline.comments {
-    invariant every key: Text {
-      if state.comments.row(key) is some(row) and (old state).comments.row(key) is none {
-        (old state).wordings.count_under(row.fingerprint) == 0
-      }
-    }
-
-    wikitext.Comment { signature, fingerprint, place, section, depth, parent, .. } = written
-    id = known[at] else tx.new_id()
-    page.comments.push(Standing { id, fingerprint, place, section, depth, parent })
-    if known[at] is not none { continue }
-    sections = section_ids(outline, page, section)
-    reply_to = parent.map(above => page.comments[above].id)
-    comment = Comment {
-      signature,
-      saver,
-      saved_at: tx.now,
-      page: title,
-      fingerprint,
-      reply_to,
-      sections,
-    }
-
-    state.comments.insert(id, comment)
-    added.push(id)
-  }
-
-  wording_bytes = add_wordings(edit state, saver, earlier, outline, page)
+  added = add_comments(edit state, edit tx, edit page, saver, draft, known)
+  wording_bytes = wordings.record(edit state, saver, earlier, outline, page)
   edit_log.record(edit state, edit tx, saver, title, earlier, page, Set.of(added))
   remember(edit state, title, outline, page)
   state.pages.put(title, page)
@@ -69,29 +66,79 @@ pub fn save(edit state: State, edit tx: Tx, saver: Person, draft: Draft) -> List
   added
 }
 
-// Stores each text that its comment hasn't had before, and returns their total size.
-fn add_wordings(
+// Puts the draft's comments on the page, and stores and returns those that aren't `known`.
+fn add_comments(
   edit state: State,
+  edit tx: Tx,
+  edit page: Page,
   saver: Person,
-  earlier: Page,
-  outline: Outline,
-  page: Page,
-) -> Int {
-  strays = Strays(state, earlier, outline)
-  var bytes = 0
-  for at, written in outline.comments {
-    id = page.comments[at].id
-    if state.wordings.has((written.fingerprint, id)) { continue }
-    wording = match state.traces.get(id) {
-      some(last) => unsigned_lines.next_wording(written, saver, state.wording(last.fingerprint, id))
-      none => unsigned_lines.first_wording(written, saver, strays)
+  draft: Draft,
+  known: [CommentId?],
+) -> List<CommentId> {
+  proved require page.comments.is_empty() and known.size == draft.outline.comments.size
+  claim page.comments.size == known.size
+  claim are_placed(state, page.comments, draft.outline.comments, known, saver)
+  claim adds_only_unknown(old state, state, page.comments, known)
+
+  var added = List<CommentId>()
+  for at, written in draft.outline.comments {
+    invariant page.comments.size == at
+    invariant are_placed(state, page.comments, draft.outline.comments, known, saver)
+    invariant adds_only_unknown(old state, state, page.comments, known)
+
+    wikitext.Comment { signature, fingerprint, place, section, depth, parent, .. } = written
+    id = known[at] else tx.new_id()
+    page.comments.push(Standing { id, fingerprint, place, section, depth, parent })
+    if known[at] is not none { continue }
+    sections = section_ids(draft.outline, page, section)
+    reply_to = parent.map(above => page.comments[above].id)
+    comment = Comment {
+      signature,
+      saver,
+      saved_at: tx.now,
+      page: draft.title,
+      fingerprint,
+      reply_to,
+      sections,
     }
 
-    state.wordings.insert((written.fingerprint, id), wording)
-    bytes += written.text.size
+    state.comments.insert(id, comment)
+    added.push(id)
   }
 
-  bytes
+  added
+}
+
+// Each has its written text, and is the known comment or else the saver's.
+spec fn are_placed(
+  state: State,
+  placed: [Standing],
+  written: [wikitext.Comment],
+  known: [CommentId?],
+  saver: Person,
+) -> Bool {
+  placed.size <= written.size and placed.size <= known.size and every at, standing in placed {
+    standing.fingerprint == written[at].fingerprint and match known[at] {
+      some(id) => standing.id == id
+      none => state.comments.row(standing.id) is some(comment)
+        and comment.fingerprint == standing.fingerprint
+        and comment.signature == written[at].signature
+        and comment.saver == saver
+    }
+  }
+}
+
+spec fn adds_only_unknown(
+  before: State,
+  after: State,
+  placed: [Standing],
+  known: [CommentId?],
+) -> Bool {
+  placed.size <= known.size and every id: CommentId {
+    before.comments.row(id) == after.comments.row(id)
+      or (before.comments.row(id) is none
+        and any at, standing in placed { standing.id == id and known[at] is none })
+  }
 }
 
 // The ids of a section and of those that it's nested in.

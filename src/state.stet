@@ -187,6 +187,23 @@ pub fn State.pages_with_comment(self, id: Str) -> List<Text> {
   @pages.all_with_key(it => it.comment, id).limit(max_pages_named).keys()
 }
 
+// No comment has ever had this text.
+pub spec fn State.is_unseen(self, fingerprint: Fingerprint) -> Bool {
+  claim if result {
+    every id: CommentId { @wordings.row((fingerprint, id)) is none }
+  }
+
+  @wordings.count_in(:under(fingerprint)) == 0
+}
+
+// Whether this comment, as it was last seen, had these words from this saver.
+pub fn State.last_said(self, id: Str, text: Str, saver: Person) -> Bool {
+  @traces.get(id) is some(trace)
+    and @wordings.get((trace.fingerprint, id)) is some(last)
+    and last.text == text
+    and last.saver == saver
+}
+
 pub State is saved_state.Stored {
   keeps_members = true
 
@@ -216,10 +233,31 @@ pub State is saved_state.Stored {
     kept_unchanged = tx.keeps_rule("what was once saved is kept as it was", unchanged)
     proved require kept_unchanged
 
-    true_saver =
-      comments.all_new_values(before.comments, row => row.saver.id, id => id == tx.user_id)
+    user = Person { id: tx.user_id, name: tx.members.get(tx.user_id)?.name else "" }
+    true_saver = comments.all_changes(before.comments, (id, earlier, later) => {
+      (none, some(added)) = (earlier, later) else return true
+      added.saver == user and wordings.get((added.fingerprint, id))?.saver == user
+    })
+
     kept_true_saver = tx.keeps_rule("a comment records who really saved it", true_saver)
     proved require kept_true_saver
+
+    // If only the unsigned lines above a comment change, its words are still their saver's.
+    true_words = wordings.all_changes(before.wordings, ((_, id), earlier, later) => {
+      (none, some(added)) = (earlier, later) else return true
+      added.saver == user or before.last_said(id, added.text, added.saver)
+    })
+
+    kept_true_words = tx.keeps_rule("a wording records who really saved its words", true_words)
+    proved require kept_true_words
+
+    on_record = pages.all_changes(before.pages, (_, _, later) => {
+      page = later else return true
+      page.comments.all(standing => wordings.has((standing.fingerprint, standing.id)))
+    })
+
+    kept_on_record = tx.keeps_rule("each text on a page is on record", on_record)
+    proved require kept_on_record
 
     truly_new = comments.all_changes(before.comments, (_, earlier, later) => {
       (none, some(added)) = (earlier, later) else return true

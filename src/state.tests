@@ -14,9 +14,8 @@ fn sample() -> State {
   var state = State {}
   state.pages.put("Tea", page_at(1))
   state.comments.put("c1", comment_by("ann", [1; 32]))
-  signature = state.comment("c1").signature
-  text = "Hello. ann 00:00, 1 January 1970 (UTC)"
-  state.wordings.put(([1; 32], "c1"), Wording { text, signature, saver: person("ann") })
+  state.wordings.put(([1; 32], "c1"), wording_by("ann", "Hello."))
+  state.traces.put("c1", Trace { fingerprint: [1; 32], place: [0; 32] })
   state.edits.put("e1", edit_by("bo", :removed))
   subscribe(edit state, "ann", 0)
   state
@@ -26,7 +25,22 @@ fn subscribe(edit state: State, member: Str, section: Int) {
   state.subscriptions.put((member, "s{section}"), Private(member, Subscription {}))
 }
 
-fn person(id: Str) -> Person { Person { id, name: id } }
+// A fake change has no members, so nobody has a name.
+fn person(id: Str) -> Person { Person { id, name: "" } }
+
+fn wording_by(id: Str, words: Str) -> Wording {
+  Wording {
+    text: "{words} ann 00:00, 1 January 1970 (UTC)",
+    signature: Signature { name: "ann", at: Moment.epoch() },
+    saver: person(id),
+  }
+}
+
+// Stores a comment with its first wording.
+fn add_comment(edit state: State, comment: Comment, wording: Wording) {
+  state.comments.put("c2", comment)
+  state.wordings.put((comment.fingerprint, "c2"), wording)
+}
 
 fn comment_by(id: Str, fingerprint: Fingerprint) -> Comment {
   Comment {
@@ -61,12 +75,47 @@ test "what was once saved is kept as it was" {
 }
 
 test "a comment records who really saved it" {
-  expect is_allowed("bo", state => state.comments.put("c2", comment_by("bo", [2; 32])))
-  expect not is_allowed("bo", state => state.comments.put("c2", comment_by("ann", [2; 32])))
+  (comment, wording) = (comment_by("bo", [2; 32]), wording_by("bo", "Hi."))
+  expect is_allowed("bo", state => add_comment(edit state, comment, wording))
+  expect not is_allowed("bo", state => state.comments.put("c2", comment))
+  for saver in [person("ann"), Person { id: "bo", name: "Ann" }] {
+    expect not is_allowed(
+      "bo",
+      state => add_comment(edit state, Comment { ..comment, saver }, wording),
+    )
+  }
+}
+
+fn may_reword(user_id: Str, comment: Str, wording: Wording) -> Bool {
+  is_allowed(user_id, state => state.wordings.put(([2; 32], comment), wording))
+}
+
+test "a wording records who really saved its words" {
+  expect may_reword("bo", "c1", wording_by("bo", "I resign."))
+  expect not may_reword("bo", "c1", wording_by("ann", "I resign."))
+  misnamed = Wording { ..wording_by("bo", "I resign."), saver: Person { id: "bo", name: "Ann" } }
+  expect not may_reword("bo", "c1", misnamed)
+
+  // Ann's own words stay hers, but only in her own comment.
+  expect may_reword("bo", "c1", wording_by("ann", "Hello."))
+  expect not may_reword("bo", "c1", wording_by("cy", "Hello."))
+  expect not may_reword("bo", "c2", wording_by("ann", "Hello."))
+}
+
+fn page_with(id: Str, fingerprint: Fingerprint) -> Page {
+  standing = Standing { id, fingerprint, place: [0; 32], section: 0, depth: 0, parent: none }
+  Page { revision: 2, comments: [standing] }
+}
+
+test "each text on a page is on record" {
+  expect is_allowed("ann", state => state.pages.put("Tea", page_with("c1", [1; 32])))
+  expect not is_allowed("ann", state => state.pages.put("Tea", page_with("c1", [2; 32])))
+  expect not is_allowed("ann", state => state.pages.put("Tea", page_with("c2", [1; 32])))
 }
 
 test "a text that was saved before is never a new comment" {
-  expect not is_allowed("ann", state => state.comments.put("c2", comment_by("ann", [1; 32])))
+  (comment, wording) = (comment_by("ann", [1; 32]), wording_by("ann", "Hello."))
+  expect not is_allowed("ann", state => add_comment(edit state, comment, wording))
 }
 
 test "a member can change only their own subscriptions" {

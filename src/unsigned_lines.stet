@@ -32,6 +32,8 @@ fn Strays.mark_unsigned(edit self, text: Str) {
 
 // The first wording of a new comment.
 pub fn first_wording(written: wikitext.Comment, saver: Person, strays: Strays) -> Wording {
+  claim result.saver == saver and result.above + result.text == written.text
+
   // Someone who forgot to sign comes back, and adds just the signature.
   last_words = wikitext.words(written.text.cut_last('\n').1 else written.text)
   is_late_signature = last_words.is_empty() or strays.lines.get(last_words) == false
@@ -41,6 +43,9 @@ pub fn first_wording(written: wikitext.Comment, saver: Person, strays: Strays) -
 
 // A known comment's new wording. Lines that are put above it later always count as an edit.
 pub fn next_wording(written: wikitext.Comment, saver: Person, last: Wording) -> Wording {
+  claim result.saver == if result.text == last.text { last.saver } else { saver }
+  claim result.above + result.text == written.text
+
   known = Set.of(last.above.lines())
   (above, text) = split_off(written.text, line => known.has(line))
   Wording {
