@@ -110,8 +110,10 @@ now, and `reply_to` is the one that it answered when it was first saved.
   tested.
 - Only a member can change their subscriptions, and a subscription's row can only be opened for its
   member. That nobody can tell that it exists is only tested.
-- A page is never deleted, and its revision goes up by one with each change. Refusing a stale save
-  is only tested.
+- A page is never deleted, and its revision goes up by one with each change. A save over any
+  revision but the latest gets 409 and changes nothing. One over the latest stores the text that
+  was sent and changes no other page, unless it's over a limit. That an acknowledged save outlasts a
+  crash is the store's promise, and is only tested.
 
 **Only tested**
 - Parsing, finding a comment's parent, and following a section through renames and moves.

@@ -1,4 +1,5 @@
 // Works out which texts that have never been saved before are edits of known comments.
+import error
 import ./likeness { Profile }
 import ./pairing { Pairing }
 import ./signatures { Signature }
@@ -42,6 +43,8 @@ data Unknown {
 
 // For each of the written texts, returns the comment that it's an edit of, if any.
 pub fn identify(state: State, left: Leftovers) -> List<CommentId?> {
+  claim succeeds or fails error.Error { status: 422, .. }
+
   unknown = left.written.map(comment => Unknown {
     signature: comment.signature,
     place: comment.place,

@@ -29,11 +29,15 @@ import ./admin
 import ./inbox
 import ./overlooked
 import ./pages
+import ./saving
 import ./state { database }
 import ./subscribing
 
 // With the claims in access.stet, this means that a subscription can only be read for its member.
 claim never uses private_rows.read_as except [access.viewer_for, access.writer_for]
+
+// Saving has one route, so that route's claims cover every save.
+claim never uses saving.save except [pages.save]
 
 fn add_routes(edit router: http.Router<Text>) {
   accounts.add_routes(edit router)

@@ -88,9 +88,18 @@ fn is_valid_title(title: Str) -> Bool {
 }
 
 fn save(caller: SignedIn<Text>, request: Request, title: WithSlashes, form: Save) -> Response {
+  // What's saved is what was sent, over the revision that its editor named.
+  claim before saving.save(_, _, _, draft) {
+    draft.title == title.text
+      and draft.base_revision == form.base_revision
+      and draft.text == form.text
+  }
+
   error.check(is_valid_title(title.text), "that isn't a valid title", code: "bad_title")
   outline = database.read(request, state => Frozen.of(overlooked.parse(state, form.text)))
   database.write(request, caller, (state, tx) => {
+    claim if succeeds { saving.save returned _ }
+
     member = tx.members.get(tx.user_id) else panic("a member is never removed")
     saver = Person { id: tx.user_id, name: member.name }
     draft = saving.Draft {

@@ -16,6 +16,22 @@ pub data Draft { title: Str, base_revision: Int, text: Str, outline: read Outlin
 
 // Returns the comments that are truly new.
 pub fn save(edit state: State, edit tx: Tx, saver: Person, draft: Draft) -> List<CommentId> {
+  // A stale save is refused, and changes nothing. Any other is only refused for being over a limit.
+  spec is_stale = draft.base_revision != ((old state).pages.row(draft.title)?.revision else 0)
+  claim if is_stale {
+    fails error.Error { status: 409, .. } and identical(state, old state)
+  } else {
+    succeeds or fails error.Error { status: 422 | 429, .. }
+  }
+
+  // One that succeeds is its page's next revision, and leaves every other page alone.
+  claim if succeeds {
+    state.pages.row(draft.title) is some(page)
+      and page.revision == draft.base_revision + 1
+      and page.text == draft.text
+      and state.pages.differs_only_at((old state).pages, draft.title)
+  }
+
   // Each of the draft's comments is then on the page, and its text is on record.
   claim if succeeds {
     state.pages.row(draft.title) is some(page)
