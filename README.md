@@ -105,9 +105,12 @@ now, and `reply_to` is the one that it answered when it was first saved.
 - No forgery reaches an inbox, and an answer to one is never a reply to the person it names. An
   inbox has none of its owner's comments, and one reply lists no comment twice. That anything
   arrives at all is only tested.
-- An administrators' entry names the account that made the save, and is never deleted. It can only
-  change from a removal to a move, by that same editor's save. That each edit gets an entry is only
-  tested.
+- Whenever someone else's words leave a page, the administrators get an entry with those words,
+  which counts as a move only if another page has the comment. They also get one for each forgery,
+  and for changed words that arrive on a page. An entry names the account that made the save, and is
+  never deleted. It can only change from a removal to a move, by that same editor's save. Entries
+  for a plain paste or for one of two like copies on a page, leaving out what needs no entry, and
+  listing the entries are only tested.
 - Only a member can change their subscriptions, and a subscription's row can only be opened for its
   member. That nobody can tell that it exists is only tested.
 - A page is never deleted, and its revision goes up by one with each change. A save over any

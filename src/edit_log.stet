@@ -1,5 +1,6 @@
 // Records what a save did to comments that aren't its saver's.
 import server/saved_state { Tx }
+import ./edit_rule { has_words, is_anothers, is_as_last_seen, is_elsewhere, logs_gain, logs_loss }
 import ./pairing { Pairing }
 import ./state { CommentId, Edit, EditKind, Page, Person, Standing, State }
 import ./wikitext { Fingerprint }
@@ -15,11 +16,42 @@ pub fn record(
   page: Page,
   added: Set<CommentId>,
 ) {
-  for change in compare(state, title, earlier.comments, page.comments, added) {
+  claim every was in earlier.comments {
+    if is_anothers(old state, was.id, editor.id)
+        and not added.has(was.id)
+        and not has_words(old state, page.comments, was) {
+      logs_loss(old state, state, title, was)
+    }
+  }
+
+  claim every now in page.comments {
+    if is_anothers(old state, now.id, editor.id)
+        and is_gain(old state, earlier.comments, added, now) {
+      logs_gain(old state, state, title, now)
+    }
+  }
+
+  changes = compare(state, title, earlier.comments, page.comments, added)
+  spec var entries = SpecMap<Int, Text>()  // the id that each change was entered under
+  for at, change in changes {
+    invariant every id: Text {
+      (old state).edits.row(id) is none or state.edits.row(id) is not none
+    }
+
+    invariant every done in 0..at {
+      if is_anothers(old state, changes[done].comment, editor.id) {
+        entries.get(done) is some(id)
+          and edit_rule.new_entry(old state, state, id) is some(entry)
+          and describes(entry, title, changes[done])
+      }
+    }
+
     comment = state.comment(change.comment)
     if not comment.is_forged() and comment.saver.id == editor.id { continue }
     if change.kind is :pasted { settle_removal(edit state, change.comment, editor, title) }
-    state.edits.insert(tx.new_id(), Edit {
+    id = tx.new_id()
+    spec entries = entries.with_entry(at, id)
+    state.edits.insert(id, Edit {
       kind: change.kind,
       comment: change.comment,
       before: change.before,
@@ -39,6 +71,40 @@ data Change {
   after: Fingerprint? = none,
 }
 
+spec fn describes(entry: Edit, title: Str, change: Change) -> Bool {
+  entry.page == title
+    and entry.kind == change.kind
+    and entry.comment == change.comment
+    and entry.before == change.before
+    and entry.after == change.after
+}
+
+// It's a new forgery, or has words that neither the page nor its last sighting had.
+spec fn is_gain(state: State, earlier: [Standing], added: Set<CommentId>, now: Standing) -> Bool {
+  if added.has(now.id) {
+    return state.comments.row(now.id) is some(comment) and comment.is_forged()
+  }
+
+  not has_words(state, earlier, now) and not is_as_last_seen(state, state, now)
+}
+
+spec fn has_gain(changes: [Change], now: Standing) -> Bool {
+  any change in changes {
+    change.comment == now.id
+      and change.after == now.fingerprint
+      and change.kind is :reworded | :forged
+  }
+}
+
+spec fn has_loss(changes: [Change], state: State, title: Str, was: Standing) -> Bool {
+  any change in changes {
+    change.comment == was.id
+      and change.before == was.fingerprint
+      and (change.kind is :reworded | :removed
+        or (change.kind is :moved and is_elsewhere(state, title, was.id)))
+  }
+}
+
 fn compare(
   state: State,
   title: Str,
@@ -46,6 +112,14 @@ fn compare(
   later: [Standing],
   added: Set<CommentId>,
 ) -> List<Change> {
+  claim every was in earlier {
+    added.has(was.id) or has_words(state, later, was) or has_loss(result, state, title, was)
+  }
+
+  claim every now in later {
+    if is_gain(state, earlier, added, now) { has_gain(result, now) }
+  }
+
   // A page may have several copies of a comment, so those that are unchanged pair off first.
   var pairing = Pairing(later.size)
   pairing.pair_by_key(
@@ -56,8 +130,24 @@ fn compare(
   )
   pairing.pair_by_key(later, earlier, now => some(copy now.id), was => [copy was.id])
 
+  prove every at, partner in pairing.partners {
+    if partner is some(was) { was < earlier.size and earlier[was].id == later[at].id }
+  }
+
   var changes = List<Change>()
   for at, now in later {
+    invariant every done in 0..at {
+      if is_gain(state, earlier, added, later[done]) { has_gain(changes, later[done]) }
+    }
+
+    invariant every done in 0..at {
+      if pairing.partners[done] is some(was) {
+        added.has(earlier[was].id)
+          or has_words(state, later, earlier[was])
+          or has_loss(changes, state, title, earlier[was])
+      }
+    }
+
     Standing { id: comment, fingerprint: after, .. } = now
     if added.has(comment) {
       if state.comment(comment).is_forged() {
@@ -77,9 +167,21 @@ fn compare(
   }
 
   for at, was in earlier {
+    invariant every now in later {
+      if is_gain(state, earlier, added, now) { has_gain(changes, now) }
+    }
+
+    invariant every done, other in earlier {
+      if done < at or pairing.partners.has(some(done)) {
+        added.has(other.id)
+          or has_words(state, later, other)
+          or has_loss(changes, state, title, other)
+      }
+    }
+
     if pairing.is_taken(at) { continue }
-    is_elsewhere = state.pages_with_comment(was.id).any(other => other != title)
-    kind: EditKind = if is_elsewhere { :moved } else { :removed }
+    is_move = state.pages_with_comment(was.id).any(other => other != title)
+    kind: EditKind = if is_move { :moved } else { :removed }
     changes.push(Change { kind, comment: was.id, before: was.fingerprint })
   }
 
@@ -89,6 +191,15 @@ fn compare(
 // Archiving takes two saves. If the first took the comment away, it looked like a removal until
 // now.
 fn settle_removal(edit state: State, comment: Str, editor: Person, title: Str) {
+  claim every id: Text {
+    state.edits.row(id) == (old state).edits.row(id)
+      or ((old state).edits.row(id) is some(was)
+        and was.page != title
+        and was.kind is :removed
+        and was.editor.id == editor.id
+        and state.edits.row(id) == Edit { ..was, kind: :moved })
+  }
+
   [(id, latest)] =
     state.edits.all_with_key(it => it.comment, comment).reversed().limit(1).to_list() else return
   if latest.kind is :removed

@@ -13,8 +13,11 @@ pub fn check_comparisons(count: Int) {
 }
 
 pub type Pairing { pub readonly partners: List<Size?>, taken: Set<Size> }
+  claim every candidate in @taken { @partners.has(some(candidate)) }
 
 pub fn Pairing.new(item_count: Size) -> Pairing {
+  claim result.partners.size == item_count and result.partners.all(partner => partner is none)
+
   Pairing { partners: List.filled(item_count, none), taken: Set() }
 }
 
@@ -27,7 +30,11 @@ pub fn Pairing.free_items(self) -> List<Size> {
   free
 }
 
-pub fn Pairing.is_taken(self, candidate: Size) -> Bool { @taken.has(candidate) }
+pub fn Pairing.is_taken(self, candidate: Size) -> Bool {
+  claim if result { @partners.has(some(candidate)) }
+
+  @taken.has(candidate)
+}
 
 // Does nothing unless both are free.
 pub fn Pairing.pair(edit self, item: Size, candidate: Size) {
@@ -44,13 +51,45 @@ pub fn Pairing.pair_by_key<I, C, K: Key + Copy + Owned>(
   item_key: fn(I) -> K?,
   candidate_keys: fn(C) -> List<K>,
 ) {
+  claim @partners.size == old @partners.size
+  claim every item, partner in @partners {
+    partner == (old @partners)[item]
+      or (partner is some(at)
+        and at < candidates.size
+        and item < items.size
+        and item_key(items[item]) is some(key)
+        and candidate_keys(candidates[at]).has(key))
+  }
+
   var waiting = Map<K, List<Size>>()  // The first candidate is last.
   for at in reverse 0..candidates.size {
+    invariant every key, queue in waiting {
+      every c in queue {
+        c < candidates.size and candidate_keys(candidates[c]).has(key)
+      }
+    }
+
     if @taken.has(at) { continue }
     for key in candidate_keys(candidates[at]) { waiting.get_or_insert(key, []).push(at) }
   }
 
   for item in @free_items() {
+    invariant every key, queue in waiting {
+      every c in queue {
+        c < candidates.size and candidate_keys(candidates[c]).has(key)
+      }
+    }
+
+    invariant @partners.size == old @partners.size
+    invariant every i, partner in @partners {
+      partner == (old @partners)[i]
+        or (partner is some(at)
+          and at < candidates.size
+          and i < items.size
+          and item_key(items[i]) is some(key)
+          and candidate_keys(candidates[at]).has(key))
+    }
+
     key = item_key(items[item]) else continue
     edit queue = waiting.get(key) else continue
     while @partners[item] is none and queue.pop() is some(candidate) { @pair(item, candidate) }

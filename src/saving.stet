@@ -3,6 +3,7 @@ import error
 import server/saved_state { Tx }
 import ./comment_matching
 import ./edit_log
+import ./edit_rule
 import ./quota
 import ./section_matching
 import ./state {
@@ -56,6 +57,8 @@ pub fn save(edit state: State, edit tx: Tx, saver: Person, draft: Draft) -> List
     }
   }
 
+  claim if succeeds { edit_rule.is_kept(old state, state, saver.id, draft.title) }
+
   Draft { title, outline, .. } = draft
   earlier = state.pages.get(title) else Page {}
   if draft.base_revision != earlier.revision {
@@ -95,12 +98,18 @@ fn add_comments(
   claim page.comments.size == known.size
   claim are_placed(state, page.comments, draft.outline.comments, known, saver)
   claim adds_only_unknown(old state, state, page.comments, known)
+  claim every id in result {
+    (old state).comments.row(id) is none and state.comments.row(id)?.saver == saver
+  }
 
   var added = List<CommentId>()
   for at, written in draft.outline.comments {
     invariant page.comments.size == at
     invariant are_placed(state, page.comments, draft.outline.comments, known, saver)
     invariant adds_only_unknown(old state, state, page.comments, known)
+    invariant every id in added {
+      (old state).comments.row(id) is none and state.comments.row(id)?.saver == saver
+    }
 
     wikitext.Comment { signature, fingerprint, place, section, depth, parent, .. } = written
     id = known[at] else tx.new_id()

@@ -3,6 +3,7 @@ import time
 import server/private_rows { Private }
 import server/saved_state { Tx }
 import server/store
+import ./edit_rule
 import ./signatures { Signature }
 import ./subscription { Subscription }
 import ./wikitext { Fingerprint }
@@ -30,6 +31,11 @@ pub data PageIndexes { comment: store.Index<CommentId>, section: store.Index<Sec
 
 pub PageIndexes is store.Indexes<Text, Page> {
   fn add_keys(edit self, _title: Text, page: Page) {
+    claim every id: CommentId {
+      @comment.has(id)
+        == ((old self).comment.has(id) or page.comments.any(standing => standing.id == id))
+    }
+
     for standing in page.comments { @comment.add(standing.id) }
     for standing in page.sections { @section.add(standing.id) }
   }
@@ -184,6 +190,10 @@ pub fn State.pages_with_section(self, id: Str) -> List<Text> {
 }
 
 pub fn State.pages_with_comment(self, id: Str) -> List<Text> {
+  claim every title in result {
+    @pages.row(title) is some(page) and any standing in page.comments { standing.id == id }
+  }
+
   @pages.all_with_key(it => it.comment, id).limit(max_pages_named).keys()
 }
 
@@ -268,7 +278,7 @@ pub State is saved_state.Stored {
     proved require kept_truly_new
 
     true_log = edits.all_changes(before.edits, (_, earlier, later) => match (earlier, later) {
-      (none, some(added)) => added.editor.id == tx.user_id
+      (none, some(added)) => added.editor == user
       (some(was), some(now)) => was.kind is :removed
         and was.editor.id == tx.user_id
         and now == Edit { ..was, kind: :moved }
@@ -278,6 +288,11 @@ pub State is saved_state.Stored {
     kept_true_log =
       tx.keeps_rule("a logged edit is kept, though its editor may complete a move", true_log)
     proved require kept_true_log
+
+    // Checking this at each save would mean comparing the page again, so it's only proved.
+    if not tx.skips_proof {
+      proved require every title: Text { edit_rule.is_kept(before, after, tx.user_id, title) }
+    }
 
     only_own = subscriptions.all_changes(before.subscriptions, ((member, _), _, later) => {
       member == tx.user_id and (later is none or later?.owner == tx.user_id)

@@ -136,4 +136,6 @@ test "a logged edit is kept, though its editor may complete a move" {
   expect not is_allowed("ann", state => state.edits.put(each("e1", "e2"), edit_by("bo", :moved)))
   expect not is_allowed("bo", state => state.edits.put("e1", edit_by("ann", :moved)))
   expect not is_allowed("bo", state => state.edits.remove("e1"))
+  misnamed = Edit { ..edit_by("bo", :removed), editor: Person { id: "bo", name: "Ann" } }
+  expect not is_allowed("bo", state => state.edits.put("e2", misnamed))
 }

@@ -1,0 +1,87 @@
+// Says which entries a change owes the administrators. `State.rules` has this proved of every
+// route. It never runs, and shares nothing with edit_log.stet's way of finding the edits.
+import ./state { Edit, Standing, State }
+import ./wikitext { Fingerprint }
+
+// Each change to the words on this page has a new entry, unless they're the editor's own.
+pub spec fn is_kept(before: State, after: State, editor: Str, title: Str) -> Bool {
+  (earlier, later) = (comments_on(before, title), comments_on(after, title))
+  losses_are_logged = every was in earlier {
+    if is_anothers(before, was.id, editor) and not has_words(after, later, was) {
+      logs_loss(before, after, title, was)
+    }
+  }
+
+  // Words that are just as they were last seen have only been moved.
+  gains_are_logged = every now in later {
+    if is_anothers(after, now.id, editor)
+        and not has_words(after, earlier, now)
+        and not is_as_last_seen(before, after, now) {
+      logs_gain(before, after, title, now)
+    }
+  }
+
+  losses_are_logged and gains_are_logged
+}
+
+// It has the words that were lost. It's only put among the moves if another page has the comment.
+pub spec fn logs_loss(before: State, after: State, title: Str, was: Standing) -> Bool {
+  any id: Text {
+    new_entry(before, after, id) is some(entry)
+      and entry.page == title
+      and entry.comment == was.id
+      and entry.before == was.fingerprint
+      and (entry.kind is :reworded | :removed
+        or (entry.kind is :moved and is_elsewhere(before, title, was.id)))
+  }
+}
+
+pub spec fn logs_gain(before: State, after: State, title: Str, now: Standing) -> Bool {
+  any id: Text {
+    new_entry(before, after, id) is some(entry)
+      and entry.page == title
+      and entry.comment == now.id
+      and entry.after == now.fingerprint
+      and entry.kind is :reworded | :forged
+  }
+}
+
+pub spec fn new_entry(before: State, after: State, id: Str) -> Edit? {
+  if before.edits.row(id) is none { after.edits.row(id) } else { none }
+}
+
+pub spec fn comments_on(state: State, title: Str) -> [Standing] {
+  if state.pages.row(title) is some(page) { page.comments } else { [] }
+}
+
+// A forgery is nobody's own, not even its forger's.
+pub spec fn is_anothers(state: State, id: Str, editor: Str) -> Bool {
+  state.comments.row(id) is some(comment) and (comment.saver.id != editor or comment.is_forged())
+}
+
+pub spec fn has_words(state: State, page: [Standing], wanted: Standing) -> Bool {
+  any standing in page {
+    standing.id == wanted.id
+      and are_same_words(state, wanted.id, standing.fingerprint, wanted.fingerprint)
+  }
+}
+
+pub spec fn is_as_last_seen(before: State, after: State, now: Standing) -> Bool {
+  before.traces.row(now.id) is some(trace)
+    and are_same_words(after, now.id, trace.fingerprint, now.fingerprint)
+}
+
+// Two wordings may differ only in the unsigned lines above them.
+pub spec fn are_same_words(state: State, id: Str, one: Fingerprint, other: Fingerprint) -> Bool {
+  one == other
+    or (state.wordings.row((one, id)) is some(wording)
+      and state.wordings.row((other, id))?.text == wording.text)
+}
+
+pub spec fn is_elsewhere(state: State, title: Str, id: Str) -> Bool {
+  any other: Text {
+    other != title
+      and state.pages.row(other) is some(page)
+      and any standing in page.comments { standing.id == id }
+  }
+}
