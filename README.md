@@ -102,6 +102,10 @@ now, and `reply_to` is the one that it answered when it was first saved.
   saved those words. It's flagged as forged exactly when the name in its signature isn't the
   saver's, a flagged comment has no author, and an author is always the saver of the words shown.
   Reading the signature, and leaving out others' unsigned lines above it, are only tested.
+- A forgery that's edited stays flagged, whoever saves it and on whichever page, so long as it keeps
+  its signature and its words are like any that it has had. The exception is words that are also
+  like a real comment with that signature, which may count as an edit of that one. Which words are
+  alike is only tested.
 - No forgery reaches an inbox, and an answer to one is never a reply to the person it names. An
   inbox has none of its owner's comments, and one reply lists no comment twice. That anything
   arrives at all is only tested.

@@ -1,6 +1,7 @@
 // Works out which of a save's comments have been seen before, on this page or on any other.
 import ./edit_matching
 import ./forgeries
+import ./forgery_rule
 import ./pairing { Pairing }
 import ./state { CommentId, Page, Person, State }
 import ./wikitext { Fingerprint }
@@ -19,6 +20,14 @@ pub fn identify(
   claim if succeeds {
     result.size == written.size and every at in 0..written.size {
       if result[at] is none { state.is_unseen(written[at].fingerprint) }
+    }
+  }
+
+  claim if succeeds {
+    every at, comment in written {
+      if forgery_rule.is_edited_forgery(state, comment) {
+        forgery_rule.is_safe_match(state, comment, result[at], saver)
+      }
     }
   }
 

@@ -1,12 +1,13 @@
 // Keeps a forged comment flagged when it's edited. Matching weighs only how each comment was last
 // seen, and pairs it once, so it can miss a forgery's copies. This has the last word.
+import ./forgery_rule { is_edited_forgery, is_forged, is_safe_match, profile_in, resembles }
 import ./likeness { Profile }
 import ./pairing
 import ./state { CommentId, Person, State }
-import ./wikitext
+import ./wikitext { Fingerprint }
 
 // A wording that's on record.
-data Version { id: CommentId, is_forged: Bool, profile: Profile }
+data Version { key: (Fingerprint, CommentId), is_forged: Bool, profile: Profile }
 
 // `known` has the comment that each written one was matched with. Where a text that has never been
 // saved is like a forgery with the same signature, this makes it that forgery, unless it's flagged
@@ -17,8 +18,26 @@ pub fn recognize(
   written: [wikitext.Comment],
   saver: Person,
 ) {
+  proved require known.size == written.size
+  claim known.size == written.size
+  claim every at, id in known { id is not none or (old known)[at] is none }
+  claim if succeeds {
+    every at, comment in written {
+      if is_edited_forgery(state, comment) { is_safe_match(state, comment, known[at], saver) }
+    }
+  }
+
   var by_signature = Map<(Text, Moment), List<Version>>(), comparisons = 0
   for at, comment in written {
+    invariant known.size == written.size
+    invariant every other, id in known { id is not none or (old known)[other] is none }
+    invariant every signature, versions in by_signature { are_disputed(state, signature, versions) }
+    invariant every done in 0..at {
+      if is_edited_forgery(state, written[done]) {
+        is_safe_match(state, written[done], known[done], saver)
+      }
+    }
+
     if state.wordings.count_under(comment.fingerprint) > 0 { continue }
     is_flagged = match known[at] {
       some(id) => state.comment(id).is_forged()
@@ -33,29 +52,88 @@ pub fn recognize(
 
     comparisons += versions.size
     pairing.check_comparisons(comparisons)
-    known[at] = settle(known[at], comment.text, versions)
+    known[at] = settle(known[at], profile_of(comment.text), versions)
+    prove if is_edited_forgery(state, comment) {
+      any version in versions {
+        version.is_forged and profile_of(comment.text).likeness(version.profile) is not none
+      }
+    }
+
+    prove every version in versions {
+      if profile_of(comment.text).likeness(version.profile) is not none {
+        resembles(state, comment, (version.key.0, version.key.1))
+      }
+    }
+
+    prove if is_edited_forgery(state, comment) { is_safe_match(state, comment, known[at], saver) }
+  }
+}
+
+// Each version is on record with this signature, and no forgery that has it is left out.
+spec fn are_disputed(state: State, signature: (Text, Moment), versions: [Version]) -> Bool {
+  are_true = every version in versions {
+    state.wordings.row(version.key) is some(wording)
+      and wording.signature_key() == signature
+      and version.is_forged == is_forged(state, version.key.1)
+      and profile_in(wording.text) == version.profile
+  }
+
+  are_true and every key: (Fingerprint, CommentId) {
+    if state.wordings.row(key) is some(wording)
+        and wording.signature_key() == signature
+        and is_forged(state, key.1) {
+      any version in versions { version.key == key }
+    }
   }
 }
 
 // The wordings that have this signature, or none of them if nobody has forged it.
 fn disputed_versions(state: State, signature: (Text, Moment)) -> List<Version> {
+  claim are_disputed(state, signature, result)
+
   keys = state.wordings.all_with_key(it => it.signature, signature).keys()
+  prove every key: (Fingerprint, CommentId) {
+    keys.has(key) == (state.wordings.rows_with(it => it.signature, signature).has(key))
+  }
+
+  prove every key in keys {
+    state.wordings.row(key) is some(w) and w.signature_key() == signature
+  }
+
+  prove every key: (Fingerprint, CommentId) {
+    if state.wordings.row(key) is some(w) and w.signature_key() == signature { keys.has(key) }
+  }
+
   if not keys.any(key => state.comment(key.1).is_forged()) { return [] }
-  keys.map(((fingerprint, id)) => Version {
-    id,
-    is_forged: state.comment(id).is_forged(),
-    profile: Profile(wikitext.words(state.wording(fingerprint, id).text)),
+  keys.map(key => Version {
+    key,
+    is_forged: state.comment(key.1).is_forged(),
+    profile: profile_of(state.wording(key.0, key.1).text),
   })
 }
 
-fn settle(matched: CommentId?, text: Str, versions: [Version]) -> CommentId? {
-  profile = Profile(wikitext.words(text))
+// The first forgery that the words are like, unless they're also like the comment that was matched.
+fn settle(matched: CommentId?, profile: Profile, versions: [Version]) -> CommentId? {
+  claim result == matched
+    or any version in versions { version.is_forged and result == version.key.1 }
+  spec is_like_forgery = any version in versions {
+    version.is_forged and profile.likeness(version.profile) is not none
+  }
+
+  claim if is_like_forgery {
+    any version in versions {
+      result == version.key.1 and profile.likeness(version.profile) is not none
+    }
+  }
+
   var forgery: CommentId? = none
   for version in versions {
     if profile.likeness(version.profile) is none { continue }
-    if matched == version.id { return matched }
-    if version.is_forged and forgery is none { forgery = version.id }
+    if matched == version.key.1 { return matched }
+    if version.is_forged and forgery is none { forgery = version.key.1 }
   }
 
   forgery else matched
 }
+
+fn profile_of(text: Str) -> Profile { Profile(wikitext.words(text)) }

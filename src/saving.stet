@@ -4,6 +4,7 @@ import server/saved_state { Tx }
 import ./comment_matching
 import ./edit_log
 import ./edit_rule
+import ./forgery_rule
 import ./quota
 import ./section_matching
 import ./state {
@@ -53,6 +54,18 @@ pub fn save(edit state: State, edit tx: Tx, saver: Person, draft: Draft) -> List
     every id: CommentId {
       if state.comments.row(id) is some(added) and (old state).comments.row(id) is none {
         added.saver == saver and state.wordings.row((added.fingerprint, id))?.saver == saver
+      }
+    }
+  }
+
+  // A forgery that's edited stays flagged, whoever saves it on whichever page. The exception is a
+  // text that's also like a real comment with that signature, which may be an edit of that one.
+  claim if succeeds {
+    every at, standing in edit_rule.comments_on(state, draft.title) {
+      written = draft.outline.comments[at]
+      if forgery_rule.is_edited_forgery(old state, written) {
+        forgery_rule.is_forged(state, standing.id)
+          or forgery_rule.may_be_edit_of(old state, written, standing.id)
       }
     }
   }

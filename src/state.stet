@@ -88,10 +88,17 @@ pub CommentIndexes is store.Indexes<CommentId, Comment> {
 // earlier release misread decorated ones, so to match a comment, read it from `text` again.
 pub data Wording { above: Text = "", text: Text, signature: Signature, saver: Person }
 
+// It's optional so that a proof needn't show that the text can be read.
+pub fn Wording.signature_key(self) -> (Text, Moment)? { wikitext.split(@text).1.key() }
+
 pub data WordingIndexes { signature: store.Index<(Text, Moment)> }
 
 pub WordingIndexes is store.Indexes<(Fingerprint, CommentId), Wording> {
   fn add_keys(edit self, _key: (Fingerprint, CommentId), wording: Wording) {
+    claim every key: (Text, Moment) {
+      @signature.has(key) == ((old self).signature.has(key) or wording.signature_key() == key)
+    }
+
     @signature.add(wikitext.split(wording.text).1.key())
   }
 }
