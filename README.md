@@ -96,7 +96,7 @@ now, and `reply_to` is the one that it answered when it was first saved.
 
 **Proved**
 - A save puts the text of each of its comments on record. A text that's on record, from any page,
-  never becomes a new comment again, and the record never changes. Telling that two texts are the
+  is taken as a comment that has had it, and never as a new one. The record never changes. Telling that two texts are the
   same, and recognizing a real comment that's edited as it's moved, are only tested.
 - A comment, and each wording of it, is recorded with the account and the name of whoever really
   saved those words. It's flagged as forged exactly when the name in its signature isn't the

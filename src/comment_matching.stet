@@ -25,6 +25,14 @@ pub fn identify(
 
   claim if succeeds {
     every at, comment in written {
+      if not state.is_unseen(comment.fingerprint) {
+        result[at] is some(id) and has_had(state, earlier, id, comment.fingerprint)
+      }
+    }
+  }
+
+  claim if succeeds {
+    every at, comment in written {
       if forgery_rule.is_edited_forgery(state, comment) {
         forgery_rule.is_safe_match(state, comment, result[at], saver)
       }
@@ -46,6 +54,15 @@ pub fn identify(
       else first_with(state, written[at].fingerprint)
   })
 
+  prove are_true(candidates, state, earlier)
+  prove every at, comment in written {
+    if known[at] is some(id) {
+      has_had(state, earlier, id, comment.fingerprint)
+    } else {
+      state.is_unseen(comment.fingerprint)
+    }
+  }
+
   var left = edit_matching.Leftovers { saver, now }, positions = List<Size>()
   for at, standing in earlier.comments {
     left.accounted_for.add(standing.id)
@@ -54,6 +71,8 @@ pub fn identify(
 
   was_here = copy left.accounted_for
   for at, comment in written {
+    invariant every position in positions { position < known.size and known[position] is none }
+
     if known[at] is some(id) {
       left.accounted_for.add(id)
       if not was_here.has(id) { left.moved_into.add(comment.section) }
@@ -63,7 +82,11 @@ pub fn identify(
     }
   }
 
+  spec exact = known
   for at, id in edit_matching.identify(state, left) {
+    invariant known.size == exact.size
+      and every other, was in exact { was is none or known[other] == was }
+
     if id is not none { known[positions[at]] = id }
   }
 
@@ -71,8 +94,32 @@ pub fn identify(
   known
 }
 
+pub spec fn has_had(state: State, earlier: Page, id: Str, fingerprint: Fingerprint) -> Bool {
+  state.wordings.row((fingerprint, id)) is not none or any standing in earlier.comments {
+    standing.id == id and standing.fingerprint == fingerprint
+  }
+}
+
+spec fn are_true(candidates: [Candidate], state: State, earlier: Page) -> Bool {
+  every candidate in candidates {
+    every fingerprint in candidate.fingerprints {
+      has_had(state, earlier, candidate.id, fingerprint)
+    }
+  }
+}
+
+spec fn are_exact(pairing: Pairing, written: [wikitext.Comment], candidates: [Candidate]) -> Bool {
+  pairing.partners.size == written.size and every at, partner in pairing.partners {
+    if partner is some(other) {
+      other < candidates.size and candidates[other].fingerprints.has(written[at].fingerprint)
+    }
+  }
+}
+
 // One save may have the same "Done." under several comments, so the place breaks ties.
 fn pair_exact(edit pairing: Pairing, written: [wikitext.Comment], candidates: [Candidate]) {
+  claim if are_exact(old pairing, written, candidates) { are_exact(pairing, written, candidates) }
+
   pairing.pair_by_key(
     written,
     candidates,
@@ -90,26 +137,60 @@ fn pair_exact(edit pairing: Pairing, written: [wikitext.Comment], candidates: [C
 // Adds the comments that have ever had one of these texts. If one is a candidate already, its text
 // is being changed back.
 fn add_history(edit candidates: List<Candidate>, state: State, fingerprints: [Fingerprint]) {
+  claim extends(old candidates, candidates, state)
+
   var history = Map<CommentId, List<Fingerprint>>()
   for fingerprint in Set.of(fingerprints) {
-    for (_, id) in state.wordings.all().under(fingerprint).keys() {
-      history.get_or_insert(id, []).push(fingerprint)
+    invariant is_on_record(history, state)
+
+    for (text, id) in state.wordings.all().under(fingerprint).keys() {
+      invariant is_on_record(history, state)
+
+      history.get_or_insert(id, []).push(text)
     }
   }
 
   for edit candidate in candidates {
+    invariant is_on_record(history, state)
+    invariant extends(old candidates, candidates, state)
+
     if history.swap_remove(candidate.id) is some(texts) { candidate.fingerprints += texts }
   }
 
   for id in history.keys().sorted() {
+    invariant extends(old candidates, candidates, state)
+
     candidates.push(Candidate { id, place: state.trace(id).place, fingerprints: history[id] })
   }
+}
+
+spec fn is_on_record(history: Map<CommentId, List<Fingerprint>>, state: State) -> Bool {
+  every id, texts in history {
+    every text in texts { state.wordings.row((text, id)) is not none }
+  }
+}
+
+// The candidates lose nothing, and gain only texts that are on record as theirs.
+spec fn extends(before: [Candidate], after: [Candidate], state: State) -> Bool {
+  before.size <= after.size
+    and every at, was in before {
+      after[at].id == was.id and every text in was.fingerprints { after[at].fingerprints.has(text) }
+    }
+    and every at, now in after {
+      every text in now.fingerprints {
+        state.wordings.row((text, now.id)) is not none
+          or (at < before.size and before[at].fingerprints.has(text))
+      }
+    }
 }
 
 // A known text that's left without a partner is one more copy of the comment that first had it.
 fn first_with(state: State, fingerprint: Fingerprint) -> CommentId? {
   claim (result is none) == state.is_unseen(fingerprint)
+  claim if result is some(id) { state.wordings.row((fingerprint, id)) is not none }
 
   if state.wordings.count_under(fingerprint) == 0 { return none }
-  state.wordings.all().under(fingerprint).limit(1).keys()[0].1
+  (text, id) = state.wordings.all().under(fingerprint).limit(1).keys()[0]
+  if text != fingerprint { panic("a walk stays under its prefix") }
+  id
 }

@@ -20,7 +20,10 @@ pub fn recognize(
 ) {
   proved require known.size == written.size
   claim known.size == written.size
-  claim every at, id in known { id is not none or (old known)[at] is none }
+  claim every at, id in known {
+    id == (old known)[at] or (id is not none and state.is_unseen(written[at].fingerprint))
+  }
+
   claim if succeeds {
     every at, comment in written {
       if is_edited_forgery(state, comment) { is_safe_match(state, comment, known[at], saver) }
@@ -30,7 +33,10 @@ pub fn recognize(
   var by_signature = Map<(Text, Moment), List<Version>>(), comparisons = 0
   for at, comment in written {
     invariant known.size == written.size
-    invariant every other, id in known { id is not none or (old known)[other] is none }
+    invariant every other, id in known {
+      id == (old known)[other] or (id is not none and state.is_unseen(written[other].fingerprint))
+    }
+
     invariant every signature, versions in by_signature { are_disputed(state, signature, versions) }
     invariant every done in 0..at {
       if is_edited_forgery(state, written[done]) {

@@ -58,6 +58,19 @@ pub fn save(edit state: State, edit tx: Tx, saver: Person, draft: Draft) -> List
     }
   }
 
+  // A text that's on record goes to a comment that has had it, and so keeps that comment's flag.
+  claim if succeeds {
+    every standing in edit_rule.comments_on(state, draft.title) {
+      (old state).is_unseen(standing.fingerprint)
+        or comment_matching.has_had(
+          old state,
+          (old state).pages.row(draft.title) else Page {},
+          standing.id,
+          standing.fingerprint,
+        )
+    }
+  }
+
   // A forgery that's edited stays flagged, whoever saves it on whichever page. The exception is a
   // text that's also like a real comment with that signature, which may be an edit of that one.
   claim if succeeds {
