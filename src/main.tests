@@ -383,6 +383,21 @@ test "nobody else can tell that Ann subscribes" with scenarios {
   })
 }
 
+test "nor can an administrator, or anyone tell that she stops or clears her inbox" with scenarios {
+  set_time_limit(120s)
+  secret = each("start", "stop", "clear")
+  two_worlds.run(with_server, worlds => {
+    (ann, bo) = (set_up_customer("ann").people[0], set_up_customer("bo").people[0])
+    (anns, bos) = (section_of("Talk:ann"), section_of("Talk:bo"))
+    clear = json.object().put("through", ann.get("/inbox").text_at("items.0.id")).finish()
+    _ = worlds.secretly(owner: ann, outsiders: [bo, log_in("Root")], () => match secret {
+      "start" => ann.put("/subscriptions/{bos}", "")
+      "stop" => ann.delete("/subscriptions/{anns}")
+      else => ann.post("/inbox/clear", clear)
+    })
+  })
+}
+
 fn set_up_customer(name: Str) -> Customer {
   (owner, spare) = (sign_up(name), log_in(name))
   (title, friend) = ("Talk:{name}", "friend.of.{name}")
