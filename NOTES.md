@@ -61,8 +61,10 @@
 - Words that are alike, in the same place and under the same name, with a new time.
 - Words that are alike, with the signature of a comment that's on another page or on none. If it's
   on none, the same place is enough. A place is the parent comment, or else the heading.
-- But for ten minutes, an author's like words in a different place on a second page are a new
-  comment, unless other moved comments come with them.
+- An author's words that are like any that their comment has had under that signature, even if the
+  comment stays on the same page. Anyone else's, beside the comment itself, are a forgery.
+- But for ten minutes, an author's like words on the same page, or in a different place on a second
+  page, are a new comment, unless other moved comments come with them.
 - A forged comment stays flagged, whoever edits or moves it. New words under its signature that are
   like any that it has had are that comment, on any page, unless they're also like the real comment
   that they'd be an edit of. If its supposed signer writes unlike words, they're a new comment.

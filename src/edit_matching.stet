@@ -3,7 +3,7 @@ import error
 import ./likeness { Profile }
 import ./pairing { Pairing }
 import ./signatures { Signature }
-import ./state { CommentId, Person, Standing, State }
+import ./state { Comment, CommentId, Person, Standing, State }
 import ./wikitext { Fingerprint }
 
 // For this long after a comment is saved, its author may write another with the same signature.
@@ -70,7 +70,52 @@ pub fn identify(state: State, left: Leftovers) -> List<CommentId?> {
     }
   }
 
-  pairing.partners.map(partner => partner.map(at => suspects[at].id))
+  var matches = pairing.partners.map(partner => partner.map(at => copy suspects[at].id))
+  match_copies(edit matches, state, unknown, moved_into, left.now)
+  matches
+}
+
+// Pairing misses a corrected copy of a comment that this page has too, or that was last seen with
+// quite other words. Saved by anyone else it's flagged, but its author's would be announced again.
+fn match_copies(
+  edit matches: List<CommentId?>,
+  state: State,
+  unknown: [Unknown],
+  moved_into: Set<Size>,
+  now: Moment,
+) {
+  var originals = Map<((Text, Moment), Bool), List<Original>>(), comparisons = 0
+  for at, comment in unknown {
+    if matches[at] is not none or not comment.is_savers { continue }
+    (signature, has_company) = (comment.signature.key(), moved_into.has(comment.section))
+    edit found = originals.get_or_insert_by((signature, has_company), () => {
+      find_originals(state, signature, now, has_company)
+    })
+
+    comparisons += found.size
+    pairing.check_comparisons(comparisons)
+    matches[at] = found.first_where(it => comment.profile.likeness(it.profile) is not none)?.id
+  }
+}
+
+data Original { id: CommentId, profile: Profile }
+
+// Words like a fresh comment's are a second one, unless other moved comments come with them.
+fn find_originals(
+  state: State,
+  signature: (Text, Moment),
+  now: Moment,
+  has_company: Bool,
+) -> List<Original> {
+  keys = state.wordings.all_with_key(it => it.signature, signature).keys()
+  keys.filter_map(((fingerprint, id)) => {
+    if is_fresh(state.comment(id), now) and not has_company { return none }
+    Original { id, profile: Profile(wikitext.words(state.wording(fingerprint, id).text)) }
+  })
+}
+
+fn is_fresh(comment: Comment, now: Moment) -> Bool {
+  now - comment.saved_at < same_signature_window
 }
 
 // The signs of an edit, from the strongest to the weakest. All but `signed_again` need the same
@@ -159,6 +204,6 @@ fn suspect_for(
     profile: Profile(words),
     whereabouts,
     is_forged: comment.is_forged(),
-    is_fresh: now - comment.saved_at < same_signature_window,
+    is_fresh: is_fresh(comment, now),
   }
 }

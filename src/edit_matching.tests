@@ -55,6 +55,26 @@ test "like words on another page are a second comment, but only while the first 
   expect wiki.save("Bo", "Other", other + [corrected]).size == if is_fresh { 1 } else { 0 }
 }
 
+test "a comment that its author corrects as they move it isn't new, though the page has a copy" {
+  var wiki = discussion()
+  _ = wiki.save("Cy", "Archive", ["== Old ==", answer])
+  has_company = each(true, false)
+  if not has_company { wiki.wait(1h) }
+  if each(true, false) { _ = wiki.save("Bo", "Talk", []) }
+  lines: List<Text> = ["== Old ==", answer, tea, if has_company { question } else { "" }, corrected]
+  expect wiki.save("Bo", "Archive", lines) == []
+  expect wiki.ids("Archive").last() == wiki.ids("Archive")[0]
+}
+
+test "nor is it new when a copy has been rewritten" {
+  var wiki = discussion()
+  id = wiki.ids("Talk")[1]
+  _ = wiki.save("Mal", "Sandbox", [answer])
+  _ = wiki.save("Mal", "Sandbox", [rewritten])
+  wiki.wait(1h)
+  expect wiki.save("Bo", "Archive", [corrected]) == [] and wiki.ids("Archive") == [id]
+}
+
 test "a planted forgery doesn't swallow the real comment" {
   var wiki = Wiki()
   _ = wiki.save("Ann", "Talk", [tea, question])
@@ -85,6 +105,7 @@ test "a comment whose signature was misread keeps its flag, and isn't new when i
 
 test "other words under a borrowed signature are a forgery" {
   var wiki = discussion()
+  if each(true, false) { wiki.wait(1h) }
   added = wiki.save("Mal", "Talk", [tea, question, answer, each(rewritten, corrected)])
   expect added.size == 1 and wiki.state.comment(added[0]).is_forged()
 }

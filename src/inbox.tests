@@ -1,5 +1,6 @@
 // Plays random edits against a model that knows what each editor really did, and never has to work
-// it out from the text. The inbox has to end up with just the comments that the model says.
+// it out from the text. The inbox has to end up with just the comments that the model says,
+// and each page has to flag just the forgeries.
 import server/saved_state
 import ./samples { signed, Wiki }
 
@@ -14,7 +15,7 @@ type Action =
   | remove_reply(section: Pick, comment: Pick)
   | move_reply(section: Pick, comment: Pick, to: Pick)
   | rename(section: Pick, heading: Pick)
-  | move_to_other_page(section: Pick, pastes_first: Bool)
+  | move_to_other_page(section: Pick, pastes_first: Bool, corrects: Pick?)
   | revert(saves_back: Pick)
   | subscribe(section: Pick)
   | unsubscribe(section: Pick)
@@ -28,6 +29,7 @@ data World {
   count: Int = 0,
   minute: Int = 0,
   subscribed: Set<Int> = Set(),
+  forged: Set<Int> = Set(),
   expected: List<(Int, Int?)> = [],  // each comment that the reader should get, and its parent
 }
 
@@ -47,6 +49,10 @@ fn World.save(edit self, editor: Who, page: Where, threads: [Thread]) {
 
   _ = @wiki.save(editor.name, page.name, lines)
   @versions[Int(page)].push(copy threads)
+
+  is_flagged = @wiki.ids(page.name).map(id => @wiki.state.comment(id).is_forged())
+  expect is_flagged
+    == threads.flat_map(thread => thread.posts.map(post => @forged.has(post.number)))
 }
 
 fn World.new_post(edit self, signer: Who, depth: Int) -> Post {
@@ -74,6 +80,7 @@ fn World.act(edit self, editor: Who, page: Where, action: Action) {
       edit thread = threads[section % size]
       at = under % thread.posts.size
       post = @new_post(signer else editor, thread.posts[at].depth + 1)
+      if post.signer != editor { @forged.add(post.number) }
       if post.signer == editor and @subscribed.has(thread.number) {
         @expected.push((post.number, thread.posts[at].number))
       }
@@ -95,12 +102,21 @@ fn World.act(edit self, editor: Who, page: Where, action: Action) {
       threads[to % size].posts.push(post)
     }
     :rename(section, heading) => threads[section % size].heading = heading
-    :move_to_other_page(section, pastes_first) => {
+    :move_to_other_page(section, pastes_first, corrects) => {
       other: Where = if page is :talk { :archive } else { :talk }
-      thread = threads.remove(section % size)
-      there = @threads(other).filter(each => each.number != thread.number) + [thread]
+      var thread = threads.remove(section % size)
+      there = @threads(other).filter(each => each.number != thread.number)
+      if corrects is some(comment) {
+        @wiki.wait(1h)  // Sooner, it may be its author's second comment (NOTES.md).
+        edit post = thread.posts[comment % thread.posts.size]
+
+        // Beside a copy, anyone else's correction is a forgery, as edit_matching.tests shows.
+        has_copy = there.any(each => each.posts.any(twin => twin.number == post.number))
+        if post.signer == editor or not has_copy { post.typos += 1 }
+      }
+
       if not pastes_first { @save(editor, page, threads) }
-      @save(editor, other, there)
+      @save(editor, other, there + [thread])
     }
     :revert(saves_back) => {
       versions = @versions[Int(page)]
