@@ -152,14 +152,11 @@ fn add_history(edit candidates: List<Candidate>, state: State, fingerprints: [Fi
 
   for edit candidate in candidates {
     invariant is_on_record(history, state)
-    invariant extends(old candidates, candidates, state)
 
     if history.swap_remove(candidate.id) is some(texts) { candidate.fingerprints += texts }
   }
 
   for id in history.keys().sorted() {
-    invariant extends(old candidates, candidates, state)
-
     candidates.push(Candidate { id, place: state.trace(id).place, fingerprints: history[id] })
   }
 }

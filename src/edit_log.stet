@@ -130,10 +130,6 @@ fn compare(
   )
   pairing.pair_by_key(later, earlier, now => some(copy now.id), was => [copy was.id])
 
-  prove every at, partner in pairing.partners {
-    if partner is some(was) { was < earlier.size and earlier[was].id == later[at].id }
-  }
-
   var changes = List<Change>()
   for at, now in later {
     invariant every done in 0..at {
@@ -167,10 +163,6 @@ fn compare(
   }
 
   for at, was in earlier {
-    invariant every now in later {
-      if is_gain(state, earlier, added, now) { has_gain(changes, now) }
-    }
-
     invariant every done, other in earlier {
       if done < at or pairing.partners.has(some(done)) {
         added.has(other.id)

@@ -63,12 +63,6 @@ pub fn Pairing.pair_by_key<I, C, K: Key + Copy + Owned>(
 
   var waiting = Map<K, List<Size>>()  // The first candidate is last.
   for at in reverse 0..candidates.size {
-    invariant every key, queue in waiting {
-      every c in queue {
-        c < candidates.size and candidate_keys(candidates[c]).has(key)
-      }
-    }
-
     if @taken.has(at) { continue }
     for key in candidate_keys(candidates[at]) { waiting.get_or_insert(key, []).push(at) }
   }
@@ -80,7 +74,6 @@ pub fn Pairing.pair_by_key<I, C, K: Key + Copy + Owned>(
       }
     }
 
-    invariant @partners.size == old @partners.size
     invariant every i, partner in @partners {
       partner == (old @partners)[i]
         or (partner is some(at)

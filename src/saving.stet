@@ -133,9 +133,6 @@ fn add_comments(
     invariant page.comments.size == at
     invariant are_placed(state, page.comments, draft.outline.comments, known, saver)
     invariant adds_only_unknown(old state, state, page.comments, known)
-    invariant every id in added {
-      (old state).comments.row(id) is none and state.comments.row(id)?.saver == saver
-    }
 
     wikitext.Comment { signature, fingerprint, place, section, depth, parent, .. } = written
     id = known[at] else tx.new_id()

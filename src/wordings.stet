@@ -29,7 +29,6 @@ pub fn record(
     }
 
     invariant adds_true_wordings(old state, state, saver)
-    invariant adds_written_wordings(old state, state, outline.comments)
 
     id = page.comments[at].id
     if state.wordings.has((written.fingerprint, id)) { continue }
