@@ -93,7 +93,7 @@
   comments and 2,000 sections, with headings of up to 1,000 bytes (413). Only its latest revision is
   kept, along with every wording of its comments.
 - A save that needs over 250,000 comparisons, as when it edits over 500 comments that share one
-  signature, gets 422.
+  signature, gets 422. Each earlier wording under that signature may count as one of them.
 - A member's saves may add about 100 MB in a UTC day (429).
 - A member may have 5,000 subscriptions, counting ended ones that still have comments in the inbox
   (409).

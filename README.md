@@ -94,33 +94,38 @@ now, and `reply_to` is the one that it answered when it was first saved.
 
 ## How sure it is
 
+The proofs start from a page that has been parsed. They take the store's word for its tables and
+indexes, and those about what gets stored don't cover rows that an earlier release saved.
+
 **Proved**
-- A save puts the text of each of its comments on record. A text that's on record, from any page,
-  is taken as a comment that has had it, and never as a new one. The record never changes. Telling that two texts are the
-  same, and recognizing a real comment that's edited as it's moved, are only tested.
+- A save puts the text of each of its comments on record, and the record never changes. A text
+  that's on record, from any page, is taken as a comment that has had it, and never as a new one.
+  Telling that two texts are the same, and recognizing a real comment that's edited as it's moved,
+  are only tested.
 - A comment, and each wording of it, is recorded with the account and the name of whoever really
   saved those words. It's flagged as forged exactly when the name in its signature isn't the
-  saver's, a flagged comment has no author, and an author is always the saver of the words shown.
-  Reading the signature, and leaving out others' unsigned lines above it, are only tested.
+  saver's. A flagged comment has no author, and an author is always the saver of the words shown.
+  Reading the signature, leaving out others' unsigned lines above it, and which wording a reply
+  shows are only tested.
 - A forgery that's edited stays flagged, whoever saves it and on whichever page, so long as it keeps
   its signature and its words are like any that it has had. The exception is words that are also
   like a real comment with that signature, which may count as an edit of that one. Which words are
   alike is only tested.
 - No forgery reaches an inbox, and an answer to one is never a reply to the person it names. An
-  inbox has none of its owner's comments, and one reply lists no comment twice. That anything
-  arrives at all is only tested.
-- Whenever someone else's words leave a page, the administrators get an entry with those words,
-  which counts as a move only if another page has the comment. They also get one for each forgery,
-  and for changed words that arrive on a page. An entry names the account that made the save, and is
+  inbox has none of its owner's comments, and no part of the list has a comment twice. Which of the
+  other comments arrive, and that any do, is only tested.
+- Whenever someone else's words leave a page, the administrators get an entry for those words, which
+  is entered as a move only if another page has the comment. They also get one for each forgery, and
+  for changed words that arrive on a page. An entry names the account that made the save, and is
   never deleted. It can only change from a removal to a move, by that same editor's save. Entries
-  for a plain paste or for one of two like copies on a page, leaving out what needs no entry, and
-  listing the entries are only tested.
+  for a plain paste or for one of two identical copies on a page, leaving out an author's own edits,
+  and listing the entries are only tested.
 - Only a member can change their subscriptions, and a subscription's row can only be opened for its
   member. That nobody can tell that it exists is only tested.
-- A page is never deleted, and its revision goes up by one with each change. A save over any
-  revision but the latest gets 409 and changes nothing. One over the latest stores the text that
-  was sent and changes no other page, unless it's over a limit. That an acknowledged save outlasts a
-  crash is the store's promise, and is only tested.
+- A page is never deleted, and its revision goes up by one with each change. `PUT /pages` over any
+  revision but the latest gets 409 and changes nothing. Over the latest, it stores the text that was
+  sent and changes no other page, unless it's over a limit or has a bad title. That saving never
+  panics, and that an acknowledged save outlasts a crash, are only tested.
 
 **Only tested**
 - Parsing, finding a comment's parent, and following a section through renames and moves.
@@ -129,6 +134,8 @@ now, and `reply_to` is the one that it answered when it was first saved.
 - That a subscriber gets each new comment exactly once. Random sessions of replying, forging,
   correcting, renaming, archiving and reverting are compared with a model that knows what each
   editor really did.
+- That no reply to anyone else, even an administrator, changes when a member subscribes,
+  unsubscribes or clears their inbox.
 - Saves at the same time, crashes and disk faults, in simulation, and who may call each route.
 - The largest pages, in the built server (test/largest.py). One takes about half a second to save,
   and other writes wait for it.

@@ -94,12 +94,14 @@ pub fn identify(
   known
 }
 
+// The text is on record as this comment's, or the page's last save had it as this comment.
 pub spec fn has_had(state: State, earlier: Page, id: Str, fingerprint: Fingerprint) -> Bool {
   state.wordings.row((fingerprint, id)) is not none or any standing in earlier.comments {
     standing.id == id and standing.fingerprint == fingerprint
   }
 }
 
+// Each candidate has really had each of its texts.
 spec fn are_true(candidates: [Candidate], state: State, earlier: Page) -> Bool {
   every candidate in candidates {
     every fingerprint in candidate.fingerprints {
@@ -108,6 +110,7 @@ spec fn are_true(candidates: [Candidate], state: State, earlier: Page) -> Bool {
   }
 }
 
+// Each written comment that's paired has one of its partner's texts.
 spec fn are_exact(pairing: Pairing, written: [wikitext.Comment], candidates: [Candidate]) -> Bool {
   pairing.partners.size == written.size and every at, partner in pairing.partners {
     if partner is some(other) {

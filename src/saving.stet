@@ -10,7 +10,7 @@ import ./section_matching
 import ./state {
   Comment, CommentId, Page, Person, Section, SectionId, Standing, StandingSection, State, Trace,
 }
-import ./wikitext { Fingerprint, Outline }
+import ./wikitext { Outline }
 import ./wordings
 
 // `outline` is what `text` parses as.
@@ -83,6 +83,7 @@ pub fn save(edit state: State, edit tx: Tx, saver: Person, draft: Draft) -> List
     }
   }
 
+  // The administrators get an entry for each change to someone else's words.
   claim if succeeds { edit_rule.is_kept(old state, state, saver.id, draft.title) }
 
   Draft { title, outline, .. } = draft
@@ -176,6 +177,7 @@ spec fn are_placed(
   }
 }
 
+// No stored comment changes, and each new one is on the page where none was known.
 spec fn adds_only_unknown(
   before: State,
   after: State,

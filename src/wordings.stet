@@ -58,6 +58,7 @@ spec fn adds_true_wordings(before: State, after: State, saver: Person) -> Bool {
   }
 }
 
+// Each new wording is the whole text of one of the written comments.
 pub spec fn adds_written_wordings(
   before: State,
   after: State,
