@@ -41,13 +41,24 @@ pub fn first_wording(written: wikitext.Comment, saver: Person, strays: Strays) -
   Wording { above, text, signature: written.signature, saver }
 }
 
-// A known comment's new wording. Lines that are put above it later always count as an edit.
-pub fn next_wording(written: wikitext.Comment, saver: Person, last: Wording) -> Wording {
+// A known comment's new wording. Lines that are put above it later count as an edit, unless they
+// were nobody's and its author is the saver, who would then be quoted as saying them.
+pub fn next_wording(
+  written: wikitext.Comment,
+  saver: Person,
+  last: Wording,
+  strays: Strays,
+  is_author: Bool,
+) -> Wording {
   claim result.saver == if result.text == last.text { last.saver } else { saver }
   claim result.above + result.text == written.text
 
   known = Set.of(last.above.lines())
-  (above, text) = split_off(written.text, line => known.has(line))
+  own = Set.of(if is_author and not strays.lines.is_empty() { last.text.lines() } else { [] })
+  (above, text) = split_off(written.text, line => {
+    known.has(line) or (is_author and strays.lines.has(line) and not own.has(line))
+  })
+
   Wording {
     above,
     text,

@@ -65,3 +65,20 @@ test "a reply isn't a late signature just because its words are also on the page
   _ = wiki.save("Bo", "Talk", lines + [":Agreed. {signed("Bo", 1)}"])
   expect last_quote(wiki, "Talk") == (some("Bo"), "Agreed. {signed("Bo", 1)}")
 }
+
+test "an author doesn't take on someone's unsigned line by moving their comment below it" {
+  var wiki = Wiki()
+  _ = wiki.save("Bo", "Talk", [tea, answer])
+  title = each("Talk", "Archive")
+  _ = wiki.save("Mal", title, [tea, answer, stray])
+  _ = wiki.save("Bo", title, [tea, stray, answer])
+  expect last_quote(wiki, title) == (some("Bo"), answer[1..])
+}
+
+test "an author's own line stays theirs, though someone leaves an unsigned copy of it" {
+  var wiki = Wiki()
+  _ = wiki.save("Bo", "Talk", [tea, ":Hmm.", answer])
+  _ = wiki.save("Mal", "Talk", [":Hmm.", tea, ":Hmm.", answer])
+  _ = wiki.save("Bo", "Talk", [":Hmm.", tea, ":Hmm.", answer.replace("cold", "hot")])
+  expect last_quote(wiki, "Talk") == (some("Bo"), "Hmm.\n{answer[1..].replace("cold", "hot")}")
+}

@@ -32,10 +32,12 @@ pub fn record(
 
     id = page.comments[at].id
     if state.wordings.has((written.fingerprint, id)) { continue }
-    wording = if state.comment(id).fingerprint == written.fingerprint {
+    comment = state.comment(id)
+    wording = if comment.fingerprint == written.fingerprint {
       unsigned_lines.first_wording(written, saver, strays)
     } else {
-      unsigned_lines.next_wording(written, saver, state.wording(state.trace(id).fingerprint, id))
+      last = state.wording(state.trace(id).fingerprint, id)
+      unsigned_lines.next_wording(written, saver, last, strays, is_author: saver == comment.saver)
     }
 
     state.wordings.insert((written.fingerprint, id), wording)
