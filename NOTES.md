@@ -11,8 +11,9 @@
 - **Bringing in an existing page.** Whoever first saves it didn't write its comments, so they're
   all flagged. The spec has no exception for administrators, and so there's none here.
 - **Words like a forgery's, from the person it names.** If Mal signs "Support." as Bo at 09:05, and
-  Bo then writes "I support." with that very time, it can't be told from Bo moving and correcting the
-  forgery. Rule 3 is put before rules 4 and 8, so it's flagged, and Bo has to sign it with a new time.
+  Bo then writes "I support." with that very time, it can't be told from Bo moving and correcting
+  the forgery. So it's flagged, and Bo has to sign it with a new time. Is it right to put rule 3
+  before rules 4 and 8 here?
 - **A name with no letters.** Sign-up allows `★`, `·` and `&nbsp;`, so in `[[User:Bo]] ★` the signer
   is `★`. That flags Bo's reply, and a member named `★` could save it unflagged, though under their
   own name. Should a plain name need a letter or a digit?

@@ -105,8 +105,8 @@ indexes, and those about what gets stored don't cover rows that an earlier relea
 - A comment, and each wording of it, is recorded with the account and the name of whoever really
   saved those words. It's flagged as forged exactly when the name in its signature isn't the
   saver's. A flagged comment has no author, and an author is always the saver of the words shown.
-  Reading the signature, leaving out others' unsigned lines above it, and which wording a reply
-  shows are only tested.
+  Reading the signature, leaving out others' unsigned lines above it, and picking the wording to
+  show are only tested.
 - A forgery that's edited stays flagged, whoever saves it and on whichever page, so long as it keeps
   its signature and its words are like any that it has had. The exception is words that are also
   like a real comment with that signature, which may count as an edit of that one. Which words are
@@ -122,10 +122,10 @@ indexes, and those about what gets stored don't cover rows that an earlier relea
   and listing the entries are only tested.
 - Only a member can change their subscriptions, and a subscription's row can only be opened for its
   member. That nobody can tell that it exists is only tested.
-- A page is never deleted, and its revision goes up by one with each change. `PUT /pages` over any
-  revision but the latest gets 409 and changes nothing. Over the latest, it stores the text that was
-  sent and changes no other page, unless it's over a limit or has a bad title. That saving never
-  panics, and that an acknowledged save outlasts a crash, are only tested.
+- A page is never deleted, and its revision goes up by one with each change. A valid `PUT /pages`
+  over any revision but the latest gets 409 and changes nothing. Over the latest, it stores the text
+  that was sent and changes no other page, unless it's over a limit. That saving never panics, and
+  that an acknowledged save outlasts a crash, are only tested.
 
 **Only tested**
 - Parsing, finding a comment's parent, and following a section through renames and moves.
@@ -134,7 +134,7 @@ indexes, and those about what gets stored don't cover rows that an earlier relea
 - That a subscriber gets each new comment exactly once. Random sessions of replying, forging,
   correcting, renaming, archiving and reverting are compared with a model that knows what each
   editor really did.
-- That no reply to anyone else, even an administrator, changes when a member subscribes,
+- That no response to anyone else, even an administrator, changes when a member subscribes,
   unsubscribes or clears their inbox.
 - Saves at the same time, crashes and disk faults, in simulation, and who may call each route.
 - The largest pages, in the built server (test/largest.py). One takes about half a second to save,
