@@ -82,3 +82,28 @@ test "an author's own line stays theirs, though someone leaves an unsigned copy 
   _ = wiki.save("Bo", "Talk", [":Hmm.", tea, ":Hmm.", answer.replace("cold", "hot")])
   expect last_quote(wiki, "Talk") == (some("Bo"), "Hmm.\n{answer[1..].replace("cold", "hot")}")
 }
+
+test "a line isn't part of a reply whose signature has a line to itself" {
+  var wiki = Wiki()
+  _ = wiki.save("Mal", "Talk", [tea, stray])
+  _ = wiki.save("Bo", "Talk", [tea, stray, ":No.", ":{signed("Bo", 1)}"])
+  expect last_quote(wiki, "Talk") == (some("Bo"), "No.\n{signed("Bo", 1)}")
+}
+
+test "nor of one whose author also puts a note above it" {
+  var wiki = Wiki()
+  _ = wiki.save("Mal", "Talk", [tea, stray])
+  _ = wiki.save("Bo", "Talk", [tea, ":(The next line is unsigned.)", stray, answer])
+  expect last_quote(wiki, "Talk") == (some("Bo"), answer[1..])
+}
+
+test "nor does it join a reply that's corrected, after it was respaced or left out of a copy" {
+  var wiki = with_stray_line()
+  (respaced, corrected) = (stray.replace(" ", "  "), answer.replace("cold", "hot"))
+  (title, line) = each(("Talk", respaced), ("Archive", stray))
+  _ = wiki.save("Mal", "Talk", [tea, question, line, answer])
+  _ = wiki.save("Mal", "Sandbox", [answer])
+  wiki.wait(1h)
+  _ = wiki.save("Bo", title, [tea, question, line, corrected])
+  expect last_quote(wiki, title) == (some("Bo"), corrected[1..])
+}
