@@ -107,3 +107,49 @@ test "nor does it join a reply that's corrected, after it was respaced or left o
   _ = wiki.save("Bo", title, [tea, question, line, corrected])
   expect last_quote(wiki, title) == (some("Bo"), corrected[1..])
 }
+
+type Writer = mal | bo
+type Writers = List<Writer> where it.size <= 5
+type Later = respace | copy_alone | add_note | correct
+
+// Bo's reply, and the lines above it. They're all at one depth, so they parse as one comment.
+data Reply { lines: List<(Writer, Text)>, signs_alone: Bool, corrections: Int = 0 }
+
+fn Reply.ending(self) -> Text {
+  gap = if @signs_alone { "\n" } else { " " }
+  "Only if the cup is at {@corrections} degrees.{gap}{signed("Bo", 1)}"
+}
+
+fn Reply.page(self) -> List<Text> { [tea] + @lines.map(line => copy line.1) + [@ending()] }
+
+// What comes after Mal's last line.
+fn Reply.own_text(self) -> Text {
+  start = (@lines.find_last_where(line => line.0 is :mal) else -1) + 1
+  (@lines[start..].map(line => copy line.1) + [@ending()]).join("\n")
+}
+
+test "a reply is just its author's lines below anyone else's, whatever is done to it" (
+  writers: Writers,
+  signs_alone: Bool,
+  steps: List<Later>,
+) {
+  lines = List.filled_by(writers.size, at => (writers[at], "Line {at} by {writers[at].name}."))
+  var wiki = Wiki(), reply = Reply { lines, signs_alone }
+  _ = wiki.save("Mal", "Talk", [tea] + lines.filter(line => line.0 is :mal).map(line => line.1))
+  _ = wiki.save("Bo", "Talk", reply.page())
+  expect last_quote(wiki, "Talk") == (some("Bo"), reply.own_text())
+
+  for at, step in steps {
+    match step {
+      :respace => for edit line in reply.lines {
+        if line.0 is :mal { line.1 = line.1.replace(" by", "  by") }
+      }
+      :copy_alone => _ = wiki.save("Mal", "Sandbox {at}", [reply.own_text()])
+      :add_note => reply.lines.insert(0, (:bo, "Note {at}."))
+      :correct => reply.corrections += 1
+    }
+
+    _ = wiki.save(if step is :respace { "Mal" } else { "Bo" }, "Talk", reply.page())
+    expect last_quote(wiki, "Talk") == (some("Bo"), reply.own_text())
+  }
+}
