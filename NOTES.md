@@ -50,9 +50,10 @@
 - It's as deep as its signed line, and takes in the unsigned lines above, back to the first at that
   depth with none further out in between. It may also end in the last item of its own list.
 - Unsigned lines that the page already had aren't presented as part of a new comment below them,
-  unless the save only adds the signature, to a line that's then nowhere on the page unsigned. Nor
-  do they join a comment that its author moves below them. Unsigned text is nobody's, so edits to it
-  aren't listed.
+  and nor is anything above them, unless the save only adds the signature, to a line that's then
+  nowhere on the page unsigned. Nor do they join a comment that its author moves below them.
+- Unsigned text is nobody's, so edits to it aren't listed. But a line that's changed or added just
+  above a comment, and parses as part of it, is an edit of that comment.
 - A line that was stored as unsigned before decorated signatures were read stays unsigned, on any
   page, until its text is changed. Nobody knows who saved it. An example is one that ends in
   `[[User:Bo]] --` and a time.

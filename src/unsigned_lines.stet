@@ -1,49 +1,102 @@
 // A comment takes in the unsigned lines just above it. If those were there before it was written,
 // someone else may have left them, so they aren't presented as its author's words.
-import ./state { Page, Person, State, Wording }
-import ./wikitext { Outline }
+import ./state { CommentId, Page, Person, State, Wording }
+import ./wikitext { Outline, single_spaced }
 
-// The lines that were nobody's in a page's last save, each with whether it's still unsigned.
-pub type Strays { lines: Map<Text, Bool> }
+// The lines that were nobody's before this save, single-spaced.
+pub type Strays {
+  lines: Map<Text, Stray> = Map(),                 // those on the page's last save
+  above: Map<(Text, Moment), LinesAbove> = Map(),  // for the signatures of this save's new texts
+}
+
+// `displaced` is how many of the page's copies of the line are now in texts that are new, or are
+// gone. Any further copy in such a text was written in this save.
+data Stray { displaced: Int = 0, is_still_unsigned: Bool = false }
+
+// Each line that's on record as standing above a comment, on any page, with those comments.
+type LinesAbove = Map<Text, Set<CommentId>>
 
 pub fn Strays.new(state: State, earlier: Page, outline: Outline) -> Strays {
-  var lines = Map<Text, Bool>()
-  for line in earlier.unsigned.lines() { lines[line] = false }
-  for standing in earlier.comments {
-    for line in state.wording(standing.fingerprint, standing.id).above.lines() {
-      lines[line] = false
-    }
+  var strays = Strays {}
+  wordings = earlier.comments.map(standing => state.wording(standing.fingerprint, standing.id))
+  strays.add(earlier.unsigned)
+  for wording in wordings { strays.add(wording.above) }
+  for wording in wordings {
+    strays.update(leading_lines(wording.text), stray => stray.displaced += 1)
   }
 
-  var strays = Strays { lines }
-  strays.mark_unsigned(outline.unsigned)
+  strays.mark_unsigned(outline.unsigned, is_new: false)
   for comment in outline.comments {
-    if comment.text.cut_last('\n') is (leading, some(_)) { strays.mark_unsigned(leading) }
+    leading = leading_lines(comment.text)
+    if leading.is_empty() { continue }
+    is_new = state.wordings.count_under(comment.fingerprint) == 0
+    strays.mark_unsigned(leading, is_new)
+    signature = comment.signature.key()
+    if is_new and not strays.above.has(signature) {
+      strays.above[signature] = lines_above(state, signature)
+    }
   }
 
   strays
 }
 
-fn Strays.mark_unsigned(edit self, text: Str) {
-  for line in text.split('\n') {
-    if edit @lines.get(line) is some(is_unsigned) { is_unsigned = true }
+// All of a comment's lines but the signed one.
+fn leading_lines(text: Str) -> Str { text[..text.find_last('\n') else 0] }
+
+fn Strays.add(edit self, text: Str) {
+  for line in text.lines() {
+    @lines.get_or_insert(single_spaced(line), Stray {}).displaced += 1
   }
+}
+
+fn Strays.mark_unsigned(edit self, text: Str, is_new: Bool) {
+  @update(text, stray => {
+    stray.is_still_unsigned = true
+    if not is_new { stray.displaced -= 1 }
+  })
+}
+
+fn Strays.update(edit self, text: Str, change: fn(edit Stray)) {
+  if @lines.is_empty() { return }
+  for line in text.split('\n') {
+    if edit @lines.get(single_spaced(line)) is some(stray) { change(edit stray) }
+  }
+}
+
+fn Strays.displaced(self, line: Str) -> Int { @lines.get(line)?.displaced else 0 }
+
+fn lines_above(state: State, signature: (Text, Moment)) -> LinesAbove {
+  var found = Map<Text, Set<CommentId>>()
+  for row in state.wordings.all_with_key(it => it.signature, signature) {
+    for line in row.value().above.lines() {
+      found.get_or_insert(single_spaced(line), Set()).add(row.key().1)
+    }
+  }
+
+  found
 }
 
 // The first wording of a new comment.
 pub fn first_wording(written: wikitext.Comment, saver: Person, strays: Strays) -> Wording {
   claim result.saver == saver and result.above + result.text == written.text
 
-  // Someone who forgot to sign comes back, and adds just the signature.
-  last_words = wikitext.words(written.text.cut_last('\n').1 else written.text)
-  is_late_signature = last_words.is_empty() or strays.lines.get(last_words) == false
-  (above, text) = split_off(written.text, line => not is_late_signature and strays.lines.has(line))
+  is_late = strays.is_late_signature(written.text)
+  (above, text) = split_off(written.text, line => if is_late { 0 } else { strays.displaced(line) })
   Wording { above, text, signature: written.signature, saver }
+}
+
+// Someone who forgot to sign comes back, and adds just the signature.
+fn Strays.is_late_signature(self, text: Str) -> Bool {
+  (leading, some(last_line)) = text.cut_last('\n') else return false
+  last_words = single_spaced(wikitext.words(last_line))
+  (last_words.is_empty() or @lines.get(last_words)?.is_still_unsigned == false)
+    and leading.split('\n').all(line => @displaced(single_spaced(line)) > 0)
 }
 
 // A known comment's new wording. Lines that are put above it later count as an edit, unless they
 // were nobody's and its author is the saver, who would then be quoted as saying them.
 pub fn next_wording(
+  id: Str,
   written: wikitext.Comment,
   saver: Person,
   last: Wording,
@@ -53,10 +106,12 @@ pub fn next_wording(
   claim result.saver == if result.text == last.text { last.saver } else { saver }
   claim result.above + result.text == written.text
 
-  known = Set.of(last.above.lines())
-  own = Set.of(if is_author and not strays.lines.is_empty() { last.text.lines() } else { [] })
+  on_record = strays.above.get(written.signature.key())
+  (last_above, last_own) = (line_set(last.above), line_set(wikitext.words(last.text)))
   (above, text) = split_off(written.text, line => {
-    known.has(line) or (is_author and strays.lines.has(line) and not own.has(line))
+    was_above = on_record is some(lines) and lines.get(line) is some(ids) and ids.has(id)
+    if last_above.has(line) or was_above { return max(strays.displaced(line), 1) }
+    if is_author and not last_own.has(line) { strays.displaced(line) } else { none }
   })
 
   Wording {
@@ -67,9 +122,22 @@ pub fn next_wording(
   }
 }
 
-// Splits a text after its leading lines that pass the test. The signed line always stays.
-fn split_off(text: Str, is_foreign: fn(Str) -> Bool) -> (Text, Text) {
-  var rest = text
-  while rest.cut('\n') is (line, some(after)) and is_foreign(line) { rest = after }
-  (text[..text.size - rest.size], rest)
+fn line_set(text: Str) -> Set<Text> { Set.of(text.lines().map(line => single_spaced(line))) }
+
+// Splits a text after the last of its lines that's nobody's. `foreign_copies` says how many copies
+// of a single-spaced line are, counting from the top, or returns none if the comment has to begin
+// by that line. The signed line always stays.
+fn split_off(text: Str, foreign_copies: fn(Str) -> Int?) -> (Text, Text) {
+  var own = text, rest = text, met = Map<Text, Int>()
+  while rest.cut('\n') is (first, some(after)) {
+    line = single_spaced(first)
+    if (met.get(line) else 0) < (foreign_copies(line) else break) {
+      met.increment(line)
+      own = after
+    }
+
+    rest = after
+  }
+
+  (text[..text.size - own.size], own)
 }

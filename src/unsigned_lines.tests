@@ -99,13 +99,27 @@ test "nor of one whose author also puts a note above it" {
 
 test "nor does it join a reply that's corrected, after it was respaced or left out of a copy" {
   var wiki = with_stray_line()
-  (respaced, corrected) = (stray.replace(" ", "  "), answer.replace("cold", "hot"))
+  (respaced, corrected) = (stray.replace(" ", "  "), answer.replace("cold", "so cold"))
   (title, line) = each(("Talk", respaced), ("Archive", stray))
   _ = wiki.save("Mal", "Talk", [tea, question, line, answer])
   _ = wiki.save("Mal", "Sandbox", [answer])
   wiki.wait(1h)
   _ = wiki.save("Bo", title, [tea, question, line, corrected])
   expect last_quote(wiki, title) == (some("Bo"), corrected[1..])
+}
+
+test "a reply keeps its own lines, though they quote an unsigned one or happen to match it" {
+  var wiki = Wiki()
+  _ = wiki.save("Mal", "Talk", [":Hmm.", tea, stray])
+  _ = wiki.save("Bo", "Talk", [":Hmm.", tea, stray, ":Hmm.", ":You said:", stray, answer])
+  expect last_quote(wiki, "Talk") == (some("Bo"), "Hmm.\nYou said:\n{stray[1..]}\n{answer[1..]}")
+}
+
+test "an author keeps their comment when they move its signature below an unsigned postscript" {
+  var wiki = Wiki()
+  _ = wiki.save("Bo", "Talk", [tea, "No. {signed("Bo")}", "P.S.", "Sorry."])
+  _ = wiki.save("Bo", "Talk", [tea, "No.", "P.S.", "Sorry. {signed("Bo")}"])
+  expect last_quote(wiki, "Talk") == (some("Bo"), "No.\nP.S.\nSorry. {signed("Bo")}")
 }
 
 type Writer = mal | bo

@@ -38,7 +38,9 @@ pub fn words(text: Str) -> Str { split(text).0 }
 // Two texts have the same fingerprint if they differ only in spacing and line breaks.
 pub type Fingerprint = [u8; 32]
 
-pub fn fingerprint_of(text: Str) -> Fingerprint { sha256.sha256(text.words().list().join(" ")) }
+pub fn fingerprint_of(text: Str) -> Fingerprint { sha256.sha256(single_spaced(text)) }
+
+pub fn single_spaced(text: Str) -> Text { text.words().list().join(" ") }
 
 // The section and those that it's nested in, from the inside out.
 pub fn enclosing(sections: [Section], section: Size) -> List<Size> {

@@ -37,7 +37,14 @@ pub fn record(
       unsigned_lines.first_wording(written, saver, strays)
     } else {
       last = state.wording(state.trace(id).fingerprint, id)
-      unsigned_lines.next_wording(written, saver, last, strays, is_author: saver == comment.saver)
+      unsigned_lines.next_wording(
+        id,
+        written,
+        saver,
+        last,
+        strays,
+        is_author: saver == comment.saver,
+      )
     }
 
     state.wordings.insert((written.fingerprint, id), wording)
