@@ -1,0 +1,37 @@
+import ./attribution
+import ./samples { answer, signed, tea, Wiki }
+
+const stray = ":I am a teapot."
+const altered = ":I resign. {signed("Bo", 1)}"
+
+// Bo has answered below Mal's unsigned line.
+fn with_stray_line() -> Wiki {
+  var wiki = Wiki()
+  _ = wiki.save("Mal", "Talk", [tea, stray])
+  _ = wiki.save("Bo", "Talk", [tea, stray, answer])
+  wiki
+}
+
+// The author of the page's only comment, and whoever saved its words.
+fn credit(wiki: Wiki, title: Str) -> (Text?, Text) {
+  [standing] = wiki.page(title).comments else panic("the page has one comment")
+  wording = wiki.state.wording(standing.fingerprint, standing.id)
+  quote = attribution.quote(wiki.state.comment(standing.id), wording)
+  (quote.author, quote.saved_by)
+}
+
+test "altered words don't become their signer's when he removes the line above them" {
+  var wiki = with_stray_line()
+  _ = wiki.save("Mal", "Talk", [tea, stray, altered])
+  line = each(altered, altered.replace("I ", "I  "))
+  _ = wiki.save("Mal", "Talk", [tea, stray, line])
+  if line == altered { _ = wiki.save("Mal", "Sandbox", [stray, answer]) }
+  _ = wiki.save("Bo", "Talk", [tea, line])
+  expect credit(wiki, "Talk") == (none, "Mal")
+}
+
+test "respacing a comment and removing the line above it doesn't alter it" {
+  var wiki = with_stray_line()
+  _ = wiki.save("Cy", "Talk", [tea, answer.replace("the cup", "the  cup")])
+  expect credit(wiki, "Talk") == (some("Bo"), "Bo") and wiki.state.edits.size() == 0
+}
