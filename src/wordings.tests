@@ -35,3 +35,25 @@ test "respacing a comment and removing the line above it doesn't alter it" {
   _ = wiki.save("Cy", "Talk", [tea, answer.replace("the cup", "the  cup")])
   expect credit(wiki, "Talk") == (some("Bo"), "Bo") and wiki.state.edits.size() == 0
 }
+
+type Who = bo | cy | mal
+type Where = talk | archive
+type Version = Int where 0 <= it <= 2
+data Step { editor: Who, page: Where, version: Version, has_stray: Bool, is_respaced: Bool }
+
+test "words are credited to whoever first saved them, however they're laid out later" (
+  steps: List<Step>,
+) {
+  var wiki = with_stray_line(), first_savers = Map<Int, Text>.of_pairs([(0, "Bo")])
+  _ = wiki.save("Bo", "talk", [tea, stray, answer])
+  _ = wiki.save("Bo", "archive", [tea, stray, answer])
+  for step in steps {
+    words = answer.replace("cold", "{"so ".repeat(step.version)}cold")
+    line = if step.is_respaced { words.replace("the cup", "the  cup") } else { words }
+    editor = ["Bo", "Cy", "Mal"][Int(step.editor)]
+    _ = wiki.save(editor, step.page.name, [tea, if step.has_stray { stray } else { "" }, line])
+
+    saver = first_savers.get_or_insert(step.version, editor)
+    expect credit(wiki, step.page.name) == (if saver == "Bo" { some("Bo") } else { none }, saver)
+  }
+}
