@@ -156,8 +156,7 @@ fn compare(
     partner = pairing.partners[at]
     if partner is none { changes.push(Change { kind: :pasted, comment, after }) }
     before = partner.map(was => earlier[was].fingerprint) else state.trace(comment).fingerprint
-    if before != after
-        and state.wording(before, comment).text != state.wording(after, comment).text {
+    if before != after and words_of(state, before, comment) != words_of(state, after, comment) {
       changes.push(Change { kind: :reworded, comment, before, after })
     }
   }
@@ -178,6 +177,10 @@ fn compare(
   }
 
   changes
+}
+
+fn words_of(state: State, fingerprint: Fingerprint, comment: Str) -> Text {
+  wikitext.single_spaced(state.wording(fingerprint, comment).text)
 }
 
 // Archiving takes two saves. If the first took the comment away, it looked like a removal until

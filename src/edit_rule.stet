@@ -71,11 +71,12 @@ pub spec fn is_as_last_seen(before: State, after: State, now: Standing) -> Bool 
     and are_same_words(after, now.id, trace.fingerprint, now.fingerprint)
 }
 
-// Two wordings may differ only in the unsigned lines above them.
+// Two wordings may differ only in their spacing, and in the unsigned lines above them.
 pub spec fn are_same_words(state: State, id: Str, one: Fingerprint, other: Fingerprint) -> Bool {
   one == other
     or (state.wordings.row((one, id)) is some(wording)
-      and state.wordings.row((other, id))?.text == wording.text)
+      and state.wordings.row((other, id)) is some(twin)
+      and wikitext.single_spaced(twin.text) == wikitext.single_spaced(wording.text))
 }
 
 pub spec fn is_elsewhere(state: State, title: Str, id: Str) -> Bool {

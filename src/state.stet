@@ -91,16 +91,29 @@ pub data Wording { above: Text = "", text: Text, signature: Signature, saver: Pe
 // It's optional so that a proof needn't show that the text can be read.
 pub fn Wording.signature_key(self) -> (Text, Moment)? { wikitext.split(@text).1.key() }
 
-pub data WordingIndexes { signature: store.Index<(Text, Moment)> }
+// `words` leaves out the lines above, which a wording's own key includes.
+pub data WordingIndexes {
+  signature: store.Index<(Text, Moment)>,
+  words: store.Index<(Fingerprint, CommentId)>,
+}
 
 pub WordingIndexes is store.Indexes<(Fingerprint, CommentId), Wording> {
-  fn add_keys(edit self, _key: (Fingerprint, CommentId), wording: Wording) {
+  fn add_keys(edit self, row_key: (Fingerprint, CommentId), wording: Wording) {
     claim every key: (Text, Moment) {
       @signature.has(key) == ((old self).signature.has(key) or wording.signature_key() == key)
     }
 
     @signature.add(wikitext.split(wording.text).1.key())
+    @words.add((wikitext.fingerprint_of(wording.text), row_key.1))
   }
+}
+
+pub type Wordings = store.Table<(Fingerprint, CommentId), Wording, store.InMemory, WordingIndexes>
+
+// Whoever saved these words as this comment's, however they were spaced and whatever stood above.
+pub fn saver_of(wordings: Wordings, id: Str, text: Str) -> Person? {
+  rows = wordings.all_with_key(it => it.words, (wikitext.fingerprint_of(text), id))
+  rows.limit(1).values().first()?.saver
 }
 
 // How a comment was last seen, so that it's recognized when it turns up somewhere else.
@@ -156,8 +169,7 @@ pub data Usage { day: time.Date, bytes: Int }
 pub type State {
   pub pages: store.Table<Text, Page, store.InMemory, PageIndexes> = store.Table(),  // by title
   pub comments: store.Table<CommentId, Comment, store.InMemory, CommentIndexes> = store.Table(),
-  pub wordings: store.Table<(Fingerprint, CommentId), Wording, store.InMemory, WordingIndexes> =
-    store.Table(),
+  pub wordings: Wordings = store.Table(),
   pub traces: store.Table<CommentId, Trace> = store.Table(),
   pub sections: store.Table<SectionId, Section, store.InMemory, SectionIndexes> = store.Table(),
   pub edits: store.Table<Text, Edit, store.InMemory, EditIndexes> = store.Table(),
@@ -213,14 +225,6 @@ pub spec fn State.is_unseen(self, fingerprint: Fingerprint) -> Bool {
   @wordings.count_in(:under(fingerprint)) == 0
 }
 
-// Whether this comment, as it was last seen, had these words from this saver.
-pub fn State.last_said(self, id: Str, text: Str, saver: Person) -> Bool {
-  @traces.get(id) is some(trace)
-    and @wordings.get((trace.fingerprint, id)) is some(last)
-    and last.text == text
-    and last.saver == saver
-}
-
 pub State is saved_state.Stored {
   keeps_members = true
 
@@ -259,10 +263,11 @@ pub State is saved_state.Stored {
     kept_true_saver = tx.keeps_rule("a comment records who really saved it", true_saver)
     proved require kept_true_saver
 
-    // If only the unsigned lines above a comment change, its words are still their saver's.
-    true_words = wordings.all_changes(before.wordings, ((_, id), earlier, later) => {
+    // Words that a comment has had before are still their saver's, whatever lines are above them.
+    true_words = wordings.all_changes(before.wordings, ((fingerprint, id), earlier, later) => {
       (none, some(added)) = (earlier, later) else return true
-      added.saver == user or before.last_said(id, added.text, added.saver)
+      if comments.get(id)?.fingerprint == fingerprint { return added.saver == user }
+      added.saver == (saver_of(before.wordings, id, added.text) else user)
     })
 
     kept_true_words = tx.keeps_rule("a wording records who really saved its words", true_words)

@@ -98,7 +98,7 @@ test "a wording records who really saved its words" {
 
   // Ann's own words stay hers, but only in her own comment.
   expect may_reword("bo", "c1", wording_by("ann", "Hello."))
-  expect not may_reword("bo", "c1", wording_by("cy", "Hello."))
+  expect not may_reword("bo", "c1", wording_by(each("bo", "cy"), each("Hello.", " Hello. ")))
   expect not may_reword("bo", "c2", wording_by("ann", "Hello."))
 }
 

@@ -1,6 +1,6 @@
 // A comment takes in the unsigned lines just above it. If those were there before it was written,
 // someone else may have left them, so they aren't presented as its author's words.
-import ./state { CommentId, Page, Person, State, Wording }
+import ./state { CommentId, Page, State, Wording }
 import ./wikitext { Outline, single_spaced }
 
 // The lines that were nobody's before this save, single-spaced.
@@ -76,13 +76,12 @@ fn lines_above(state: State, signature: (Text, Moment)) -> LinesAbove {
   found
 }
 
-// The first wording of a new comment.
-pub fn first_wording(written: wikitext.Comment, saver: Person, strays: Strays) -> Wording {
-  claim result.saver == saver and result.above + result.text == written.text
+// Splits a new comment into the lines above it and its own text.
+pub fn split_new(written: wikitext.Comment, strays: Strays) -> (Text, Text) {
+  claim result.0 + result.1 == written.text
 
   is_late = strays.is_late_signature(written.text)
-  (above, text) = split_off(written.text, line => if is_late { 0 } else { strays.displaced(line) })
-  Wording { above, text, signature: written.signature, saver }
+  split_off(written.text, line => if is_late { 0 } else { strays.displaced(line) })
 }
 
 // Someone who forgot to sign comes back, and adds just the signature.
@@ -93,33 +92,24 @@ fn Strays.is_late_signature(self, text: Str) -> Bool {
     and leading.split('\n').all(line => @displaced(single_spaced(line)) > 0)
 }
 
-// A known comment's new wording. Lines that are put above it later count as an edit, unless they
+// The same for a known comment. Lines that are put above it later count as an edit, unless they
 // were nobody's and its author is the saver, who would then be quoted as saying them.
-pub fn next_wording(
+pub fn split_known(
   id: Str,
   written: wikitext.Comment,
-  saver: Person,
   last: Wording,
   strays: Strays,
   is_author: Bool,
-) -> Wording {
-  claim result.saver == if result.text == last.text { last.saver } else { saver }
-  claim result.above + result.text == written.text
+) -> (Text, Text) {
+  claim result.0 + result.1 == written.text
 
   on_record = strays.above.get(written.signature.key())
   (last_above, last_own) = (line_set(last.above), line_set(wikitext.words(last.text)))
-  (above, text) = split_off(written.text, line => {
+  split_off(written.text, line => {
     was_above = on_record is some(lines) and lines.get(line) is some(ids) and ids.has(id)
     if last_above.has(line) or was_above { return max(strays.displaced(line), 1) }
     if is_author and not last_own.has(line) { strays.displaced(line) } else { none }
   })
-
-  Wording {
-    above,
-    text,
-    signature: written.signature,
-    saver: if text == last.text { last.saver } else { saver },
-  }
 }
 
 fn line_set(text: Str) -> Set<Text> { Set.of(text.lines().map(line => single_spaced(line))) }

@@ -1,5 +1,5 @@
 // Puts the texts of a save's comments on record, each with whoever saved its words.
-import ./state { CommentId, Page, Person, State }
+import ./state { CommentId, Page, Person, saver_of, State, Wording }
 import ./unsigned_lines { Strays }
 import ./wikitext { Fingerprint, Outline }
 
@@ -20,6 +20,12 @@ pub fn record(
   claim adds_written_wordings(old state, state, outline.comments)
 
   strays = Strays(state, earlier, outline)
+  unrecorded = List.filled_by(outline.comments.size, at => {
+    (written, id) = (outline.comments[at], page.comments[at].id)
+    if state.wordings.has((written.fingerprint, id)) { return none }
+    some(new_wording(state, id, written, saver, strays))
+  })
+
   var bytes = 0
   for at, written in outline.comments {
     invariant every done in 0..at {
@@ -30,38 +36,54 @@ pub fn record(
 
     invariant adds_true_wordings(old state, state, saver)
 
-    id = page.comments[at].id
-    if state.wordings.has((written.fingerprint, id)) { continue }
-    comment = state.comment(id)
-    wording = if comment.fingerprint == written.fingerprint {
-      unsigned_lines.first_wording(written, saver, strays)
-    } else {
-      last = state.wording(state.trace(id).fingerprint, id)
-      unsigned_lines.next_wording(
-        id,
-        written,
-        saver,
-        last,
-        strays,
-        is_author: saver == comment.saver,
-      )
-    }
-
-    state.wordings.insert((written.fingerprint, id), wording)
+    key = (written.fingerprint, page.comments[at].id)
+    wording = unrecorded[at] else continue
+    if state.wordings.has(key) { continue }  // The page has it twice.
+    state.wordings.insert(key, wording)
     bytes += written.text.size
   }
 
   bytes
 }
 
-// No wording changes. Each new one is the saver's, or is a later wording that only repeats the
-// words that its comment last had.
+fn new_wording(
+  state: State,
+  id: Str,
+  written: wikitext.Comment,
+  saver: Person,
+  strays: Strays,
+) -> Wording {
+  claim result.above + result.text == written.text
+  claim result.saver == true_saver(state, (written.fingerprint, id), result.text, saver)
+
+  (comment, signature) = (state.comment(id), written.signature)
+  if comment.fingerprint == written.fingerprint {
+    (above, text) = unsigned_lines.split_new(written, strays)
+    return Wording { above, text, signature, saver }
+  }
+
+  last = state.wording(state.trace(id).fingerprint, id)
+  (above, text) =
+    unsigned_lines.split_known(id, written, last, strays, is_author: saver == comment.saver)
+  Wording { above, text, signature, saver: saver_of(state.wordings, id, text) else saver }
+}
+
+// A wording is the saver's, unless it only repeats words that its comment has had.
+spec fn true_saver(
+  state: State,
+  key: (Fingerprint, CommentId),
+  text: Str,
+  saver: Person,
+) -> Person {
+  if state.comments.row(key.1)?.fingerprint == key.0 { return saver }
+  saver_of(state.wordings, key.1, text) else saver
+}
+
+// No wording changes, and each new one has its true saver.
 spec fn adds_true_wordings(before: State, after: State, saver: Person) -> Bool {
   every key: (Fingerprint, CommentId) {
     match (before.wordings.row(key), after.wordings.row(key)) {
-      (none, some(added)) => added.saver == saver
-        or (before.comments.row(key.1)?.fingerprint != key.0
-          and before.last_said(key.1, added.text, added.saver))
+      (none, some(added)) => added.saver == true_saver(before, key, added.text, saver)
       (was, now) => was == now
     }
   }
