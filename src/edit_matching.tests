@@ -109,3 +109,29 @@ test "other words under a borrowed signature are a forgery" {
   added = wiki.save("Mal", "Talk", [tea, question, answer, each(rewritten, corrected)])
   expect added.size == 1 and wiki.state.comment(added[0]).is_forged()
 }
+
+const stray = ":I have been wondering about this for years, and nobody in my family could tell me."
+
+// Bo has answered below someone's long unsigned line.
+fn with_stray_line() -> Wiki {
+  var wiki = Wiki()
+  _ = wiki.save("Ann", "Talk", [tea, question])
+  _ = wiki.save("Mal", "Talk", [tea, question, stray])
+  _ = wiki.save("Bo", "Talk", [tea, question, stray, answer])
+  wiki
+}
+
+test "a fresh comment that's moved isn't new for losing or gaining an unsigned line" {
+  had_stray = each(true, false)
+  var wiki = if had_stray { with_stray_line() } else { discussion() }
+  archive: List<Text> = ["== Old ==", if had_stray { "" } else { stray }]
+  _ = wiki.save("Cy", "Archive", archive)
+  expect wiki.save("Bo", "Archive", archive + [answer]) == []
+}
+
+test "an unsigned line above a comment doesn't hide that it's only been corrected" {
+  var wiki = with_stray_line()
+  (title, edited) =
+    each(("Archive", answer.replace("cold", "hot")), ("Talk", corrected.replace("09:01", "09:30")))
+  expect wiki.save(each("Bo", "Cy"), title, [tea, question, stray, edited]) == []
+}

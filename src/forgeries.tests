@@ -78,3 +78,13 @@ test "a fresh comment that's corrected as it's moved along with a forgery isn't 
   _ = wiki.save("Bo", "Talk", [tea, question, forgery, answer])
   expect wiki.save("Bo", "Archive", [old_talk, corrected, answer.replace("cold", "cool")]) == []
 }
+
+test "it stays flagged when it's edited below a long unsigned line" {
+  var wiki = Wiki()
+  stray = ":I have been wondering about this for years, and nobody in my family could tell me."
+  _ = wiki.save("Mal", "Talk", [tea, stray])
+  _ = wiki.save("Mal", "Talk", [tea, stray, forgery])
+  if each(true, false) { _ = wiki.save("Mal", "Archive", [old_talk, forgery]) }
+  _ = wiki.save("Bo", "Archive", [wiki.page("Archive").text, tea, stray, corrected])
+  expect shown(wiki, "Archive").last() == "forged"
+}
