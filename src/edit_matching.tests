@@ -135,3 +135,39 @@ test "an unsigned line above a comment doesn't hide that it's only been correcte
     each(("Archive", answer.replace("cold", "hot")), ("Talk", corrected.replace("09:01", "09:30")))
   expect wiki.save(each("Bo", "Cy"), title, [tea, question, stray, edited]) == []
 }
+
+type Strays = List<Stray> where it.size <= 3
+type Stray = short | long
+
+data Move {
+  is_forged: Bool,
+  by_signer: Bool,
+  cuts_first: Bool,
+  is_corrected: Bool,
+  is_fresh: Bool,
+  lines_kept: Int,  // The rest of the lines above it are left behind.
+}
+
+fn stray_lines(strays: Strays, page: Str) -> List<Text> {
+  List.filled_by(strays.size, at => "{if strays[at] is :long { stray } else { ":Hm." }} {page}{at}")
+}
+
+test "a moved comment is the same one, whichever unsigned lines are above it on either page" (
+  here: Strays,
+  there: Strays,
+  move: Move,
+) {
+  var wiki = Wiki()
+  (above, archive) = (stray_lines(here, "a"), ["== Old =="] + stray_lines(there, "b"))
+  _ = wiki.save("Di", "Archive", archive)
+  _ = wiki.save("Di", "Talk", [tea] + above)
+  ids = wiki.save(if move.is_forged { "Mal" } else { "Bo" }, "Talk", [tea] + above + [answer])
+
+  // Sooner, a correction may be its author's second comment (NOTES.md).
+  if not move.is_fresh or (move.is_corrected and not move.is_forged) { wiki.wait(1h) }
+  mover = if move.by_signer { "Bo" } else { "Cy" }
+  if move.cuts_first { _ = wiki.save(mover, "Talk", []) }
+  kept = above.last_items(move.lines_kept.floor_mod(4))
+  moved = if move.is_corrected { corrected } else { answer }
+  expect wiki.save(mover, "Archive", archive + kept + [moved]) == [] and wiki.ids("Archive") == ids
+}
