@@ -59,7 +59,9 @@
   `[[User:Bo]] --` and a time.
 - Spacing, line breaks and indentation aren't changes to a comment's words.
 
-**What counts as an edit, and so isn't new.** Words are alike if about 60% of them are the same.
+**What counts as an edit, and so isn't new.** Words are alike if about 60% of them are the same,
+with or without the unsigned lines above them that were already there.
+- A comment's very words and signature, below other unsigned lines or none.
 - Any text with the signature of a comment that leaves the page in the same save.
 - Words that are alike, in the same place and under the same name, with a new time.
 - Words that are alike, with the signature of a comment that's on another page or on none. If it's

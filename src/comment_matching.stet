@@ -4,6 +4,7 @@ import ./forgeries
 import ./forgery_rule
 import ./pairing { Pairing }
 import ./state { CommentId, Page, Person, State }
+import ./unsigned_lines { Strays }
 import ./wikitext { Fingerprint }
 
 // A known comment that one in the save might be.
@@ -14,6 +15,7 @@ pub fn identify(
   state: State,
   earlier: Page,
   written: [wikitext.Comment],
+  strays: Strays,
   saver: Person,
   now: Moment,
 ) -> List<CommentId?> {
@@ -69,6 +71,8 @@ pub fn identify(
     if not pairing.is_taken(at) { left.missing.push(standing) }
   }
 
+  // A text is compared both whole and without any lines above it that may be nobody's.
+  trimmed = written.map(comment => strays.trim(comment))
   was_here = copy left.accounted_for
   for at, comment in written {
     invariant every position in positions { position < known.size and known[position] is none }
@@ -78,6 +82,7 @@ pub fn identify(
       if not was_here.has(id) { left.moved_into.add(comment.section) }
     } else {
       left.written.push(comment)
+      left.trimmed.push(trimmed[at].text)
       positions.push(at)
     }
   }
@@ -90,6 +95,7 @@ pub fn identify(
     if id is not none { known[positions[at]] = id }
   }
 
+  if trimmed != written { forgeries.recognize(edit known, state, trimmed, saver) }
   forgeries.recognize(edit known, state, written, saver)
   known
 }

@@ -15,6 +15,7 @@ pub data Leftovers {
   saver: Person,
   now: Moment,
   written: List<wikitext.Comment> = [],  // the texts that have never been saved
+  trimmed: List<Text> = [],  // each of those, less the lines above it that may be nobody's
   missing: List<Standing> = [],  // what the page's last save had, and this one seems not to
   accounted_for: Set<CommentId> = Set(),  // what either save of the page is known to have
   moved_into: Set<Size> = Set(),  // the sections that have a comment from another page
@@ -38,19 +39,29 @@ data Unknown {
   place: Fingerprint,
   section: Size,
   profile: Profile,
+  trimmed: Profile?,  // if there are lines to leave out
   is_savers: Bool,
+}
+
+fn Unknown.likeness(self, known: Profile) -> Int? {
+  (if @trimmed is some(trimmed) { trimmed.likeness(known) } else { none })
+    else @profile.likeness(known)
 }
 
 // For each of the written texts, returns the comment that it's an edit of, if any.
 pub fn identify(state: State, left: Leftovers) -> List<CommentId?> {
   claim succeeds or fails error.Error { status: 422, .. }
 
-  unknown = left.written.map(comment => Unknown {
-    signature: comment.signature,
-    place: comment.place,
-    section: comment.section,
-    profile: Profile(wikitext.words(comment.text)),
-    is_savers: left.saver.is_named(comment.signature.name),
+  unknown = List.filled_by(left.written.size, at => {
+    (comment, trimmed) = (left.written[at], left.trimmed[at])
+    Unknown {
+      signature: comment.signature,
+      place: comment.place,
+      section: comment.section,
+      profile: Profile(wikitext.words(comment.text)),
+      trimmed: if trimmed == comment.text { none } else { Profile(wikitext.words(trimmed)) },
+      is_savers: left.saver.is_named(comment.signature.name),
+    }
   })
 
   suspects = find_suspects(state, left)
@@ -70,7 +81,12 @@ pub fn identify(state: State, left: Leftovers) -> List<CommentId?> {
     }
   }
 
-  var matches = pairing.partners.map(partner => partner.map(at => copy suspects[at].id))
+  // Words that are on record with other lines above them are a copy, however fresh they are.
+  var matches = List.filled_by(unknown.size, at => {
+    pairing.partners[at].map(suspect => copy suspects[suspect].id)
+      else state.comment_with_words(left.trimmed[at])
+  })
+
   match_copies(edit matches, state, unknown, moved_into, left.now)
   matches
 }
@@ -94,7 +110,7 @@ fn match_copies(
 
     comparisons += found.size
     pairing.check_comparisons(comparisons)
-    matches[at] = found.first_where(it => comment.profile.likeness(it.profile) is not none)?.id
+    matches[at] = found.first_where(it => comment.likeness(it.profile) is not none)?.id
   }
 }
 
@@ -161,7 +177,7 @@ fn Clue.score(self, comment: Unknown, suspect: Suspect, moved_into: Set<Size>) -
   }
 
   if not applies { return none }
-  likeness = if needs_likeness { try comment.profile.likeness(suspect.profile) } else { 0 }
+  likeness = if needs_likeness { try comment.likeness(suspect.profile) } else { 0 }
   2 * likeness + if same_place { 1 } else { 0 }
 }
 

@@ -10,6 +10,7 @@ import ./section_matching
 import ./state {
   Comment, CommentId, Page, Person, Section, SectionId, Standing, StandingSection, State, Trace,
 }
+import ./unsigned_lines { Strays }
 import ./wikitext { Outline }
 import ./wordings
 
@@ -93,7 +94,8 @@ pub fn save(edit state: State, edit tx: Tx, saver: Person, draft: Draft) -> List
   }
 
   rows_before = quota.row_count(state)
-  known = comment_matching.identify(state, earlier, outline.comments, saver, tx.now)
+  strays = Strays(state, earlier, outline)
+  known = comment_matching.identify(state, earlier, outline.comments, strays, saver, tx.now)
   known_sections = section_matching.identify(state, title, earlier, outline, known)
   var page = Page { revision: earlier.revision + 1, text: draft.text, unsigned: outline.unsigned }
   for at, section in outline.sections {
@@ -101,7 +103,7 @@ pub fn save(edit state: State, edit tx: Tx, saver: Person, draft: Draft) -> List
   }
 
   added = add_comments(edit state, edit tx, edit page, saver, draft, known)
-  wording_bytes = wordings.record(edit state, saver, earlier, outline, page)
+  wording_bytes = wordings.record(edit state, saver, strays, outline, page)
   edit_log.record(edit state, edit tx, saver, title, earlier, page, Set.of(added))
   remember(edit state, title, outline, page)
   state.pages.put(title, page)

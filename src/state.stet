@@ -199,6 +199,12 @@ pub fn State.section(self, id: Str) -> Section {
   @sections.get(id) else panic("a section is never removed")
 }
 
+// A comment that has had these words, whatever stood above them.
+pub fn State.comment_with_words(self, text: Str) -> CommentId? {
+  rows = @wordings.all_by(it => it.words).under(wikitext.fingerprint_of(text))
+  rows.limit(1).keys().first()?.1
+}
+
 pub fn State.is_on_a_page(self, id: Str) -> Bool { @pages.count_by(it => it.comment, id) > 0 }
 
 // Anyone can paste a section or a comment onto any number of pages, so replies name only this many.

@@ -76,6 +76,19 @@ fn lines_above(state: State, signature: (Text, Moment)) -> LinesAbove {
   found
 }
 
+// The comment without the lines above it that may be nobody's, for when it isn't yet known which
+// comment it is.
+pub fn Strays.trim(self, written: wikitext.Comment) -> wikitext.Comment {
+  claim result.fingerprint == written.fingerprint
+
+  on_record = @above.get(written.signature.key()) else return written
+  (_, text) = split_off(written.text, line => {
+    max(@displaced(line), if on_record.has(line) { 1 } else { 0 })
+  })
+
+  wikitext.Comment { ..written, text }
+}
+
 // Splits a new comment into the lines above it and its own text.
 pub fn split_new(written: wikitext.Comment, strays: Strays) -> (Text, Text) {
   claim result.0 + result.1 == written.text

@@ -7,7 +7,7 @@ import ./wikitext { Fingerprint, Outline }
 pub fn record(
   edit state: State,
   saver: Person,
-  earlier: Page,
+  strays: Strays,
   outline: Outline,
   page: Page,
 ) -> Int {
@@ -19,7 +19,6 @@ pub fn record(
   claim adds_true_wordings(old state, state, saver)
   claim adds_written_wordings(old state, state, outline.comments)
 
-  strays = Strays(state, earlier, outline)
   unrecorded = List.filled_by(outline.comments.size, at => {
     (written, id) = (outline.comments[at], page.comments[at].id)
     if state.wordings.has((written.fingerprint, id)) { return none }
