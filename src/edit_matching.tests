@@ -171,3 +171,11 @@ test "a moved comment is the same one, whichever unsigned lines are above it on 
   moved = if move.is_corrected { corrected } else { answer }
   expect wiki.save(mover, "Archive", archive + kept + [moved]) == [] and wiki.ids("Archive") == ids
 }
+
+test "an old comment that someone gives a future time doesn't swallow the real comment" {
+  var wiki = discussion()
+  _ = wiki.save("Mal", "Talk", [tea, question, answer.replace("09:01", "09:30")])
+  _ = wiki.save("Mal", "Talk", [tea, question])
+  added = wiki.save("Bo", "Talk", [tea, question, rewritten.replace("09:01", "09:30")])
+  expect added.size == 1 and not wiki.state.comment(added[0]).is_forged()
+}
