@@ -179,3 +179,27 @@ test "an old comment that someone gives a future time doesn't swallow the real c
   added = wiki.save("Bo", "Talk", [tea, question, rewritten.replace("09:01", "09:30")])
   expect added.size == 1 and not wiki.state.comment(added[0]).is_forged()
 }
+
+// What Mal leaves under Ann's question, on her page or on another.
+data Plant { is_on_talk: Bool, words: Planted?, has_future_time: Bool }
+type Planted = bos | like_bos | mals
+
+test "whatever others have saved under a signature, its signer's own new words are announced" (
+  plants: List<Plant>,
+) {
+  var wiki = discussion()
+  for plant in plants {
+    line = match plant.words {
+      some(:bos) => answer
+      some(:like_bos) => corrected
+      some(:mals) => ":I resign. {signed("Bo", 1)}"
+      none => ""
+    }
+
+    timed = if plant.has_future_time { line.replace("09:01", "09:30") } else { line }
+    _ = wiki.save("Mal", if plant.is_on_talk { "Talk" } else { "Sandbox" }, [tea, question, timed])
+  }
+
+  added = wiki.save("Bo", "Talk", [tea, question, rewritten.replace("09:01", "09:30")])
+  expect added.size == 1 and not wiki.state.comment(added[0]).is_forged()
+}
