@@ -76,6 +76,8 @@ with or without the unsigned lines above them that were already there.
 - That includes an honest comment that was flagged before decorated signatures were read. It's
   recognized by the name that its signature gives now, but a wording keeps its `signed_as`. To have
   it announced, its author can sign it again with a new time.
+- If someone else has changed a comment's time, its author's unlike words with that time are a new
+  comment.
 - An author who edits their altered comment makes all of its words their own again.
 
 **Sections and inboxes**

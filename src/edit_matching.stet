@@ -32,6 +32,7 @@ data Suspect {
   whereabouts: Whereabouts,
   is_forged: Bool,
   is_fresh: Bool,
+  is_self_signed: Bool = false,  // The person that `signature` names has saved it with that time.
 }
 
 data Unknown {
@@ -155,8 +156,8 @@ fn Clue.score(self, comment: Unknown, suspect: Suspect, moved_into: Set<Size>) -
   left_here = suspect.whereabouts is :left_this_page
   same_place = comment.place == suspect.place
 
-  // Otherwise a forger could silence someone, by planting comments under their future signatures.
-  may_be_rewritten = not (suspect.is_forged and comment.is_savers)
+  // Otherwise anyone could silence someone, by planting comments under their future signatures.
+  may_be_rewritten = suspect.is_self_signed or not comment.is_savers
 
   // People do write much the same thing on two pages within a minute.
   may_be_second = comment.is_savers
@@ -187,9 +188,11 @@ fn find_suspects(state: State, left: Leftovers) -> List<Suspect> {
     suspect_for(state, standing.id, standing.fingerprint, standing.place, :left_this_page, left.now)
   })
 
-  var seen = copy left.accounted_for
+  var seen = copy left.accounted_for, self_signed = Set<(CommentId, (Text, Moment))>()
   for key in Set.of(left.written.map(comment => comment.signature.key())) {
-    for (_, id) in state.wordings.all_with_key(it => it.signature, key).keys() {
+    for row in state.wordings.all_with_key(it => it.signature, key) {
+      id = row.key().1
+      if row.value().saver.is_named(key.0) { self_signed.add((id, key)) }
       if not seen.add(id) { continue }
       trace = state.trace(id)
       whereabouts: Whereabouts = if state.is_on_a_page(id) { :on_another_page } else { :on_no_page }
@@ -198,6 +201,11 @@ fn find_suspects(state: State, left: Leftovers) -> List<Suspect> {
       // It may have been signed again since it had this signature.
       suspects.push(Suspect { ..suspect, signature: Signature { name: key.0, at: key.1 } })
     }
+  }
+
+  for edit suspect in suspects {
+    suspect.is_self_signed =
+      not suspect.is_forged and self_signed.has((suspect.id, suspect.signature.key()))
   }
 
   suspects
