@@ -92,3 +92,14 @@ test "a restored section isn't taken for the one that it gets a reply back from"
   first = [tea, question, answer]
   expect follow([first, [tea, question, milk, other, answer], [milk, other, answer], first]) == [0]
 }
+
+test "a section that's renamed as its opening is archived keeps its identity" {
+  first: List<Text> = ["=== A ===", question]
+  second: List<Text> = ["=== B ===", other]
+  expect follow([[tea] + first + second, [milk] + second]) == [0, 2]
+  expect follow([[tea, question] + second, [milk] + second]) == [0, 1]
+}
+
+test "so does one that's left with just its subsection's comments" {
+  expect follow([[tea, question, "=== Part ===", other], [tea, other]]) == [0]
+}
