@@ -103,3 +103,33 @@ test "a section that's renamed as its opening is archived keeps its identity" {
 test "so does one that's left with just its subsection's comments" {
   expect follow([[tea, question, "=== Part ===", other], [tea, other]]) == [0]
 }
+
+type Nesting = Int where 0 <= it <= 2
+type Fates = List<Fate> where it.size <= 3
+type Fate = stays | goes | is_added
+
+// A section, and what one save does to it and to each of its comments.
+data Part { nesting: Nesting, is_renamed: Bool, comments: Fates, ends_with_one: Bool }
+type Parts = List<Part> where it.size <= 6
+
+test "sections keep their identities when one save renames some and changes their comments" (
+  parts: Parts,
+) {
+  var before = List<Text>(), after = List<Text>()
+  for at, part in parts {
+    marks = "=".repeat(2 + part.nesting)
+    before.push("{marks} Old {at} {marks}")
+    after.push("{marks} {if part.is_renamed { "New" } else { "Old" }} {at} {marks}")
+
+    // Some comment stays in each section or its subsections, or there'd be little to know it by.
+    has_subsection = (parts.get(at + 1)?.nesting else 0) > part.nesting
+    fates = part.comments + if part.ends_with_one or not has_subsection { [:stays] } else { [] }
+    for number, fate in fates {
+      line = "{"{at}{number}".repeat(9)} {signed("Cy", 10 * at + number)}"
+      if fate is not :is_added { before.push(line) }
+      if fate is not :goes { after.push(line) }
+    }
+  }
+
+  expect follow([before, after]) == List.filled_by(parts.size, at => Int(at))
+}
