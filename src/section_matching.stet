@@ -40,6 +40,7 @@ pub fn identify(
 
   // All of this section's comments have gone, but its heading has stayed.
   pairing.pair_by_key(written, here, now => some(copy now.heading), was => [copy was.heading])
+  pair_with_parents(edit pairing, written, here)
   pair_by_position(edit pairing, written, here)
 
   candidate_ids = candidates.keys()
@@ -104,8 +105,10 @@ fn pair_by_comments(edit pairing: Pairing, state: State, written: [Group], here:
       continue
     }
 
-    // A section that opens as another one did has only taken some of this one's replies.
-    if not now.has(was.opener) and now.opener is some(first) {
+    // A section that opens as another one did has only taken some of this one's replies, unless
+    // that was its own subsection.
+    is_trimmed = now.heading == was.heading and now.level == was.level and was.has(now.opener)
+    if not is_trimmed and not now.has(was.opener) and now.opener is some(first) {
       if openers.has(first) or (not holders.has(first) and opens_a_section(state, first)) {
         continue
       }
@@ -138,6 +141,16 @@ fn pair_with_empty(edit pairing: Pairing, written: [Group], here: [Group]) {
       was => if was.comments.is_empty() { [copy was.heading] } else { [] },
     )
   }
+}
+
+// A section that's renamed as it loses its opening now opens as one of its subsections did.
+fn pair_with_parents(edit pairing: Pairing, written: [Group], here: [Group]) {
+  pairing.pair_by_key(
+    written,
+    here,
+    now => now.opener.map(first => (now.level, copy first)),
+    was => was.comments.keys().map(id => (was.level, copy id)),
+  )
 }
 
 // A section with no comments was renamed if a new heading has the same neighbor above or below.
