@@ -203,3 +203,9 @@ test "whatever others have saved under a signature, its signer's own new words a
   added = wiki.save("Bo", "Talk", [tea, question, rewritten.replace("09:01", "09:30")])
   expect added.size == 1 and not wiki.state.comment(added[0]).is_forged()
 }
+
+test "a comment that's signed again isn't new because its parent is corrected too" {
+  var wiki = discussion()
+  lines = [tea, question.replace("milk", "cream"), corrected.replace("09:01", "09:30")]
+  expect wiki.save(each("Bo", "Cy"), "Talk", lines) == []
+}
