@@ -209,3 +209,32 @@ test "a comment that's signed again isn't new because its parent is corrected to
   lines = [tea, question.replace("milk", "cream"), corrected.replace("09:01", "09:30")]
   expect wiki.save(each("Bo", "Cy"), "Talk", lines) == []
 }
+
+type Touch = untouched | corrected | rewritten | put_back
+type Thread = List<(Touch, Indent)> where 1 <= it.size <= 5
+type Indent = Int where 0 <= it <= 2
+
+test "a comment that's signed again is the same one, whatever is done to those around it" (
+  thread: Thread,
+  pick: u8,
+) {
+  var saves = List<List<Text>>.filled(3, [tea])
+  for at, (touch, indent) in thread {
+    (words, signature) = ("{":".repeat(indent)}{"{at}".repeat(20)}", signed("Bo", at))
+    line = "{words} {signature}"
+    saves[0].push(line)
+    saves[1].push(if touch is :put_back { "{words}! {signature}" } else { line })
+    saves[2].push(match touch {
+      _ if at == Int(pick) % thread.size => "{words} {signed("Bo", 30)}"
+      :untouched | :put_back => line
+      :corrected => "{words}? {signature}"
+      :rewritten => "{":".repeat(indent)}Never mind. {signature}"
+    })
+  }
+
+  var wiki = Wiki()
+  ids = wiki.save("Bo", "Talk", saves[0])
+  for lines in saves[1..] {
+    expect wiki.save("Bo", "Talk", lines) == [] and wiki.ids("Talk") == ids
+  }
+}
