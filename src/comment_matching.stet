@@ -65,7 +65,8 @@ pub fn identify(
     }
   }
 
-  var left = edit_matching.Leftovers { saver, now }, positions = List<Size>()
+  replaced = replaced_texts(pairing, written, earlier)
+  var left = edit_matching.Leftovers { saver, now, replaced }, positions = List<Size>()
   for at, standing in earlier.comments {
     left.accounted_for.add(standing.id)
     if not pairing.is_taken(at) { left.missing.push(standing) }
@@ -123,6 +124,23 @@ spec fn are_exact(pairing: Pairing, written: [wikitext.Comment], candidates: [Ca
       other < candidates.size and candidates[other].fingerprints.has(written[at].fingerprint)
     }
   }
+}
+
+// For each text that a comment on this page is changed back to, the one that it had until now.
+fn replaced_texts(
+  pairing: Pairing,
+  written: [wikitext.Comment],
+  earlier: Page,
+) -> Map<Fingerprint, Fingerprint> {
+  var replaced = Map<Fingerprint, Fingerprint>()
+  for at, partner in pairing.partners {
+    was = earlier.comments.get(partner else continue) else continue
+    if was.fingerprint != written[at].fingerprint {
+      replaced[written[at].fingerprint] = was.fingerprint
+    }
+  }
+
+  replaced
 }
 
 // One save may have the same "Done." under several comments, so the place breaks ties.

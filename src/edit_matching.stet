@@ -17,8 +17,10 @@ pub data Leftovers {
   written: List<wikitext.Comment> = [],  // the texts that have never been saved
   trimmed: List<Text> = [],  // each of those, less the lines above it that may be nobody's
   missing: List<Standing> = [],  // what the page's last save had, and this one seems not to
+  // for a text that's put back, the one it replaces
+  replaced: Map<Fingerprint, Fingerprint> = Map(),
   accounted_for: Set<CommentId> = Set(),  // what either save of the page is known to have
-  moved_into: Set<Size> = Set(),  // the sections that have a comment from another page
+  moved_into: Set<Size> = Set(),          // the sections that have a comment from another page
 }
 
 type Whereabouts = left_this_page | on_no_page | on_another_page
@@ -26,6 +28,7 @@ type Whereabouts = left_this_page | on_no_page | on_another_page
 // A known comment that may have been edited.
 data Suspect {
   id: CommentId,
+  fingerprint: Fingerprint,
   signature: Signature,
   place: Fingerprint,
   profile: Profile,
@@ -53,7 +56,7 @@ fn Unknown.likeness(self, known: Profile) -> Int? {
 pub fn identify(state: State, left: Leftovers) -> List<CommentId?> {
   claim succeeds or fails error.Error { status: 422, .. }
 
-  unknown = List.filled_by(left.written.size, at => {
+  var unknown = List.filled_by(left.written.size, at => {
     (comment, trimmed) = (left.written[at], left.trimmed[at])
     Unknown {
       signature: comment.signature,
@@ -68,19 +71,27 @@ pub fn identify(state: State, left: Leftovers) -> List<CommentId?> {
   suspects = find_suspects(state, left)
   var pairing = Pairing(unknown.size), moved_into = copy left.moved_into
   for clue in Clue.all {
-    pairing.pair_by_score(
-      unknown,
-      suspects,
-      comment => clue.group(comment.signature, comment.place),
-      suspect => clue.group(suspect.signature, suspect.place),
-      (comment, suspect) => clue.score(comment, suspect, moved_into),
-    )
+    clue.pair(edit pairing, unknown, suspects, moved_into)
     for at, partner in pairing.partners {
       if partner is some(suspect) and suspects[suspect].whereabouts is not :left_this_page {
         moved_into.add(unknown[at].section)
       }
     }
   }
+
+  // A place is a parent's text, so a reply to an edited parent can only now be seen to have stayed.
+  var replaced = copy left.replaced
+  for at, partner in pairing.partners {
+    if partner is some(suspect) {
+      replaced[left.written[at].fingerprint] = suspects[suspect].fingerprint
+    }
+  }
+
+  for edit comment in unknown {
+    if replaced.get(comment.place) is some(former) { comment.place = former }
+  }
+
+  Clue.signed_again.pair(edit pairing, unknown, suspects, moved_into)
 
   // Words that are on record with other lines above them are a copy, however fresh they are.
   var matches = List.filled_by(unknown.size, at => {
@@ -145,6 +156,22 @@ type Clue =
   | moved_with_others       // The same, where it might have been its author's second comment.
   | restored_and_rewritten  // One that's on no page was last in the same place.
   | moved_and_rewritten     // One left another place on this page.
+
+fn Clue.pair(
+  self,
+  edit pairing: Pairing,
+  unknown: [Unknown],
+  suspects: [Suspect],
+  moved_into: Set<Size>,
+) {
+  pairing.pair_by_score(
+    unknown,
+    suspects,
+    comment => @group(comment.signature, comment.place),
+    suspect => @group(suspect.signature, suspect.place),
+    (comment, suspect) => @score(comment, suspect, moved_into),
+  )
+}
 
 // Only a comment and a suspect in the same group are compared.
 fn Clue.group(self, signature: Signature, place: Fingerprint) -> (Text, Moment?, Fingerprint?) {
@@ -223,6 +250,7 @@ fn suspect_for(
   (words, signature) = wikitext.split(wording.text)
   Suspect {
     id,
+    fingerprint,
     signature,
     place,
     profile: Profile(words),
