@@ -57,3 +57,12 @@ test "each copy of a comment is watched" {
   _ = wiki.save("Mal", "Talk", [tea, question, altered])
   expect log_of(wiki) == ["Mal reworded Bo", "Mal removed Bo"]
 }
+
+test "archiving a comment as it stands isn't rewording it, though a copy has been altered" {
+  var wiki = discussion()
+  _ = wiki.save("Mal", "Sandbox", [answer])
+  _ = wiki.save("Mal", "Sandbox", [altered])
+  if each(true, false) { _ = wiki.save("Ann", "Talk", []) }
+  _ = wiki.save("Ann", "Archive", [tea, question, answer])
+  expect log_of(wiki).filter(entry => entry.contains("reworded")) == ["Mal reworded Bo"]
+}
