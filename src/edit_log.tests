@@ -66,3 +66,36 @@ test "archiving a comment as it stands isn't rewording it, though a copy has bee
   _ = wiki.save("Ann", "Archive", [tea, question, answer])
   expect log_of(wiki).filter(entry => entry.contains("reworded")) == ["Mal reworded Bo"]
 }
+
+type Version = Int where 0 <= it <= 2
+
+// Mal may save a version of Bo's answer in the sandbox before either half of Cy's move.
+data Round { tampering: [Version?; 2], cuts_first: Bool, is_restored: Bool, corrects: Bool }
+
+test "a mover is listed as rewording just when they change the words, whatever copies there are" (
+  rounds: List<Round>,
+) {
+  var wiki = discussion(), title = "Talk", line: Text = answer, corrections = 0
+  for at, round in rounds {
+    destination = if round.is_restored and round.cuts_first { title } else { "Archive {at}" }
+    if round.corrects {
+      corrections += 1
+      line = answer.replace("cold", "cold{corrections}")
+    }
+
+    for half, tampering in round.tampering {
+      if tampering is some(version) {
+        _ = wiki.save("Mal", "Sandbox", [answer.replace("cold", "cold{"!".repeat(version)}")])
+      }
+
+      _ = if round.cuts_first == (half == 0) {
+        wiki.save("Cy", title, [])
+      } else {
+        wiki.save("Cy", destination, [tea, line])
+      }
+    }
+
+    title = destination
+    expect log_of(wiki).count(entry => entry == "Cy reworded Bo") == corrections
+  }
+}
