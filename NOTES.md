@@ -92,6 +92,8 @@ with or without the unsigned lines above them that were already there.
 
 **The administrators' lists**
 - Authors' changes to their own comments aren't listed, nor are moves within a page.
+- A pasted comment is also listed as reworded, unless it has the words that some page has for it,
+  that it was last saved with, or that were last cut by this editor or from this page.
 - A removal is a move if the comment is also on another page, or if the next thing that happens to
   it is that the same editor pastes it on another page.
 

@@ -1,6 +1,6 @@
 // Records what a save did to comments that aren't its saver's.
 import server/saved_state { Tx }
-import ./edit_rule { has_words, is_anothers, is_as_last_seen, is_elsewhere, logs_gain, logs_loss }
+import ./edit_rule { has_words, is_anothers, is_as_found, is_elsewhere, logs_gain, logs_loss }
 import ./pairing { Pairing }
 import ./state { CommentId, Edit, EditKind, Page, Person, Standing, State }
 import ./wikitext { Fingerprint }
@@ -31,7 +31,7 @@ pub fn record(
     }
   }
 
-  changes = compare(state, title, earlier.comments, page.comments, added)
+  changes = compare(state, editor, title, earlier.comments, page.comments, added)
   spec var entries = SpecMap<Int, Text>()  // the id that each change was entered under
   for at, change in changes {
     invariant every id: Text {
@@ -79,13 +79,14 @@ spec fn describes(entry: Edit, title: Str, change: Change) -> Bool {
     and entry.after == change.after
 }
 
-// It's a new forgery, or has words that neither the page nor its last sighting had.
+// It's a new forgery, or has words that the page didn't have, and that weren't to be found
+// elsewhere.
 spec fn is_gain(state: State, earlier: [Standing], added: Set<CommentId>, now: Standing) -> Bool {
   if added.has(now.id) {
     return state.comments.row(now.id) is some(comment) and comment.is_forged()
   }
 
-  not has_words(state, earlier, now) and not is_as_last_seen(state, state, now)
+  not has_words(state, earlier, now) and not is_as_found(state, state, now)
 }
 
 spec fn has_gain(changes: [Change], now: Standing) -> Bool {
@@ -107,6 +108,7 @@ spec fn has_loss(changes: [Change], state: State, title: Str, was: Standing) -> 
 
 fn compare(
   state: State,
+  editor: Person,
   title: Str,
   earlier: [Standing],
   later: [Standing],
@@ -155,7 +157,7 @@ fn compare(
 
     partner = pairing.partners[at]
     if partner is none { changes.push(Change { kind: :pasted, comment, after }) }
-    before = partner.map(was => earlier[was].fingerprint) else state.trace(comment).fingerprint
+    before = partner.map(was => earlier[was].fingerprint) else source_of(state, editor, title, now)
     if before != after and words_of(state, before, comment) != words_of(state, after, comment) {
       changes.push(Change { kind: :reworded, comment, before, after })
     }
@@ -177,6 +179,29 @@ fn compare(
   }
 
   changes
+}
+
+// The text that a pasted comment was taken from. Its copies may differ, so that's one with the same
+// words if there is one, and otherwise the one that was cut, or else the one that was last seen.
+fn source_of(state: State, editor: Person, title: Str, now: Standing) -> Fingerprint {
+  claim edit_rule.is_source(state, now.id, result)
+
+  last_seen = state.trace(now.id).fingerprint
+  if last_seen == now.fingerprint { return last_seen }
+
+  words = wikitext.fingerprint_of(state.wording(now.fingerprint, now.id).text)
+  for (twin, _) in state.wordings.all_with_key(it => it.words, (words, now.id)).keys() {
+    if twin == last_seen or state.is_wording_on_a_page(twin, now.id) { return twin }
+  }
+
+  for row in state.edits.all_with_key(it => it.comment, now.id).reversed() {
+    entry = row.value()
+    is_cut =
+      entry.kind is :removed | :moved and (entry.editor.id == editor.id or entry.page == title)
+    if is_cut and entry.comment == now.id and entry.before is some(cut) { return cut }
+  }
+
+  last_seen
 }
 
 fn words_of(state: State, fingerprint: Fingerprint, comment: Str) -> Text {

@@ -12,11 +12,11 @@ pub spec fn is_kept(before: State, after: State, editor: Str, title: Str) -> Boo
     }
   }
 
-  // Words that are just as they were last seen have only been moved.
+  // Words that are just as they could be found have only been moved.
   gains_are_logged = every now in later {
     if is_anothers(after, now.id, editor)
         and not has_words(after, earlier, now)
-        and not is_as_last_seen(before, after, now) {
+        and not is_as_found(before, after, now) {
       logs_gain(before, after, title, now)
     }
   }
@@ -66,9 +66,30 @@ pub spec fn has_words(state: State, page: [Standing], wanted: Standing) -> Bool 
   }
 }
 
-pub spec fn is_as_last_seen(before: State, after: State, now: Standing) -> Bool {
-  before.traces.row(now.id) is some(trace)
-    and are_same_words(after, now.id, trace.fingerprint, now.fingerprint)
+pub spec fn is_as_found(before: State, after: State, now: Standing) -> Bool {
+  any source: Fingerprint {
+    is_source(before, now.id, source) and are_same_words(after, now.id, source, now.fingerprint)
+  }
+}
+
+// The comment was last seen with this text, or a page has it, or it was taken off one.
+pub spec fn is_source(state: State, id: Str, fingerprint: Fingerprint) -> Bool {
+  state.traces.row(id)?.fingerprint == fingerprint
+    or stands_somewhere(state, id, fingerprint)
+    or any entry_id: Text {
+      state.edits.row(entry_id) is some(entry)
+        and entry.comment == id
+        and entry.before == fingerprint
+        and entry.kind is :removed | :moved
+    }
+}
+
+pub spec fn stands_somewhere(state: State, id: Str, fingerprint: Fingerprint) -> Bool {
+  any title: Text {
+    state.pages.row(title) is some(page) and any standing in page.comments {
+      standing.id == id and standing.fingerprint == fingerprint
+    }
+  }
 }
 
 // Two wordings may differ only in their spacing, and in the unsigned lines above them.

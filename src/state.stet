@@ -27,7 +27,11 @@ pub data Page {
   unsigned: Text = "",  // the lines that are in no comment
 }
 
-pub data PageIndexes { comment: store.Index<CommentId>, section: store.Index<SectionId> }
+pub data PageIndexes {
+  comment: store.Index<CommentId>,
+  wording: store.Index<(Fingerprint, CommentId)>,
+  section: store.Index<SectionId>,
+}
 
 pub PageIndexes is store.Indexes<Text, Page> {
   fn add_keys(edit self, _title: Text, page: Page) {
@@ -36,7 +40,14 @@ pub PageIndexes is store.Indexes<Text, Page> {
         == ((old self).comment.has(id) or page.comments.any(standing => standing.id == id))
     }
 
+    claim every key: (Fingerprint, CommentId) {
+      @wording.has(key)
+        == ((old self).wording.has(key)
+          or page.comments.any(standing => (standing.fingerprint, standing.id) == key))
+    }
+
     for standing in page.comments { @comment.add(standing.id) }
+    for standing in page.comments { @wording.add((standing.fingerprint, standing.id)) }
     for standing in page.sections { @section.add(standing.id) }
   }
 }
@@ -220,6 +231,12 @@ pub fn State.pages_with_comment(self, id: Str) -> List<Text> {
   }
 
   @pages.all_with_key(it => it.comment, id).limit(max_pages_named).keys()
+}
+
+pub fn State.is_wording_on_a_page(self, fingerprint: Fingerprint, id: Str) -> Bool {
+  claim if result { edit_rule.stands_somewhere(self, id, fingerprint) }
+
+  not @pages.all_with_key(it => it.wording, (fingerprint, id)).limit(1).keys().is_empty()
 }
 
 // No comment has ever had this text.
