@@ -427,3 +427,14 @@ test "each route keeps members apart, except that pages and sections are everyon
 test "no sequence of requests breaks a rule" (seed: request_search.Seed) with scenarios {
   request_search.run(with_server, seed, set_up_customer)
 }
+
+test "copies of a comment that was saved with much spacing can't make a page unreadable"
+    with scenarios {
+  with_server(() => {
+    (ann, mal) = (ann_asks(), sign_up("Mal"))
+    _ = edit_page(mal, "Sandbox", ["a{" ".repeat(2_000_000)}b {signed("Mal")}"])
+    copies = "\na b {signed("Mal")}".repeat(200)
+    expect save(mal, "Talk", 1, "{tea}\n{question}{copies}").status() == 422
+    expect ann.get("/pages/Talk").status() == 200
+  })
+}
