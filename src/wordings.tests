@@ -1,3 +1,4 @@
+import error
 import ./attribution
 import ./samples { answer, signed, tea, Wiki }
 
@@ -55,5 +56,32 @@ test "words are credited to whoever first saved them, however they're laid out l
 
     saver = first_savers.get_or_insert(step.version, editor)
     expect credit(wiki, step.page.name) == (if saver == "Bo" { some("Bo") } else { none }, saver)
+  }
+}
+
+type Padding = Int where 0 <= it <= 4  // in steps of 400 KB
+type Copies = Int where 0 <= it <= 9
+type Pastes = List<(Padding, Copies)> where it.size <= 3
+
+test "a page's comments never take 2 MiB more to show than the page, and a reply always fits" (
+  pastes: Pastes,
+) {
+  var wiki = Wiki(), lines: List<Text> = [tea], padding_pasted = 0
+  for at, (padding, copies) in pastes {
+    gap = " ".repeat(400_000 * padding)
+    _ = wiki.save("Mal", "Sandbox", ["a {gap}b {signed("Mal", at)}"])
+    more = lines + List.filled(copies, "a b {signed("Mal", at)}")
+    if padding_pasted + copies * gap.size > 2 << 20 {
+      var attempt = copy wiki
+      expect attempt.save("Mal", "Talk", more) fails error.Error { status: 422, .. }
+      continue
+    }
+
+    padding_pasted += copies * gap.size
+    lines = more + ["Stop that. {signed("Bo", at)}"]
+    expect wiki.save("Bo", "Talk", lines).size == 1
+    page = wiki.page("Talk")
+    shown = page.comments.sum(it => wiki.state.wording(it.fingerprint, it.id).text.size)
+    expect shown <= page.text.size + (2 << 20)
   }
 }
