@@ -103,6 +103,8 @@ with or without the unsigned lines above them that were already there.
   kept, along with every wording of its comments.
 - A save that needs over 250,000 comparisons, as when it edits over 500 comments that share one
   signature, gets 422. Each earlier wording under that signature may count as one of them.
+- A comment is shown as it was first spaced. A page's comments may have had up to 2 MiB more
+  spacing than they have on it (422).
 - A member's saves may add about 100 MB in a UTC day (429).
 - A member may have 5,000 subscriptions, counting ended ones that still have comments in the inbox
   (409).

@@ -104,6 +104,7 @@ pub fn save(edit state: State, edit tx: Tx, saver: Person, draft: Draft) -> List
 
   added = add_comments(edit state, edit tx, edit page, saver, draft, known)
   wording_bytes = wordings.record(edit state, saver, strays, outline, page)
+  wordings.check_spacing(state, outline, page)
   edit_log.record(edit state, edit tx, saver, title, earlier, page, Set.of(added))
   remember(edit state, title, outline, page)
   state.pages.put(title, page)

@@ -18,10 +18,15 @@ type LinesAbove = Map<Text, Set<CommentId>>
 
 pub fn Strays.new(state: State, earlier: Page, outline: Outline) -> Strays {
   var strays = Strays {}
-  wordings = earlier.comments.map(standing => state.wording(standing.fingerprint, standing.id))
   strays.add(earlier.unsigned)
-  for wording in wordings { strays.add(wording.above) }
-  for wording in wordings {
+  for standing in earlier.comments {
+    strays.add(state.wording(standing.fingerprint, standing.id).above)
+  }
+
+  // A comment may have the same line as its own.
+  for standing in earlier.comments {
+    if strays.lines.is_empty() { break }
+    wording = state.wording(standing.fingerprint, standing.id)
     strays.update(leading_lines(wording.text), stray => stray.displaced += 1)
   }
 

@@ -1,4 +1,5 @@
 // Puts the texts of a save's comments on record, each with whoever saved its words.
+import error
 import ./state { CommentId, Page, Person, saver_of, State, Wording }
 import ./unsigned_lines { Strays }
 import ./wikitext { Fingerprint, Outline }
@@ -65,6 +66,27 @@ fn new_wording(
   (above, text) =
     unsigned_lines.split_known(id, written, last, strays, is_author: saver == comment.saver)
   Wording { above, text, signature, saver: saver_of(state.wordings, id, text) else saver }
+}
+
+// A comment is shown as it was first spaced, which may take far more room than it does on a page.
+const max_extra_spacing = 2 << 20
+
+// Fails if the page, whose texts are on record, would be too large to show.
+pub fn check_spacing(state: State, outline: Outline, page: Page) {
+  claim succeeds or fails error.Error { status: 422, .. }
+
+  var extra = 0
+  for at, standing in page.comments {
+    wording = state.wording(standing.fingerprint, standing.id)
+    extra += max(wording.above.size + wording.text.size - outline.comments[at].text.size, 0)
+    if extra > max_extra_spacing {
+      fail error.new(
+        422,
+        "these comments were first saved with too much spacing",
+        code: "too_padded",
+      )
+    }
+  }
 }
 
 // A wording is the saver's, unless it only repeats words that its comment has had.
