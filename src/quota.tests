@@ -25,3 +25,40 @@ test "pasting one's own comments is charged for what each takes, and not just fo
   _ = wiki.save("Bo", "Copy", lines)
   expect used_by(wiki, "Bo") - before >= 100 * 200
 }
+
+// The least that the tables can take in memory: their texts, and 200 bytes for each record.
+fn footprint(state: State) -> Int {
+  pages = state.pages.all().values().sum(page => {
+    headings = page.sections.sum(it => it.section.heading.size)
+    page.text.size + page.unsigned.size + headings + 200 * page.comments.size
+  })
+
+  // An empty section's names are in an index too.
+  sections = state.sections.all().values().sum(it => {
+    (it.heading.size + it.page.size) * if it.opener is none { 2 } else { 1 }
+  })
+
+  wordings = state.wordings.all().values().sum(it => it.above.size + it.text.size)
+  traces = state.traces.all().values().sum(it => 32 * it.sections.size)
+  titles = state.comments.all().values().sum(it => it.page.size)
+  pages + sections + wordings + traces + titles + 200 * row_count(state)
+}
+
+type Filling = own_comments | new_comments | short_headings | long_headings | unsigned_lines
+type Saves = List<(Bool, Filling)> where it.size <= 12
+
+test "a member is charged at least what their saves take" (saves: Saves) {
+  var wiki = Wiki()
+  for number, (has_long_title, filling) in saves {
+    lines = List.filled_by(20, at => match filling {
+      :own_comments => "{at} {signed("Bo")}"
+      :new_comments => "{number} {signed("Bo", 1 + 20 * number + at)}"
+      :short_headings => "== {number} {at} =="
+      :long_headings => "== {number} {at} {"x".repeat(990)} =="
+      :unsigned_lines => "{at} {"y".repeat(1_000)}"
+    })
+
+    _ = wiki.save("Bo", if has_long_title { "T".repeat(255) } else { "Talk {number}" }, lines)
+    expect used_by(wiki, "Bo") >= footprint(wiki.state)
+  }
+}
