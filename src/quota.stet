@@ -2,12 +2,25 @@
 // without it one member could fill the server.
 import error
 import time
-import ./state { State, Usage }
+import ./state { Page, Section, State, Usage }
 
 const bytes_per_day = 100_000_000
 
 // Roughly what a row takes with its indexes, apart from any long text.
 const bytes_per_row = 500
+
+// The same for a comment's or a section's entry on a page, and for a section's id in a trace.
+const bytes_per_standing = 300
+pub const bytes_per_id = 64
+
+pub fn page_bytes(page: Page) -> Int {
+  headings = page.sections.sum(standing => standing.section.heading.size)
+  standings = page.comments.size + page.sections.size
+  page.text.size + page.unsigned.size + headings + standings * bytes_per_standing
+}
+
+// Its names may be in an index as well as in its row.
+pub fn section_bytes(section: Section) -> Int { 2 * (section.heading.size + section.page.size) }
 
 pub fn row_count(state: State) -> Int {
   state.pages.size()

@@ -106,12 +106,14 @@ pub fn save(edit state: State, edit tx: Tx, saver: Person, draft: Draft) -> List
   wording_bytes = wordings.record(edit state, saver, strays, outline, page)
   wordings.check_spacing(state, outline, page)
   edit_log.record(edit state, edit tx, saver, title, earlier, page, Set.of(added))
-  remember(edit state, title, outline, page)
+  remembered_bytes = remember(edit state, title, outline, page)
+  page_growth = max(quota.page_bytes(page) - quota.page_bytes(earlier), 0)
   state.pages.put(title, page)
 
-  page_growth = max(draft.text.size - earlier.text.size, 0)
   rows = quota.row_count(state) - rows_before
-  quota.charge(edit state, saver.id, tx.now, rows, page_growth + wording_bytes)
+  title_bytes = rows * title.size  // Most rows name their page.
+  bytes = page_growth + wording_bytes + remembered_bytes + title_bytes
+  quota.charge(edit state, saver.id, tx.now, rows, bytes)
   added
 }
 
@@ -203,10 +205,10 @@ fn section_ids(outline: Outline, page: Page, section: Size) -> List<SectionId> {
 // kept.
 const max_sections_traced = 50
 
-// Notes how each comment and section now looks. It writes only what has changed, since most of a
-// page seldom does.
-fn remember(edit state: State, title: Str, outline: Outline, page: Page) {
-  var openers = Map<SectionId, CommentId>()
+// Notes how each comment and section now looks, and returns how much those rows grew. It writes
+// only what has changed, since most of a page seldom does.
+fn remember(edit state: State, title: Str, outline: Outline, page: Page) -> Int {
+  var openers = Map<SectionId, CommentId>(), bytes = 0
   for standing in page.comments {
     Standing { id, fingerprint, place, .. } = standing
     last = state.traces.get(id)
@@ -216,12 +218,17 @@ fn remember(edit state: State, title: Str, outline: Outline, page: Page) {
       if not openers.has(section) { openers[section] = id }
     }
 
+    bytes += (seen.sections.size - (last?.sections.size else 0)) * quota.bytes_per_id
     if last != seen { state.traces.put(id, seen) }
   }
 
   for standing in page.sections {
     wikitext.Section { heading, level, .. } = standing.section
     seen = Section { page: title, heading, level, opener: openers.get(standing.id) }
-    if state.sections.get(standing.id) != seen { state.sections.put(standing.id, seen) }
+    last = state.sections.get(standing.id)
+    bytes += max(quota.section_bytes(seen) - (last.map(was => quota.section_bytes(was)) else 0), 0)
+    if last != seen { state.sections.put(standing.id, seen) }
   }
+
+  bytes
 }

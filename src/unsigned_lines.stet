@@ -136,6 +136,8 @@ fn line_set(text: Str) -> Set<Text> { Set.of(text.lines().map(line => single_spa
 // of a single-spaced line are, counting from the top, or returns none if the comment has to begin
 // by that line. The signed line always stays.
 fn split_off(text: Str, foreign_copies: fn(Str) -> Int?) -> (Text, Text) {
+  claim result.0 + result.1 == text
+
   var own = text, rest = text, met = Map<Text, Int>()
   while rest.cut('\n') is (first, some(after)) {
     line = single_spaced(first)
@@ -147,5 +149,5 @@ fn split_off(text: Str, foreign_copies: fn(Str) -> Int?) -> (Text, Text) {
     rest = after
   }
 
-  (text[..text.size - own.size], own)
+  (text[..text.size - own.size], text[text.size - own.size..])
 }
