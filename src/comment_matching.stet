@@ -1,4 +1,5 @@
 // Works out which of a save's comments have been seen before, on this page or on any other.
+import error
 import ./edit_matching
 import ./forgeries
 import ./forgery_rule
@@ -19,6 +20,7 @@ pub fn identify(
   saver: Person,
   now: Moment,
 ) -> List<CommentId?> {
+  claim succeeds or fails error.Error { status: 422, .. }
   claim if succeeds {
     result.size == written.size and every at in 0..written.size {
       if result[at] is none { state.is_unseen(written[at].fingerprint) }

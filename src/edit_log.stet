@@ -158,7 +158,11 @@ fn compare(
     partner = pairing.partners[at]
     if partner is none { changes.push(Change { kind: :pasted, comment, after }) }
     before = partner.map(was => earlier[was].fingerprint) else source_of(state, editor, title, now)
-    if before != after and words_of(state, before, comment) != words_of(state, after, comment) {
+    if before != after
+        and not have_same_words(
+          state.wording(before, comment).text,
+          state.wording(after, comment).text,
+        ) {
       changes.push(Change { kind: :reworded, comment, before, after })
     }
   }
@@ -204,9 +208,7 @@ fn source_of(state: State, editor: Person, title: Str, now: Standing) -> Fingerp
   last_seen
 }
 
-fn words_of(state: State, fingerprint: Fingerprint, comment: Str) -> Text {
-  wikitext.single_spaced(state.wording(fingerprint, comment).text)
-}
+fn have_same_words(one: Str, other: Str) -> Bool { one.words().list() == other.words().list() }
 
 // Archiving takes two saves. If the first took the comment away, it looked like a removal until
 // now.

@@ -67,6 +67,8 @@ pub spec fn has_words(state: State, page: [Standing], wanted: Standing) -> Bool 
 }
 
 pub spec fn is_as_found(before: State, after: State, now: Standing) -> Bool {
+  opaque
+
   any source: Fingerprint {
     is_source(before, now.id, source) and are_same_words(after, now.id, source, now.fingerprint)
   }
@@ -74,6 +76,8 @@ pub spec fn is_as_found(before: State, after: State, now: Standing) -> Bool {
 
 // The comment was last seen with this text, or a page has it, or it was taken off one.
 pub spec fn is_source(state: State, id: Str, fingerprint: Fingerprint) -> Bool {
+  opaque
+
   state.traces.row(id)?.fingerprint == fingerprint
     or stands_somewhere(state, id, fingerprint)
     or any entry_id: Text {
@@ -97,7 +101,7 @@ pub spec fn are_same_words(state: State, id: Str, one: Fingerprint, other: Finge
   one == other
     or (state.wordings.row((one, id)) is some(wording)
       and state.wordings.row((other, id)) is some(twin)
-      and wikitext.single_spaced(twin.text) == wikitext.single_spaced(wording.text))
+      and twin.text.words().list() == wording.text.words().list())
 }
 
 pub spec fn is_elsewhere(state: State, title: Str, id: Str) -> Bool {

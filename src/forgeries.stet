@@ -1,5 +1,6 @@
 // Keeps a forged comment flagged when it's edited. Matching weighs only how each comment was last
 // seen, and pairs it once, so it can miss a forgery's copies. This has the last word.
+import error
 import ./forgery_rule { is_edited_forgery, is_forged, is_safe_match, profile_in, resembles }
 import ./likeness { Profile }
 import ./pairing
@@ -20,6 +21,7 @@ pub fn recognize(
 ) {
   proved require known.size == written.size
   claim known.size == written.size
+  claim succeeds or fails error.Error { status: 422, .. }
   claim every at, id in known {
     id == (old known)[at] or (id is not none and state.is_unseen(written[at].fingerprint))
   }

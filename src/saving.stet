@@ -105,6 +105,11 @@ pub fn save(edit state: State, edit tx: Tx, saver: Person, draft: Draft) -> List
   added = add_comments(edit state, edit tx, edit page, saver, draft, known)
   wording_bytes = wordings.record(edit state, saver, strays, outline, page)
   wordings.check_spacing(state, outline, page)
+  spec unlogged = state
+  prove every now in page.comments {
+    if edit_rule.is_as_found(state, state, now) { edit_rule.is_as_found(old state, state, now) }
+  }
+
   edit_log.record(edit state, edit tx, saver, title, earlier, page, Set.of(added))
   remembered_bytes = remember(edit state, title, outline, page)
   page_growth = max(quota.page_bytes(page) - quota.page_bytes(earlier), 0)
@@ -114,6 +119,12 @@ pub fn save(edit state: State, edit tx: Tx, saver: Person, draft: Draft) -> List
   title_bytes = rows * title.size  // Most rows name their page.
   bytes = page_growth + wording_bytes + remembered_bytes + title_bytes
   quota.charge(edit state, saver.id, tx.now, rows, bytes)
+  prove every now in edit_rule.comments_on(state, title) {
+    if edit_rule.is_as_found(old state, unlogged, now) {
+      edit_rule.is_as_found(old state, state, now)
+    }
+  }
+
   added
 }
 
