@@ -173,8 +173,6 @@ fn add_history(edit candidates: List<Candidate>, state: State, fingerprints: [Fi
     invariant is_on_record(history, state)
 
     for (text, id) in state.wordings.all().under(fingerprint).keys() {
-      invariant is_on_record(history, state)
-
       history.get_or_insert(id, []).push(text)
     }
   }

@@ -34,7 +34,6 @@ pub fn recognize(
 
   var by_signature = Map<(Text, Moment), List<Version>>(), comparisons = 0
   for at, comment in written {
-    invariant known.size == written.size
     invariant every other, id in known {
       id == (old known)[other] or (id is not none and state.is_unseen(written[other].fingerprint))
     }

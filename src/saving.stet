@@ -147,6 +147,7 @@ fn add_comments(
 
   var added = List<CommentId>()
   for at, written in draft.outline.comments {
+    // The claims above already hold of the comments that have been placed.
     invariant page.comments.size == at
     invariant are_placed(state, page.comments, draft.outline.comments, known, saver)
     invariant adds_only_unknown(old state, state, page.comments, known)
