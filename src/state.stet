@@ -123,8 +123,22 @@ pub type Wordings = store.Table<(Fingerprint, CommentId), Wording, store.InMemor
 
 // Whoever saved these words as this comment's, however they were spaced and whatever stood above.
 pub fn saver_of(wordings: Wordings, id: Str, text: Str) -> Person? {
+  claim if result is some(saver) {
+    any key: (Fingerprint, CommentId) {
+      key.1 == id
+        and wordings.row(key) is some(wording)
+        and wording.saver == saver
+        and wording.text.words().list() == text.words().list()
+    }
+  }
+
   rows = wordings.all_with_key(it => it.words, (wikitext.fingerprint_of(text), id))
-  rows.limit(1).values().first()?.saver
+  [(found_key, found)] = rows.limit(1).to_list() else return none
+  if found_key.1 != id or found.text.words().list() != text.words().list() {
+    panic("a wording is indexed by its words and its comment")
+  }
+
+  found.saver
 }
 
 // How a comment was last seen, so that it's recognized when it turns up somewhere else.
