@@ -8,12 +8,36 @@
 - **The same words under the same signature, in two saves.** If Ann saves "Done." twice within one
   minute, the second can't be told from the first half of a move. The spec says that a move is
   never announced, so it counts as a copy. Within one save, each "Done." is a comment of its own.
+  So a notice that's posted to five pages in one minute reaches only the first page's subscribers.
 - **Bringing in an existing page.** Whoever first saves it didn't write its comments, so they're
   all flagged. The spec has no exception for administrators, and so there's none here.
 - **Words like a forgery's, from the person it names.** If Mal signs "Support." as Bo at 09:05, and
   Bo then writes "I support." with that very time, it can't be told from Bo moving and correcting
   the forgery. So it's flagged, and Bo has to sign it with a new time. Is it right to put rule 3
-  before rules 4 and 8 here?
+  before rules 4 and 8 here? Mal can plant such forgeries for every minute ahead, and needn't guess
+  the words if Bo replies just below a long unsigned line that they include. Mal can also give a
+  real comment of Bo's a future time, and Bo's like words at that time are then an edit of it.
+  Should a time that's still to come be refused?
+- **Slowing everyone's saves.** A save is compared with every wording under its new signatures, and
+  anyone can plant those. With one account's day of 2 MB forgeries, a one-line save under that
+  signature holds up other writes for a second, as often as it's sent. With two, it gets 413, even
+  from the real signer. Should saves have a rate limit, or a signature a limit on others' wordings?
+- **A copy of a section is that section.** A page that takes a section's opening comment, even as a
+  quotation, can't be told from the first half of a move, so the two share their subscribers. If the
+  copy is then renamed and loses that comment, it keeps them when the original is next archived or
+  restored. Should a copy become its own section once both pages go on?
+- **Renaming a section while signing its only comment again.** That can't be told from replacing one
+  notice with another like it, so the comment is new and the subscription goes quiet. Should it
+  count as a renaming?
+- **Joining lines.** Line breaks aren't changes, so Mal can join an unsigned line onto the signed
+  line below it, or break his own so that it ends in Bo's link, and nothing is flagged or listed.
+  The comment's `text` and `author` stay right until its next edit, but the page's text misleads.
+  Should a change to where a signed line begins be an edit?
+- **Removing words while an older copy exists.** If Mal keeps a copy of Bo's comment, Bo rewrites
+  the original, and Mal removes that, it's listed only among the moves. That's also how a comment
+  looks when it's corrected on its way to an archive. Should a move need the same words?
+- **Names that look alike.** `Bo` and the Cyrillic `Во` can both join, and each is the `author` of
+  their own comments. Should sign-up refuse the second?
 - **A name with no letters.** Sign-up allows `★`, `·` and `&nbsp;`, so in `[[User:Bo]] ★` the signer
   is `★`. That flags Bo's reply, and a member named `★` could save it unflagged, though under their
   own name. Should a plain name need a letter or a digit?
@@ -65,7 +89,8 @@ with or without the unsigned lines above them that were already there.
 - Any text with the signature of a comment that leaves the page in the same save.
 - Words that are alike, in the same place and under the same name, with a new time.
 - Words that are alike, with the signature of a comment that's on another page or on none. If it's
-  on none, the same place is enough. A place is the parent comment, or else the heading.
+  on none, the same place is enough. A place is the parent comment, or else the heading. A parent
+  that was edited since the comment left, or is itself signed again, is a different place.
 - An author's words that are like any that their comment has had under that signature, even if the
   comment stays on the same page. Anyone else's, beside the comment itself, are a forgery.
 - But for ten minutes, an author's like words on the same page, or in a different place on a second
@@ -98,9 +123,9 @@ with or without the unsigned lines above them that were already there.
   it is that the same editor pastes it on another page.
 
 **Limits**
-- A title has 1 to 255 bytes, and its case counts. A page has up to 2 MiB (400 if it has more), 5,000
-  comments and 2,000 sections, with headings of up to 1,000 bytes (413). Only its latest revision is
-  kept, along with every wording of its comments.
+- A title has 1 to 255 bytes, and its case counts. A page has up to 2 MiB (400 if it has more),
+  5,000 comments and 2,000 sections, with headings of up to 1,000 bytes (413). Only its latest
+  revision is kept, along with every wording of its comments.
 - A save that needs over 250,000 comparisons, as when it edits over 500 comments that share one
   signature, gets 422. Each earlier wording under that signature may count as one of them.
 - A comment is shown as it was first spaced. A page's comments may have had up to 2 MiB more

@@ -103,23 +103,25 @@ indexes, and those about what gets stored don't cover rows that an earlier relea
   Telling that two texts are the same, and recognizing a real comment that's edited as it's moved,
   are only tested.
 - A comment, and each wording of it, is recorded with the account and the name of whoever really
-  saved those words. It's flagged as forged exactly when the name in its signature isn't the
-  saver's. A flagged comment has no author, and an author is always the saver of the words shown.
-  Reading the signature, leaving out others' unsigned lines above it, and picking the wording to
-  show are only tested.
+  saved those words. It's flagged as forged exactly when the name in its first signature isn't its
+  first saver's. A flagged comment has no author, and an author is always a saver of the words
+  shown. Where a wording is credited to an earlier saver, it's checked on every save that the words
+  are the same. Finding that saver, reading the signature, leaving out others' unsigned lines above
+  it, and picking the wording to show are only tested.
 - A forgery that's edited stays flagged, whoever saves it and on whichever page, so long as it keeps
   its signature and its words are like any that it has had. The exception is words that are also
   like a real comment with that signature, which may count as an edit of that one. Which words are
-  alike is only tested.
+  alike, and seeing past unsigned lines above them, are only tested.
 - No forgery reaches an inbox, and an answer to one is never a reply to the person it names. An
   inbox has none of its owner's comments, and no part of the list has a comment twice. Which of the
   other comments arrive, and that any do, is only tested.
 - Whenever someone else's words leave a page, the administrators get an entry for those words, which
-  is entered as a move only if another page has the comment. They also get one for each forgery, and
-  for changed words that arrive on a page. An entry names the account that made the save, and is
-  never deleted. It can only change from a removal to a move, by that same editor's save. Entries
-  for a plain paste or for one of two identical copies on a page, leaving out an author's own edits,
-  and listing the entries are only tested.
+  is entered as a move only if another page has the comment, though perhaps in other words. They
+  also get one for each forgery, and for words that arrive on a page, unless those are the comment's
+  latest, are on a page already, or were once cut from one. An entry names the account that made the
+  save, and is never deleted. It can only change from a removal to a move, by that same editor's
+  save. Other entries, that nobody is listed for what they didn't do, leaving out an author's own
+  edits, and listing the entries are only tested.
 - Only a member can change their subscriptions, and a subscription's row can only be opened for its
   member. That nobody can tell that it exists is only tested.
 - A page is never deleted, and its revision goes up by one with each change. A valid `PUT /pages`
@@ -133,11 +135,13 @@ indexes, and those about what gets stored don't cover rows that an earlier relea
 - That what was saved before decorated signatures were read keeps its flags, and isn't announced.
 - That a subscriber gets each new comment exactly once. Random sessions of replying, forging,
   correcting, renaming, archiving and reverting are compared with a model that knows what each
-  editor really did.
+  editor really did. Others draw the unsigned lines around a comment, what's planted under its
+  signature, and the nesting of renamed sections.
 - That no response to anyone else, even an administrator, changes when a member subscribes,
   unsubscribes or clears their inbox.
 - Saves at the same time, crashes and disk faults, in simulation, and who may call each route.
 - The largest pages, in the built server (test/largest.py). One takes about half a second to save,
   and other writes wait for it.
+- That a page stays small enough to show, and that the quota counts what a save really stores.
 
 **Checked at run time:** the size limits and quotas in NOTES.md.
