@@ -122,6 +122,15 @@ test "an author keeps their comment when they move its signature below an unsign
   expect last_quote(wiki, "Talk") == (some("Bo"), "No.\nP.S.\nSorry. {signed("Bo")}")
 }
 
+test "a line isn't part of a reply because another comment was broken to have the same one" {
+  var wiki = Wiki()
+  _ = wiki.save("Mal", "Talk", [tea, "{stray} Yes. {signed("Mal")}"])
+  lines: List<Text> = [tea, stray, ":Yes. {signed("Mal")}", stray]
+  _ = wiki.save("Mal", "Talk", lines)
+  _ = wiki.save("Bo", "Talk", lines + [answer])
+  expect last_quote(wiki, "Talk") == (some("Bo"), answer[1..])
+}
+
 type Writer = mal | bo
 type Writers = List<Writer> where it.size <= 5
 type Later = respace | copy_alone | add_note | correct
