@@ -23,11 +23,9 @@ pub fn Strays.new(state: State, earlier: Page, outline: Outline) -> Strays {
     strays.add(state.wording(standing.fingerprint, standing.id).above)
   }
 
-  // A comment may have the same line as its own.
-  for standing in earlier.comments {
-    if strays.lines.is_empty() { break }
-    wording = state.wording(standing.fingerprint, standing.id)
-    strays.update(leading_lines(wording.text), stray => stray.displaced += 1)
+  // Copies are counted as they stood on the page, since a wording may have other line breaks.
+  for line in earlier.text.split('\n') {
+    strays.update(wikitext.unindented(line), stray => stray.displaced += 1)
   }
 
   strays.mark_unsigned(outline.unsigned, is_new: false)
@@ -49,9 +47,7 @@ pub fn Strays.new(state: State, earlier: Page, outline: Outline) -> Strays {
 fn leading_lines(text: Str) -> Str { text[..text.find_last('\n') else 0] }
 
 fn Strays.add(edit self, text: Str) {
-  for line in text.lines() {
-    @lines.get_or_insert(single_spaced(line), Stray {}).displaced += 1
-  }
+  for line in text.lines() { @lines[single_spaced(line)] = Stray {} }
 }
 
 fn Strays.mark_unsigned(edit self, text: Str, is_new: Bool) {
@@ -102,14 +98,6 @@ pub fn split_new(written: wikitext.Comment, strays: Strays) -> (Text, Text) {
   split_off(written.text, line => if is_late { 0 } else { strays.displaced(line) })
 }
 
-// Someone who forgot to sign comes back, and adds just the signature.
-fn Strays.is_late_signature(self, text: Str) -> Bool {
-  (leading, some(last_line)) = text.cut_last('\n') else return false
-  last_words = single_spaced(wikitext.words(last_line))
-  (last_words.is_empty() or @lines.get(last_words)?.is_still_unsigned == false)
-    and leading.split('\n').all(line => @displaced(single_spaced(line)) > 0)
-}
-
 // The same for a known comment. Lines that are put above it later count as an edit, unless they
 // were nobody's and its author is the saver, who would then be quoted as saying them.
 pub fn split_known(
@@ -128,6 +116,14 @@ pub fn split_known(
     if last_above.has(line) or was_above { return max(strays.displaced(line), 1) }
     if is_author and not last_own.has(line) { strays.displaced(line) } else { none }
   })
+}
+
+// Someone who forgot to sign comes back, and adds just the signature.
+fn Strays.is_late_signature(self, text: Str) -> Bool {
+  (leading, some(last_line)) = text.cut_last('\n') else return false
+  last_words = single_spaced(wikitext.words(last_line))
+  (last_words.is_empty() or @lines.get(last_words)?.is_still_unsigned == false)
+    and leading.split('\n').all(line => @displaced(single_spaced(line)) > 0)
 }
 
 fn line_set(text: Str) -> Set<Text> { Set.of(text.lines().map(line => single_spaced(line))) }

@@ -59,6 +59,8 @@ fn Line.depth(self) -> Int { @markers.size }
 
 const indent_markers = ascii_set(":*#")
 
+pub fn unindented(line: Str) -> Str { line[line.skip(0, indent_markers)..] }
+
 pub fn parse(page: Str) -> Outline { parse_except(page, _ => false) }
 
 // A line that passes the test is unsigned, even though it ends in a signature.
