@@ -109,10 +109,11 @@ pub fn split_known(
 ) -> (Text, Text) {
   claim result.0 + result.1 == written.text
 
-  on_record = strays.above.get(written.signature.key())
+  signature = written.signature.key()
   (last_above, last_own) = (line_set(last.above), line_set(wikitext.words(last.text)))
   split_off(written.text, line => {
-    was_above = on_record is some(lines) and lines.get(line) is some(ids) and ids.has(id)
+    was_above =
+      strays.above.get(signature) is some(lines) and lines.get(line) is some(ids) and ids.has(id)
     if last_above.has(line) or was_above { return max(strays.displaced(line), 1) }
     if is_author and not last_own.has(line) { strays.displaced(line) } else { none }
   })
