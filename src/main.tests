@@ -438,3 +438,50 @@ test "copies of a comment that was saved with much spacing can't make a page unr
     expect ann.get("/pages/Talk").status() == 200
   })
 }
+
+// A signature from this many minutes after nine, on a day that has passed.
+fn past(name: Str, minute: Int) -> Text { "{name} 09:{minute.zero_pad(2)}, 6 January 2027 (UTC)" }
+
+const opening: List<Text> = ["== Milk ==", "First or last? {past("Ann", 0)}"]
+const bos_reply = ":Last. {past("Bo", 5)}"
+
+data Cast { ann: TestClient, bo: TestClient, cy: TestClient, mal: TestClient }
+
+// Ann has asked about milk on the page "P", and Cy has subscribed.
+fn cy_follows_ann() -> Cast {
+  cast = Cast { ann: sign_up("Ann"), bo: sign_up("Bo"), cy: sign_up("Cy"), mal: sign_up("Mal") }
+  _ = edit_page(cast.ann, "P", opening)
+  subscribe(cast.cy, section_of("P"))
+  cast
+}
+
+fn followed_by(member: TestClient) -> List<Text> {
+  fields(member.get("/subscriptions"), "items", ["heading", "now_on"])
+}
+
+test "a copy that loses the comments it came with doesn't take their subscribers" with scenarios {
+  with_server(() => {
+    Cast { ann, bo, cy, mal } = cy_follows_ann()
+    note = ":Remember this. {past("Mal", 3)}"
+    _ = edit_page(mal, "Sandbox", opening + [note])
+    _ = edit_page(mal, "Sandbox", ["== Notes ==", note])
+    expect section_of("Sandbox") != section_of("P") and followed_by(cy) == ["Milk [P]"]
+    _ = edit_page(mal, "Sandbox", ["== Notes ==", note, ":Buy eggs. {past("Mal", 4)}"])
+
+    for title in each(["P", "Archive"], ["Archive", "P"]) {
+      _ = edit_page(ann, title, if title == "P" { [] } else { opening })
+    }
+
+    _ = edit_page(bo, "Archive", opening + [bos_reply])
+    expect inbox_of(cy) == ["Last.", "Remember"] and followed_by(cy) == ["Milk [Archive]"]
+  })
+}
+
+test "a subscription doesn't keep the heading of a copy that has gone" with scenarios {
+  with_server(() => {
+    Cast { cy, mal, .. } = cy_follows_ann()
+    _ = edit_page(mal, "Sandbox", ["== Notes ==", opening[1]])
+    _ = edit_page(mal, "Sandbox", [])
+    expect followed_by(cy) == ["Milk [P]"]
+  })
+}
