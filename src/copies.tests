@@ -1,0 +1,116 @@
+// Draws a discussion that goes on while Mal tampers with copies of it.
+import ./samples { signed, Wiki }
+import ./state { SectionId }
+
+type Pick = Int where 0 <= it <= 2
+
+type Change = rename(Pick) | add(is_on_top: Bool) | drop(Pick) | drop_all_but_last
+type Changes = List<Change> where it.size <= 3
+
+// What Mal does in one save of a sandbox. A paste replaces the page, or joins what's there.
+type Start = as_it_is | blank | paste | paste_above
+data Tampering { sandbox: Bool, start: Start, changes: Changes }
+type Tamperings = List<Tampering> where it.size <= 3
+
+type Event =
+  | tamper(Tampering)
+  | go_on(Change)
+  | move(cuts_first: Bool, renames: Bool, meanwhile: Tamperings)
+  | blank_and_revert(meanwhile: Tamperings)
+
+data Thread { heading: Text = "Milk", lines: List<Text> = [], came_with: List<Text> = [] }
+
+data World {
+  wiki: Wiki,
+  title: Text = "Talk",
+  original: Thread = Thread {},
+  sandboxes: Map<Text, Thread> = Map(),
+  id: SectionId = "",
+  count: Int = 0,
+}
+
+fn World.changed(edit self, take thread: Thread, change: Change, editor: Str) -> Thread {
+  @count += 1
+  size = thread.lines.size
+  match change {
+    :rename(pick) => thread.heading = ["Milk", "Notes", "Old"][pick]
+    :add(is_on_top) => {
+      line = "{"{@count}x".repeat(9)}{editor} {signed(editor, @count)}".replace("x", "{@count}")
+      thread.lines.insert(if is_on_top { 0 } else { size }, line)
+    }
+    :drop(pick) => if size > 1 { _ = thread.lines.remove(pick % size) }
+    :drop_all_but_last => thread.lines = copy thread.lines.last_items(1)
+  }
+
+  thread
+}
+
+fn World.put(edit self, editor: Str, title: Str, thread: Thread) -> SectionId {
+  _ = @wiki.save(editor, title, ["== {thread.heading} =="] + thread.lines)
+  @wiki.section_ids(title)[0]
+}
+
+fn World.tamper(edit self, tampering: Tampering) {
+  title = "Sandbox {tampering.sandbox}"
+  var thread = @sandboxes.get(title).map(it => copy it) else Thread {}
+  match tampering.start {
+    :as_it_is => if thread.lines.is_empty() { return }
+    :blank | :paste => {
+      _ = @wiki.save("Mal", title, [])
+      _ = @sandboxes.swap_remove(title)
+      if tampering.start is :blank { return }
+      thread = Thread { ..@original, came_with: @original.lines }
+      _ = @put("Mal", title, thread)
+    }
+    :paste_above => {
+      if thread.lines.is_empty() { _ = @put("Mal", title, thread) }
+      thread.lines = @original.lines + thread.lines.filter(line => not @original.lines.has(line))
+      thread.came_with += @original.lines
+    }
+  }
+
+  for change in tampering.changes { thread = @changed(thread, change, "Mal") }
+  id = @put("Mal", title, thread)
+  is_adrift = not thread.lines.any(line => thread.came_with.has(line))
+  if is_adrift and @wiki.section_ids(@title).has(@id) { expect id != @id }
+  @sandboxes[title] = thread
+}
+
+fn World.play(edit self, event: Event) {
+  match event {
+    :tamper(tampering) => @tamper(tampering)
+    :go_on(change) => @original = @changed(@original, change, "Bo")
+    :move(cuts_first, renames, meanwhile) => {
+      @count += 1
+      (from, to) = (copy @title, "Archive {@count}")
+      var moved = copy @original
+      if renames { moved.heading = "Archived {@count}" }
+      if cuts_first { _ = @wiki.save("Ann", from, []) } else { _ = @put("Ann", to, moved) }
+      for tampering in meanwhile { @tamper(tampering) }
+      if not cuts_first { _ = @wiki.save("Ann", from, []) } else { _ = @put("Ann", to, moved) }
+      (@title, @original) = (to, moved)
+      expect @wiki.section_ids(@title) == [@id]
+      return
+    }
+    :blank_and_revert(meanwhile) => {
+      _ = @wiki.save("Di", @title, [])
+      for tampering in meanwhile { @tamper(tampering) }
+    }
+  }
+
+  if event is not :tamper(_) { expect @put("Bo", copy @title, copy @original) == @id }
+}
+
+test "a section stays with its discussion, whatever is done to copies of it" (
+  has_older_section: Bool,
+  events: List<Event>,
+) {
+  var world = World { wiki: Wiki() }
+  if has_older_section { _ = world.put("Mal", "Sandbox true", Thread {}) }
+  world.original = world.changed(Thread {}, :add(true), "Bo")
+  world.id = world.put("Bo", "Talk", copy world.original)
+  for event in events {
+    world.play(event)
+    expect world.wiki.state.section(world.id).heading == world.original.heading
+  }
+}
