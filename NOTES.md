@@ -22,10 +22,6 @@
   anyone can plant those. With one account's day of 2 MB forgeries, a one-line save under that
   signature holds up other writes for a second, as often as it's sent. With two, it gets 413, even
   from the real signer. Should saves have a rate limit, or a signature a limit on others' wordings?
-- **A copy of a section is that section.** A page that takes a section's opening comment, even as a
-  quotation, can't be told from the first half of a move, so the two share their subscribers. If the
-  copy is then renamed and loses that comment, it keeps them when the original is next archived or
-  restored. Should a copy become its own section once both pages go on?
 - **Renaming a section while signing its only comment again.** That can't be told from replacing one
   notice with another like it, so the comment is new and the subscription goes quiet. Should it
   count as a renaming?
@@ -55,6 +51,7 @@
 7. Only I can see or change my subscriptions and my inbox.
 8. A comment whose signature names me by the rule in README.md, and that I saved, is mine and
    reaches subscribers. No decoration lets someone else sign with my name unflagged.
+9. My subscription stays with its discussion, whatever anyone does to a copy of it.
 
 ## Other rules
 
@@ -111,6 +108,13 @@ with or without the unsigned lines above them that were already there.
 - A subscription follows its section to other pages, and covers its subsections. If a section is
   merged into another, its subscription is quiet until it's split off again. A second copy of a
   section on the same page is a different section.
+- A copy on another page shares the section's id and subscribers. Once it has none of the section's
+  comments that it came with, and another page has the section, it's a new section.
+- A copy becomes the original if one editor both pastes it and cuts the original, in either order,
+  or if it's pasted while no page has the section. If the section is then put back where it came
+  from, whichever of the two first loses all that it came with is the copy.
+- A subscription and an inbox give the original's `heading`, or a copy's if the original isn't on a
+  page in the subscription's `now_on`.
 - An inbox never has its owner's comments, or any from before they subscribed. It shows a comment
   as it was first saved, even if that's since been changed or removed. Unsubscribing keeps what has
   arrived.

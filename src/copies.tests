@@ -1,5 +1,5 @@
 // Draws a discussion that goes on while Mal tampers with copies of it.
-import ./samples { signed, Wiki }
+import ./samples { answer, discussion, question, signed, tea, Wiki }
 import ./state { SectionId }
 
 type Pick = Int where 0 <= it <= 2
@@ -113,4 +113,59 @@ test "a section stays with its discussion, whatever is done to copies of it" (
     world.play(event)
     expect world.wiki.state.section(world.id).heading == world.original.heading
   }
+}
+
+const note = ":Remember this. {signed("Mal", 3)}"
+
+test "a copy on the same page doesn't keep the subscribers when it loses their comments" {
+  var wiki = discussion()
+  id = wiki.section_ids("Talk")[0]
+  _ = wiki.save("Mal", "Talk", [tea, question, answer, note, tea, question, answer])
+  _ = wiki.save("Mal", "Talk", ["== Notes ==", note, tea, question, answer])
+  expect wiki.section_ids("Talk")[1] == id
+}
+
+test "nor does a copy on either side of a move that's been undone" {
+  var wiki = discussion()
+  id = wiki.section_ids("Talk")[0]
+  for (title, lines) in [
+    ("Other", [tea, question]),
+    ("Talk", ["", ""]),
+    ("Talk", [tea, question]),
+  ] {
+    _ = wiki.save("Mal", title, lines)
+  }
+
+  (emptied, kept) = each(("Talk", "Other"), ("Other", "Talk"))
+  _ = wiki.save("Mal", emptied, [tea, note])
+  expect wiki.section_ids(emptied) != [id] and wiki.state.section(id).page == kept
+}
+
+test "a copy that's all that's left of a section stays that section, whatever it loses" {
+  var wiki = discussion()
+  ids = wiki.section_ids("Talk")
+  _ = wiki.save("Bo", "Archive", ["== Old ==", question, note])
+  _ = wiki.save("Ann", "Talk", [])
+  expect wiki.state.heading_of(ids[0]) == "Old"
+  _ = wiki.save("Bo", "Archive", ["== Notes ==", note])
+  expect wiki.section_ids("Archive") == ids and wiki.state.heading_of(ids[0]) == "Notes"
+}
+
+test "a copy doesn't stop a section from being archived without its heading and its opening" {
+  var wiki = discussion()
+  ids = wiki.section_ids("Talk")
+  _ = wiki.save("Mal", "Sandbox", [tea, question, answer])
+  _ = wiki.save("Ann", "Talk", [])
+  _ = wiki.save("Ann", "Archive", ["== Old ==", answer])
+  expect wiki.section_ids("Archive") == ids
+}
+
+test "a section that quotes a removed one doesn't take its place when it's restored" {
+  var wiki = discussion()
+  ids = wiki.section_ids("Talk")
+  for text in [tea, "{tea}\n{question}", ""] { _ = wiki.save("Mal", "Sandbox", [text]) }
+  _ = wiki.save("Di", "Talk", [])
+  for heading in [tea, "== Notes =="] { _ = wiki.save("Mal", "Sandbox", [heading, question]) }
+  _ = wiki.save("Bo", "Talk", [tea, question])
+  expect wiki.section_ids("Talk") == ids
 }

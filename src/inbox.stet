@@ -148,7 +148,7 @@ fn notice(state: State, viewer: Viewer, id: Str) -> Notice {
       and answered.saver.id == viewer.id(),
     first_page: comment.page,
     section: comment.sections[0],
-    heading: state.section(comment.sections[0]).heading,
+    heading: state.heading_of(comment.sections[0]),
     now_on: state.pages_with_comment(id),
   }
 }

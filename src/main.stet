@@ -13,6 +13,7 @@
 // 6. No save is lost: `saving.save` checks its base revision in the change that stores it.
 // 7. Subscriptions are private: access.stet, the claim below and `State.rules`.
 // 8. A decorated signature is its signer's alone: signatures.stet reads the name for rules 3 and 4.
+// 9. A copy can't take a subscription: copies.stet, and `arrivals` in section_matching.stet.
 
 import cores
 import settings
@@ -32,6 +33,7 @@ import ./pages
 import ./saving
 import ./state { database }
 import ./subscribing
+import ./upgrade
 
 // With the claims in access.stet, this means that a subscription can only be read for its member.
 claim never uses private_rows.read_as except [access.viewer_for, access.writer_for]
@@ -63,6 +65,7 @@ fn main() {
   with saved_state.Store = database.open() {
     members.add_admin_from_env("ADMIN_NAME", "ADMIN_PASSWORD", database)
     overlooked.record()
+    upgrade.run()
     cores.each(config.core_count(port), _ => {
       http.serve(
         host,

@@ -16,7 +16,12 @@ pub const bytes_per_id = 64
 pub fn page_bytes(page: Page) -> Int {
   headings = page.sections.sum(standing => standing.section.heading.size)
   standings = page.comments.size + page.sections.size
-  page.text.size + page.unsigned.size + headings + standings * bytes_per_standing
+  pastes = page.sections.sum(standing => {
+    paste = standing.paste else return 0
+    paste.source.size + (1 + paste.comments.size) * bytes_per_id
+  })
+
+  page.text.size + page.unsigned.size + headings + pastes + standings * bytes_per_standing
 }
 
 // Its names may be in an index as well as in its row.

@@ -2,6 +2,7 @@
 import error
 import server/saved_state { Tx }
 import ./comment_matching
+import ./copies
 import ./edit_log
 import ./edit_rule
 import ./forgery_rule
@@ -96,10 +97,11 @@ pub fn save(edit state: State, edit tx: Tx, saver: Person, draft: Draft) -> List
   rows_before = quota.row_count(state)
   strays = Strays(state, earlier, outline)
   known = comment_matching.identify(state, earlier, outline.comments, strays, saver, tx.now)
-  known_sections = section_matching.identify(state, title, earlier, outline, known)
+  matches = section_matching.identify(state, title, saver.id, earlier, outline, known)
   var page = Page { revision: earlier.revision + 1, text: draft.text, unsigned: outline.unsigned }
   for at, section in outline.sections {
-    page.sections.push(StandingSection { id: known_sections[at] else tx.new_id(), section })
+    section_matching.Match { id, paste } = matches.sections[at]
+    page.sections.push(StandingSection { id: id else tx.new_id(), section, paste })
   }
 
   added = add_comments(edit state, edit tx, edit page, saver, draft, known)
@@ -111,7 +113,8 @@ pub fn save(edit state: State, edit tx: Tx, saver: Person, draft: Draft) -> List
   }
 
   edit_log.record(edit state, edit tx, saver, title, earlier, page, Set.of(added))
-  remembered_bytes = remember(edit state, title, outline, page)
+  remembered_bytes = remember(edit state, title, saver.id, earlier, outline, page)
+  copies.note_departures(edit state, title, saver.id, earlier, page, matches.split)
   page_growth = max(quota.page_bytes(page) - quota.page_bytes(earlier), 0)
   state.pages.put(title, page)
 
@@ -219,12 +222,19 @@ const max_sections_traced = 50
 
 // Notes how each comment and section now looks, and returns how much those rows grew. It writes
 // only what has changed, since most of a page seldom does.
-fn remember(edit state: State, title: Str, outline: Outline, page: Page) -> Int {
+fn remember(
+  edit state: State,
+  title: Str,
+  editor: Str,
+  earlier: Page,
+  outline: Outline,
+  page: Page,
+) -> Int {
   var openers = Map<SectionId, CommentId>(), bytes = 0
   for standing in page.comments {
     Standing { id, fingerprint, place, .. } = standing
     last = state.traces.get(id)
-    var seen = Trace { fingerprint, place, sections: last?.sections else [] }
+    var seen = Trace { ..(last else Trace { fingerprint, place }), fingerprint, place }
     for section in section_ids(outline, page, standing.section) {
       if seen.sections.size < max_sections_traced { seen.sections.push_unique(section) }
       if not openers.has(section) { openers[section] = id }
@@ -234,9 +244,12 @@ fn remember(edit state: State, title: Str, outline: Outline, page: Page) -> Int 
     if last != seen { state.traces.put(id, seen) }
   }
 
+  were_here = Set.of(earlier.sections.map(standing => standing.id))
   for standing in page.sections {
     wikitext.Section { heading, level, .. } = standing.section
-    seen = Section { page: title, heading, level, opener: openers.get(standing.id) }
+    here = Section { page: title, heading, level, opener: openers.get(standing.id) }
+    is_arrival = not were_here.has(standing.id)
+    seen = copies.see(edit state, standing.id, here, editor, is_arrival) else continue
     last = state.sections.get(standing.id)
     bytes += max(quota.section_bytes(seen) - (last.map(was => quota.section_bytes(was)) else 0), 0)
     if last != seen { state.sections.put(standing.id, seen) }

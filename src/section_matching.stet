@@ -1,7 +1,8 @@
 // Works out which known section each one in a save is. A heading can be renamed or reused, so a
 // section is known first by its comments, including those in its subsections.
+import ./copies
 import ./pairing { Pairing }
-import ./state { CommentId, Page, SectionId, State }
+import ./state { CommentId, Page, Paste, SectionId, State }
 import ./wikitext { Outline }
 
 // A section in this save or the last, with those of its comments that aren't new.
@@ -14,15 +15,21 @@ data Group {
 
 fn Group.has(self, comment: CommentId?) -> Bool { comment is some(id) and @comments.has(id) }
 
-// For each of the outline's sections, returns the known one that it is, or none if it's new.
-// `known` has the same for its comments.
+// `id` is the known section that one in the save is, or none if it's new.
+pub data Match { id: SectionId?, paste: Paste? = none }
+
+// `split` has the known sections whose copies on this page have become sections of their own.
+pub data Matches { sections: List<Match> = [], split: Set<SectionId> = Set() }
+
+// `known` has the known comment that each of the outline's is, if any.
 pub fn identify(
   state: State,
   title: Str,
+  editor: Str,
   earlier: Page,
   outline: Outline,
   known: [CommentId?],
-) -> List<SectionId?> {
+) -> Matches {
   written = group(outline.sections, known.size, at => (outline.comments[at].section, known[at]))
   here = group(earlier.sections.map(standing => standing.section), earlier.comments.size, at => {
     (earlier.comments[at].section, some(earlier.comments[at].id))
@@ -31,9 +38,9 @@ pub fn identify(
   // The candidates are this page's sections, and then those that may have arrived.
   var pairing = Pairing(written.size), candidates = Map<SectionId, Size>()
   for at, standing in earlier.sections { candidates[standing.id] = at }
-  pair_by_comments(edit pairing, state, written, here)
+  pair_by_comments(edit pairing, state, written, here, second_copies(earlier, here))
   pair_with_empty(edit pairing, written, here)
-  for (_, at, id) in arrivals(state, written, pairing.free_items()) {
+  for (_, at, id) in arrivals(state, title, editor, written, pairing.free_items()) {
     next = candidates.size
     pairing.pair(at, candidates.get_or_insert(id, next))
   }
@@ -44,9 +51,20 @@ pub fn identify(
   pair_by_position(edit pairing, written, here)
 
   candidate_ids = candidates.keys()
-  var ids = pairing.partners.map(partner => partner.map(at => copy candidate_ids[at]))
-  restore_empty(edit ids, state, title, written)
-  ids
+  var matches = Matches { sections: List.filled(written.size, Match { id: none }) }
+  for at, partner in pairing.partners {
+    candidate = partner else continue
+    (id, comments) = (candidate_ids[candidate], written[at].comments)
+    paste = copies.paste_of(state, id, title, editor, comments, earlier.sections.get(candidate))
+    if paste is some(pasted) and copies.is_adrift(state, id, title, pasted, comments) {
+      matches.split.add(id)
+    } else {
+      matches.sections[at] = Match { id, paste }
+    }
+  }
+
+  restore_empty(edit matches, state, title, written)
+  matches
 }
 
 // A comment that's pasted all over a page says little about its sections, and weighing every copy
@@ -73,7 +91,25 @@ fn group(
   groups
 }
 
-fn pair_by_comments(edit pairing: Pairing, state: State, written: [Group], here: [Group]) {
+// The page's sections that open just as an older one on it does.
+fn second_copies(earlier: Page, here: [Group]) -> Set<Size> {
+  var openings = Set<(Int, CommentId)>(), found = Set<Size>()
+  for at in List.filled_by(here.size, at => at).sorted_by(at => earlier.sections[at].id[..]) {
+    if here[at].opener is some(first) and not openings.add((here[at].level, first)) {
+      found.add(at)
+    }
+  }
+
+  found
+}
+
+fn pair_by_comments(
+  edit pairing: Pairing,
+  state: State,
+  written: [Group],
+  here: [Group],
+  second_copies: Set<Size>,
+) {
   var holders = Map<CommentId, List<Size>>()
   for at, section in here {
     for id in section.comments { holders.get_or_insert(id, []).push(at) }
@@ -91,7 +127,8 @@ fn pair_by_comments(edit pairing: Pairing, state: State, written: [Group], here:
     (now, was) = (written[item], here[candidate])
     size_gap = (now.comments.size - was.comments.size).abs()
     count = shared[(item, candidate)]
-    (now.heading != was.heading, now.opener != was.opener, -count, size_gap, now.level != was.level)
+    fit = (second_copies.has(candidate), size_gap, now.level != was.level)
+    (now.heading != was.heading, now.opener != was.opener, -count, fit)
   })
 
   (were_empty, are_empty) = (empty_headings(here), empty_headings(written))
@@ -181,27 +218,44 @@ fn neighbors(sections: [Group], is_upward: Bool, paired_as: fn(Size) -> Size?) -
   found
 }
 
-type Rank = (Bool, Bool, Int, Bool)  // The lowest is the best.
+type Rank = (Bool, Bool, Bool, Int, Bool)  // The lowest is the best.
 
 // The sections that these may have been moved or restored from, with the likeliest first. Taking a
 // few replies from a discussion that goes on doesn't count as moving it.
-fn arrivals(state: State, written: [Group], free: [Size]) -> List<(Rank, Size, SectionId)> {
+fn arrivals(
+  state: State,
+  title: Str,
+  editor: Str,
+  written: [Group],
+  free: [Size],
+) -> List<(Rank, Size, SectionId)> {
   var offers = List<(Rank, Size, SectionId)>()
   for at in free {
     now = written[at]
-    var shared = Map<SectionId, Int>()
+    opener = now.opener else continue
+    var shared = Map<SectionId, Int>(), birthplaces = Set<SectionId>()
     for comment in now.comments {
       for id in state.trace(comment).sections { shared.increment(id) }
+      birthplaces.extend(state.comment(comment).sections)
     }
 
+    opened = state.trace(opener).opened
+    origin = state.section(state.comment(opener).sections[0])
     for id, count in shared {
       was = state.section(id)
       same_heading = now.heading == was.heading
-      goes_on = was.opener is not none and state.pages.count_by(it => it.section, id) > 0
-      if same_heading or now.has(was.opener) or not goes_on {
-        rank = (now.opener != was.opener, not same_heading, -count, now.level != was.level)
-        offers.push((rank, at, id))
-      }
+      same_opener = was.opener == opener or opened.has(id)
+      was_cut = copies.undone_cut(was, title, editor) is not none
+      goes_on =
+        was.opener is not none and not was_cut and state.pages.count_by(it => it.section, id) > 0
+      if not (same_heading or same_opener or now.has(was.opener) or not goes_on) { continue }
+
+      // Anyone can quote these comments in a section of their own, or make a copy open with one.
+      is_quotation =
+        not birthplaces.has(id) and (was.page != origin.page or not origin.cuts.is_empty())
+      is_borrowed = not was_cut and (is_quotation or (same_opener and was.opener != opener))
+      rank = (not same_opener, is_borrowed, not same_heading, -count, now.level != was.level)
+      offers.push((rank, at, id))
     }
   }
 
@@ -209,16 +263,16 @@ fn arrivals(state: State, written: [Group], free: [Size]) -> List<(Rank, Size, S
 }
 
 // A section that had no comments when it was removed can only be known by its heading.
-fn restore_empty(edit ids: List<SectionId?>, state: State, title: Str, written: [Group]) {
-  used = Set.of(ids.filter_map(id => id))
+fn restore_empty(edit matches: Matches, state: State, title: Str, written: [Group]) {
+  used = Set.of(matches.sections.filter_map(it => it.id)).union(matches.split)
   var removed = Map<Text, List<SectionId>>()  // by heading, with the oldest last
   for at, section in written {
-    if ids[at] is not none { continue }
+    if matches.sections[at].id is not none { continue }
     edit waiting = removed.get_or_insert_by(section.heading, () => {
       rows = state.sections.all_with_key(it => it.empty, (title, section.heading))
       rows.reversed().keys().filter(id => not used.has(id))
     })
 
-    ids[at] = waiting.pop()
+    matches.sections[at].id = waiting.pop()
   }
 }

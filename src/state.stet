@@ -31,6 +31,7 @@ pub data PageIndexes {
   comment: store.Index<CommentId>,
   wording: store.Index<(Fingerprint, CommentId)>,
   section: store.Index<SectionId>,
+  pasted_by: store.Index<(SectionId, Text)>,
 }
 
 pub PageIndexes is store.Indexes<Text, Page> {
@@ -48,11 +49,17 @@ pub PageIndexes is store.Indexes<Text, Page> {
 
     for standing in page.comments { @comment.add(standing.id) }
     for standing in page.comments { @wording.add((standing.fingerprint, standing.id)) }
-    for standing in page.sections { @section.add(standing.id) }
+    for standing in page.sections {
+      @section.add(standing.id)
+      if standing.paste is some(paste) { @pasted_by.add((standing.id, paste.editor)) }
+    }
   }
 }
 
-pub data StandingSection { id: SectionId, section: wikitext.Section }
+pub data StandingSection { id: SectionId, section: wikitext.Section, paste: Paste? = none }
+
+// Who brought a section to a page, from which page, and the comments that it came with.
+pub data Paste { editor: Text, source: Text, comments: List<CommentId> }
 
 // A comment where it stands on a page. `section` and `parent` are positions in the page's lists.
 pub data Standing {
@@ -146,10 +153,19 @@ pub data Trace {
   fingerprint: Fingerprint,
   place: Fingerprint,
   sections: List<SectionId> = [],  // those that it has been in
+  opened: List<SectionId> = [],    // those that it has opened in a copy, or as they left a page
 }
 
-// How a section was last seen. `opener` is its first comment, which may be in a subsection.
-pub data Section { page: Text, heading: Text, level: Int, opener: CommentId? }
+// How a section's original was last seen. Its copies never change this row.
+pub data Section {
+  page: Text,
+  heading: Text,
+  level: Int,
+  opener: CommentId?,    // its first comment, which may be in a subsection
+  cuts: List<Cut> = [],  // those that may yet be finished as moves, or reverted, from the oldest
+}
+
+pub data Cut { editor: Text, page: Text }
 
 pub data SectionIndexes { empty: store.Index<(Text, Text)> }
 
@@ -202,6 +218,7 @@ pub type State {
   pub overlooked: store.Table<Fingerprint, Bool> = store.Table(),  // a set of lines
   // by member
   pub subscriptions: store.Table<(Text, SectionId), Private<Subscription>> = store.Table(),
+  pub is_upgraded: Bool = false,  // by upgrade.stet
 }
 
 pub State is store.Tables
@@ -237,6 +254,29 @@ const max_pages_named = 20
 
 pub fn State.pages_with_section(self, id: Str) -> List<Text> {
   @pages.all_with_key(it => it.section, id).limit(max_pages_named).keys()
+}
+
+// How a section looks on this page, if it's there.
+pub fn State.section_on(self, title: Str, id: Str) -> Section? {
+  try @pages.read(title, page => {
+    at = try page.sections.find_where(standing => standing.id == id)
+    wikitext.Section { heading, level, .. } = page.sections[at].section
+    var opener: CommentId? = none
+    if page.comments.get(page.comments.partition_point(it => it.section < at)) is some(next) {
+      var inner = next.section
+      while inner > at and page.sections[inner].section.parent is some(parent) { inner = parent }
+      if inner == at { opener = next.id }
+    }
+
+    some(Section { page: title, heading, level, opener })
+  })
+}
+
+// The original's heading, unless only copies are to be found on the pages that a reply names.
+pub fn State.heading_of(self, id: Str) -> Text {
+  (original, now_on) = (@section(id), @pages_with_section(id))
+  if now_on.is_empty() or now_on.has(original.page) { return original.heading }
+  @section_on(now_on[0], id)?.heading else panic("a page is indexed by its sections")
 }
 
 pub fn State.pages_with_comment(self, id: Str) -> List<Text> {
@@ -277,6 +317,7 @@ pub State is saved_state.Stored {
       usage: _,
       overlooked: _,
       subscriptions,
+      is_upgraded: _,
     } = after
 
     in_order = pages.all_changes(before.pages, (_, earlier, later) => {

@@ -23,7 +23,7 @@ fn list(caller: SignedIn<Text>, request: Request, wanted: Wanted) -> Listed<Subs
     rows = state.subscriptions.all().under(viewer.id())
     page = rows.page(wanted.from, wanted.limit, ((_, section), stored) => {
       if not viewer.open(stored).is_active() { return none }
-      heading = state.section(section).heading
+      heading = state.heading_of(section)
       SubscriptionView { section, heading, now_on: state.pages_with_section(section) }
     })
 
