@@ -485,3 +485,14 @@ test "a subscription doesn't keep the heading of a copy that has gone" with scen
     expect followed_by(cy) == ["Milk [P]"]
   })
 }
+
+test "what's planted under a signature doesn't get its signer's replies refused" with scenarios {
+  set_time_limit(120s)
+  with_server(() => {
+    Cast { bo, cy, mal, .. } = cy_follows_ann()
+    _ = edit_page(mal, "Sandbox", List.filled_by(4_000, at => "No.{at} {past("Bo", 5)}"))
+    replies = List.filled_by(70, at => ":Done, {at}. {past("Bo", 5)}")
+    expect counts(edit_page(bo, "P", opening + replies)) == (70, 0)
+    expect inbox_of(cy, "?limit=200").size == 70
+  })
+}

@@ -32,7 +32,8 @@ def call(token, method, path, body=None, expected=200):
     reply = response.read()
     if time.monotonic() - began > 0.1:
         print(f"{time.monotonic() - began:5.2f} s {method} {path}")
-    assert response.status == expected, (method, path, response.status, reply[:200])
+    allowed = expected if isinstance(expected, tuple) else (expected,)
+    assert response.status in allowed, (method, path, response.status, reply[:200])
     return json.loads(reply) if reply else None
 
 
@@ -76,6 +77,27 @@ def count(token, path):
         part = call(token, "GET", f"{path}?limit=200&from={cursor}")
         total, cursor = total + len(part["items"]), part["next"]
     return total
+
+
+def plant(forger, prefix, page):
+    """Saves these pages on sandboxes until one is refused."""
+    for number in range(100):
+        body = {"base_revision": 0, "text": page(f"{prefix}.{number}")}
+        if "error" in call(forger, "PUT", f"/pages/{prefix}.{number}", body, expected=(200, 422, 429)):
+            return
+    raise AssertionError("the forger was never refused")
+
+
+def reply_to_planted_signatures(bo):
+    shapes = {
+        "Long": lambda key, name: f"{key} {'a b c d ' * 250_000}{name}",
+        "Short": lambda key, name: "".join(f"{key}.{n} {name}\n" for n in range(400)),
+    }
+    for minute, (shape, page) in enumerate(shapes.items()):
+        name = signed("Bo", MAX_COMMENTS + minute)
+        for forger in (f"Mal{shape}", f"Moe{shape}"):
+            plant(join(forger), forger, lambda key: page(key, name))
+        assert save(bo, shape, f":Last.\n:Always. {name}") == 1
 
 
 def main():
@@ -142,6 +164,8 @@ def main():
         assert save(ann, "Uneven", "so " * (MAX_BYTES // 3 - 20) + signed("Ann", 6)) == 1
         short = "".join(f"{n} {signed('Ann', 6)}\n" for n in range(MAX_COMMENTS))
         assert save(ann, "Uneven", short) == MAX_COMMENTS - 1
+
+        reply_to_planted_signatures(bo)
 
         server.kill()
         server.wait()
