@@ -18,10 +18,6 @@
   the words if Bo replies just below a long unsigned line that they include. Mal can also give a
   real comment of Bo's a future time, and Bo's like words at that time are then an edit of it.
   Should a time that's still to come be refused?
-- **Slowing everyone's saves.** A save is compared with every wording under its new signatures, and
-  anyone can plant those. With one account's day of 2 MB forgeries, a one-line save under that
-  signature holds up other writes for a second, as often as it's sent. With two, it gets 413, even
-  from the real signer. Should saves have a rate limit, or a signature a limit on others' wordings?
 - **Renaming a section while signing its only comment again.** That can't be told from replacing one
   notice with another like it, so the comment is new and the subscription goes quiet. Should it
   count as a renaming?
@@ -52,6 +48,7 @@
 8. A comment whose signature names me by the rule in README.md, and that I saved, is mine and
    reaches subscribers. No decoration lets someone else sign with my name unflagged.
 9. My subscription stays with its discussion, whatever anyone does to a copy of it.
+10. What others have saved under my signature never gets my reply refused.
 
 ## Other rules
 
@@ -131,7 +128,12 @@ with or without the unsigned lines above them that were already there.
   5,000 comments and 2,000 sections, with headings of up to 1,000 bytes (413). Only its latest
   revision is kept, along with every wording of its comments.
 - A save that needs over 250,000 comparisons, as when it edits over 500 comments that share one
-  signature, gets 422. Each earlier wording under that signature may count as one of them.
+  signature, gets 422. Each earlier wording under that signature may count as one of them, up to 500
+  for each new text. So a save with at most 500 new texts is never refused for this.
+- Under one signature, which is a name and a minute, its signer may save 10,000 wordings and 16 MiB,
+  and everyone else together may save as much again (422). That's two of the fullest pages, or eight
+  of the longest. Each new text counts, with the unsigned lines above it, and an earlier release's
+  count as everyone else's. Words that are on record can always be kept, moved, restored or removed.
 - A comment is shown as it was first spaced. A page's comments may have had up to 2 MiB more
   spacing than they have on it (422).
 - A member's saves may add about 100 MB in a UTC day (429).

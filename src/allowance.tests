@@ -1,6 +1,7 @@
 import error
 import ./samples { answer, discussion, question, signed, tea, Wiki }
 import ./signatures
+import ./wikitext
 
 // What a save under Bo's signature may have to read: how many wordings, and how many bytes.
 fn pile(wiki: Wiki) -> (Int, Int) {
@@ -50,4 +51,24 @@ test "whatever is planted under a signature, little piles up, and nothing honest
   _ = wiki.save("Cy", "Archive", [tea, ":Unsigned."])
   expect wiki.save("Cy", "Archive", [tea, ":Unsigned.", answer, second]) == []
   expect wiki.save("Cy", "Talk", []) == [] and wiki.save("Cy", "Talk", [tea, answer]) == []
+}
+
+fn short_ones(from: Int, count: Size) -> List<Text> {
+  List.filled_by(count, at => "No.{from + at} {signed("Bo", 1)}")
+}
+
+test "a signer has an allowance of their own, and a full one stops only new words" {
+  var wiki = Wiki()
+  (planter, other) = each(("Mal", "Bo"), ("Bo", "Mal"))
+  outline = wikitext.parse(short_ones(0, 5_000).join("\n"))
+  comments = outline.comments + wikitext.parse(short_ones(5_000, 4_999).join("\n")).comments
+  _ = wiki.save_as(planter, "Sandbox", "", wikitext.Outline { ..outline, comments })
+  expect not attempt(edit wiki, planter, "One", [answer, "Never! {signed("Bo", 1)}"])
+  expect attempt(edit wiki, planter, "One", [answer]) and pile(wiki).0 == 10_000
+  expect not attempt(edit wiki, planter, "Two", ["Never! {signed("Bo", 1)}"])
+  expect attempt(edit wiki, other, "Two", ["Never! {signed("Bo", 1)}"])
+
+  expect attempt(edit wiki, "Cy", "Archive", [":Unsigned."])
+  expect wiki.save(planter, "Archive", [":Unsigned.", answer]) == [] and pile(wiki).0 == 10_001
+  expect wiki.save(planter, "One", []) == [] and wiki.save(planter, "One", [answer]) == []
 }

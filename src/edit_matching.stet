@@ -31,7 +31,7 @@ data Suspect {
   fingerprint: Fingerprint,
   signature: Signature,
   place: Fingerprint,
-  profile: Profile,
+  profile: Profile?,  // unless it's too long to be like any text in the save
   whereabouts: Whereabouts,
   is_forged: Bool,
   is_fresh: Bool,
@@ -46,6 +46,9 @@ data Unknown {
   trimmed: Profile?,  // if there are lines to leave out
   is_savers: Bool,
 }
+
+// The words of the save's new texts, whole and trimmed, by signature.
+type Rivals = Map<(Text, Moment), List<Str>>
 
 fn Unknown.likeness(self, known: Profile) -> Int? {
   (if @trimmed is some(trimmed) { trimmed.likeness(known) } else { none })
@@ -68,7 +71,14 @@ pub fn identify(state: State, left: Leftovers) -> List<CommentId?> {
     }
   })
 
-  suspects = find_suspects(state, left)
+  var rivals = Map<(Text, Moment), List<Str>>()
+  for comment in unknown {
+    edit words = rivals.get_or_insert(comment.signature.key(), [])
+    words.push(comment.profile.text)
+    if comment.trimmed is some(trimmed) { words.push(trimmed.text) }
+  }
+
+  suspects = find_suspects(state, left, rivals)
   var pairing = Pairing(unknown.size), moved_into = copy left.moved_into
   for clue in Clue.all {
     clue.pair(edit pairing, unknown, suspects, moved_into)
@@ -99,7 +109,7 @@ pub fn identify(state: State, left: Leftovers) -> List<CommentId?> {
       else state.comment_with_words(left.trimmed[at])
   })
 
-  match_copies(edit matches, state, unknown, moved_into, left.now)
+  match_copies(edit matches, state, unknown, rivals, moved_into, left.now)
   matches
 }
 
@@ -109,6 +119,7 @@ fn match_copies(
   edit matches: List<CommentId?>,
   state: State,
   unknown: [Unknown],
+  rivals: Rivals,
   moved_into: Set<Size>,
   now: Moment,
 ) {
@@ -117,10 +128,10 @@ fn match_copies(
     if matches[at] is not none or not comment.is_savers { continue }
     (signature, has_company) = (comment.signature.key(), moved_into.has(comment.section))
     edit found = originals.get_or_insert_by((signature, has_company), () => {
-      find_originals(state, signature, now, has_company)
+      find_originals(state, signature, rivals[signature], now, has_company)
     })
 
-    comparisons += found.size
+    comparisons += pairing.counted(found.size)
     pairing.check_comparisons(comparisons)
     matches[at] = found.first_where(it => comment.likeness(it.profile) is not none)?.id
   }
@@ -132,13 +143,15 @@ data Original { id: CommentId, profile: Profile }
 fn find_originals(
   state: State,
   signature: (Text, Moment),
+  rivals: [Str],
   now: Moment,
   has_company: Bool,
 ) -> List<Original> {
   keys = state.wordings.all_with_key(it => it.signature, signature).keys()
   keys.filter_map(((fingerprint, id)) => {
     if is_fresh(state.comment(id), now) and not has_company { return none }
-    Original { id, profile: Profile(wikitext.words(state.wording(fingerprint, id).text)) }
+    wording = state.wording(fingerprint, id)
+    Original { id, profile: try likeness.profile_against(wikitext.words(wording.text), rivals) }
   })
 }
 
@@ -205,28 +218,36 @@ fn Clue.score(self, comment: Unknown, suspect: Suspect, moved_into: Set<Size>) -
   }
 
   if not applies { return none }
-  likeness = if needs_likeness { try comment.likeness(suspect.profile) } else { 0 }
+  likeness = if needs_likeness { try comment.likeness(try suspect.profile) } else { 0 }
   2 * likeness + if same_place { 1 } else { 0 }
 }
 
-fn find_suspects(state: State, left: Leftovers) -> List<Suspect> {
+fn find_suspects(state: State, left: Leftovers, rivals: Rivals) -> List<Suspect> {
   if left.written.is_empty() { return [] }
   var suspects = left.missing.map(standing => {
-    suspect_for(state, standing.id, standing.fingerprint, standing.place, :left_this_page, left.now)
+    Standing { id, fingerprint, place, .. } = standing
+    (comment, wording) = (state.comment(id), state.wording(fingerprint, id))
+    (words, signature) = wikitext.split(wording.text)
+    Suspect {
+      id,
+      fingerprint,
+      signature,
+      place,
+      profile: Profile(words),
+      whereabouts: :left_this_page,
+      is_forged: comment.is_forged(),
+      is_fresh: is_fresh(comment, left.now),
+    }
   })
 
   var seen = copy left.accounted_for, self_signed = Set<(CommentId, (Text, Moment))>()
-  for key in Set.of(left.written.map(comment => comment.signature.key())) {
+  for key, words in rivals {
     for row in state.wordings.all_with_key(it => it.signature, key) {
       id = row.key().1
-      if row.value().saver.is_named(key.0) { self_signed.add((id, key)) }
-      if not seen.add(id) { continue }
-      trace = state.trace(id)
-      whereabouts: Whereabouts = if state.is_on_a_page(id) { :on_another_page } else { :on_no_page }
-      suspect = suspect_for(state, id, trace.fingerprint, trace.place, whereabouts, left.now)
-
-      // It may have been signed again since it had this signature.
-      suspects.push(Suspect { ..suspect, signature: Signature { name: key.0, at: key.1 } })
+      if row.read(it => it.saver.is_named(key.0)) { self_signed.add((id, key)) }
+      if seen.add(id) {
+        suspects.push(suspect_elsewhere(state, row.key(), key, words, left.now))
+      }
     }
   }
 
@@ -238,23 +259,29 @@ fn find_suspects(state: State, left: Leftovers) -> List<Suspect> {
   suspects
 }
 
-fn suspect_for(
+// A comment that isn't on this page, and was found by a wording that has this signature.
+fn suspect_elsewhere(
   state: State,
-  id: Str,
-  fingerprint: Fingerprint,
-  place: Fingerprint,
-  whereabouts: Whereabouts,
+  found: (Fingerprint, CommentId),
+  signature: (Text, Moment),
+  rivals: [Str],
   now: Moment,
 ) -> Suspect {
-  (comment, wording) = (state.comment(id), state.wording(fingerprint, id))
-  (words, signature) = wikitext.split(wording.text)
+  id = found.1
+  (comment, trace) = (state.comment(id), state.trace(id))
+
+  // If it has been signed again since, this signature's allowance doesn't limit its latest text.
+  latest = (trace.fingerprint, copy id)
+  from_latest = state.wordings.all_with_key(it => it.signature, signature).from(latest)
+  is_counted = from_latest.limit(1).keys() == [latest]
+  wording = state.wording(if is_counted { trace.fingerprint } else { found.0 }, id)
   Suspect {
     id,
-    fingerprint,
-    signature,
-    place,
-    profile: Profile(words),
-    whereabouts,
+    fingerprint: trace.fingerprint,
+    signature: Signature { name: signature.0, at: signature.1 },
+    place: trace.place,
+    profile: likeness.profile_against(wikitext.words(wording.text), rivals),
+    whereabouts: if state.is_on_a_page(id) { :on_another_page } else { :on_no_page },
     is_forged: comment.is_forged(),
     is_fresh: is_fresh(comment, now),
   }

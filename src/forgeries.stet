@@ -38,7 +38,10 @@ pub fn recognize(
       id == (old known)[other] or (id is not none and state.is_unseen(written[other].fingerprint))
     }
 
-    invariant every signature, versions in by_signature { are_disputed(state, signature, versions) }
+    invariant every signature, versions in by_signature {
+      are_disputed(state, signature, written, versions)
+    }
+
     invariant every done in 0..at {
       if is_edited_forgery(state, written[done]) {
         is_safe_match(state, written[done], known[done], saver)
@@ -53,11 +56,11 @@ pub fn recognize(
 
     if is_flagged { continue }
     key = comment.signature.key()
-    if not by_signature.has(key) { by_signature[key] = disputed_versions(state, key) }
+    if not by_signature.has(key) { by_signature[key] = disputed_versions(state, key, written) }
     versions = by_signature[key]
     if versions.is_empty() { continue }
 
-    comparisons += versions.size
+    comparisons += pairing.counted(versions.size)
     pairing.check_comparisons(comparisons)
     known[at] = settle(known[at], profile_of(comment.text), versions)
     prove if is_edited_forgery(state, comment) {
@@ -76,8 +79,14 @@ pub fn recognize(
   }
 }
 
-// Each version is on record with this signature, and no forgery that has it is left out.
-spec fn are_disputed(state: State, signature: (Text, Moment), versions: [Version]) -> Bool {
+// Each version is on record with this signature, and no forgery that has it is left out, unless
+// it's like none of the written comments.
+spec fn are_disputed(
+  state: State,
+  signature: (Text, Moment),
+  written: [wikitext.Comment],
+  versions: [Version],
+) -> Bool {
   are_true = every version in versions {
     state.wordings.row(version.key) is some(wording)
       and wording.signature_key() == signature
@@ -88,15 +97,20 @@ spec fn are_disputed(state: State, signature: (Text, Moment), versions: [Version
   are_true and every key: (Fingerprint, CommentId) {
     if state.wordings.row(key) is some(wording)
         and wording.signature_key() == signature
-        and is_forged(state, key.1) {
+        and is_forged(state, key.1)
+        and any comment in written { resembles(state, comment, key) } {
       any version in versions { version.key == key }
     }
   }
 }
 
 // The wordings that have this signature, or none of them if nobody has forged it.
-fn disputed_versions(state: State, signature: (Text, Moment)) -> List<Version> {
-  claim are_disputed(state, signature, result)
+fn disputed_versions(
+  state: State,
+  signature: (Text, Moment),
+  written: [wikitext.Comment],
+) -> List<Version> {
+  claim are_disputed(state, signature, written, result)
 
   keys = state.wordings.all_with_key(it => it.signature, signature).keys()
   prove every key: (Fingerprint, CommentId) {
@@ -112,11 +126,19 @@ fn disputed_versions(state: State, signature: (Text, Moment)) -> List<Version> {
   }
 
   if not keys.any(key => state.comment(key.1).is_forged()) { return [] }
-  keys.map(key => Version {
-    key,
-    is_forged: state.comment(key.1).is_forged(),
-    profile: profile_of(state.wording(key.0, key.1).text),
-  })
+  var rivals = List<Str>()
+  for comment in written {
+    if comment.signature.at == signature.1 { rivals.push(wikitext.words(comment.text)) }
+  }
+
+  var versions = List<Version>()
+  for key in keys {
+    wording = state.wording(key.0, key.1)
+    profile = likeness.profile_against(wikitext.words(wording.text), rivals) else continue
+    versions.push(Version { key, is_forged: state.comment(key.1).is_forged(), profile })
+  }
+
+  versions
 }
 
 // The first forgery that the words are like, unless they're also like the comment that was matched.

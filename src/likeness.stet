@@ -5,13 +5,30 @@ import fnv
 const threshold = 60
 
 // A text, prepared so that comparing it takes one pass.
-pub type Profile { text: Text, words: List<Word>, word_bytes: Int }  // `words` is sorted
+// `words` is sorted
+pub type Profile { pub readonly text: Text, words: List<Word>, word_bytes: Int }
 
 data Word is Ordered { hash: u64, size: Int }
 
 pub fn Profile.new(text: Str) -> Profile {
   words = text.words().map(word => Word { hash: fnv.hash_64(word), size: word.size })
-  Profile { text, words: words.sorted(), word_bytes: words.sum(word => word.size) }
+  Profile { text, words: words.sorted(), word_bytes: word_bytes(text) }
+}
+
+fn word_bytes(text: Str) -> Size { text.bytes.count(b => not b.is_space()) }
+
+// Returns none if the text is too long to be like any of its rivals, which takes far less time and
+// memory to tell than its profile would.
+pub fn profile_against(text: Str, rivals: [Str]) -> Profile? {
+  claim if result is some(profile) {
+    profile == Profile(text)
+  } else {
+    every rival in rivals { Profile(rival).likeness(Profile(text)) is none }
+  }
+
+  bytes = word_bytes(text)
+  if rivals.all(rival => 3 * rival.size < bytes and not adds_lines(text, rival)) { return none }
+  Profile(text)
 }
 
 // Returns a percentage that ranks how alike the two are, or none if they aren't.

@@ -14,6 +14,8 @@
 // 7. Subscriptions are private: access.stet, the claim below and `State.rules`.
 // 8. A decorated signature is its signer's alone: signatures.stet reads the name for rules 3 and 4.
 // 9. A copy can't take a subscription: copies.stet, and `arrivals` in section_matching.stet.
+// 10. Others can't get a reply refused: allowance.stet, `pairing.counted` and
+//     `likeness.profile_against`.
 
 import cores
 import settings

@@ -6,6 +6,12 @@ import error
 // Other saves have to wait while these are made.
 const max_comparisons = 250_000
 
+// Anyone can add to what a comment is compared with, so only this many count for each. A save that
+// has just a few new texts is then never refused.
+const max_counted_each = 500
+
+pub fn counted(candidates: Size) -> Size { min(candidates, max_counted_each) }
+
 pub fn check_comparisons(count: Int) {
   if count > max_comparisons {
     fail error.new(422, "this changes too many look-alike comments at once", code: "too_complex")
@@ -104,7 +110,7 @@ pub fn Pairing.pair_by_score<I, C, K: Key + Copy + Owned>(
     if not @taken.has(at) { groups.get_or_insert(candidate_key(candidate), []).push(at) }
   }
 
-  comparisons = @free_items().sum(item => groups.get(item_key(items[item]))?.size else 0)
+  comparisons = @free_items().sum(item => counted(groups.get(item_key(items[item]))?.size else 0))
   check_comparisons(comparisons)
 
   var offers = List<(Int, Size, Size)>()

@@ -105,6 +105,7 @@ fn last_link_to(prefix: Str, text: Str, links: Links) -> (Str, Str)? {
 fn name_in(target: Str, prefix: Str) -> Str? {
   from target
 
+  if target.size < prefix.size { return none }
   start = target.first_bytes(prefix.size)
   if not start.replace("_", " ").equals_no_case_ascii(prefix) { return none }
   target[start.size..].trim()

@@ -104,10 +104,24 @@ pub CommentIndexes is store.Indexes<CommentId, Comment> {
 // One of the texts that a comment has had, and who first saved it. `above` has the unsigned lines
 // that were parsed with it, but aren't part of it. `signature` is as it was read then. An
 // earlier release misread decorated ones, so to match a comment, read it from `text` again.
-pub data Wording { above: Text = "", text: Text, signature: Signature, saver: Person }
+pub data Wording {
+  above: Text = "",
+  text: Text,
+  signature: Signature,
+  saver: Person,
+  share: Share = :others,
+}
 
-// It's optional so that a proof needn't show that the text can be read.
-pub fn Wording.signature_key(self) -> (Text, Moment)? { wikitext.split(@text).1.key() }
+// Whose allowance under its signature a wording counts toward (allowance.stet).
+pub type Share =
+  | signers
+  | others
+  | surplus  // It repeats words on record, and there was no room for it.
+
+// The signature under which new texts are compared with it, if they are.
+pub fn Wording.signature_key(self) -> (Text, Moment)? {
+  if @share is :surplus { none } else { wikitext.split(@text).1.key() }
+}
 
 // `words` leaves out the lines above, which a wording's own key includes.
 pub data WordingIndexes {
@@ -121,7 +135,7 @@ pub WordingIndexes is store.Indexes<(Fingerprint, CommentId), Wording> {
       @signature.has(key) == ((old self).signature.has(key) or wording.signature_key() == key)
     }
 
-    @signature.add(wikitext.split(wording.text).1.key())
+    if wording.signature_key() is some(key) { @signature.add(key) }
     @words.add((wikitext.fingerprint_of(wording.text), row_key.1))
   }
 }

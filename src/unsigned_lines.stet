@@ -13,7 +13,7 @@ pub type Strays {
 // gone. Any further copy in such a text was written in this save.
 data Stray { displaced: Int = 0, is_still_unsigned: Bool = false }
 
-// Each line that's on record as standing above a comment, on any page, with those comments.
+// Each of those texts' lines that's on record as standing above a comment, with those comments.
 type LinesAbove = Map<Text, Set<CommentId>>
 
 pub fn Strays.new(state: State, earlier: Page, outline: Outline) -> Strays {
@@ -29,15 +29,19 @@ pub fn Strays.new(state: State, earlier: Page, outline: Outline) -> Strays {
   }
 
   strays.mark_unsigned(outline.unsigned, is_new: false)
+  var wanted = Map<(Text, Moment), Set<Text>>()
   for comment in outline.comments {
     leading = leading_lines(comment.text)
     if leading.is_empty() { continue }
     is_new = state.wordings.count_under(comment.fingerprint) == 0
     strays.mark_unsigned(leading, is_new)
-    signature = comment.signature.key()
-    if is_new and not strays.above.has(signature) {
-      strays.above[signature] = lines_above(state, signature)
+    if is_new {
+      wanted.get_or_insert(comment.signature.key(), Set()).add_all(line_set(leading))
     }
+  }
+
+  for signature, lines in wanted {
+    strays.above[signature] = lines_above(state, signature, lines)
   }
 
   strays
@@ -66,11 +70,13 @@ fn Strays.update(edit self, text: Str, change: fn(edit Stray)) {
 
 fn Strays.displaced(self, line: Str) -> Int { @lines.get(line)?.displaced else 0 }
 
-fn lines_above(state: State, signature: (Text, Moment)) -> LinesAbove {
+fn lines_above(state: State, signature: (Text, Moment), wanted: Set<Text>) -> LinesAbove {
   var found = Map<Text, Set<CommentId>>()
   for row in state.wordings.all_with_key(it => it.signature, signature) {
-    for line in row.value().above.lines() {
-      found.get_or_insert(single_spaced(line), Set()).add(row.key().1)
+    (id, above) = (row.key().1, row.read(wording => copy wording.above))
+    for raw in above.split('\n') {
+      line = single_spaced(raw)
+      if wanted.has(line) { found.get_or_insert(line, Set()).add(id) }
     }
   }
 

@@ -1,6 +1,7 @@
 // Puts the texts of a save's comments on record, each with whoever saved its words.
 import error
-import ./state { CommentId, Page, Person, saver_of, State, Wording }
+import ./allowance { Allowances }
+import ./state { CommentId, Page, Person, saver_of, Share, State, Wording }
 import ./unsigned_lines { Strays }
 import ./wikitext { Fingerprint, Outline }
 
@@ -12,9 +13,12 @@ pub fn record(
   outline: Outline,
   page: Page,
 ) -> Int {
-  claim every at in 0..outline.comments.size {
-    at < page.comments.size
-      and state.wordings.row((outline.comments[at].fingerprint, page.comments[at].id)) is not none
+  claim succeeds or fails error.Error { status: 422, .. }
+  claim if succeeds {
+    every at in 0..outline.comments.size {
+      at < page.comments.size
+        and state.wordings.row((outline.comments[at].fingerprint, page.comments[at].id)) is not none
+    }
   }
 
   claim adds_true_wordings(old state, state, saver)
@@ -26,7 +30,7 @@ pub fn record(
     some(new_wording(state, id, written, saver, strays))
   })
 
-  var bytes = 0
+  var bytes = 0, allowances = Allowances()
   for at, written in outline.comments {
     invariant every done in 0..at {
       done < page.comments.size
@@ -39,11 +43,28 @@ pub fn record(
     key = (written.fingerprint, page.comments[at].id)
     wording = unrecorded[at] else continue
     if state.wordings.has(key) { continue }  // The page has it twice.
-    state.wordings.insert(key, wording)
+    share = allowances.spend(state, written.signature, saver, written.text.size)
+      else beyond_allowance(state, written, wording, strays)
+    state.wordings.insert(key, Wording { ..wording, share })
     bytes += written.text.size
   }
 
   bytes
+}
+
+// Words that are on record can always be saved again, whichever unsigned lines they land below.
+fn beyond_allowance(
+  state: State,
+  written: wikitext.Comment,
+  wording: Wording,
+  strays: Strays,
+) -> Share {
+  claim succeeds or fails error.Error { status: 422, .. }
+
+  original =
+    state.comment_with_words(wording.text) else state.comment_with_words(strays.trim(written).text)
+  if original is none { fail allowance.refusal() }
+  :surplus
 }
 
 fn new_wording(

@@ -165,8 +165,6 @@ def main():
         short = "".join(f"{n} {signed('Ann', 6)}\n" for n in range(MAX_COMMENTS))
         assert save(ann, "Uneven", short) == MAX_COMMENTS - 1
 
-        reply_to_planted_signatures(bo)
-
         server.kill()
         server.wait()
         server = start()
@@ -179,6 +177,8 @@ def main():
         assert newest["now_on"] == ["Archive"] and newest["text"].startswith("Teh ")
         call(ann, "POST", "/inbox/clear", {"through": newest["id"]}, 204)
         assert count(ann, "/inbox") == 0
+
+        reply_to_planted_signatures(bo)
 
         server.terminate()
         assert server.wait(timeout=20) == 0
