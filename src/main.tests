@@ -496,3 +496,20 @@ test "what's planted under a signature doesn't get its signer's replies refused"
     expect inbox_of(cy, "?limit=200").size == 70
   })
 }
+
+// The server's clock starts at the time that `signed` counts from.
+test "another's signature can't be given a time that's still to come" with scenarios {
+  with_server(() => {
+    Cast { ann, bo, cy, mal } = cy_follows_ann()
+    refused = save(mal, "Sandbox", 0, "Support. {signed("Bo", 60)}")
+    expect refused.status() == 422 and mal.get("/pages/Sandbox").status() == 404
+    expect refused.text_at("message").contains(signed("Bo", 60))
+    expect save(mal, "P", 1, "== Milk ==\nFirst or last? {signed("Ann", 60)}").status() == 422
+    expect counts(edit_page(mal, "Sandbox", ["Support. {signed("Bo", 2)}"])) == (0, 1)
+
+    lines = opening + [":Support. {signed("Bo", 60)}"]
+    expect counts(edit_page(bo, "P", lines)) == (1, 0)
+    _ = edit_page(ann, "P", [])
+    expect counts(edit_page(ann, "Archive", lines)) == (0, 0) and inbox_of(cy) == ["Support."]
+  })
+}
