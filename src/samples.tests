@@ -13,8 +13,10 @@ pub fn signed(name: Str, minute: Int = 0) -> Text {
 // A wiki with no server around it. Each editor's id is their name.
 pub data Wiki { state: State, tx: Tx }
 
-pub fn Wiki.new() -> Wiki {
-  Wiki { state: State {}, tx: saved_state.fake_tx("", Moment.epoch()) }
+// Its clock starts at the time of `signed(name, minute)`, which by default is the next day.
+pub fn Wiki.new(minute: Int = 24 * 60) -> Wiki {
+  nine = wikitext.split(signed("Ann")).1.at
+  Wiki { state: State {}, tx: saved_state.fake_tx("", nine + 1m * minute) }
 }
 
 // Saves these lines as the page, and returns the new comments.
