@@ -11,13 +11,6 @@
   So a notice that's posted to five pages in one minute reaches only the first page's subscribers.
 - **Bringing in an existing page.** Whoever first saves it didn't write its comments, so they're
   all flagged. The spec has no exception for administrators, and so there's none here.
-- **Words like a forgery's, from the person it names.** If Mal signs "Support." as Bo at 09:05, and
-  Bo then writes "I support." with that very time, it can't be told from Bo moving and correcting
-  the forgery. So it's flagged, and Bo has to sign it with a new time. Is it right to put rule 3
-  before rules 4 and 8 here? Mal can plant such forgeries for every minute ahead, and needn't guess
-  the words if Bo replies just below a long unsigned line that they include. Mal can also give a
-  real comment of Bo's a future time, and Bo's like words at that time are then an edit of it.
-  Should a time that's still to come be refused?
 - **Renaming a section while signing its only comment again.** That can't be told from replacing one
   notice with another like it, so the comment is new and the subscription goes quiet. Should it
   count as a renaming?
@@ -61,8 +54,10 @@
 - In a signature, a tag begins with `<` and a letter, `/` or `!`, and has no angle brackets inside.
   A link inside a tag, or in another link's label, doesn't count. Letters and digits are those of
   any script.
-- A signature's time has to be a real one, but isn't checked against the clock. Other markup,
-  including `~~~~`, is just text.
+- A signature's time has to be a real one. Other markup, including `~~~~`, is just text.
+- A save gets 422 if it has a signature that has never been saved, in someone else's name, with a
+  time over five minutes ahead of the server's clock. The message quotes the signature as it's
+  written, up to its last 1,000 bytes. One's own signature may have any time.
 
 **What a comment is**
 - It's as deep as its signed line, and takes in the unsigned lines above, back to the first at that

@@ -92,6 +92,13 @@ A comment has an `author` only if its words are that person's own. Otherwise its
 and `saved_by` says who saved those words. On a page, `parent` is the comment that it stands under
 now, and `reply_to` is the one that it answered when it was first saved.
 
+## Limits
+
+- Nobody can sign for someone else at a time over five minutes ahead of the server's clock (422).
+  Within those five minutes, keeping a forgery flagged comes before announcing a reply. If Mal signs
+  "Support." as Bo at 09:05, and Bo then writes "I support." with that very time, Bo's is flagged
+  too, and he has to sign it again with a new time.
+
 ## How sure it is
 
 The proofs start from a page that has been parsed. They take the store's word for its tables and

@@ -32,3 +32,11 @@ test "whatever was planted over five minutes before, a reply is its signer's" (
   added = wiki.save("Bo", "Talk", ["I support. {signed("Bo", now + 6)}"])
   expect added.size == 1 and not wiki.state.comment(added[0]).is_forged()
 }
+
+test "five minutes ahead is allowed, and so is any time that its signer has saved" {
+  var wiki = Wiki(0)
+  expect wiki.save("Mal", "Sandbox", ["Support. {signed("Bo", 5)}"]).size == 1
+  expect wiki.save("Bo", "Talk", ["Suport. {signed("bO", 60)}"]).size == 1
+  expect wiki.save("Cy", "Talk", ["Support. {signed("Bo", 60)}"]) == []
+  expect wiki.save("Mal", "Other", ["No. {signed("Bo", 6)}"]) fails error.Error { status: 422, .. }
+}

@@ -8,7 +8,8 @@
 //    keeps.
 // 3. No words are put in anyone's mouth: attribution.stet, forgeries.stet, unsigned_lines.stet,
 //    wordings.stet, `State.rules`, and `CommentIndexes` in state.stet.
-// 4. Each new comment arrives once: an inbox is read from rows that never change (inbox.stet).
+// 4. Each new comment arrives once: an inbox is read from rows that never change (inbox.stet), and
+//    future_signatures.stet stops a forgery from lying in wait for it.
 // 5. Edits to others' words are listed: edit_log.stet, edit_rule.stet and `State.rules`.
 // 6. No save is lost: `saving.save` checks its base revision in the change that stores it.
 // 7. Subscriptions are private: access.stet, the claim below and `State.rules`.
@@ -18,6 +19,8 @@
 //     `likeness.profile_against`.
 
 import cores
+import error
+import json
 import settings
 import system
 import server/auth
@@ -29,6 +32,7 @@ import server/saved_state
 import ./access
 import ./accounts
 import ./admin
+import ./future_signatures
 import ./inbox
 import ./overlooked
 import ./pages
@@ -56,6 +60,12 @@ fn sign_in(request: http.SignInRequest) -> auth.SignIn<Text> {
   members.identify_caller(request, database.members())
 }
 
+fn errors(request: http.Request, failure: error.Error) -> http.Response {
+  message = future_signatures.message_of(failure) else return http.coded_errors(request, failure)
+  body = json.object().put("error", failure.client_code()).put("message", message).finish()
+  http.json(failure.status, body)
+}
+
 fn main() {
   system.private_file_modes()  // so that this machine's other users can't read what it saves
   host = settings.host("HOST") else "127.0.0.1"
@@ -69,15 +79,7 @@ fn main() {
     overlooked.record()
     upgrade.run()
     cores.each(config.core_count(port), _ => {
-      http.serve(
-        host,
-        port,
-        http_config,
-        sign_in,
-        http.coded_errors,
-        add_routes,
-        store: database.upkeep(),
-      )
+      http.serve(host, port, http_config, sign_in, errors, add_routes, store: database.upkeep())
     })
   }
 }

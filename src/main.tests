@@ -504,6 +504,7 @@ test "another's signature can't be given a time that's still to come" with scena
     refused = save(mal, "Sandbox", 0, "Support. {signed("Bo", 60)}")
     expect refused.status() == 422 and mal.get("/pages/Sandbox").status() == 404
     expect refused.text_at("message").contains(signed("Bo", 60))
+    expect refused.text_at("error") == "future_signature"
     expect save(mal, "P", 1, "== Milk ==\nFirst or last? {signed("Ann", 60)}").status() == 422
     expect counts(edit_page(mal, "Sandbox", ["Support. {signed("Bo", 2)}"])) == (0, 1)
 

@@ -6,6 +6,7 @@ import ./copies
 import ./edit_log
 import ./edit_rule
 import ./forgery_rule
+import ./future_signatures
 import ./quota
 import ./section_matching
 import ./state {
@@ -20,7 +21,8 @@ pub data Draft { title: Str, base_revision: Int, text: Str, outline: read Outlin
 
 // Returns the comments that are truly new.
 pub fn save(edit state: State, edit tx: Tx, saver: Person, draft: Draft) -> List<CommentId> {
-  // A stale save is refused, and changes nothing. Any other is only refused for being over a limit.
+  // A stale save is refused, and changes nothing. Any other is only refused for being over a limit,
+  // such as how far ahead a signature may be.
   spec is_stale = draft.base_revision != ((old state).pages.row(draft.title)?.revision else 0)
   claim if is_stale {
     fails error.Error { status: 409, .. } and identical(state, old state)
@@ -94,6 +96,7 @@ pub fn save(edit state: State, edit tx: Tx, saver: Person, draft: Draft) -> List
     fail error.conflict("base_revision isn't the page's latest revision", code: "edit_conflict")
   }
 
+  future_signatures.check(state, outline.comments, saver, tx.now)
   rows_before = quota.row_count(state)
   strays = Strays(state, earlier, outline)
   known = comment_matching.identify(state, earlier, outline.comments, strays, saver, tx.now)
