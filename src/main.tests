@@ -514,3 +514,22 @@ test "another's signature can't be given a time that's still to come" with scena
     expect counts(edit_page(ann, "Archive", lines)) == (0, 0) and inbox_of(cy) == ["Support."]
   })
 }
+
+test "a section that's renamed as its only comment is signed again keeps its subscribers"
+    with scenarios {
+  with_server(() => {
+    Cast { ann, bo, cy, .. } = cy_follows_ann()
+    renamed: List<Text> = ["== Pouring ==", "First or last? {past("Ann", 2)}"]
+    expect counts(edit_page(ann, "P", renamed)) == (0, 0) and followed_by(cy) == ["Pouring [P]"]
+    _ = edit_page(bo, "P", renamed + [bos_reply])
+    expect inbox_of(cy) == ["Last."]
+  })
+}
+
+test "but unlike words under the new heading are a new section" with scenarios {
+  with_server(() => {
+    Cast { ann, cy, .. } = cy_follows_ann()
+    saved = edit_page(ann, "P", ["== Sugar ==", "One lump or two? {past("Ann", 2)}"])
+    expect counts(saved) == (1, 0) and followed_by(cy) == ["Milk []"]
+  })
+}
