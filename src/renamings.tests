@@ -1,0 +1,49 @@
+import ./samples { signed, Wiki }
+import ./wikitext
+
+type Who = ann | bo
+type Nesting = Int where 0 <= it <= 1
+type Touch = untouched | corrected | signed_again
+
+// A section, and what one save does to its heading and to its first comment.
+data Part { who: Who, nesting: Nesting, is_renamed: Bool, touch: Touch, has_reply: Bool }
+type Parts = List<Part> where it.size <= 5
+
+test "sections that stay in place keep their identities, however they're renamed and signed" (
+  parts: Parts,
+  added_at: u8?,
+) {
+  var before = List<Text>(), after = List<Text>(), kept = List<Size>()
+  for at, part in parts {
+    if added_at is some(pick) and Int(pick) % parts.size == at {
+      after += ["=== Added ===", "Something else. {signed("ann", 50)}"]
+    }
+
+    (marks, words) = ("=".repeat(2 + part.nesting), "{at}".repeat(20))
+    before += ["{marks} Old {at} {marks}", "{words} {signed(part.who.name, at)}"]
+    kept.push(after.count(line => line.starts_with("=")))
+    after.push("{marks} {if part.is_renamed { "New" } else { "Old" }} {at} {marks}")
+    after.push(match part.touch {
+      :untouched => "{words} {signed(part.who.name, at)}"
+      :corrected => "{words}! {signed(part.who.name, at)}"
+      :signed_again => "{words}! {signed(part.who.name, 30 + at)}"
+    })
+
+    if part.has_reply {
+      before.push(":Yes. {signed("cy", at)}")
+      after.push(":Yes. {signed("cy", at)}")
+    }
+  }
+
+  // Each comment is first saved by its signer.
+  var wiki = Wiki()
+  for at, line in before {
+    if line.starts_with("=") { continue }
+    _ = wiki.save(wikitext.split(line).1.name, "Talk", before[..at + 1])
+  }
+
+  ids = wiki.section_ids("Talk")
+  added = wiki.save("ann", "Talk", after)
+  expect added.size == if added_at is none or parts.is_empty() { 0 } else { 1 }
+  expect kept.map(at => wiki.section_ids("Talk")[at]) == ids
+}
