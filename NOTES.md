@@ -11,9 +11,6 @@
   So a notice that's posted to five pages in one minute reaches only the first page's subscribers.
 - **Bringing in an existing page.** Whoever first saves it didn't write its comments, so they're
   all flagged. The spec has no exception for administrators, and so there's none here.
-- **Renaming a section while signing its only comment again.** That can't be told from replacing one
-  notice with another like it, so the comment is new and the subscription goes quiet. Should it
-  count as a renaming?
 - **Joining lines.** Line breaks aren't changes, so Mal can join an unsigned line onto the signed
   line below it, or break his own so that it ends in Bo's link, and nothing is flagged or listed.
   The comment's `text` and `author` stay right until its next edit, but the page's text misleads.
@@ -76,7 +73,9 @@
 with or without the unsigned lines above them that were already there.
 - A comment's very words and signature, below other unsigned lines or none.
 - Any text with the signature of a comment that leaves the page in the same save.
-- Words that are alike, in the same place and under the same name, with a new time.
+- Words that are alike, in the same place and under the same name, with a new time. A section's
+  first comment keeps its place when the section is renamed, if that stays next to the same section
+  above or below it. So a notice that's replaced by one just like it, from the same person, is an edit.
 - Words that are alike, with the signature of a comment that's on another page or on none. If it's
   on none, the same place is enough. A place is the parent comment, or else the heading. A parent
   that was edited since the comment left, or is itself signed again, is a different place.

@@ -4,9 +4,10 @@ import ./edit_matching
 import ./forgeries
 import ./forgery_rule
 import ./pairing { Pairing }
+import ./renamings
 import ./state { CommentId, Page, Person, State }
 import ./unsigned_lines { Strays }
-import ./wikitext { Fingerprint }
+import ./wikitext { Fingerprint, Outline }
 
 // A known comment that one in the save might be.
 data Candidate { id: CommentId, place: Fingerprint, fingerprints: List<Fingerprint> }
@@ -15,20 +16,20 @@ data Candidate { id: CommentId, place: Fingerprint, fingerprints: List<Fingerpri
 pub fn identify(
   state: State,
   earlier: Page,
-  written: [wikitext.Comment],
+  outline: Outline,
   strays: Strays,
   saver: Person,
   now: Moment,
 ) -> List<CommentId?> {
   claim succeeds or fails error.Error { status: 422, .. }
   claim if succeeds {
-    result.size == written.size and every at in 0..written.size {
-      if result[at] is none { state.is_unseen(written[at].fingerprint) }
+    result.size == outline.comments.size and every at in 0..outline.comments.size {
+      if result[at] is none { state.is_unseen(outline.comments[at].fingerprint) }
     }
   }
 
   claim if succeeds {
-    every at, comment in written {
+    every at, comment in outline.comments {
       if not state.is_unseen(comment.fingerprint) {
         result[at] is some(id) and has_had(state, earlier, id, comment.fingerprint)
       }
@@ -36,13 +37,14 @@ pub fn identify(
   }
 
   claim if succeeds {
-    every at, comment in written {
+    every at, comment in outline.comments {
       if forgery_rule.is_edited_forgery(state, comment) {
         forgery_rule.is_safe_match(state, comment, result[at], saver)
       }
     }
   }
 
+  written = outline.comments[..]
   var pairing = Pairing(written.size)
   var candidates = earlier.comments.map(standing => {
     Candidate { id: standing.id, place: standing.place, fingerprints: [standing.fingerprint] }
@@ -96,6 +98,16 @@ pub fn identify(
       and every other, was in exact { was is none or known[other] == was }
 
     if id is not none { known[positions[at]] = id }
+  }
+
+  // A forgery that its supposed signer signs again is a new comment.
+  for at, was in renamings.signed_again(state, earlier, outline, strays, known) {
+    invariant known.size == exact.size
+      and every other, id in exact { id is none or known[other] == id }
+
+    if known[at] is none and was is some(id) and not state.comment(id).is_forged() {
+      known[at] = id
+    }
   }
 
   if trimmed != written { forgeries.recognize(edit known, state, trimmed, saver) }

@@ -5,7 +5,7 @@
 // 1. A move isn't new: comment_matching.stet, edit_matching.stet, overlooked.stet and
 //    `State.rules`.
 // 2. A subscription survives a renaming: it names a section's id, which section_matching.stet
-//    keeps.
+//    and renamings.stet keep.
 // 3. No words are put in anyone's mouth: attribution.stet, forgeries.stet, unsigned_lines.stet,
 //    wordings.stet, `State.rules`, and `CommentIndexes` in state.stet.
 // 4. Each new comment arrives once: an inbox is read from rows that never change (inbox.stet), and

@@ -1,4 +1,4 @@
-import ./samples { signed, Wiki }
+import ./samples { question, signed, tea, Wiki }
 import ./wikitext
 
 type Who = ann | bo
@@ -46,4 +46,25 @@ test "sections that stay in place keep their identities, however they're renamed
   added = wiki.save("ann", "Talk", after)
   expect added.size == if added_at is none or parts.is_empty() { 0 } else { 1 }
   expect kept.map(at => wiki.section_ids("Talk")[at]) == ids
+}
+
+const other: List<Text> = ["== Sugar ==", "One lump or two? {signed("Cy", 1)}"]
+const renamed: List<Text> = ["== Milk ==", question.replace("09:00", "09:02")]
+
+test "like words under a new heading are new if they're in another place, or another name" {
+  var wiki = Wiki()
+  _ = wiki.save("Ann", "Talk", [tea, question] + other)
+  id = wiki.section_ids("Talk")[0]
+  (editor, lines) =
+    each(("Ann", other + renamed), ("Bo", renamed.map(line => line.replace("Ann", "Bo")) + other))
+  expect wiki.save(editor, "Talk", lines).size == 1 and not wiki.section_ids("Talk").has(id)
+}
+
+test "a flagged comment that's signed again is new, though its renamed section isn't" {
+  var wiki = Wiki()
+  _ = wiki.save("Mal", "Talk", [tea, question])
+  ids = wiki.section_ids("Talk")
+  added = wiki.save("Ann", "Talk", renamed)
+  expect added.size == 1 and not wiki.state.comment(added[0]).is_forged()
+  expect wiki.section_ids("Talk") == ids
 }

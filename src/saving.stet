@@ -8,6 +8,7 @@ import ./edit_rule
 import ./forgery_rule
 import ./future_signatures
 import ./quota
+import ./renamings
 import ./section_matching
 import ./state {
   Comment, CommentId, Page, Person, Section, SectionId, Standing, StandingSection, State, Trace,
@@ -99,8 +100,12 @@ pub fn save(edit state: State, edit tx: Tx, saver: Person, draft: Draft) -> List
   future_signatures.check(state, outline.comments, saver, tx.now)
   rows_before = quota.row_count(state)
   strays = Strays(state, earlier, outline)
-  known = comment_matching.identify(state, earlier, outline.comments, strays, saver, tx.now)
-  matches = section_matching.identify(state, title, saver.id, earlier, outline, known)
+  known = comment_matching.identify(state, earlier, outline, strays, saver, tx.now)
+
+  // A flagged comment that's signed again is new, but its section isn't.
+  replaced = renamings.signed_again(state, earlier, outline, strays, known)
+  clues = List.filled_by(known.size, at => known[at] else replaced[at])
+  matches = section_matching.identify(state, title, saver.id, earlier, outline, clues)
   var page = Page { revision: earlier.revision + 1, text: draft.text, unsigned: outline.unsigned }
   for at, section in outline.sections {
     section_matching.Match { id, paste } = matches.sections[at]

@@ -30,10 +30,7 @@ pub fn identify(
   outline: Outline,
   known: [CommentId?],
 ) -> Matches {
-  written = group(outline.sections, known.size, at => (outline.comments[at].section, known[at]))
-  here = group(earlier.sections.map(standing => standing.section), earlier.comments.size, at => {
-    (earlier.comments[at].section, some(earlier.comments[at].id))
-  })
+  (written, here) = groups(earlier, outline, known)
 
   // The candidates are this page's sections, and then those that may have arrived.
   var pairing = Pairing(written.size), candidates = Map<SectionId, Size>()
@@ -46,7 +43,7 @@ pub fn identify(
   }
 
   // All of this section's comments have gone, but its heading has stayed.
-  pairing.pair_by_key(written, here, now => some(copy now.heading), was => [copy was.heading])
+  pair_by_heading(edit pairing, written, here)
   pair_with_parents(edit pairing, written, here)
   pair_by_position(edit pairing, written, here)
 
@@ -65,6 +62,30 @@ pub fn identify(
 
   restore_empty(edit matches, state, title, written)
   matches
+}
+
+// Pairs the outline's sections with the page's own that share their comments or their heading.
+pub fn pair_in_place(
+  state: State,
+  earlier: Page,
+  outline: Outline,
+  known: [CommentId?],
+) -> Pairing {
+  (written, here) = groups(earlier, outline, known)
+  var pairing = Pairing(written.size)
+  pair_by_comments(edit pairing, state, written, here, second_copies(earlier, here))
+  pair_by_heading(edit pairing, written, here)
+  pairing
+}
+
+// This save's sections, and the last one's.
+fn groups(earlier: Page, outline: Outline, known: [CommentId?]) -> (List<Group>, List<Group>) {
+  written = group(outline.sections, known.size, at => (outline.comments[at].section, known[at]))
+  here = group(earlier.sections.map(standing => standing.section), earlier.comments.size, at => {
+    (earlier.comments[at].section, some(earlier.comments[at].id))
+  })
+
+  (written, here)
 }
 
 // A comment that's pasted all over a page says little about its sections, and weighing every copy
@@ -178,6 +199,10 @@ fn pair_with_empty(edit pairing: Pairing, written: [Group], here: [Group]) {
       was => if was.comments.is_empty() { [copy was.heading] } else { [] },
     )
   }
+}
+
+fn pair_by_heading(edit pairing: Pairing, written: [Group], here: [Group]) {
+  pairing.pair_by_key(written, here, now => some(copy now.heading), was => [copy was.heading])
 }
 
 // A section that's renamed as it loses its opening now opens as one of its subsections did.
