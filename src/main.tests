@@ -533,3 +533,34 @@ test "but unlike words under the new heading are a new section" with scenarios {
     expect counts(saved) == (1, 0) and followed_by(cy) == ["Milk []"]
   })
 }
+
+// How the page shows its last comment.
+fn last_shown(names: [Str]) -> Text {
+  fields(anonymous().get("/pages/P"), "sections.0.comments", names).last() else "none"
+}
+
+test "joining an unsigned line onto a signed one alters it, until it's put back" with scenarios {
+  with_server(() => {
+    Cast { bo, cy, mal, .. } = cy_follows_ann()
+    _ = edit_page(mal, "P", opening + [":I am a fool."])
+    _ = edit_page(bo, "P", opening + [":I am a fool.", bos_reply])
+    _ = edit_page(mal, "P", opening + [":I am a fool. {bos_reply[1..]}"])
+    expect last_shown(["flag", "author", "saved_by"]) == "altered null Mal"
+    expect fields(log_in("Root").get("/admin/edits"), "items", ["kind", "editor", "before.text"])
+      == ["reworded Mal {bos_reply[1..]}"]
+
+    _ = edit_page(mal, "P", opening + [":I am a fool.", bos_reply])
+    expect last_shown(["flag", "author"]) == "null Bo" and inbox_of(cy) == ["Last."]
+  })
+}
+
+test "breaking one's own line so that it ends in another's link forges it" with scenarios {
+  with_server(() => {
+    Cast { cy, mal, .. } = cy_follows_ann()
+    (own, link) = (":I am a fool. [[User:Mal]]", past("[[User talk:Bo|Bo]]", 5))
+    expect counts(edit_page(mal, "P", opening + ["{own} {link}"])) == (1, 0)
+    _ = edit_page(mal, "P", opening + [own, ":{link}"])
+    expect last_shown(["signed_as", "flag", "author"]) == "Bo forged null"
+    expect logged_edits() == ["forged Mal"] and inbox_of(cy) == ["I"]
+  })
+}
