@@ -11,10 +11,6 @@
   So a notice that's posted to five pages in one minute reaches only the first page's subscribers.
 - **Bringing in an existing page.** Whoever first saves it didn't write its comments, so they're
   all flagged. The spec has no exception for administrators, and so there's none here.
-- **Joining lines.** Line breaks aren't changes, so Mal can join an unsigned line onto the signed
-  line below it, or break his own so that it ends in Bo's link, and nothing is flagged or listed.
-  The comment's `text` and `author` stay right until its next edit, but the page's text misleads.
-  Should a change to where a signed line begins be an edit?
 - **Removing words while an older copy exists.** If Mal keeps a copy of Bo's comment, Bo rewrites
   the original, and Mal removes that, it's listed only among the moves. That's also how a comment
   looks when it's corrected on its way to an archive. Should a move need the same words?
@@ -31,7 +27,8 @@
 3. Nobody can put words in my mouth. A comment that someone else signs with my name is flagged, and
    is never presented as my reply.
 4. While I'm subscribed, each truly new comment by someone else reaches my inbox, exactly once.
-5. If someone changes or removes my words, the administrators can see who did it and what I wrote.
+5. If someone changes my words, adds to my signed line or removes my words, the administrators can
+   see who did it and what I wrote.
 6. A save never wipes out another that its editor hasn't seen, and one that was acknowledged is
    never lost.
 7. Only I can see or change my subscriptions and my inbox.
@@ -67,7 +64,10 @@
 - A line that was stored as unsigned before decorated signatures were read stays unsigned, on any
   page, until its text is changed. Nobody knows who saved it. An example is one that ends in
   `[[User:Bo]] --` and a time.
-- Spacing, line breaks and indentation aren't changes to a comment's words.
+- Spacing, line breaks and indentation aren't changes to a comment's words. But one that leaves
+  unsigned words on a line with the comment's own, or changes who signed it, counts as typing those
+  words or that signature. Line breaks that an earlier release had already let through, and that
+  were still on a page, keep the reading that it gave them.
 
 **What counts as an edit, and so isn't new.** Words are alike if about 60% of them are the same,
 with or without the unsigned lines above them that were already there.

@@ -106,7 +106,7 @@ pub fn identify(state: State, left: Leftovers) -> List<CommentId?> {
   // Words that are on record with other lines above them are a copy, however fresh they are.
   var matches = List.filled_by(unknown.size, at => {
     pairing.partners[at].map(suspect => copy suspects[suspect].id)
-      else state.comment_with_words(left.trimmed[at])
+      else state.comment_with_words(left.trimmed[at], unknown[at].signature)
   })
 
   match_copies(edit matches, state, unknown, rivals, moved_into, left.now)

@@ -42,10 +42,13 @@ pub fn Profile.likeness(self, other: Profile) -> Int? {
 fn shared_ends(a: [u8], b: [u8]) -> Int {
   shorter = min(a.size, b.size)
   var head = 0, tail = 0
-  while head < shorter and a[head] == b[head] { head += 1 }
-  while head + tail < shorter and a[a.size - 1 - tail] == b[b.size - 1 - tail] { tail += 1 }
+  while head < shorter and is_same(a[head], b[head]) { head += 1 }
+  while head + tail < shorter and is_same(a[a.size - 1 - tail], b[b.size - 1 - tail]) { tail += 1 }
   percentage(2 * (head + tail), a.size + b.size)
 }
+
+// A line break is as good as a space.
+fn is_same(a: u8, b: u8) -> Bool { a == b or (a.is_space() and b.is_space()) }
 
 // This finds changes that are spread through a longer comment. Short words count for less.
 fn shared_words(one: Profile, other: Profile) -> Int {

@@ -17,3 +17,7 @@ test "likeness is the same both ways, and a text is most like itself" (a: Text, 
   expect Profile(a).likeness(Profile(b)) == Profile(b).likeness(Profile(a))
   expect Profile(a).likeness(Profile(a)) == 100 and (Profile(a).likeness(Profile(b)) else 0) <= 100
 }
+
+test "a line break doesn't hide a correction" {
+  expect Profile("Only\nif cool.").likeness(Profile("Only if cold.")) is not none
+}

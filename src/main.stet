@@ -6,8 +6,8 @@
 //    `State.rules`.
 // 2. A subscription survives a renaming: it names a section's id, which section_matching.stet
 //    and renamings.stet keep.
-// 3. No words are put in anyone's mouth: attribution.stet, forgeries.stet, unsigned_lines.stet,
-//    wordings.stet, `State.rules`, and `CommentIndexes` in state.stet.
+// 3. No words are put in anyone's mouth: attribution.stet, forgeries.stet, layouts.stet,
+//    unsigned_lines.stet, wordings.stet, `State.rules`, and `CommentIndexes` in state.stet.
 // 4. Each new comment arrives once: an inbox is read from rows that never change (inbox.stet), and
 //    future_signatures.stet stops a forgery from lying in wait for it.
 // 5. Edits to others' words are listed: edit_log.stet, edit_rule.stet and `State.rules`.

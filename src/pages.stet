@@ -6,6 +6,7 @@ import unicode
 import server/http { Anyone, Request, Response, SignedIn, WithSlashes }
 import server/verbs { Verbs }
 import ./attribution { Quote }
+import ./layouts
 import ./overlooked
 import ./saving
 import ./state { CommentId, database, Person, SectionId }
@@ -96,12 +97,13 @@ fn save(caller: SignedIn<Text>, request: Request, title: WithSlashes, form: Save
   }
 
   error.check(is_valid_title(title.text), "that isn't a valid title", code: "bad_title")
-  outline = database.read(request, state => Frozen.of(overlooked.parse(state, form.text)))
+  parsed = database.read(request, state => Frozen.of(overlooked.parse(state, form.text)))
   database.write(request, caller, (state, tx) => {
     claim if succeeds { saving.save returned _ }
 
     member = tx.members.get(tx.user_id) else panic("a member is never removed")
     saver = Person { id: tx.user_id, name: member.name }
+    outline = layouts.tell_apart(state, parsed)
     draft = saving.Draft {
       title: title.text,
       base_revision: form.base_revision,

@@ -1,5 +1,6 @@
 // Helpers that write and save pages for tests.
 import server/saved_state { Tx }
+import ./layouts
 import ./overlooked
 import ./saving
 import ./state { CommentId, Page, Person, SectionId, State }
@@ -22,7 +23,7 @@ pub fn Wiki.new(minute: Int = 24 * 60) -> Wiki {
 // Saves these lines as the page, and returns the new comments.
 pub fn Wiki.save(edit self, editor: Str, title: Str, lines: [Text]) -> List<CommentId> {
   text = lines.join("\n")
-  @save_as(editor, title, text, overlooked.parse(@state, text))
+  @save_as(editor, title, text, layouts.tell_apart(@state, overlooked.parse(@state, text)))
 }
 
 // Saves a text as if it parsed as this outline, as it may have for an earlier release.

@@ -17,7 +17,7 @@ import ./unsigned_lines { Strays }
 import ./wikitext { Outline }
 import ./wordings
 
-// `outline` is what `text` parses as.
+// `outline` is what `text` parses as, once layouts.stet has told its texts apart.
 pub data Draft { title: Str, base_revision: Int, text: Str, outline: read Outline }
 
 // Returns the comments that are truly new.

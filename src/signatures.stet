@@ -19,6 +19,9 @@ pub fn name_key(name: Str) -> Text { name.lower_ascii() }
 
 pub fn Signature.key(self) -> (Text, Moment) { (name_key(@name), @at) }
 
+// The name, less what respacing a link could change in it.
+pub fn Signature.signer(self) -> Text { name_key(@name).words().list().join(" ") }
+
 // Whether a member with this name could sign in both forms.
 pub fn can_sign(name: Str) -> Bool {
   not name.chars.any(c => c is '[' | ']' | '|') and plain_name(name) == name

@@ -127,6 +127,7 @@ pub fn Wording.signature_key(self) -> (Text, Moment)? {
 pub data WordingIndexes {
   signature: store.Index<(Text, Moment)>,
   words: store.Index<(Fingerprint, CommentId)>,
+  signed_words: store.Index<(Fingerprint, Text, CommentId)>,  // with the signer
 }
 
 pub WordingIndexes is store.Indexes<(Fingerprint, CommentId), Wording> {
@@ -135,8 +136,10 @@ pub WordingIndexes is store.Indexes<(Fingerprint, CommentId), Wording> {
       @signature.has(key) == ((old self).signature.has(key) or wording.signature_key() == key)
     }
 
-    if wording.signature_key() is some(key) { @signature.add(key) }
-    @words.add((wikitext.fingerprint_of(wording.text), row_key.1))
+    (words, signature) = (wikitext.fingerprint_of(wording.text), wikitext.split(wording.text).1)
+    if wording.share is not :surplus { @signature.add(signature.key()) }
+    @words.add((words, row_key.1))
+    @signed_words.add((words, signature.signer(), row_key.1))
   }
 }
 
@@ -228,8 +231,9 @@ pub type State {
   pub traces: store.Table<CommentId, Trace> = store.Table(),
   pub sections: store.Table<SectionId, Section, store.InMemory, SectionIndexes> = store.Table(),
   pub edits: store.Table<Text, Edit, store.InMemory, EditIndexes> = store.Table(),
-  pub usage: store.Table<Text, Usage> = store.Table(),             // by member
-  pub overlooked: store.Table<Fingerprint, Bool> = store.Table(),  // a set of lines
+  pub usage: store.Table<Text, Usage> = store.Table(),                     // by member
+  pub overlooked: store.Table<Fingerprint, Bool> = store.Table(),          // a set of lines
+  pub overlooked_layouts: store.Table<Fingerprint, Bool> = store.Table(),  // see upgrade.stet
   // by member
   pub subscriptions: store.Table<(Text, SectionId), Private<Subscription>> = store.Table(),
   pub is_upgraded: Bool = false,  // by upgrade.stet
@@ -255,9 +259,10 @@ pub fn State.section(self, id: Str) -> Section {
   @sections.get(id) else panic("a section is never removed")
 }
 
-// A comment that has had these words, whatever stood above them.
-pub fn State.comment_with_words(self, text: Str) -> CommentId? {
-  rows = @wordings.all_by(it => it.words).under(wikitext.fingerprint_of(text))
+// A comment that has had these words, read with this signature, whatever stood above them.
+pub fn State.comment_with_words(self, text: Str, signature: Signature) -> CommentId? {
+  words = wikitext.fingerprint_of(text)
+  rows = @wordings.all_by(it => it.signed_words).under((words, signature.signer()))
   rows.limit(1).keys().first()?.1
 }
 
@@ -330,6 +335,7 @@ pub State is saved_state.Stored {
       edits,
       usage: _,
       overlooked: _,
+      overlooked_layouts: _,
       subscriptions,
       is_upgraded: _,
     } = after

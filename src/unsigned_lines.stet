@@ -88,6 +88,7 @@ fn lines_above(state: State, signature: (Text, Moment), wanted: Set<Text>) -> Li
 pub fn Strays.trim(self, written: wikitext.Comment) -> wikitext.Comment {
   claim result.fingerprint == written.fingerprint
 
+  if as_on_record(written) is some((_, text)) { return wikitext.Comment { ..written, text } }
   on_record = @above.get(written.signature.key()) else return written
   (_, text) = split_off(written.text, line => {
     max(@displaced(line), if on_record.has(line) { 1 } else { 0 })
@@ -100,6 +101,7 @@ pub fn Strays.trim(self, written: wikitext.Comment) -> wikitext.Comment {
 pub fn split_new(written: wikitext.Comment, strays: Strays) -> (Text, Text) {
   claim result.0 + result.1 == written.text
 
+  if as_on_record(written) is some(parts) { return parts }
   is_late = strays.is_late_signature(written.text)
   split_off(written.text, line => if is_late { 0 } else { strays.displaced(line) })
 }
@@ -115,6 +117,7 @@ pub fn split_known(
 ) -> (Text, Text) {
   claim result.0 + result.1 == written.text
 
+  if as_on_record(written) is some(parts) { return parts }
   signature = written.signature.key()
   (last_above, last_own) = (line_set(last.above), line_set(wikitext.words(last.text)))
   split_off(written.text, line => {
@@ -123,6 +126,14 @@ pub fn split_known(
     if last_above.has(line) or was_above { return max(strays.displaced(line), 1) }
     if is_author and not last_own.has(line) { strays.displaced(line) } else { none }
   })
+}
+
+// Unsigned lines that have only been broken in other places are still nobody's.
+fn as_on_record(written: wikitext.Comment) -> (Text, Text)? {
+  claim if result is some((above, own)) { above + own == written.text }
+
+  if written.known_above == 0 { return none }
+  (written.text[..written.known_above], written.text[written.known_above..])
 }
 
 // Someone who forgot to sign comes back, and adds just the signature.

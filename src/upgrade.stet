@@ -1,6 +1,9 @@
 // Works out, once, what an earlier release didn't record.
 import server/rules
+import ./layouts
+import ./overlooked
 import ./state { database, Section, SectionId, State }
+import ./wikitext { Fingerprint }
 
 const rows_per_change = 10_000
 
@@ -10,6 +13,12 @@ pub fn run() {
   for batch in misplaced_originals(database.state()).chunks(rows_per_change) {
     database.change(rules.no_caller(), (state, _) => {
       for (id, original) in batch { state.sections.put(id, original) }
+    })
+  }
+
+  for batch in overlooked_layouts(database.state()).chunks(rows_per_change) {
+    database.change(rules.no_caller(), (state, _) => {
+      for layout in batch { state.overlooked_layouts.put(layout, true) }
     })
   }
 
@@ -28,6 +37,20 @@ fn misplaced_originals(state: State) -> List<(SectionId, Section)> {
       original = state.section_on(title, id) else continue
       if title != last.page { found.push((id, original)) }
       break
+    }
+  }
+
+  found
+}
+
+// Line breaks were never an edit, so nobody knows who moved those that are on a page already. They
+// keep their reading, or the next person to save one would become its author or its forger.
+fn overlooked_layouts(state: State) -> List<Fingerprint> {
+  var found = List<Fingerprint>()
+  for row in state.pages.all() {
+    parsed = overlooked.parse(state, row.value().text)
+    for at, comment in layouts.tell_apart(state, parsed).comments {
+      if comment.fingerprint != parsed.comments[at].fingerprint { found.push(comment.fingerprint) }
     }
   }
 

@@ -19,3 +19,21 @@ test "a copy that an earlier release stored isn't taken for the original" {
   _ = wiki.save("Ann", "Archive", [tea, question, answer])
   expect wiki.section_ids("Sandbox") != [id] and wiki.section_ids("Archive") == [id]
 }
+
+test "a line break that was moved under an earlier release isn't the next editor's doing" {
+  var wiki = discussion()
+  (stray, link) = (":I am a fool.", signed("[[User talk:Bo]]", 5))
+  (own, reply) = (":I resign. [[User:Mal]]", ":Last. {signed("Bo", 6)}")
+  start: List<Text> = [tea, question, "{own} {link}", stray]
+  _ = wiki.save("Mal", "Talk", start)
+  _ = wiki.save("Bo", "Talk", start + [reply])
+  moved = [tea, question, own, ":{link}", "{stray} {reply[1..]}"].join("\n")
+  _ = wiki.save_as("Mal", "Talk", moved, wikitext.parse(moved))
+  for layout in overlooked_layouts(wiki.state) { wiki.state.overlooked_layouts.put(layout, true) }
+
+  (comments, editor) = (wiki.page("Talk").comments, each("Bo", "Cy"))
+  entries = wiki.state.edits.size()
+  expect wiki.save(editor, "Talk", [moved]) == [] and wiki.page("Talk").comments == comments
+  expect wiki.state.edits.size() == entries
+  expect wiki.save(editor, "Archive", [moved]) == [] and wiki.page("Archive").comments == comments
+}

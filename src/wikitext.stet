@@ -22,7 +22,8 @@ pub data Comment {
   signature: Signature,
   text: Text,
   fingerprint: Fingerprint,
-  place: Fingerprint,  // that of the comment which it answers, or else of its heading
+  place: Fingerprint,     // that of the comment which it answers, or else of its heading
+  known_above: Size = 0,  // how much of `text` layouts.stet has found to be nobody's
 }
 
 // Splits a comment's text into its words and its signature.
@@ -35,7 +36,8 @@ pub fn split(text: Str) -> (Str, Signature) {
 
 pub fn words(text: Str) -> Str { split(text).0 }
 
-// Two texts have the same fingerprint if they differ only in spacing and line breaks.
+// Two texts have the same fingerprint if they differ only in spacing and line breaks, unless
+// layouts.stet tells them apart.
 pub type Fingerprint = [u8; 32]
 
 pub fn fingerprint_of(text: Str) -> Fingerprint { sha256.sha256(single_spaced(text)) }

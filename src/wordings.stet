@@ -61,8 +61,8 @@ fn beyond_allowance(
 ) -> Share {
   claim succeeds or fails error.Error { status: 422, .. }
 
-  original =
-    state.comment_with_words(wording.text) else state.comment_with_words(strays.trim(written).text)
+  original = state.comment_with_words(wording.text, written.signature)
+    else state.comment_with_words(strays.trim(written).text, written.signature)
   if original is none { fail allowance.refusal() }
   :surplus
 }
