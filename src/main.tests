@@ -564,3 +564,16 @@ test "breaking one's own line so that it ends in another's link forges it" with 
     expect logged_edits() == ["forged Mal"] and inbox_of(cy) == ["I"]
   })
 }
+
+test "a removal isn't a move because another page has the comment in unlike words" with scenarios {
+  with_server(() => {
+    Cast { bo, mal, .. } = cy_follows_ann()
+    rewritten = "First, as the source that Mal gave is false. {past("Bo", 5)}"
+    _ = edit_page(bo, "P", opening + [bos_reply])
+    _ = edit_page(mal, "Sandbox", [bos_reply])
+    _ = edit_page(bo, "P", opening + [":{rewritten}"])
+    _ = edit_page(mal, "P", opening)
+    expect fields(log_in("Root").get("/admin/edits"), "items", ["kind", "editor", "before.text"])
+      == ["removed Mal {rewritten}"]
+  })
+}
