@@ -99,3 +99,38 @@ test "a mover is listed as rewording just when they change the words, whatever c
     expect log_of(wiki).count(entry => entry == "Cy reworded Bo") == corrections
   }
 }
+
+table Revision | line: Text | gist: Int {
+  as_first     | answer     | 0
+  corrected    | altered    | 0
+  rewritten    | ":Never, as Mal's source is false. {signed("Bo", 1)}" | 1
+  added_to     | ":Mal made that source up, and I can show that he did.\n{answer}" | 2
+}
+
+// What Mal does on one of two sandboxes, once Bo has revised his answer.
+data Shuffle { sandbox: Bool, pastes: Bool }
+type Shuffles = List<Shuffle> where it.size <= 3
+
+test "words that leave a page are listed as an edit, unless like words are on another" (
+  revision: Revision,
+  before: Shuffles,
+  after: Shuffles,
+) {
+  var wiki = discussion()
+  _ = wiki.save("Mal", "Sandbox true", [answer])
+  _ = wiki.save("Bo", "Talk", [tea, question, revision.line])
+  lost = wiki.page("Talk").comments[1].fingerprint
+  for at, shuffles in [before, after] {
+    if at == 1 { _ = wiki.save("Mal", "Talk", [tea, question]) }
+    for step in shuffles {
+      _ = wiki.save("Mal", "Sandbox {step.sandbox}", if step.pastes { [answer] } else { [] })
+    }
+  }
+
+  entries = wiki.state.edits.all().values().filter(entry => entry.before == lost)
+  if revision.gist != 0 {
+    expect entries.any(entry => not entry.kind.is_move and entry.editor.name == "Mal")
+  } else if before.is_empty() {
+    expect entries.any(entry => entry.page == "Talk" and entry.kind is :moved)
+  }
+}
