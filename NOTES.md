@@ -11,9 +11,6 @@
   So a notice that's posted to five pages in one minute reaches only the first page's subscribers.
 - **Bringing in an existing page.** Whoever first saves it didn't write its comments, so they're
   all flagged. The spec has no exception for administrators, and so there's none here.
-- **Removing words while an older copy exists.** If Mal keeps a copy of Bo's comment, Bo rewrites
-  the original, and Mal removes that, it's listed only among the moves. That's also how a comment
-  looks when it's corrected on its way to an archive. Should a move need the same words?
 - **Names that look alike.** `Bo` and the Cyrillic `Во` can both join, and each is the `author` of
   their own comments. Should sign-up refuse the second?
 - **A name with no letters.** Sign-up allows `★`, `·` and `&nbsp;`, so in `[[User:Bo]] ★` the signer
@@ -114,8 +111,10 @@ with or without the unsigned lines above them that were already there.
 - Authors' changes to their own comments aren't listed, nor are moves within a page.
 - A pasted comment is also listed as reworded, unless it has the words that some page has for it,
   that it was last saved with, or that were last cut by this editor or from this page.
-- A removal is a move if the comment is also on another page, or if the next thing that happens to
-  it is that the same editor pastes it on another page.
+- A removal is a move if the comment is also on another page in like words. Only 20 of its other
+  wordings are weighed, and one that has just its last lines isn't like it.
+- It's also a move if the next thing that happens to it is that the same editor pastes it on another
+  page, in like words or in ones that are listed as rewording it.
 
 **Limits**
 - A title has 1 to 255 bytes, and its case counts. A page has up to 2 MiB (400 if it has more),

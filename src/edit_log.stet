@@ -1,6 +1,7 @@
 // Records what a save did to comments that aren't its saver's.
 import server/saved_state { Tx }
 import ./edit_rule { has_words, is_anothers, is_as_found, is_elsewhere, logs_gain, logs_loss }
+import ./moves
 import ./pairing { Pairing }
 import ./state { CommentId, Edit, EditKind, Page, Person, Standing, State }
 import ./wikitext { Fingerprint }
@@ -48,7 +49,7 @@ pub fn record(
 
     comment = state.comment(change.comment)
     if not comment.is_forged() and comment.saver.id == editor.id { continue }
-    if change.kind is :pasted { settle_removal(edit state, change.comment, editor, title) }
+    if change.kind is :pasted { settle_removal(edit state, change, editor, title) }
     id = tx.new_id()
     spec entries = entries.with_entry(at, id)
     state.edits.insert(id, Edit {
@@ -157,7 +158,8 @@ fn compare(
 
     partner = pairing.partners[at]
     if partner is none { changes.push(Change { kind: :pasted, comment, after }) }
-    before = partner.map(was => earlier[was].fingerprint) else source_of(state, editor, title, now)
+    before = partner.map(was => earlier[was].fingerprint)
+      else source_of(state, editor, title, comment, after)
     if before != after
         and not have_same_words(
           state.wording(before, comment).text,
@@ -167,6 +169,7 @@ fn compare(
     }
   }
 
+  kept = kept_elsewhere(state, title, earlier, pairing)
   for at, was in earlier {
     invariant every done, other in earlier {
       if done < at or pairing.partners.has(some(done)) {
@@ -178,6 +181,7 @@ fn compare(
 
     if pairing.is_taken(at) { continue }
     is_move = state.pages_with_comment(was.id).any(other => other != title)
+      and kept.has((was.id, was.fingerprint))
     kind: EditKind = if is_move { :moved } else { :removed }
     changes.push(Change { kind, comment: was.id, before: was.fingerprint })
   }
@@ -185,24 +189,49 @@ fn compare(
   changes
 }
 
-// The text that a pasted comment was taken from. Its copies may differ, so that's one with the same
-// words if there is one, and otherwise the one that was cut, or else the one that was last seen.
-fn source_of(state: State, editor: Person, title: Str, now: Standing) -> Fingerprint {
-  claim edit_rule.is_source(state, now.id, result)
-
-  last_seen = state.trace(now.id).fingerprint
-  if last_seen == now.fingerprint { return last_seen }
-
-  words = wikitext.fingerprint_of(state.wording(now.fingerprint, now.id).text)
-  for (twin, _) in state.wordings.all_with_key(it => it.words, (words, now.id)).keys() {
-    if twin == last_seen or state.is_wording_on_a_page(twin, now.id) { return twin }
+// Those of the unpaired comments whose words another page has, or words like them.
+fn kept_elsewhere(
+  state: State,
+  title: Str,
+  earlier: [Standing],
+  pairing: Pairing,
+) -> Set<(CommentId, Fingerprint)> {
+  var gone = Map<CommentId, List<Fingerprint>>(), kept = Set<(CommentId, Fingerprint)>()
+  for at, was in earlier {
+    if not pairing.is_taken(at) { gone.get_or_insert(was.id, []).push(was.fingerprint) }
   }
 
-  for row in state.edits.all_with_key(it => it.comment, now.id).reversed() {
+  for id, texts in gone {
+    for text in moves.kept_elsewhere(state, title, id, texts) { kept.add((id, text)) }
+  }
+
+  kept
+}
+
+// The text that a pasted comment was taken from. Its copies may differ, so that's one with the same
+// words if there is one, and otherwise the one that was cut, or else the one that was last seen.
+fn source_of(
+  state: State,
+  editor: Person,
+  title: Str,
+  id: Str,
+  pasted: Fingerprint,
+) -> Fingerprint {
+  claim edit_rule.is_source(state, id, result)
+
+  last_seen = state.trace(id).fingerprint
+  if last_seen == pasted { return last_seen }
+
+  words = wikitext.fingerprint_of(state.wording(pasted, id).text)
+  for (twin, _) in state.wordings.all_with_key(it => it.words, (words, id)).keys() {
+    if twin == last_seen or state.is_wording_on_a_page(twin, id) { return twin }
+  }
+
+  for row in state.edits.all_with_key(it => it.comment, id).reversed() {
     entry = row.value()
     is_cut =
       entry.kind is :removed | :moved and (entry.editor.id == editor.id or entry.page == title)
-    if is_cut and entry.comment == now.id and entry.before is some(cut) { return cut }
+    if is_cut and entry.comment == id and entry.before is some(cut) { return cut }
   }
 
   last_seen
@@ -212,7 +241,7 @@ fn have_same_words(one: Str, other: Str) -> Bool { one.words().list() == other.w
 
 // Archiving takes two saves. If the first took the comment away, it looked like a removal until
 // now.
-fn settle_removal(edit state: State, comment: Str, editor: Person, title: Str) {
+fn settle_removal(edit state: State, paste: Change, editor: Person, title: Str) {
   claim every id: Text {
     state.edits.row(id) == (old state).edits.row(id)
       or ((old state).edits.row(id) is some(was)
@@ -222,12 +251,27 @@ fn settle_removal(edit state: State, comment: Str, editor: Person, title: Str) {
         and state.edits.row(id) == Edit { ..was, kind: :moved })
   }
 
-  [(id, latest)] =
-    state.edits.all_with_key(it => it.comment, comment).reversed().limit(1).to_list() else return
+  [(id, latest)] = state.edits
+      .all_with_key(it => it.comment, paste.comment)
+      .reversed()
+      .limit(1)
+      .to_list()
+    else return
   if latest.kind is :removed
       and latest.editor.id == editor.id
       and latest.page != title
-      and not state.is_on_a_page(comment) {
+      and finishes_move(state, latest, paste, title) {
     state.edits.put(id, Edit { ..latest, kind: :moved })
   }
+}
+
+// The paste has to bring back the words that were cut, or be listed as rewording them, and nobody
+// may have brought them back first.
+fn finishes_move(state: State, removal: Edit, paste: Change, title: Str) -> Bool {
+  (id, some(cut), some(pasted)) = (paste.comment[..], removal.before, paste.after) else return false
+  is_back = state.pages_with_comment(id).has(removal.page)
+    or not moves.kept_elsewhere(state, removal.page, id, [cut]).is_empty()
+  not is_back
+    and (source_of(state, removal.editor, title, id, pasted) == cut
+      or moves.is_kept_in(state, id, cut, pasted))
 }

@@ -134,3 +134,14 @@ test "words that leave a page are listed as an edit, unless like words are on an
     expect entries.any(entry => entry.page == "Talk" and entry.kind is :moved)
   }
 }
+
+test "archiving is still a move while a sandbox has older words, or when a note is added" {
+  var wiki = discussion()
+  _ = wiki.save("Mal", "Sandbox", [answer])
+  _ = wiki.save("Bo", "Talk", [tea, Revision.rewritten.line])
+  if each(true, false) { _ = wiki.save("Cy", "Talk", []) }
+  note = each("", ":(This was moved here from the talk page, where it had been for a long time.)")
+  _ = wiki.save("Cy", "Archive", [tea, note, Revision.rewritten.line])
+  _ = wiki.save("Cy", "Talk", [])
+  expect log_of(wiki).has("Cy moved Bo") and not log_of(wiki).has("Cy removed Bo")
+}

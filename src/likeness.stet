@@ -38,6 +38,12 @@ pub fn Profile.likeness(self, other: Profile) -> Int? {
   if adds_lines(@text, other.text) or adds_lines(other.text, @text) { threshold } else { none }
 }
 
+// The same, except that a text's last lines alone don't keep it, however few they are.
+pub fn Profile.is_kept_in(self, other: Profile) -> Bool {
+  max(shared_ends(@text, other.text), shared_words(self, other)) >= threshold
+    or adds_lines(other.text, @text)
+}
+
 // This finds a single change, even one that leaves no word of a short comment as it was.
 fn shared_ends(a: [u8], b: [u8]) -> Int {
   shorter = min(a.size, b.size)

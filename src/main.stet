@@ -10,7 +10,8 @@
 //    unsigned_lines.stet, wordings.stet, `State.rules`, and `CommentIndexes` in state.stet.
 // 4. Each new comment arrives once: an inbox is read from rows that never change (inbox.stet), and
 //    future_signatures.stet stops a forgery from lying in wait for it.
-// 5. Edits to others' words are listed: edit_log.stet, edit_rule.stet and `State.rules`.
+// 5. Edits to others' words are listed: edit_log.stet, edit_rule.stet, moves.stet and
+//    `State.rules`.
 // 6. No save is lost: `saving.save` checks its base revision in the change that stores it.
 // 7. Subscriptions are private: access.stet, the claim below and `State.rules`.
 // 8. A decorated signature is its signer's alone: signatures.stet reads the name for rules 3 and 4.

@@ -29,7 +29,7 @@ pub data Page {
 
 pub data PageIndexes {
   comment: store.Index<CommentId>,
-  wording: store.Index<(Fingerprint, CommentId)>,
+  wording: store.Index<(CommentId, Fingerprint)>,
   section: store.Index<SectionId>,
   pasted_by: store.Index<(SectionId, Text)>,
 }
@@ -41,14 +41,14 @@ pub PageIndexes is store.Indexes<Text, Page> {
         == ((old self).comment.has(id) or page.comments.any(standing => standing.id == id))
     }
 
-    claim every key: (Fingerprint, CommentId) {
+    claim every key: (CommentId, Fingerprint) {
       @wording.has(key)
         == ((old self).wording.has(key)
-          or page.comments.any(standing => (standing.fingerprint, standing.id) == key))
+          or page.comments.any(standing => (standing.id, standing.fingerprint) == key))
     }
 
     for standing in page.comments { @comment.add(standing.id) }
-    for standing in page.comments { @wording.add((standing.fingerprint, standing.id)) }
+    for standing in page.comments { @wording.add((standing.id, standing.fingerprint)) }
     for standing in page.sections {
       @section.add(standing.id)
       if standing.paste is some(paste) { @pasted_by.add((standing.id, paste.editor)) }
@@ -309,7 +309,7 @@ pub fn State.pages_with_comment(self, id: Str) -> List<Text> {
 pub fn State.is_wording_on_a_page(self, fingerprint: Fingerprint, id: Str) -> Bool {
   claim if result { edit_rule.stands_somewhere(self, id, fingerprint) }
 
-  not @pages.all_with_key(it => it.wording, (fingerprint, id)).limit(1).keys().is_empty()
+  not @pages.all_with_key(it => it.wording, (id, fingerprint)).limit(1).keys().is_empty()
 }
 
 // No comment has ever had this text.
