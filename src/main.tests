@@ -577,3 +577,32 @@ test "a removal isn't a move because another page has the comment in unlike word
       == ["removed Mal {rewritten}"]
   })
 }
+
+test "a signature that ends in an ornament or links to an anchor is its signer's" with scenarios {
+  signature = each(
+    "[[User:Bo]] ★",
+    "( [[User:Bo|Bo]] )",
+    "[[User:Bo|Bo]] &nbsp;",
+    "[[User talk:Bo#top|talk]]",
+  )
+  by_bo = each(true, false)
+  with_server(() => {
+    Cast { bo, cy, mal, .. } = cy_follows_ann()
+    _ = edit_page(if by_bo { bo } else { mal }, "P", opening + [":Last. {past(signature, 5)}"])
+    expect last_shown(["signed_as", "flag"]) == if by_bo { "Bo null" } else { "Bo forged" }
+    expect inbox_of(cy).size == if by_bo { 1 } else { 0 }
+  })
+}
+
+test "a name needs a letter or a digit outside any entity, and has no #" with scenarios {
+  with_server(() => {
+    for name in ["★", "&nbsp;", "Bo#top"] {
+      refused = anonymous().post("/join", credentials(name))
+      expect refused.status() == 400 and refused.text_at("error") == "bad_name"
+    }
+
+    for name in ["José", "田中", "Bo★", "7"] {
+      expect anonymous().post("/join", credentials(name)).status() == 200
+    }
+  })
+}
