@@ -13,7 +13,7 @@ table Space    | prefix: Str              | rank: Int {
 
 type Label = no_label | name(Who) | marked_up(Who) | bracketed | link_to(Who)
 
-data Link { space: Space, who: Who, label: Label }
+data Link { space: Space, who: Who, label: Label, has_anchor: Bool = false }
 
 table Ornament | text: Str {
   space        | " "
@@ -34,7 +34,7 @@ table Ornament | text: Str {
 type Part = link(Link) | ornament(Ornament)
 
 // What comes last. Of these, only `plain_name` leaves a word that could be a member's name.
-type Ending = link(Link) | tag | dash | plain_name(Who)
+type Ending = link(Link) | tag | dash | ornament(Ornament) | plain_name(Who)
 
 table Prose | text: Str {
   simple    | "Last."
@@ -53,7 +53,7 @@ fn Link.text(self) -> Text {
     :link_to(who) => "|[[User:{who.name}|{who.name}]]"
   }
 
-  "[[{@space.prefix}{@who.name}{label}]]"
+  "[[{@space.prefix}{@who.name}{if @has_anchor { "#mal" } else { "" }}{label}]]"
 }
 
 // Returns a signature without its time, and whom it names, if anyone.
@@ -76,6 +76,7 @@ fn draw(parts: [Part], ending: Ending) -> (Text, Who?) {
     }
     :tag => text.add(" </b>")
     :dash => text.add(" --")
+    :ornament(ornament) => text.add(" {ornament.text}")
     :plain_name(who) => return ("{text} {who.name}", who)
   }
 
