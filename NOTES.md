@@ -13,9 +13,6 @@
   all flagged. The spec has no exception for administrators, and so there's none here.
 - **Names that look alike.** `Bo` and the Cyrillic `Во` can both join, and each is the `author` of
   their own comments. Should sign-up refuse the second?
-- **A name with no letters.** Sign-up allows `★`, `·` and `&nbsp;`, so in `[[User:Bo]] ★` the signer
-  is `★`. That flags Bo's reply, and a member named `★` could save it unflagged, though under their
-  own name. Should a plain name need a letter or a digit?
 
 ## What must always hold
 
@@ -37,9 +34,11 @@
 ## Other rules
 
 **Names and signatures**
-- A name is one word of up to 64 bytes, with no square brackets, bars, slashes, long dashes or
-  invisible characters. It doesn't begin with a hyphen, and isn't `.` or `..`. An account can't be
-  renamed or deleted.
+- A name is one word of up to 64 bytes, with no square brackets, bars, slashes, long dashes, `#`
+  or invisible characters. It has a letter or a digit outside any entity, and doesn't begin with a
+  hyphen. An account can't be renamed or deleted.
+- A member who joined with a `#`, or with no letter or digit, can still log in and sign with a plain
+  name. But just after a link to someone else, as in `[[User:Bo]] ★`, a name like `★` is decoration.
 - A signature's name is compared without regard to ASCII case. A plain name may follow a dash, as in
   `--Ann`.
 - In a signature, a tag begins with `<` and a letter, `/` or `!`, and has no angle brackets inside.
@@ -83,7 +82,7 @@ with or without the unsigned lines above them that were already there.
 - A forged comment stays flagged, whoever edits or moves it. New words under its signature that are
   like any that it has had are that comment, on any page, unless they're also like the real comment
   that they'd be an edit of. If its supposed signer writes unlike words, they're a new comment.
-- That includes an honest comment that was flagged before decorated signatures were read. It's
+- That includes an honest comment that was flagged because an earlier release misread its decoration. It's
   recognized by the name that its signature gives now, but a wording keeps its `signed_as`. To have
   it announced, its author can sign it again with a new time.
 - If someone else has changed a comment's time, its author's unlike words with that time are a new

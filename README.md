@@ -41,11 +41,13 @@ It answers the nearest comment above it in its section that's indented less. NOT
 
 ### Who signed it
 
-1. If the plain word before the time could be a member's name, that's the signer.
+1. If the plain word before the time could be a member's name, that's the signer. A name has a letter
+   or a digit outside any entity, and no `#`.
 2. Otherwise, take the stretch just before the time that has only `[[links]]`, `<tags>`, entities
    such as `&nbsp;`, and characters that are neither letters nor digits. The signer is the target of
    its last `User:` link, or, if it has none, of its last `User talk:` link. Those two prefixes may
-   be in any ASCII case, with `_` for the space. A label never counts.
+   be in any ASCII case, with `_` for the space. A label never counts. The name ends at a `#`, unless
+   it begins with one.
 3. If that stretch has no such link, or the name in it is empty or over 255 bytes, the line is read
    as if it had no decoration. That usually makes its last word the name, and so gets it flagged. A
    name that's empty or over 255 bytes leaves the line unsigned.
@@ -54,15 +56,16 @@ So these are Bo's:
 
     <b>[[User:Bo|Bo]]</b>&nbsp;<sup>[[User talk:Bo|talk]]</sup> 09:05, 7 January 2027 (UTC)
     As [[User:Ann|Ann]] says. [[User talk:Bo|Bo]] 09:05, 7 January 2027 (UTC)
+    [[User talk:Bo#top|talk]] ★ 09:05, 7 January 2027 (UTC)
 
 The rule can't suit every signature. Each of these is flagged when Bo saves it:
 
 | Before the time | Why it isn't read as Bo |
 |-|-|
-| `[[User:Bo]] ★` | `★` could be a member's name, and so could `)`, `'''` or `&nbsp;` after a space |
+| `[[User:Bo]] <br>` | `<br>` has letters, and so could be a member's name |
 | `[[User:Bo]] <sup>(he)</sup>` | Letters outside a link or a tag end the stretch |
 | `<b>Bo</b>`, `[[Special:Contributions/Bo]]`, `[[:en:User:Bo]]` | There's no `User:` or `User talk:` link |
-| `[[User:Bo/Essay]]`, `[[User talk:Bo#top]]` | The whole target is the name |
+| `[[User:Bo/Essay]]` | A subpage is part of the name |
 | `Thanks, [[User:Ann]]. [[User talk:Bo]]` | The mention is in the stretch, and a `User:` link comes first |
 
 Ending with a plain `Bo` always works. The time has to follow a space, and to end the line, so not

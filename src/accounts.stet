@@ -22,7 +22,7 @@ pub fn add_routes(edit router: http.Router<Text>) {
 fn join(_: Anyone<NoLimit>, request: Request) -> Response {
   error.check(
     signatures.can_sign(account.text_in(request, "name")),
-    "a name is one word, with no brackets, bars or long dashes",
+    "a name is one word with a letter or a digit, and no brackets, bars, long dashes or #",
     code: "bad_name",
   )
   members.sign_up_by_name(request, database)

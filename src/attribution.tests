@@ -76,7 +76,12 @@ fn draw(parts: [Part], ending: Ending) -> (Text, Who?) {
     }
     :tag => text.add(" </b>")
     :dash => text.add(" --")
-    :ornament(ornament) => text.add(" {ornament.text}")
+    :ornament(ornament) => {
+      text.add(" {ornament.text}")
+
+      // This tag's last word has letters, and so could be a member's name.
+      if ornament is :opening_tag { text.add(" ★") }
+    }
     :plain_name(who) => return ("{text} {who.name}", who)
   }
 

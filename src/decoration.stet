@@ -40,6 +40,13 @@ pub fn last_piece(text: Str, links: Links) -> (Str, Piece)? {
   last_link(text, links) else last_tag(text) else last_entity(text) else last_symbol(text)
 }
 
+// Whether the text has no letter or digit outside any entity.
+pub fn is_ornament(text: Str) -> Bool {
+  var rest = text
+  while (last_entity(rest) else last_symbol(rest)) is some((before, _)) { rest = before }
+  rest.is_empty()
+}
+
 fn last_link(text: Str, links: Links) -> (Str, Piece)? {
   from text
 

@@ -238,3 +238,14 @@ test "a comment that's signed again is the same one, whatever is done to those a
     expect wiki.save("Bo", "Talk", lines) == [] and wiki.ids("Talk") == ids
   }
 }
+
+test "a comment that was flagged for its ornament keeps its flag, and isn't announced" {
+  var wiki = Wiki()
+  line = ":Only if the cup is cold. {signed("[[User:Bo]] ★", 1)}"
+  var outline = wikitext.parse(line)
+  outline.comments[0].signature.name = "★"
+  ids = wiki.save_as("Bo", "Talk", line, outline)
+  edited = each(line, line.replace("the cup", "the\n:cup"), line.replace("cold", "cool"))
+  expect wiki.save("Bo", "Talk", [edited]) == [] and wiki.ids("Talk") == ids
+  expect wiki.state.comment(ids[0]).is_forged()
+}

@@ -73,7 +73,8 @@ test "nobody joins under a name that can't sign, or that signs as someone else" 
 
 test "a word could be a member's name just when someone can join under it" with scenarios {
   with_server(() => {
-    words = "</b> &nbsp; · ''' ) . .. ... a/b a\\b a]] -a key:a a\u{200b} a\u{a0}b ❤\u{fe0f} राम"
+    words =
+      "a#b &a;b </b> &nbsp; · ''' ) . .. ... a/b a\\b a]] -a key:a a\u{200b} a\u{a0}b ❤\u{fe0f} राम"
     for word in words.words().map(word => copy word) + ["", "é".repeat(32), "a".repeat(65)] {
       has_joined = anonymous().post("/join", credentials(word)).status() == 200
       expect signatures.could_be_member(word) == has_joined
@@ -604,5 +605,13 @@ test "a name needs a letter or a digit outside any entity, and has no #" with sc
     for name in ["José", "田中", "Bo★", "7"] {
       expect anonymous().post("/join", credentials(name)).status() == 200
     }
+  })
+}
+
+// An administrator's name doesn't go through sign-up, so it stands in for an earlier member's.
+test "a member whose name is now refused can still log in, and sign with it" with scenarios {
+  name = each("★", "Bo#top")
+  scenarios.run(main, settings: ["ADMIN_NAME={name}", "ADMIN_PASSWORD=a long password"], () => {
+    expect counts(edit_page(log_in(name), "P", ["Hello. {past(name, 0)}"])) == (1, 0)
   })
 }

@@ -22,9 +22,11 @@ pub fn Signature.key(self) -> (Text, Moment) { (name_key(@name), @at) }
 // The name, less what respacing a link could change in it.
 pub fn Signature.signer(self) -> Text { name_key(@name).words().list().join(" ") }
 
-// Whether a member with this name could sign in both forms.
+// Whether a member with this name could sign in both forms, and not be taken for an ornament.
 pub fn can_sign(name: Str) -> Bool {
-  not name.chars.any(c => c is '[' | ']' | '|') and plain_name(name) == name
+  not name.chars.any(c => c is '[' | ']' | '|' | '#')
+    and plain_name(name) == name
+    and not decoration.is_ornament(name)
 }
 
 // Whether sign-up allows this name. server/members doesn't offer its own part of the rule as a
@@ -111,7 +113,14 @@ fn name_in(target: Str, prefix: Str) -> Str? {
   if target.size < prefix.size { return none }
   start = target.first_bytes(prefix.size)
   if not start.replace("_", " ").equals_no_case_ascii(prefix) { return none }
-  target[start.size..].trim()
+  without_anchor(target[start.size..])
+}
+
+// A name ends at a #. One that begins with it is kept whole, since stored comments have to stay
+// signed.
+fn without_anchor(page: Str) -> Str {
+  name = page.cut('#').0.trim()
+  if name.is_empty() { page.trim() } else { name }
 }
 
 // Drops the part of a signature that comes before its link. Left among the words, it would make all
@@ -142,7 +151,7 @@ fn without_opening(text: Str, signer: Str, links: Links) -> Str {
 // The link has to come just before the time. An earlier one only mentions someone.
 fn split_link(signed: Str) -> (Str, Str)? {
   (words, target) = try last_link(without_talk_link(signed))
-  (words, (try target.strip_prefix("User:")).trim())
+  (words, without_anchor(try target.strip_prefix("User:")))
 }
 
 fn without_talk_link(signed: Str) -> Str {

@@ -27,19 +27,29 @@ fn signer(text: Str) -> Text { split("{text} {nine}")?.1.name else "unsigned" }
 
 test signer {
   // A word that could be a member's name comes first, even if it looks like decoration.
-  "[[User:Ann]] ★"                            => "★"
+  "[[User:Ann]] ★"                            => "Ann"
+  "[[User:Ann]] Bo★"                          => "Bo★"
+  "[[User:Ann]] &a;b"                         => "&a;b"
+  "[[User:Ann]] &a;&b;"                       => "Ann"
   "[[User:Ann]]--Bo"                          => "Bo"
   "[[User:Ann]] ."                            => "Ann"
   "[[User:Ann]] {"★".repeat(22)}"             => "Ann"
   "[[User:Ann]] —"                            => "Ann"
   "[[User:Ann]]{"<b></b>".repeat(40)}"        => "Ann"
 
+  // Those who joined under names that are now refused can still sign with them.
+  "Yes. ★"                                    => "★"
+  "Yes. &nbsp;"                               => "&nbsp;"
+  "Yes. Bo#top"                               => "Bo#top"
+
   // Brackets that make no link or tag are only symbols.
   "<sup>[[[User talk:Ann|talk]]]</sup>"       => "Ann"
   "<[[User:Ann]]>"                            => "Ann"
   "[[User:Ann]] ]]"                           => "Ann"
 
-  // The target is taken whole, and a label never counts.
+  // The target is taken up to any anchor, and a label never counts.
+  "[[User:Ann #top|Ann]]"                     => "Ann"
+  "[[User:#top]]"                             => "#top"
   "<b>[[User: Mary_Ann |Bo]]</b>"             => "Mary_Ann"
   "<b>[[User:Ann/Essay|Ann]]</b>"             => "Ann/Essay"
   "[[User:Ann|[[User:Bo|Bo]]]]"               => "Ann"
