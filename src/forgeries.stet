@@ -87,14 +87,7 @@ spec fn are_disputed(
   written: [wikitext.Comment],
   versions: [Version],
 ) -> Bool {
-  are_true = every version in versions {
-    state.wordings.row(version.key) is some(wording)
-      and wording.signature_key() == signature
-      and version.is_forged == is_forged(state, version.key.1)
-      and profile_in(wording.text) == version.profile
-  }
-
-  are_true and every key: (Fingerprint, CommentId) {
+  are_true(state, signature, versions) and every key: (Fingerprint, CommentId) {
     if state.wordings.row(key) is some(wording)
         and wording.signature_key() == signature
         and is_forged(state, key.1)
@@ -104,7 +97,16 @@ spec fn are_disputed(
   }
 }
 
-// The wordings that have this signature, or none of them if nobody has forged it.
+spec fn are_true(state: State, signature: (Text, Moment), versions: [Version]) -> Bool {
+  every version in versions {
+    state.wordings.row(version.key) is some(wording)
+      and wording.signature_key() == signature
+      and version.is_forged == is_forged(state, version.key.1)
+      and profile_in(wording.text) == version.profile
+  }
+}
+
+// The wordings with this signature that aren't too long to matter, or none if nobody has forged it.
 fn disputed_versions(
   state: State,
   signature: (Text, Moment),
@@ -127,15 +129,38 @@ fn disputed_versions(
 
   if not keys.any(key => state.comment(key.1).is_forged()) { return [] }
   var rivals = List<Str>()
-  for comment in written {
+  for at, comment in written {
+    invariant every done in 0..at {
+      if written[done].signature.at == signature.1 {
+        rivals.has(wikitext.words(written[done].text))
+      }
+    }
+
     if comment.signature.at == signature.1 { rivals.push(wikitext.words(comment.text)) }
   }
 
   var versions = List<Version>()
-  for key in keys {
+  for at, key in keys {
+    invariant are_true(state, signature, versions)
+    invariant every done in 0..at {
+      if any comment in written { resembles(state, comment, keys[done]) } {
+        any version in versions { version.key == keys[done] }
+      }
+    }
+
     wording = state.wording(key.0, key.1)
-    profile = likeness.profile_against(wikitext.words(wording.text), rivals) else continue
+    profile = likeness.profile_against(wikitext.words(wording.text), rivals) else {
+      prove every comment in written { not resembles(state, comment, key) }
+      continue
+    }
+
     versions.push(Version { key, is_forged: state.comment(key.1).is_forged(), profile })
+  }
+
+  prove every key in keys {
+    if any comment in written { resembles(state, comment, key) } {
+      any version in versions { version.key == key }
+    }
   }
 
   versions

@@ -11,6 +11,8 @@ pub type Profile { pub readonly text: Text, words: List<Word>, word_bytes: Int }
 data Word is Ordered { hash: u64, size: Int }
 
 pub fn Profile.new(text: Str) -> Profile {
+  claim result.text == text and result.word_bytes == word_bytes(text)
+
   words = text.words().map(word => Word { hash: fnv.hash_64(word), size: word.size })
   Profile { text, words: words.sorted(), word_bytes: word_bytes(text) }
 }
@@ -33,6 +35,12 @@ pub fn profile_against(text: Str, rivals: [Str]) -> Profile? {
 
 // Returns a percentage that ranks how alike the two are, or none if they aren't.
 pub fn Profile.likeness(self, other: Profile) -> Int? {
+  claim if 0 <= @word_bytes <= @text.size
+      and 3 * @text.size < other.word_bytes <= other.text.size
+      and not adds_lines(other.text, @text) {
+    result is none
+  }
+
   best = max(shared_ends(@text, other.text), shared_words(self, other))
   if best >= threshold { return best }
   if adds_lines(@text, other.text) or adds_lines(other.text, @text) { threshold } else { none }
@@ -46,6 +54,8 @@ pub fn Profile.is_kept_in(self, other: Profile) -> Bool {
 
 // This finds a single change, even one that leaves no word of a short comment as it was.
 fn shared_ends(a: [u8], b: [u8]) -> Int {
+  claim if 3 * a.size < b.size { result < threshold }
+
   shorter = min(a.size, b.size)
   var head = 0, tail = 0
   while head < shorter and is_same(a[head], b[head]) { head += 1 }
@@ -58,6 +68,8 @@ fn is_same(a: u8, b: u8) -> Bool { a == b or (a.is_space() and b.is_space()) }
 
 // This finds changes that are spread through a longer comment. Short words count for less.
 fn shared_words(one: Profile, other: Profile) -> Int {
+  claim if 0 <= 3 * one.word_bytes < other.word_bytes { result == 0 }
+
   // A long text isn't read through for each short one that can't be like it.
   total = one.word_bytes + other.word_bytes
   if percentage(2 * min(one.word_bytes, other.word_bytes), total) < threshold { return 0 }
