@@ -53,7 +53,7 @@ def save(token, title, text, expected=200):
 
 
 def signed(name, minute):
-    at = time.gmtime(1_800_000_000 + 60 * minute)
+    at = time.gmtime(1_700_000_000 + 60 * minute)
     return f"{name} {time.strftime('%H:%M, %d %B %Y', at)} (UTC)"
 
 
@@ -91,6 +91,7 @@ def plant(forger, prefix, page):
 def reply_to_planted_signatures(bo):
     shapes = {
         "Long": lambda key, name: f"{key} {'a b c d ' * 250_000}{name}",
+        "Ornate": lambda key, name: f"{key} [[User talk:Bo]]{'[[a]]' * 400_000}</b>{name[2:]}",
         "Short": lambda key, name: "".join(f"{key}.{n} {name}\n" for n in range(400)),
     }
     for minute, (shape, page) in enumerate(shapes.items()):
