@@ -89,22 +89,26 @@ fn last_word(text: Str) -> (Str, Str) {
 
 fn split_decorated(signed: Str) -> (Str, Str)? {
   links = Links(signed)
-  (before, name) =
-    try (last_link_to("User:", signed, links) else last_link_to("User talk:", signed, links))
+  (before, name) = try signers_link(signed, links)
   (without_opening(before, name, links), name)
 }
 
-// Finds the last link with this prefix in the decoration that ends the text, and returns what comes
-// before it, and whom it names.
-fn last_link_to(prefix: Str, text: Str, links: Links) -> (Str, Str)? {
+// Finds the last "User:" link in the decoration that ends the text, or else the last "User talk:"
+// link, and returns what comes before it, and whom it names.
+fn signers_link(text: Str, links: Links) -> (Str, Str)? {
   from text
 
-  var rest = text
-  loop {
-    (before, piece) = try decoration.last_piece(rest, links)
-    if piece is :link(target) and name_in(target, prefix) is some(name) { return (before, name) }
+  var rest = text, talk: (Str, Str)? = none
+  while decoration.last_piece(rest, links) is some((before, piece)) {
+    if piece is :link(target) {
+      if name_in(target, "User:") is some(name) { return (before, name) }
+      if talk is none and name_in(target, "User talk:") is some(name) { talk = (before, name) }
+    }
+
     rest = before
   }
+
+  talk
 }
 
 fn name_in(target: Str, prefix: Str) -> Str? {
