@@ -2,17 +2,7 @@
 
 ## Open questions
 
-- **Does a reply reach someone who hasn't subscribed?** The spec says that subscribers get replies,
-  so for now nobody else does, not even the author of the comment that's answered. A subscriber
-  gets every new comment in the section, and is told which of them answer their own.
-- **The same words under the same signature, in two saves.** If Ann saves "Done." twice within one
-  minute, the second can't be told from the first half of a move. The spec says that a move is
-  never announced, so it counts as a copy. Within one save, each "Done." is a comment of its own.
-  So a notice that's posted to five pages in one minute reaches only the first page's subscribers.
-- **Bringing in an existing page.** Whoever first saves it didn't write its comments, so they're
-  all flagged. The spec has no exception for administrators, and so there's none here.
-- **Names that look alike.** `Bo` and the Cyrillic `Во` can both join, and each is the `author` of
-  their own comments. Should sign-up refuse the second?
+There are none. README.md gives the limits that the owner has settled on.
 
 ## What must always hold
 
@@ -71,7 +61,8 @@ with or without the unsigned lines above them that were already there.
 - Any text with the signature of a comment that leaves the page in the same save.
 - Words that are alike, in the same place and under the same name, with a new time. A section's
   first comment keeps its place when the section is renamed, if that stays next to the same section
-  above or below it. So a notice that's replaced by one just like it, from the same person, is an edit.
+  above or below it. So a notice that's replaced by one just like it, from the same person, is an
+  edit.
 - Words that are alike, with the signature of a comment that's on another page or on none. If it's
   on none, the same place is enough. A place is the parent comment, or else the heading. A parent
   that was edited since the comment left, or is itself signed again, is a different place.
@@ -82,9 +73,9 @@ with or without the unsigned lines above them that were already there.
 - A forged comment stays flagged, whoever edits or moves it. New words under its signature that are
   like any that it has had are that comment, on any page, unless they're also like the real comment
   that they'd be an edit of. If its supposed signer writes unlike words, they're a new comment.
-- That includes an honest comment that was flagged because an earlier release misread its decoration. It's
-  recognized by the name that its signature gives now, but a wording keeps its `signed_as`. To have
-  it announced, its author can sign it again with a new time.
+- That includes an honest comment that was flagged because an earlier release misread its
+  decoration. It's recognized by the name that its signature gives now, but a wording keeps its
+  `signed_as`. To have it announced, its author can sign it again with a new time.
 - If someone else has changed a comment's time, its author's unlike words with that time are a new
   comment.
 - An author who edits their altered comment makes all of its words their own again.
@@ -126,6 +117,8 @@ with or without the unsigned lines above them that were already there.
   and everyone else together may save as much again (422). That's two of the fullest pages, or eight
   of the longest. Each new text counts, with the unsigned lines above it, and an earlier release's
   count as everyone else's. Words that are on record can always be kept, moved, restored or removed.
+  Where an earlier release let far more pile up, a reply nearly as long as those forgeries may get
+  413.
 - A comment is shown as it was first spaced. A page's comments may have had up to 2 MiB more
   spacing than they have on it (422).
 - A member's saves may add about 100 MB in a UTC day (429).

@@ -10,7 +10,8 @@ list of edits to other people's words.
     ADMIN_NAME=Root ADMIN_PASSWORD='a long secret' tmp/main
 
 It listens on 127.0.0.1:8080 and keeps its data in data/, unless HOST, PORT and DATA say otherwise.
-To add another administrator, start it with another ADMIN_NAME.
+To add another administrator, start it with another ADMIN_NAME. The first start upgrades an earlier
+release's data, which that release then refuses, so take a backup if you may want to go back.
 
 Here Ann asks a question and subscribes to it, and Bo renames the section as he answers:
 
@@ -97,6 +98,15 @@ now, and `reply_to` is the one that it answered when it was first saved.
 
 ## Limits
 
+- Only subscribers are told of a reply, and not the author of the comment that it answers. They get
+  every new comment in the section, and are told which of them answer their own.
+- The same words under the same signature, in a later save, are a copy. So a notice that's posted to
+  five pages in one minute reaches only the first page's subscribers. Within one save, each "Done."
+  is a comment of its own.
+- An imported page's comments are all flagged, since whoever first saves it didn't write them. That
+  goes for administrators too.
+- Names that look alike, such as `Bo` and the Cyrillic `Во`, may both join, and each is the `author`
+  of their own comments.
 - Nobody can sign for someone else at a time over five minutes ahead of the server's clock (422).
   Within those five minutes, keeping a forgery flagged comes before announcing a reply. If Mal signs
   "Support." as Bo at 09:05, and Bo then writes "I support." with that very time, Bo's is flagged
@@ -110,8 +120,8 @@ indexes, and those about what gets stored don't cover rows that an earlier relea
 **Proved**
 - A save puts the text of each of its comments on record, and the record never changes. A text
   that's on record, from any page, is taken as a comment that has had it, and never as a new one.
-  Telling that two texts are the same, and recognizing a real comment that's edited as it's moved,
-  are only tested.
+  Telling that two texts are the same, which line breaks make them differ, and recognizing a real
+  comment that's edited as it's moved, are only tested.
 - A comment, and each wording of it, is recorded with the account and the name of whoever really
   saved those words. It's flagged as forged exactly when the name in its first signature isn't its
   first saver's. A flagged comment has no author, and an author is always a saver of the words
@@ -120,29 +130,37 @@ indexes, and those about what gets stored don't cover rows that an earlier relea
   it, and picking the wording to show are only tested.
 - A forgery that's edited stays flagged, whoever saves it and on whichever page, so long as it keeps
   its signature and its words are like any that it has had. The exception is words that are also
-  like a real comment with that signature, which may count as an edit of that one. Which words are
-  alike, and seeing past unsigned lines above them, are only tested.
+  like a real comment with that signature, which may count as an edit of that one. Nor does it cover
+  words that are only like a copy that was saved after its signature's allowance was full. Which
+  words are alike, and seeing past unsigned lines above them, are only tested.
 - No forgery reaches an inbox, and an answer to one is never a reply to the person it names. An
   inbox has none of its owner's comments, and no part of the list has a comment twice. Which of the
   other comments arrive, and that any do, is only tested.
 - Whenever someone else's words leave a page, the administrators get an entry for those words, which
-  is entered as a move only if another page has the comment, though perhaps in other words. They
-  also get one for each forgery, and for words that arrive on a page, unless those are the comment's
-  latest, are on a page already, or were once cut from one. An entry names the account that made the
-  save, and is never deleted. It can only change from a removal to a move, by that same editor's
-  save. Other entries, that nobody is listed for what they didn't do, leaving out an author's own
-  edits, and listing the entries are only tested.
+  is entered as a move only if another page has the comment. They also get one for each forgery, and
+  for words that arrive on a page, unless those are the comment's latest, are on a page already, or
+  were once cut from one. An entry names the account that made the save, and is never deleted. It
+  can only change from a removal to a move, by that same editor's save. That a move's words are like
+  those removed, other entries, that nobody is listed for what they didn't do, leaving out an
+  author's own edits, and listing the entries are only tested.
 - Only a member can change their subscriptions, and a subscription's row can only be opened for its
   member. That nobody can tell that it exists is only tested.
 - A page is never deleted, and its revision goes up by one with each change. A valid `PUT /pages`
   over any revision but the latest gets 409 and changes nothing. Over the latest, it stores the text
-  that was sent and changes no other page, unless it's over a limit. That saving never panics, and
-  that an acknowledged save outlasts a crash, are only tested.
+  that was sent and changes no other page, unless it's over a limit, which includes a signature
+  that's too far ahead. That saving never panics, and that an acknowledged save outlasts a crash,
+  are only tested.
 
 **Only tested**
 - Parsing, finding a comment's parent, and following a section through renames and moves.
+- That a subscription stays with its discussion. Random sessions copy, trim and rename a section on
+  sandboxes while the original is answered, archived and restored.
+- That a line break can't change whose words a comment has, unflagged. Its breaks are drawn at
+  random.
+- That a forgery can't be planted over five minutes ahead, and that what's planted under a signature
+  stays within its limit and doesn't get its signer's reply refused.
 - Who signed a comment. Randomly decorated signatures are saved by their signer and by others.
-- That what was saved before decorated signatures were read keeps its flags, and isn't announced.
+- That what an earlier release saved keeps its flags, and isn't announced.
 - That a subscriber gets each new comment exactly once. Random sessions of replying, forging,
   correcting, renaming, archiving and reverting are compared with a model that knows what each
   editor really did. Others draw the unsigned lines around a comment, what's planted under its
