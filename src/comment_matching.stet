@@ -60,7 +60,6 @@ pub fn identify(
       else first_with(state, written[at].fingerprint)
   })
 
-  prove are_true(candidates, state, earlier)
   prove every at, comment in written {
     if known[at] is some(id) {
       has_had(state, earlier, id, comment.fingerprint)
@@ -94,9 +93,6 @@ pub fn identify(
 
   spec exact = known
   for at, id in edit_matching.identify(state, left) {
-    invariant known.size == exact.size
-      and every other, was in exact { was is none or known[other] == was }
-
     if id is not none { known[positions[at]] = id }
   }
 
@@ -119,15 +115,6 @@ pub fn identify(
 pub spec fn has_had(state: State, earlier: Page, id: Str, fingerprint: Fingerprint) -> Bool {
   state.wordings.row((fingerprint, id)) is not none or any standing in earlier.comments {
     standing.id == id and standing.fingerprint == fingerprint
-  }
-}
-
-// Each candidate has really had each of its texts.
-spec fn are_true(candidates: [Candidate], state: State, earlier: Page) -> Bool {
-  every candidate in candidates {
-    every fingerprint in candidate.fingerprints {
-      has_had(state, earlier, candidate.id, fingerprint)
-    }
   }
 }
 

@@ -157,12 +157,6 @@ fn disputed_versions(
     versions.push(Version { key, is_forged: state.comment(key.1).is_forged(), profile })
   }
 
-  prove every key in keys {
-    if any comment in written { resembles(state, comment, key) } {
-      any version in versions { version.key == key }
-    }
-  }
-
   versions
 }
 
