@@ -79,8 +79,8 @@ fn draw(parts: [Part], ending: Ending) -> (Text, Who?) {
     :ornament(ornament) => {
       text.add(" {ornament.text}")
 
-      // This tag's last word has letters, and so could be a member's name.
-      if ornament is :opening_tag { text.add(" ★") }
+      // These two may leave the tag's `red">` as the last word, which could be a member's name.
+      if ornament is :opening_tag | :space { text.add(" ★") }
     }
     :plain_name(who) => return ("{text} {who.name}", who)
   }

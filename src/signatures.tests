@@ -28,6 +28,7 @@ fn signer(text: Str) -> Text { split("{text} {nine}")?.1.name else "unsigned" }
 test signer {
   // A word that could be a member's name comes first, even if it looks like decoration.
   "[[User:Ann]] ★"                            => "Ann"
+  `[[User:Ann]]<b id="a b">`                  => `b">`
   "[[User:Ann]] Bo★"                          => "Bo★"
   "[[User:Ann]] &a;b"                         => "&a;b"
   "[[User:Ann]] &a;&b;"                       => "Ann"
