@@ -20,6 +20,10 @@ There are none. README.md gives the limits that the owner has settled on.
    reaches subscribers. No decoration lets someone else sign with my name unflagged.
 9. My subscription stays with its discussion, whatever anyone does to a copy of it.
 10. What others have saved under my signature never gets my reply refused.
+11. A comment reaches me once at most, however many reasons it has. No forgery, edit, move,
+    archiving or restoring tells me of anything.
+12. A member whom I've muted reaches me only through my own subscriptions.
+13. Nobody else, even an administrator, can tell what I watch or whom I've muted.
 
 ## Other rules
 
@@ -93,9 +97,24 @@ with or without the unsigned lines above them that were already there.
   from, whichever of the two first loses all that it came with is the copy.
 - A subscription and an inbox give the original's `heading`, or a copy's if the original isn't on a
   page in the subscription's `now_on`.
-- An inbox never has its owner's comments, or any from before they subscribed. It shows a comment
-  as it was first saved, even if that's since been changed or removed. Unsubscribing keeps what has
-  arrived.
+- An inbox never has its owner's comments. It shows a comment as it was first saved, even if that's
+  since been changed or removed.
+- Whether a comment arrives, and `why`, is settled when it's saved. Subscribing, watching, muting or
+  undoing them later changes neither. One that was saved before there were replies, mentions and
+  watches arrives only by subscription.
+- For a watch, the text above a page's first heading is a section, and a forgery counts as a comment
+  above. A new comment that's put at the top of an old section reaches watchers too.
+
+**Mentions**
+- They're read from the text that an inbox shows, which has the signature, and none of the unsigned
+  lines above that were already there.
+- ASCII case doesn't matter in `User:`, `ping`, `reply to` or `nowiki`, and nor do spaces around
+  `ping` or `reply to`.
+- What `<nowiki>` or `<!--` hides is read as if it weren't there, so one can't open inside the other.
+- A link names nobody if another `[[` comes before its name ends. A ping has to be closed. It may be
+  inside another template, but a part that has a template inside it isn't a name.
+- Names that differ only in ASCII case are one name. `mentioned` also lists those who have muted
+  the saver.
 
 **The administrators' lists**
 - Authors' changes to their own comments aren't listed, nor are moves within a page.
@@ -121,7 +140,9 @@ with or without the unsigned lines above them that were already there.
   413.
 - A comment is shown as it was first spaced. A page's comments may have had up to 2 MiB more
   spacing than they have on it (422).
-- A member's saves may add about 100 MB in a UTC day (429).
+- A member's saves may add about 100 MB in a UTC day, counting the record of whom they mention
+  (429).
 - A member may have 5,000 subscriptions, counting ended ones that still have comments in the inbox
   (409).
+- A member may have 5,000 watches and 5,000 mutes (409). Ended ones don't count.
 - `now_on` names at most 20 pages.
