@@ -2,7 +2,7 @@
 import server/http
 import server/private_rows { Private, Reader }
 import server/saved_state { Tx }
-import ./subscription { Subscription }
+import ./toggle { Toggle }
 
 pub check Viewer { reader: Reader }
 
@@ -22,8 +22,8 @@ pub fn writer_for(tx: Tx) -> Viewer {
 pub fn Viewer.id(self) -> Str { @reader.owner }
 
 // Opens a row that was found under the viewer's id.
-pub fn Viewer.open(self, stored: Private<Subscription>) -> Subscription {
+pub fn Viewer.open(self, stored: Private<Toggle>) -> Toggle {
   claim stored.owner == @reader.owner
 
-  stored.read(@reader) else panic("a subscription is kept under its owner's id")
+  stored.read(@reader) else panic("a toggle is kept under its owner's id")
 }

@@ -9,7 +9,7 @@ import ./attribution { Quote }
 import ./paging { Listed, Wanted }
 import ./state { CommentId, database, SectionId, State }
 import ./subscribing
-import ./subscription { Span }
+import ./toggle { Span }
 
 // One part of the list ends early once it has this much text.
 const max_text_bytes = 4 << 20

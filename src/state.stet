@@ -5,7 +5,7 @@ import server/saved_state { Tx }
 import server/store
 import ./edit_rule
 import ./signatures { Signature }
-import ./subscription { Subscription }
+import ./toggle { Toggle }
 import ./wikitext { Fingerprint }
 
 // Later ids sort after earlier ones.
@@ -235,7 +235,7 @@ pub type State {
   pub overlooked: store.Table<Fingerprint, Bool> = store.Table(),          // a set of lines
   pub overlooked_layouts: store.Table<Fingerprint, Bool> = store.Table(),  // see upgrade.stet
   // by member
-  pub subscriptions: store.Table<(Text, SectionId), Private<Subscription>> = store.Table(),
+  pub subscriptions: store.Table<(Text, SectionId), Private<Toggle>> = store.Table(),
   pub is_upgraded: Bool = false,  // by upgrade.stet
 }
 

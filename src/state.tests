@@ -22,7 +22,7 @@ fn sample() -> State {
 }
 
 fn subscribe(edit state: State, member: Str, section: Int) {
-  state.subscriptions.put((member, "s{section}"), Private(member, Subscription {}))
+  state.subscriptions.put((member, "s{section}"), Private(member, Toggle {}))
 }
 
 // A fake change has no members, so nobody has a name.
@@ -122,7 +122,7 @@ test "a member can change only their own subscriptions" {
   expect is_allowed("ann", state => state.subscriptions.remove(("ann", "s0")))
   expect not is_allowed("bo", state => state.subscriptions.remove(("ann", "s0")))
   expect not is_allowed("bo", state => subscribe(edit state, "ann", 1))
-  anns = Private("ann", Subscription {})
+  anns = Private("ann", Toggle {})
   expect not is_allowed("bo", state => state.subscriptions.put(("bo", "s0"), anns))
 }
 

@@ -7,7 +7,7 @@ import server/verbs { Verbs }
 import ./access { Viewer }
 import ./paging { Listed, Wanted }
 import ./state { database, SectionId, State }
-import ./subscription { Subscription }
+import ./toggle { Toggle }
 
 pub fn add_routes(edit router: http.Router<Text>) {
   router.read("GET /subscriptions", list)
@@ -53,11 +53,10 @@ fn unsubscribe(caller: SignedIn<Text>, request: Request, section: Str) -> Respon
 }
 
 // Edits the viewer's subscription to a section, which has a row only while it has a span.
-pub fn change(edit state: State, viewer: Viewer, section: Str, make_edit: fn(edit Subscription)) {
+pub fn change(edit state: State, viewer: Viewer, section: Str, make_edit: fn(edit Toggle)) {
   if not state.sections.has(section) { fail error.not_found("there's no such section") }
   key: (Text, SectionId) = (viewer.id(), section)
-  var subscription = state.subscriptions.get(key).map(stored => viewer.open(stored))
-    else Subscription {}
+  var subscription = state.subscriptions.get(key).map(stored => viewer.open(stored)) else Toggle {}
   make_edit(edit subscription)
   if subscription.spans.is_empty() {
     state.subscriptions.remove(key)

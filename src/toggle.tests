@@ -1,5 +1,5 @@
 test "subscribing twice keeps the first start, and a span that nothing came in is dropped" {
-  var subscription = Subscription {}
+  var subscription = Toggle {}
   for now in ["2", "3"] { subscription.start(now) }
   expect subscription.spans == [Span { after: "2" }]
   subscription.stop(each(none, some("1")))
@@ -7,7 +7,7 @@ test "subscribing twice keeps the first start, and a span that nothing came in i
 }
 
 test "clearing drops what has arrived, and keeps the subscription" {
-  var subscription = Subscription {}
+  var subscription = Toggle {}
   subscription.start("1")
   subscription.stop("4")
   subscription.start("6")
