@@ -1,8 +1,8 @@
-// Pages are everyone's. A subscription is its member's alone, and can only be read through here.
+// Pages are everyone's. What decides a member's inbox is theirs alone, and can only be read through
+// here.
 import server/http
 import server/private_rows { Private, Reader }
 import server/saved_state { Tx }
-import ./toggle { Toggle }
 
 pub check Viewer { reader: Reader }
 
@@ -22,8 +22,8 @@ pub fn writer_for(tx: Tx) -> Viewer {
 pub fn Viewer.id(self) -> Str { @reader.owner }
 
 // Opens a row that was found under the viewer's id.
-pub fn Viewer.open(self, stored: Private<Toggle>) -> Toggle {
+pub fn Viewer.open<T: Copy>(self, stored: Private<T>) -> T {
   claim stored.owner == @reader.owner
 
-  stored.read(@reader) else panic("a toggle is kept under its owner's id")
+  stored.read(@reader) else panic("a private row is kept under its owner's id")
 }

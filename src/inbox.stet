@@ -1,12 +1,15 @@
-// A member's inbox, which has the comments that were added to sections while they subscribed.
+// A member's inbox, which has the comments that were addressed to them, and those that were added
+// to sections while they subscribed.
 import error
 import format { Flat }
 import json { Json }
 import server/http { Request, Response, SignedIn }
+import server/private_rows { Private }
 import server/verbs { Verbs }
 import ./access { Viewer }
 import ./attribution { Quote }
 import ./paging { Listed, Wanted }
+import ./reasons { Reason }
 import ./state { CommentId, database, SectionId, State }
 import ./subscribing
 import ./toggle { Span }
@@ -26,6 +29,7 @@ type Notice {
   saved_at: Moment,
   reply_to: CommentId?,
   is_reply_to_you: Bool,
+  why: List<Reason>,
   first_page: Text,
   section: SectionId,
   heading: Text,
@@ -77,41 +81,76 @@ fn newest(state: State, viewer: Viewer, before: Str?, count: Size) -> List<Comme
   claim every id in result { may_receive(state, viewer, id) }
   claim is_newest_first(result)
 
+  wanted = Stretch { after: cleared_through(state, viewer), before, count }
   var found = List<CommentId>()
+  add_newest(edit found, state, viewer, :addressed, [Span { after: "" }], wanted)
   for row in state.subscriptions.all().under(viewer.id()).reversed() {
     invariant every id in found { may_receive(state, viewer, id) }
     invariant is_newest_first(found)
 
-    for span in reverse viewer.open(row.value()).spans {
-      invariant every id in found { may_receive(state, viewer, id) }
-      invariant is_newest_first(found)
-
-      // Once there are enough, only a newer comment can matter.
-      after = if found.size == count { max(span.after, found[count - 1]) } else { span.after }
-      more = newest_in(state, viewer, row.key().1, Span { ..span, after }, before, count)
-      if more.is_empty() { continue }
-      found += more
-      found.sort()
-      found.dedup()  // A comment in a subsection is also in the section around it.
-      found.reverse()
-      found.truncate(count)
-    }
+    spans = viewer.open(row.value()).spans
+    add_newest(edit found, state, viewer, :section(row.key().1), spans, wanted)
   }
 
   found
 }
 
+fn cleared_through(state: State, viewer: Viewer) -> CommentId {
+  state.cleared.get(viewer.id()).map(stored => viewer.open(stored)) else ""
+}
+
+// The newest `count` comments between two ids.
+data Stretch { after: Text, before: Str?, count: Size }
+
+// One of the ways into an inbox. A comment may come by several.
+type Source =
+  | addressed  // to the viewer
+  | section(Str)
+
+// Merges in what came from the source during these spans, and keeps only as many as are wanted.
+fn add_newest(
+  edit found: List<CommentId>,
+  state: State,
+  viewer: Viewer,
+  source: Source,
+  spans: [Span],
+  wanted: Stretch,
+) {
+  proved require is_newest_first(found) and every id in found { may_receive(state, viewer, id) }
+  claim is_newest_first(found) and every id in found { may_receive(state, viewer, id) }
+
+  count = wanted.count
+  for span in reverse spans {
+    invariant is_newest_first(found) and every id in found { may_receive(state, viewer, id) }
+
+    // Once there are enough, only a newer comment can matter.
+    after = max(span.after, if found.size == count { found[count - 1] } else { wanted.after })
+    more = newest_in(state, viewer, source, Span { ..span, after }, wanted.before, count)
+    if more.is_empty() { continue }
+    found += more
+    found.sort()
+    found.dedup()
+    found.reverse()
+    found.truncate(count)
+  }
+}
+
 fn newest_in(
   state: State,
   viewer: Viewer,
-  section: Str,
+  source: Source,
   span: Span,
   before: Str?,
   count: Size,
 ) -> List<CommentId> {
   claim every id in result { may_receive(state, viewer, id) }
 
-  var rows = state.comments.all_with_key(it => it.announced_in, section).after(span.after)
+  var rows = match source {
+    :addressed => state.comments.all_with_key(it => it.addressed_to, viewer.id())
+    :section(id) => state.comments.all_with_key(it => it.announced_in, id)
+  }
+
+  rows = rows.after(span.after)
   if span.through is some(last) { rows = rows.through(last) }
   if before is some(id) { rows = rows.before(id) }
 
@@ -146,6 +185,7 @@ fn notice(state: State, viewer: Viewer, id: Str) -> Notice {
     is_reply_to_you: parent is some(answered)
       and not answered.is_forged()
       and answered.saver.id == viewer.id(),
+    why: reasons.why(state, viewer, id, comment),
     first_page: comment.page,
     section: comment.sections[0],
     heading: state.heading_of(comment.sections[0]),
@@ -160,6 +200,8 @@ fn clear(caller: SignedIn<Text>, request: Request, form: Clear) -> Response {
   database.write(request, caller, (state, tx) => {
     if not state.comments.has(form.through) { fail error.not_found("there's no such comment") }
     viewer = access.writer_for(tx)
+    through = max(form.through, cleared_through(state, viewer))
+    state.cleared.put(viewer.id(), Private(viewer.id(), through))
     for (_, section) in state.subscriptions.all().under(viewer.id()).keys() {
       subscribing.change(
         edit state,

@@ -186,7 +186,7 @@ test "a subscriber gets each real reply once, through renaming, archiving and re
     _ = edit_page(mal, "Talk", lines + ["::Quite {signed("Mal", 3)}"])
     _ = edit_page(ann, "Talk", lines + ["::Thanks {signed("Ann", 4)}"])
 
-    expect inbox_of(ann) == ["Quite", "Only"] and inbox_of(bo) == []
+    expect inbox_of(ann) == ["Quite", "Only"] and inbox_of(bo) == ["Thanks", "Quite"]
     expect fields(ann.get("/inbox"), "items", ["author", "is_reply_to_you", "heading", "now_on"])
       == ["Mal false Milk []", "Bo true Milk [Talk]"]
   })
@@ -450,8 +450,7 @@ data Cast { ann: TestClient, bo: TestClient, cy: TestClient, mal: TestClient }
 
 // Ann has asked about milk on the page "P", and Cy has subscribed.
 fn cy_follows_ann() -> Cast {
-  cast = Cast { ann: sign_up("Ann"), bo: sign_up("Bo"), cy: sign_up("Cy"), mal: sign_up("Mal") }
-  _ = edit_page(cast.ann, "P", opening)
+  cast = ann_has_asked()
   subscribe(cast.cy, section_of("P"))
   cast
 }
@@ -613,5 +612,73 @@ test "a member whose name is now refused can still log in, and sign with it" wit
   name = each("★", "Bo#top")
   scenarios.run(main, settings: ["ADMIN_NAME={name}", "ADMIN_PASSWORD=a long password"], () => {
     expect counts(edit_page(log_in(name), "P", ["Hello. {past(name, 0)}"])) == (1, 0)
+  })
+}
+
+// Ann has asked about milk on the page "P", and nobody subscribes, watches or mutes.
+fn ann_has_asked() -> Cast {
+  cast = Cast { ann: sign_up("Ann"), bo: sign_up("Bo"), cy: sign_up("Cy"), mal: sign_up("Mal") }
+  _ = edit_page(cast.ann, "P", opening)
+  cast
+}
+
+// Adds these lines at the end of the page.
+fn append(editor: TestClient, title: Str, lines: [Text]) -> Reply {
+  edit_page(editor, title, [editor.get("/pages/{title}").text_at("text")] + lines)
+}
+
+// The first word of each comment in the member's inbox, and why it's there.
+fn told(member: TestClient, query: Str = "") -> List<Text> {
+  reasons = fields(member.get("/inbox{query}"), "items", ["why"])
+  words = inbox_of(member, query)
+  List.filled_by(words.size, at => "{words[at]} {reasons[at]}")
+}
+
+fn clear_through(member: TestClient, id: Str) {
+  expect member.post("/inbox/clear", json.object().put("through", id).finish()).status() == 204
+}
+
+test "a reply reaches the member whom it answers, once" with scenarios {
+  with_server(() => {
+    (Cast { ann, bo, cy, .. }, di) = (ann_has_asked(), sign_up("Di"))
+    _ = append(bo, "P", [bos_reply])
+    _ = append(cy, "P", ["::Why? {past("Cy", 6)}"])
+    _ = append(bo, "P", [":::It scalds. {past("Bo", 7)}"])
+    _ = append(bo, "P", ["::::Or so I hear. {past("Bo", 8)}"])
+    expected = [["Last. [reply]"], ["Why? [reply]"], ["It [reply]"], []]
+    expect [told(ann), told(bo), told(cy), told(di)] == expected
+
+    renamed: List<Text> = [di.get("/pages/P").text_at("text").replace("Milk", "Pouring")]
+    _ = edit_page(di, "P", renamed)
+    for (from, to) in [("P", "Archive"), ("Archive", "P")] {
+      _ = edit_page(di, from, [])
+      _ = edit_page(di, to, renamed)
+    }
+
+    expect [told(ann), told(bo), told(cy), told(di)] == expected
+  })
+}
+
+test "a forged reply reaches nobody, and nor does an answer to it" with scenarios {
+  with_server(() => {
+    Cast { ann, bo, cy, mal } = ann_has_asked()
+    _ = append(mal, "P", [bos_reply])
+    _ = append(cy, "P", ["::Why? {past("Cy", 6)}"])
+    expect [ann, bo, cy, mal].all(member => told(member) == [])
+  })
+}
+
+test "a reply keeps its reasons whatever is subscribed to later, and stays cleared" with scenarios {
+  with_server(() => {
+    Cast { ann, bo, .. } = ann_has_asked()
+    first = append(bo, "P", [bos_reply]).text_at("new_comments.0")
+    subscribe(ann, section_of("P"))
+    second = append(bo, "P", [":Always. {past("Bo", 6)}"]).text_at("new_comments.0")
+    _ = ann.delete("/subscriptions/{section_of("P")}")
+    _ = append(bo, "P", [":Truly. {past("Bo", 7)}"])
+    expect told(ann) == ["Truly. [reply]", "Always. [reply,subscription]", "Last. [reply]"]
+
+    for id in [second, first] { clear_through(ann, id) }
+    expect told(ann) == ["Truly. [reply]"]
   })
 }

@@ -11,7 +11,8 @@ import ./quota
 import ./renamings
 import ./section_matching
 import ./state {
-  Comment, CommentId, Page, Person, Section, SectionId, Standing, StandingSection, State, Trace,
+  Audience, Comment, CommentId, Page, Person, Section, SectionId, Standing, StandingSection, State,
+  Trace,
 }
 import ./unsigned_lines { Strays }
 import ./wikitext { Outline }
@@ -169,6 +170,10 @@ fn add_comments(
     if known[at] is not none { continue }
     sections = section_ids(draft.outline, page, section)
     reply_to = parent.map(above => page.comments[above].id)
+    audience = Audience {
+      answered: reply_to.map(parent_id => writer_of(state, parent_id)) else none,
+    }
+
     comment = Comment {
       signature,
       saver,
@@ -177,6 +182,7 @@ fn add_comments(
       fingerprint,
       reply_to,
       sections,
+      audience,
     }
 
     state.comments.insert(id, comment)
@@ -184,6 +190,12 @@ fn add_comments(
   }
 
   added
+}
+
+// An answer to a forgery isn't a reply to anyone.
+fn writer_of(state: State, id: Str) -> Text? {
+  comment = state.comment(id)
+  if comment.is_forged() { none } else { comment.saver.id }
 }
 
 // Each has its written text, and is the known comment or else the saver's.

@@ -81,11 +81,19 @@ pub data Comment {
   fingerprint: Fingerprint,
   reply_to: CommentId?,
   sections: List<SectionId>,  // from the inside out
+  audience: Audience = Audience {},
 }
+
+// Whom a comment is for, besides its sections' subscribers. Members are given by their ids.
+pub data Audience {
+  answered: Text? = none,  // whoever wrote its parent, unless that's forged
+}
+
+pub fn Comment.addresses(self, member: Str) -> Bool { @audience.answered == member }
 
 pub fn Comment.is_forged(self) -> Bool { not @saver.is_named(@signature.name) }
 
-pub data CommentIndexes { announced_in: store.Index<SectionId> }
+pub data CommentIndexes { announced_in: store.Index<SectionId>, addressed_to: store.Index<Text> }
 
 // This is all that announcing a comment takes, so it can't happen twice.
 pub CommentIndexes is store.Indexes<CommentId, Comment> {
@@ -96,8 +104,15 @@ pub CommentIndexes is store.Indexes<CommentId, Comment> {
           or (not comment.is_forged() and comment.sections.has(section)))
     }
 
+    claim every member: Text {
+      @addressed_to.has(member)
+        == ((old self).addressed_to.has(member)
+          or (not comment.is_forged() and comment.addresses(member)))
+    }
+
     if comment.is_forged() { return }
     for section in comment.sections { @announced_in.add(section) }
+    if comment.audience.answered is some(member) { @addressed_to.add(member) }
   }
 }
 
@@ -236,6 +251,8 @@ pub type State {
   pub overlooked_layouts: store.Table<Fingerprint, Bool> = store.Table(),  // see upgrade.stet
   // by member
   pub subscriptions: store.Table<(Text, SectionId), Private<Toggle>> = store.Table(),
+  // by member, the last comment that they've cleared from their inbox
+  pub cleared: store.Table<Text, Private<CommentId>> = store.Table(),
   pub is_upgraded: Bool = false,  // by upgrade.stet
 }
 
@@ -337,6 +354,7 @@ pub State is saved_state.Stored {
       overlooked: _,
       overlooked_layouts: _,
       subscriptions,
+      cleared,
       is_upgraded: _,
     } = after
 
@@ -410,6 +428,13 @@ pub State is saved_state.Stored {
 
     kept_only_own = tx.keeps_rule("a member can change only their own subscriptions", only_own)
     proved require kept_only_own
+
+    own_inbox = cleared.all_changes(before.cleared, (member, _, later) => {
+      member == tx.user_id and later?.owner == tx.user_id
+    })
+
+    kept_own_inbox = tx.keeps_rule("a member can clear only their own inbox", own_inbox)
+    proved require kept_own_inbox
 
     tx.guard_rule(
       "a member has at most 5,000 subscriptions",

@@ -126,6 +126,12 @@ test "a member can change only their own subscriptions" {
   expect not is_allowed("bo", state => state.subscriptions.put(("bo", "s0"), anns))
 }
 
+test "a member can clear only their own inbox" {
+  expect is_allowed("ann", state => state.cleared.put("ann", Private("ann", "c1")))
+  (member, owner) = each(("ann", "ann"), ("ann", "bo"), ("bo", "ann"))
+  expect not is_allowed("bo", state => state.cleared.put(member, Private(owner, "c1")))
+}
+
 test "a member has at most 5,000 subscriptions" {
   expect is_allowed("ann", state => for i in 1..5_000 { subscribe(edit state, "ann", i) })
   expect not is_allowed("ann", state => for i in 1..5_001 { subscribe(edit state, "ann", i) })

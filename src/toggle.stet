@@ -10,6 +10,11 @@ pub data Toggle { spans: List<Span> = [] }
 
 pub fn Toggle.is_active(self) -> Bool { @spans.last() is some(span) and span.through is none }
 
+// Whether it was on when the comment with this id was saved.
+pub fn Toggle.covers(self, id: Str) -> Bool {
+  @spans.any(span => span.after < id and id <= (span.through else id))
+}
+
 // `now` is an id that has just been made.
 pub fn Toggle.start(edit self, now: Str) {
   claim @is_active()

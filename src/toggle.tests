@@ -16,3 +16,8 @@ test "clearing drops what has arrived, and keeps the subscription" {
   subscription.clear("7")
   expect subscription.spans == [Span { after: "7" }]
 }
+
+test "it covers the ids that were made while it was on" {
+  toggle = Toggle { spans: [Span { after: "1", through: "3" }, Span { after: "5" }] }
+  expect "1 2 3 4 5 6".words().filter(id => toggle.covers(id)).join(" ") == "2 3 6"
+}

@@ -1,0 +1,19 @@
+// Says why a comment reached a member. It only goes by how things stood when the comment was saved.
+import json { Json }
+import ./access { Viewer }
+import ./state { Comment, State }
+
+pub type Reason = reply | subscription
+pub Reason is Json
+
+// `comment` has this id, and is someone else's and not forged.
+pub fn why(state: State, viewer: Viewer, id: Str, comment: Comment) -> List<Reason> {
+  Reason.all.filter(reason => match reason {
+    :reply => comment.audience.answered == viewer.id()
+    :subscription => comment.sections.any(section => was_subscribed(state, viewer, section, id))
+  })
+}
+
+fn was_subscribed(state: State, viewer: Viewer, section: Str, id: Str) -> Bool {
+  state.subscriptions.get((viewer.id(), section)) is some(stored) and viewer.open(stored).covers(id)
+}
