@@ -682,3 +682,85 @@ test "a reply keeps its reasons whatever is subscribed to later, and stays clear
     expect told(ann) == ["Truly. [reply]"]
   })
 }
+
+// What a save's answer says of its mentions.
+fn named_in(saved: Reply) -> Text {
+  parts = ["mentioned", "unknown_names", "too_many_mentions"]
+  parts[..].map(name => saved.json_at(name).replace("\"", "")).join(" ")
+}
+
+const names_nobody = "[] [] false"
+
+test "a mention reaches those who are members as it's first saved" with scenarios {
+  with_server(() => {
+    (Cast { ann, bo, cy, .. }, di) = (ann_has_asked(), sign_up("Di"))
+    subscribe(ann, section_of("P"))
+    line = `:{{Ping| cy |Zed|ann|label=Di}} See [[User:Cy#top|Cy]]. ` + past("[[User:Bo|Bo]]", 5)
+    expect named_in(append(bo, "P", [line])) == "[Cy,Ann] [Zed] false"
+    expect fields(ann.get("/inbox"), "items", ["why"]) == ["[reply,mention,subscription]"]
+    expect fields(cy.get("/inbox"), "items", ["why", "is_reply_to_you"]) == ["[mention] false"]
+    expect told(di) == [] and told(sign_up("Zed")) == [] and told(bo) == []
+
+    expect named_in(edit_page(bo, "P", opening + [line.replace("Zed", "Di")])) == names_nobody
+    expect told(di) == []
+  })
+}
+
+test "a name that's hidden, in someone else's line or in a forgery tells nobody" with scenarios {
+  with_server(() => {
+    (Cast { ann, bo, cy, mal }, di) = (ann_has_asked(), sign_up("Di"))
+    hidden = `:Type <nowiki>{{ping|Cy}}</nowiki>, <!-- [[User:Cy]] --> as [[User:Cy/Tips]] and `
+    expect named_in(append(bo, "P", ["{hidden}[[User talk:Cy]] say. {past("Bo", 5)}"]))
+      == names_nobody
+    _ = append(mal, "P", [`:{{ping|Cy}} is a fool.`])
+    expect named_in(append(bo, "P", [":Last, I think. {past("Bo", 6)}"])) == names_nobody
+    forged = append(mal, "P", [`:{{ping|Cy}} I give up. ` + past("Di", 7)])
+    expect counts(forged) == (0, 1) and named_in(forged) == names_nobody
+    expect told(cy) == [] and told(di) == [] and inbox_of(ann) == ["Last,", "Type"]
+
+    _ = append(bo, "P", [`:An open <nowiki> and {{reply to|Cy}} here. ` + past("Bo", 8)])
+    expect told(cy) == ["An [mention]"]
+  })
+}
+
+test "someone else's unsigned line can't hide a mention" with scenarios {
+  with_server(() => {
+    Cast { bo, cy, mal, .. } = ann_has_asked()
+    _ = append(mal, "P", [":<!--"])
+    _ = append(bo, "P", [":Ask [[User:Cy]].", ":--> Last. {past("Bo", 5)}"])
+    expect told(cy) == ["Ask [mention]"]
+  })
+}
+
+fn ping(names: [Text]) -> Text { "\{\{ping|{names.join("|")}}}" }
+
+fn numbered(first: Int, last: Int) -> List<Text> {
+  List.filled_by(last - first + 1, at => "N{first + at}")
+}
+
+test "a save that has over 50 names mentions nobody" with scenarios {
+  with_server(() => {
+    (Cast { ann, bo, cy, .. }, di) = (ann_has_asked(), sign_up("Di"))
+    fifty = ping(["Cy"] + numbered(1, 49) + ["Bo", "CY", "n1"])
+    expect named_in(append(bo, "P", [":Fifty {fifty} {past("Bo", 5)}"]))
+      == "[Cy] [{numbered(1, 49).join(",")}] false"
+
+    saved = append(bo, "P", [
+      ":Some {ping(["Di"] + numbered(1, 25))} {past("Bo", 6)}",
+      ":Others {ping(numbered(26, 50))} {past("Bo", 7)}",
+    ])
+    expect named_in(saved) == "[] [] true" and told(di) == [] and told(cy) == ["Fifty [mention]"]
+    expect told(ann) == ["Others [reply]", "Some [reply]", "Fifty [reply]"]
+  })
+}
+
+test "any member can be mentioned, and only ASCII case is ignored" with scenarios {
+  with_server(() => {
+    Cast { bo, .. } = ann_has_asked()
+    (jose, mailed, long) = (sign_up("José"), sign_up("di@example.com"), "x".repeat(40_000))
+    names = ping(["JOSÉ", "JOSé", "DI@example.com", "root", long])
+    expect named_in(append(bo, "P", [":Look {names} {past("Bo", 5)}"]))
+      == "[José,di@example.com,Root] [JOSÉ,{long}] false"
+    expect told(jose) == ["Look [mention]"] and told(mailed) == ["Look [mention]"]
+  })
+}

@@ -7,6 +7,7 @@ import server/http { Anyone, Request, Response, SignedIn, WithSlashes }
 import server/verbs { Verbs }
 import ./attribution { Quote }
 import ./layouts
+import ./mentions
 import ./overlooked
 import ./saving
 import ./state { CommentId, database, Person, SectionId }
@@ -81,6 +82,7 @@ data Saved is Json {
   revision: Int,
   new_comments: List<CommentId>,
   forged_comments: List<CommentId>,
+  mentions: Flat<mentions.Report>,
 }
 
 fn is_valid_title(title: Str) -> Bool {
@@ -111,11 +113,12 @@ fn save(caller: SignedIn<Text>, request: Request, title: WithSlashes, form: Save
       outline,
     }
 
-    added = saving.save(edit state, edit tx, saver, draft)
+    saving.Outcome { added, mentions: report } = saving.save(edit state, edit tx, saver, draft)
     saved = Saved {
       revision: form.base_revision + 1,
       new_comments: added.filter(id => not state.comment(id).is_forged()),
       forged_comments: added.filter(id => state.comment(id).is_forged()),
+      mentions: Flat(report),
     }
 
     http.json_of(200, saved)

@@ -13,6 +13,9 @@ const bytes_per_row = 500
 const bytes_per_standing = 300
 pub const bytes_per_id = 64
 
+// The same for a member whom a comment mentions.
+pub const bytes_per_mention = 150
+
 pub fn page_bytes(page: Page) -> Int {
   headings = page.sections.sum(standing => standing.section.heading.size)
   standings = page.comments.size + page.sections.size

@@ -3,13 +3,14 @@ import json { Json }
 import ./access { Viewer }
 import ./state { Comment, State }
 
-pub type Reason = reply | subscription
+pub type Reason = reply | mention | subscription
 pub Reason is Json
 
 // `comment` has this id, and is someone else's and not forged.
 pub fn why(state: State, viewer: Viewer, id: Str, comment: Comment) -> List<Reason> {
   Reason.all.filter(reason => match reason {
     :reply => comment.audience.answered == viewer.id()
+    :mention => comment.audience.mentioned.has(viewer.id())
     :subscription => comment.sections.any(section => was_subscribed(state, viewer, section, id))
   })
 }

@@ -35,7 +35,7 @@ pub fn Wiki.save_as(
   outline: Outline,
 ) -> List<CommentId> {
   draft = saving.Draft { title, base_revision: @page(title).revision, text, outline }
-  saving.save(edit @state, edit @tx, Person { id: editor, name: editor }, draft)
+  saving.save(edit @state, edit @tx, Person { id: editor, name: editor }, draft).added
 }
 
 pub fn Wiki.page(self, title: Str) -> Page { @state.pages.get(title) else Page {} }

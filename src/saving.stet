@@ -7,6 +7,7 @@ import ./edit_log
 import ./edit_rule
 import ./forgery_rule
 import ./future_signatures
+import ./mentions
 import ./quota
 import ./renamings
 import ./section_matching
@@ -21,8 +22,10 @@ import ./wordings
 // `outline` is what `text` parses as, once layouts.stet has told its texts apart.
 pub data Draft { title: Str, base_revision: Int, text: Str, outline: read Outline }
 
-// Returns the comments that are truly new.
-pub fn save(edit state: State, edit tx: Tx, saver: Person, draft: Draft) -> List<CommentId> {
+// `added` has the comments that are truly new.
+pub data Outcome { added: List<CommentId>, mentions: mentions.Report }
+
+pub fn save(edit state: State, edit tx: Tx, saver: Person, draft: Draft) -> Outcome {
   // A stale save is refused, and changes nothing. Any other is only refused for being over a limit,
   // such as how far ahead a signature may be.
   spec is_stale = draft.base_revision != ((old state).pages.row(draft.title)?.revision else 0)
@@ -113,7 +116,8 @@ pub fn save(edit state: State, edit tx: Tx, saver: Person, draft: Draft) -> List
     page.sections.push(StandingSection { id: id else tx.new_id(), section, paste })
   }
 
-  added = add_comments(edit state, edit tx, edit page, saver, draft, known)
+  named = mentions.find(tx.members, saver, outline.comments, known, strays)
+  added = add_comments(edit state, edit tx, edit page, saver, draft, known, named.by_comment)
   wording_bytes = wordings.record(edit state, saver, strays, outline, page)
   wordings.check_spacing(state, outline, page)
   spec unlogged = state
@@ -129,7 +133,8 @@ pub fn save(edit state: State, edit tx: Tx, saver: Person, draft: Draft) -> List
 
   rows = quota.row_count(state) - rows_before
   title_bytes = rows * title.size  // Most rows name their page.
-  bytes = page_growth + wording_bytes + remembered_bytes + title_bytes
+  mention_bytes = named.by_comment.sum(ids => ids.size) * quota.bytes_per_mention
+  bytes = page_growth + wording_bytes + remembered_bytes + title_bytes + mention_bytes
   quota.charge(edit state, saver.id, tx.now, rows, bytes)
   prove every now in edit_rule.comments_on(state, title) {
     if edit_rule.is_as_found(old state, unlogged, now) {
@@ -137,7 +142,7 @@ pub fn save(edit state: State, edit tx: Tx, saver: Person, draft: Draft) -> List
     }
   }
 
-  added
+  Outcome { added, mentions: named.report }
 }
 
 // Puts the draft's comments on the page, and stores and returns those that aren't `known`.
@@ -148,6 +153,7 @@ fn add_comments(
   saver: Person,
   draft: Draft,
   known: [CommentId?],
+  mentioned: [List<Text>],
 ) -> List<CommentId> {
   proved require page.comments.is_empty() and known.size == draft.outline.comments.size
   claim page.comments.size == known.size
@@ -172,6 +178,7 @@ fn add_comments(
     reply_to = parent.map(above => page.comments[above].id)
     audience = Audience {
       answered: reply_to.map(parent_id => writer_of(state, parent_id)) else none,
+      mentioned: mentioned[at],
     }
 
     comment = Comment {

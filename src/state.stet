@@ -87,9 +87,12 @@ pub data Comment {
 // Whom a comment is for, besides its sections' subscribers. Members are given by their ids.
 pub data Audience {
   answered: Text? = none,  // whoever wrote its parent, unless that's forged
+  mentioned: List<Text> = [],
 }
 
-pub fn Comment.addresses(self, member: Str) -> Bool { @audience.answered == member }
+pub spec fn Comment.addresses(self, member: Str) -> Bool {
+  @audience.answered == member or @audience.mentioned.has(member)
+}
 
 pub fn Comment.is_forged(self) -> Bool { not @saver.is_named(@signature.name) }
 
@@ -113,6 +116,7 @@ pub CommentIndexes is store.Indexes<CommentId, Comment> {
     if comment.is_forged() { return }
     for section in comment.sections { @announced_in.add(section) }
     if comment.audience.answered is some(member) { @addressed_to.add(member) }
+    for member in comment.audience.mentioned { @addressed_to.add(member) }
   }
 }
 
