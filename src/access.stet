@@ -3,6 +3,8 @@
 import server/http
 import server/private_rows { Private, Reader }
 import server/saved_state { Tx }
+import ./state { Toggles }
+import ./toggle { Toggle }
 
 pub check Viewer { reader: Reader }
 
@@ -26,4 +28,21 @@ pub fn Viewer.open<T: Copy>(self, stored: Private<T>) -> T {
   claim stored.owner == @reader.owner
 
   stored.read(@reader) else panic("a private row is kept under its owner's id")
+}
+
+// Whether the viewer had this toggle on when the comment was saved.
+pub fn Viewer.had_on(self, toggles: Toggles, target: Str, comment: Str) -> Bool {
+  toggles.get((@id(), target)) is some(stored) and @open(stored).covers(comment)
+}
+
+// Edits one of the viewer's toggles, which has a row only while it has a span.
+pub fn Viewer.change(self, edit toggles: Toggles, target: Str, make_edit: fn(edit Toggle)) {
+  key: (Text, Text) = (@id(), target)
+  var toggle = toggles.get(key).map(stored => @open(stored)) else Toggle {}
+  make_edit(edit toggle)
+  if toggle.spans.is_empty() {
+    toggles.remove(key)
+  } else {
+    toggles.put(key, Private(@id(), toggle))
+  }
 }

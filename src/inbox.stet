@@ -1,5 +1,5 @@
-// A member's inbox, which has the comments that were addressed to them, and those that were added
-// to sections while they subscribed.
+// A member's inbox, which has the comments that were addressed to them, and those that were saved
+// while they watched the page or subscribed to the section.
 import error
 import format { Flat }
 import json { Json }
@@ -10,7 +10,7 @@ import ./access { Viewer }
 import ./attribution { Quote }
 import ./paging { Listed, Wanted }
 import ./reasons { Reason }
-import ./state { CommentId, database, SectionId, State }
+import ./state { CommentId, database, SectionId, State, Toggles }
 import ./subscribing
 import ./toggle { Span }
 
@@ -92,6 +92,14 @@ fn newest(state: State, viewer: Viewer, before: Str?, count: Size) -> List<Comme
     add_newest(edit found, state, viewer, :section(row.key().1), spans, wanted)
   }
 
+  for row in state.watches.all().under(viewer.id()) {
+    invariant every id in found { may_receive(state, viewer, id) }
+    invariant is_newest_first(found)
+
+    spans = viewer.open(row.value()).spans
+    add_newest(edit found, state, viewer, :page(row.key().1), spans, wanted)
+  }
+
   found
 }
 
@@ -106,6 +114,7 @@ data Stretch { after: Text, before: Str?, count: Size }
 type Source =
   | addressed  // to the viewer
   | section(Str)
+  | page(Str)
 
 // Merges in what came from the source during these spans, and keeps only as many as are wanted.
 fn add_newest(
@@ -148,6 +157,7 @@ fn newest_in(
   var rows = match source {
     :addressed => state.comments.all_with_key(it => it.addressed_to, viewer.id())
     :section(id) => state.comments.all_with_key(it => it.announced_in, id)
+    :page(title) => state.comments.all_with_key(it => it.opens_on, title)
   }
 
   rows = rows.after(span.after)
@@ -211,6 +221,17 @@ fn clear(caller: SignedIn<Text>, request: Request, form: Clear) -> Response {
       )
     }
 
+    forget_ended(edit state.watches, viewer, through)
     http.empty(204)
   })
+}
+
+// Drops the spans that no longer bear on the inbox. The rest are left unwritten, since `cleared`
+// hides what came in them.
+fn forget_ended(edit toggles: Toggles, viewer: Viewer, through: Str) {
+  for ((_, target), stored) in toggles.all().under(viewer.id()).to_list() {
+    if viewer.open(stored).spans.any(span => span.through is some(last) and last <= through) {
+      viewer.change(edit toggles, target, toggle => toggle.clear(through))
+    }
+  }
 }

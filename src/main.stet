@@ -41,6 +41,7 @@ import ./saving
 import ./state { database }
 import ./subscribing
 import ./upgrade
+import ./watching
 
 // With the claims in access.stet, this means that a subscription can only be read for its member.
 claim never uses private_rows.read_as except [access.viewer_for, access.writer_for]
@@ -52,6 +53,7 @@ fn add_routes(edit router: http.Router<Text>) {
   accounts.add_routes(edit router)
   pages.add_routes(edit router)
   subscribing.add_routes(edit router)
+  watching.add_routes(edit router)
   inbox.add_routes(edit router)
   admin.add_routes(edit router)
   router.health("/healthz", () => true)

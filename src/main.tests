@@ -405,6 +405,7 @@ fn set_up_customer(name: Str) -> Customer {
   asked: List<Text> = [tea, "Is it ready? {signed(name)}"]
   _ = edit_page(owner, title, asked)
   subscribe(owner, section_of(title))
+  turn_on(owner, "/watches/{title}")
   _ = edit_page(sign_up(friend), title, asked + [":Yes, {name}. {signed(friend)}"])
   Customer {
     people: [owner],
@@ -762,5 +763,104 @@ test "any member can be mentioned, and only ASCII case is ignored" with scenario
     expect named_in(append(bo, "P", [":Look {names} {past("Bo", 5)}"]))
       == "[José,di@example.com,Root] [JOSÉ,{long}] false"
     expect told(jose) == ["Look [mention]"] and told(mailed) == ["Look [mention]"]
+  })
+}
+
+fn turn_on(member: TestClient, path: Str) { expect member.put(path, "").status() == 204 }
+
+fn turn_off(member: TestClient, path: Str) { expect member.delete(path).status() == 204 }
+
+fn watched_by(member: TestClient, query: Str = "") -> List<Text> {
+  fields(member.get("/watches{query}"), "items", ["title"])
+}
+
+test "a watcher gets the first comment of each section that's opened on the page" with scenarios {
+  with_server(() => {
+    (Cast { ann, bo, cy, .. }, di) = (ann_has_asked(), sign_up("Di"))
+    archive = "Talk:Tea%2FArchive"
+    for title in ["P", archive] { turn_on(cy, "/watches/{title}") }
+    expect watched_by(cy) == ["P", "Talk:Tea/Archive"] and watched_by(bo) == []
+
+    sugar: List<Text> = ["One lump? {past("Bo", 10)}", ":Or two, perhaps. {past("Bo", 11)}"]
+    _ = append(bo, "P", ["== Sugar =="] + sugar)
+    expect told(cy) == ["One [watch]"]
+    cubes: List<Text> = ["=== Cubes ===", "Brown or white? {past("Di", 12)}"]
+    for line in cubes { _ = append(di, "P", [line]) }
+
+    renamed = ["== Sweetening =="] + sugar + cubes
+    _ = edit_page(ann, "P", opening + renamed)
+    _ = edit_page(ann, "P", opening)
+    _ = edit_page(ann, archive, renamed)
+    _ = append(bo, archive, ["== Lemon ==", "A slice? {past("Bo", 20)}"])
+
+    turn_off(cy, "/watches/P")
+    expect watched_by(cy) == ["Talk:Tea/Archive"] and followed_by(cy) == []
+    _ = append(bo, "P", ["== Honey ==", "A spoon? {past("Bo", 21)}"])
+    turn_on(cy, "/watches/P")
+    expect told(cy) == ["A [watch]", "Brown [watch]", "One [watch]"]
+    expect cy.get("/inbox").text_at("items.0.heading") == "Lemon"
+  })
+}
+
+test "a watcher gets no forgery, and none of their own comments" with scenarios {
+  with_server(() => {
+    Cast { bo, cy, mal, .. } = ann_has_asked()
+    turn_on(cy, "/watches/P")
+    _ = append(mal, "P", ["== Sugar ==", "Never. {past("Bo", 10)}"])
+    _ = append(bo, "P", ["That wasn't me. {past("Bo", 11)}"])
+    _ = append(cy, "P", ["== Lemon ==", "A slice? {past("Cy", 12)}"])
+    _ = edit_page(bo, "P", ["Welcome. {past("Bo", 13)}"] + opening)
+    expect told(cy) == ["Welcome. [watch]"]
+  })
+}
+
+test "watches are for members, need a valid title, and are listed in parts" with scenarios {
+  with_server(() => {
+    (ann, nobody) = (sign_up("Ann"), anonymous())
+    for reply in [
+      nobody.get("/watches"),
+      nobody.put("/watches/P", ""),
+      nobody.delete("/watches/P"),
+    ] {
+      expect reply.status() == 401
+    }
+
+    for title in ["%20Tea", "t".repeat(256), "a%E2%80%AEb"] {
+      for reply in [ann.put("/watches/{title}", ""), ann.delete("/watches/{title}")] {
+        expect reply.status() == 400 and reply.text_at("error") == "bad_title"
+      }
+    }
+
+    for title in ["A", "B", "a", "A"] { turn_on(ann, "/watches/{title}") }
+    for _ in 0..2 { turn_off(ann, "/watches/B") }
+    expect watched_by(ann, "?limit=1") == ["A"]
+    expect watched_by(ann, "?from={ann.get("/watches?limit=1").text_at("next")}") == ["a"]
+  })
+}
+
+test "an inbox is one list, whatever brought its comments, and is cleared as one" with scenarios {
+  with_server(() => {
+    Cast { ann, bo, cy, .. } = ann_has_asked()
+    _ = edit_page(cy, "Q", ["== Cups ==", "China? {past("Cy", 1)}"])
+    turn_on(ann, "/watches/P")
+    subscribe(ann, section_of("Q"))
+    _ = append(bo, "P", [bos_reply])
+    mention = edit_page(bo, "R", ["Ask [[User:Ann]]. {past("Bo", 6)}"]).text_at("new_comments.0")
+    _ = append(bo, "P", ["== Sugar ==", "One lump? {past("Bo", 7)}"])
+    _ = append(bo, "Q", [":Glass. {past("Bo", 8)}"])
+
+    all: List<Text> = ["Glass. [subscription]", "One [watch]", "Ask [mention]", "Last. [reply]"]
+    var from = ""
+    for item in all {
+      expect told(ann, "?limit=1&from={from}") == [item]
+      from = ann.get("/inbox?limit=1&from={from}").json_at("next").replace("\"", "")
+    }
+
+    expect from == "null"
+    clear_through(ann, mention)
+    expect told(ann) == all[..2]
+    kill()
+    start([])
+    expect told(ann) == all[..2] and watched_by(ann) == ["P"]
   })
 }

@@ -90,6 +90,10 @@ fn is_valid_title(title: Str) -> Bool {
   not title.chars.any(c => c.is_unsafe_to_print())
 }
 
+pub fn check_title(title: Str) {
+  error.check(is_valid_title(title), "that isn't a valid title", code: "bad_title")
+}
+
 fn save(caller: SignedIn<Text>, request: Request, title: WithSlashes, form: Save) -> Response {
   // What's saved is what was sent, over the revision that its editor named.
   claim before saving.save(_, _, _, draft) {
@@ -98,7 +102,7 @@ fn save(caller: SignedIn<Text>, request: Request, title: WithSlashes, form: Save
       and draft.text == form.text
   }
 
-  error.check(is_valid_title(title.text), "that isn't a valid title", code: "bad_title")
+  check_title(title.text)
   parsed = database.read(request, state => Frozen.of(overlooked.parse(state, form.text)))
   database.write(request, caller, (state, tx) => {
     claim if succeeds { saving.save returned _ }

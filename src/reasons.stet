@@ -3,7 +3,7 @@ import json { Json }
 import ./access { Viewer }
 import ./state { Comment, State }
 
-pub type Reason = reply | mention | subscription
+pub type Reason = reply | mention | watch | subscription
 pub Reason is Json
 
 // `comment` has this id, and is someone else's and not forged.
@@ -11,10 +11,8 @@ pub fn why(state: State, viewer: Viewer, id: Str, comment: Comment) -> List<Reas
   Reason.all.filter(reason => match reason {
     :reply => comment.audience.answered == viewer.id()
     :mention => comment.audience.mentioned.has(viewer.id())
-    :subscription => comment.sections.any(section => was_subscribed(state, viewer, section, id))
+    :watch => comment.audience.watchers and viewer.had_on(state.watches, comment.page, id)
+    :subscription =>
+      comment.sections.any(section => viewer.had_on(state.subscriptions, section, id))
   })
-}
-
-fn was_subscribed(state: State, viewer: Viewer, section: Str, id: Str) -> Bool {
-  state.subscriptions.get((viewer.id(), section)) is some(stored) and viewer.open(stored).covers(id)
 }

@@ -179,6 +179,7 @@ fn add_comments(
     audience = Audience {
       answered: reply_to.map(parent_id => writer_of(state, parent_id)) else none,
       mentioned: mentioned[at],
+      watchers: at == 0 or draft.outline.comments[at - 1].section != section,
     }
 
     comment = Comment {

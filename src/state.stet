@@ -88,6 +88,7 @@ pub data Comment {
 pub data Audience {
   answered: Text? = none,  // whoever wrote its parent, unless that's forged
   mentioned: List<Text> = [],
+  watchers: Bool = false,  // of its page, if it had no comment above it in its own section
 }
 
 pub spec fn Comment.addresses(self, member: Str) -> Bool {
@@ -96,7 +97,11 @@ pub spec fn Comment.addresses(self, member: Str) -> Bool {
 
 pub fn Comment.is_forged(self) -> Bool { not @saver.is_named(@signature.name) }
 
-pub data CommentIndexes { announced_in: store.Index<SectionId>, addressed_to: store.Index<Text> }
+pub data CommentIndexes {
+  announced_in: store.Index<SectionId>,
+  addressed_to: store.Index<Text>,
+  opens_on: store.Index<Text>,  // a page's title
+}
 
 // This is all that announcing a comment takes, so it can't happen twice.
 pub CommentIndexes is store.Indexes<CommentId, Comment> {
@@ -113,7 +118,14 @@ pub CommentIndexes is store.Indexes<CommentId, Comment> {
           or (not comment.is_forged() and comment.addresses(member)))
     }
 
+    claim every title: Text {
+      @opens_on.has(title)
+        == ((old self).opens_on.has(title)
+          or (not comment.is_forged() and comment.audience.watchers and comment.page == title))
+    }
+
     if comment.is_forged() { return }
+    if comment.audience.watchers { @opens_on.add(comment.page) }
     for section in comment.sections { @announced_in.add(section) }
     if comment.audience.answered is some(member) { @addressed_to.add(member) }
     for member in comment.audience.mentioned { @addressed_to.add(member) }
@@ -243,6 +255,23 @@ pub EditIndexes is store.Indexes<Text, Edit> {
 // What a member's saves have added to the store on one day.
 pub data Usage { day: time.Date, bytes: Int }
 
+// Each member's toggles of one kind, by the member's id and then by what they're for.
+pub type Toggles = store.Table<(Text, Text), Private<Toggle>, store.InMemory, ToggleIndexes>
+
+pub data ToggleIndexes { active: store.Index<Text> }  // by member
+
+pub ToggleIndexes is store.Indexes<(Text, Text), Private<Toggle>> {
+  fn add_keys(edit self, key: (Text, Text), stored: Private<Toggle>) {
+    if stored.read_for_index(@active).is_active() { @active.add(key.0) }
+  }
+}
+
+fn are_changed_only_by(member: Str, before: Toggles, after: Toggles) -> Bool {
+  after.all_changes(before, ((owner, _), _, later) => {
+    owner == member and (later is none or later?.owner == member)
+  })
+}
+
 pub type State {
   pub pages: store.Table<Text, Page, store.InMemory, PageIndexes> = store.Table(),  // by title
   pub comments: store.Table<CommentId, Comment, store.InMemory, CommentIndexes> = store.Table(),
@@ -253,8 +282,8 @@ pub type State {
   pub usage: store.Table<Text, Usage> = store.Table(),                     // by member
   pub overlooked: store.Table<Fingerprint, Bool> = store.Table(),          // a set of lines
   pub overlooked_layouts: store.Table<Fingerprint, Bool> = store.Table(),  // see upgrade.stet
-  // by member
-  pub subscriptions: store.Table<(Text, SectionId), Private<Toggle>> = store.Table(),
+  pub subscriptions: Toggles = store.Table(),                              // for sections' ids
+  pub watches: Toggles = store.Table(),                                    // for titles
   // by member, the last comment that they've cleared from their inbox
   pub cleared: store.Table<Text, Private<CommentId>> = store.Table(),
   pub is_upgraded: Bool = false,  // by upgrade.stet
@@ -358,6 +387,7 @@ pub State is saved_state.Stored {
       overlooked: _,
       overlooked_layouts: _,
       subscriptions,
+      watches,
       cleared,
       is_upgraded: _,
     } = after
@@ -426,12 +456,13 @@ pub State is saved_state.Stored {
       proved require every title: Text { edit_rule.is_kept(before, after, tx.user_id, title) }
     }
 
-    only_own = subscriptions.all_changes(before.subscriptions, ((member, _), _, later) => {
-      member == tx.user_id and (later is none or later?.owner == tx.user_id)
-    })
-
+    only_own = are_changed_only_by(tx.user_id, before.subscriptions, subscriptions)
     kept_only_own = tx.keeps_rule("a member can change only their own subscriptions", only_own)
     proved require kept_only_own
+
+    own_watches = are_changed_only_by(tx.user_id, before.watches, watches)
+    kept_own_watches = tx.keeps_rule("a member can change only their own watches", own_watches)
+    proved require kept_own_watches
 
     own_inbox = cleared.all_changes(before.cleared, (member, _, later) => {
       member == tx.user_id and later?.owner == tx.user_id
@@ -444,6 +475,12 @@ pub State is saved_state.Stored {
       "a member has at most 5,000 subscriptions",
       subscriptions.count_under(tx.user_id) <= 5_000,
       message: "You have too many subscriptions. End some, and then clear your inbox.",
+    )
+
+    tx.guard_rule(
+      "a member has at most 5,000 watches at once",
+      watches.count_by(it => it.active, tx.user_id) <= 5_000,
+      message: "You watch too many pages.",
     )
   }
 }

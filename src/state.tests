@@ -1,5 +1,6 @@
 // These tests break each rule in `State.rules` on purpose. The routes never do, so nothing else
 // would notice if a rule were weakened or removed.
+import ./toggle { Span }
 
 // Returns whether the rules let `user_id` make this edit to `sample()`.
 fn is_allowed(user_id: Str, make_edit: fn(edit State)) -> Bool {
@@ -124,6 +125,26 @@ test "a member can change only their own subscriptions" {
   expect not is_allowed("bo", state => subscribe(edit state, "ann", 1))
   anns = Private("ann", Toggle {})
   expect not is_allowed("bo", state => state.subscriptions.put(("bo", "s0"), anns))
+}
+
+// Adds `count` of the member's toggles, which are on or have ended.
+fn add_toggles(edit toggles: Toggles, member: Str, count: Int, is_on: Bool = true) {
+  toggle = Toggle { spans: [Span { after: "1", through: if is_on { none } else { "2" } }] }
+  for i in 0..count {
+    toggles.put((member, "{is_on} {i}"), Private(member, toggle))
+  }
+}
+
+test "a member can change only their own watches" {
+  expect is_allowed("ann", state => add_toggles(edit state.watches, "ann", 1))
+  expect not is_allowed("bo", state => add_toggles(edit state.watches, "ann", 1))
+}
+
+test "a member has at most 5,000 watches at once" {
+  expect not is_allowed("ann", state => add_toggles(edit state.watches, "ann", 5_001))
+  expect is_allowed("ann", state => {
+    for is_on in [true, false] { add_toggles(edit state.watches, "ann", 5_000, is_on) }
+  })
 }
 
 test "a member can clear only their own inbox" {

@@ -2,7 +2,6 @@
 import error
 import json { Json }
 import server/http { Request, Response, SignedIn }
-import server/private_rows { Private }
 import server/verbs { Verbs }
 import ./access { Viewer }
 import ./paging { Listed, Wanted }
@@ -52,15 +51,8 @@ fn unsubscribe(caller: SignedIn<Text>, request: Request, section: Str) -> Respon
   })
 }
 
-// Edits the viewer's subscription to a section, which has a row only while it has a span.
+// Edits the viewer's subscription to a section.
 pub fn change(edit state: State, viewer: Viewer, section: Str, make_edit: fn(edit Toggle)) {
   if not state.sections.has(section) { fail error.not_found("there's no such section") }
-  key: (Text, SectionId) = (viewer.id(), section)
-  var subscription = state.subscriptions.get(key).map(stored => viewer.open(stored)) else Toggle {}
-  make_edit(edit subscription)
-  if subscription.spans.is_empty() {
-    state.subscriptions.remove(key)
-  } else {
-    state.subscriptions.put(key, Private(viewer.id(), subscription))
-  }
+  viewer.change(edit state.subscriptions, section, make_edit)
 }
