@@ -167,7 +167,12 @@ fn newest_in(
   var found = List<CommentId>()
   for row in rows.reversed() {
     if found.size == count { break }
-    if row.value().saver.id != viewer.id() { found.push(row.key()) }
+    is_left_out = row.read(comment => {
+      comment.saver.id == viewer.id()
+        or (source is not :section(_) and reasons.is_muted(state, viewer, row.key(), comment))
+    })
+
+    if not is_left_out { found.push(row.key()) }
   }
 
   found
@@ -222,6 +227,7 @@ fn clear(caller: SignedIn<Text>, request: Request, form: Clear) -> Response {
     }
 
     forget_ended(edit state.watches, viewer, through)
+    forget_ended(edit state.mutes, viewer, through)
     http.empty(204)
   })
 }

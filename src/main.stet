@@ -35,6 +35,7 @@ import ./accounts
 import ./admin
 import ./future_signatures
 import ./inbox
+import ./muting
 import ./overlooked
 import ./pages
 import ./saving
@@ -54,6 +55,7 @@ fn add_routes(edit router: http.Router<Text>) {
   pages.add_routes(edit router)
   subscribing.add_routes(edit router)
   watching.add_routes(edit router)
+  muting.add_routes(edit router)
   inbox.add_routes(edit router)
   admin.add_routes(edit router)
   router.health("/healthz", () => true)

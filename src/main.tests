@@ -407,6 +407,7 @@ fn set_up_customer(name: Str) -> Customer {
   subscribe(owner, section_of(title))
   turn_on(owner, "/watches/{title}")
   _ = edit_page(sign_up(friend), title, asked + [":Yes, {name}. {signed(friend)}"])
+  turn_on(owner, "/mutes/{friend}")
   Customer {
     people: [owner],
     staff: [log_in("Root")],
@@ -415,7 +416,7 @@ fn set_up_customer(name: Str) -> Customer {
   }
 }
 
-test "each route keeps members apart, except that pages and sections are everyone's"
+test "each route keeps members apart, except that pages, sections and names are everyone's"
     with scenarios {
   set_time_limit(5m)
   access_test.run(with_server, set_up_customer, [
@@ -423,6 +424,8 @@ test "each route keeps members apart, except that pages and sections are everyon
     :shared_input("PUT /subscriptions/:section", "section"),
     :shared_input("DELETE /subscriptions/:section", "section"),
     :shared_input("POST /inbox/clear", "through"),
+    :shared_input("PUT /mutes/:name", "name"),
+    :shared_input("DELETE /mutes/:name", "name"),
   ])
 }
 
@@ -862,5 +865,72 @@ test "an inbox is one list, whatever brought its comments, and is cleared as one
     kill()
     start([])
     expect told(ann) == all[..2] and watched_by(ann) == ["P"]
+  })
+}
+
+fn muted_by(member: TestClient, query: Str = "") -> List<Text> {
+  fields(member.get("/mutes{query}"), "items", ["name"])
+}
+
+test "a muted member gets through only by a subscription" with scenarios {
+  with_server(() => {
+    Cast { ann, mal, .. } = ann_has_asked()
+    turn_on(ann, "/watches/P")
+    var lines = opening + [":Neither. {past("Mal", 5)}"]
+    _ = edit_page(mal, "P", lines)
+    turn_on(ann, "/mutes/mal")
+    expect muted_by(ann) == ["Mal"] and muted_by(mal) == []
+
+    lines.push(":{ping(["Ann"])} Answer me. {past("Mal", 6)}")
+    expect named_in(edit_page(mal, "P", lines)) == "[Ann] [] false"
+    topic: List<Text> = ["== Manners ==", "She ignores me. {past("Mal", 7)}"]
+    _ = edit_page(mal, "P", lines + topic)
+    expect told(ann) == ["Neither. [reply]"]
+
+    subscribe(ann, section_of("P"))
+    lines.push(":{ping(["Ann"])} Still waiting for you. {past("Mal", 8)}")
+    _ = edit_page(mal, "P", lines + topic)
+    expected: List<Text> = ["{ping(["Ann"])} [subscription]", "Neither. [reply]"]
+    expect told(ann) == expected and ann.get("/inbox").json_at("items.0.is_reply_to_you") == "true"
+
+    turn_off(ann, "/mutes/MAL")
+    expect told(ann) == expected and muted_by(ann) == []
+    _ = append(mal, "P", [":Sorry, [[User:Ann]]. {past("Mal", 9)}"])
+    expect told(ann) == ["Sorry, [mention]"] + expected
+  })
+}
+
+test "clearing part of an inbox doesn't let in what a mute kept out" with scenarios {
+  with_server(() => {
+    Cast { ann, bo, mal, .. } = ann_has_asked()
+    turn_on(ann, "/mutes/Mal")
+    _ = append(mal, "P", [":Neither. {past("Mal", 4)}"])
+    reply = append(bo, "P", [bos_reply]).text_at("new_comments.0")
+    _ = append(mal, "P", [":Never. {past("Mal", 6)}"])
+    turn_off(ann, "/mutes/Mal")
+    later = append(bo, "P", [":Always. {past("Bo", 7)}"]).text_at("new_comments.0")
+    clear_through(ann, reply)
+    expect inbox_of(ann) == ["Always."]
+    for id in [later, reply] { clear_through(ann, id) }
+    expect inbox_of(ann) == []
+  })
+}
+
+test "mutes are for members, need another member's name, and are listed in parts" with scenarios {
+  with_server(() => {
+    (Cast { ann, .. }, nobody) = (ann_has_asked(), anonymous())
+    for name in ["José", "di@example.com"] { _ = sign_up(name) }
+    expect nobody.get("/mutes").status() == 401
+    refusals = [(nobody, "Mal", 401), (ann, "Zed", 404), (ann, "JOS%C3%89", 404), (ann, "aNN", 400)]
+    for (caller, name, status) in refusals {
+      expect caller.put("/mutes/{name}", "").status() == status
+      expect caller.delete("/mutes/{name}").status() == status
+    }
+
+    for name in ["JOS%C3%A9", "DI@example.com", "bo", "Bo", "Cy"] { turn_on(ann, "/mutes/{name}") }
+    for _ in 0..2 { turn_off(ann, "/mutes/Cy") }
+    expect muted_by(ann, "?limit=2") == ["Bo", "José"]
+    next = ann.get("/mutes?limit=2").text_at("next")
+    expect muted_by(ann, "?from={next}") == ["di@example.com"]
   })
 }

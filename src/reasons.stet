@@ -8,11 +8,17 @@ pub Reason is Json
 
 // `comment` has this id, and is someone else's and not forged.
 pub fn why(state: State, viewer: Viewer, id: Str, comment: Comment) -> List<Reason> {
+  is_heard = not is_muted(state, viewer, id, comment)
   Reason.all.filter(reason => match reason {
-    :reply => comment.audience.answered == viewer.id()
-    :mention => comment.audience.mentioned.has(viewer.id())
-    :watch => comment.audience.watchers and viewer.had_on(state.watches, comment.page, id)
+    :reply => is_heard and comment.audience.answered == viewer.id()
+    :mention => is_heard and comment.audience.mentioned.has(viewer.id())
+    :watch =>
+      is_heard and comment.audience.watchers and viewer.had_on(state.watches, comment.page, id)
     :subscription =>
       comment.sections.any(section => viewer.had_on(state.subscriptions, section, id))
   })
+}
+
+pub fn is_muted(state: State, viewer: Viewer, id: Str, comment: Comment) -> Bool {
+  viewer.had_on(state.mutes, comment.saver.name, id)
 }

@@ -101,6 +101,7 @@ pub data CommentIndexes {
   announced_in: store.Index<SectionId>,
   addressed_to: store.Index<Text>,
   opens_on: store.Index<Text>,  // a page's title
+  writer: store.Index<Text>,    // a member's name
 }
 
 // This is all that announcing a comment takes, so it can't happen twice.
@@ -125,6 +126,7 @@ pub CommentIndexes is store.Indexes<CommentId, Comment> {
     }
 
     if comment.is_forged() { return }
+    @writer.add(comment.saver.name)
     if comment.audience.watchers { @opens_on.add(comment.page) }
     for section in comment.sections { @announced_in.add(section) }
     if comment.audience.answered is some(member) { @addressed_to.add(member) }
@@ -279,11 +281,12 @@ pub type State {
   pub traces: store.Table<CommentId, Trace> = store.Table(),
   pub sections: store.Table<SectionId, Section, store.InMemory, SectionIndexes> = store.Table(),
   pub edits: store.Table<Text, Edit, store.InMemory, EditIndexes> = store.Table(),
-  pub usage: store.Table<Text, Usage> = store.Table(),                     // by member
-  pub overlooked: store.Table<Fingerprint, Bool> = store.Table(),          // a set of lines
+  pub usage: store.Table<Text, Usage> = store.Table(),  // by member
+  pub overlooked: store.Table<Fingerprint, Bool> = store.Table(),  // a set of lines
   pub overlooked_layouts: store.Table<Fingerprint, Bool> = store.Table(),  // see upgrade.stet
-  pub subscriptions: Toggles = store.Table(),                              // for sections' ids
-  pub watches: Toggles = store.Table(),                                    // for titles
+  pub subscriptions: Toggles = store.Table(),  // for sections' ids
+  pub watches: Toggles = store.Table(),  // for titles
+  pub mutes: Toggles = store.Table(),  // for members' names, as they joined
   // by member, the last comment that they've cleared from their inbox
   pub cleared: store.Table<Text, Private<CommentId>> = store.Table(),
   pub is_upgraded: Bool = false,  // by upgrade.stet
@@ -388,6 +391,7 @@ pub State is saved_state.Stored {
       overlooked_layouts: _,
       subscriptions,
       watches,
+      mutes,
       cleared,
       is_upgraded: _,
     } = after
@@ -464,6 +468,10 @@ pub State is saved_state.Stored {
     kept_own_watches = tx.keeps_rule("a member can change only their own watches", own_watches)
     proved require kept_own_watches
 
+    own_mutes = are_changed_only_by(tx.user_id, before.mutes, mutes)
+    kept_own_mutes = tx.keeps_rule("a member can change only their own mutes", own_mutes)
+    proved require kept_own_mutes
+
     own_inbox = cleared.all_changes(before.cleared, (member, _, later) => {
       member == tx.user_id and later?.owner == tx.user_id
     })
@@ -481,6 +489,12 @@ pub State is saved_state.Stored {
       "a member has at most 5,000 watches at once",
       watches.count_by(it => it.active, tx.user_id) <= 5_000,
       message: "You watch too many pages.",
+    )
+
+    tx.guard_rule(
+      "a member has at most 5,000 mutes at once",
+      mutes.count_by(it => it.active, tx.user_id) <= 5_000,
+      message: "You have muted too many members.",
     )
   }
 }

@@ -147,6 +147,18 @@ test "a member has at most 5,000 watches at once" {
   })
 }
 
+test "a member can change only their own mutes" {
+  expect is_allowed("ann", state => add_toggles(edit state.mutes, "ann", 1))
+  expect not is_allowed("bo", state => add_toggles(edit state.mutes, "ann", 1))
+}
+
+test "a member has at most 5,000 mutes at once" {
+  expect not is_allowed("ann", state => add_toggles(edit state.mutes, "ann", 5_001))
+  expect is_allowed("ann", state => {
+    for is_on in [true, false] { add_toggles(edit state.mutes, "ann", 5_000, is_on) }
+  })
+}
+
 test "a member can clear only their own inbox" {
   expect is_allowed("ann", state => state.cleared.put("ann", Private("ann", "c1")))
   (member, owner) = each(("ann", "ann"), ("ann", "bo"), ("bo", "ann"))
