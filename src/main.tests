@@ -934,3 +934,55 @@ test "mutes are for members, need another member's name, and are listed in parts
     expect muted_by(ann, "?from={next}") == ["di@example.com"]
   })
 }
+
+// The others go on saving after her change, since a save's answer could give it away.
+test "nobody else can tell what Ann watches, or whom she has muted" with scenarios {
+  set_time_limit(5m)
+  (method, path) = each(
+    ("PUT", "/watches/P"),
+    ("DELETE", "/watches/Q"),
+    ("PUT", "/mutes/Mal"),
+    ("DELETE", "/mutes/Bo"),
+  )
+  two_worlds.run(with_server, worlds => {
+    Cast { ann, bo, mal, .. } = ann_has_asked()
+    for earlier in ["/watches/Q", "/mutes/Bo"] { turn_on(ann, earlier) }
+    outsiders = [bo, mal, log_in("Root")]
+    _ = worlds.secretly(owner: ann, outsiders, () => {
+      if method == "PUT" { ann.put(path, "") } else { ann.delete(path) }
+    })
+
+    for editor in [bo, mal] {
+      line = "Well, [[User:Ann]]? {past(editor.name, 5)}"
+      _ = append(editor, "P", [":{line}", "== {editor.name} ==", "Again. {line}"])
+    }
+
+    _ = edit_page(mal, "Q", ["Hello. {past("Mal", 6)}"])
+    for outsider in outsiders {
+      for name in ["Ann", "Bo", "Mal"] { _ = outsider.delete("/mutes/{name}") }
+    }
+  })
+}
+
+test "a comment that's saved as its reader mutes, watches or clears is settled for good"
+    with scenarios {
+  with_server(() => {
+    Cast { ann, bo, mal, .. } = ann_has_asked()
+    read = append(bo, "P", [bos_reply]).text_at("new_comments.0")
+    _ = simulate(only: [], () => {
+      tasks.map_index(5, i => match i {
+        0 => _ = edit_page(mal, "Q", ["Hey, [[User:Ann]]. {past("Mal", 6)}"])
+        1 => _ = edit_page(bo, "R", ["Look, [[User:Ann]]. {past("Bo", 6)}"])
+        2 => turn_on(ann, "/mutes/Mal")
+        3 => turn_on(ann, "/watches/R")
+        else => clear_through(ann, read)
+      })
+    })
+
+    settled = told(ann)
+    [from_bo] = settled.filter(item => item != "Hey, [mention]") else panic("Bo's arrives once")
+    expect from_bo is "Look, [mention]" | "Look, [mention,watch]" and settled.size <= 2
+    for path in ["/mutes/Mal", "/watches/R"] { turn_off(ann, path) }
+    expect told(ann) == settled
+  })
+}
