@@ -2,7 +2,8 @@
 // it out from the text. The inbox has to end up with just the comments that the model says,
 // and each page has to flag just the forgeries.
 import server/saved_state
-import ./samples { signed, Wiki }
+import ./samples { question, signed, tea, Wiki }
+import ./state { Audience }
 
 type Who = ann | bo | cy
 type Where = talk | archive
@@ -173,4 +174,32 @@ test "the inbox has each truly new reply once, with its parent" (
   steps: List<(Who, Where, Action)>,
 ) {
   play(steps)
+}
+
+// The first word of each comment in the member's inbox, and why it's there.
+fn told(wiki: Wiki, member: Str) -> List<Text> {
+  viewer = access.writer_for(saved_state.fake_tx(member, Moment.epoch()))
+  notices(wiki.state, viewer, Wanted {}).items.map(item => {
+    "{item.quote.value.text.cut(' ').0} {item.why.map(reason => reason.name).join(",")}"
+  })
+}
+
+test "an earlier release's comment reaches nobody new, but a reply to it arrives" {
+  var wiki = Wiki()
+  lines: List<Text> = [tea, question, `:Last. {{ping|Di}} ` + signed("Bo", 5)]
+  _ = wiki.save("Ann", "P", lines[..2])
+  (cy, now) = (access.writer_for(saved_state.fake_tx("Cy", Moment.epoch())), wiki.tx.new_id())
+  subscribing.change(edit wiki.state, cy, wiki.section_ids("P")[0], toggle => toggle.start(now))
+  _ = wiki.save("Bo", "P", lines)
+
+  // That release's rows are read with the default.
+  for id in wiki.ids("P") {
+    _ = wiki.state.comments.update(id, comment => { comment.audience = Audience {} })
+  }
+
+  _ = wiki.save("Mal", "P", [])
+  _ = wiki.save("Ann", "P", lines)
+  _ = wiki.save("Di", "P", lines + ["::Why? {signed("Di", 10)}"])
+  expect told(wiki, "Ann") == [] and told(wiki, "Di") == [] and told(wiki, "Bo") == ["Why? reply"]
+  expect told(wiki, "Cy") == ["Why? subscription", "Last. subscription"]
 }
