@@ -140,8 +140,7 @@ with or without the unsigned lines above them that were already there.
   413.
 - A comment is shown as it was first spaced. A page's comments may have had up to 2 MiB more
   spacing than they have on it (422).
-- A member's saves may add about 100 MB in a UTC day, counting the record of whom they mention
-  (429).
+- A member's saves may add about 100 MB in a UTC day (429).
 - A member may have 5,000 subscriptions, counting ended ones that still have comments in the inbox
   (409).
 - A member may have 5,000 watches and 5,000 mutes (409). Ended ones don't count.

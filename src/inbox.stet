@@ -10,7 +10,7 @@ import ./access { Viewer }
 import ./attribution { Quote }
 import ./paging { Listed, Wanted }
 import ./reasons { Reason }
-import ./state { CommentId, database, SectionId, State, Toggles }
+import ./state { CommentId, database, Mention, SectionId, State, Toggles }
 import ./subscribing
 import ./toggle { Span }
 
@@ -83,7 +83,20 @@ fn newest(state: State, viewer: Viewer, before: Str?, count: Size) -> List<Comme
 
   wanted = Stretch { after: cleared_through(state, viewer), before, count }
   var found = List<CommentId>()
-  add_newest(edit found, state, viewer, :addressed, [Span { after: "" }], wanted)
+  add_newest(edit found, state, viewer, :replies, [Span { after: "" }], wanted)
+
+  var saves = state.mentions.all().under(viewer.id())
+  if before is some(id) { saves = saves.before((viewer.id(), id)) }
+  for row in saves.reversed() {
+    invariant every id in found { may_receive(state, viewer, id) }
+    invariant is_newest_first(found)
+
+    mention = row.value()
+    if mention.through <= wanted.floor(found) { break }
+    span = Span { after: row.key().1, through: mention.through }
+    add_newest(edit found, state, viewer, :mentions(mention), [span], wanted)
+  }
+
   for row in state.subscriptions.all().under(viewer.id()).reversed() {
     invariant every id in found { may_receive(state, viewer, id) }
     invariant is_newest_first(found)
@@ -110,11 +123,13 @@ fn cleared_through(state: State, viewer: Viewer) -> CommentId {
 // The newest `count` comments between two ids.
 data Stretch { after: Text, before: Str?, count: Size }
 
+// Once enough have been found, only a comment that's newer than the last of them can matter.
+fn Stretch.floor(self, found: [CommentId]) -> Text {
+  if found.size == @count { found[@count - 1] } else { @after }
+}
+
 // One of the ways into an inbox. A comment may come by several.
-type Source =
-  | addressed  // to the viewer
-  | section(Str)
-  | page(Str)
+type Source = replies | mentions(Mention) | section(Str) | page(Str)
 
 // Merges in what came from the source during these spans, and keeps only as many as are wanted.
 fn add_newest(
@@ -128,19 +143,17 @@ fn add_newest(
   proved require is_newest_first(found) and every id in found { may_receive(state, viewer, id) }
   claim is_newest_first(found) and every id in found { may_receive(state, viewer, id) }
 
-  count = wanted.count
   for span in reverse spans {
     invariant is_newest_first(found) and every id in found { may_receive(state, viewer, id) }
 
-    // Once there are enough, only a newer comment can matter.
-    after = max(span.after, if found.size == count { found[count - 1] } else { wanted.after })
-    more = newest_in(state, viewer, source, Span { ..span, after }, wanted.before, count)
+    after = max(span.after, wanted.floor(found))
+    more = newest_in(state, viewer, source, Span { ..span, after }, wanted.before, wanted.count)
     if more.is_empty() { continue }
     found += more
     found.sort()
     found.dedup()
     found.reverse()
-    found.truncate(count)
+    found.truncate(wanted.count)
   }
 }
 
@@ -155,7 +168,8 @@ fn newest_in(
   claim every id in result { may_receive(state, viewer, id) }
 
   var rows = match source {
-    :addressed => state.comments.all_with_key(it => it.addressed_to, viewer.id())
+    :replies => state.comments.all_with_key(it => it.answers, viewer.id())
+    :mentions(mention) => state.comments.all_with_key(it => it.writer, mention.writer)
     :section(id) => state.comments.all_with_key(it => it.announced_in, id)
     :page(title) => state.comments.all_with_key(it => it.opens_on, title)
   }
@@ -169,6 +183,7 @@ fn newest_in(
     if found.size == count { break }
     is_left_out = row.read(comment => {
       comment.saver.id == viewer.id()
+        or (source is :mentions(mention) and not comment.audience.mentioned.has(mention.number))
         or (source is not :section(_) and reasons.is_muted(state, viewer, row.key(), comment))
     })
 

@@ -758,6 +758,25 @@ test "a save that has over 50 names mentions nobody" with scenarios {
   })
 }
 
+test "of the comments in one save, each reaches just those whom it names" with scenarios {
+  with_server(() => {
+    Cast { bo, cy, mal, .. } = ann_has_asked()
+    saves = ["a:Cy b:Zed c:Mal|Cy d:Mal", "e:Ann", "f:Mal g:Cy"]
+    for minute, comments in saves {
+      _ = append(bo, "P", comments.words().map(comment => {
+        ":{comment[..1]} {ping([comment[2..]])} {past("Bo", minute)}"
+      }))
+    }
+
+    expect all_told(cy) == ["g [mention]", "c [mention]", "a [mention]"]
+    expect all_told(mal) == ["f [mention]", "d [mention]", "c [mention]"]
+    expect inbox_of(cy, "?from={mal.get("/inbox?limit=2").text_at("next")}") == ["c", "a"]
+    expect inbox_of(cy, "?from={"z".repeat(20_000)}") == ["g", "c", "a"]
+    clear_through(mal, mal.get("/inbox").text_at("items.2.id"))
+    expect inbox_of(mal) == ["f", "d"]
+  })
+}
+
 test "any member can be mentioned, and only ASCII case is ignored" with scenarios {
   with_server(() => {
     Cast { bo, .. } = ann_has_asked()

@@ -3,7 +3,7 @@ import json { Json }
 import server/members { Members }
 import ./markup
 import ./signatures { name_key }
-import ./state { CommentId, Person }
+import ./state { CommentId, Mention, Person, State }
 import ./unsigned_lines { Strays }
 import ./wikitext
 
@@ -18,8 +18,12 @@ pub data Report {
 
 pub Report is Json
 
-// `by_comment` has the ids of the members whom each written comment mentions.
-pub data Mentions { report: Report = Report {}, by_comment: List<List<Text>> }
+// `by_comment` has those whom each written comment mentions, as positions in `member_ids`.
+pub data Mentions {
+  report: Report = Report {},
+  member_ids: List<Text> = [],
+  by_comment: List<List<u8>>,
+}
 
 // `known` has the known comment that each written one is, if any.
 pub fn find(
@@ -29,31 +33,47 @@ pub fn find(
   known: [CommentId?],
   strays: Strays,
 ) -> Mentions {
-  nobody = Mentions { by_comment: List.filled(written.size, List<Text>()) }
-  var found = copy nobody, ids = Map<Text, Text?>()  // by each name's key
+  nobody = Mentions { by_comment: List.filled(written.size, List<u8>()) }
+  var found = copy nobody, numbers = Map<Text, u8?>()  // by each name's key
   for at, comment in written {
     if known[at] is not none or not saver.is_named(comment.signature.name) { continue }
     for name in own_names(comment, strays) {
       if saver.is_named(name) { continue }
       key = name_key(name)
-      if not ids.has(key) {
-        if ids.size == max_names {
+      if not numbers.has(key) {
+        if numbers.size == max_names {
           return Mentions { ..nobody, report: Report { too_many_mentions: true } }
         }
 
-        member = member_named(everyone, name)
-        ids[key] = member?.id
-        match member {
-          some(person) => found.report.mentioned.push(person.name)
-          none => found.report.unknown_names.push(name)
-        }
+        numbers[key] = found.add_name(everyone, name)
       }
 
-      if ids[key] is some(id) { found.by_comment[at].push_unique(id) }
+      if numbers[key] is some(number) { found.by_comment[at].push_unique(number) }
     }
   }
 
   found
+}
+
+// Returns the name's number, if it's a member's.
+fn Mentions.add_name(edit self, everyone: Members, name: Str) -> u8? {
+  member = member_named(everyone, name) else {
+    @report.unknown_names.push(name)
+    return none
+  }
+
+  @report.mentioned.push(member.name)
+  @member_ids.push(member.id)
+  u8(@member_ids.size - 1)
+}
+
+// Lets each member find the comments that mention them. Those were `added` just after the id
+// `start` was made.
+pub fn Mentions.record(self, edit state: State, saver: Person, start: Str, added: [CommentId]) {
+  through = added.last() else return
+  for at, member in @member_ids {
+    state.mentions.insert((member, start), Mention { writer: saver.name, through, number: u8(at) })
+  }
 }
 
 // Someone else may have left the unsigned lines above it.

@@ -13,9 +13,6 @@ const bytes_per_row = 500
 const bytes_per_standing = 300
 pub const bytes_per_id = 64
 
-// The same for a member whom a comment mentions.
-pub const bytes_per_mention = 150
-
 pub fn page_bytes(page: Page) -> Int {
   headings = page.sections.sum(standing => standing.section.heading.size)
   standings = page.comments.size + page.sections.size
@@ -37,6 +34,7 @@ pub fn row_count(state: State) -> Int {
     + state.traces.size()
     + state.sections.size()
     + state.edits.size()
+    + state.mentions.size()
 }
 
 // Counts what a save has added, and fails if that's over the limit.

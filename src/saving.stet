@@ -117,7 +117,9 @@ pub fn save(edit state: State, edit tx: Tx, saver: Person, draft: Draft) -> Outc
   }
 
   named = mentions.find(tx.members, saver, outline.comments, known, strays)
+  start = tx.new_id()
   added = add_comments(edit state, edit tx, edit page, saver, draft, known, named.by_comment)
+  named.record(edit state, saver, start, added)
   wording_bytes = wordings.record(edit state, saver, strays, outline, page)
   wordings.check_spacing(state, outline, page)
   spec unlogged = state
@@ -133,8 +135,7 @@ pub fn save(edit state: State, edit tx: Tx, saver: Person, draft: Draft) -> Outc
 
   rows = quota.row_count(state) - rows_before
   title_bytes = rows * title.size  // Most rows name their page.
-  mention_bytes = named.by_comment.sum(ids => ids.size) * quota.bytes_per_mention
-  bytes = page_growth + wording_bytes + remembered_bytes + title_bytes + mention_bytes
+  bytes = page_growth + wording_bytes + remembered_bytes + title_bytes
   quota.charge(edit state, saver.id, tx.now, rows, bytes)
   prove every now in edit_rule.comments_on(state, title) {
     if edit_rule.is_as_found(old state, unlogged, now) {
@@ -153,7 +154,7 @@ fn add_comments(
   saver: Person,
   draft: Draft,
   known: [CommentId?],
-  mentioned: [List<Text>],
+  mentioned: [List<u8>],
 ) -> List<CommentId> {
   proved require page.comments.is_empty() and known.size == draft.outline.comments.size
   claim page.comments.size == known.size

@@ -84,27 +84,28 @@ pub data Comment {
   audience: Audience = Audience {},
 }
 
-// Whom a comment is for, besides its sections' subscribers. Members are given by their ids.
+// Whom a comment is for, besides its sections' subscribers.
 pub data Audience {
-  answered: Text? = none,  // whoever wrote its parent, unless that's forged
-  mentioned: List<Text> = [],
-  watchers: Bool = false,  // of its page, if it had no comment above it in its own section
+  answered: Text? = none,    // the id of whoever wrote its parent, unless that's forged
+  mentioned: List<u8> = [],  // by their numbers in its save (`Mention`)
+  watchers: Bool = false,    // of its page, if it had no comment above it in its own section
 }
 
-pub spec fn Comment.addresses(self, member: Str) -> Bool {
-  @audience.answered == member or @audience.mentioned.has(member)
-}
+// A save mentions few members, but thousands of its comments may each mention them all. So each
+// member gets one of these for the whole save, and its comments only list their `number`. The
+// save's new comments are those after the id in the row's key, and up to `through`.
+pub data Mention { writer: Text, through: CommentId, number: u8 }
 
 pub fn Comment.is_forged(self) -> Bool { not @saver.is_named(@signature.name) }
 
 pub data CommentIndexes {
   announced_in: store.Index<SectionId>,
-  addressed_to: store.Index<Text>,
+  answers: store.Index<Text>,   // a member's id
   opens_on: store.Index<Text>,  // a page's title
   writer: store.Index<Text>,    // a member's name
 }
 
-// This is all that announcing a comment takes, so it can't happen twice.
+// An inbox finds its comments only through these, so none can be announced twice.
 pub CommentIndexes is store.Indexes<CommentId, Comment> {
   fn add_keys(edit self, _id: CommentId, comment: Comment) {
     claim every section: SectionId {
@@ -114,9 +115,14 @@ pub CommentIndexes is store.Indexes<CommentId, Comment> {
     }
 
     claim every member: Text {
-      @addressed_to.has(member)
-        == ((old self).addressed_to.has(member)
-          or (not comment.is_forged() and comment.addresses(member)))
+      @answers.has(member)
+        == ((old self).answers.has(member)
+          or (not comment.is_forged() and comment.audience.answered == member))
+    }
+
+    claim every name: Text {
+      @writer.has(name)
+        == ((old self).writer.has(name) or (not comment.is_forged() and comment.saver.name == name))
     }
 
     claim every title: Text {
@@ -129,8 +135,7 @@ pub CommentIndexes is store.Indexes<CommentId, Comment> {
     @writer.add(comment.saver.name)
     if comment.audience.watchers { @opens_on.add(comment.page) }
     for section in comment.sections { @announced_in.add(section) }
-    if comment.audience.answered is some(member) { @addressed_to.add(member) }
-    for member in comment.audience.mentioned { @addressed_to.add(member) }
+    if comment.audience.answered is some(member) { @answers.add(member) }
   }
 }
 
@@ -278,6 +283,7 @@ pub type State {
   pub pages: store.Table<Text, Page, store.InMemory, PageIndexes> = store.Table(),  // by title
   pub comments: store.Table<CommentId, Comment, store.InMemory, CommentIndexes> = store.Table(),
   pub wordings: Wordings = store.Table(),
+  pub mentions: store.Table<(Text, Text), Mention> = store.Table(),  // by member, and then by time
   pub traces: store.Table<CommentId, Trace> = store.Table(),
   pub sections: store.Table<SectionId, Section, store.InMemory, SectionIndexes> = store.Table(),
   pub edits: store.Table<Text, Edit, store.InMemory, EditIndexes> = store.Table(),
@@ -383,6 +389,7 @@ pub State is saved_state.Stored {
       pages,
       comments,
       wordings,
+      mentions,
       traces: _,
       sections: _,
       edits,
@@ -405,6 +412,7 @@ pub State is saved_state.Stored {
 
     unchanged = comments.all_old_rows(before.comments, _ => false)
       and wordings.all_old_rows(before.wordings, _ => false)
+      and mentions.all_old_rows(before.mentions, _ => false)
     kept_unchanged = tx.keeps_rule("what was once saved is kept as it was", unchanged)
     proved require kept_unchanged
 

@@ -18,6 +18,7 @@ fn sample() -> State {
   state.wordings.put(([1; 32], "c1"), wording_by("ann", "Hello."))
   state.traces.put("c1", Trace { fingerprint: [1; 32], place: [0; 32] })
   state.edits.put("e1", edit_by("bo", :removed))
+  state.mentions.put(("bo", "c0"), Mention { writer: "ann", through: "c1", number: 0 })
   subscribe(edit state, "ann", 0)
   state
 }
@@ -73,6 +74,7 @@ test "what was once saved is kept as it was" {
   expect not is_allowed("ann", state => state.comments.put("c1", comment_by("ann", [2; 32])))
   expect not is_allowed("ann", state => state.comments.remove("c1"))
   expect not is_allowed("ann", state => state.wordings.remove(([1; 32], "c1")))
+  expect not is_allowed("ann", state => state.mentions.remove(("bo", "c0")))
 }
 
 test "a comment records who really saved it" {
