@@ -7,7 +7,7 @@ import time
 import urllib.error
 import urllib.request
 
-MAX_BYTES, MAX_COMMENTS, MAX_SECTIONS = 2 << 20, 5_000, 2_000
+MAX_BYTES, MAX_COMMENTS, MAX_SECTIONS, MAX_WATCHES = 2 << 20, 5_000, 2_000, 5_000
 PASSWORD = "a long password"
 
 
@@ -101,6 +101,48 @@ def reply_to_planted_signatures(bo):
         assert save(bo, shape, f":Last.\n:Always. {name}") == 1
 
 
+def watch_and_mention():
+    """Fifty watchers are pinged by every comment of the fullest page, and one has muted its writer."""
+    names = [f"W{number}" for number in range(50)]
+    watchers, pest, titles = [join(name) for name in names], join("Pest"), MAX_WATCHES - 1
+    for watcher in watchers:
+        call(watcher, "PUT", "/watches/Pings", expected=204)
+    keen, deaf = watchers[:2]
+    for number in range(titles):
+        call(keen, "PUT", f"/watches/{number}", expected=204)
+    call(keen, "PUT", "/watches/More", expected=409)
+    call(keen, "PUT", "/watches/Pings", expected=204)
+    call(deaf, "PUT", "/mutes/Pest", expected=204)
+
+    lines, ping = [], "{{ping|" + "|".join(names) + "}}"
+    for number in range(MAX_COMMENTS):
+        start = f"== {number} ==\n" if number < MAX_SECTIONS else ":"
+        lines.append(f"{start}{ping} {number} {'so ' * 55}{signed('Pest', number)}\n")
+    assert save(pest, "Pings", "".join(lines).ljust(MAX_BYTES)) == MAX_COMMENTS
+    call(deaf, "DELETE", "/mutes/Pest", expected=204)
+    assert count(keen, "/inbox") == MAX_COMMENTS and count(deaf, "/inbox") == 0
+
+    # An ended watch doesn't count, though what it brought is still in the inbox.
+    call(keen, "DELETE", "/watches/Pings", expected=204)
+    call(keen, "PUT", "/watches/More", expected=204)
+    assert count(keen, "/watches") == MAX_WATCHES
+    newest = call(keen, "GET", "/inbox")["items"][0]
+    call(keen, "POST", "/inbox/clear", {"through": newest["id"]}, 204)
+    assert count(keen, "/inbox") == 0
+
+
+def mention_awkwardly():
+    """One comment has a page's worth of markup that's unclosed, nested or repeated."""
+    shapes = [("[[User:", ""), ("[[User:Cy]]", ""), ("{{ping|", ""), ("{{ping|", "}}"), ("{{", "}}"),
+              ("|Cy", ""), ("|", ""), ("x", ""), ("a\n", ""), ("<nowiki>", ""), ("<!--", ""), ("<", ""),
+              ("<!---->", "")]
+    for number, (opener, closer) in enumerate(shapes):
+        name, times = f"Ed{number}", (MAX_BYTES - 100) // len(opener + closer)
+        text = "{{ping|Cy|" + opener * times + closer * times + "}} " + signed(name, 0)
+        saved = call(join(name), "PUT", f"/pages/Markup{number}", {"base_revision": 0, "text": text})
+        assert saved["mentioned"] == ([] if (opener, closer) == ("{{ping|", "") else ["Cy"])
+
+
 def main():
     server = start()
     try:
@@ -180,6 +222,8 @@ def main():
         assert count(ann, "/inbox") == 0
 
         reply_to_planted_signatures(bo)
+        watch_and_mention()
+        mention_awkwardly()
 
         server.terminate()
         assert server.wait(timeout=20) == 0
