@@ -64,11 +64,24 @@ fn notices(state: State, viewer: Viewer, wanted: Wanted) -> Listed<Notice> {
   Listed { items, next: none }
 }
 
-// Someone else saved this comment, under their own name.
+// Someone else saved this comment, under their own name. If the viewer had them muted at the time,
+// the viewer also subscribed to a section that it was saved in.
 spec fn may_receive(state: State, viewer: Viewer, id: Str) -> Bool {
   state.comments.row(id) is some(comment)
     and not comment.is_forged()
     and comment.saver.id != viewer.id()
+    and if viewer.had_on(state.mutes, comment.saver.name, id) {
+      any section in comment.sections { viewer.had_on(state.subscriptions, section, id) }
+    }
+}
+
+// If the source is a section, the viewer subscribed to it for all of the span.
+spec fn is_within(state: State, viewer: Viewer, source: Source, span: Span) -> Bool {
+  if source is :section(section) {
+    every id: CommentId {
+      if span.covers(id) { viewer.had_on(state.subscriptions, section, id) }
+    }
+  }
 }
 
 // This also means that no comment is there twice.
@@ -140,6 +153,7 @@ fn add_newest(
   spans: [Span],
   wanted: Stretch,
 ) {
+  proved require every span in spans { is_within(state, viewer, source, span) }
   proved require is_newest_first(found) and every id in found { may_receive(state, viewer, id) }
   claim is_newest_first(found) and every id in found { may_receive(state, viewer, id) }
 
@@ -148,13 +162,19 @@ fn add_newest(
 
     after = max(span.after, wanted.floor(found))
     more = newest_in(state, viewer, source, Span { ..span, after }, wanted.before, wanted.count)
-    if more.is_empty() { continue }
-    found += more
-    found.sort()
-    found.dedup()
-    found.reverse()
-    found.truncate(wanted.count)
+    if not more.is_empty() { merge(edit found, more, wanted.count) }
   }
+}
+
+fn merge(edit found: List<CommentId>, more: [CommentId], count: Size) {
+  claim is_newest_first(found)
+  claim every id in found { (old found).has(id) or more.has(id) }
+
+  found.extend(more)
+  found.sort()
+  found.dedup()
+  found.reverse()
+  found.truncate(count)
 }
 
 fn newest_in(
@@ -165,6 +185,7 @@ fn newest_in(
   before: Str?,
   count: Size,
 ) -> List<CommentId> {
+  proved require is_within(state, viewer, source, span)
   claim every id in result { may_receive(state, viewer, id) }
 
   var rows = match source {
@@ -196,6 +217,11 @@ fn newest_in(
 fn notice(state: State, viewer: Viewer, id: Str) -> Notice {
   proved require may_receive(state, viewer, id)
   claim result.id == id
+
+  // A muted member's comment is put down to a subscription, and to nothing else.
+  claim if viewer.had_on(state.mutes, state.comment(id).saver.name, id) {
+    result.why == [:subscription]
+  }
 
   // An answer to a forgery isn't a reply to the person whom it names.
   claim if result.is_reply_to_you {
