@@ -110,7 +110,7 @@ with or without the unsigned lines above them that were already there.
   lines above that were already there.
 - ASCII case doesn't matter in `User:`, `ping`, `reply to` or `nowiki`, and nor do spaces around
   `ping` or `reply to`.
-- What `<nowiki>` or `<!--` hides is read as if it weren't there, so one can't open inside the other.
+- What `<nowiki>` or `<!--` hides is read as if it weren't there, so neither opens inside the other.
 - A link names nobody if another `[[` comes before its name ends. A ping has to be closed. It may be
   inside another template, but a part that has a template inside it isn't a name.
 - Names that differ only in ASCII case are one name. `mentioned` also lists those who have muted

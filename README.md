@@ -1,8 +1,9 @@
 # Talk Page Reply Finder
 
 An HTTP service that works out who replied to whom from successive saves of freely editable
-discussion pages. Subscribers get the truly new comments in their inboxes, and administrators get a
-list of edits to other people's words.
+discussion pages. A truly new comment reaches the inboxes of those whom it answers or mentions, its
+section's subscribers and, if it opens a topic, its page's watchers. Administrators get a list of
+edits to other people's words.
 
 ## Running it
 
@@ -73,6 +74,32 @@ Ending with a plain `Bo` always works. The time has to follow a space, and to en
 even a closing tag may come after it. Markup isn't rendered, so a signature can look like one
 person's and name another, as `[[User:Mal|Bo]]` does. Go by a comment's `author`.
 
+## Who is told
+
+A truly new, unforged comment by someone else reaches a member once, and its `why` lists those of
+these that brought it, in this order:
+
+| `why` | It reaches |
+|-|-|
+| `reply` | The member whose comment it answers, unless that one is forged |
+| `mention` | Each member whom its own words name |
+| `watch` | Its page's watchers, if it has no comment above it in its own section or subsection |
+| `subscription` | The subscribers to its section, and to those around that |
+
+What a member saves while I have them muted reaches me only by `subscription`. All of this is
+settled as the comment is saved. A watch stays with its title, and subscribes to nothing.
+
+These mention Ann, in any ASCII case and with any spaces around her name:
+
+    [[User:Ann]]   [[User:Ann#top|her]]   {{ping|Ann|Cy|label=both}}   {{reply to|Ann}}
+
+A subpage, a `User talk:` link, a part of a ping that has `=`, and anything inside
+`<nowiki>…</nowiki>` or `<!--…-->` name nobody. A mention that's added by an edit tells nobody.
+
+A save's answer has `mentioned`, the members whom its new, unforged comments name, and
+`unknown_names`, the other names. Both are in page order, without repeats or the saver. If together
+they would have over 50 names, both are empty, nobody is mentioned, and `too_many_mentions` is true.
+
 ## Routes
 
 | Route | Who | What it does |
@@ -80,10 +107,14 @@ person's and name another, as `[[User:Mal|Bo]]` does. Go by a comment's `author`
 | `POST /join`, `POST /login` | anyone | Takes `name` and `password`, and returns a bearer `token` |
 | `POST /logout` | members | Ends the session |
 | `GET /pages/TITLE` | anyone | The `text`, its `revision`, and its `sections` with their `comments`. Send a slash in a title as %2F |
-| `PUT /pages/TITLE` | members | Saves `text` over `base_revision`, which is 0 for a new page, or gets 409 if that isn't the latest. Returns the `revision`, `new_comments` and `forged_comments` |
+| `PUT /pages/TITLE` | members | Saves `text` over `base_revision`, which is 0 for a new page, or gets 409 if that isn't the latest. Returns the `revision`, `new_comments`, `forged_comments`, `mentioned`, `unknown_names` and `too_many_mentions` |
 | `PUT`, `DELETE /subscriptions/SECTION` | members | Subscribes to a section by its id, or unsubscribes |
 | `GET /subscriptions` | members | Each section's present `heading`, and the pages that it's `now_on` |
-| `GET /inbox` | members | New comments, newest first, with `reply_to` and `is_reply_to_you` |
+| `PUT`, `DELETE /watches/TITLE` | members | Starts or stops watching a page, which needn't exist yet |
+| `GET /watches` | members | Each watched `title` |
+| `PUT`, `DELETE /mutes/NAME` | members | Mutes or unmutes a member. An unknown name gets 404, and one's own 400 |
+| `GET /mutes` | members | Each muted member's `name` |
+| `GET /inbox` | members | New comments, newest first, with `why`, `reply_to` and `is_reply_to_you` |
 | `POST /inbox/clear` | members | Drops the comment whose id is `through`, and all earlier ones |
 | `GET /admin/edits` | administrators | Who `reworded`, `removed` or `forged` whose comment, with the words `before` and `after` |
 | `GET /admin/moves` | administrators | Who `moved` someone's comment off a page, or `pasted` it onto one |
@@ -98,11 +129,13 @@ now, and `reply_to` is the one that it answered when it was first saved.
 
 ## Limits
 
-- Only subscribers are told of a reply, and not the author of the comment that it answers. They get
-  every new comment in the section, and are told which of them answer their own.
+- Some histories don't show which section is the copy, as when one editor pastes it and another cuts
+  it. Whichever first loses all the comments that it came with is then split off as a new section,
+  even if that's the honest one.
+- Cutting a section makes one's own earlier copy of it the original, even an old one in a sandbox.
 - The same words under the same signature, in a later save, are a copy. So a notice that's posted to
-  five pages in one minute reaches only the first page's subscribers. Within one save, each "Done."
-  is a comment of its own.
+  five pages in one minute is announced only from the first. Within one save, each "Done." is
+  a comment of its own.
 - An imported page's comments are all flagged, since whoever first saves it didn't write them. That
   goes for administrators too.
 - Names that look alike, such as `Bo` and the Cyrillic `Во`, may both join, and each is the `author`
@@ -136,6 +169,9 @@ indexes, and those about what gets stored don't cover rows that an earlier relea
 - No forgery reaches an inbox, and an answer to one is never a reply to the person it names. An
   inbox has none of its owner's comments, and no part of the list has a comment twice. Which of the
   other comments arrive, and that any do, is only tested.
+- If I had a comment's saver muted as it was saved, it's in my inbox only if I then subscribed to
+  one of its sections, and its `why` is just `subscription`. That the times on record are those at
+  which I really muted and subscribed, and any other comment's `why`, are only tested.
 - Whenever someone else's words leave a page, the administrators get an entry for those words, which
   is entered as a move only if another page has the comment. They also get one for each forgery, and
   for words that arrive on a page, unless those are the comment's latest, are on a page already, or
@@ -143,8 +179,9 @@ indexes, and those about what gets stored don't cover rows that an earlier relea
   can only change from a removal to a move, by that same editor's save. That a move's words are like
   those removed, other entries, that nobody is listed for what they didn't do, leaving out an
   author's own edits, and listing the entries are only tested.
-- Only a member can change their subscriptions, and a subscription's row can only be opened for its
-  member. That nobody can tell that it exists is only tested.
+- Only a member can change their subscriptions, watches and mutes, or clear their inbox, and the
+  times in those rows can only be read for that member. That nobody can tell that a row exists, or
+  whether it has ended, is only tested.
 - A page is never deleted, and its revision goes up by one with each change. A valid `PUT /pages`
   over any revision but the latest gets 409 and changes nothing. Over the latest, it stores the text
   that was sent and changes no other page, unless it's over a limit, which includes a signature
@@ -165,11 +202,16 @@ indexes, and those about what gets stored don't cover rows that an earlier relea
   correcting, renaming, archiving and reverting are compared with a model that knows what each
   editor really did. Others draw the unsigned lines around a comment, what's planted under its
   signature, and the nesting of renamed sections.
-- That no response to anyone else, even an administrator, changes when a member subscribes,
-  unsubscribes or clears their inbox.
+- That replies, mentions and new topics arrive with the right `why`, and that no edit, move or later
+  change of mind alters that. Random sessions on the server are compared with a model that delivers
+  each comment as it's saved.
+- Which names a comment mentions, and what the saver is told of them.
+- That no response to anyone else, even an administrator, changes when a member subscribes, watches,
+  mutes, undoes one of those or clears their inbox.
 - Saves at the same time, crashes and disk faults, in simulation, and who may call each route.
 - The largest pages, in the built server (test/largest.py). One takes about half a second to save,
-  and other writes wait for it.
+  and other writes wait for it. That includes one whose every comment mentions 50 members. A save
+  does nothing for each watcher.
 - That a page stays small enough to show, and that the quota counts what a save really stores.
 
 **Checked at run time:** the size limits and quotas in NOTES.md.

@@ -18,6 +18,10 @@
 // 9. A copy can't take a subscription: copies.stet, and `arrivals` in section_matching.stet.
 // 10. Others can't get a reply refused: allowance.stet, `pairing.counted` and
 //     `likeness.profile_against`.
+// 11. Only a new comment tells anyone: its `Audience` is fixed as it's first saved, and inbox.stet
+//     merges the ways in.
+// 12. A mute holds: reasons.stet, and `may_receive` in inbox.stet.
+// 13. Watches and mutes are private: as for rule 7. A save never looks at them.
 
 import cores
 import error
@@ -44,7 +48,8 @@ import ./subscribing
 import ./upgrade
 import ./watching
 
-// With the claims in access.stet, this means that a subscription can only be read for its member.
+// With the claims in access.stet, this means that a subscription, a watch or a mute can only be
+// opened for its member.
 claim never uses private_rows.read_as except [access.viewer_for, access.writer_for]
 
 // Saving has one route, so that route's claims cover every save.

@@ -102,7 +102,7 @@ def reply_to_planted_signatures(bo):
 
 
 def watch_and_mention():
-    """Fifty watchers are pinged by every comment of the fullest page, and one has muted its writer."""
+    """Each comment of the fullest page pings fifty watchers, one of whom has muted its writer."""
     names = [f"W{number}" for number in range(50)]
     watchers, pest, titles = [join(name) for name in names], join("Pest"), MAX_WATCHES - 1
     for watcher in watchers:
@@ -133,13 +133,13 @@ def watch_and_mention():
 
 def mention_awkwardly():
     """One comment has a page's worth of markup that's unclosed, nested or repeated."""
-    shapes = [("[[User:", ""), ("[[User:Cy]]", ""), ("{{ping|", ""), ("{{ping|", "}}"), ("{{", "}}"),
-              ("|Cy", ""), ("|", ""), ("x", ""), ("a\n", ""), ("<nowiki>", ""), ("<!--", ""), ("<", ""),
-              ("<!---->", "")]
+    repeated = "[[User: [[User:Cy]] {{ping| |Cy | x a\n <nowiki> <!-- < <!---->".split(" ")
+    shapes = [(piece, "") for piece in repeated] + [("{{ping|", "}}"), ("{{", "}}")]
     for number, (opener, closer) in enumerate(shapes):
         name, times = f"Ed{number}", (MAX_BYTES - 100) // len(opener + closer)
         text = "{{ping|Cy|" + opener * times + closer * times + "}} " + signed(name, 0)
-        saved = call(join(name), "PUT", f"/pages/Markup{number}", {"base_revision": 0, "text": text})
+        body = {"base_revision": 0, "text": text}
+        saved = call(join(name), "PUT", f"/pages/Markup{number}", body)
         assert saved["mentioned"] == ([] if (opener, closer) == ("{{ping|", "") else ["Cy"])
 
 
