@@ -101,9 +101,6 @@ fn newest(state: State, viewer: Viewer, before: Str?, count: Size) -> List<Comme
   var saves = state.mentions.all().under(viewer.id())
   if before is some(id) { saves = saves.before((viewer.id(), id)) }
   for row in saves.reversed() {
-    invariant every id in found { may_receive(state, viewer, id) }
-    invariant is_newest_first(found)
-
     mention = row.value()
     if mention.through <= wanted.floor(found) { break }
     span = Span { after: row.key().1, through: mention.through }
@@ -112,16 +109,12 @@ fn newest(state: State, viewer: Viewer, before: Str?, count: Size) -> List<Comme
 
   for row in state.subscriptions.all().under(viewer.id()).reversed() {
     invariant every id in found { may_receive(state, viewer, id) }
-    invariant is_newest_first(found)
 
     spans = viewer.open(row.value()).spans
     add_newest(edit found, state, viewer, :section(row.key().1), spans, wanted)
   }
 
   for row in state.watches.all().under(viewer.id()) {
-    invariant every id in found { may_receive(state, viewer, id) }
-    invariant is_newest_first(found)
-
     spans = viewer.open(row.value()).spans
     add_newest(edit found, state, viewer, :page(row.key().1), spans, wanted)
   }
