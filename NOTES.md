@@ -2,7 +2,14 @@
 
 ## Open questions
 
-There are none. README.md gives the limits that the owner has settled on.
+- Should the tildes that an earlier release stored as text be filled in? Nobody knows who typed
+  them, and giving them to the page's next editor would break rules 3 and 11, so they stay as text.
+  But a line that's moved can't always be told from the same words typed afresh. "Four tildes",
+  below, says how that's decided.
+- What should tildes become for a member who joined with a `#`, such as `Bo#top`? A link would name
+  Bo, and get the comment flagged. To keep rule 14, they become `--Bo#top` and the time.
+
+README.md gives the limits that the owner has settled on.
 
 ## What must always hold
 
@@ -24,6 +31,9 @@ There are none. README.md gives the limits that the owner has settled on.
     archiving or restoring tells me of anything.
 12. A member whom I've muted reaches me only through my own subscriptions.
 13. Nobody else, even an administrator, can tell what I watch or whom I've muted.
+14. A new comment that I sign with four tildes is mine, and reaches those whom it would have reached
+    if I had signed it by hand.
+15. Apart from the signatures that are filled in, a page is stored exactly as I sent it.
 
 ## Other rules
 
@@ -38,10 +48,19 @@ There are none. README.md gives the limits that the owner has settled on.
 - In a signature, a tag begins with `<` and a letter, `/` or `!`, and has no angle brackets inside.
   A link inside a tag, or in another link's label, doesn't count. Letters and digits are those of
   any script.
-- A signature's time has to be a real one. Other markup, including `~~~~`, is just text.
+- A signature's time has to be a real one. Other markup is just text.
 - A save gets 422 if it has a signature that has never been saved, in someone else's name, with a
   time over five minutes ahead of the server's clock. The message quotes the signature as it's
   written, up to its last 1,000 bytes. One's own signature may have any time.
+
+**Four tildes**
+- Any mix of spaces, tabs and carriage returns may follow them. Only a line feed or the end of the
+  page ends a line.
+- A line that an earlier release stored with them stays as text while it's on its page, until its
+  words are changed. Whoever changes them signs it. A further copy that's added there is signed.
+- It also stays as text when it's moved or restored, on any page, if it's below a line that it has
+  been below before, or opens a section as it has before. Anywhere else, it's taken as newly typed.
+  Spacing, indentation and blank lines make no difference.
 
 **What a comment is**
 - It's as deep as its signed line, and takes in the unsigned lines above, back to the first at that
@@ -126,9 +145,10 @@ with or without the unsigned lines above them that were already there.
   page, in like words or in ones that are listed as rewording it.
 
 **Limits**
-- A title has 1 to 255 bytes, and its case counts. A page has up to 2 MiB (400 if it has more),
-  5,000 comments and 2,000 sections, with headings of up to 1,000 bytes (413). Only its latest
-  revision is kept, along with every wording of its comments.
+- A title has 1 to 255 bytes, and its case counts. A page is sent with up to 2 MiB (400 if it has
+  more). Once it's signed, it has up to 2 MiB, 5,000 comments and 2,000 sections, with headings of
+  up to 1,000 bytes (413). Only its latest revision is kept, along with every wording of its
+  comments. The limits below also count the text as it's signed.
 - A save that needs over 250,000 comparisons, as when it edits over 500 comments that share one
   signature, gets 422. Each earlier wording under that signature may count as one of them, up to 500
   for each new text. So a save with at most 500 new texts is never refused for this.
