@@ -38,6 +38,16 @@ pub fn could_be_member(name: Str) -> Bool {
     and not (name.has('/') or name == "." or name == "..")
 }
 
+// A member's signature, which needs no space before it. It's in the second form, unless a link
+// would name someone else, as it does for a member who joined with a #.
+pub fn write(name: Str, at: Moment) -> Text {
+  (date, clock) = (time.date(at), time.time_of_day(at))
+  day = "{date.day} {time.month_names[date.month - 1]} {date.year}"
+  when = "{clock.hour.zero_pad(2)}:{clock.minute.zero_pad(2)}, {day} (UTC)"
+  links = "[[User:{name}|{name}]] ([[User talk:{name}|talk]])"
+  if split_name(links).1 == name { "{links} {when}" } else { "--{name} {when}" }
+}
+
 // Splits a line into its words and the signature that ends it, or returns none if it isn't signed.
 pub fn split(line: Str) -> (Str, Signature)? {
   (signed, at) = try split_time(line)

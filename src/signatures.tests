@@ -106,3 +106,32 @@ test "a name that can sign is read back in both forms" (words: Text, name: Text)
 
 expect can_sign("Mary-Ann") and can_sign("राम")
 expect not ["Ann Lee", "a|b", "[[a]]", "a--b", "-a", "a—b"].any(name => can_sign(name))
+
+fn written(name: Str, at: Str) -> Text { write(name, time.parse(at) else panic("it's a time")) }
+
+test "a signature is written with two digits for the hour and the minute, but not for the day" {
+  links = "[[User:bO|bO]] ([[User talk:bO|talk]])"
+  expect written("bO", "2027-01-07T09:05:59Z") == "{links} 09:05, 7 January 2027 (UTC)"
+  expect written("bO", "2028-01-01T00:59:00+01:00") == "{links} 23:59, 31 December 2027 (UTC)"
+  expect written("Bo#top", "2028-02-29T00:00:00Z") == "--Bo#top 00:00, 29 February 2028 (UTC)"
+}
+
+const awkward = "[,[[,]],|,(,<b ,>,&,;,-,—, ,_,:,~,★,Ann,[[User:,[[User:Ann]],[[User talk:Ann]]"
+
+fn markup(picks: [u8]) -> Text {
+  pieces = awkward.split(',').list()
+  picks.map(pick => pieces[Int(pick) % pieces.size]).join("")
+}
+
+test "a written signature is its member's, whatever comes just before it" (
+  before: List<u8>,
+  drawn: Text,
+  picks: [u8; 2],
+  minutes: u32,
+) {
+  at = Moment.from_seconds(60 * Int(minutes / 2))
+  joinable = [drawn, "{markup(picks)}a", "a{markup(picks)}"].filter(name => could_be_member(name))
+  for name in joinable + ["Bo", "★", "Bo#top", "#top", "C#", "Site Admin", "a|b"] {
+    expect split(markup(before) + write(name, at))?.1 == Signature { name, at }
+  }
+}
