@@ -22,6 +22,9 @@
 //     merges the ways in.
 // 12. A mute holds: reasons.stet, and `may_receive` in inbox.stet.
 // 13. Watches and mutes are private: as for rule 7. A save never looks at them.
+// 14. Four tildes sign as their saver: `pages.save` fills in what `signatures.write` gives before
+//     the page is parsed, so the rest can't tell that it wasn't typed.
+// 15. Nothing else in a page changes: tildes.stet, and the claims in pages.stet.
 
 import cores
 import error

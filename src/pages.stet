@@ -10,7 +10,10 @@ import ./layouts
 import ./mentions
 import ./overlooked
 import ./saving
-import ./state { CommentId, database, Person, SectionId }
+import ./signatures
+import ./state { CommentId, database, Person, SectionId, State }
+import ./tildes
+import ./wikitext { Outline }
 
 const max_page_bytes = 2 << 20
 
@@ -80,6 +83,7 @@ data Save is Json { base_revision: BaseRevision, text: PageText }
 
 data Saved is Json {
   revision: Int,
+  signed: Int,
   new_comments: List<CommentId>,
   forged_comments: List<CommentId>,
   mentions: Flat<mentions.Report>,
@@ -94,32 +98,48 @@ pub fn check_title(title: Str) {
   error.check(is_valid_title(title), "that isn't a valid title", code: "bad_title")
 }
 
+// A page with its `count` signatures filled in, and what it then parses as.
+data Signed { text: Text, count: Int, outline: Outline }
+
+fn sign(state: State, sent: Str, signature: Str) -> Signed {
+  marks = tildes.find(sent)
+  text = tildes.fill(sent, marks, signature, max_page_bytes)
+    else fail wikitext.too_large("a page may have 2 MiB once it's signed")
+  outline = overlooked.parse(state, text)
+  Signed { text, count: marks.size, outline }
+}
+
 fn save(caller: SignedIn<Text>, request: Request, title: WithSlashes, form: Save) -> Response {
-  // What's saved is what was sent, over the revision that its editor named.
+  // What's saved is what was sent, once it's signed, over the revision that its editor named.
   claim before saving.save(_, _, _, draft) {
     draft.title == title.text
       and draft.base_revision == form.base_revision
-      and draft.text == form.text
+      and any signature: Text {
+        tildes.fill(form.text, tildes.find(form.text), signature, max_page_bytes) == draft.text
+      }
   }
 
   check_title(title.text)
-  parsed = database.read(request, state => Frozen.of(overlooked.parse(state, form.text)))
+  signer = database.members().get(caller.id) else panic("a member is never removed")
+  signature = signatures.write(signer.name, Clock.now())
+  signed = database.read(request, state => Frozen.of(sign(state, form.text, signature)))
   database.write(request, caller, (state, tx) => {
     claim if succeeds { saving.save returned _ }
 
     member = tx.members.get(tx.user_id) else panic("a member is never removed")
     saver = Person { id: tx.user_id, name: member.name }
-    outline = layouts.tell_apart(state, parsed)
+    outline = layouts.tell_apart(state, signed.outline)
     draft = saving.Draft {
       title: title.text,
       base_revision: form.base_revision,
-      text: form.text,
+      text: signed.text,
       outline,
     }
 
     saving.Outcome { added, mentions: report } = saving.save(edit state, edit tx, saver, draft)
     saved = Saved {
       revision: form.base_revision + 1,
+      signed: signed.count,
       new_comments: added.filter(id => not state.comment(id).is_forged()),
       forged_comments: added.filter(id => state.comment(id).is_forged()),
       mentions: Flat(report),

@@ -114,7 +114,9 @@ fn text_of(lines: [Line]) -> Text {
   text
 }
 
-fn too_large(limit: error.Sentence) -> error.Error { error.new(413, limit, code: "page_too_large") }
+pub fn too_large(limit: error.Sentence) -> error.Error {
+  error.new(413, limit, code: "page_too_large")
+}
 
 // Reads a line such as "== Tea ==", whose level is 2.
 fn read_heading(line: Str) -> (Str, Int)? {
