@@ -57,10 +57,12 @@ README.md gives the limits that the owner has settled on.
 - Any mix of spaces, tabs and carriage returns may follow them. Only a line feed or the end of the
   page ends a line.
 - A line that an earlier release stored with them stays as text while it's on its page, until its
-  words are changed. Whoever changes them signs it. A further copy that's added there is signed.
+  words are changed. Whoever changes them signs it. A further copy that's added there is signed,
+  unless the same save puts the old one below another line, so that either could be the old one.
 - It also stays as text when it's moved or restored, on any page, if it's below a line that it has
   been below before, or opens a section as it has before. Anywhere else, it's taken as newly typed.
-  Spacing, indentation and blank lines make no difference.
+  A signed line above it is known by its signature. Spacing, indentation and blank lines make no
+  difference.
 
 **What a comment is**
 - It's as deep as its signed line, and takes in the unsigned lines above, back to the first at that

@@ -7,7 +7,8 @@
 // 2. A subscription survives a renaming: it names a section's id, which section_matching.stet
 //    and renamings.stet keep.
 // 3. No words are put in anyone's mouth: attribution.stet, forgeries.stet, layouts.stet,
-//    unsigned_lines.stet, wordings.stet, `State.rules`, and `CommentIndexes` in state.stet.
+//    old_tildes.stet, unsigned_lines.stet, wordings.stet, `State.rules`, and `CommentIndexes` in
+//    state.stet.
 // 4. Each new comment arrives once: an inbox is read from rows that never change (inbox.stet), and
 //    future_signatures.stet stops a forgery from lying in wait for it.
 // 5. Edits to others' words are listed: edit_log.stet, edit_rule.stet, moves.stet and
@@ -43,6 +44,7 @@ import ./admin
 import ./future_signatures
 import ./inbox
 import ./muting
+import ./old_tildes
 import ./overlooked
 import ./pages
 import ./saving
@@ -90,6 +92,7 @@ fn main() {
   with saved_state.Store = database.open() {
     members.add_admin_from_env("ADMIN_NAME", "ADMIN_PASSWORD", database)
     overlooked.record()
+    old_tildes.record()
     upgrade.run()
     cores.each(config.core_count(port), _ => {
       http.serve(host, port, http_config, sign_in, errors, add_routes, store: database.upkeep())

@@ -9,7 +9,7 @@ import server/two_worlds
 import ./samples { answer, question, signed, tea }
 import ./saving
 import ./signatures
-import ./state { Person }
+import ./state { Page, Person }
 import ./wikitext
 
 fn with_server(scenario: fn()) {
@@ -1296,5 +1296,38 @@ test "members who sign at the same time each get their own signature" with scena
     winner = editors[if statuses[0] == 200 { 0 } else { 1 }]
     expect text_of("P") == asked_and([":Last. {filled(winner.name)}"])
     expect text_of("Q") == "Hello. {filled("Mal")}"
+  })
+}
+
+const left_unsigned = "I resign. ~~~~"
+
+// Starts the server on a page from the release that stored four tildes as text.
+fn main_on_old_tildes() -> u8 {
+  save_old_tildes() catch e { panic("the old page wasn't saved: {e}") }
+  main()
+}
+
+fn save_old_tildes() {
+  with saved_state.Store = database.open() {
+    database.change(rules.no_caller(), (state, _) => {
+      text = "{tea}\n{left_unsigned}"
+      state.pages.put("P", Page { revision: 1, text, unsigned: "{left_unsigned}\n" })
+    })
+  }
+}
+
+test "tildes that an earlier release stored don't become the next editor's signature"
+    with scenarios {
+  title = each("P", "Archive")
+  scenarios.run(main_on_old_tildes, () => {
+    cy = sign_up("Cy")
+    kept = edit_page(cy, title, [text_of("P")])
+    expect kept.int_at("signed") == 0 and counts(kept) == (0, 0)
+
+    saved = append(cy, title, ["Who does? ~~~~"])
+    expect saved.int_at("signed") == 1 and counts(saved) == (1, 0)
+    expect text_of(title) == "{tea}\n{left_unsigned}\nWho does? {filled("Cy")}"
+    expect fields(cy.get("/pages/{title}"), "sections.0.comments", ["author", "text"])
+      == ["Cy Who does? {filled("Cy")}"]
   })
 }

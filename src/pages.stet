@@ -8,6 +8,7 @@ import server/verbs { Verbs }
 import ./attribution { Quote }
 import ./layouts
 import ./mentions
+import ./old_tildes
 import ./overlooked
 import ./saving
 import ./signatures
@@ -101,8 +102,8 @@ pub fn check_title(title: Str) {
 // A page with its `count` signatures filled in, and what it then parses as.
 data Signed { text: Text, count: Int, outline: Outline }
 
-fn sign(state: State, sent: Str, signature: Str) -> Signed {
-  marks = tildes.find(sent)
+fn sign(state: State, title: Str, sent: Str, signature: Str) -> Signed {
+  marks = old_tildes.fresh_marks(state, title, sent)
   text = tildes.fill(sent, marks, signature, max_page_bytes)
     else fail wikitext.too_large("a page may have 2 MiB once it's signed")
   outline = overlooked.parse(state, text)
@@ -114,15 +115,16 @@ fn save(caller: SignedIn<Text>, request: Request, title: WithSlashes, form: Save
   claim before saving.save(_, _, _, draft) {
     draft.title == title.text
       and draft.base_revision == form.base_revision
-      and any signature: Text {
-        tildes.fill(form.text, tildes.find(form.text), signature, max_page_bytes) == draft.text
+      and any signature: Text, marks: List<Size> {
+        marks.all(at => tildes.find(form.text).has(at))
+          and tildes.fill(form.text, marks, signature, max_page_bytes) == draft.text
       }
   }
 
   check_title(title.text)
   signer = database.members().get(caller.id) else panic("a member is never removed")
   signature = signatures.write(signer.name, Clock.now())
-  signed = database.read(request, state => Frozen.of(sign(state, form.text, signature)))
+  signed = database.read(request, state => Frozen.of(sign(state, title.text, form.text, signature)))
   database.write(request, caller, (state, tx) => {
     claim if succeeds { saving.save returned _ }
 

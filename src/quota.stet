@@ -35,6 +35,7 @@ pub fn row_count(state: State) -> Int {
     + state.sections.size()
     + state.edits.size()
     + state.mentions.size()
+    + state.old_tildes.size()
 }
 
 // Counts what a save has added, and fails if that's over the limit.

@@ -8,6 +8,7 @@ import ./edit_rule
 import ./forgery_rule
 import ./future_signatures
 import ./mentions
+import ./old_tildes
 import ./quota
 import ./renamings
 import ./section_matching
@@ -130,6 +131,7 @@ pub fn save(edit state: State, edit tx: Tx, saver: Person, draft: Draft) -> Outc
   edit_log.record(edit state, edit tx, saver, title, earlier, page, Set.of(added))
   remembered_bytes = remember(edit state, title, saver.id, earlier, outline, page)
   copies.note_departures(edit state, title, saver.id, earlier, page, matches.split)
+  old_tildes.remember(edit state, draft.text)
   page_growth = max(quota.page_bytes(page) - quota.page_bytes(earlier), 0)
   state.pages.put(title, page)
 

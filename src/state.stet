@@ -290,6 +290,7 @@ pub type State {
   pub usage: store.Table<Text, Usage> = store.Table(),  // by member
   pub overlooked: store.Table<Fingerprint, Bool> = store.Table(),  // a set of lines
   pub overlooked_layouts: store.Table<Fingerprint, Bool> = store.Table(),  // see upgrade.stet
+  pub old_tildes: store.Table<Fingerprint, Bool> = store.Table(),  // see old_tildes.stet
   pub subscriptions: Toggles = store.Table(),  // for sections' ids
   pub watches: Toggles = store.Table(),  // for titles
   pub mutes: Toggles = store.Table(),  // for members' names, as they joined
@@ -396,6 +397,7 @@ pub State is saved_state.Stored {
       usage: _,
       overlooked: _,
       overlooked_layouts: _,
+      old_tildes: _,
       subscriptions,
       watches,
       mutes,

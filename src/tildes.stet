@@ -1,6 +1,6 @@
 // An editor signs by ending a line with exactly four tildes, which are called a mark here.
 
-const mark = "~~~~"
+pub const mark = "~~~~"
 const blanks = ascii_set(" \t\r")
 
 // Where each of the text's marks begins, in order.

@@ -119,7 +119,7 @@ pub fn too_large(limit: error.Sentence) -> error.Error {
 }
 
 // Reads a line such as "== Tea ==", whose level is 2.
-fn read_heading(line: Str) -> (Str, Int)? {
+pub fn read_heading(line: Str) -> (Str, Int)? {
   var heading = line.trim_end(), level = 0
   while level < 6 and heading.strip_prefix("=")?.strip_suffix("=") is some(inner) {
     heading = inner
