@@ -143,6 +143,25 @@ def mention_awkwardly():
         assert saved["mentioned"] == ([] if (opener, closer) == ("{{ping|", "") else ["Cy"])
 
 
+def sign_with_tildes():
+    """The fullest page is signed in one save, and pages of nothing but tildes are tried."""
+    name = "T" * 64
+    signer, links = join(name), f"[[User:{name}|{name}]] ([[User talk:{name}|talk]])"
+    room = MAX_BYTES // MAX_COMMENTS - len(f"{links} 00:00, 30 September 2027 (UTC)\n")
+    lines = [(f"== {n} ==\n" if n < MAX_SECTIONS else ":") + f"{n} " for n in range(MAX_COMMENTS)]
+    text = "".join((line + "so " * room)[:room] + "~~~~\n" for line in lines)
+    saved = call(signer, "PUT", "/pages/Tildes", {"base_revision": 0, "text": text})
+    assert saved["signed"] == len(saved["new_comments"]) == MAX_COMMENTS
+    stored = call(None, "GET", "/pages/Tildes")["text"]
+    signature = stored[room:].split("\n")[0]
+    assert signature.startswith(links) and stored == text.replace("~~~~", signature)
+
+    save(signer, "Marks", "~~~~\n" * (MAX_BYTES // 5), expected=413)
+    for text in ["~" * MAX_BYTES, "~~~~ " * (MAX_BYTES // 5) + ".", "~~~~".ljust(MAX_BYTES - 1) + "."]:
+        assert save(signer, "Marks", text) == 0
+        assert call(None, "GET", "/pages/Marks")["text"] == text
+
+
 def main():
     server = start()
     try:
@@ -224,6 +243,7 @@ def main():
         reply_to_planted_signatures(bo)
         watch_and_mention()
         mention_awkwardly()
+        sign_with_tildes()
 
         server.terminate()
         assert server.wait(timeout=20) == 0
