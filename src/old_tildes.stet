@@ -10,27 +10,27 @@ import ./state { database, State }
 import ./tildes
 import ./wikitext { Fingerprint, single_spaced, unindented }
 
-// The marks in this save of the page that its saver typed.
-pub fn fresh_marks(state: State, title: Str, text: Str) -> List<Size> {
-  marks = tildes.find(text)
-  if marks.is_empty() or state.old_tildes.size() == 0 { return marks }
-
-  // If the page had a line that's no longer in its spot, any copy in a new spot may be that one.
-  var displaced = Map<Text, Int>()
+// The marks in this save of the page that are on old lines.
+pub fn marks_in(state: State, title: Str, text: Str) -> Set<Size> {
+  if state.old_tildes.size() == 0 { return Set() }
+  var found = Set<Size>(), displaced = Map<Text, Int>()
   for line in state.pages.read(title, page => marked_lines(page.text)) else [] {
     displaced.increment(line.words)
   }
 
-  var unplaced = Map<Size, Text>()
-  for line in marked_lines(text) {
-    if state.old_tildes.has(line.spot) {
-      displaced.get_or_insert(line.words, 0) -= 1
-    } else {
-      unplaced[line.mark] = line.words
-    }
+  lines = marked_lines(text)
+  for line in lines {
+    if not state.old_tildes.has(line.spot) { continue }
+    found.add(line.mark)
+    displaced.get_or_insert(line.words, 0) -= 1
   }
 
-  marks.filter(mark => unplaced.get(mark) is some(words) and (displaced.get(words) else 0) <= 0)
+  // If the page had a line that's no longer in its spot, any copy in a new spot may be that one.
+  for line in lines {
+    if (displaced.get(line.words) else 0) > 0 { found.add(line.mark) }
+  }
+
+  found
 }
 
 // Notes where the old lines now stand, which are all that a stored text has marks on.

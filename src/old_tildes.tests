@@ -13,7 +13,8 @@ fn with_old_page(lines: [Text]) -> Wiki {
 // Saves these lines as Cy, and returns the positions of those that get her signature.
 fn Wiki.sign(edit self, title: Str, lines: [Text]) -> List<Int> {
   text = lines.join("\n")
-  marks = fresh_marks(@state, title, text)
+  old_marks = marks_in(@state, title, text)
+  marks = tildes.find(text).filter(mark => not old_marks.has(mark))
   filled = tildes.fill(text, marks, signatures.write("Cy", @tx.now), Int.max_value())
   _ = @save("Cy", title, [filled else panic("there's no limit")])
   marks.map(mark => text[..mark].count("\n"))

@@ -12,9 +12,9 @@ import ./old_tildes
 import ./overlooked
 import ./saving
 import ./signatures
-import ./state { CommentId, database, Person, SectionId, State }
+import ./state { CommentId, database, Person, SectionId }
 import ./tildes
-import ./wikitext { Outline }
+import ./wikitext
 
 const max_page_bytes = 2 << 20
 
@@ -99,15 +99,24 @@ pub fn check_title(title: Str) {
   error.check(is_valid_title(title), "that isn't a valid title", code: "bad_title")
 }
 
-// A page with its `count` signatures filled in, and what it then parses as.
-data Signed { text: Text, count: Int, outline: Outline }
+// Returns the page as it's to be stored, and how many signatures were filled in.
+fn sign(request: Request, title: Str, sent: Str, signature: Str) -> (Text, Int) {
+  claim if succeeds {
+    is_signed(sent, result.0, signature) and result.0.size <= max_page_bytes
+  }
 
-fn sign(state: State, title: Str, sent: Str, signature: Str) -> Signed {
-  marks = old_tildes.fresh_marks(state, title, sent)
+  old_marks = database.read(request, state => old_tildes.marks_in(state, title, sent))
+  marks = tildes.find(sent).filter(mark => not old_marks.has(mark))
   text = tildes.fill(sent, marks, signature, max_page_bytes)
     else fail wikitext.too_large("a page may have 2 MiB once it's signed")
-  outline = overlooked.parse(state, text)
-  Signed { text, count: marks.size, outline }
+  (text, marks.size)
+}
+
+// The two differ only where the signature stands for four tildes that ended a line.
+spec fn is_signed(sent: Str, stored: Str, signature: Str) -> Bool {
+  any marks: List<Size> {
+    tildes.are_marks(sent, marks) and stored.bytes == tildes.replaced(sent, marks, signature)
+  }
 }
 
 fn save(caller: SignedIn<Text>, request: Request, title: WithSlashes, form: Save) -> Response {
@@ -115,33 +124,26 @@ fn save(caller: SignedIn<Text>, request: Request, title: WithSlashes, form: Save
   claim before saving.save(_, _, _, draft) {
     draft.title == title.text
       and draft.base_revision == form.base_revision
-      and any signature: Text, marks: List<Size> {
-        marks.all(at => tildes.find(form.text).has(at))
-          and tildes.fill(form.text, marks, signature, max_page_bytes) == draft.text
-      }
+      and draft.text.size <= max_page_bytes
+      and any written: Text { is_signed(form.text, draft.text, written) }
   }
 
   check_title(title.text)
   signer = database.members().get(caller.id) else panic("a member is never removed")
   signature = signatures.write(signer.name, Clock.now())
-  signed = database.read(request, state => Frozen.of(sign(state, title.text, form.text, signature)))
+  (text, signed) = sign(request, title.text, form.text, signature)
+  parsed = database.read(request, state => Frozen.of(overlooked.parse(state, text)))
   database.write(request, caller, (state, tx) => {
     claim if succeeds { saving.save returned _ }
 
     member = tx.members.get(tx.user_id) else panic("a member is never removed")
     saver = Person { id: tx.user_id, name: member.name }
-    outline = layouts.tell_apart(state, signed.outline)
-    draft = saving.Draft {
-      title: title.text,
-      base_revision: form.base_revision,
-      text: signed.text,
-      outline,
-    }
-
+    outline = layouts.tell_apart(state, parsed)
+    draft = saving.Draft { title: title.text, base_revision: form.base_revision, text, outline }
     saving.Outcome { added, mentions: report } = saving.save(edit state, edit tx, saver, draft)
     saved = Saved {
       revision: form.base_revision + 1,
-      signed: signed.count,
+      signed,
       new_comments: added.filter(id => not state.comment(id).is_forged()),
       forged_comments: added.filter(id => state.comment(id).is_forged()),
       mentions: Flat(report),
