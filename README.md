@@ -23,12 +23,13 @@ Here Ann asks a question and subscribes to it, and Bo renames the section as he 
     bo="Authorization: Bearer $(join Bo)"
 
     curl -s -X PUT $url/pages/Talk:Tea -H "$ann" --json '{"base_revision": 0, "text":
-      "== Milk ==\nFirst or last? Ann 09:00, 7 January 2027 (UTC)"}'
+      "== Milk ==\nFirst or last? ~~~~"}'
     section=$(curl -s $url/pages/Talk:Tea | pick '["sections"][0]["id"]')
     curl -s -X PUT $url/subscriptions/$section -H "$ann"
 
+    question=$(curl -s $url/pages/Talk:Tea | pick '["sections"][0]["comments"][0]["text"]')
     curl -s -X PUT $url/pages/Talk:Tea -H "$bo" --json '{"base_revision": 1, "text":
-      "== Pouring ==\nFirst or last? Ann 09:00, 7 January 2027 (UTC)\n:Last. Bo 09:05, 7 January 2027 (UTC)"}'
+      "== Pouring ==\n'"$question"'\n:Last. ~~~~"}'
     curl -s $url/inbox -H "$ann"
 
 ## Pages
@@ -40,6 +41,18 @@ indented with `:`, `*` or `#`. A comment is one or more lines, and its last ends
     [[User:Ann|Ann]] ([[User talk:Ann|talk]]) 09:00, 7 January 2027 (UTC)
 
 It answers the nearest comment above it in its section that's indented less. NOTES.md has the rest.
+
+### Signing with four tildes
+
+End a line with `~~~~`, and the save replaces that with your signature, in the second form above. It
+has your name as you joined, and the server's time in UTC, which is the same throughout the save.
+The comment is then treated just as if you had typed that signature, and limits count the signed
+text. The save's answer has `signed`, the number that were filled in. If it isn't 0, read the page
+again before you edit it.
+
+Spaces, tabs or a carriage return may follow the tildes, and are kept. Tildes anywhere else in a
+line are just text, and so is a run of three, or of five or more. Markup on other lines makes no
+difference. Tildes that an earlier release stored stay as text, since nobody knows who typed them.
 
 ### Who signed it
 
@@ -107,7 +120,7 @@ they would have over 50 names, both are empty, nobody is mentioned, and `too_man
 | `POST /join`, `POST /login` | anyone | Takes `name` and `password`, and returns a bearer `token` |
 | `POST /logout` | members | Ends the session |
 | `GET /pages/TITLE` | anyone | The `text`, its `revision`, and its `sections` with their `comments`. Send a slash in a title as %2F |
-| `PUT /pages/TITLE` | members | Saves `text` over `base_revision`, which is 0 for a new page, or gets 409 if that isn't the latest. Returns the `revision`, `new_comments`, `forged_comments`, `mentioned`, `unknown_names` and `too_many_mentions` |
+| `PUT /pages/TITLE` | members | Saves `text` over `base_revision`, which is 0 for a new page, or gets 409 if that isn't the latest. Returns the `revision`, `signed`, `new_comments`, `forged_comments`, `mentioned`, `unknown_names` and `too_many_mentions` |
 | `PUT`, `DELETE /subscriptions/SECTION` | members | Subscribes to a section by its id, or unsubscribes |
 | `GET /subscriptions` | members | Each section's present `heading`, and the pages that it's `now_on` |
 | `PUT`, `DELETE /watches/TITLE` | members | Starts or stops watching a page, which needn't exist yet |
@@ -136,6 +149,10 @@ now, and `reply_to` is the one that it answered when it was first saved.
 - The same words under the same signature, in a later save, are a copy. So a notice that's posted to
   five pages in one minute is announced only from the first. Within one save, each "Done." is
   a comment of its own.
+- A line that an earlier release stored with `~~~~` is known by its words and by what it stands
+  below (NOTES.md). Whoever rewords it, or pastes it on another page below a different line, signs
+  it. And the very same words aren't signed if they're typed in a spot where anyone has ever put the
+  old line. `signed` shows that, and other words or a signature by hand still work.
 - An imported page's comments are all flagged, since whoever first saves it didn't write them. That
   goes for administrators too.
 - Names that look alike, such as `Bo` and the Cyrillic `Во`, may both join, and each is the `author`
@@ -183,10 +200,13 @@ indexes, and those about what gets stored don't cover rows that an earlier relea
   times in those rows can only be read for that member. That nobody can tell that a row exists, or
   whether it has ended, is only tested.
 - A page is never deleted, and its revision goes up by one with each change. A valid `PUT /pages`
-  over any revision but the latest gets 409 and changes nothing. Over the latest, it stores the text
-  that was sent and changes no other page, unless it's over a limit, which includes a signature
-  that's too far ahead. That saving never panics, and that an acknowledged save outlasts a crash,
-  are only tested.
+  over any revision but the latest gets 409 and changes nothing. Over the latest, it stores the page
+  and changes no other, unless it's over a limit, which includes a signature that's too far ahead.
+  That saving never panics, and that an acknowledged save outlasts a crash, are only tested.
+- The text that's stored has at most 2 MiB, and is the text that was sent, except where exactly four
+  tildes ended a line. All of those that are replaced get the same text. That it's the saver's
+  signature, that all but an earlier release's are replaced, the count in `signed`, and that signing
+  refuses only a page that's too large are only tested.
 
 **Only tested**
 - Parsing, finding a comment's parent, and following a section through renames and moves.
@@ -197,6 +217,8 @@ indexes, and those about what gets stored don't cover rows that an earlier relea
 - That a forgery can't be planted over five minutes ahead, and that what's planted under a signature
   stays within its limit and doesn't get its signer's reply refused.
 - Who signed a comment. Randomly decorated signatures are saved by their signer and by others.
+- That a comment which is signed with tildes is its saver's, and is announced. Names, times and the
+  markup before a signature are drawn at random, and so are edits around an earlier release's tildes.
 - That what an earlier release saved keeps its flags, and isn't announced.
 - That a subscriber gets each new comment exactly once. Random sessions of replying, forging,
   correcting, renaming, archiving and reverting are compared with a model that knows what each
@@ -210,8 +232,8 @@ indexes, and those about what gets stored don't cover rows that an earlier relea
   mutes, undoes one of those or clears their inbox.
 - Saves at the same time, crashes and disk faults, in simulation, and who may call each route.
 - The largest pages, in the built server (test/largest.py). One takes about half a second to save,
-  and other writes wait for it. That includes one whose every comment mentions 50 members. A save
-  does nothing for each watcher.
+  and other writes wait for it. That includes one whose every comment mentions 50 members, or is
+  signed with tildes. A save does nothing for each watcher.
 - That a page stays small enough to show, and that the quota counts what a save really stores.
 
 **Checked at run time:** the size limits and quotas in NOTES.md.
