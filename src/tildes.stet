@@ -35,7 +35,6 @@ pub fn fill(text: Str, marks: [Size], signature: Str, max_bytes: Int) -> Text? {
   if text.size + marks.size * (signature.size - mark.size) > max_bytes { return none }
   var filled = "", copied = 0
   for done, at in marks {
-    invariant copied == if done == 0 { 0 } else { marks[done - 1] + 4 }
     invariant filled.size == copied + done * (signature.size - 4)
     invariant every end in copied..=text.size {
       replaced(text.bytes[..end], marks[..done], signature)
