@@ -164,49 +164,46 @@ now, and `reply_to` is the one that it answered when it was first saved.
 
 ## How sure it is
 
-The proofs start from a page that has been parsed. They take the store's word for its tables and
-indexes, and those about what gets stored don't cover rows that an earlier release saved.
+The proofs start from a page that has already been split into comments. So in every rule below,
+these are only tested: which lines belong to a comment, whose name is in its signature, and whether
+two texts are the same or alike. The proofs also trust the store, and those about what gets stored
+don't cover what an earlier release saved. REVIEWS.md has cases where the tested parts go wrong.
 
 **Proved**
-- A save puts the text of each of its comments on record, and the record never changes. A text
-  that's on record, from any page, is taken as a comment that has had it, and never as a new one.
-  Telling that two texts are the same, which line breaks make them differ, and recognizing a real
-  comment that's edited as it's moved, are only tested.
-- A comment, and each wording of it, is recorded with the account and the name of whoever really
-  saved those words. It's flagged as forged exactly when the name in its first signature isn't its
-  first saver's. A flagged comment has no author, and an author is always a saver of the words
-  shown. Where a wording is credited to an earlier saver, it's checked on every save that the words
-  are the same. Finding that saver, reading the signature, leaving out others' unsigned lines above
-  it, and picking the wording to show are only tested.
-- A forgery that's edited stays flagged, whoever saves it and on whichever page, so long as it keeps
-  its signature and its words are like any that it has had. The exception is words that are also
-  like a real comment with that signature, which may count as an edit of that one. Nor does it cover
-  words that are only like a copy that was saved after its signature's allowance was full. Which
-  words are alike, and seeing past unsigned lines above them, are only tested.
-- No forgery reaches an inbox, and an answer to one is never a reply to the person it names. An
-  inbox has none of its owner's comments, and no part of the list has a comment twice. Which of the
-  other comments arrive, and that any do, is only tested.
-- If I had a comment's saver muted as it was saved, it's in my inbox only if I then subscribed to
-  one of its sections, and its `why` is just `subscription`. That the times on record are those at
-  which I really muted and subscribed, and any other comment's `why`, are only tested.
-- Whenever someone else's words leave a page, the administrators get an entry for those words, which
-  is entered as a move only if another page has the comment. They also get one for each forgery, and
-  for words that arrive on a page, unless those are the comment's latest, are on a page already, or
-  were once cut from one. An entry names the account that made the save, and is never deleted. It
-  can only change from a removal to a move, by that same editor's save. That a move's words are like
-  those removed, other entries, that nobody is listed for what they didn't do, leaving out an
-  author's own edits, and listing the entries are only tested.
-- Only a member can change their subscriptions, watches and mutes, or clear their inbox, and the
-  times in those rows can only be read for that member. That nobody can tell that a row exists, or
-  whether it has ended, is only tested.
-- A page is never deleted, and its revision goes up by one with each change. A valid `PUT /pages`
-  over any revision but the latest gets 409 and changes nothing. Over the latest, it stores the page
-  and changes no other, unless it's over a limit, which includes a signature that's too far ahead.
-  That saving never panics, and that an acknowledged save outlasts a crash, are only tested.
-- The text that's stored has at most 2 MiB, and is the text that was sent, except where exactly four
-  tildes ended a line. All of those that are replaced get the same text. That it's the saver's
-  signature, that all but an earlier release's are replaced, the count in `signed`, and that signing
-  refuses only a page that's too large are only tested.
+- **An old comment isn't new again.** The service keeps every comment's text for good. A text that it
+  has seen on any page is never taken for a new comment. Recognizing a comment that's edited as it's
+  moved is only tested.
+- **A forgery is flagged.** A comment is flagged as forged exactly when its first saver isn't the
+  person that it was signed as. A flagged comment has no `author`.
+- **An `author` really saved the words shown.** Keeping other people's unsigned lines out of those
+  words is only tested, and so is choosing which version of a comment to show. When words are
+  credited to someone who saved them earlier, it's checked on every save that they're the same
+  words, but finding that person is only tested.
+- **Editing a forgery doesn't clear its flag,** on any page, while it keeps its signature and its
+  words are like some that it has had. There are two exceptions. Words that are also like a real
+  comment with that signature may count as an edit of that one. And a copy that was saved after its
+  signature reached the storage limit (NOTES.md) doesn't count as words that it has had.
+- **My inbox has no forgeries, and none of my own comments.** No one response lists a comment twice.
+  An answer to a forgery in my name is never marked `is_reply_to_you`. That the right comments
+  arrive, or that any do, is only tested, and so is their `why`, apart from the next rule.
+- **A member whom I've muted reaches me only by a subscription,** and `why` says just that. Working
+  out whether I had muted and subscribed when the comment was saved is only tested.
+- **Administrators are told when a signed comment is changed or removed by someone else,** and of
+  each forgery. An entry names who made the save, and is never deleted. Unsigned text isn't covered.
+  Nor is pasting a comment just as it was last saved, as it stands on some page, or as it was once
+  cut from one. That the lists show every entry, and blame nobody wrongly, is only tested.
+- **A removal is entered as a move only if another page has the comment.** Only the same editor's
+  save can turn it into a move later, and nothing else in an entry ever changes. That this later save
+  really pasted it, and that a moved comment kept like words, are only tested.
+- **Only I can change my subscriptions, watches and mutes, or clear my inbox.** That nobody else can
+  see my inbox, or tell what I subscribe to, watch or mute, is only tested.
+- **A save never overwrites one that its editor hasn't seen.** A valid save over any revision but the
+  latest gets 409, and changes nothing. One that succeeds becomes the next revision, and changes no
+  other page. A page is never deleted. That a save is refused only for the reasons given here and in
+  NOTES.md, that it never panics, and that it outlasts a crash once acknowledged are only tested.
+- **A page is stored as it was sent,** except where exactly four tildes end a line, and has at most
+  2 MiB. All the tildes that a save replaces get the same text. That this is the saver's signature,
+  that all but an earlier release's are replaced, and the count in `signed` are only tested.
 
 **Only tested**
 - Parsing, finding a comment's parent, and following a section through renames and moves.
