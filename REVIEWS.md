@@ -106,3 +106,125 @@ signed with that minute.
   one save. The third is announced as new.
 - **A heading that's used again.** `== Edit request ==` is archived, and the save that cuts it opens
   an unrelated section with that heading. The old one's subscribers get the new discussion too.
+
+## 7 January 2027, a second review, of 81a7d59
+
+The code is the same as above, and I looked where that review didn't. I ran the built server, with
+Di as a fifth member. These were fine:
+
+- 72,000 random saves that join, break, move and restore lines, with odd characters and markup. No
+  request failed. Only their statuses were checked.
+- Mentioning, muting and signing as odd names (`Straße` beside `STRASSE`, `a@b.org`, `50%`), and
+  saving and watching odd titles (`a//b`, `a%2Fb`, `a?b#c`).
+- The administrators' list after 60 saves that reword a comment of 2 MB.
+- An inbox behind 350,000 replies from muted members. It's right, though each read takes 0.6 s.
+- Logging out and then restarting, an ADMIN_NAME that a member has, data behind a link, a second
+  server on the same data, and data files cut short. It kept the data, or else refused to start.
+
+### Bugs, worst first
+
+Except in bug 2, Ann has saved page P as `== Milk ==` and `First or last? ~~~~`.
+
+**1. An invisible character puts Mal's words into Bo's ordinary reply.** Cy mutes Mal. Mal adds the
+first line, where `\ufeff` is U+FEFF, a byte order mark. Bo then adds the second.
+
+    :\ufeff{{ping|Cy}} I am a fraud.
+    :Last. ~~~~
+
+- *Right:* Bo's comment is just "Last.", and Cy gets nothing (rules 3 and 12).
+- *Seen:* It begins with Mal's line, and has the `author` Bo and no flag. Ann gets it as Bo's
+  `reply`, and Cy as his `mention`. Nothing is listed. All is well without the mark, or if the page
+  has an unsigned line further up.
+
+**2. A subscription to an empty subsection goes to another discussion, or is lost.** Ann saves this,
+and Cy subscribes to Tea's Votes, and Di to Coffee's:
+
+    == Tea ==
+    Ban tea? ~~~~
+    === Votes ===
+    == Coffee ==
+    Serve more coffee? ~~~~
+    === Votes ===
+
+Ann moves Tea, with its Votes, to another page. Each Votes then gets a comment.
+
+- *Right:* Cy gets the vote on tea, and Di the one on coffee (rules 4 and 9).
+- *Seen:* Cy gets only the vote on coffee. Di gets nothing, and her `now_on` is empty, though nobody
+  touched her section. Two cases that start with Tea alone go wrong too. If Coffee is added above
+  it, Cy gets Coffee's votes instead of Tea's. If Tea is just moved, she gets none.
+
+**3. Moving a discussion, and leaving a signed note, loses its subscribers.** Bo answers Ann, and Cy
+subscribes to Milk. Di replaces both comments with `Moved to [[Q]]. ~~~~`, and then pastes them on Q
+under `== Pouring ==`. Mal replies there.
+
+- *Right:* Cy gets the reply (rules 2 and 4, and "A subscription follows its section").
+- *Seen:* She doesn't, and her `now_on` is P alone. She does get it if the note is unsigned, if Di
+  pastes first, or if the heading is kept.
+
+**4. A copy on the same page takes the subscribers.** Cy subscribes to Milk, and Bo answers Ann. Mal
+pastes the heading and Ann's comment again at the foot of P. Ann renames the original `Pouring`.
+Di replies in the original, and Mal adds `:Buy eggs. ~~~~` to his copy.
+
+- *Right:* Cy gets Di's reply, and not Mal's (rules 2 and 9).
+- *Seen:* The two sections swap ids, so she gets Mal's and not Di's. Mal can also do it alone. He
+  pastes a copy above the original as `== Notes ==`, and then renames that `Milk`.
+
+**5. A reply that ends in a list goes to the wrong person, and loses its first line.** Cy adds
+`:First. ~~~~`. Below that, Bo adds these in one save:
+
+    :{{ping|Di}} Last, because:
+    :* It cools.
+    :** A lot.
+    :* It scalds. ~~~~
+
+- *Right:* It has all four lines, answers Ann and mentions Di, as it does without the third line. A
+  comment "may also end in the last item of its own list".
+- *Seen:* It begins at "It cools.", and Cy gets it as a `reply`. Ann and Di aren't told. The same
+  happens with a list of one item.
+
+**6. Someone else's unsigned vote sends the next ones to the wrong person.** Ann's save also has the
+unsigned line `Votes:` at its end. Mal adds `* Neither.`, Bo adds `* Last. ~~~~`, and Cy adds
+`* First. ~~~~`.
+
+- *Right:* Bo and Cy both answer Ann. A comment is as deep as its signed line, and the list isn't
+  Bo's own.
+- *Seen:* Bo's has `depth` 0 and no parent. Ann gets neither, and Bo gets Cy's as a `reply`.
+
+**7. Replying while restoring or moving a section takes in someone else's line.** Cy mutes Mal. Mal
+adds the unsigned `:{{ping|Cy}} I am a fraud.`, and then blanks P. Bo restores it, and adds
+`:Last. ~~~~` in the same save.
+
+- *Right:* Bo's comment is just "Last.", and Cy gets nothing (rules 3, 11 and 12).
+- *Seen:* Mal's line is Bo's, unflagged, and Cy gets it as his `mention`. It's the same if nobody
+  blanks P, and Bo replies as he moves the section to Q.
+
+**8. A reply between two paragraphs takes the first, and sends its ping again.** Bo adds
+`:{{ping|Di}} Milk scalds.` and `:So pour it last. ~~~~`. Cy puts `:Nonsense. ~~~~` between them.
+
+- *Right:* Cy's comment is just "Nonsense.", and Di is told once (rules 3 and 11).
+- *Seen:* Bo's first paragraph is shown as Cy's words, unflagged, and Di gets it again as her
+  `mention`.
+
+**9. A Chinese comment that's corrected as it's archived is announced again.** Cy subscribes to Milk.
+Bo adds this, and then pastes the section on an archive page, with 以为 for 认为 and 材料 for 资料:
+
+    :我认为这个条目的来源不够可靠，应该删除第二段并且重新查找资料。 Bo 09:05, 6 January 2027 (UTC)
+
+- *Right:* It isn't new (rule 1). Only two characters differ, so far over 60% of its words are the
+  same. The same in English isn't announced.
+- *Seen:* Cy gets it twice. If Di does the archiving, it's flagged `forged` instead of `altered`.
+
+### Named gaps that could hurt a user, for the owner to decide
+
+- **A vote can be turned around without a trace.** Bo signs `# ~~~~` under `=== Oppose ===`, and Mal
+  moves it under `=== Support ===`. It's still Bo's, unflagged, and neither list has it, since moves
+  within a page aren't listed.
+- **Withdrawn words can be put back as a move.** Mal copies Bo's "I do support this plan." to a
+  sandbox, and Bo corrects his to "I do not support". Mal removes that, and pastes the old one in a
+  second save. It's Bo's, unflagged, and `/admin/edits` is empty. Only `/admin/moves` shows it.
+- **Fixing one's own typo can make a comment a forgery.** Mal adds a corrected copy of Bo's
+  "I agre with this." beside it, and takes it away again. Bo then makes the same correction. His
+  comment is now `forged`, and answers to it no longer reach him.
+- **Striking out one's own comment flags the next.** Bo wraps his whole line in `<s>…</s>`. Cy's
+  comment below it, at the same depth, takes in that line and is `altered`, and Bo is listed as
+  rewording it.
