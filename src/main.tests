@@ -1331,3 +1331,29 @@ test "tildes that an earlier release stored don't become the next editor's signa
       == ["Cy Who does? {filled("Cy")}"]
   })
 }
+
+// The page "P" has Ann's question, signed with tildes, and Cy has muted Mal.
+fn cy_mutes_mal() -> Cast {
+  cast = Cast { ann: sign_up("Ann"), bo: sign_up("Bo"), cy: sign_up("Cy"), mal: sign_up("Mal") }
+  _ = edit_page(cast.ann, "P", ["== Milk ==", "First or last? ~~~~"])
+  turn_on(cast.cy, "/mutes/Mal")
+  cast
+}
+
+// The whole text of each comment in the member's inbox, and why it's there.
+fn received(member: TestClient) -> List<Text> {
+  fields(member.get("/inbox"), "items", ["text", "why"])
+}
+
+test "an invisible character doesn't put someone's line into the reply below it" with scenarios {
+  with_server(() => {
+    Cast { ann, bo, cy, mal } = cy_mutes_mal()
+    line = ":\u{feff}{ping(["Cy"])} I am a fraud."
+    _ = append(mal, "P", [line])
+    expect named_in(append(bo, "P", [":Last. ~~~~"])) == names_nobody
+    if each(false, true) { _ = append(sign_up("Di"), "P", [""]) }
+    expect last_shown(["text", "author", "flag"]) == "Last. {filled("Bo")} Bo null"
+    expect received(ann) == ["Last. {filled("Bo")} [reply]"] and received(cy) == []
+    expect logged_edits() == [] and text_of("P").contains(line)
+  })
+}
