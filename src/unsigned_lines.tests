@@ -176,3 +176,29 @@ test "a reply is just its author's lines below anyone else's, whatever is done t
     expect last_quote(wiki, "Talk") == (some("Bo"), reply.own_text())
   }
 }
+
+// Characters that one way of splitting or trimming a text drops, and another keeps.
+const slippery = "\u{feff}\u{b}\u{c}\r\t \u{0}\u{85}\u{a0}\u{200b}\u{2028}\u{3000}:"
+
+data Padding { picks: List<u8>, rest: Text }
+
+fn Padding.text(self) -> Text {
+  chars = slippery.char_list()
+  @picks.map(pick => "{chars[Int(pick) % chars.size]}").join("") + @rest.replace("\n", "")
+}
+
+test "someone else's lines stay out of a reply, whatever characters they have" (
+  paddings: List<(Padding, Padding)>,
+  is_rebroken: Bool,
+) {
+  var wiki = Wiki()
+  lines = paddings.map(((start, end)) => ": {start.text()} I am {end.text()}.")
+  _ = wiki.save("Mal", "Talk", [tea] + lines)
+  _ = wiki.save("Bo", "Talk", [tea] + lines + [answer])
+  expect last_quote(wiki, "Talk") == (some("Bo"), answer[1..])
+
+  later = if is_rebroken { lines.map(line => line.replace(" I am", "\n:I\n:am")) } else { lines }
+  _ = wiki.save("Mal", "Talk", [tea] + later + [answer])
+  _ = wiki.save("Bo", "Talk", [tea] + later + [answer.replace("cold", "hot")])
+  expect last_quote(wiki, "Talk") == (some("Bo"), answer[1..].replace("cold", "hot"))
+}
