@@ -3,7 +3,7 @@
 // the record does, the text gets a fingerprint of its own, and so counts as if it had been typed.
 import sha256
 import ./state { State, Wording }
-import ./wikitext { Fingerprint, Outline, single_spaced }
+import ./wikitext { Fingerprint, lines_of, Outline }
 
 // What the line breaks say of the first text that had a fingerprint. `above` has the lines that
 // are nobody's, single-spaced. If the text is new in this save, any but the last may be.
@@ -47,12 +47,12 @@ fn has_text(wording: Wording, text: Str) -> Bool {
   text.strip_prefix(wording.above) == wording.text
 }
 
-// This has the signer and the line breaks too. No single-spaced text could be taken for it.
+// This has the signer and the line breaks too. No single-spaced text could be taken for it. It
+// leaves out a U+FEFF at the start, as those that are stored do.
 fn fingerprint_of(comment: wikitext.Comment) -> Fingerprint {
-  sha256.sha256("{comment.signature.signer()}\n{lines_of(comment.text).join("\n")}")
+  lines = lines_of(comment.text.trim_prefix("\u{feff}"))
+  sha256.sha256("{comment.signature.signer()}\n{lines.join("\n")}")
 }
-
-fn lines_of(text: Str) -> List<Text> { text.lines().map(line => single_spaced(line)) }
 
 fn reading_of(wording: Wording) -> Reading {
   signer = wikitext.split(wording.text).1.signer()

@@ -1,7 +1,7 @@
 // A comment takes in the unsigned lines just above it. If those were there before it was written,
 // someone else may have left them, so they aren't presented as its author's words.
 import ./state { CommentId, Page, State, Wording }
-import ./wikitext { Outline, single_spaced }
+import ./wikitext { lines_of, Outline, single_spaced }
 
 // The lines that were nobody's before this save, single-spaced.
 pub type Strays {
@@ -51,7 +51,7 @@ pub fn Strays.new(state: State, earlier: Page, outline: Outline) -> Strays {
 fn leading_lines(text: Str) -> Str { text[..text.find_last('\n') else 0] }
 
 fn Strays.add(edit self, text: Str) {
-  for line in text.lines() { @lines[single_spaced(line)] = Stray {} }
+  for line in lines_of(text) { @lines[line] = Stray {} }
 }
 
 fn Strays.mark_unsigned(edit self, text: Str, is_new: Bool) {
@@ -144,7 +144,7 @@ fn Strays.is_late_signature(self, text: Str) -> Bool {
     and leading.split('\n').all(line => @displaced(single_spaced(line)) > 0)
 }
 
-fn line_set(text: Str) -> Set<Text> { Set.of(text.lines().map(line => single_spaced(line))) }
+fn line_set(text: Str) -> Set<Text> { Set.of(lines_of(text)) }
 
 // Splits a text after the last of its lines that's nobody's. `foreign_copies` says how many copies
 // of a single-spaced line are, counting from the top, or returns none if the comment has to begin

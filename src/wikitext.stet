@@ -44,6 +44,13 @@ pub fn fingerprint_of(text: Str) -> Fingerprint { sha256.sha256(single_spaced(te
 
 pub fn single_spaced(text: Str) -> Text { text.words().list().join(" ") }
 
+// The lines of a comment, or of unsigned text, single-spaced. `Str.lines` won't do, since it drops
+// a U+FEFF from the first, which then doesn't match the same line found anywhere else.
+pub fn lines_of(text: Str) -> List<Text> {
+  if text.is_empty() { return [] }
+  text.trim_suffix("\n").split('\n').map(line => single_spaced(line))
+}
+
 // The section and those that it's nested in, from the inside out.
 pub fn enclosing(sections: [Section], section: Size) -> List<Size> {
   var found: List<Size> = [section], at = section
