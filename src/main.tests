@@ -1357,3 +1357,30 @@ test "an invisible character doesn't put someone's line into the reply below it"
     expect logged_edits() == [] and text_of("P").contains(line)
   })
 }
+
+test "signing a list doesn't make the item above the signer's" with scenarios {
+  marker = each("#", "*", ":")
+  with_server(() => {
+    Cast { ann, bo, cy, mal } = cy_mutes_mal()
+    _ = append(mal, "P", ["{marker} {ping(["Cy"])} You are a liar and I quit."])
+    expect named_in(append(bo, "P", ["{marker} ~~~~"])) == names_nobody
+    expect last_shown(["text", "author"]) == "{filled("Bo")} Bo"
+    expect received(ann) == ["{filled("Bo")} [reply]"] and received(cy) == []
+    expect logged_edits() == []
+  })
+}
+
+test "someone who signs late gets their own lines, after other saves and a restart" with scenarios {
+  gap = each(" ", "\n:")
+  with_server(() => {
+    Cast { bo, cy, .. } = cy_mutes_mal()
+    _ = append(bo, "P", [":{ping(["Cy"])} One.", ":Two."])
+    _ = edit_page(sign_up("Di"), "P", ["Be kind.", text_of("P")])
+    kill()
+    start([])
+    _ = edit_page(bo, "P", ["{text_of("P")}{gap}~~~~"])
+    expect told(cy) == ["{ping(["Cy"])} [mention]"]
+    expect cy.get("/inbox").text_at("items.0.text")
+      == "{ping(["Cy"])} One.\nTwo.{gap.replace(":", "")}{filled("Bo")}"
+  })
+}
