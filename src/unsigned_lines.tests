@@ -202,3 +202,65 @@ test "someone else's lines stay out of a reply, whatever characters they have" (
   _ = wiki.save("Bo", "Talk", [tea] + later + [answer.replace("cold", "hot")])
   expect last_quote(wiki, "Talk") == (some("Bo"), answer[1..].replace("cold", "hot"))
 }
+
+// What follows draws who saves each line of a discussion, and what's done to it before it's signed.
+type Who = bo | cy | mal
+
+data Written { words: Text, saver: Who, signature: Text = "", is_respaced: Bool = false }
+
+fn Written.text(self) -> Text { "{@words} {@signature}".trim() }
+
+type Step =
+  | write(at: u8)
+  | sign(at: u8)
+  | sign_alone(at: u8)
+  | respace(at: u8)
+  | move(from: u8, to: u8)
+  | remove(at: u8)
+
+// Each line is as deep as the others, so a comment is parsed with all the unsigned ones above it.
+fn page_of(lines: [Written]) -> List<Text> {
+  [tea] + lines.map(line => {
+    if line.is_respaced { "\n: {line.text().replace(" ", "  ")}\r" } else { ":{line.text()}" }
+  })
+}
+
+// The comment that ends at this line goes back as far as its signer's own unsigned lines do.
+fn own_text(lines: [Written], end: Size, signer: Who) -> Text {
+  other = lines[..end].find_last_where(line => line.saver != signer or line.signature != "")
+  lines[(other else -1) + 1..=end].map(line => line.text()).join("\n")
+}
+
+fn first_text(wiki: Wiki, id: Str) -> Text {
+  wording = wiki.state.wording(wiki.state.comment(id).fingerprint, id)
+  wikitext.lines_of(wording.text).join("\n")
+}
+
+test "whoever signs late gets their own lines, and nobody else's" (steps: List<(Who, Step)>) {
+  var wiki = Wiki(), lines = List<Written>()
+  for number, (editor, step) in steps {
+    // Only the lines below the last signature are touched.
+    start = (lines.find_last_where(line => line.signature != "") else -1) + 1
+    size = lines.size - start
+    if size == 0 and step is not (:write(_) | :sign_alone(_)) { continue }
+    (words, signature) = ("Line {"{number}".repeat(9)}", signed(editor.name, number))
+    var end: Size? = none
+    match step {
+      :write(at) => lines.insert(start + Int(at) % (size + 1), Written { words, saver: editor })
+      :sign(at) => end = start + Int(at) % size
+      :sign_alone(at) => {
+        end = start + Int(at) % (size + 1)
+        lines.insert(start + Int(at) % (size + 1), Written { words: "", saver: editor })
+      }
+      :respace(at) => lines[start + Int(at) % size].is_respaced = true
+      :move(from, to) => lines.swap(start + Int(from) % size, start + Int(to) % size)
+      :remove(at) => _ = lines.remove(start + Int(at) % size)
+    }
+
+    if end is some(at) { lines[at].signature = signature }
+    added = wiki.save(editor.name, "Talk", page_of(lines))
+    if end is some(at) {
+      expect added.map(id => first_text(wiki, id)) == [own_text(lines, at, editor)]
+    }
+  }
+}
