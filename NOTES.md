@@ -69,7 +69,11 @@ README.md gives the limits that the owner has settled on.
   depth with none further out in between. It may also end in the last item of its own list.
 - Unsigned lines that the page already had aren't presented as part of a new comment below them,
   and nor is anything above them, unless the save only adds the signature, to a line that's then
-  nowhere on the page unsigned. Nor do they join a comment that its author moves below them.
+  nowhere on the page unsigned. Even then, it gets only those that its signer saved. Nor do they
+  join a comment that its author moves below them.
+- A line was saved by whoever last changed its words, or put it on the page. Its spacing, indentation
+  and position make no difference. It isn't known who saved an earlier release's lines, or those that
+  come in a save that also pastes or restores someone else's comment, so they count as someone else's.
 - Unsigned text is nobody's, so edits to it aren't listed. But a line that's changed or added just
   above a comment, and parses as part of it, is an edit of that comment.
 - A line that was stored as unsigned before decorated signatures were read stays unsigned, on any

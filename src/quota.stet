@@ -12,6 +12,7 @@ const bytes_per_row = 500
 // The same for a comment's or a section's entry on a page, and for a section's id in a trace.
 const bytes_per_standing = 300
 pub const bytes_per_id = 64
+const bytes_per_line = 8
 
 pub fn page_bytes(page: Page) -> Int {
   headings = page.sections.sum(standing => standing.section.heading.size)
@@ -21,7 +22,10 @@ pub fn page_bytes(page: Page) -> Int {
     paste.source.size + (1 + paste.comments.size) * bytes_per_id
   })
 
-  page.text.size + page.unsigned.size + headings + pastes + standings * bytes_per_standing
+  lines =
+    page.saved_lines.map(it => it.members.size * bytes_per_id + it.savers.size * bytes_per_line)
+  texts = page.text.size + page.unsigned.size + headings
+  texts + pastes + (lines else 0) + standings * bytes_per_standing
 }
 
 // Its names may be in an index as well as in its row.

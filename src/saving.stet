@@ -7,6 +7,7 @@ import ./edit_log
 import ./edit_rule
 import ./forgery_rule
 import ./future_signatures
+import ./line_savers { Savers }
 import ./mentions
 import ./old_tildes
 import ./quota
@@ -104,7 +105,8 @@ pub fn save(edit state: State, edit tx: Tx, saver: Person, draft: Draft) -> Outc
 
   future_signatures.check(state, outline.comments, saver, tx.now)
   rows_before = quota.row_count(state)
-  strays = Strays(state, earlier, outline)
+  savers = Savers(earlier, draft.text)
+  strays = Strays(state, earlier, outline, savers, saver)
   known = comment_matching.identify(state, earlier, outline, strays, saver, tx.now)
 
   // A flagged comment that's signed again is new, but its section isn't.
@@ -123,6 +125,7 @@ pub fn save(edit state: State, edit tx: Tx, saver: Person, draft: Draft) -> Outc
   named.record(edit state, saver, start, added)
   wording_bytes = wordings.record(edit state, saver, strays, outline, page)
   wordings.check_spacing(state, outline, page)
+  page.saved_lines = savers.record(state, saver, earlier, page)
   spec unlogged = state
   prove every now in page.comments {
     if edit_rule.is_as_found(state, state, now) { edit_rule.is_as_found(old state, state, now) }

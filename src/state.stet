@@ -24,8 +24,13 @@ pub data Page {
   text: Text = "",
   sections: List<StandingSection> = [],
   comments: List<Standing> = [],
-  unsigned: Text = "",  // the lines that are in no comment
+  unsigned: Text = "",              // the lines that are in no comment
+  saved_lines: SavedLines? = none,  // unless an earlier release saved it
 }
+
+// For each of a page's lines that isn't blank, who saved it, if that's known. Each is a position in
+// `members`, which has their ids.
+pub data SavedLines { members: List<Text> = [], savers: List<u32?> }
 
 pub data PageIndexes {
   comment: store.Index<CommentId>,

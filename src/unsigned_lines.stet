@@ -1,12 +1,14 @@
 // A comment takes in the unsigned lines just above it. If those were there before it was written,
 // someone else may have left them, so they aren't presented as its author's words.
-import ./state { CommentId, Page, State, Wording }
+import ./line_savers { Savers }
+import ./state { CommentId, Page, Person, State, Wording }
 import ./wikitext { lines_of, Outline, single_spaced }
 
 // The lines that were nobody's before this save, single-spaced.
 pub type Strays {
-  lines: Map<Text, Stray> = Map(),                 // those on the page's last save
+  lines: Map<Text, Stray> = Map(),  // those on the page's last save
   above: Map<(Text, Moment), LinesAbove> = Map(),  // for the signatures of this save's new texts
+  others: Map<Size, List<Bool>> = Map(),  // by each comment's `end`, which lines aren't the saver's
 }
 
 // `displaced` is how many of the page's copies of the line are now in texts that are new, or are
@@ -16,7 +18,13 @@ data Stray { displaced: Int = 0, is_still_unsigned: Bool = false }
 // Each of those texts' lines that's on record as standing above a comment, with those comments.
 type LinesAbove = Map<Text, Set<CommentId>>
 
-pub fn Strays.new(state: State, earlier: Page, outline: Outline) -> Strays {
+pub fn Strays.new(
+  state: State,
+  earlier: Page,
+  outline: Outline,
+  savers: Savers,
+  saver: Person,
+) -> Strays {
   var strays = Strays {}
   strays.add(earlier.unsigned)
   for standing in earlier.comments {
@@ -33,6 +41,7 @@ pub fn Strays.new(state: State, earlier: Page, outline: Outline) -> Strays {
   for comment in outline.comments {
     leading = leading_lines(comment.text)
     if leading.is_empty() { continue }
+    strays.others[comment.end] = savers.are_others(comment, saver.id)
     is_new = state.wordings.count_under(comment.fingerprint) == 0
     strays.mark_unsigned(leading, is_new)
     if is_new {
@@ -70,6 +79,9 @@ fn Strays.update(edit self, text: Str, change: fn(edit Stray)) {
 
 fn Strays.displaced(self, line: Str) -> Int { @lines.get(line)?.displaced else 0 }
 
+// Whether someone else saved this one of the comment's lines, or may have.
+fn Strays.is_others(self, written: wikitext.Comment, at: Size) -> Bool { @others[written.end][at] }
+
 fn lines_above(state: State, signature: (Text, Moment), wanted: Set<Text>) -> LinesAbove {
   var found = Map<Text, Set<CommentId>>()
   for row in state.wordings.all_with_key(it => it.signature, signature) {
@@ -90,7 +102,7 @@ pub fn Strays.trim(self, written: wikitext.Comment) -> wikitext.Comment {
 
   if as_on_record(written) is some((_, text)) { return wikitext.Comment { ..written, text } }
   on_record = @above.get(written.signature.key()) else return written
-  (_, text) = split_off(written.text, line => {
+  (_, text) = split_off(written.text, (_, line) => {
     max(@displaced(line), if on_record.has(line) { 1 } else { 0 })
   })
 
@@ -103,7 +115,10 @@ pub fn split_new(written: wikitext.Comment, strays: Strays) -> (Text, Text) {
 
   if as_on_record(written) is some(parts) { return parts }
   is_late = strays.is_late_signature(written.text)
-  split_off(written.text, line => if is_late { 0 } else { strays.displaced(line) })
+  split_off(written.text, (at, line) => {
+    if not is_late { return strays.displaced(line) }
+    if strays.is_others(written, at) { all_copies } else { 0 }
+  })
 }
 
 // The same for a known comment. Lines that are put above it later count as an edit, unless they
@@ -120,7 +135,7 @@ pub fn split_known(
   if as_on_record(written) is some(parts) { return parts }
   signature = written.signature.key()
   (last_above, last_own) = (line_set(last.above), line_set(wikitext.words(last.text)))
-  split_off(written.text, line => {
+  split_off(written.text, (_, line) => {
     was_above =
       strays.above.get(signature) is some(lines) and lines.get(line) is some(ids) and ids.has(id)
     if last_above.has(line) or was_above { return max(strays.displaced(line), 1) }
@@ -146,21 +161,24 @@ fn Strays.is_late_signature(self, text: Str) -> Bool {
 
 fn line_set(text: Str) -> Set<Text> { Set.of(lines_of(text)) }
 
-// Splits a text after the last of its lines that's nobody's. `foreign_copies` says how many copies
-// of a single-spaced line are, counting from the top, or returns none if the comment has to begin
-// by that line. The signed line always stays.
-fn split_off(text: Str, foreign_copies: fn(Str) -> Int?) -> (Text, Text) {
+const all_copies = Int.max_value()
+
+// Splits a text after the last of its lines that's nobody's. `foreign_copies` gets a line's
+// position and its words, and says how many copies of it are, counting from the top. It returns
+// none if the comment has to begin by that line. The signed line always stays.
+fn split_off(text: Str, foreign_copies: fn(Size, Str) -> Int?) -> (Text, Text) {
   claim result.0 + result.1 == text
 
-  var own = text, rest = text, met = Map<Text, Int>()
+  var own = text, rest = text, met = Map<Text, Int>(), at = 0
   while rest.cut('\n') is (first, some(after)) {
     line = single_spaced(first)
-    if (met.get(line) else 0) < (foreign_copies(line) else break) {
+    if (met.get(line) else 0) < (foreign_copies(at, line) else break) {
       met.increment(line)
       own = after
     }
 
     rest = after
+    at += 1
   }
 
   (text[..text.size - own.size], text[text.size - own.size..])

@@ -221,7 +221,8 @@ type Step =
 // Each line is as deep as the others, so a comment is parsed with all the unsigned ones above it.
 fn page_of(lines: [Written]) -> List<Text> {
   [tea] + lines.map(line => {
-    if line.is_respaced { "\n: {line.text().replace(" ", "  ")}\r" } else { ":{line.text()}" }
+    if not line.is_respaced { return ":{line.text()}" }
+    "\n: {line.words.replace(" ", "  ")} {line.signature}\r"
   })
 }
 
@@ -263,4 +264,37 @@ test "whoever signs late gets their own lines, and nobody else's" (steps: List<(
       expect added.map(id => first_text(wiki, id)) == [own_text(lines, at, editor)]
     }
   }
+}
+
+test "of the same words that two people saved, a late signature takes just its signer's" {
+  var wiki = Wiki()
+  (bos, mals): (List<Text>, List<Text>) = (["== Bo ==", stray], ["== Mal ==", stray])
+  _ = wiki.save("Bo", "Talk", bos)
+  _ = wiki.save("Mal", "Talk", each(bos + mals, mals + bos))
+  (first, second) = each((bos, mals), (mals, bos))
+  _ = wiki.save("Cy", "Talk", first + second)
+  (signature, signs_first) = (signed("Bo", 1), each(true, false))
+  ending: List<Text> = [":{signature}"]
+  _ = wiki.save(
+    "Bo",
+    "Talk",
+    if signs_first { first + ending + second } else { first + second + ending },
+  )
+  is_own = (if signs_first { first } else { second }) == bos
+  expect last_quote(wiki, "Talk").1 == if is_own { "{stray[1..]}\n{signature}" } else { signature }
+}
+
+test "a line isn't taken for one's own if an earlier release saved it, or it came with a paste" {
+  var wiki = Wiki()
+  lines: List<Text> = [tea, question, stray]
+  _ = wiki.save("Ann", "Talk", lines[..2])
+  title = each("Talk", "Archive")
+  _ = wiki.save("Bo", title, lines)
+  if title == "Talk" {
+    _ = wiki.state.pages.update(title, page => { page.saved_lines = none })
+  }
+
+  if each(true, false) { _ = wiki.save("Bo", title, ["Be kind."] + lines) }
+  _ = wiki.save("Bo", title, lines + [":{signed("Bo", 1)}"])
+  expect last_quote(wiki, title) == (some("Bo"), signed("Bo", 1))
 }

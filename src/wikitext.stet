@@ -21,6 +21,7 @@ pub data Comment {
   parent: Size?,
   signature: Signature,
   text: Text,
+  end: Size,  // where its signature ends in the page
   fingerprint: Fingerprint,
   place: Fingerprint,     // that of the comment which it answers, or else of its heading
   known_above: Size = 0,  // how much of `text` layouts.stet has found to be nobody's
@@ -77,7 +78,10 @@ pub fn parse_except(page: Str, stays_unsigned: fn(Str) -> Bool) -> Outline {
   var outline = Outline {}
   var unsigned = List<Line>()  // since the last signature or heading
   var depths = List<Int>()     // of this section's comments
+  var next_line = 0
   for raw in page.split('\n') {
+    end = next_line + raw.trim_end().size
+    next_line += raw.size + 1
     if read_heading(raw) is some((heading, level)) {
       outline.add_section(heading, level)
       outline.unsigned.add(text_of(unsigned))
@@ -101,7 +105,7 @@ pub fn parse_except(page: Str, stays_unsigned: fn(Str) -> Bool) -> Outline {
 
     first = outline.comments.size - depths.size
     parent = parent_among(depths, depth).map(at => Size(first + at))
-    outline.add_comment(depth, parent, signature, text)
+    outline.add_comment(depth, parent, signature, text, end)
     depths.push(depth)
     unsigned.clear()
   }
@@ -144,14 +148,21 @@ fn Outline.add_section(edit self, heading: Str, level: Int) {
   @sections.push(Section { heading, level, parent })
 }
 
-fn Outline.add_comment(edit self, depth: Int, parent: Size?, signature: Signature, text: Str) {
+fn Outline.add_comment(
+  edit self,
+  depth: Int,
+  parent: Size?,
+  signature: Signature,
+  text: Str,
+  end: Size,
+) {
   if @comments.size == max_comments { fail too_large("a page may have 5,000 comments") }
   if @sections.is_empty() { @add_section("", 0) }
   section = @sections.size - 1
   fingerprint = fingerprint_of(text)
   place =
     parent.map(at => @comments[at].fingerprint) else fingerprint_of(@sections[section].heading)
-  @comments.push(Comment { section, depth, parent, signature, text, fingerprint, place })
+  @comments.push(Comment { section, depth, parent, signature, text, end, fingerprint, place })
 }
 
 // A comment is as deep as its signed line, unless that's the last item of a list which the comment
