@@ -1384,3 +1384,17 @@ test "someone who signs late gets their own lines, after other saves and a resta
       == "{ping(["Cy"])} One.\nTwo.{gap.replace(":", "")}{filled("Bo")}"
   })
 }
+
+test "a reply between two paragraphs doesn't take the first" with scenarios {
+  with_server(() => {
+    (Cast { ann, bo, cy, .. }, di) = (cy_mutes_mal(), sign_up("Di"))
+    _ = append(bo, "P", [":{ping(["Di"])} Milk scalds.", ":So pour it last. ~~~~"])
+    saved = edit_page(cy, "P", [text_of("P").replace(":So", ":Nonsense. ~~~~\n:So")])
+    expect named_in(saved) == names_nobody
+    expect received(ann)[0] == "Nonsense. {filled("Cy")} [reply]"
+    expect fields(di.get("/inbox"), "items", ["author"]) == ["Bo"]
+    expect fields(cy.get("/pages/P"), "sections.0.comments", ["text", "flag"])[1..]
+      == ["Nonsense. {filled("Cy")} null", "So pour it last. {filled("Bo")} altered"]
+    expect logged_edits() == ["reworded Cy"]
+  })
+}
