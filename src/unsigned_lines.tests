@@ -298,3 +298,47 @@ test "a line isn't taken for one's own if an earlier release saved it, or it cam
   _ = wiki.save("Bo", title, lines + [":{signed("Bo", 1)}"])
   expect last_quote(wiki, title) == (some("Bo"), signed("Bo", 1))
 }
+
+type Paragraphs = Int where 0 <= it <= 2
+
+// A step anywhere on the page, and so perhaps inside a comment.
+type Intrusion =
+  | reply(at: u8, Paragraphs)
+  | write(at: u8)
+  | sign(at: u8)
+  | remove(at: u8)
+  | archive
+  | forget_savers
+
+test "a new comment has what was typed with it, and no line that anyone else saved" (
+  steps: List<(Who, Intrusion)>,
+) {
+  var wiki = Wiki(), lines = List<Written>(), title = "Talk"
+  for number, (editor, step) in steps {
+    (words, signature) = ("Line {"{number}".repeat(9)}", signed(editor.name, number))
+    var typed = List<Written>(), end: Size? = none
+    match step {
+      :reply(pick, paragraphs) => {
+        at = Int(pick) % (lines.size + 1)
+        typed = List.filled_by(paragraphs + 1, n => Written { words: "{words}{n}", saver: editor })
+        lines = lines[..at] + typed + lines[at..]
+        end = at + paragraphs
+      }
+      :write(at) => lines.insert(Int(at) % (lines.size + 1), Written { words, saver: editor })
+      :sign(at) => if not lines.is_empty() and lines[Int(at) % lines.size].signature == "" {
+        end = Int(at) % lines.size
+      }
+      :remove(at) => if not lines.is_empty() { _ = lines.remove(Int(at) % lines.size) }
+      :archive => if lines.any(line => line.signature != "" and line.saver != editor) {
+        title = "Archive {number}"
+      }
+      :forget_savers => _ = wiki.state.pages.update(title, page => { page.saved_lines = none })
+    }
+
+    if end is some(at) { (lines[at].signature, lines[at].saver) = (signature, editor) }
+    added = wiki.save(editor.name, title, page_of(lines))
+    text = first_text(wiki, added.first() else continue)
+    expect own_text(lines, end else panic("nothing was signed"), editor).ends_with(text)
+    expect typed.all(line => text.contains(line.words))
+  }
+}
