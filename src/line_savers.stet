@@ -1,51 +1,93 @@
 // Keeps track of who saved each line of a page. A line is known by its words, whatever its spacing
 // and indentation. Blank lines aren't counted.
+import ./signatures
 import ./state { Page, Person, SavedLines, State }
 import ./wikitext
 
 // For each line of a save, where it ends and who had saved it.
-pub type Savers { ends: List<Size>, origins: List<Origin>, members: List<Text> }
+pub type Savers { saver: Person, ends: List<Size>, origins: List<Origin>, members: List<Text> }
 
-type Origin =
-  | this_save
-  | earlier(u32?)  // a position in `members`, unless nobody knows
+// `member` is a position in `members`, unless nobody knows who saved the line.
+type Origin = this_save | earlier(member: u32?, was_over_own_signature: Bool)
 
-pub fn Savers.new(earlier: Page, text: Str) -> Savers {
+// Whose a line is, as the saver sees it.
+pub type Whose =
+  | own
+  | others
+  | disputed  // It's someone else's doing, but was already above the saver's signature.
+
+pub fn Savers.new(state: State, earlier: Page, text: Str, saver: Person) -> Savers {
   var numbers = Map<Text, u32>()
   (before, after) = (lines_in(earlier.text, edit numbers), lines_in(text, edit numbers))
-  saved = earlier.saved_lines else SavedLines { savers: List.filled(before.size, none) }
-  origins = partners(before, after).map(partner => match partner {
-    some(at) => Origin.earlier(saved.savers[at])
-    none => :this_save
+  var saved = copy earlier.saved_lines else SavedLines { savers: List.filled(before.size, none) }
+  if saved.savers.has(none) {
+    (own, member) = (own_lines(state, earlier, saver, edit numbers), u32(saved.members.size))
+    saved.members.push(saver.id)
+    for at, line in before {
+      if saved.savers[at] is none and own.has((line.words, line.below)) {
+        saved.savers[at] = member
+      }
+    }
+  }
+
+  var is_own_signature = Map<u32, Bool>.of_pairs([(no_line, false)])
+  origins = partners(before, after).map(partner => {
+    at = partner else return Origin.this_save
+    Line { words, below, .. } = before[at]
+    was_over_own = words != below and is_own_signature.get_or_insert_by(below, () => {
+      signatures.split(numbers.key_at(below - 1)) is some((_, it)) and saver.is_named(it.name)
+    })
+
+    :earlier(saved.savers[at], was_over_own)
   })
 
-  Savers { ends: after.map(line => line.end), origins, members: saved.members }
+  Savers { saver, ends: after.map(line => line.end), origins, members: saved.members }
 }
 
-// For each line above the comment's signed one, whether it was there already and isn't known to be
-// this member's.
-pub fn Savers.are_others(self, written: wikitext.Comment, member: Str) -> List<Bool> {
+// A comment that's as it was first saved shows whose its lines are, whoever put it on this page.
+// Returns the saver's, each with its signed line.
+fn own_lines(
+  state: State,
+  page: Page,
+  saver: Person,
+  edit numbers: Map<Text, u32>,
+) -> Set<(u32, u32)> {
+  var own = Set<(u32, u32)>()
+  for standing in page.comments {
+    comment = state.comment(standing.id)
+    if comment.saver != saver or comment.fingerprint != standing.fingerprint { continue }
+    for line in lines_in(state.wording(standing.fingerprint, standing.id).text, edit numbers) {
+      own.add((line.words, line.below))
+    }
+  }
+
+  own
+}
+
+// For each line above the comment's signed one, whose it is.
+pub fn Savers.of_lines(self, written: wikitext.Comment) -> List<Whose> {
   last = @ends.partition_point(end => end < written.end)
   @origins[last - written.text.count("\n")..last].map(origin => match origin {
-    :this_save => false
-    :earlier(some(at)) => @members[at] != member
-    :earlier(none) => true
+    :this_save => Whose.own
+    :earlier(some(member), _) if @members[member] == @saver.id => :own
+    :earlier(_, true) => :disputed
+    :earlier(_, false) => :others
   })
 }
 
 // What to store with `page`, which replaces `earlier`.
-pub fn Savers.record(self, state: State, saver: Person, earlier: Page, page: Page) -> SavedLines {
+pub fn Savers.record(self, state: State, earlier: Page, page: Page) -> SavedLines {
   // Whoever moves or restores a discussion hasn't written the lines that come with it.
   were_here = Set.of(earlier.comments.map(standing => standing.id))
   is_paste = page.comments.any(standing => {
-    not were_here.has(standing.id) and state.comment(standing.id).saver != saver
+    not were_here.has(standing.id) and state.comment(standing.id).saver != @saver
   })
 
   var numbers = Map<Text, u32>()
   savers = @origins.map(origin => {
     id: Str = match origin {
-      :this_save => if is_paste { return none } else { saver.id }
-      :earlier(at) => @members[try at]
+      :this_save => if is_paste { return none } else { @saver.id }
+      :earlier(member, _) => @members[try member]
     }
 
     next = u32(numbers.size)

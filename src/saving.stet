@@ -105,7 +105,7 @@ pub fn save(edit state: State, edit tx: Tx, saver: Person, draft: Draft) -> Outc
 
   future_signatures.check(state, outline.comments, saver, tx.now)
   rows_before = quota.row_count(state)
-  savers = Savers(earlier, draft.text)
+  savers = Savers(state, earlier, draft.text, saver)
   strays = Strays(state, earlier, outline, savers, saver)
   known = comment_matching.identify(state, earlier, outline, strays, saver, tx.now)
 
@@ -125,7 +125,7 @@ pub fn save(edit state: State, edit tx: Tx, saver: Person, draft: Draft) -> Outc
   named.record(edit state, saver, start, added)
   wording_bytes = wordings.record(edit state, saver, strays, outline, page)
   wordings.check_spacing(state, outline, page)
-  page.saved_lines = savers.record(state, saver, earlier, page)
+  page.saved_lines = savers.record(state, earlier, page)
   spec unlogged = state
   prove every now in page.comments {
     if edit_rule.is_as_found(state, state, now) { edit_rule.is_as_found(old state, state, now) }

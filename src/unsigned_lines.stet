@@ -1,14 +1,16 @@
 // A comment takes in the unsigned lines just above it. If those were there before it was written,
-// someone else may have left them, so they aren't presented as its author's words.
-import ./line_savers { Savers }
-import ./state { CommentId, Page, Person, State, Wording }
+// someone else may have left them, so they aren't presented as its author's words. Nor is a line
+// that someone else saved as part of another comment.
+import ./line_savers { Savers, Whose }
+import ./state { CommentId, Page, Person, State }
 import ./wikitext { lines_of, Outline, single_spaced }
 
 // The lines that were nobody's before this save, single-spaced.
 pub type Strays {
-  lines: Map<Text, Stray> = Map(),  // those on the page's last save
+  saver: Person,
+  lines: Map<Text, Stray> = Map(),                 // those on the page's last save
   above: Map<(Text, Moment), LinesAbove> = Map(),  // for the signatures of this save's new texts
-  others: Map<Size, List<Bool>> = Map(),  // by each comment's `end`, which lines aren't the saver's
+  whose: Map<Size, List<Whose>> = Map(),           // for each comment's lines, by its `end`
 }
 
 // `displaced` is how many of the page's copies of the line are now in texts that are new, or are
@@ -25,7 +27,7 @@ pub fn Strays.new(
   savers: Savers,
   saver: Person,
 ) -> Strays {
-  var strays = Strays {}
+  var strays = Strays { saver }
   strays.add(earlier.unsigned)
   for standing in earlier.comments {
     strays.add(state.wording(standing.fingerprint, standing.id).above)
@@ -41,7 +43,7 @@ pub fn Strays.new(
   for comment in outline.comments {
     leading = leading_lines(comment.text)
     if leading.is_empty() { continue }
-    strays.others[comment.end] = savers.are_others(comment, saver.id)
+    strays.whose[comment.end] = savers.of_lines(comment)
     is_new = state.wordings.count_under(comment.fingerprint) == 0
     strays.mark_unsigned(leading, is_new)
     if is_new {
@@ -79,9 +81,6 @@ fn Strays.update(edit self, text: Str, change: fn(edit Stray)) {
 
 fn Strays.displaced(self, line: Str) -> Int { @lines.get(line)?.displaced else 0 }
 
-// Whether someone else saved this one of the comment's lines, or may have.
-fn Strays.is_others(self, written: wikitext.Comment, at: Size) -> Bool { @others[written.end][at] }
-
 fn lines_above(state: State, signature: (Text, Moment), wanted: Set<Text>) -> LinesAbove {
   var found = Map<Text, Set<CommentId>>()
   for row in state.wordings.all_with_key(it => it.signature, signature) {
@@ -95,14 +94,16 @@ fn lines_above(state: State, signature: (Text, Moment), wanted: Set<Text>) -> Li
   found
 }
 
-// The comment without the lines above it that may be nobody's, for when it isn't yet known which
+// The comment without the lines above it that may not be its own, for when it isn't yet known which
 // comment it is.
 pub fn Strays.trim(self, written: wikitext.Comment) -> wikitext.Comment {
   claim result.fingerprint == written.fingerprint
 
   if as_on_record(written) is some((_, text)) { return wikitext.Comment { ..written, text } }
   on_record = @above.get(written.signature.key()) else return written
-  (_, text) = split_off(written.text, (_, line) => {
+  is_savers = @saver.is_named(written.signature.name)
+  (_, text) = split_off(written.text, (at, line) => {
+    if is_savers and @whose[written.end][at] is :others { return all_copies }
     max(@displaced(line), if on_record.has(line) { 1 } else { 0 })
   })
 
@@ -113,33 +114,42 @@ pub fn Strays.trim(self, written: wikitext.Comment) -> wikitext.Comment {
 pub fn split_new(written: wikitext.Comment, strays: Strays) -> (Text, Text) {
   claim result.0 + result.1 == written.text
 
-  if as_on_record(written) is some(parts) { return parts }
   is_late = strays.is_late_signature(written.text)
+  lines_on_record = written.text[..written.known_above].count("\n")
   split_off(written.text, (at, line) => {
-    if not is_late { return strays.displaced(line) }
-    if strays.is_others(written, at) { all_copies } else { 0 }
+    if at < lines_on_record or strays.whose[written.end][at] is not :own { return all_copies }
+    if is_late or lines_on_record > 0 { 0 } else { strays.displaced(line) }
   })
 }
 
 // The same for a known comment. Lines that are put above it later count as an edit, unless they
-// were nobody's and its author is the saver, who would then be quoted as saying them.
+// were nobody's or someone else's and its author is the saver, who would then be quoted as saying
+// them.
 pub fn split_known(
+  state: State,
   id: Str,
   written: wikitext.Comment,
-  last: Wording,
   strays: Strays,
-  is_author: Bool,
 ) -> (Text, Text) {
   claim result.0 + result.1 == written.text
 
   if as_on_record(written) is some(parts) { return parts }
-  signature = written.signature.key()
-  (last_above, last_own) = (line_set(last.above), line_set(wikitext.words(last.text)))
-  split_off(written.text, (_, line) => {
+  (comment, last) = (state.comment(id), state.trace(id).fingerprint)
+  (signature, last_above) = (written.signature.key(), line_set(state.wording(last, id).above))
+  is_author = comment.saver == strays.saver
+  var own = Set<Text>()
+  if is_author {
+    for text in Set.of([last, comment.fingerprint]) {
+      own.extend(lines_of(wikitext.words(state.wording(text, id).text)))
+    }
+  }
+
+  split_off(written.text, (at, line) => {
     was_above =
       strays.above.get(signature) is some(lines) and lines.get(line) is some(ids) and ids.has(id)
     if last_above.has(line) or was_above { return max(strays.displaced(line), 1) }
-    if is_author and not last_own.has(line) { strays.displaced(line) } else { none }
+    if not is_author or own.has(line) { return none }
+    if strays.whose[written.end][at] is :others { all_copies } else { strays.displaced(line) }
   })
 }
 

@@ -342,3 +342,62 @@ test "a new comment has what was typed with it, and no line that anyone else sav
     expect typed.all(line => text.contains(line.words))
   }
 }
+
+const paragraph = ":Milk scalds."
+const retort = ":Nonsense. {signed("Cy", 2)}"
+
+fn texts(wiki: Wiki, title: Str) -> List<Text> {
+  wiki.page(title).comments.map(it => wiki.state.wording(it.fingerprint, it.id).text)
+}
+
+test "a reply keeps a first line that another comment has too" {
+  var wiki = Wiki()
+  (bos, cys): (List<Text>, List<Text>) = ([":Hello,", answer], [":Hello,", retort])
+  _ = wiki.save("Bo", "Talk", [tea] + bos)
+  _ = wiki.save("Cy", "Talk", [tea] + each(cys + bos, bos + cys))
+  expect texts(wiki, "Talk").all(text => text.starts_with("Hello,\n"))
+}
+
+test "an author doesn't take someone's paragraph by moving or copying their comment below it" {
+  var wiki = Wiki()
+  _ = wiki.save("Bo", "Talk", [tea, paragraph, answer])
+  (title, lines): (Str, List<Text>) = each(("Talk", [tea, paragraph, answer]), ("Other", []))
+  _ = wiki.save("Cy", title, lines + [retort])
+  expect wiki.save("Cy", "Talk", [tea, paragraph, retort, answer]) == []
+  expect texts(wiki, "Talk") == [retort[1..], answer[1..]]
+}
+
+test "an author gets their paragraph back as they move a reply out of their comment" {
+  var wiki = Wiki()
+  _ = wiki.save("Bo", "Talk", [tea, paragraph, answer])
+  _ = wiki.save("Cy", "Talk", [tea, paragraph, retort, answer])
+  ending = each(answer, answer.replace("cold", "hot"))
+  expect wiki.save("Bo", "Talk", [tea, paragraph, ending, retort]) == []
+  expect texts(wiki, "Talk") == ["{paragraph[1..]}\n{ending[1..]}", retort[1..]]
+}
+
+test "an author keeps the paragraphs of a comment that someone else has archived" {
+  var wiki = Wiki()
+  for line in [":Milk burns.", paragraph] { _ = wiki.save("Bo", "Talk", [tea, line, answer]) }
+  _ = wiki.save("Cy", "Archive", [tea, paragraph, answer])
+  _ = wiki.save("Mal", "Talk", [tea, answer.replace("cold", "cool")])
+  _ = wiki.save("Bo", "Archive", [tea, paragraph, answer.replace("cold", "hot")])
+  expect texts(wiki, "Archive")[0].starts_with(paragraph[1..])
+}
+
+test "an earlier release's comment shows who saved its lines" {
+  var wiki = Wiki()
+  _ = wiki.save("Bo", "Talk", [tea, paragraph, answer])
+  _ = wiki.state.pages.update("Talk", page => { page.saved_lines = none })
+  editor = each("Bo", "Cy")
+  _ = wiki.save(editor, "Talk", [tea, paragraph, ":{signed(editor, 5)}", answer])
+  expect texts(wiki, "Talk")[0].starts_with(paragraph[1..]) == (editor == "Bo")
+}
+
+test "a late signature gets lines that had run into the comment below them" {
+  var wiki = Wiki()
+  _ = wiki.save("Bo", "Talk", [tea, answer])
+  _ = wiki.save("Cy", "Talk", [tea, ":One.", ":Nonsense.", answer])
+  _ = wiki.save("Cy", "Talk", [tea, ":One.", retort, answer])
+  expect texts(wiki, "Talk") == ["One.\n{retort[1..]}", answer[1..]]
+}

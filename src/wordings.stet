@@ -83,9 +83,7 @@ fn new_wording(
     return Wording { above, text, signature, saver }
   }
 
-  last = state.wording(state.trace(id).fingerprint, id)
-  (above, text) =
-    unsigned_lines.split_known(id, written, last, strays, is_author: saver == comment.saver)
+  (above, text) = unsigned_lines.split_known(state, id, written, strays)
   Wording { above, text, signature, saver: saver_of(state.wordings, id, text) else saver }
 }
 
