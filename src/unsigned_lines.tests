@@ -401,3 +401,19 @@ test "a late signature gets lines that had run into the comment below them" {
   _ = wiki.save("Cy", "Talk", [tea, ":One.", retort, answer])
   expect texts(wiki, "Talk") == ["One.\n{retort[1..]}", answer[1..]]
 }
+
+test "replies that break up someone's paragraph don't take its parts" (breaks: [Bool; 3]) {
+  var wiki = Wiki(), text = "", expected = List<Text>()
+  words: List<Text> = ["Milk", "scalds.", "So", "pour it last. {signed("Bo", 1)}"]
+  _ = wiki.save("Bo", "Talk", [tea, words.join(" ")])
+  for at, word in words {
+    text.add("{word} ")
+    if breaks.get(at) != true { continue }
+    expected.push("No, {at}. {signed("Cy", 2)}")
+    text.add("\nNo, {at}. {signed("Cy", 2)}\n")
+  }
+
+  added = wiki.save("Cy", "Talk", [tea, text])
+  expect added.filter(id => not wiki.state.comment(id).is_forged()).map(id => first_text(wiki, id))
+    == expected
+}
