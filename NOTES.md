@@ -74,7 +74,8 @@ README.md gives the limits that the owner has settled on.
 - Nor does a comment get a line that someone else saved as part of another, as when it's put between
   that one's paragraphs. The other comment is then `altered`, since it has lost them.
 - A line was saved by whoever last changed its words, or put it on the page. Its spacing, indentation
-  and position make no difference. It isn't known who saved an earlier release's lines, or those that
+  and position make no difference. Someone else's that's broken or cut short where it stands is
+  nobody's. It isn't known who saved an earlier release's lines, or those that
   come in a save that also pastes or restores someone else's comment, so they count as someone else's.
   But a comment that's as it was first saved has its own saver's lines.
 - Unsigned text is nobody's, so edits to it aren't listed. But a line that's changed or added just

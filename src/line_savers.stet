@@ -31,14 +31,18 @@ pub fn Savers.new(state: State, earlier: Page, text: Str, saver: Person) -> Save
   }
 
   var is_own_signature = Map<u32, Bool>.of_pairs([(no_line, false)])
-  origins = partners(before, after).map(partner => {
-    at = partner else return Origin.this_save
+  found = sources(before, after, numbers)
+  origins = List.filled_by(after.size, now => {
+    at = found[now] else return Origin.this_save
     Line { words, below, .. } = before[at]
     was_over_own = words != below and is_own_signature.get_or_insert_by(below, () => {
-      signatures.split(numbers.key_at(below - 1)) is some((_, it)) and saver.is_named(it.name)
+      signatures.split(words_of(numbers, below)) is some((_, it)) and saver.is_named(it.name)
     })
 
-    :earlier(saved.savers[at], was_over_own)
+    // Part of someone else's line is neither the saver's words nor what the other person saved.
+    member = saved.savers[at]
+    is_kept = after[now].words == words or (member is some(it) and saved.members[it] == saver.id)
+    :earlier(if is_kept { member } else { none }, was_over_own)
   })
 
   Savers { saver, ends: after.map(line => line.end), origins, members: saved.members }
@@ -103,6 +107,8 @@ data Line { end: Size, words: u32, above: u32, below: u32 = no_line }
 
 const no_line: u32 = 0
 
+fn words_of(numbers: Map<Text, u32>, number: u32) -> Str { numbers.key_at(number - 1) }
+
 fn lines_in(text: Str, edit numbers: Map<Text, u32>) -> List<Line> {
   var lines = List<Line>(), start = 0, above = no_line, run_start = 0
   for raw in text.split('\n') {
@@ -127,6 +133,25 @@ fn lines_in(text: Str, edit numbers: Map<Text, u32>) -> List<Line> {
   lines
 }
 
+// For each line of `after`, the one in `before` that it is, or that it was broken from in place.
+fn sources(before: [Line], after: [Line], numbers: Map<Text, u32>) -> List<Size?> {
+  var (found, is_taken) = partners(before, after)
+  var next = 0, used = 0  // the next line that may have been broken, and how much of it is found
+  for at, line in after {
+    if found[at] is some(partner) {
+      (next, used) = (partner + 1, 0)
+    } else if next < before.size and not is_taken[next] {
+      (whole, part) = (words_of(numbers, before[next].words), words_of(numbers, line.words))
+      rest = whole[used..].strip_prefix(part) else continue
+      if not (rest.is_empty() or rest.starts_with(" ")) { continue }
+      found[at] = next
+      (next, used) = if rest.is_empty() { (next + 1, 0) } else { (next, used + part.size + 1) }
+    }
+  }
+
+  found
+}
+
 // Several people may have saved the same words, so their surroundings say which copy is which.
 type Clue = between | over | under | anywhere
 
@@ -139,9 +164,9 @@ fn Clue.key(self, line: Line) -> (u32, u32, u32)? {
   }
 }
 
-// For each line of `after`, its position in `before`. A page may have a million lines, which is too
-// many for pairing.stet's list for each key.
-fn partners(before: [Line], after: [Line]) -> List<Size?> {
+// For each line of `after`, its position in `before`, and for each of those, whether it was found.
+// A page may have a million lines, which is too many for pairing.stet's list for each key.
+fn partners(before: [Line], after: [Line]) -> (List<Size?>, List<Bool>) {
   var found = List<Size?>.filled(after.size, none), is_taken = List.filled(before.size, false)
   var next = List<Size?>.filled(before.size, none)  // the next line that has the same key
   for clue in Clue.all {
@@ -163,5 +188,5 @@ fn partners(before: [Line], after: [Line]) -> List<Size?> {
     }
   }
 
-  found
+  (found, is_taken)
 }

@@ -417,3 +417,12 @@ test "replies that break up someone's paragraph don't take its parts" (breaks: [
   expect added.filter(id => not wiki.state.comment(id).is_forged()).map(id => first_text(wiki, id))
     == expected
 }
+
+test "a line that someone else has cut short isn't part of a late signature" {
+  var wiki = Wiki()
+  editor = each("Bo", "Mal")
+  _ = wiki.save("Bo", "Talk", [tea, "I resign if this passes."])
+  _ = wiki.save(editor, "Talk", [tea, "I resign"])
+  _ = wiki.save("Bo", "Talk", [tea, "I resign", signed("Bo", 1)])
+  expect texts(wiki, "Talk")[0].starts_with("I resign") == (editor == "Bo")
+}
