@@ -3,7 +3,9 @@ import server/saved_state { Tx }
 import ./layouts
 import ./overlooked
 import ./saving
+import ./signatures
 import ./state { CommentId, Page, Person, SectionId, State }
+import ./tildes
 import ./wikitext { Outline }
 
 // A signature from this many minutes after nine.
@@ -24,6 +26,14 @@ pub fn Wiki.new(minute: Int = 24 * 60) -> Wiki {
 pub fn Wiki.save(edit self, editor: Str, title: Str, lines: [Text]) -> List<CommentId> {
   text = lines.join("\n")
   @save_as(editor, title, text, layouts.tell_apart(@state, overlooked.parse(@state, text)))
+}
+
+// The same, once the tildes that end its lines are filled in.
+pub fn Wiki.save_signed(edit self, editor: Str, title: Str, lines: [Text]) -> List<CommentId> {
+  (sent, signature) = (lines.join("\n"), signatures.write(editor, @tx.now))
+  marks = tildes.find(sent)
+  text = tildes.fill(sent, marks, signature, Int.max_value()) else panic("there's no limit")
+  @save(editor, title, [text])
 }
 
 // Saves a text as if it parsed as this outline, as it may have for an earlier release.
