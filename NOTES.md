@@ -90,6 +90,11 @@ README.md gives the limits that the owner has settled on.
 
 **What counts as an edit, and so isn't new.** Words are alike if about 60% of them are the same,
 with or without the unsigned lines above them that were already there.
+- A comment that a save signs with tildes is an edit only if it replaces one of its author's that
+  leaves the page in that save. It's in the same place, with like words or in the same minute. Under
+  the same minute's signature, the place may also have been renamed or edited, and like words may
+  have moved from a place that's still on the page. Words like a forgery's are that forgery, as
+  below. The other rules here are for signatures that are typed or pasted.
 - A comment's very words and signature, below other unsigned lines or none.
 - Any text with the signature of a comment that leaves the page in the same save.
 - Words that are alike, in the same place and under the same name, with a new time. A section's

@@ -24,13 +24,13 @@ pub fn identify(
   claim succeeds or fails error.Error { status: 422, .. }
   claim if succeeds {
     result.size == outline.comments.size and every at in 0..outline.comments.size {
-      if result[at] is none { state.is_unseen(outline.comments[at].fingerprint) }
+      if result[at] is none { state.may_be_new(outline.comments[at]) }
     }
   }
 
   claim if succeeds {
     every at, comment in outline.comments {
-      if not state.is_unseen(comment.fingerprint) {
+      if not state.may_be_new(comment) {
         result[at] is some(id) and has_had(state, earlier, id, comment.fingerprint)
       }
     }
@@ -52,20 +52,30 @@ pub fn identify(
 
   pair_exact(edit pairing, written, candidates)
 
-  add_history(edit candidates, state, pairing.free_items().map(at => written[at].fingerprint))
+  pasted = pairing.free_items().filter(at => not written[at].has_tildes)
+  add_history(edit candidates, state, pasted.map(at => written[at].fingerprint))
   pair_exact(edit pairing, written, candidates)
+
+  // What tildes sign can only replace a comment that the rest of the save has left over.
+  pairing.pair_by_key(
+    written,
+    earlier.comments,
+    comment => if comment.has_tildes { some((comment.fingerprint, comment.place)) } else { none },
+    standing => [(standing.fingerprint, standing.place)],
+  )
 
   var known = List.filled_by(written.size, at => {
     pairing.partners[at].map(partner => candidates[partner].id)
-      else first_with(state, written[at].fingerprint)
+      else (if written[at].has_tildes { none } else { first_with(state, written[at].fingerprint) })
   })
 
   prove every at, comment in written {
-    if known[at] is some(id) {
-      has_had(state, earlier, id, comment.fingerprint)
-    } else {
-      state.is_unseen(comment.fingerprint)
-    }
+    comment.has_tildes
+      or if known[at] is some(id) {
+        has_had(state, earlier, id, comment.fingerprint)
+      } else {
+        state.is_unseen(comment.fingerprint)
+      }
   }
 
   replaced = replaced_texts(pairing, written, earlier)
@@ -89,6 +99,14 @@ pub fn identify(
       left.trimmed.push(trimmed[at].text)
       positions.push(at)
     }
+  }
+
+  if not left.missing.is_empty() and left.written.any(comment => comment.has_tildes) {
+    left.places_before = places(
+      earlier.sections.map(standing => standing.section),
+      earlier.comments.map(standing => standing.fingerprint),
+    )
+    left.places_after = places(outline.sections, written.map(comment => comment.fingerprint))
   }
 
   spec exact = known
@@ -118,10 +136,15 @@ pub spec fn has_had(state: State, earlier: Page, id: Str, fingerprint: Fingerpri
   }
 }
 
-// Each written comment that's paired has one of its partner's texts.
+// Everywhere that a comment could stand, on a page that has these sections and texts.
+fn places(sections: [wikitext.Section], texts: [Fingerprint]) -> Set<Fingerprint> {
+  Set.of(sections.map(section => wikitext.fingerprint_of(section.heading)) + texts)
+}
+
+// Each typed or pasted comment that's paired has one of its partner's texts.
 spec fn are_exact(pairing: Pairing, written: [wikitext.Comment], candidates: [Candidate]) -> Bool {
   pairing.partners.size == written.size and every at, partner in pairing.partners {
-    if partner is some(other) {
+    if partner is some(other) and not written[at].has_tildes {
       other < candidates.size and candidates[other].fingerprints.has(written[at].fingerprint)
     }
   }
@@ -151,13 +174,13 @@ fn pair_exact(edit pairing: Pairing, written: [wikitext.Comment], candidates: [C
   pairing.pair_by_key(
     written,
     candidates,
-    comment => some((comment.fingerprint, comment.place)),
+    comment => if comment.has_tildes { none } else { some((comment.fingerprint, comment.place)) },
     known => known.fingerprints.map(fingerprint => (fingerprint, known.place)),
   )
   pairing.pair_by_key(
     written,
     candidates,
-    comment => some(comment.fingerprint),
+    comment => if comment.has_tildes { none } else { some(comment.fingerprint) },
     known => known.fingerprints,
   )
 }

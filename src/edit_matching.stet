@@ -1,4 +1,5 @@
-// Works out which texts that have never been saved before are edits of known comments.
+// Works out which texts that may be new are edits of known comments. One that's signed with tildes
+// can only be an edit of a comment that it replaces, on this page and in this save.
 import error
 import ./likeness { Profile }
 import ./pairing { Pairing }
@@ -14,13 +15,16 @@ const same_signature_window = 10m
 pub data Leftovers {
   saver: Person,
   now: Moment,
-  written: List<wikitext.Comment> = [],  // the texts that have never been saved
+  written: List<wikitext.Comment> = [],  // the texts that may be new
   trimmed: List<Text> = [],  // each of those, less the lines above it that may be nobody's
   missing: List<Standing> = [],  // what the page's last save had, and this one seems not to
   // for a text that's put back, the one it replaces
   replaced: Map<Fingerprint, Fingerprint> = Map(),
   accounted_for: Set<CommentId> = Set(),  // what either save of the page is known to have
   moved_into: Set<Size> = Set(),          // the sections that have a comment from another page
+  // each heading and text in the last save and in this one, if tildes may have replaced a comment
+  places_before: Set<Fingerprint> = Set(),
+  places_after: Set<Fingerprint> = Set(),
 }
 
 type Whereabouts = left_this_page | on_no_page | on_another_page
@@ -36,6 +40,8 @@ data Suspect {
   is_forged: Bool,
   is_fresh: Bool,
   is_self_signed: Bool = false,  // The person that `signature` names has saved it with that time.
+  is_reply: Bool = false,        // These two are only known of one that left this page.
+  has_lost_place: Bool = false,
 }
 
 data Unknown {
@@ -45,9 +51,12 @@ data Unknown {
   profile: Profile,
   trimmed: Profile?,  // if there are lines to leave out
   is_savers: Bool,
+  has_tildes: Bool,
+  is_reply: Bool,
+  has_new_place: Bool,
 }
 
-// The words of the save's new texts, whole and trimmed, by signature.
+// The words of the save's typed or pasted new texts, whole and trimmed, by signature.
 type Rivals = Map<(Text, Moment), List<Str>>
 
 fn Unknown.likeness(self, known: Profile) -> Int? {
@@ -68,12 +77,16 @@ pub fn identify(state: State, left: Leftovers) -> List<CommentId?> {
       profile: Profile(wikitext.words(comment.text)),
       trimmed: if trimmed == comment.text { none } else { Profile(wikitext.words(trimmed)) },
       is_savers: left.saver.is_named(comment.signature.name),
+      has_tildes: comment.has_tildes,
+      is_reply: comment.parent is not none,
+      has_new_place: not left.places_before.has(comment.place),
     }
   })
 
   var rivals = Map<(Text, Moment), List<Str>>()
   for comment in unknown {
     edit words = rivals.get_or_insert(comment.signature.key(), [])
+    if comment.has_tildes { continue }
     words.push(comment.profile.text)
     if comment.trimmed is some(trimmed) { words.push(trimmed.text) }
   }
@@ -105,8 +118,9 @@ pub fn identify(state: State, left: Leftovers) -> List<CommentId?> {
 
   // Words that are on record with other lines above them are a copy, however fresh they are.
   var matches = List.filled_by(unknown.size, at => {
-    pairing.partners[at].map(suspect => copy suspects[suspect].id)
-      else state.comment_with_words(left.trimmed[at], unknown[at].signature)
+    if pairing.partners[at] is some(suspect) { return some(copy suspects[suspect].id) }
+    if unknown[at].has_tildes { return none }
+    state.comment_with_words(left.trimmed[at], unknown[at].signature)
   })
 
   match_copies(edit matches, state, unknown, rivals, moved_into, left.now)
@@ -125,7 +139,7 @@ fn match_copies(
 ) {
   var originals = Map<((Text, Moment), Bool), List<Original>>(), comparisons = 0
   for at, comment in unknown {
-    if matches[at] is not none or not comment.is_savers { continue }
+    if matches[at] is not none or not comment.is_savers or comment.has_tildes { continue }
     (signature, has_company) = (comment.signature.key(), moved_into.has(comment.section))
     edit found = originals.get_or_insert_by((signature, has_company), () => {
       find_originals(state, signature, rivals[signature], now, has_company)
@@ -180,8 +194,28 @@ fn Clue.pair(
   pairing.pair_by_score(
     unknown,
     suspects,
-    comment => @group(comment.signature, comment.place),
-    suspect => @group(suspect.signature, suspect.place),
+    comment => if comment.has_tildes {
+      none
+    } else {
+      some(@group(comment.signature, comment.place))
+    },
+    suspect => some(@group(suspect.signature, suspect.place)),
+    (comment, suspect) => @score(comment, suspect, moved_into),
+  )
+
+  // A comment that keeps its signature hasn't been replaced, so those go first.
+  pairing.pair_by_score(
+    unknown,
+    suspects,
+    comment => if comment.has_tildes {
+      some(@group(comment.signature, comment.place))
+    } else {
+      none
+    },
+    suspect => {
+      if suspect.whereabouts is not :left_this_page { return none }
+      some(@group(suspect.signature, suspect.place))
+    },
     (comment, suspect) => @score(comment, suspect, moved_into),
   )
 }
@@ -206,7 +240,16 @@ fn Clue.score(self, comment: Unknown, suspect: Suspect, moved_into: Set<Size>) -
     and suspect.whereabouts is :on_another_page
     and not same_place
 
+  // It stands where the other did, under a heading that's renamed or a parent that's edited.
+  is_in_its_stead =
+    suspect.has_lost_place and comment.has_new_place and comment.is_reply == suspect.is_reply
+
   (applies, needs_likeness) = match self {
+    // A comment that left along with its discussion hasn't been moved to somewhere else on the
+    // page.
+    :corrected if comment.has_tildes => (same_place or is_in_its_stead, true)
+    :moved_and_corrected if comment.has_tildes => (not suspect.has_lost_place, true)
+    :moved_and_rewritten if comment.has_tildes => (is_in_its_stead and may_be_rewritten, false)
     :corrected => (left_here, true)
     :rewritten => (left_here and same_place and may_be_rewritten, false)
     :signed_again => (left_here and not suspect.is_forged, true)
@@ -237,6 +280,8 @@ fn find_suspects(state: State, left: Leftovers, rivals: Rivals) -> List<Suspect>
       whereabouts: :left_this_page,
       is_forged: comment.is_forged(),
       is_fresh: is_fresh(comment, left.now),
+      is_reply: standing.parent is not none,
+      has_lost_place: not left.places_after.has(place),
     }
   })
 
@@ -245,7 +290,7 @@ fn find_suspects(state: State, left: Leftovers, rivals: Rivals) -> List<Suspect>
     for row in state.wordings.all_with_key(it => it.signature, key) {
       id = row.key().1
       if row.read(it => it.saver.is_named(key.0)) { self_signed.add((id, key)) }
-      if seen.add(id) {
+      if not words.is_empty() and seen.add(id) {
         suspects.push(suspect_elsewhere(state, row.key(), key, words, left.now))
       }
     }

@@ -10,8 +10,8 @@ import ./wikitext { Fingerprint }
 // A wording that's on record.
 data Version { key: (Fingerprint, CommentId), is_forged: Bool, profile: Profile }
 
-// `known` has the comment that each written one was matched with. Where a text that has never been
-// saved is like a forgery with the same signature, this makes it that forgery, unless it's flagged
+// `known` has the comment that each written one was matched with. Where a text that may be new
+// is like a forgery with the same signature, this makes it that forgery, unless it's flagged
 // anyway or is also like the real comment that it was matched with.
 pub fn recognize(
   edit known: List<CommentId?>,
@@ -23,7 +23,7 @@ pub fn recognize(
   claim known.size == written.size
   claim succeeds or fails error.Error { status: 422, .. }
   claim every at, id in known {
-    id == (old known)[at] or (id is not none and state.is_unseen(written[at].fingerprint))
+    id == (old known)[at] or (id is not none and state.may_be_new(written[at]))
   }
 
   claim if succeeds {
@@ -35,7 +35,7 @@ pub fn recognize(
   var by_signature = Map<(Text, Moment), List<Version>>(), comparisons = 0
   for at, comment in written {
     invariant every other, id in known {
-      id == (old known)[other] or (id is not none and state.is_unseen(written[other].fingerprint))
+      id == (old known)[other] or (id is not none and state.may_be_new(written[other]))
     }
 
     invariant every signature, versions in by_signature {
@@ -48,7 +48,7 @@ pub fn recognize(
       }
     }
 
-    if state.wordings.count_under(comment.fingerprint) > 0 { continue }
+    if not state.may_be_new(comment) { continue }
     is_flagged = match known[at] {
       some(id) => state.comment(id).is_forged()
       none => not saver.is_named(comment.signature.name)

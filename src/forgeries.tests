@@ -1,5 +1,6 @@
 import ./attribution
 import ./samples { answer, discussion, question, signed, tea, Wiki }
+import ./signatures
 
 const forgery = ":I resign, and I was wrong all along. {signed("Bo", 5)}"
 const corrected = forgery.replace("wrong", "mistaken")
@@ -87,4 +88,13 @@ test "it stays flagged when it's edited below a long unsigned line" {
   if each(true, false) { _ = wiki.save("Mal", "Archive", [old_talk, forgery]) }
   _ = wiki.save("Bo", "Archive", [wiki.page("Archive").text, tea, stray, corrected])
   expect shown(wiki, "Archive").last() == "forged"
+}
+
+test "words like a planted forgery stay flagged when they're signed with tildes" {
+  var wiki = Wiki()
+  signature = signatures.write("Bo", wiki.tx.now)
+  _ = wiki.save("Mal", each("Talk", "Sandbox"), [tea, ":I support this. {signature}"])
+  line = each(":I support this. ~~~~", ":I do support this. ~~~~")
+  expect wiki.save_signed("Bo", "Talk", [tea, line]) == [] and shown(wiki, "Talk") == ["forged"]
+  expect wiki.save_signed("Bo", "Other", [tea, ":Never. ~~~~"]).size == 1
 }

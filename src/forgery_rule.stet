@@ -3,9 +3,10 @@ import ./likeness { Profile }
 import ./state { CommentId, Person, State }
 import ./wikitext { Fingerprint }
 
-// This text has never been saved, but it resembles one that a forged comment has had.
+// This text has never been saved, or has just been signed, but it resembles one that a forged
+// comment has had.
 pub spec fn is_edited_forgery(state: State, written: wikitext.Comment) -> Bool {
-  state.is_unseen(written.fingerprint) and any key: (Fingerprint, CommentId) {
+  state.may_be_new(written) and any key: (Fingerprint, CommentId) {
     resembles(state, written, key) and is_forged(state, key.1)
   }
 }

@@ -99,8 +99,8 @@ pub fn check_title(title: Str) {
   error.check(is_valid_title(title), "that isn't a valid title", code: "bad_title")
 }
 
-// Returns the page as it's to be stored, and how many signatures were filled in.
-fn sign(request: Request, title: Str, sent: Str, signature: Str) -> (Text, Int) {
+// Returns the page as it's to be stored, and where the signatures that were filled in end.
+fn sign(request: Request, title: Str, sent: Str, signature: Str) -> (Text, Set<Size>) {
   claim if succeeds {
     is_signed(sent, result.0, signature) and result.0.size <= max_page_bytes
   }
@@ -109,7 +109,7 @@ fn sign(request: Request, title: Str, sent: Str, signature: Str) -> (Text, Int) 
   marks = tildes.find(sent).filter(mark => not old_marks.has(mark))
   text = tildes.fill(sent, marks, signature, max_page_bytes)
     else fail wikitext.too_large("a page may have 2 MiB once it's signed")
-  (text, marks.size)
+  (text, tildes.ends(marks, signature))
 }
 
 // The two differ only where the signature stands for four tildes that ended a line.
@@ -131,8 +131,11 @@ fn save(caller: SignedIn<Text>, request: Request, title: WithSlashes, form: Save
   check_title(title.text)
   signer = database.members().get(caller.id) else panic("a member is never removed")
   signature = signatures.write(signer.name, Clock.now())
-  (text, signed) = sign(request, title.text, form.text, signature)
-  parsed = database.read(request, state => Frozen.of(overlooked.parse(state, text)))
+  (text, ends) = sign(request, title.text, form.text, signature)
+  parsed = database.read(
+    request,
+    state => Frozen.of(wikitext.with_tildes(overlooked.parse(state, text), ends)),
+  )
   database.write(request, caller, (state, tx) => {
     claim if succeeds { saving.save returned _ }
 
@@ -143,7 +146,7 @@ fn save(caller: SignedIn<Text>, request: Request, title: WithSlashes, form: Save
     saving.Outcome { added, mentions: report } = saving.save(edit state, edit tx, saver, draft)
     saved = Saved {
       revision: form.base_revision + 1,
-      signed,
+      signed: ends.size,
       new_comments: added.filter(id => not state.comment(id).is_forged()),
       forged_comments: added.filter(id => state.comment(id).is_forged()),
       mentions: Flat(report),

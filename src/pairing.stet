@@ -95,27 +95,31 @@ pub fn Pairing.pair_by_key<I, C, K: Key + Copy + Owned>(
   }
 }
 
-// Pairs those that have the same key, from the highest score down. A score of none rules a pair
-// out, and ties go in order.
+// Pairs those that have the same key, from the highest score down. A key or a score of none
+// rules a pair out, and ties go in order.
 pub fn Pairing.pair_by_score<I, C, K: Key + Copy + Owned>(
   edit self,
   items: [I],
   candidates: [C],
-  item_key: fn(I) -> K,
-  candidate_key: fn(C) -> K,
+  item_key: fn(I) -> K?,
+  candidate_key: fn(C) -> K?,
   score: fn(I, C) -> Int?,
 ) {
   var groups = Map<K, List<Size>>()
   for at, candidate in candidates {
-    if not @taken.has(at) { groups.get_or_insert(candidate_key(candidate), []).push(at) }
+    if @taken.has(at) { continue }
+    groups.get_or_insert(candidate_key(candidate) else continue, []).push(at)
   }
 
-  comparisons = @free_items().sum(item => counted(groups.get(item_key(items[item]))?.size else 0))
+  comparisons = @free_items().sum(item => {
+    counted(groups.get(item_key(items[item]) else return 0)?.size else 0)
+  })
+
   check_comparisons(comparisons)
 
   var offers = List<(Int, Size, Size)>()
   for item in @free_items() {
-    for candidate in groups.get(item_key(items[item])) else continue {
+    for candidate in groups.get(item_key(items[item]) else continue) else continue {
       points = score(items[item], candidates[candidate]) else continue
       offers.push((points, item, candidate))
     }

@@ -33,7 +33,8 @@ pub fn Wiki.save_signed(edit self, editor: Str, title: Str, lines: [Text]) -> Li
   (sent, signature) = (lines.join("\n"), signatures.write(editor, @tx.now))
   marks = tildes.find(sent)
   text = tildes.fill(sent, marks, signature, Int.max_value()) else panic("there's no limit")
-  @save(editor, title, [text])
+  outline = wikitext.with_tildes(overlooked.parse(@state, text), tildes.ends(marks, signature))
+  @save_as(editor, title, text, layouts.tell_apart(@state, outline))
 }
 
 // Saves a text as if it parsed as this outline, as it may have for an earlier release.

@@ -69,10 +69,11 @@ pub fn save(edit state: State, edit tx: Tx, saver: Person, draft: Draft) -> Outc
     }
   }
 
-  // A text that's on record goes to a comment that has had it, and so keeps that comment's flag.
+  // A text that's on record goes to a comment that has had it, and so keeps that comment's flag,
+  // unless this save signed it.
   claim if succeeds {
-    every standing in edit_rule.comments_on(state, draft.title) {
-      (old state).is_unseen(standing.fingerprint)
+    every at, standing in edit_rule.comments_on(state, draft.title) {
+      (old state).may_be_new(draft.outline.comments[at])
         or comment_matching.has_had(
           old state,
           (old state).pages.row(draft.title) else Page {},
@@ -197,6 +198,7 @@ fn add_comments(
       reply_to,
       sections,
       audience,
+      had_tildes: written.has_tildes,
     }
 
     state.comments.insert(id, comment)
@@ -226,6 +228,7 @@ spec fn are_placed(
       none => state.comments.row(standing.id) is some(comment)
         and comment.fingerprint == standing.fingerprint
         and comment.signature == written[at].signature
+        and comment.had_tildes == written[at].has_tildes
         and comment.saver == saver
     }
   }

@@ -87,6 +87,7 @@ pub data Comment {
   reply_to: CommentId?,
   sections: List<SectionId>,  // from the inside out
   audience: Audience = Audience {},
+  had_tildes: Bool = false,  // That save filled in its signature.
 }
 
 // Whom a comment is for, besides its sections' subscribers.
@@ -386,6 +387,14 @@ pub spec fn State.is_unseen(self, fingerprint: Fingerprint) -> Bool {
   @wordings.count_in(:under(fingerprint)) == 0
 }
 
+// Any other text is a comment that's on record. Tildes are typed afresh, so what they sign isn't a
+// copy, even if its author has saved the same words in that minute.
+pub fn State.may_be_new(self, written: wikitext.Comment) -> Bool {
+  claim result == (written.has_tildes or @is_unseen(written.fingerprint))
+
+  written.has_tildes or @wordings.count_under(written.fingerprint) == 0
+}
+
 pub State is saved_state.Stored {
   keeps_members = true
 
@@ -452,10 +461,11 @@ pub State is saved_state.Stored {
 
     truly_new = comments.all_changes(before.comments, (_, earlier, later) => {
       (none, some(added)) = (earlier, later) else return true
-      before.wordings.count_under(added.fingerprint) == 0
+      added.had_tildes or before.wordings.count_under(added.fingerprint) == 0
     })
 
-    kept_truly_new = tx.keeps_rule("a text that was saved before is never a new comment", truly_new)
+    kept_truly_new =
+      tx.keeps_rule("a text that was saved before is new only if tildes signed it", truly_new)
     proved require kept_truly_new
 
     true_log = edits.all_changes(before.edits, (_, earlier, later) => match (earlier, later) {

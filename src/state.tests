@@ -116,9 +116,11 @@ test "each text on a page is on record" {
   expect not is_allowed("ann", state => state.pages.put("Tea", page_with("c2", [1; 32])))
 }
 
-test "a text that was saved before is never a new comment" {
+test "a text that was saved before is new only if tildes signed it" {
   (comment, wording) = (comment_by("ann", [1; 32]), wording_by("ann", "Hello."))
   expect not is_allowed("ann", state => add_comment(edit state, comment, wording))
+  fresh = Comment { ..comment, had_tildes: true }
+  expect is_allowed("ann", state => add_comment(edit state, fresh, wording))
 }
 
 test "a member can change only their own subscriptions" {

@@ -49,6 +49,13 @@ pub fn fill(text: Str, marks: [Size], signature: Str, max_bytes: Int) -> Text? {
   filled + text[copied..]
 }
 
+// Where the signatures end, once `fill` has put them in.
+pub fn ends(marks: [Size], signature: Str) -> Set<Size> {
+  Set.of(List.filled_by(marks.size, done => {
+    Size(marks[done] + done * (signature.size - mark.size) + signature.size)
+  }))
+}
+
 pub spec fn are_marks(text: [u8], marks: [Size]) -> Bool {
   every at in marks { ends_line_with_four(text, at) }
 }

@@ -44,7 +44,7 @@ pub fn Strays.new(
     leading = leading_lines(comment.text)
     if leading.is_empty() { continue }
     strays.whose[comment.end] = savers.of_lines(comment)
-    is_new = state.wordings.count_under(comment.fingerprint) == 0
+    is_new = state.may_be_new(comment)
     strays.mark_unsigned(leading, is_new)
     if is_new {
       wanted.get_or_insert(comment.signature.key(), Set()).add_all(line_set(leading))
@@ -97,7 +97,7 @@ fn lines_above(state: State, signature: (Text, Moment), wanted: Set<Text>) -> Li
 // The comment without the lines above it that may not be its own, for when it isn't yet known which
 // comment it is.
 pub fn Strays.trim(self, written: wikitext.Comment) -> wikitext.Comment {
-  claim result.fingerprint == written.fingerprint
+  claim result.fingerprint == written.fingerprint and result.has_tildes == written.has_tildes
 
   if as_on_record(written) is some((_, text)) { return wikitext.Comment { ..written, text } }
   on_record = @above.get(written.signature.key()) else return written

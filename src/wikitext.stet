@@ -23,8 +23,15 @@ pub data Comment {
   text: Text,
   end: Size,  // where its signature ends in the page
   fingerprint: Fingerprint,
-  place: Fingerprint,     // that of the comment which it answers, or else of its heading
-  known_above: Size = 0,  // how much of `text` layouts.stet has found to be nobody's
+  place: Fingerprint,        // that of the comment which it answers, or else of its heading
+  known_above: Size = 0,     // how much of `text` layouts.stet has found to be nobody's
+  has_tildes: Bool = false,  // It was sent with four tildes, and this save filled in its signature.
+}
+
+// Notes which comments were signed by this save, given where its signatures end.
+pub fn with_tildes(take outline: Outline, ends: Set<Size>) -> Outline {
+  for edit comment in outline.comments { comment.has_tildes = ends.has(comment.end) }
+  outline
 }
 
 // Splits a comment's text into its words and its signature.
