@@ -117,6 +117,9 @@ with or without the unsigned lines above them that were already there.
 - If someone else has changed a comment's time, its author's unlike words with that time are a new
   comment.
 - An author who edits their altered comment makes all of its words their own again.
+- Of identical comments, one that's moved is known by the comments that come with it, or by its
+  parent or heading. Failing those, it's the one that was last cut, by this editor or from this page.
+  README.md says what happens if nothing shows.
 
 **Sections and inboxes**
 - A section is known by its comments, then by its heading, and if it has no comments by its
@@ -158,6 +161,8 @@ with or without the unsigned lines above them that were already there.
   wordings are weighed, and one that has just its last lines isn't like it.
 - It's also a move if the next thing that happens to it is that the same editor pastes it on another
   page, in like words or in ones that are listed as rewording it.
+- A removal is also a move if its editor has pasted an identical comment on another page, and it's
+  still there. Each such paste accounts for one removal.
 
 **Limits**
 - A title has 1 to 255 bytes, and its case counts. A page is sent with up to 2 MiB (400 if it has

@@ -5,16 +5,24 @@ import ./forgeries
 import ./forgery_rule
 import ./pairing { Pairing }
 import ./renamings
-import ./state { CommentId, Page, Person, State }
+import ./state { CommentId, Page, Person, SectionId, Standing, State }
+import ./twins { Homes }
 import ./unsigned_lines { Strays }
 import ./wikitext { Fingerprint, Outline }
 
 // A known comment that one in the save might be.
-data Candidate { id: CommentId, place: Fingerprint, fingerprints: List<Fingerprint> }
+data Candidate {
+  id: CommentId,
+  place: Fingerprint,
+  is_reply: Bool,
+  fingerprints: List<Fingerprint>,
+  section: Size? = none,  // if it was on this page
+}
 
 // For each written comment, returns the known one that it is, or none if it's truly new.
 pub fn identify(
   state: State,
+  title: Str,
   earlier: Page,
   outline: Outline,
   strays: Strays,
@@ -47,14 +55,16 @@ pub fn identify(
   written = outline.comments[..]
   var pairing = Pairing(written.size)
   var candidates = earlier.comments.map(standing => {
-    Candidate { id: standing.id, place: standing.place, fingerprints: [standing.fingerprint] }
+    Standing { id, place, parent, fingerprint, section, .. } = standing
+    Candidate { id, place, is_reply: parent is not none, fingerprints: [fingerprint], section }
   })
 
-  pair_exact(edit pairing, written, candidates)
+  if has_twins(candidates) { pair_unchanged(edit pairing, earlier, written, candidates) }
+  pair_exact(edit pairing, state, outline, candidates)
 
   pasted = pairing.free_items().filter(at => not written[at].has_tildes)
-  add_history(edit candidates, state, pasted.map(at => written[at].fingerprint))
-  pair_exact(edit pairing, written, candidates)
+  add_history(edit candidates, state, saver.id, title, pasted.map(at => written[at].fingerprint))
+  pair_exact(edit pairing, state, outline, candidates)
 
   // What tildes sign can only replace a comment that the rest of the save has left over.
   pairing.pair_by_key(
@@ -79,7 +89,8 @@ pub fn identify(
   }
 
   replaced = replaced_texts(pairing, written, earlier)
-  var left = edit_matching.Leftovers { saver, now, replaced }, positions = List<Size>()
+  var left = edit_matching.Leftovers { saver, now, title, homes: Homes(state, outline), replaced }
+  var positions = List<Size>()
   for at, standing in earlier.comments {
     left.accounted_for.add(standing.id)
     if not pairing.is_taken(at) { left.missing.push(standing) }
@@ -129,11 +140,17 @@ pub fn identify(
   known
 }
 
-// The text is on record as this comment's, or the page's last save had it as this comment.
+// The text is this comment's, or the page's last save had it as this comment.
 pub spec fn has_had(state: State, earlier: Page, id: Str, fingerprint: Fingerprint) -> Bool {
-  state.wordings.row((fingerprint, id)) is not none or any standing in earlier.comments {
+  is_text_of(state, id, fingerprint) or any standing in earlier.comments {
     standing.id == id and standing.fingerprint == fingerprint
   }
+}
+
+// It's on record as this comment's, or as an identical comment's.
+spec fn is_text_of(state: State, id: Str, text: Fingerprint) -> Bool {
+  state.wordings.row((text, id)) is not none
+    or any holder: CommentId { twins.has_words_of(state, id, (text, holder)) }
 }
 
 // Everywhere that a comment could stand, on a page that has these sections and texts.
@@ -167,35 +184,149 @@ fn replaced_texts(
   replaced
 }
 
-// One save may have the same "Done." under several comments, so the place breaks ties.
-fn pair_exact(edit pairing: Pairing, written: [wikitext.Comment], candidates: [Candidate]) {
+// A section that's just as it was keeps its own twins. The candidates are the page's comments.
+fn pair_unchanged(
+  edit pairing: Pairing,
+  earlier: Page,
+  written: [wikitext.Comment],
+  candidates: [Candidate],
+) {
+  claim if are_exact(old pairing, written, candidates) { are_exact(pairing, written, candidates) }
+
+  before = twins.contents(earlier.comments.map(it => (it.section, it.fingerprint, it.place)))
+  after = twins.contents(written.map(it => (it.section, it.fingerprint, it.place)))
+  pair_texts(
+    edit pairing,
+    written,
+    candidates,
+    comment => after.get(comment.section).map(contents => copy contents),
+    known => before[known.section else panic("it's on the page")],
+  )
+}
+
+// Several comments may have the same "Done.", so what's around each breaks the tie.
+fn pair_exact(edit pairing: Pairing, state: State, outline: Outline, candidates: [Candidate]) {
+  claim if are_exact(old pairing, outline.comments, candidates) {
+    are_exact(pairing, outline.comments, candidates)
+  }
+
+  written = outline.comments[..]
+  if has_twins(candidates) {
+    // The comments that open a section then show whose its replies are.
+    var homes = Homes(state, outline)
+    for clue in Clue.all {
+      clue.pair(edit pairing, state, written, candidates, homes)
+      for at, partner in pairing.partners {
+        if partner is some(other) and homes.of(written[at]) is none {
+          homes.add(state, outline, written[at], candidates[other].id)
+        }
+      }
+    }
+  }
+
+  pair_texts(
+    edit pairing,
+    written,
+    candidates,
+    comment => some(comment.place),
+    known => known.place,
+  )
+  pair_texts(edit pairing, written, candidates, _ => some(true), _ => true)
+}
+
+fn has_twins(candidates: [Candidate]) -> Bool {
+  var holders = Map<Fingerprint, CommentId>()
+  for candidate in candidates {
+    for text in candidate.fingerprints {
+      if holders.get_or_insert(text, candidate.id) != candidate.id { return true }
+    }
+  }
+
+  false
+}
+
+// What says which twin a text is, from the strongest sign to the weakest. A heading may be renamed.
+table Clue         | is_reply: Bool | needs_place: Bool | needs_home: Bool {
+  heading_and_home | false          | true              | true
+  home             | false          | false             | true
+  heading          | false          | true              | false
+  parent_and_home  | true           | true              | true
+  parent           | true           | true              | false
+  home_of_reply    | true           | false             | true
+}
+
+fn Clue.pair(
+  self,
+  edit pairing: Pairing,
+  state: State,
+  written: [wikitext.Comment],
+  candidates: [Candidate],
+  homes: Homes,
+) {
+  claim if are_exact(old pairing, written, candidates) { are_exact(pairing, written, candidates) }
+
+  pair_texts(
+    edit pairing,
+    written,
+    candidates,
+    comment => {
+      if (comment.parent is not none) != @is_reply { return none }
+      some(@key(@is_reply, comment.place, homes.of(comment)))
+    },
+    known => @key(known.is_reply, known.place, state.comment(known.id).sections[0]),
+  )
+}
+
+fn Clue.key(
+  self,
+  is_reply: Bool,
+  place: Fingerprint,
+  home: SectionId?,
+) -> (Bool, Fingerprint?, SectionId?) {
+  (is_reply, if @needs_place { place } else { none }, if @needs_home { home } else { none })
+}
+
+// Pairs each typed or pasted comment with the first candidate that has its text and its key.
+fn pair_texts<K: Key + Copy + Owned>(
+  edit pairing: Pairing,
+  written: [wikitext.Comment],
+  candidates: [Candidate],
+  comment_key: fn(wikitext.Comment) -> K?,
+  candidate_key: fn(Candidate) -> K,
+) {
   claim if are_exact(old pairing, written, candidates) { are_exact(pairing, written, candidates) }
 
   pairing.pair_by_key(
     written,
     candidates,
-    comment => if comment.has_tildes { none } else { some((comment.fingerprint, comment.place)) },
-    known => known.fingerprints.map(fingerprint => (fingerprint, known.place)),
-  )
-  pairing.pair_by_key(
-    written,
-    candidates,
-    comment => if comment.has_tildes { none } else { some(comment.fingerprint) },
-    known => known.fingerprints,
+    comment => if comment.has_tildes {
+      none
+    } else {
+      some((comment.fingerprint, try comment_key(comment)))
+    },
+    known => known.fingerprints.map(fingerprint => (fingerprint, candidate_key(known))),
   )
 }
 
 // Adds the comments that have ever had one of these texts. If one is a candidate already, its text
 // is being changed back.
-fn add_history(edit candidates: List<Candidate>, state: State, fingerprints: [Fingerprint]) {
+fn add_history(
+  edit candidates: List<Candidate>,
+  state: State,
+  editor: Str,
+  title: Str,
+  fingerprints: [Fingerprint],
+) {
   claim extends(old candidates, candidates, state)
 
   var history = Map<CommentId, List<Fingerprint>>()
   for fingerprint in Set.of(fingerprints) {
     invariant is_on_record(history, state)
 
-    for (text, id) in state.wordings.all().under(fingerprint).keys() {
-      history.get_or_insert(id, []).push(text)
+    holders = state.wordings.all().under(fingerprint).keys()
+    for (text, id) in holders { history.get_or_insert(id, []).push(text) }
+    for id in twins.with_lines_above(state, fingerprint, (holders.first() else continue).1) {
+      history.get_or_insert(id, []).push_unique(fingerprint)
     }
   }
 
@@ -205,18 +336,24 @@ fn add_history(edit candidates: List<Candidate>, state: State, fingerprints: [Fi
     if history.swap_remove(candidate.id) is some(texts) { candidate.fingerprints += texts }
   }
 
-  for id in history.keys().sorted() {
-    candidates.push(Candidate { id, place: state.trace(id).place, fingerprints: history[id] })
+  for id in twins.ranked(state, history, editor, title) {
+    is_reply = state.comment(id).reply_to is not none
+    candidates.push(Candidate {
+      id,
+      place: state.trace(id).place,
+      is_reply,
+      fingerprints: history[id],
+    })
   }
 }
 
 spec fn is_on_record(history: Map<CommentId, List<Fingerprint>>, state: State) -> Bool {
   every id, texts in history {
-    every text in texts { state.wordings.row((text, id)) is not none }
+    every text in texts { is_text_of(state, id, text) }
   }
 }
 
-// The candidates lose nothing, and gain only texts that are on record as theirs.
+// The candidates lose nothing, and gain only texts that are theirs.
 spec fn extends(before: [Candidate], after: [Candidate], state: State) -> Bool {
   before.size <= after.size
     and every at, was in before {
@@ -224,8 +361,7 @@ spec fn extends(before: [Candidate], after: [Candidate], state: State) -> Bool {
     }
     and every at, now in after {
       every text in now.fingerprints {
-        state.wordings.row((text, now.id)) is not none
-          or (at < before.size and before[at].fingerprints.has(text))
+        is_text_of(state, now.id, text) or (at < before.size and before[at].fingerprints.has(text))
       }
     }
 }

@@ -37,7 +37,7 @@ pub fn is_adrift(state: State, id: Str, title: Str, paste: Paste, now: Set<Comme
 
 // Which cut a paste finishes as a move, or reverts.
 pub fn undone_cut(original: Section, title: Str, editor: Str) -> Size? {
-  original.cuts.find_where(cut => cut.editor == editor or cut.page == title)
+  original.cuts.find_where(cut => cut.is_undone_by(editor, title))
 }
 
 // Notes how a section looks in this save, and returns its row if this page has the original.

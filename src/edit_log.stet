@@ -1,9 +1,10 @@
 // Records what a save did to comments that aren't its saver's.
 import server/saved_state { Tx }
-import ./edit_rule { has_words, is_anothers, is_as_found, is_elsewhere, logs_gain, logs_loss }
+import ./edit_rule { has_moved, has_words, is_anothers, is_as_found, logs_gain, logs_loss }
 import ./moves
 import ./pairing { Pairing }
 import ./state { CommentId, Edit, EditKind, Page, Person, Standing, State }
+import ./twins
 import ./wikitext { Fingerprint }
 
 // `page` is the save that replaces `earlier`, and `added` is its new comments. Call this before the
@@ -21,7 +22,7 @@ pub fn record(
     if is_anothers(old state, was.id, editor.id)
         and not added.has(was.id)
         and not has_words(old state, page.comments, was) {
-      logs_loss(old state, state, title, was)
+      logs_loss(old state, state, editor.id, title, was)
     }
   }
 
@@ -98,12 +99,12 @@ spec fn has_gain(changes: [Change], now: Standing) -> Bool {
   }
 }
 
-spec fn has_loss(changes: [Change], state: State, title: Str, was: Standing) -> Bool {
+spec fn has_loss(changes: [Change], state: State, editor: Str, title: Str, was: Standing) -> Bool {
   any change in changes {
     change.comment == was.id
       and change.before == was.fingerprint
       and (change.kind is :reworded | :removed
-        or (change.kind is :moved and is_elsewhere(state, title, was.id)))
+        or (change.kind is :moved and has_moved(state, editor, title, was)))
   }
 }
 
@@ -116,7 +117,9 @@ fn compare(
   added: Set<CommentId>,
 ) -> List<Change> {
   claim every was in earlier {
-    added.has(was.id) or has_words(state, later, was) or has_loss(result, state, title, was)
+    added.has(was.id)
+      or has_words(state, later, was)
+      or has_loss(result, state, editor.id, title, was)
   }
 
   claim every now in later {
@@ -143,7 +146,7 @@ fn compare(
       if pairing.partners[done] is some(was) {
         added.has(earlier[was].id)
           or has_words(state, later, earlier[was])
-          or has_loss(changes, state, title, earlier[was])
+          or has_loss(changes, state, editor.id, title, earlier[was])
       }
     }
 
@@ -169,24 +172,44 @@ fn compare(
     }
   }
 
-  kept = kept_elsewhere(state, title, earlier, pairing)
+  moved = moved_away(state, editor, title, earlier, pairing)
   for at, was in earlier {
     invariant every done, other in earlier {
       if done < at or pairing.partners.has(some(done)) {
         added.has(other.id)
           or has_words(state, later, other)
-          or has_loss(changes, state, title, other)
+          or has_loss(changes, state, editor.id, title, other)
       }
     }
 
     if pairing.is_taken(at) { continue }
-    is_move = state.pages_with_comment(was.id).any(other => other != title)
-      and kept.has((was.id, was.fingerprint))
-    kind: EditKind = if is_move { :moved } else { :removed }
+    kind: EditKind = if moved.has(at) { :moved } else { :removed }
     changes.push(Change { kind, comment: was.id, before: was.fingerprint })
   }
 
   changes
+}
+
+// The positions of the unpaired comments that have only moved.
+fn moved_away(
+  state: State,
+  editor: Person,
+  title: Str,
+  earlier: [Standing],
+  pairing: Pairing,
+) -> Set<Size> {
+  claim every at in result { has_moved(state, editor.id, title, earlier[at]) }
+
+  kept = kept_elsewhere(state, title, earlier, pairing)
+  var moved = Set<Size>(), lost = List<Size>()
+  for at, was in earlier {
+    if pairing.is_taken(at) { continue }
+    is_move = state.pages_with_comment(was.id).any(other => other != title)
+      and kept.has((was.id, was.fingerprint))
+    if is_move { moved.add(at) } else { lost.push(at) }
+  }
+
+  moved.union(twins.with_stand_ins(state, editor, title, earlier, lost))
 }
 
 // Those of the unpaired comments whose words another page has, or words like them.

@@ -4,7 +4,8 @@ import error
 import ./likeness { Profile }
 import ./pairing { Pairing }
 import ./signatures { Signature }
-import ./state { Comment, CommentId, Person, Standing, State }
+import ./state { Comment, CommentId, Person, SectionId, Standing, State }
+import ./twins { Homes }
 import ./wikitext { Fingerprint }
 
 // For this long after a comment is saved, its author may write another with the same signature.
@@ -15,6 +16,8 @@ const same_signature_window = 10m
 pub data Leftovers {
   saver: Person,
   now: Moment,
+  title: Text,
+  homes: Homes,
   written: List<wikitext.Comment> = [],  // the texts that may be new
   trimmed: List<Text> = [],  // each of those, less the lines above it that may be nobody's
   missing: List<Standing> = [],  // what the page's last save had, and this one seems not to
@@ -39,6 +42,8 @@ data Suspect {
   whereabouts: Whereabouts,
   is_forged: Bool,
   is_fresh: Bool,
+  home: SectionId,               // the section that it was first saved in
+  was_cut: Bool = false,         // by the saver, or from this page, in an earlier save
   is_self_signed: Bool = false,  // The person that `signature` names has saved it with that time.
   is_reply: Bool = false,        // These two are only known of one that left this page.
   has_lost_place: Bool = false,
@@ -48,6 +53,7 @@ data Unknown {
   signature: Signature,
   place: Fingerprint,
   section: Size,
+  home: SectionId?,
   profile: Profile,
   trimmed: Profile?,  // if there are lines to leave out
   is_savers: Bool,
@@ -74,6 +80,7 @@ pub fn identify(state: State, left: Leftovers) -> List<CommentId?> {
       signature: comment.signature,
       place: comment.place,
       section: comment.section,
+      home: left.homes.of(comment),
       profile: Profile(wikitext.words(comment.text)),
       trimmed: if trimmed == comment.text { none } else { Profile(wikitext.words(trimmed)) },
       is_savers: left.saver.is_named(comment.signature.name),
@@ -262,7 +269,14 @@ fn Clue.score(self, comment: Unknown, suspect: Suspect, moved_into: Set<Size>) -
 
   if not applies { return none }
   likeness = if needs_likeness { try comment.likeness(try suspect.profile) } else { 0 }
-  2 * likeness + if same_place { 1 } else { 0 }
+
+  // The last two only choose between twins.
+  var points = likeness
+  for sign in [same_place, comment.home == suspect.home, suspect.was_cut] {
+    points = 2 * points + if sign { 1 } else { 0 }
+  }
+
+  points
 }
 
 fn find_suspects(state: State, left: Leftovers, rivals: Rivals) -> List<Suspect> {
@@ -280,6 +294,7 @@ fn find_suspects(state: State, left: Leftovers, rivals: Rivals) -> List<Suspect>
       whereabouts: :left_this_page,
       is_forged: comment.is_forged(),
       is_fresh: is_fresh(comment, left.now),
+      home: comment.sections[0],
       is_reply: standing.parent is not none,
       has_lost_place: not left.places_after.has(place),
     }
@@ -291,7 +306,7 @@ fn find_suspects(state: State, left: Leftovers, rivals: Rivals) -> List<Suspect>
       id = row.key().1
       if row.read(it => it.saver.is_named(key.0)) { self_signed.add((id, key)) }
       if not words.is_empty() and seen.add(id) {
-        suspects.push(suspect_elsewhere(state, row.key(), key, words, left.now))
+        suspects.push(suspect_elsewhere(state, row.key(), key, words, left))
       }
     }
   }
@@ -310,7 +325,7 @@ fn suspect_elsewhere(
   found: (Fingerprint, CommentId),
   signature: (Text, Moment),
   rivals: [Str],
-  now: Moment,
+  left: Leftovers,
 ) -> Suspect {
   id = found.1
   (comment, trace) = (state.comment(id), state.trace(id))
@@ -328,6 +343,8 @@ fn suspect_elsewhere(
     profile: likeness.profile_against(wikitext.words(wording.text), rivals),
     whereabouts: if state.is_on_a_page(id) { :on_another_page } else { :on_no_page },
     is_forged: comment.is_forged(),
-    is_fresh: is_fresh(comment, now),
+    is_fresh: is_fresh(comment, left.now),
+    home: comment.sections[0],
+    was_cut: not twins.cut_in(state, id, left.saver.id, left.title).is_empty(),
   }
 }

@@ -1,6 +1,6 @@
 // Says which entries a change owes the administrators. `State.rules` has this proved of every
 // route. It never runs, and shares nothing with edit_log.stet's way of finding the edits.
-import ./state { Edit, Standing, State }
+import ./state { CommentId, Edit, Standing, State }
 import ./wikitext { Fingerprint }
 
 // Each change to the words on this page has a new entry, unless they're the editor's own.
@@ -8,7 +8,7 @@ pub spec fn is_kept(before: State, after: State, editor: Str, title: Str) -> Boo
   (earlier, later) = (comments_on(before, title), comments_on(after, title))
   losses_are_logged = every was in earlier {
     if is_anothers(before, was.id, editor) and not has_words(after, later, was) {
-      logs_loss(before, after, title, was)
+      logs_loss(before, after, editor, title, was)
     }
   }
 
@@ -24,15 +24,15 @@ pub spec fn is_kept(before: State, after: State, editor: Str, title: Str) -> Boo
   losses_are_logged and gains_are_logged
 }
 
-// It has the words that were lost. It's only put among the moves if another page has the comment.
-pub spec fn logs_loss(before: State, after: State, title: Str, was: Standing) -> Bool {
+// It has the words that were lost. It's only put among the moves if it has moved.
+pub spec fn logs_loss(before: State, after: State, editor: Str, title: Str, was: Standing) -> Bool {
   any id: Text {
     new_entry(before, after, id) is some(entry)
       and entry.page == title
       and entry.comment == was.id
       and entry.before == was.fingerprint
       and (entry.kind is :reworded | :removed
-        or (entry.kind is :moved and is_elsewhere(before, title, was.id)))
+        or (entry.kind is :moved and has_moved(before, editor, title, was)))
   }
 }
 
@@ -104,7 +104,39 @@ pub spec fn are_same_words(state: State, id: Str, one: Fingerprint, other: Finge
       and twin.text.words().list() == wording.text.words().list())
 }
 
-pub spec fn is_elsewhere(state: State, title: Str, id: Str) -> Bool {
+pub spec fn has_moved(state: State, editor: Str, title: Str, was: Standing) -> Bool {
+  is_elsewhere(state, title, was.id) or has_stand_in(state, editor, title, was)
+}
+
+// This editor has pasted an identical comment on another page, which still has that.
+pub spec fn has_stand_in(state: State, editor: Str, title: Str, was: Standing) -> Bool {
+  any entry_id: Text, text: Fingerprint {
+    state.edits.row(entry_id) is some(entry)
+      and entry.kind is :pasted
+      and entry.editor.id == editor
+      and entry.page != title
+      and comments_on(state, entry.page).any(standing => standing.id == entry.comment)
+      and are_twins(state, (text, entry.comment), (was.fingerprint, was.id))
+  }
+}
+
+// These two wordings have the same words and signature, and are shown with the same author or flag.
+pub spec fn are_twins(
+  state: State,
+  one: (Fingerprint, CommentId),
+  other: (Fingerprint, CommentId),
+) -> Bool {
+  state.comments.row(one.1) is some(first)
+    and state.comments.row(other.1) is some(second)
+    and state.wordings.row(one) is some(a)
+    and state.wordings.row(other) is some(b)
+    and first.saver == second.saver
+    and first.is_forged() == second.is_forged()
+    and a.saver == b.saver
+    and a.text.words().list() == b.text.words().list()
+}
+
+spec fn is_elsewhere(state: State, title: Str, id: Str) -> Bool {
   any other: Text {
     other != title
       and state.pages.row(other) is some(page)

@@ -14,9 +14,10 @@ import ./quota
 import ./renamings
 import ./section_matching
 import ./state {
-  Audience, Comment, CommentId, Page, Person, Section, SectionId, Standing, StandingSection, State,
-  Trace,
+  Audience, Comment, CommentId, Cut, Page, Person, Removal, Section, SectionId, Standing,
+  StandingSection, State, Trace,
 }
+import ./twins
 import ./unsigned_lines { Strays }
 import ./wikitext { Outline }
 import ./wordings
@@ -69,8 +70,8 @@ pub fn save(edit state: State, edit tx: Tx, saver: Person, draft: Draft) -> Outc
     }
   }
 
-  // A text that's on record goes to a comment that has had it, and so keeps that comment's flag,
-  // unless this save signed it.
+  // A text that's on record goes to a comment that has had it, or to an identical one, and so keeps
+  // that comment's flag. The exception is one that this save signed.
   claim if succeeds {
     every at, standing in edit_rule.comments_on(state, draft.title) {
       (old state).may_be_new(draft.outline.comments[at])
@@ -108,7 +109,7 @@ pub fn save(edit state: State, edit tx: Tx, saver: Person, draft: Draft) -> Outc
   rows_before = quota.row_count(state)
   savers = Savers(state, earlier, draft.text, saver)
   strays = Strays(state, earlier, outline, savers, saver)
-  known = comment_matching.identify(state, earlier, outline, strays, saver, tx.now)
+  known = comment_matching.identify(state, title, earlier, outline, strays, saver, tx.now)
 
   // A flagged comment that's signed again is new, but its section isn't.
   replaced = renamings.signed_again(state, earlier, outline, strays, known)
@@ -134,6 +135,12 @@ pub fn save(edit state: State, edit tx: Tx, saver: Person, draft: Draft) -> Outc
 
   edit_log.record(edit state, edit tx, saver, title, earlier, page, Set.of(added))
   remembered_bytes = remember(edit state, title, saver.id, earlier, outline, page)
+  twins.note_moves(
+    edit state,
+    Removal { cut: Cut { editor: saver.id, page: title }, save: start },
+    earlier,
+    page,
+  )
   copies.note_departures(edit state, title, saver.id, earlier, page, matches.split)
   old_tildes.remember(edit state, draft.text)
   page_growth = max(quota.page_bytes(page) - quota.page_bytes(earlier), 0)

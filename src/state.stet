@@ -215,7 +215,11 @@ pub data Trace {
   place: Fingerprint,
   sections: List<SectionId> = [],  // those that it has been in
   opened: List<SectionId> = [],    // those that it has opened in a copy, or as they left a page
+  removal: Removal? = none,        // its latest, unless that has been undone or finished as a move
 }
+
+// `save` is an id, so that a later one sorts after it.
+pub data Removal { cut: Cut, save: Text }
 
 // How a section's original was last seen. Its copies never change this row.
 pub data Section {
@@ -227,6 +231,11 @@ pub data Section {
 }
 
 pub data Cut { editor: Text, page: Text }
+
+// Whether this editor's paste on this page would finish it as a move, or revert it.
+pub fn Cut.is_undone_by(self, editor: Str, title: Str) -> Bool {
+  @editor == editor or @page == title
+}
 
 pub data SectionIndexes { empty: store.Index<(Text, Text)> }
 

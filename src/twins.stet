@@ -1,0 +1,173 @@
+// Tildes can sign the same words twice in a minute. Such twins are different comments with one
+// text, so when that's moved, something else has to say which of them it is.
+import sha256
+import ./edit_rule
+import ./moves
+import ./state { CommentId, Page, Person, Removal, SectionId, Standing, State, Trace }
+import ./wikitext { Fingerprint, Outline }
+
+// For each of the save's sections, the one that its comments were first saved in, if any shows
+// that.
+pub type Homes { sections: List<SectionId?> }
+
+// Goes by the comments whose texts only they have had.
+pub fn Homes.new(state: State, outline: Outline) -> Homes {
+  var homes = Homes { sections: List.filled(outline.sections.size, none) }
+  for written in outline.comments {
+    if written.has_tildes or homes.of(written) is not none { continue }
+    [(_, id)] = state.wordings.all().under(written.fingerprint).limit(2).keys() else continue
+    bare = state.wordings.all_by(it => it.words).under(written.fingerprint).limit(2).keys()
+    if bare.all(key => key.1 == id) { homes.add(state, outline, written, id) }
+  }
+
+  homes
+}
+
+// Notes that the written comment is this known one.
+pub fn Homes.add(edit self, state: State, outline: Outline, written: wikitext.Comment, id: Str) {
+  born_in = state.comment(id).sections
+  for step, section in wikitext.enclosing(outline.sections, written.section) {
+    if @sections[section] is none and step < born_in.size { @sections[section] = born_in[step] }
+  }
+}
+
+pub fn Homes.of(self, written: wikitext.Comment) -> SectionId? { @sections[written.section] }
+
+// Given each comment's section, text and place, sums up each section that has any.
+pub fn contents(comments: [(Size, Fingerprint, Fingerprint)]) -> Map<Size, Fingerprint> {
+  var sums = Map<Size, Fingerprint>()
+  for (section, text, place) in comments {
+    edit sum = sums.get_or_insert(section, [0; 32])
+    sum = sha256.sha256(concat([sum, text, place]))
+  }
+
+  sums
+}
+
+// Sorts the comments that a paste may be, from the likeliest. That's the one that was last cut, by
+// this editor or from this page, or else the oldest that stands on a page with a pasted text.
+pub fn ranked(
+  state: State,
+  texts: Map<CommentId, List<Fingerprint>>,
+  editor: Str,
+  title: Str,
+) -> List<CommentId> {
+  var ranks = texts.map((id, pasted) => {
+    trace = state.trace(id)
+    (
+      cut_in(state, id, editor, title),
+      state.is_on_a_page(id),
+      pasted.has(trace.fingerprint),
+      copy id,
+    )
+  })
+
+  ranks.sort_with((a, b) => (a.0[..], a.1, a.2, b.3[..]) > (b.0[..], b.1, b.2, a.3[..]))
+  ranks.map(rank => copy rank.3)
+}
+
+// The save whose cut of this comment a paste would finish or undo, or else "".
+pub fn cut_in(state: State, id: Str, editor: Str, title: Str) -> Text {
+  removal = state.trace(id).removal else return ""
+  if removal.cut.is_undone_by(editor, title) { removal.save } else { "" }
+}
+
+// Notes the comments that leave a page in this save, and the cuts that it finishes or undoes.
+pub fn note_moves(edit state: State, removal: Removal, earlier: Page, page: Page) {
+  before = Set.of(earlier.comments.map(standing => standing.id))
+  after = Set.of(page.comments.map(standing => standing.id))
+  for id in before.difference(after) { state.traces.put(id, Trace { ..state.trace(id), removal }) }
+  for id in after.difference(before) {
+    if cut_in(state, id, removal.cut.editor, removal.cut.page).is_empty() { continue }
+    state.traces.put(id, Trace { ..state.trace(id), removal: none })
+  }
+}
+
+// The twins of `holder` that have had its text below unsigned lines, which may have been left
+// behind.
+pub fn with_lines_above(state: State, text: Fingerprint, holder: Str) -> List<CommentId> {
+  claim every id in result { has_words_of(state, id, (text, holder)) }
+
+  keys = state.wordings.all_by(it => it.words).under(text).keys()
+  keys.filter(key => key.0 != text and are_twins(state, key, (text, holder))).map(key => copy key.1)
+}
+
+pub spec fn has_words_of(state: State, id: Str, other: (Fingerprint, CommentId)) -> Bool {
+  any text: Fingerprint { edit_rule.are_twins(state, (text, id), other) }
+}
+
+fn are_twins(state: State, one: (Fingerprint, CommentId), other: (Fingerprint, CommentId)) -> Bool {
+  claim if result { edit_rule.are_twins(state, one, other) }
+
+  (first, second) = (state.comment(one.1), state.comment(other.1))
+  (a, b) = (state.wording(one.0, one.1), state.wording(other.0, other.1))
+  first.saver == second.saver
+    and first.is_forged() == second.is_forged()
+    and a.saver == b.saver
+    and a.text.words().list() == b.text.words().list()
+}
+
+// A paste may have been taken for the wrong twin, which only shows when the other is cut.
+// Returns those of the `lost` comments, by their positions, that such a paste stands in for.
+pub fn with_stand_ins(
+  state: State,
+  editor: Person,
+  title: Str,
+  earlier: [Standing],
+  lost: [Size],
+) -> Set<Size> {
+  claim every at in result { edit_rule.has_stand_in(state, editor.id, title, earlier[at]) }
+
+  var found = Set<Size>(), spares = Map<Fingerprint, List<Spare>>()
+  for at in lost {
+    was = earlier[at]
+    words = wikitext.fingerprint_of(state.wording(was.fingerprint, was.id).text)
+    edit left = spares.get_or_insert_by(words, () => spares_of(state, editor, title, words))
+    spare = left.last() else continue
+    if spare.stands_in_for(state, editor, title, was) {
+      found.add(at)
+      _ = left.pop()
+    }
+  }
+
+  found
+}
+
+// The entry for a paste, and a wording that its comment has had.
+data Spare { entry: Text, wording: (Fingerprint, CommentId) }
+
+fn Spare.stands_in_for(self, state: State, editor: Person, title: Str, was: Standing) -> Bool {
+  claim if result { edit_rule.has_stand_in(state, editor.id, title, was) }
+
+  entry = state.edits.get(@entry) else panic("an entry is never removed")
+  entry.kind is :pasted
+    and entry.editor.id == editor.id
+    and entry.page != title
+    and entry.comment == @wording.1
+    and state.pages_with_comment(entry.comment).has(entry.page)
+    and are_twins(state, @wording, (was.fingerprint, was.id))
+}
+
+// The editor's pastes of comments with these words that still stand on other pages. There's at most
+// one for each paste that no cut has yet made into a move.
+fn spares_of(state: State, editor: Person, title: Str, words: Fingerprint) -> List<Spare> {
+  twins =
+    Map.of(state.wordings.all_by(it => it.words).under(words).keys(), key => (copy key.1, key.0))
+  if twins.size < 2 { return [] }
+  var spares = List<Spare>(), unfinished = 0
+  for id, text in twins {
+    for (entry_id, entry) in state.edits.all_with_key(it => it.comment, id).to_list() {
+      if entry.editor.id != editor.id { continue }
+      if entry.kind is :moved { unfinished -= 1 }
+      (:pasted, some(pasted)) = (entry.kind, entry.after) else continue
+      unfinished += 1
+      pages = state.pages.all_with_key(it => it.wording, (id, pasted)).from(entry.page)
+      still_stands = entry.page != title and pages.limit(1).keys() == [entry.page]
+      if still_stands and moves.is_kept_in(state, id, text, pasted) {
+        spares.push(Spare { entry: entry_id, wording: (text, id) })
+      }
+    }
+  }
+
+  spares.last_items(max(unfinished, 0))
+}
