@@ -1474,3 +1474,23 @@ test "identical notices that are saved at the same time are each announced" with
     expect fields(cy.get("/inbox"), "items", ["id"]).sorted() == ids.sorted()
   })
 }
+
+test "a subscription follows a discussion that's moved, and leaves a signed note" with scenarios {
+  (cuts_first, heading) = (each(true, false), each("== Pouring ==", "== Milk =="))
+  with_server(() => {
+    (Cast { bo, cy, mal, .. }, di) = (cy_mutes_mal(), sign_up("Di"))
+    _ = append(bo, "P", [":Last. ~~~~"])
+    subscribe(cy, section_of("P"))
+    moved = text_of("P").replace("== Milk ==", heading)
+    for title in if cuts_first { ["P", "Q"] } else { ["Q", "P"] } {
+      _ = edit_page(di, title, [
+        if title == "P" { "== Milk ==\nMoved to [[Q]]. ~~~~" } else { moved },
+      ])
+    }
+
+    _ = append(mal, "Q", [":First. ~~~~"])
+    expect told(cy) == ["First. [subscription]", "Moved [subscription]"]
+    expect fields(cy.get("/subscriptions"), "items", ["now_on"]) == ["[P,Q]"]
+    expect logged_edits() == []
+  })
+}
