@@ -169,3 +169,66 @@ test "a section that quotes a removed one doesn't take its place when it's resto
   _ = wiki.save("Bo", "Talk", [tea, question])
   expect wiki.section_ids("Talk") == ids
 }
+
+// What follows draws the ways to move a discussion, and what's left in its place.
+type Note = nothing | unsigned | signed | two_signed | renamed_and_signed
+
+// Where the discussion stands on its first page.
+type Setting = alone | with_subsection | under_opened | under_bare | before_sibling
+
+data Move { cuts_first: Bool, renames: Bool, reorders: Bool, note: Note, is_copied_meanwhile: Bool }
+type Moves = List<Move> where 1 <= it.size <= 3
+
+fn post(editor: Str, number: Int) -> Text { "{"{number}".repeat(12)} {signed(editor, number)}" }
+
+fn Note.lines(self, heading: Str, editor: Str, number: Int) -> List<Text> {
+  match self {
+    :nothing => [heading]
+    :unsigned => [heading, "Moved."]
+    :signed => [heading, post(editor, number)]
+    :two_signed => [heading, post(editor, number), ":{post(editor, number + 1)}"]
+    :renamed_and_signed => [heading.replace("= ", "= Was "), post(editor, number)]
+  }
+}
+
+test "a discussion keeps its section however it's moved, and goes on in its new place" (
+  setting: Setting,
+  moves: Moves,
+) {
+  var wiki = Wiki(), title = "Talk", heading: Text = "=== Milk ==="
+  var posts: List<Text> = [post("Ann", 0), post("Ann", 1)]
+  var (above, below): (List<Text>, List<Text>) = match setting {
+    :alone | :with_subsection => ([], [])
+    :under_opened => ([tea, post("Ann", 2)], [])
+    :under_bare => ([tea], [])
+    :before_sibling => ([tea], ["=== Sugar ===", post("Ann", 2)])
+  }
+
+  part: List<Text> = if setting is :with_subsection {
+    ["==== Part ====", post("Ann", 3)]
+  } else {
+    []
+  }
+
+  _ = wiki.save("Ann", title, above + [heading] + posts + part + below)
+  id = wiki.section_ids(title)[min(above.size, 1)]
+  for at, move in moves {
+    (editor, to) = ("Di{at}", "Page {at}")
+    left = above + move.note.lines(heading, editor, 10 * (at + 1)) + below
+    if move.renames { heading = "== Pouring {at} ==" }
+    if move.reorders { posts.reverse() }
+    for page in if move.cuts_first { [title, to] } else { [to, title] } {
+      _ = wiki.save(editor, page, if page == to { [heading] + posts + part } else { left })
+      if move.is_copied_meanwhile { _ = wiki.save("Mal", "Sandbox {page}", [heading] + posts) }
+    }
+
+    (title, above, below) = (to, [], [])
+    expect wiki.section_ids(title)[0] == id
+  }
+
+  // It's no mere copy, so it outlasts the comments that it came with.
+  for lines in [posts + [post("Bo", 50)] + part, [post("Bo", 50)], [post("Bo", 50)]] {
+    _ = wiki.save("Bo", title, [heading] + lines)
+    expect wiki.section_ids(title)[0] == id
+  }
+}
