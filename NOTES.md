@@ -129,6 +129,10 @@ with or without the unsigned lines above them that were already there.
   section on the same page is a different section.
 - A copy on another page shares the section's id and subscribers. Once it has none of the section's
   comments that it came with, and another page has the section, it's a new section.
+- If one editor cuts all of a section's comments and pastes them as a section of another page, in
+  either order, that has the section's id and subscribers. If its heading stays behind, with or
+  without a note, so does that, and it's still the original. The pasted one isn't split off when it
+  loses the comments that it came with, unless the first of them has been put back.
 - A copy becomes the original if one editor both pastes it and cuts the original, in either order,
   or if it's pasted while no page has the section. If the section is then put back where it came
   from, whichever of the two first loses all that it came with is the copy.

@@ -1,6 +1,10 @@
 // A section that's pasted on a second page can't be told from the first half of a move, so both
 // pages have it. This keeps track of which is the original, so that a copy can't take its place.
-import ./state { CommentId, Cut, Page, Paste, Section, SectionId, StandingSection, State }
+import ./state {
+  CommentId, Cut, Emptying, Page, Paste, Section, SectionId, Standing, StandingSection, State,
+  Trace,
+}
+import ./wikitext
 
 // How a section that has these comments came to this page, if it didn't begin here.
 pub fn paste_of(
@@ -29,10 +33,21 @@ pub fn paste_of(
 // One that was moved here is only a copy if it has been put back where it came from.
 pub fn is_adrift(state: State, id: Str, title: Str, paste: Paste, now: Set<CommentId>) -> Bool {
   if paste.comments.any(comment => now.has(comment)) { return false }
+  if was_moved(state, id, title, paste) { return false }
   others = state.pages_with_section(id).any(other => other != title)
   others
     and (state.section(id).page != title
       or (paste.source != title and state.section_on(paste.source, id) is not none))
+}
+
+// Whether the editor who pasted a section also cut all of its comments from another page, which may
+// have kept its heading. It's then no mere copy.
+fn was_moved(state: State, id: Str, title: Str, paste: Paste) -> Bool {
+  paste.comments.any(comment => {
+    state.trace(comment).emptied.any(it => {
+      it.section == id and it.cut.editor == paste.editor and it.cut.page != title
+    })
+  })
 }
 
 // Which cut a paste finishes as a move, or reverts.
@@ -55,7 +70,7 @@ pub fn see(edit state: State, id: Str, seen: Section, editor: Str, is_arrival: B
   none
 }
 
-// Notes the sections that `page` no longer has. Call this before it's stored.
+// Notes the sections that `page` no longer has, or has emptied. Call this before it's stored.
 pub fn note_departures(
   edit state: State,
   title: Str,
@@ -65,12 +80,60 @@ pub fn note_departures(
   split: Set<SectionId>,
 ) {
   staying = Set.of(page.sections.map(standing => standing.id))
+  note_emptied(edit state, Cut { editor, page: title }, earlier, page, staying)
   for standing in earlier.sections {
     id = standing.id
     if not staying.has(id) {
       leave(edit state, id, title, editor, is_split: split.has(id))
     }
   }
+}
+
+// Notes the sections that lose all their comments, and forgets those that get them back.
+fn note_emptied(edit state: State, cut: Cut, earlier: Page, page: Page, staying: Set<SectionId>) {
+  for at, first in emptied(earlier, page) {
+    StandingSection { id, paste, .. } = earlier.sections[at]
+
+    // `leave` notes an original that goes altogether, and a mere copy doesn't matter.
+    if not (staying.has(id) or (paste is some(it) and was_moved(state, id, cut.page, it))) {
+      continue
+    }
+
+    var trace = state.trace(first.id)
+    trace.emptied.retain(it => it.section != id or it.cut.editor != cut.editor)
+    trace.emptied.push(Emptying { section: id, cut, is_outer: first.section != at })
+    state.traces.put(first.id, trace)
+  }
+
+  were_here = Set.of(earlier.comments.map(standing => standing.id))
+  for standing in page.comments {
+    if were_here.has(standing.id) { continue }
+    trace = state.trace(standing.id)
+    still = trace.emptied.filter(
+      it => it.cut.page != cut.page and state.section(it.section).page != cut.page
+    )
+    if still != trace.emptied {
+      state.traces.put(standing.id, Trace { ..trace, emptied: still })
+    }
+  }
+}
+
+// The first comment of each earlier section whose comments have all left the page.
+fn emptied(earlier: Page, page: Page) -> Map<Size, Standing> {
+  sections = earlier.sections.map(standing => standing.section)
+  staying = Set.of(page.comments.map(standing => standing.id))
+  var firsts = Map<Size, Standing>(), kept = Set<Size>()
+  for standing in earlier.comments {
+    for at in wikitext.enclosing(sections, standing.section) {
+      if staying.has(standing.id) {
+        kept.add(at)
+      } else if not firsts.has(at) {
+        firsts[at] = standing
+      }
+    }
+  }
+
+  firsts.filter((at, _) => not kept.has(at))
 }
 
 // If the original leaves, the copy that its editor pasted takes its place.

@@ -211,7 +211,10 @@ test "a discussion keeps its section however it's moved, and goes on in its new 
   }
 
   _ = wiki.save("Ann", title, above + [heading] + posts + part + below)
-  id = wiki.section_ids(title)[min(above.size, 1)]
+
+  // This paste is just what moving the whole of the outer section would be (README.md).
+  seems_outer = setting is :under_bare and moves[0].renames and not moves[0].cuts_first
+  id = wiki.section_ids(title)[if above.is_empty() or seems_outer { 0 } else { 1 }]
   for at, move in moves {
     (editor, to) = ("Di{at}", "Page {at}")
     left = above + move.note.lines(heading, editor, 10 * (at + 1)) + below
@@ -224,6 +227,7 @@ test "a discussion keeps its section however it's moved, and goes on in its new 
 
     (title, above, below) = (to, [], [])
     expect wiki.section_ids(title)[0] == id
+    if seems_outer { break }  // Either section could then claim a second move.
   }
 
   // It's no mere copy, so it outlasts the comments that it came with.
@@ -231,4 +235,28 @@ test "a discussion keeps its section however it's moved, and goes on in its new 
     _ = wiki.save("Bo", title, [heading] + lines)
     expect wiki.section_ids(title)[0] == id
   }
+}
+
+test "a copy is a mere one again once the comments that were moved to it are put back" {
+  var wiki = discussion()
+  ids = wiki.section_ids("Talk")
+  _ = wiki.save("Mal", "Talk", [tea, "Moved. {signed("Mal", 2)}"])
+  _ = wiki.save("Mal", "Sandbox", ["== Notes ==", question, answer])
+  _ = wiki.save("Ann", "Talk", [tea, question, answer])
+  _ = wiki.save("Mal", "Sandbox", ["== Notes ==", note])
+  expect wiki.section_ids("Talk") == ids and wiki.section_ids("Sandbox") != ids
+}
+
+test "a discussion is followed when its mover had just taken part in it, and signs with tildes" {
+  var wiki = Wiki()
+  _ = wiki.save_signed("Ann", "Talk", [tea, "First or last? ~~~~"])
+  _ = wiki.save_signed("Bo", "Talk", [wiki.page("Talk").text, ":Last. ~~~~"])
+  (ids, comments) = (wiki.section_ids("Talk"), wiki.ids("Talk"))
+  (mover, moved) = (each("Ann", "Bo"), wiki.page("Talk").text.replace("Tea", "Pouring"))
+  for title in each(["Talk", "Q"], ["Q", "Talk"]) {
+    _ = wiki.save_signed(mover, title, if title == "Q" { [moved] } else { [tea, "Moved. ~~~~"] })
+  }
+
+  expect wiki.section_ids("Q") == ids and wiki.ids("Q") == comments
+  expect wiki.state.edits.count_by(it => it.list, "edits") == 0
 }

@@ -274,7 +274,7 @@ fn remember(
   outline: Outline,
   page: Page,
 ) -> Int {
-  var openers = Map<SectionId, CommentId>(), bytes = 0
+  var openers = Map<SectionId, CommentId>(), sizes = Map<SectionId, Int>(), bytes = 0
   for standing in page.comments {
     Standing { id, fingerprint, place, .. } = standing
     last = state.traces.get(id)
@@ -282,6 +282,7 @@ fn remember(
     for section in section_ids(outline, page, standing.section) {
       if seen.sections.size < max_sections_traced { seen.sections.push_unique(section) }
       if not openers.has(section) { openers[section] = id }
+      sizes.increment(section)
     }
 
     bytes += (seen.sections.size - (last?.sections.size else 0)) * quota.bytes_per_id
@@ -291,7 +292,8 @@ fn remember(
   were_here = Set.of(earlier.sections.map(standing => standing.id))
   for standing in page.sections {
     wikitext.Section { heading, level, .. } = standing.section
-    here = Section { page: title, heading, level, opener: openers.get(standing.id) }
+    size = sizes.get(standing.id) else 0
+    here = Section { page: title, heading, level, opener: openers.get(standing.id), size }
     is_arrival = not were_here.has(standing.id)
     seen = copies.see(edit state, standing.id, here, editor, is_arrival) else continue
     last = state.sections.get(standing.id)

@@ -2,7 +2,7 @@
 // section is known first by its comments, including those in its subsections.
 import ./copies
 import ./pairing { Pairing }
-import ./state { CommentId, Page, Paste, SectionId, State }
+import ./state { CommentId, Emptying, Page, Paste, SectionId, State }
 import ./wikitext { Outline }
 
 // A section in this save or the last, with those of its comments that aren't new.
@@ -243,10 +243,11 @@ fn neighbors(sections: [Group], is_upward: Bool, paired_as: fn(Size) -> Size?) -
   found
 }
 
-type Rank = (Bool, Bool, Bool, Int, Bool)  // The lowest is the best.
+type Rank = (Bool, Bool, Bool, Int, Bool, Bool)  // The lowest is the best.
 
 // The sections that these may have been moved or restored from, with the likeliest first. Taking a
-// few replies from a discussion that goes on doesn't count as moving it.
+// few replies from a discussion that goes on doesn't count as moving it, but taking them all does,
+// whatever is left in their place.
 fn arrivals(
   state: State,
   title: Str,
@@ -259,8 +260,14 @@ fn arrivals(
     now = written[at]
     opener = now.opener else continue
     var shared = Map<SectionId, Int>(), birthplaces = Set<SectionId>()
+    var emptied = Map<SectionId, Emptying>()
     for comment in now.comments {
-      for id in state.trace(comment).sections { shared.increment(id) }
+      trace = state.trace(comment)
+      for id in trace.sections { shared.increment(id) }
+      for it in trace.emptied {
+        if emptied.get(it.section)?.cut.editor != editor { emptied[it.section] = it }
+      }
+
       birthplaces.extend(state.comment(comment).sections)
     }
 
@@ -269,17 +276,25 @@ fn arrivals(
     for id, count in shared {
       was = state.section(id)
       same_heading = now.heading == was.heading
-      same_opener = was.opener == opener or opened.has(id)
-      was_cut = copies.undone_cut(was, title, editor) is not none
-      goes_on =
-        was.opener is not none and not was_cut and state.pages.count_by(it => it.section, id) > 0
+      (emptying, pages) = (emptied.get(id), state.pages.count_by(it => it.section, id))
+      is_outer = emptying?.is_outer == true
+      was_emptied = emptying?.cut.editor == editor and not is_outer
+      same_opener = was.opener == opener or opened.has(id) or was_emptied
+      was_cut = was_emptied or copies.undone_cut(was, title, editor) is not none
+
+      // A note that's left behind isn't the discussion, whether that's being moved or has been.
+      is_stub = emptying is some(it) and (it.cut.editor == editor or pages > 1)
+      goes_on = was.opener is not none and not was_cut and not is_stub and pages > 0
       if not (same_heading or same_opener or now.has(was.opener) or not goes_on) { continue }
 
       // Anyone can quote these comments in a section of their own, or make a copy open with one.
       is_quotation =
         not birthplaces.has(id) and (was.page != origin.page or not origin.cuts.is_empty())
-      is_borrowed = not was_cut and (is_quotation or (same_opener and was.opener != opener))
-      rank = (not same_opener, is_borrowed, not same_heading, -count, now.level != was.level)
+      is_displaced = is_outer or (same_opener and was.opener != opener and not is_stub)
+      is_borrowed = not was_cut and (is_quotation or is_displaced)
+      is_part = count < was.size
+      rank =
+        (not same_opener, is_borrowed, not same_heading, -count, is_part, now.level != was.level)
       offers.push((rank, at, id))
     }
   }

@@ -216,7 +216,12 @@ pub data Trace {
   sections: List<SectionId> = [],  // those that it has been in
   opened: List<SectionId> = [],    // those that it has opened in a copy, or as they left a page
   removal: Removal? = none,        // its latest, unless that has been undone or finished as a move
+  emptied: List<Emptying> = [],    // the sections that it opened, and that lost all their comments
 }
+
+// The cut of all of a section's comments, which may be half of a move. `is_outer` says that the
+// first of them was in a subsection.
+pub data Emptying { section: SectionId, cut: Cut, is_outer: Bool }
 
 // `save` is an id, so that a later one sorts after it.
 pub data Removal { cut: Cut, save: Text }
@@ -226,8 +231,9 @@ pub data Section {
   page: Text,
   heading: Text,
   level: Int,
-  opener: CommentId?,    // its first comment, which may be in a subsection
+  opener: CommentId?,  // its first comment, which may be in a subsection
   cuts: List<Cut> = [],  // those that may yet be finished as moves, or reverted, from the oldest
+  size: Int = 0,  // how many comments it has, with its subsections', or 0 if that isn't known
 }
 
 pub data Cut { editor: Text, page: Text }
