@@ -336,7 +336,7 @@ fn add_history(
     if history.swap_remove(candidate.id) is some(texts) { candidate.fingerprints += texts }
   }
 
-  for id in twins.ranked(state, history, editor, title) {
+  for id in twins.likeliest(state, history, editor, title) {
     is_reply = state.comment(id).reply_to is not none
     candidates.push(Candidate {
       id,

@@ -44,27 +44,39 @@ pub fn contents(comments: [(Size, Fingerprint, Fingerprint)]) -> Map<Size, Finge
   sums
 }
 
-// Sorts the comments that a paste may be, from the likeliest. That's the one that was last cut, by
-// this editor or from this page, or else the oldest that stands on a page with a pasted text.
-pub fn ranked(
+// `texts` has the comments that a paste may be, each with the pasted texts that it has had. Returns
+// them from the likeliest, which is the one that was last cut, by this editor or from this page, or
+// else the oldest that's on a page.
+pub fn likeliest(
   state: State,
   texts: Map<CommentId, List<Fingerprint>>,
   editor: Str,
   title: Str,
 ) -> List<CommentId> {
   var ranks = texts.map((id, pasted) => {
-    trace = state.trace(id)
-    (
-      cut_in(state, id, editor, title),
-      state.is_on_a_page(id),
-      pasted.has(trace.fingerprint),
-      copy id,
-    )
+    Rank {
+      cut: cut_in(state, id, editor, title),
+      is_on_a_page: state.is_on_a_page(id),
+      has_last_text: pasted.has(state.trace(id).fingerprint),
+      id,
+    }
   })
 
-  ranks.sort_with((a, b) => (a.0[..], a.1, a.2, b.3[..]) > (b.0[..], b.1, b.2, a.3[..]))
-  ranks.map(rank => copy rank.3)
+  ranks.sort_by(rank => rank.id[..])
+  ranks.sort_with((one, other) => one.strength() > other.strength())
+
+  // Several texts that were cut together, and come back together, need no other sign.
+  last_cut = ranks.filter(rank => not rank.cut.is_empty() and rank.cut == ranks[0].cut)
+  cut_texts = last_cut.flat_map(rank => copy texts[rank.id])
+  is_whole_cut = cut_texts.size > 1
+    and last_cut.any(rank => not rank.is_on_a_page)
+    and Set.of(cut_texts) == Set.of(texts.values().flat_map(pasted => copy pasted))
+  (if is_whole_cut { last_cut } else { ranks }).map(rank => copy rank.id)
 }
+
+data Rank { cut: Text, is_on_a_page: Bool, has_last_text: Bool, id: CommentId }
+
+fn Rank.strength(self) -> (Str, Bool, Bool) { (@cut, @is_on_a_page, @has_last_text) }
 
 // The save whose cut of this comment a paste would finish or undo, or else "".
 pub fn cut_in(state: State, id: Str, editor: Str, title: Str) -> Text {

@@ -97,3 +97,13 @@ test "a twin isn't taken for the other when it loses the unsigned line above it"
   expect wiki.save("Mal", title, lines_on(wiki, "Q")) == [] and wiki.ids(title) == ids
   expect wiki.state.edits.count_by(it => it.list, "edits") == 0
 }
+
+test "what's cut together is pasted together, though an earlier move took one twin for another" {
+  var wiki = with_notices(["Q", "R"])
+  (alone, answered) = (lines_on(wiki, "R"), lines_on(wiki, "Q") + [":I will. {signed("Cy")}"])
+  _ = wiki.save("Cy", "Q", answered)
+  wiki.move("Di", "R", "Archive", alone, cuts_first: false)
+  wiki.move("Di", "Q", "Archive", alone + answered, cuts_first: false)
+  _ = wiki.save("Di", "Archive", alone)
+  expect wiki.save("Di", "Q", answered) == [] and removals(wiki) == 0
+}
