@@ -41,6 +41,10 @@ def join(name):
     return call(None, "POST", "/join", {"name": name, "password": PASSWORD})["token"]
 
 
+def log_in_root():
+    return call(None, "POST", "/login", {"name": "Root", "password": PASSWORD})["token"]
+
+
 revisions = {}
 
 
@@ -162,6 +166,35 @@ def sign_with_tildes():
         assert call(None, "GET", "/pages/Marks")["text"] == text
 
 
+def repeat_within_a_minute():
+    """The fullest page is signed twice, and its twins are moved in both orders and removed."""
+    signer, mover = join("Twin"), join("Mover")
+    lines = [(f"== {n} ==\n" if n < MAX_SECTIONS else ":") for n in range(MAX_COMMENTS)]
+    for shape, words in {"Apart": lambda n: f"{n} {'so ' * 105}", "Same": lambda n: "Done. "}.items():
+        text = "".join(f"{line}{words(n)}~~~~\n" for n, line in enumerate(lines))
+        first, second, archive = (f"{shape}{suffix}" for suffix in ("1", "2", "Archive"))
+        assert [save(signer, title, text) for title in (first, second)] == [MAX_COMMENTS] * 2
+        stored = call(None, "GET", "/pages/" + second)["text"]
+        for title, text in [(archive, stored), (second, ""), (archive, ""), (second, stored)]:
+            assert save(mover, title, text) == 0
+        assert all(edit["editor"] != "Mover" for edit in call(log_in_root(), "GET", "/admin/edits")["items"])
+        signer, mover = join("Twin" + shape), join("Mover" + shape)  # Each has its own quota.
+
+
+def sign_below_many_lines():
+    """A page has the most lines, which two people saved, and is turned over before it's signed."""
+    for shape, line in {"Distinct": lambda n: f"{n:05x}\n", "Equal": lambda n: "a\n"}.items():
+        mal, bo = join("Mal" + shape), join("Bo" + shape)
+        lines = [line(n) for n in range((MAX_BYTES - 300) // len(line(0)))]
+        save(mal, shape, "".join(lines[::2]))
+        save(bo, shape, "".join(lines))
+        text = "== Turned ==\n" + "".join(reversed(lines)) + "Mal's.\n"
+        save(mal, shape, text)
+        assert save(bo, shape, text + "~~~~") == 1
+        [comment] = call(None, "GET", "/pages/" + shape)["sections"][0]["comments"]
+        assert comment["text"].startswith("[[User:Bo")
+
+
 def main():
     server = start()
     try:
@@ -232,7 +265,7 @@ def main():
         server = start()
         assert count(ann, "/inbox") == replies
         assert count(ann, "/subscriptions") == MAX_SECTIONS
-        root = call(None, "POST", "/login", {"name": "Root", "password": PASSWORD})["token"]
+        root = log_in_root()
         assert count(root, "/admin/edits") == 2 * MAX_COMMENTS + 1_000  # 500 forged, 500 reworded
         assert count(root, "/admin/moves") == 2 * MAX_COMMENTS + 500  # and those were pasted
         newest = call(ann, "GET", "/inbox")["items"][0]
@@ -244,6 +277,8 @@ def main():
         watch_and_mention()
         mention_awkwardly()
         sign_with_tildes()
+        repeat_within_a_minute()
+        sign_below_many_lines()
 
         server.terminate()
         assert server.wait(timeout=20) == 0
