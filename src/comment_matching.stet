@@ -62,9 +62,18 @@ pub fn identify(
   if has_twins(candidates) { pair_unchanged(edit pairing, earlier, written, candidates) }
   pair_exact(edit pairing, state, outline, candidates)
 
-  pasted = pairing.free_items().filter(at => not written[at].has_tildes)
-  add_history(edit candidates, state, saver.id, title, pasted.map(at => written[at].fingerprint))
-  pair_exact(edit pairing, state, outline, candidates)
+  pasted = pairing.free_items().filter(at => not state.may_be_new(written[at]))
+  texts = pasted.map(at => written[at].fingerprint)
+  history = history_of(state, texts)
+  twins.Likeliest { ids, cut_together } = twins.likeliest(state, texts, history, saver.id, title)
+  add_changed_back(edit candidates, state, history)
+  for round in [ids[..cut_together], ids[cut_together..]] {
+    invariant are_exact(pairing, written, candidates) and are_known(candidates, state, earlier)
+
+    if round.is_empty() { continue }
+    add_arrivals(edit candidates, state, history, round)
+    pair_exact(edit pairing, state, outline, candidates)
+  }
 
   // What tildes sign can only replace a comment that the rest of the save has left over.
   pairing.pair_by_key(
@@ -308,16 +317,9 @@ fn pair_texts<K: Key + Copy + Owned>(
   )
 }
 
-// Adds the comments that have ever had one of these texts. If one is a candidate already, its text
-// is being changed back.
-fn add_history(
-  edit candidates: List<Candidate>,
-  state: State,
-  editor: Str,
-  title: Str,
-  fingerprints: [Fingerprint],
-) {
-  claim extends(old candidates, candidates, state)
+// The comments that have ever had one of these texts, each with those that it has had.
+fn history_of(state: State, fingerprints: [Fingerprint]) -> Map<CommentId, List<Fingerprint>> {
+  claim is_on_record(result, state)
 
   var history = Map<CommentId, List<Fingerprint>>()
   for fingerprint in Set.of(fingerprints) {
@@ -330,13 +332,39 @@ fn add_history(
     }
   }
 
+  history
+}
+
+// If one of them is a candidate already, its text is being changed back.
+fn add_changed_back(
+  edit candidates: List<Candidate>,
+  state: State,
+  history: Map<CommentId, List<Fingerprint>>,
+) {
+  proved require is_on_record(history, state)
+  claim extends(old candidates, candidates, state)
+
+  var added = Set<CommentId>()
   for edit candidate in candidates {
-    invariant is_on_record(history, state)
-
-    if history.swap_remove(candidate.id) is some(texts) { candidate.fingerprints += texts }
+    if history.get(candidate.id) is some(texts) and added.add(candidate.id) {
+      candidate.fingerprints += texts
+    }
   }
+}
 
-  for id in twins.likeliest(state, history, editor, title) {
+// Adds those of these comments that aren't candidates yet.
+fn add_arrivals(
+  edit candidates: List<Candidate>,
+  state: State,
+  history: Map<CommentId, List<Fingerprint>>,
+  ids: [CommentId],
+) {
+  proved require is_on_record(history, state)
+  claim extends(old candidates, candidates, state)
+
+  present = Set.of(candidates.map(candidate => copy candidate.id))
+  for id in ids {
+    if present.has(id) { continue }
     is_reply = state.comment(id).reply_to is not none
     candidates.push(Candidate {
       id,
@@ -344,6 +372,12 @@ fn add_history(
       is_reply,
       fingerprints: history[id],
     })
+  }
+}
+
+spec fn are_known(candidates: [Candidate], state: State, earlier: Page) -> Bool {
+  every candidate in candidates {
+    every text in candidate.fingerprints { has_had(state, earlier, candidate.id, text) }
   }
 }
 

@@ -44,20 +44,24 @@ pub fn contents(comments: [(Size, Fingerprint, Fingerprint)]) -> Map<Size, Finge
   sums
 }
 
+// The first `cut_together` of the ids account for the whole paste.
+pub data Likeliest { ids: List<CommentId>, cut_together: Size }
+
 // `texts` has the comments that a paste may be, each with the pasted texts that it has had. Returns
 // them from the likeliest, which is the one that was last cut, by this editor or from this page, or
 // else the oldest that's on a page.
 pub fn likeliest(
   state: State,
+  pasted: [Fingerprint],
   texts: Map<CommentId, List<Fingerprint>>,
   editor: Str,
   title: Str,
-) -> List<CommentId> {
-  var ranks = texts.map((id, pasted) => {
+) -> Likeliest {
+  var ranks = texts.map((id, had) => {
     Rank {
       cut: cut_in(state, id, editor, title),
       is_on_a_page: state.is_on_a_page(id),
-      has_last_text: pasted.has(state.trace(id).fingerprint),
+      has_last_text: had.has(state.trace(id).fingerprint),
       id,
     }
   })
@@ -67,11 +71,19 @@ pub fn likeliest(
 
   // Several texts that were cut together, and come back together, need no other sign.
   last_cut = ranks.filter(rank => not rank.cut.is_empty() and rank.cut == ranks[0].cut)
-  cut_texts = last_cut.flat_map(rank => copy texts[rank.id])
-  is_whole_cut = cut_texts.size > 1
+  var unexplained = Map<Fingerprint, Int>()
+  for text in pasted { unexplained.increment(text) }
+  for rank in last_cut {
+    for text in texts[rank.id] { unexplained[text] -= 1 }
+  }
+
+  is_whole_cut = pasted.size > 1
     and last_cut.any(rank => not rank.is_on_a_page)
-    and Set.of(cut_texts) == Set.of(texts.values().flat_map(pasted => copy pasted))
-  (if is_whole_cut { last_cut } else { ranks }).map(rank => copy rank.id)
+    and unexplained.all((_, count) => count <= 0)
+  Likeliest {
+    ids: ranks.map(rank => copy rank.id),
+    cut_together: if is_whole_cut { last_cut.size } else { 0 },
+  }
 }
 
 data Rank { cut: Text, is_on_a_page: Bool, has_last_text: Bool, id: CommentId }

@@ -107,3 +107,12 @@ test "what's cut together is pasted together, though an earlier move took one tw
   _ = wiki.save("Di", "Archive", alone)
   expect wiki.save("Di", "Q", answered) == [] and removals(wiki) == 0
 }
+
+test "a larger cut isn't taken for a paste that only has one of its texts" {
+  var wiki = Wiki()
+  _ = wiki.save_signed("Bo", "Archive", ["== Old ==", "Well? ~~~~", ":{notice}", ":{notice}"])
+  ids = wiki.save_signed("Bo", "Q", [meetup, notice])
+  _ = wiki.save("Mal", "Archive", [])
+  wiki.move("Di", "Q", "Archive", lines_on(wiki, "Q"), cuts_first: false)
+  expect wiki.ids("Archive") == ids
+}
