@@ -62,7 +62,7 @@ pub fn identify(
   if has_twins(candidates) { pair_unchanged(edit pairing, earlier, written, candidates) }
   pair_exact(edit pairing, state, outline, candidates)
 
-  pasted = pairing.free_items().filter(at => not state.may_be_new(written[at]))
+  pasted = pairing.free_items().filter(at => state.is_copy(written[at]))
   texts = pasted.map(at => written[at].fingerprint)
   history = history_of(state, texts)
   twins.Likeliest { ids, cut_together } = twins.likeliest(state, texts, history, saver.id, title)

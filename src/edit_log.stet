@@ -104,7 +104,7 @@ spec fn has_loss(changes: [Change], state: State, editor: Str, title: Str, was: 
     change.comment == was.id
       and change.before == was.fingerprint
       and (change.kind is :reworded | :removed
-        or (change.kind is :moved and has_moved(state, editor, title, was)))
+        or (change.kind is :moved and has_moved(state, state, editor, title, was)))
   }
 }
 
@@ -198,11 +198,17 @@ fn moved_away(
   earlier: [Standing],
   pairing: Pairing,
 ) -> Set<Size> {
-  claim every at in result { has_moved(state, editor.id, title, earlier[at]) }
+  claim every at in result {
+    at < earlier.size and has_moved(state, state, editor.id, title, earlier[at])
+  }
 
   kept = kept_elsewhere(state, title, earlier, pairing)
   var moved = Set<Size>(), lost = List<Size>()
   for at, was in earlier {
+    invariant every done in moved {
+      done < earlier.size and has_moved(state, state, editor.id, title, earlier[done])
+    }
+
     if pairing.is_taken(at) { continue }
     is_move = state.pages_with_comment(was.id).any(other => other != title)
       and kept.has((was.id, was.fingerprint))

@@ -32,7 +32,7 @@ pub spec fn logs_loss(before: State, after: State, editor: Str, title: Str, was:
       and entry.comment == was.id
       and entry.before == was.fingerprint
       and (entry.kind is :reworded | :removed
-        or (entry.kind is :moved and has_moved(before, editor, title, was)))
+        or (entry.kind is :moved and has_moved(before, after, editor, title, was)))
   }
 }
 
@@ -104,19 +104,27 @@ pub spec fn are_same_words(state: State, id: Str, one: Fingerprint, other: Finge
       and twin.text.words().list() == wording.text.words().list())
 }
 
-pub spec fn has_moved(state: State, editor: Str, title: Str, was: Standing) -> Bool {
-  is_elsewhere(state, title, was.id) or has_stand_in(state, editor, title, was)
+pub spec fn has_moved(before: State, after: State, editor: Str, title: Str, was: Standing) -> Bool {
+  is_elsewhere(before, title, was.id) or has_stand_in(before, after, editor, title, was)
 }
 
 // This editor has pasted an identical comment on another page, which still has that.
-pub spec fn has_stand_in(state: State, editor: Str, title: Str, was: Standing) -> Bool {
+pub spec fn has_stand_in(
+  before: State,
+  after: State,
+  editor: Str,
+  title: Str,
+  was: Standing,
+) -> Bool {
+  opaque
+
   any entry_id: Text, text: Fingerprint {
-    state.edits.row(entry_id) is some(entry)
+    before.edits.row(entry_id) is some(entry)
       and entry.kind is :pasted
       and entry.editor.id == editor
       and entry.page != title
-      and comments_on(state, entry.page).any(standing => standing.id == entry.comment)
-      and are_twins(state, (text, entry.comment), (was.fingerprint, was.id))
+      and comments_on(before, entry.page).any(standing => standing.id == entry.comment)
+      and are_twins(after, (text, entry.comment), (was.fingerprint, was.id))
   }
 }
 

@@ -48,7 +48,7 @@ pub fn recognize(
       }
     }
 
-    if not state.may_be_new(comment) { continue }
+    if state.is_copy(comment) { continue }
     is_flagged = match known[at] {
       some(id) => state.comment(id).is_forged()
       none => not saver.is_named(comment.signature.name)

@@ -133,6 +133,12 @@ pub fn save(edit state: State, edit tx: Tx, saver: Person, draft: Draft) -> Outc
     if edit_rule.is_as_found(state, state, now) { edit_rule.is_as_found(old state, state, now) }
   }
 
+  prove every was in earlier.comments {
+    if edit_rule.has_stand_in(state, state, saver.id, title, was) {
+      edit_rule.has_stand_in(old state, state, saver.id, title, was)
+    }
+  }
+
   edit_log.record(edit state, edit tx, saver, title, earlier, page, Set.of(added))
   remembered_bytes = remember(edit state, title, saver.id, earlier, outline, page)
   twins.note_moves(
@@ -153,6 +159,12 @@ pub fn save(edit state: State, edit tx: Tx, saver: Person, draft: Draft) -> Outc
   prove every now in edit_rule.comments_on(state, title) {
     if edit_rule.is_as_found(old state, unlogged, now) {
       edit_rule.is_as_found(old state, state, now)
+    }
+  }
+
+  prove every was in earlier.comments {
+    if edit_rule.has_stand_in(old state, unlogged, saver.id, title, was) {
+      edit_rule.has_stand_in(old state, state, saver.id, title, was)
     }
   }
 
@@ -208,6 +220,7 @@ fn add_comments(
       had_tildes: written.has_tildes,
     }
 
+    if state.wordings.has((fingerprint, id)) { panic("a new id has no wordings") }
     state.comments.insert(id, comment)
     added.push(id)
   }
@@ -241,7 +254,8 @@ spec fn are_placed(
   }
 }
 
-// No stored comment changes, and each new one is on the page where none was known.
+// No stored comment changes, and each new one is on the page where none was known, and has no
+// wording yet.
 spec fn adds_only_unknown(
   before: State,
   after: State,
@@ -250,8 +264,11 @@ spec fn adds_only_unknown(
 ) -> Bool {
   placed.size <= known.size and every id: CommentId {
     before.comments.row(id) == after.comments.row(id)
-      or (before.comments.row(id) is none
-        and any at, standing in placed { standing.id == id and known[at] is none })
+      or (before.comments.row(id) is none and any at, standing in placed {
+        standing.id == id
+          and known[at] is none
+          and before.wordings.row((standing.fingerprint, id)) is none
+      })
   }
 }
 

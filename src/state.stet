@@ -404,10 +404,14 @@ pub spec fn State.is_unseen(self, fingerprint: Fingerprint) -> Bool {
 
 // Any other text is a comment that's on record. Tildes are typed afresh, so what they sign isn't a
 // copy, even if its author has saved the same words in that minute.
-pub fn State.may_be_new(self, written: wikitext.Comment) -> Bool {
-  claim result == (written.has_tildes or @is_unseen(written.fingerprint))
+pub spec fn State.may_be_new(self, written: wikitext.Comment) -> Bool {
+  written.has_tildes or @is_unseen(written.fingerprint)
+}
 
-  written.has_tildes or @wordings.count_under(written.fingerprint) == 0
+pub fn State.is_copy(self, written: wikitext.Comment) -> Bool {
+  claim result == not @may_be_new(written)
+
+  not written.has_tildes and @wordings.count_under(written.fingerprint) > 0
 }
 
 pub State is saved_state.Stored {

@@ -140,10 +140,16 @@ pub fn with_stand_ins(
   earlier: [Standing],
   lost: [Size],
 ) -> Set<Size> {
-  claim every at in result { edit_rule.has_stand_in(state, editor.id, title, earlier[at]) }
+  claim every at in result {
+    at < earlier.size and edit_rule.has_stand_in(state, state, editor.id, title, earlier[at])
+  }
 
   var found = Set<Size>(), spares = Map<Fingerprint, List<Spare>>()
   for at in lost {
+    invariant every done in found {
+      done < earlier.size and edit_rule.has_stand_in(state, state, editor.id, title, earlier[done])
+    }
+
     was = earlier[at]
     words = wikitext.fingerprint_of(state.wording(was.fingerprint, was.id).text)
     edit left = spares.get_or_insert_by(words, () => spares_of(state, editor, title, words))
@@ -161,7 +167,7 @@ pub fn with_stand_ins(
 data Spare { entry: Text, wording: (Fingerprint, CommentId) }
 
 fn Spare.stands_in_for(self, state: State, editor: Person, title: Str, was: Standing) -> Bool {
-  claim if result { edit_rule.has_stand_in(state, editor.id, title, was) }
+  claim if result { edit_rule.has_stand_in(state, state, editor.id, title, was) }
 
   entry = state.edits.get(@entry) else panic("an entry is never removed")
   entry.kind is :pasted

@@ -44,7 +44,7 @@ pub fn Strays.new(
     leading = leading_lines(comment.text)
     if leading.is_empty() { continue }
     strays.whose[comment.end] = savers.of_lines(comment)
-    is_new = state.may_be_new(comment)
+    is_new = not state.is_copy(comment)
     strays.mark_unsigned(leading, is_new)
     if is_new {
       wanted.get_or_insert(comment.signature.key(), Set()).add_all(line_set(leading))
