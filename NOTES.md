@@ -2,12 +2,13 @@
 
 ## Open questions
 
-- Should the tildes that an earlier release stored as text be filled in? Nobody knows who typed
-  them, and giving them to the page's next editor would break rules 3 and 11, so they stay as text.
-  But a line that's moved can't always be told from the same words typed afresh. "Four tildes",
-  below, says how that's decided.
-- What should tildes become for a member who joined with a `#`, such as `Bo#top`? A link would name
-  Bo, and get the comment flagged. To keep rule 14, they become `--Bo#top` and the time.
+- Does rule 16 cover a line that has left the page, or was on another? It's taken to mean the lines
+  of the page's last save. So someone who restores or moves a discussion, and replies in that same
+  save, takes in the unsigned lines that they bring just above their reply (REVIEWS.md, the second
+  review's bug 7). Nothing on the page tells those from their own first paragraphs.
+- When does a comment that's signed with tildes "replace" one that leaves the page? "What counts as
+  an edit", below, asks for its place or its words. So Bo can archive one "Done." and write the next
+  in the same save, and that one is announced.
 
 README.md gives the limits that the owner has settled on.
 
@@ -31,9 +32,12 @@ README.md gives the limits that the owner has settled on.
     archiving or restoring tells me of anything.
 12. A member whom I've muted reaches me only through my own subscriptions.
 13. Nobody else, even an administrator, can tell what I watch or whom I've muted.
-14. A new comment that I sign with four tildes is mine, and reaches those whom it would have reached
-    if I had signed it by hand.
+14. Each comment that I add and sign with four tildes is mine, and reaches those whom it should,
+    once, however many I write in a minute.
 15. Apart from the signatures that are filled in, a page is stored exactly as I sent it.
+16. A line that someone else saved on the page, above my signed line, is never presented as part of
+    my new comment, and mentions nobody for me.
+17. My subscription follows its discussion when that's moved and renamed.
 
 ## Other rules
 
@@ -56,6 +60,7 @@ README.md gives the limits that the owner has settled on.
 **Four tildes**
 - Any mix of spaces, tabs and carriage returns may follow them. Only a line feed or the end of the
   page ends a line.
+- For a member who joined with a `#`, they become `--Bo#top` and the time, as a link would name Bo.
 - A line that an earlier release stored with them stays as text while it's on its page, until its
   words are changed. Whoever changes them signs it. A further copy that's added there is signed,
   unless the same save puts the old one below another line, so that either could be the old one.
@@ -73,11 +78,13 @@ README.md gives the limits that the owner has settled on.
   join a comment that its author moves below them.
 - Nor does a comment get a line that someone else saved as part of another, as when it's put between
   that one's paragraphs. The other comment is then `altered`, since it has lost them.
-- A line was saved by whoever last changed its words, or put it on the page. Its spacing, indentation
-  and position make no difference. Someone else's that's broken or cut short where it stands is
-  nobody's. It isn't known who saved an earlier release's lines, or those that
-  come in a save that also pastes or restores someone else's comment, so they count as someone else's.
-  But a comment that's as it was first saved has its own saver's lines.
+- A line was saved by whoever last changed its words, or put it on the page. Its spacing,
+  indentation and position make no difference. If someone else breaks it or cuts it short where it
+  stands, it's nobody's. Of lines with the same words, each is known by the signed line or heading
+  above it and the signed line below.
+- It isn't known who saved an earlier release's lines, or those that come in a save that also pastes
+  or restores someone else's comment, so they count as someone else's. But the lines of a comment
+  that's as it was first saved are its saver's.
 - Unsigned text is nobody's, so edits to it aren't listed. But a line that's changed or added just
   above a comment, and parses as part of it, is an edit of that comment.
 - A line that was stored as unsigned before decorated signatures were read stays unsigned, on any
@@ -91,10 +98,10 @@ README.md gives the limits that the owner has settled on.
 **What counts as an edit, and so isn't new.** Words are alike if about 60% of them are the same,
 with or without the unsigned lines above them that were already there.
 - A comment that a save signs with tildes is an edit only if it replaces one of its author's that
-  leaves the page in that save. It's in the same place, with like words or in the same minute. Under
-  the same minute's signature, the place may also have been renamed or edited, and like words may
-  have moved from a place that's still on the page. Words like a forgery's are that forgery, as
-  below. The other rules here are for signatures that are typed or pasted.
+  leaves the page in that save. It has to have like words, in the same place. If the other has that
+  very signature, then any words in its place will do, even as that's renamed or edited, and so will
+  like words elsewhere on the page, if its old place is still there. Words like a forgery's are that
+  forgery, as below. The rest of this list is for signatures that are typed or pasted.
 - A comment's very words and signature, below other unsigned lines or none.
 - Any text with the signature of a comment that leaves the page in the same save.
 - Words that are alike, in the same place and under the same name, with a new time. A section's
@@ -130,8 +137,8 @@ with or without the unsigned lines above them that were already there.
 - A copy on another page shares the section's id and subscribers. Once it has none of the section's
   comments that it came with, and another page has the section, it's a new section.
 - If one editor cuts all of a section's comments and pastes them as a section of another page, in
-  either order, that has the section's id and subscribers. If its heading stays behind, with or
-  without a note, so does that, and it's still the original. The pasted one isn't split off when it
+  either order, the pasted section has its id and subscribers. So does a heading that stays behind,
+  with or without a note, and that's still the original. The pasted one isn't split off when it
   loses the comments that it came with, unless the first of them has been put back.
 - A copy becomes the original if one editor both pastes it and cuts the original, in either order,
   or if it's pasted while no page has the section. If the section is then put back where it came

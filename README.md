@@ -40,15 +40,19 @@ indented with `:`, `*` or `#`. A comment is one or more lines, and its last ends
     Ann 09:00, 7 January 2027 (UTC)
     [[User:Ann|Ann]] ([[User talk:Ann|talk]]) 09:00, 7 January 2027 (UTC)
 
-It answers the nearest comment above it in its section that's indented less. NOTES.md has the rest.
+It answers the nearest comment above it in its section that's indented less. A new comment never has
+lines that someone else saved on the page, though whoever signs late gets their own. NOTES.md has
+the rest.
 
 ### Signing with four tildes
 
 End a line with `~~~~`, and the save replaces that with your signature, in the second form above. It
 has your name as you joined, and the server's time in UTC, which is the same throughout the save.
-The comment is then treated just as if you had typed that signature, and limits count the signed
-text. The save's answer has `signed`, the number that were filled in. If it isn't 0, read the page
-again before you edit it.
+Limits count the signed text. The save's answer has `signed`, the number that were filled in. If it
+isn't 0, read the page again before you edit it.
+
+A comment that's signed this way is new, whatever else you've saved in that minute, on any page. It's
+only an edit if it replaces a comment of yours that leaves the page in the same save.
 
 Spaces, tabs or a carriage return may follow the tildes, and are kept. Tildes anywhere else in a
 line are just text, and so is a run of three, or of five or more. Markup on other lines makes no
@@ -146,9 +150,18 @@ now, and `reply_to` is the one that it answered when it was first saved.
   it. Whichever first loses all the comments that it came with is then split off as a new section,
   even if that's the honest one.
 - Cutting a section makes one's own earlier copy of it the original, even an old one in a sandbox.
-- The same words under the same signature, in a later save, are a copy. So a notice that's posted to
-  five pages in one minute is announced only from the first. Within one save, each "Done." is
-  a comment of its own.
+- The same words under the same typed or pasted signature, in a later save, are a copy. So a notice
+  that's posted to five pages in one minute is announced from each only if it's signed with tildes.
+- Comments can be identical, and nothing may show which of them was moved: no reply, parent or
+  heading, and no earlier cut. A paste is then taken for the oldest that's on a page, and of those
+  on one page, a cut is taken for the last. If that's wrong, the moved section gets the other's id
+  and subscribers, and its own subscribers hear no more. It still isn't announced, or listed as a
+  removal. Cutting before you paste avoids this, unless they're on one page.
+- A subsection that has all of its section's comments looks like that whole section if it's pasted
+  first, under a new heading and at that section's level. It then takes that section's subscribers,
+  and not its own. Cutting first avoids this too.
+- Whoever signs late gets only the lines that they're known to have saved on that page. That leaves
+  out an earlier release's, and those that came with a discussion that was moved or restored.
 - A line that an earlier release stored with `~~~~` is known by its words and by what it stands
   below (NOTES.md). Whoever rewords it, or pastes it on another page below a different line, signs
   it. And the very same words aren't signed if they're typed in a spot where anyone has ever put the
@@ -171,18 +184,20 @@ don't cover what an earlier release saved. REVIEWS.md has cases where the tested
 
 **Proved**
 - **An old comment isn't new again.** The service keeps every comment's text for good. A text that it
-  has seen on any page is never taken for a new comment. Recognizing a comment that's edited as it's
-  moved is only tested.
+  has seen on any page is never taken for a new comment, unless this save signed it with tildes.
+  Finding which comments those are is only tested, and so is recognizing a comment that's edited as
+  it's moved.
 - **A forgery is flagged.** A comment is flagged as forged exactly when its first saver isn't the
   person that it was signed as. A flagged comment has no `author`.
-- **An `author` really saved the words shown.** Keeping other people's unsigned lines out of those
-  words is only tested, and so is choosing which version of a comment to show. When words are
-  credited to someone who saved them earlier, it's checked on every save that they're the same
-  words, but finding that person is only tested.
+- **An `author` really saved the words shown.** Keeping other people's lines out of those words is
+  only tested, and so is choosing which version of a comment to show. When words are credited to
+  someone who saved them earlier, it's checked on every save that they're the same words, but
+  finding that person is only tested.
 - **Editing a forgery doesn't clear its flag,** on any page, while it keeps its signature and its
-  words are like some that it has had. There are two exceptions. Words that are also like a real
-  comment with that signature may count as an edit of that one. And a copy that was saved after its
-  signature reached the storage limit (NOTES.md) doesn't count as words that it has had.
+  words are like some that it has had, even if tildes signed them. There are two exceptions.
+  Words that are also like a real comment with that signature may count as an edit of that one. And
+  a copy that was saved after its signature reached the storage limit (NOTES.md) doesn't count as
+  words that it has had.
 - **My inbox has no forgeries, and none of my own comments.** No one response lists a comment twice.
   An answer to a forgery in my name is never marked `is_reply_to_you`. That the right comments
   arrive, or that any do, is only tested, and so is their `why`, apart from the next rule.
@@ -192,9 +207,10 @@ don't cover what an earlier release saved. REVIEWS.md has cases where the tested
   each forgery. An entry names who made the save, and is never deleted. Unsigned text isn't covered.
   Nor is pasting a comment just as it was last saved, as it stands on some page, or as it was once
   cut from one. That the lists show every entry, and blame nobody wrongly, is only tested.
-- **A removal is entered as a move only if another page has the comment.** Only the same editor's
-  save can turn it into a move later, and nothing else in an entry ever changes. That this later save
-  really pasted it, and that a moved comment kept like words, are only tested.
+- **A removal is entered as a move only if another page has the comment,** or has an identical one
+  that the same editor pasted there. Only that editor's save can turn it into a move later, and
+  nothing else in an entry ever changes. That this later save really pasted it, that a moved comment
+  kept like words, and that a paste accounts for just one removal, are only tested.
 - **Only I can change my subscriptions, watches and mutes, or clear my inbox.** That nobody else can
   see my inbox, or tell what I subscribe to, watch or mute, is only tested.
 - **A save never overwrites one that its editor hasn't seen.** A valid save over any revision but the
@@ -209,6 +225,12 @@ don't cover what an earlier release saved. REVIEWS.md has cases where the tested
 - Parsing, finding a comment's parent, and following a section through renames and moves.
 - That a subscription stays with its discussion. Random sessions copy, trim and rename a section on
   sandboxes while the original is answered, archived and restored.
+- That a subscription follows a discussion that's moved. The order, the heading, the nesting and the
+  note that's left behind are drawn at random.
+- That a new comment has no line that someone else saved, and that a late signature gets its
+  signer's. Who saves each line, its characters and where a reply is put are drawn at random.
+- That each comment which is signed with tildes is new, and that moving an identical one is only a
+  move. Random sessions share a minute, and have three phrases to choose from.
 - That a line break can't change whose words a comment has, unflagged. Its breaks are drawn at
   random.
 - That a forgery can't be planted over five minutes ahead, and that what's planted under a signature
@@ -230,7 +252,7 @@ don't cover what an earlier release saved. REVIEWS.md has cases where the tested
 - Saves at the same time, crashes and disk faults, in simulation, and who may call each route.
 - The largest pages, in the built server (test/largest.py). One takes about half a second to save,
   and other writes wait for it. That includes one whose every comment mentions 50 members, or is
-  signed with tildes. A save does nothing for each watcher.
+  signed with tildes, or has an identical twin, and one with a million lines. A save does nothing for each watcher.
 - That a page stays small enough to show, and that the quota counts what a save really stores.
 
 **Checked at run time:** the size limits and quotas in NOTES.md.

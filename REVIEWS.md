@@ -1,5 +1,8 @@
 # Reviews
 
+Since these were written, the first review's bugs 1 to 3 have been fixed, and so have its first two
+gaps and the second review's bugs 1, 3 and 8. The rest are open.
+
 ## 7 January 2027, of 91c992f
 
 I ran the built server with the members Ann, Bo, Cy and Mal, and some cases on data that de5047b had

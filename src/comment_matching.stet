@@ -149,7 +149,7 @@ pub fn identify(
   known
 }
 
-// The text is this comment's, or the page's last save had it as this comment.
+// The text is this comment's or its twin's, or the page's last save had it as this comment.
 pub spec fn has_had(state: State, earlier: Page, id: Str, fingerprint: Fingerprint) -> Bool {
   is_text_of(state, id, fingerprint) or any standing in earlier.comments {
     standing.id == id and standing.fingerprint == fingerprint

@@ -24,8 +24,12 @@
 // 12. A mute holds: reasons.stet, and `may_receive` in inbox.stet.
 // 13. Watches and mutes are private: as for rule 7. A save never looks at them.
 // 14. Four tildes sign as their saver: `pages.save` fills in what `signatures.write` gives before
-//     the page is parsed, so the rest can't tell that it wasn't typed.
+//     the page is parsed, and marks those comments, which `State.may_be_new` lets be new.
+//     twins.stet tells identical ones apart.
 // 15. Nothing else in a page changes: tildes.stet, and the claims in pages.stet.
+// 16. Others' lines stay out of a new comment: line_savers.stet, and `unsigned_lines.split_new`.
+// 17. A subscription follows a move: `arrivals` in section_matching.stet, and `was_moved` in
+//     copies.stet.
 
 import cores
 import error

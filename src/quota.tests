@@ -30,7 +30,8 @@ test "pasting one's own comments is charged for what each takes, and not just fo
 fn footprint(state: State) -> Int {
   pages = state.pages.all().values().sum(page => {
     headings = page.sections.sum(it => it.section.heading.size)
-    page.text.size + page.unsigned.size + headings + 200 * page.comments.size
+    lines = page.saved_lines?.savers.size else 0
+    page.text.size + page.unsigned.size + headings + 8 * lines + 200 * page.comments.size
   })
 
   // An empty section's names are in an index too.
