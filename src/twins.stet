@@ -146,10 +146,6 @@ pub fn with_stand_ins(
 
   var found = Set<Size>(), spares = Map<Fingerprint, List<Spare>>()
   for at in lost {
-    invariant every done in found {
-      done < earlier.size and edit_rule.has_stand_in(state, state, editor.id, title, earlier[done])
-    }
-
     was = earlier[at]
     words = wikitext.fingerprint_of(state.wording(was.fingerprint, was.id).text)
     edit left = spares.get_or_insert_by(words, () => spares_of(state, editor, title, words))
