@@ -251,8 +251,9 @@ don't cover what an earlier release saved. REVIEWS.md has cases where the tested
   mutes, undoes one of those or clears their inbox.
 - Saves at the same time, crashes and disk faults, in simulation, and who may call each route.
 - The largest pages, in the built server (test/largest.py). One takes about half a second to save,
-  and other writes wait for it. That includes one whose every comment mentions 50 members, or is
-  signed with tildes, or has an identical twin, and one with a million lines. A save does nothing for each watcher.
+  and other writes wait for it. That includes one with a million lines, and one whose every comment
+  mentions 50 members, is signed with tildes or has an identical twin. A save does nothing for each
+  watcher.
 - That a page stays small enough to show, and that the quota counts what a save really stores.
 
 **Checked at run time:** the size limits and quotas in NOTES.md.
