@@ -44,6 +44,8 @@ pub fn row_count(state: State) -> Int {
 
 // Counts what a save has added, and fails if that's over the limit.
 pub fn charge(edit state: State, member: Str, now: Moment, rows: Int, text_bytes: Int) {
+  claim succeeds or fails error.Error { status: 429, .. }
+
   day = time.date(now)
   used = if state.usage.get(member) is some(usage) and usage.day == day { usage.bytes } else { 0 }
   bytes = used + rows * bytes_per_row + text_bytes

@@ -168,6 +168,22 @@ pub fn save(edit state: State, edit tx: Tx, saver: Person, draft: Draft) -> Outc
     }
   }
 
+  // With these two, the last claim above doesn't need a long search.
+  prove every was in earlier.comments {
+    if edit_rule.is_anothers(old state, was.id, saver.id)
+        and not edit_rule.has_words(state, edit_rule.comments_on(state, title), was) {
+      edit_rule.logs_loss(old state, state, saver.id, title, was)
+    }
+  }
+
+  prove every now in edit_rule.comments_on(state, title) {
+    if edit_rule.is_anothers(state, now.id, saver.id)
+        and not edit_rule.has_words(state, earlier.comments, now)
+        and not edit_rule.is_as_found(old state, state, now) {
+      edit_rule.logs_gain(old state, state, title, now)
+    }
+  }
+
   Outcome { added, mentions: named.report }
 }
 
