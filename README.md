@@ -146,26 +146,62 @@ now, and `reply_to` is the one that it answered when it was first saved.
 
 ## Limits
 
+The service has to work out from text alone what each editor did, and in these cases it's known to
+get that wrong, or can't know. NOTES.md gives the limits on sizes.
+
+**Whose words a comment has**
+- If you reply in the very save that restores or moves a section, any unsigned lines that come with
+  it just above your reply become your words, and their mentions are sent as yours. Reply in a
+  second save.
+- A comment that replaces someone else's loses a leading line that both have, such as
+  `{{ping|Cy}}`, and any lines above that.
+- Whoever signs late gets only the lines that they're known to have saved on that page. That leaves
+  out an earlier release's, and those that came with a discussion that was moved or restored. Signing
+  late with `--~~~~` gets only the last line, so mentions above it tell nobody.
+- Removing a comment, even your own, can leave an unsigned line or a banner just above the next one.
+  That comment then takes in the line and is flagged `altered`, and you're listed as rewording it.
+  Striking out your whole signed line with `<s>…</s>` does the same.
+
+**Who is answered**
+- A reply that ends in its own list is misread if the list has just one item, or has a nested item
+  just above its last. It loses its opening line and that line's mentions, and may go to the wrong
+  person.
+- Below an unsigned line such as `Votes:` and someone's unsigned `* vote`, the next signed vote
+  answers nobody, and the votes after it answer that one.
+
+**Whether a comment is new**
+- The same words under the same typed or pasted signature, in a later save, are a copy. So a notice
+  that's posted to five pages in one minute is announced from each only if it's signed with tildes.
+- If you sign three of your own nested comments again in one save, the third is announced again.
+- In a language without spaces, such as Chinese, a comment that's corrected in two places as it's
+  archived may be announced again, or flagged `forged` if someone else archives it.
+
+**Identical comments**
+- Nothing may show which of two identical comments was moved: no reply, parent or heading, and no
+  earlier cut. A paste is then taken for the oldest that's on a page, and of those on one page, a
+  cut is taken for the last. If that's wrong, the moved section gets the other's id and subscribers,
+  and its own subscribers hear no more. It still isn't announced, or listed as a removal. Cutting
+  before you paste avoids this, unless they're on one page.
+- Of one member's identical replies to the same comment, correcting the first swaps their ids.
+  Identical replies may also be confused when one is moved as its parent is corrected.
+
+**Subscriptions**
 - Some histories don't show which section is the copy, as when one editor pastes it and another cuts
   it. Whichever first loses all the comments that it came with is then split off as a new section,
   even if that's the honest one.
 - Cutting a section makes one's own earlier copy of it the original, even an old one in a sandbox.
-- The same words under the same typed or pasted signature, in a later save, are a copy. So a notice
-  that's posted to five pages in one minute is announced from each only if it's signed with tildes.
-- Comments can be identical, and nothing may show which of them was moved: no reply, parent or
-  heading, and no earlier cut. A paste is then taken for the oldest that's on a page, and of those
-  on one page, a cut is taken for the last. If that's wrong, the moved section gets the other's id
-  and subscribers, and its own subscribers hear no more. It still isn't announced, or listed as a
-  removal. Cutting before you paste avoids this, unless they're on one page.
+- A copy on the same page takes the subscribers if it's left with the old heading while the original
+  is renamed. Anyone can also bring that about by pasting a copy above the original, and then giving
+  it the same heading.
 - A subsection that has all of its section's comments looks like that whole section if it's pasted
   first, under a new heading and at that section's level. It then takes that section's subscribers,
-  and not its own. Cutting first avoids this too.
-- Whoever signs late gets only the lines that they're known to have saved on that page. That leaves
-  out an earlier release's, and those that came with a discussion that was moved or restored.
-- A line that an earlier release stored with `~~~~` is known by its words and by what it stands
-  below (NOTES.md). Whoever rewords it, or pastes it on another page below a different line, signs
-  it. And the very same words aren't signed if they're typed in a spot where anyone has ever put the
-  old line. `signed` shows that, and other words or a signature by hand still work.
+  and not its own. Cutting first avoids this.
+- A subscription to an empty subsection, such as `=== Votes ===`, doesn't follow it to another page.
+  It can also pass to another empty one with that heading, when a section is added or moved.
+- If the save that archives a section opens an unrelated one with the same heading, the old one's
+  subscribers get the new discussion too.
+
+**Forgeries and names**
 - An imported page's comments are all flagged, since whoever first saves it didn't write them. That
   goes for administrators too.
 - Names that look alike, such as `Bo` and the Cyrillic `Во`, may both join, and each is the `author`
@@ -174,13 +210,33 @@ now, and `reply_to` is the one that it answered when it was first saved.
   Within those five minutes, keeping a forgery flagged comes before announcing a reply. If Mal signs
   "Support." as Bo at 09:05, and Bo then writes "I support." with that very time, Bo's is flagged
   too, and he has to sign it again with a new time.
+- If someone puts a corrected copy beside your comment and takes it away again, making that same
+  correction yourself gets your comment flagged `forged`. Answers to it then don't reach you.
+- Thousands of long forgeries under your signature can get a large save with that signature refused
+  (422), such as one of 100 long comments. Saves under it can then take 5 seconds, and hold up other
+  writes. The forger's refused saves cost no quota.
+
+**What administrators don't see**
+- Moves within a page aren't listed, so a vote can be moved from "Oppose" to "Support" without a
+  trace, and is still its author's.
+- Someone who kept a copy of words that you've since corrected can remove your comment, and then
+  paste the old words back. They're shown as yours, unflagged, and only `/admin/moves` lists it.
+
+**Tildes that an earlier release stored**
+- Such a line is known by its words and by what it stands below (NOTES.md). Whoever rewords it, even
+  to fix a typo, signs it, and its mentions are sent as theirs. So does whoever pastes it on another
+  page below a different line, such as an archive's banner, or restores it to a page that was
+  blanked before the upgrade.
+- The very same words aren't signed if they're typed in a spot where anyone has ever put the old
+  line. So one old `Support. ~~~~` that opens a section keeps those words from being signed at the
+  top of any section. `signed` shows that, and other words or a signature by hand still work.
 
 ## How sure it is
 
 The proofs start from a page that has already been split into comments. So in every rule below,
 these are only tested: which lines belong to a comment, whose name is in its signature, and whether
 two texts are the same or alike. The proofs also trust the store, and those about what gets stored
-don't cover what an earlier release saved. REVIEWS.md has cases where the tested parts go wrong.
+don't cover what an earlier release saved. The limits above are cases where the tested parts go wrong.
 
 **Proved**
 - **An old comment isn't new again.** The service keeps every comment's text for good. A text that it
