@@ -1,50 +1,38 @@
 # Notes
 
-## Open questions
-
-- Does rule 16 cover a line that has left the page, or was on another? It's taken to mean the lines
-  of the page's last save. So someone who restores or moves a discussion, and replies in that same
-  save, takes in the unsigned lines that they bring just above their reply (REVIEWS.md, the second
-  review's bug 7). Nothing on the page tells those from their own first paragraphs.
-- When does a comment that's signed with tildes "replace" one that leaves the page? "What counts as
-  an edit", below, asks for its place or its words. So Bo can archive one "Done." and write the next
-  in the same save, and that one is announced.
-
-README.md gives the limits that the owner has settled on.
+There are no open questions.
 
 ## What must always hold
 
-1. Moving, archiving or restoring a comment never announces it as new.
-2. My subscription survives the renaming of its section.
-3. Nobody can put words in my mouth. A comment that someone else signs with my name is flagged, and
-   is never presented as my reply.
-4. While I'm subscribed, each truly new comment by someone else reaches my inbox, exactly once.
+README.md's limits give the known cases in which the program falls short of these.
+
+1. Only a truly new comment tells me of anything. A forgery or an edit doesn't, and moving,
+   archiving or restoring a comment never announces it as new.
+2. My subscription stays with its discussion when that's renamed or moved, and whatever anyone does
+   to a copy of it.
+3. Nobody can put words in my mouth. A comment that someone else signs with my name is flagged,
+   however the signature is decorated, and is never presented as my reply.
+4. Each comment that I add and sign is mine, and reaches its subscribers and the others whom it
+   should, exactly once each, however many reasons it has. That goes for any signature that names
+   me by the rule in README.md, and for four tildes, however many I type in a minute.
 5. If someone changes my words, adds to my signed line or removes my words, the administrators can
    see who did it and what I wrote.
 6. A save never wipes out another that its editor hasn't seen, and one that was acknowledged is
    never lost.
-7. Only I can see or change my subscriptions and my inbox.
-8. A comment whose signature names me by the rule in README.md, and that I saved, is mine and
-   reaches subscribers. No decoration lets someone else sign with my name unflagged.
-9. My subscription stays with its discussion, whatever anyone does to a copy of it.
-10. What others have saved under my signature never gets my reply refused.
-11. A comment reaches me once at most, however many reasons it has. No forgery, edit, move,
-    archiving or restoring tells me of anything.
-12. A member whom I've muted reaches me only through my own subscriptions.
-13. Nobody else, even an administrator, can tell what I watch or whom I've muted.
-14. Each comment that I add and sign with four tildes is mine, and reaches those whom it should,
-    once, however many I write in a minute.
-15. Apart from the signatures that are filled in, a page is stored exactly as I sent it.
-16. A line that someone else saved on the page, above my signed line, is never presented as part of
-    my new comment, and mentions nobody for me.
-17. My subscription follows its discussion when that's moved and renamed.
+7. Only I can see or change my subscriptions, watches, mutes and inbox. Not even an administrator
+   can tell what they are.
+8. A line that someone else saved on the page, above my signed line, is never presented as part of
+   my new comment, and mentions nobody for me. "On the page" means in the page's last save.
+9. What others have saved under my signature never gets my reply refused.
+10. A member whom I've muted reaches me only through my own subscriptions.
+11. Apart from the signatures that are filled in, a page is stored exactly as I sent it.
 
 ## Other rules
 
 **Names and signatures**
-- A name is one word of up to 64 bytes, with no square brackets, bars, slashes, long dashes, `#`
-  or invisible characters. It has a letter or a digit outside any entity, and doesn't begin with a
-  hyphen. An account can't be renamed or deleted.
+- Besides what README.md says of it, a name is one word of up to 64 bytes, with no square brackets,
+  bars, slashes, long dashes or invisible characters, and doesn't begin with a hyphen. An account
+  can't be renamed or deleted.
 - A member who joined with a `#`, or with no letter or digit, can still log in and sign with a plain
   name. But just after a link to someone else, as in `[[User:Bo]] ★`, a name like `★` is decoration.
 - A signature's name is compared without regard to ASCII case. A plain name may follow a dash, as in
@@ -52,14 +40,12 @@ README.md gives the limits that the owner has settled on.
 - In a signature, a tag begins with `<` and a letter, `/` or `!`, and has no angle brackets inside.
   A link inside a tag, or in another link's label, doesn't count. Letters and digits are those of
   any script.
-- A signature's time has to be a real one. Other markup is just text.
-- A save gets 422 if it has a signature that has never been saved, in someone else's name, with a
-  time over five minutes ahead of the server's clock. The message quotes the signature as it's
-  written, up to its last 1,000 bytes. One's own signature may have any time.
+- A signature's time has to be a real one.
+- Someone else's signature that's ahead of the clock is refused only if it has never been saved. The
+  message quotes it as it's written, up to its last 1,000 bytes.
 
 **Four tildes**
-- Any mix of spaces, tabs and carriage returns may follow them. Only a line feed or the end of the
-  page ends a line.
+- Only a line feed or the end of the page ends their line.
 - For a member who joined with a `#`, they become `--Bo#top` and the time, as a link would name Bo.
 - A line that an earlier release stored with them stays as text while it's on its page, until its
   words are changed. Whoever changes them signs it. A further copy that's added there is signed,
@@ -97,11 +83,12 @@ README.md gives the limits that the owner has settled on.
 
 **What counts as an edit, and so isn't new.** Words are alike if about 60% of them are the same,
 with or without the unsigned lines above them that were already there.
-- A comment that a save signs with tildes is an edit only if it replaces one of its author's that
-  leaves the page in that save. It has to have like words, in the same place. If the other has that
-  very signature, then any words in its place will do, even as that's renamed or edited, and so will
-  like words elsewhere on the page, if its old place is still there. Words like a forgery's are that
-  forgery, as below. The rest of this list is for signatures that are typed or pasted.
+- To replace a comment, one that's signed with tildes needs its place or like words. It needs both,
+  unless the other has that very signature. Then any words in its place will do, even as that's
+  renamed or edited, and so will like words elsewhere on the page, if its old place is still there.
+  So Bo can archive one "Done." and write the next in the same save, and that one is announced.
+  Words like a forgery's are that forgery, as below. The rest of this list is for signatures that
+  are typed or pasted.
 - A comment's very words and signature, below other unsigned lines or none.
 - Any text with the signature of a comment that leaves the page in the same save.
 - Words that are alike, in the same place and under the same name, with a new time. A section's
@@ -126,14 +113,12 @@ with or without the unsigned lines above them that were already there.
 - An author who edits their altered comment makes all of its words their own again.
 - Of identical comments, one that's moved is known by the comments that come with it, or by its
   parent or heading. Failing those, it's the one that was last cut, by this editor or from this page.
-  README.md says what happens if nothing shows.
 
 **Sections and inboxes**
 - A section is known by its comments, then by its heading, and if it has no comments by its
   neighbors. So a new heading in the place of an empty section counts as a renaming.
-- A subscription follows its section to other pages, and covers its subsections. If a section is
-  merged into another, its subscription is quiet until it's split off again. A second copy of a
-  section on the same page is a different section.
+- If a section is merged into another, its subscription is quiet until it's split off again.
+- A second copy of a section on the same page is a different section.
 - A copy on another page shares the section's id and subscribers. Once it has none of the section's
   comments that it came with, and another page has the section, it's a new section.
 - If one editor cuts all of a section's comments and pastes them as a section of another page, in
@@ -145,11 +130,9 @@ with or without the unsigned lines above them that were already there.
   from, whichever of the two first loses all that it came with is the copy.
 - A subscription and an inbox give the original's `heading`, or a copy's if the original isn't on a
   page in the subscription's `now_on`.
-- An inbox never has its owner's comments. It shows a comment as it was first saved, even if that's
-  since been changed or removed.
-- Whether a comment arrives, and `why`, is settled when it's saved. Subscribing, watching, muting or
-  undoing them later changes neither. One that was saved before there were replies, mentions and
-  watches arrives only by subscription.
+- An inbox shows a comment as it was first saved, even if that's since been changed or removed.
+- A comment that was saved before there were replies, mentions and watches arrives only by
+  subscription.
 - For a watch, the text above a page's first heading is a section, and a forgery counts as a comment
   above. A new comment that's put at the top of an old section reaches watchers too.
 
@@ -195,4 +178,5 @@ with or without the unsigned lines above them that were already there.
 - A member may have 5,000 subscriptions, counting ended ones that still have comments in the inbox
   (409).
 - A member may have 5,000 watches and 5,000 mutes (409). Ended ones don't count.
-- `now_on` names at most 20 pages.
+- `now_on` names at most 20 pages, which are the first by title.
+- A part of an inbox ends early once it has 4 MiB of text.

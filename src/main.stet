@@ -2,34 +2,25 @@
 //
 // A save is parsed by wikitext.stet, and saving.stet then compares it with what's known. Each rule
 // in NOTES.md is enforced here:
-// 1. A move isn't new: comment_matching.stet, edit_matching.stet, overlooked.stet and
-//    `State.rules`.
-// 2. A subscription survives a renaming: it names a section's id, which section_matching.stet
-//    and renamings.stet keep.
-// 3. No words are put in anyone's mouth: attribution.stet, forgeries.stet, layouts.stet,
-//    old_tildes.stet, unsigned_lines.stet, wordings.stet, `State.rules`, and `CommentIndexes` in
-//    state.stet.
-// 4. Each new comment arrives once: an inbox is read from rows that never change (inbox.stet), and
-//    future_signatures.stet stops a forgery from lying in wait for it.
+// 1. Only a new comment tells anyone: comment_matching.stet, overlooked.stet and `State.rules`. A
+//    comment's `Audience` is fixed as it's first saved.
+// 2. A subscription stays with its discussion: it names a section's id, which
+//    section_matching.stet, renamings.stet and copies.stet keep.
+// 3. No words are put in anyone's mouth: signatures.stet, attribution.stet, forgeries.stet,
+//    layouts.stet, old_tildes.stet, wordings.stet, `State.rules` and `CommentIndexes`.
+// 4. Each new comment arrives once: inbox.stet merges the ways in, from rows that never change.
+//    `State.may_be_new` lets what tildes sign be new, twins.stet tells identical comments apart,
+//    and future_signatures.stet stops a forgery from lying in wait for one.
 // 5. Edits to others' words are listed: edit_log.stet, edit_rule.stet, moves.stet and
 //    `State.rules`.
 // 6. No save is lost: `saving.save` checks its base revision in the change that stores it.
-// 7. Subscriptions are private: access.stet, the claim below and `State.rules`.
-// 8. A decorated signature is its signer's alone: signatures.stet reads the name for rules 3 and 4.
-// 9. A copy can't take a subscription: copies.stet, and `arrivals` in section_matching.stet.
-// 10. Others can't get a reply refused: allowance.stet, `pairing.counted` and
-//     `likeness.profile_against`.
-// 11. Only a new comment tells anyone: its `Audience` is fixed as it's first saved, and inbox.stet
-//     merges the ways in.
-// 12. A mute holds: reasons.stet, and `may_receive` in inbox.stet.
-// 13. Watches and mutes are private: as for rule 7. A save never looks at them.
-// 14. Four tildes sign as their saver: `pages.save` fills in what `signatures.write` gives before
-//     the page is parsed, and marks those comments, which `State.may_be_new` lets be new.
-//     twins.stet tells identical ones apart.
-// 15. Nothing else in a page changes: tildes.stet, and the claims in pages.stet.
-// 16. Others' lines stay out of a new comment: line_savers.stet, and `unsigned_lines.split_new`.
-// 17. A subscription follows a move: `arrivals` in section_matching.stet, and `was_moved` in
-//     copies.stet.
+// 7. What decides an inbox is private: access.stet, the claim below and `State.rules`. A save never
+//    looks at it.
+// 8. Others' lines stay out of a new comment: unsigned_lines.stet and line_savers.stet.
+// 9. Others can't get a reply refused: allowance.stet, `pairing.counted` and
+//    `likeness.profile_against`.
+// 10. A mute holds: reasons.stet, and `may_receive` in inbox.stet.
+// 11. Nothing else in a page changes: tildes.stet, and the claims in pages.stet.
 
 import cores
 import error
