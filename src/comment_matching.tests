@@ -63,7 +63,7 @@ data Backlog { wiki: Wiki, pages: List<List<List<Text>>> = [[], [], []] }  // of
 
 // Returns the new comments.
 fn Backlog.save(edit self, editor: Str, page: Size) -> List<CommentId> {
-  added = @wiki.save_signed(editor, "P{page}", @pages[page].flat_map(topic => copy topic))
+  added = @wiki.save(editor, "P{page}", @pages[page].flat_map(topic => copy topic))
   for edit topic in @pages[page] {
     for edit line in topic {
       line = line.replace("~~~~", signatures.write(editor, @wiki.tx.now))

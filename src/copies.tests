@@ -249,12 +249,12 @@ test "a copy is a mere one again once the comments that were moved to it are put
 
 test "a discussion is followed when its mover had just taken part in it, and signs with tildes" {
   var wiki = Wiki()
-  _ = wiki.save_signed("Ann", "Talk", [tea, "First or last? ~~~~"])
-  _ = wiki.save_signed("Bo", "Talk", [wiki.page("Talk").text, ":Last. ~~~~"])
+  _ = wiki.save("Ann", "Talk", [tea, "First or last? ~~~~"])
+  _ = wiki.save("Bo", "Talk", [wiki.page("Talk").text, ":Last. ~~~~"])
   (ids, comments) = (wiki.section_ids("Talk"), wiki.ids("Talk"))
   (mover, moved) = (each("Ann", "Bo"), wiki.page("Talk").text.replace("Tea", "Pouring"))
   for title in each(["Talk", "Q"], ["Q", "Talk"]) {
-    _ = wiki.save_signed(mover, title, if title == "Q" { [moved] } else { [tea, "Moved. ~~~~"] })
+    _ = wiki.save(mover, title, if title == "Q" { [moved] } else { [tea, "Moved. ~~~~"] })
   }
 
   expect wiki.section_ids("Q") == ids and wiki.ids("Q") == comments

@@ -258,7 +258,7 @@ fn with_done() -> (Wiki, Text) {
   var wiki = Wiki()
   _ = wiki.save("Ann", "Talk", [tea, question])
   _ = wiki.save("Cy", "Talk", [tea, question] + other_topic)
-  _ = wiki.save_signed("Bo", "Talk", [tea, question, done] + other_topic)
+  _ = wiki.save("Bo", "Talk", [tea, question, done] + other_topic)
   (wiki, wiki.page("Talk").text.lines()[2])
 }
 
@@ -270,7 +270,7 @@ test "what tildes sign is an edit if it replaces its author's comment, or moves 
     [tea, question.replace("milk", "cream"), ":Never mind. ~~~~"] + other_topic,
     [tea, question] + other_topic + [done],
   )
-  expect wiki.save_signed("Bo", "Talk", lines) == [] and wiki.ids("Talk").has(id)
+  expect wiki.save("Bo", "Talk", lines) == [] and wiki.ids("Talk").has(id)
 }
 
 test "it's new if the same save only edits, archives or withdraws the first" {
@@ -281,31 +281,28 @@ test "it's new if the same save only edits, archives or withdraws the first" {
     ([], done),
     ([tea, question], ":Two, please. ~~~~"),
   )
-  added = wiki.save_signed("Bo", "Talk", above + other_topic + [reply])
+  added = wiki.save("Bo", "Talk", above + other_topic + [reply])
   expect added == wiki.ids("Talk").last_items(1)
 }
 
 test "it's new if the first left in an earlier save" {
   var (wiki, _) = with_done()
   _ = wiki.save(each("Bo", "Mal"), "Talk", [tea, question])
-  expect wiki.save_signed("Bo", each("Talk", "Other"), [tea, question, done]).size == 1
+  expect wiki.save("Bo", each("Talk", "Other"), [tea, question, done]).size == 1
 }
 
 test "a pasted signature is a copy, even beside the same words with tildes" {
   var (wiki, stored) = with_done()
   id = wiki.ids("Talk")[1]
-  added = wiki.save_signed("Bo", "Talk", [tea, question, stored] + other_topic + [stored, done])
+  added = wiki.save("Bo", "Talk", [tea, question, stored] + other_topic + [stored, done])
   expect wiki.ids("Talk")[3..] == [id] + added and added.size == 1
 }
 
 test "a comment that's signed again with tildes isn't new, and doesn't swallow the next" {
   var wiki = discussion()
   _ = wiki.save("Cy", "Talk", [tea, question, answer] + other_topic)
-  expect wiki.save_signed(
-    "Bo",
-    "Talk",
-    [tea, question, ":Only if the cup is cool. ~~~~"] + other_topic,
-  ) == []
+  expect wiki.save("Bo", "Talk", [tea, question, ":Only if the cup is cool. ~~~~"] + other_topic)
+    == []
   more: List<Text> = [wiki.page("Talk").text, ":Only if the tea is cool. ~~~~"]
-  expect wiki.save_signed("Bo", "Talk", more).size == 1
+  expect wiki.save("Bo", "Talk", more).size == 1
 }

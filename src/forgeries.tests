@@ -95,6 +95,6 @@ test "words like a planted forgery stay flagged when they're signed with tildes"
   signature = signatures.write("Bo", wiki.tx.now)
   _ = wiki.save("Mal", each("Talk", "Sandbox"), [tea, ":I support this. {signature}"])
   line = each(":I support this. ~~~~", ":I do support this. ~~~~")
-  expect wiki.save_signed("Bo", "Talk", [tea, line]) == [] and shown(wiki, "Talk") == ["forged"]
-  expect wiki.save_signed("Bo", "Other", [tea, ":Never. ~~~~"]).size == 1
+  expect wiki.save("Bo", "Talk", [tea, line]) == [] and shown(wiki, "Talk") == ["forged"]
+  expect wiki.save("Bo", "Other", [tea, ":Never. ~~~~"]).size == 1
 }

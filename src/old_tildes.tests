@@ -3,21 +3,20 @@ import ./samples { answer, question, tea, Wiki }
 
 const vote = ":Support. ~~~~"
 
-// `Wiki.save` leaves tildes as text, as an earlier release did.
+// An earlier release has saved these lines, and left their tildes as text.
 fn with_old_page(lines: [Text]) -> Wiki {
   var wiki = Wiki()
-  _ = wiki.save("Ann", "Talk", lines)
+  text = lines.join("\n")
+  _ = wiki.save_as("Ann", "Talk", text, wikitext.parse(text))
   wiki
 }
 
-// Saves these lines as Cy, and returns the positions of those that get her signature.
-fn Wiki.sign(edit self, title: Str, lines: [Text]) -> List<Int> {
-  text = lines.join("\n")
-  old_marks = marks_in(@state, title, text)
-  marks = tildes.find(text).filter(mark => not old_marks.has(mark))
-  filled = tildes.fill(text, marks, signatures.write("Cy", @tx.now), Int.max_value())
-  _ = @save("Cy", title, [filled else panic("there's no limit")])
-  marks.map(mark => text[..mark].count("\n"))
+// Saves these lines as Cy, and returns the positions of those that her signature changed.
+fn signed_lines(edit wiki: Wiki, title: Str, lines: [Text]) -> List<Int> {
+  _ = wiki.save("Cy", title, lines)
+  page = wiki.page(title)
+  stored = page.text.split('\n').list()
+  List.filled_by(lines.size, at => Int(at)).filter(at => stored[at] != lines[at])
 }
 
 test "an old line isn't its next editor's, whatever is done around it" {
@@ -29,33 +28,34 @@ test "an old line isn't its next editor's, whatever is done around it" {
     [vote, tea, question],
   )
   for title in ["Talk", "Archive", "Talk"] {
-    expect wiki.sign(title, lines) == []
-    _ = wiki.sign(title, [])
+    expect signed_lines(edit wiki, title, lines) == []
+    _ = signed_lines(edit wiki, title, [])
   }
 }
 
 test "nor is it the archiver's, who renames its section and corrects the comment above" {
   var wiki = with_old_page([tea, "Why? ~~~~", question, vote, vote])
   lines: List<Text> = ["== Old ==", "Why? ~~~~", question.replace("milk", "cream"), "", vote, vote]
-  expect wiki.sign("Archive", ["An archive."] + lines) == []
+  expect signed_lines(edit wiki, "Archive", ["An archive."] + lines) == []
 }
 
 test "the same words are signed when they're typed again" {
   lines: List<Text> = [tea, question, vote, vote, "Hello.", "~~~~"]
   var wiki = with_old_page(lines)
-  expect wiki.sign("Talk", lines + ["One lump?", "~~~~", vote]) == [7, 8]
-  expect wiki.sign("Talk", lines[..4] + [vote] + lines[4..]) == [4]
-  expect wiki.sign("Other", [tea, answer, vote]) == [2]
+  expect signed_lines(edit wiki, "Talk", lines + ["One lump?", "~~~~", vote]) == [7, 8]
+  expect signed_lines(edit wiki, "Talk", lines[..4] + [vote] + lines[4..]) == [4]
+  expect signed_lines(edit wiki, "Other", [tea, answer, vote]) == [2]
 }
 
 test "whoever changes an old line's words signs it" {
   var wiki = with_old_page([tea, question, vote])
-  expect wiki.sign("Talk", [tea, question, ":I support. ~~~~"]) == [2]
+  expect signed_lines(edit wiki, "Talk", [tea, question, ":I support. ~~~~"]) == [2]
 }
 
 test "neither of two like lines is signed if either could be the old one" {
   var wiki = with_old_page([tea, question, vote])
-  expect wiki.sign("Talk", ["== Ban ==", vote, tea, question, ":No. ~~~~", vote]) == [4]
+  expect signed_lines(edit wiki, "Talk", ["== Ban ==", vote, tea, question, ":No. ~~~~", vote])
+    == [4]
 }
 
 type Step = insert(at: u8, is_signed: Bool) | swap(u8, u8) | remove(u8) | archive
@@ -77,7 +77,7 @@ test "through any edits, just the lines that the saver typed are signed" (steps:
       :archive => title = "Archive {number}"
     }
 
-    expect wiki.sign(title, lines) == typed
+    expect signed_lines(edit wiki, title, lines) == typed
     lines = wiki.page(title).text.lines().map(line => copy line)
   }
 }

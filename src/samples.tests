@@ -1,6 +1,7 @@
 // Helpers that write and save pages for tests.
 import server/saved_state { Tx }
 import ./layouts
+import ./old_tildes
 import ./overlooked
 import ./saving
 import ./signatures
@@ -22,16 +23,11 @@ pub fn Wiki.new(minute: Int = 24 * 60) -> Wiki {
   Wiki { state: State {}, tx: saved_state.fake_tx("", nine + 1m * minute) }
 }
 
-// Saves these lines as the page, and returns the new comments.
+// Saves these lines as the server would, with their tildes filled in, and returns the new comments.
 pub fn Wiki.save(edit self, editor: Str, title: Str, lines: [Text]) -> List<CommentId> {
-  text = lines.join("\n")
-  @save_as(editor, title, text, layouts.tell_apart(@state, overlooked.parse(@state, text)))
-}
-
-// The same, once the tildes that end its lines are filled in.
-pub fn Wiki.save_signed(edit self, editor: Str, title: Str, lines: [Text]) -> List<CommentId> {
   (sent, signature) = (lines.join("\n"), signatures.write(editor, @tx.now))
-  marks = tildes.find(sent)
+  old_marks = old_tildes.marks_in(@state, title, sent)
+  marks = tildes.find(sent).filter(mark => not old_marks.has(mark))
   text = tildes.fill(sent, marks, signature, Int.max_value()) else panic("there's no limit")
   outline = wikitext.with_tildes(overlooked.parse(@state, text), tildes.ends(marks, signature))
   @save_as(editor, title, text, layouts.tell_apart(@state, outline))

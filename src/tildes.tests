@@ -16,7 +16,7 @@ test "other tildes are just text" {
   expect signed(text) == text
 }
 
-// The ticket's rule, a line at a time.
+// Signs each line that ends in exactly four tildes, apart from any spaces, tabs or returns.
 fn slowly_signed(text: Str, signature: Str) -> Text {
   lines = text.split('\n').map(line => {
     visible = line.trim_end_chars(ascii_set("\t\r "))

@@ -8,7 +8,7 @@ fn lines_on(wiki: Wiki, title: Str) -> List<Text> { wikitext.lines_of(wiki.page(
 // Bo has put the same notice on each of these pages.
 fn with_notices(titles: [Str]) -> Wiki {
   var wiki = Wiki()
-  for title in titles { _ = wiki.save_signed("Bo", title, [meetup, notice]) }
+  for title in titles { _ = wiki.save("Bo", title, [meetup, notice]) }
   wiki
 }
 
@@ -44,7 +44,7 @@ test "a twin keeps its identity if anything shows which was moved, even as it's 
 test "a twin's replies go with it, though they're twins too" {
   var wiki = Wiki()
   for title in ["Q", "R"] {
-    _ = wiki.save_signed("Bo", title, ["== {title} ==", notice, ":Do. ~~~~"])
+    _ = wiki.save("Bo", title, ["== {title} ==", notice, ":Do. ~~~~"])
   }
 
   ids = wiki.ids("R")
@@ -54,7 +54,7 @@ test "a twin's replies go with it, though they're twins too" {
 
 test "of twins on one page, the one that stays is known by its reply, or by having none" {
   var wiki = Wiki()
-  _ = wiki.save_signed("Bo", "Q", [meetup, notice, meetup, notice])
+  _ = wiki.save("Bo", "Q", [meetup, notice, meetup, notice])
   var lines = lines_on(wiki, "Q")
   first_size = each(2, 3)
   lines.insert(if first_size == 3 { 2 } else { 4 }, ":I will. {signed("Cy")}")
@@ -91,7 +91,7 @@ test "removing a twin is listed, unless its remover has a pasted copy to spare" 
 test "a twin isn't taken for the other when it loses the unsigned line above it" {
   var wiki = with_notices(["Q"])
   _ = wiki.save("Mal", "R", [meetup, "Boring."])
-  ids = wiki.save_signed("Bo", "R", [meetup, "Boring.", notice])
+  ids = wiki.save("Bo", "R", [meetup, "Boring.", notice])
   title = each("R", "Archive")
   if title != "R" { _ = wiki.save("Mal", "R", []) }
   expect wiki.save("Mal", title, lines_on(wiki, "Q")) == [] and wiki.ids(title) == ids
@@ -110,8 +110,8 @@ test "what's cut together is pasted together, though an earlier move took one tw
 
 test "a larger cut isn't taken for a paste that only has one of its texts" {
   var wiki = Wiki()
-  _ = wiki.save_signed("Bo", "Archive", ["== Old ==", "Well? ~~~~", ":{notice}", ":{notice}"])
-  ids = wiki.save_signed("Bo", "Q", [meetup, notice])
+  _ = wiki.save("Bo", "Archive", ["== Old ==", "Well? ~~~~", ":{notice}", ":{notice}"])
+  ids = wiki.save("Bo", "Q", [meetup, notice])
   _ = wiki.save("Mal", "Archive", [])
   wiki.move("Di", "Q", "Archive", lines_on(wiki, "Q"), cuts_first: false)
   expect wiki.ids("Archive") == ids
