@@ -1,4 +1,4 @@
-import ./samples { answer, discussion, question, signed, tea, Wiki }
+import ./samples { answer, discussion, long_stray, question, signed, tea, Wiki, with_stray_line }
 import ./wikitext
 
 const corrected = answer.replace("cold", "cool")
@@ -110,30 +110,19 @@ test "other words under a borrowed signature are a forgery" {
   expect added.size == 1 and wiki.state.comment(added[0]).is_forged()
 }
 
-const stray = ":I have been wondering about this for years, and nobody in my family could tell me."
-
-// Bo has answered below someone's long unsigned line.
-fn with_stray_line() -> Wiki {
-  var wiki = Wiki()
-  _ = wiki.save("Ann", "Talk", [tea, question])
-  _ = wiki.save("Mal", "Talk", [tea, question, stray])
-  _ = wiki.save("Bo", "Talk", [tea, question, stray, answer])
-  wiki
-}
-
 test "a fresh comment that's moved isn't new for losing or gaining an unsigned line" {
   had_stray = each(true, false)
-  var wiki = if had_stray { with_stray_line() } else { discussion() }
-  archive: List<Text> = ["== Old ==", if had_stray { "" } else { stray }]
+  var wiki = if had_stray { with_stray_line("Mal", long_stray) } else { discussion() }
+  archive: List<Text> = ["== Old ==", if had_stray { "" } else { long_stray }]
   _ = wiki.save("Cy", "Archive", archive)
   expect wiki.save("Bo", "Archive", archive + [answer]) == []
 }
 
 test "an unsigned line above a comment doesn't hide that it's only been corrected" {
-  var wiki = with_stray_line()
+  var wiki = with_stray_line("Mal", long_stray)
   (title, edited) =
     each(("Archive", answer.replace("cold", "hot")), ("Talk", corrected.replace("09:01", "09:30")))
-  expect wiki.save(each("Bo", "Cy"), title, [tea, question, stray, edited]) == []
+  expect wiki.save(each("Bo", "Cy"), title, [tea, question, long_stray, edited]) == []
 }
 
 type Strays = List<Stray> where it.size <= 3
@@ -149,7 +138,10 @@ data Move {
 }
 
 fn stray_lines(strays: Strays, page: Str) -> List<Text> {
-  List.filled_by(strays.size, at => "{if strays[at] is :long { stray } else { ":Hm." }} {page}{at}")
+  List.filled_by(
+    strays.size,
+    at => "{if strays[at] is :long { long_stray } else { ":Hm." }} {page}{at}",
+  )
 }
 
 test "a moved comment is the same one, whichever unsigned lines are above it on either page" (

@@ -1,5 +1,4 @@
-import ./attribution
-import ./samples { answer, discussion, question, signed, tea, Wiki }
+import ./samples { answer, discussion, long_stray, question, signed, tea, Wiki }
 import ./signatures
 
 const forgery = ":I resign, and I was wrong all along. {signed("Bo", 5)}"
@@ -14,15 +13,6 @@ fn with_forgery() -> Wiki {
   wiki
 }
 
-// The author of each comment on the page, or else its flag.
-fn shown(wiki: Wiki, title: Str) -> List<Text> {
-  wiki.page(title).comments.map(standing => {
-    wording = wiki.state.wording(standing.fingerprint, standing.id)
-    quote = attribution.quote(wiki.state.comment(standing.id), wording)
-    quote.author else (quote.flag?.name else panic("a comment has an author or a flag"))
-  })
-}
-
 test "a forgery that's edited as it's moved stays flagged, whoever moves it, when and where" {
   var wiki = with_forgery()
   (id, mover) = (wiki.ids("Talk")[1], each("Bo", "Cy", "Mal"))
@@ -30,7 +20,7 @@ test "a forgery that's edited as it's moved stays flagged, whoever moves it, whe
   if each(true, false) { _ = wiki.save(mover, "Talk", []) }
   above: List<Text> = if each(true, false) { [tea, question] } else { [old_talk] }
   expect wiki.save(mover, "Archive", above + [corrected]) == []
-  expect wiki.ids("Archive").last() == id and shown(wiki, "Archive").last() == "forged"
+  expect wiki.ids("Archive").last() == id and wiki.last_quote("Archive").flag == :forged
 }
 
 test "it stays flagged where the other page has a copy already, or gets two" {
@@ -38,7 +28,7 @@ test "it stays flagged where the other page has a copy already, or gets two" {
   other = each(forgery, forgery.replace("along", "week"))
   if each(true, false) { _ = wiki.save("Mal", "Archive", [old_talk, other]) }
   _ = wiki.save(each("Bo", "Cy", "Mal"), "Archive", [old_talk, other, corrected])
-  expect shown(wiki, "Archive") == ["forged", "forged"]
+  expect wiki.quotes("Archive").map(it => it.flag) == [:forged, :forged]
 }
 
 test "it stays flagged when a copy of it has been rewritten" {
@@ -47,7 +37,7 @@ test "it stays flagged when a copy of it has been rewritten" {
   _ = wiki.save("Mal", "Sandbox", [":Testing. {signed("Bo", 5)}"])
   wiki.wait(1h)
   _ = wiki.save(each("Bo", "Cy", "Mal"), "Archive", [old_talk, corrected])
-  expect shown(wiki, "Archive") == ["forged"]
+  expect wiki.quotes("Archive").map(it => it.flag) == [:forged]
 }
 
 test "it stays flagged in the place of the real comment whose signature it borrows" {
@@ -58,20 +48,21 @@ test "it stays flagged in the place of the real comment whose signature it borro
     question,
     corrected.replace("09:05", "09:01"),
   ])
-  expect shown(wiki, "Talk") == ["Ann", "forged"]
+  expect wiki.quotes("Talk").map(it => (it.author, it.flag)) == [("Ann", none), (none, :forged)]
 }
 
 test "its signer's other words are their own, and so are like words with a new time" {
   var wiki = with_forgery()
   own = each(answer.replace("09:01", "09:05"), corrected.replace("09:05", "09:30"))
-  expect wiki.save("Bo", "Archive", [old_talk, own]).size == 1 and shown(wiki, "Archive") == ["Bo"]
+  expect wiki.save("Bo", "Archive", [old_talk, own]).size == 1
+  expect wiki.quotes("Archive").map(it => it.author) == ["Bo"]
 }
 
 test "a forged copy of a real comment doesn't stop its author from correcting it" {
   var wiki = discussion()
   _ = wiki.save("Mal", "Talk", [tea, question, answer, answer.replace("Only", "Never")])
   _ = wiki.save("Bo", "Talk", [tea, question, answer.replace("cold", "cool")])
-  expect shown(wiki, "Talk") == ["Ann", "Bo"]
+  expect wiki.quotes("Talk").map(it => it.author) == ["Ann", "Bo"]
 }
 
 test "a fresh comment that's corrected as it's moved along with a forgery isn't new" {
@@ -82,12 +73,11 @@ test "a fresh comment that's corrected as it's moved along with a forgery isn't 
 
 test "it stays flagged when it's edited below a long unsigned line" {
   var wiki = Wiki()
-  stray = ":I have been wondering about this for years, and nobody in my family could tell me."
-  _ = wiki.save("Mal", "Talk", [tea, stray])
-  _ = wiki.save("Mal", "Talk", [tea, stray, forgery])
+  _ = wiki.save("Mal", "Talk", [tea, long_stray])
+  _ = wiki.save("Mal", "Talk", [tea, long_stray, forgery])
   if each(true, false) { _ = wiki.save("Mal", "Archive", [old_talk, forgery]) }
-  _ = wiki.save("Bo", "Archive", [wiki.page("Archive").text, tea, stray, corrected])
-  expect shown(wiki, "Archive").last() == "forged"
+  _ = wiki.save("Bo", "Archive", [wiki.page("Archive").text, tea, long_stray, corrected])
+  expect wiki.last_quote("Archive").flag == :forged
 }
 
 test "words like a planted forgery stay flagged when they're signed with tildes" {
@@ -95,6 +85,7 @@ test "words like a planted forgery stay flagged when they're signed with tildes"
   signature = signatures.write("Bo", wiki.tx.now)
   _ = wiki.save("Mal", each("Talk", "Sandbox"), [tea, ":I support this. {signature}"])
   line = each(":I support this. ~~~~", ":I do support this. ~~~~")
-  expect wiki.save("Bo", "Talk", [tea, line]) == [] and shown(wiki, "Talk") == ["forged"]
+  expect wiki.save("Bo", "Talk", [tea, line]) == []
+  expect wiki.quotes("Talk").map(it => it.flag) == [:forged]
   expect wiki.save("Bo", "Other", [tea, ":Never. ~~~~"]).size == 1
 }

@@ -1,5 +1,4 @@
 // Draws the line breaks of a text whose words never change.
-import ./attribution { Quote }
 import ./samples { signed, tea, Wiki }
 import ./wikitext { single_spaced }
 
@@ -13,13 +12,6 @@ fn laid_out(words: [Text], breaks: Breaks) -> Text {
   }
 
   text.trim()
-}
-
-fn quotes(wiki: Wiki, title: Str) -> List<Quote> {
-  wiki.page(title).comments.map(standing => {
-    wording = wiki.state.wording(standing.fingerprint, standing.id)
-    attribution.quote(wiki.state.comment(standing.id), wording)
-  })
 }
 
 const mals: List<Text> = ["I", "am", "foolish."]
@@ -36,7 +28,7 @@ test "a reply is its author's just while a line break keeps the unsigned words o
     (is_apart, entries) = (breaks[mals.size - 1], wiki.state.edits.size())
     text = laid_out(mals + bos, breaks)
     expect wiki.save("Mal", "Talk", [tea, text]) == [] and wiki.ids("Talk") == ids
-    quote = quotes(wiki, "Talk")[0]
+    quote = wiki.quotes("Talk")[0]
     if is_apart {
       expect quote.author == "Bo" and single_spaced(quote.text) == bos.join(" ")
     } else {
@@ -55,7 +47,7 @@ test "a reply is its author's just while a line break keeps the unsigned words o
   wiki.wait(1h)
   title = if is_moved { "Archive" } else { "Talk" }
   expect wiki.save("Bo", title, [tea, text.replace("cold", "cool")]) == []
-  expect single_spaced(quotes(wiki, title)[0].text) == bos.join(" ").replace("cold", "cool")
+  expect single_spaced(wiki.quotes(title)[0].text) == bos.join(" ").replace("cold", "cool")
 }
 
 test "each copy is signed as its own last line says, and is its saver's only if that names them" (
@@ -66,7 +58,7 @@ test "each copy is signed as its own last line says, and is its saver's only if 
   for (first, second) in saves {
     layouts: List<Breaks> = if second is some(more) { [first, more] } else { [first] }
     _ = wiki.save("Mal", "Talk", layouts.map(breaks => laid_out(words, breaks)))
-    shown = quotes(wiki, "Talk").map(quote => "{quote.signed_as}, by {quote.author else "nobody"}")
+    shown = wiki.quotes("Talk").map(quote => "{quote.signed_as}, by {quote.author else "nobody"}")
     for at, breaks in layouts {
       expect shown[at] == if breaks[2] or breaks[3] { "Bo, by nobody" } else { "Mal, by Mal" }
     }

@@ -1,5 +1,6 @@
 // Helpers that write and save pages for tests.
 import server/saved_state { Tx }
+import ./attribution { Quote }
 import ./layouts
 import ./old_tildes
 import ./overlooked
@@ -63,8 +64,34 @@ pub fn discussion() -> Wiki {
   wiki
 }
 
+pub const stray = ":I am a teapot."
+
+pub const long_stray =
+  ":I have been wondering about this for years, and nobody in my family could tell me."
+
+// The same, except that this editor had left an unsigned line, which Bo's answer then landed below.
+pub fn with_stray_line(editor: Str, line: Str = stray) -> Wiki {
+  var wiki = Wiki()
+  _ = wiki.save("Ann", "Talk", [tea, question])
+  _ = wiki.save(editor, "Talk", [tea, question, line])
+  _ = wiki.save("Bo", "Talk", [tea, question, line, answer])
+  wiki
+}
+
 pub fn Wiki.wait(edit self, time: Duration) { @tx = saved_state.fake_tx("", @tx.now + time) }
 
 pub fn Wiki.section_ids(self, title: Str) -> List<SectionId> {
   @page(title).sections.map(standing => standing.id)
+}
+
+// The page's comments, as they're shown.
+pub fn Wiki.quotes(self, title: Str) -> List<Quote> {
+  @page(title).comments.map(standing => {
+    wording = @state.wording(standing.fingerprint, standing.id)
+    attribution.quote(@state.comment(standing.id), wording)
+  })
+}
+
+pub fn Wiki.last_quote(self, title: Str) -> Quote {
+  @quotes(title).last() else panic("the page has no comments")
 }

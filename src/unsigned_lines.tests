@@ -1,44 +1,31 @@
-import ./attribution
-import ./samples { answer, question, signed, tea, Wiki }
+import ./attribution { Quote }
+import ./samples { answer, question, signed, stray, tea, Wiki, with_stray_line }
 
-const stray = ":I am a teapot."
-
-// Ann's question, with an unsigned line under it that Bo's answer then lands below.
-fn with_stray_line() -> Wiki {
-  var wiki = Wiki()
-  _ = wiki.save("Ann", "Talk", [tea, question])
-  _ = wiki.save("Cy", "Talk", [tea, question, stray])
-  _ = wiki.save("Bo", "Talk", [tea, question, stray, answer])
-  wiki
-}
-
-fn last_quote(wiki: Wiki, title: Str) -> (Text?, Text) {
-  standing = wiki.page(title).comments.last() else panic("the page has no comments")
-  wording = wiki.state.wording(standing.fingerprint, standing.id)
-  quote = attribution.quote(wiki.state.comment(standing.id), wording)
-  (quote.author, quote.text)
+// Its text, if it's shown as this member's own.
+fn Quote.words_of(self, member: Str) -> Text? {
+  if @author == member { @text } else { none }
 }
 
 test "a line that was already there isn't part of the reply below it, wherever they go" {
-  var wiki = with_stray_line()
-  expect last_quote(wiki, "Talk") == (some("Bo"), answer[1..])
+  var wiki = with_stray_line("Cy")
+  expect wiki.last_quote("Talk").words_of("Bo") == answer[1..]
   _ = wiki.save("Ann", "Archive", [tea, question, stray, answer])
-  expect last_quote(wiki, "Archive") == (some("Bo"), answer[1..])
+  expect wiki.last_quote("Archive").words_of("Bo") == answer[1..]
   _ = wiki.save("Bo", "Talk", [tea, question, stray, answer.replace("cold", "hot")])
-  expect last_quote(wiki, "Talk") == (some("Bo"), answer[1..].replace("cold", "hot"))
+  expect wiki.last_quote("Talk").words_of("Bo") == answer[1..].replace("cold", "hot")
 }
 
 test "signing or removing that line doesn't alter the reply" {
-  var wiki = with_stray_line()
+  var wiki = with_stray_line("Cy")
   _ = wiki.save("Cy", "Talk", [tea, question, each("", "{stray} {signed("Cy")}"), answer])
-  expect last_quote(wiki, "Talk") == (some("Bo"), answer[1..]) and wiki.state.edits.size() == 0
+  expect wiki.last_quote("Talk").words_of("Bo") == answer[1..] and wiki.state.edits.size() == 0
 }
 
 test "a line that's slipped in above a comment alters it" {
-  var wiki = with_stray_line()
+  var wiki = with_stray_line("Cy")
   _ = wiki.save("Mal", "Talk", [tea, question, stray, answer, ":I resign."])
   _ = wiki.save("Mal", "Talk", [tea, question, stray, ":I resign.", answer])
-  expect last_quote(wiki, "Talk").0 is none and wiki.state.edits.size() == 1
+  expect wiki.last_quote("Talk").author is none and wiki.state.edits.size() == 1
 }
 
 test "a late signature covers all of the lines" {
@@ -46,11 +33,11 @@ test "a late signature covers all of the lines" {
   _ = wiki.save("Ann", "Talk", [tea, "One.", "Two."])
   ending = "Two.{each(" ", "\n")}{signed("Ann")}"
   _ = wiki.save("Ann", "Talk", [tea, "One.", ending])
-  expect last_quote(wiki, "Talk") == (some("Ann"), "One.\n{ending}")
+  expect wiki.last_quote("Talk").words_of("Ann") == "One.\n{ending}"
 }
 
 test "a line isn't part of a reply that's put between it and the comment below" {
-  var wiki = with_stray_line()
+  var wiki = with_stray_line("Cy")
   reply = ":Never. {signed("Di", 2)}"
   _ = wiki.save("Di", "Talk", [tea, question, stray, reply, answer])
   id = wiki.ids("Talk")[1]
@@ -63,7 +50,7 @@ test "a reply isn't a late signature just because its words are also on the page
   _ = wiki.save("Ann", "Talk", [tea, question])
   _ = wiki.save("Mal", "Talk", lines)
   _ = wiki.save("Bo", "Talk", lines + [":Agreed. {signed("Bo", 1)}"])
-  expect last_quote(wiki, "Talk") == (some("Bo"), "Agreed. {signed("Bo", 1)}")
+  expect wiki.last_quote("Talk").words_of("Bo") == "Agreed. {signed("Bo", 1)}"
 }
 
 test "an author doesn't take on someone's unsigned line by moving their comment below it" {
@@ -72,7 +59,7 @@ test "an author doesn't take on someone's unsigned line by moving their comment 
   title = each("Talk", "Archive")
   _ = wiki.save("Mal", title, [tea, answer, stray])
   _ = wiki.save("Bo", title, [tea, stray, answer])
-  expect last_quote(wiki, title) == (some("Bo"), answer[1..])
+  expect wiki.last_quote(title).words_of("Bo") == answer[1..]
 }
 
 test "an author's own line stays theirs, though someone leaves an unsigned copy of it" {
@@ -80,46 +67,46 @@ test "an author's own line stays theirs, though someone leaves an unsigned copy 
   _ = wiki.save("Bo", "Talk", [tea, ":Hmm.", answer])
   _ = wiki.save("Mal", "Talk", [":Hmm.", tea, ":Hmm.", answer])
   _ = wiki.save("Bo", "Talk", [":Hmm.", tea, ":Hmm.", answer.replace("cold", "hot")])
-  expect last_quote(wiki, "Talk") == (some("Bo"), "Hmm.\n{answer[1..].replace("cold", "hot")}")
+  expect wiki.last_quote("Talk").words_of("Bo") == "Hmm.\n{answer[1..].replace("cold", "hot")}"
 }
 
 test "a line isn't part of a reply whose signature has a line to itself" {
   var wiki = Wiki()
   _ = wiki.save("Mal", "Talk", [tea, stray])
   _ = wiki.save("Bo", "Talk", [tea, stray, ":No.", ":{signed("Bo", 1)}"])
-  expect last_quote(wiki, "Talk") == (some("Bo"), "No.\n{signed("Bo", 1)}")
+  expect wiki.last_quote("Talk").words_of("Bo") == "No.\n{signed("Bo", 1)}"
 }
 
 test "nor of one whose author also puts a note above it" {
   var wiki = Wiki()
   _ = wiki.save("Mal", "Talk", [tea, stray])
   _ = wiki.save("Bo", "Talk", [tea, ":(The next line is unsigned.)", stray, answer])
-  expect last_quote(wiki, "Talk") == (some("Bo"), answer[1..])
+  expect wiki.last_quote("Talk").words_of("Bo") == answer[1..]
 }
 
 test "nor does it join a reply that's corrected, after it was respaced or left out of a copy" {
-  var wiki = with_stray_line()
+  var wiki = with_stray_line("Cy")
   (respaced, corrected) = (stray.replace(" ", "  "), answer.replace("cold", "so cold"))
   (title, line) = each(("Talk", respaced), ("Archive", stray))
   _ = wiki.save("Mal", "Talk", [tea, question, line, answer])
   _ = wiki.save("Mal", "Sandbox", [answer])
   wiki.wait(1h)
   _ = wiki.save("Bo", title, [tea, question, line, corrected])
-  expect last_quote(wiki, title) == (some("Bo"), corrected[1..])
+  expect wiki.last_quote(title).words_of("Bo") == corrected[1..]
 }
 
 test "a reply keeps its own lines, though they quote an unsigned one or happen to match it" {
   var wiki = Wiki()
   _ = wiki.save("Mal", "Talk", [":Hmm.", tea, stray])
   _ = wiki.save("Bo", "Talk", [":Hmm.", tea, stray, ":Hmm.", ":You said:", stray, answer])
-  expect last_quote(wiki, "Talk") == (some("Bo"), "Hmm.\nYou said:\n{stray[1..]}\n{answer[1..]}")
+  expect wiki.last_quote("Talk").words_of("Bo") == "Hmm.\nYou said:\n{stray[1..]}\n{answer[1..]}"
 }
 
 test "an author keeps their comment when they move its signature below an unsigned postscript" {
   var wiki = Wiki()
   _ = wiki.save("Bo", "Talk", [tea, "No. {signed("Bo")}", "P.S.", "Sorry."])
   _ = wiki.save("Bo", "Talk", [tea, "No.", "P.S.", "Sorry. {signed("Bo")}"])
-  expect last_quote(wiki, "Talk") == (some("Bo"), "No.\nP.S.\nSorry. {signed("Bo")}")
+  expect wiki.last_quote("Talk").words_of("Bo") == "No.\nP.S.\nSorry. {signed("Bo")}"
 }
 
 test "a line isn't part of a reply because another comment was broken to have the same one" {
@@ -128,7 +115,7 @@ test "a line isn't part of a reply because another comment was broken to have th
   lines: List<Text> = [tea, stray, ":Yes. {signed("Mal")}", stray]
   _ = wiki.save("Mal", "Talk", lines)
   _ = wiki.save("Bo", "Talk", lines + [answer])
-  expect last_quote(wiki, "Talk") == (some("Bo"), answer[1..])
+  expect wiki.last_quote("Talk").words_of("Bo") == answer[1..]
 }
 
 type Writer = mal | bo
@@ -160,7 +147,7 @@ test "a reply is just its author's lines below anyone else's, whatever is done t
   var wiki = Wiki(), reply = Reply { lines, signs_alone }
   _ = wiki.save("Mal", "Talk", [tea] + lines.filter(line => line.0 is :mal).map(line => line.1))
   _ = wiki.save("Bo", "Talk", reply.page())
-  expect last_quote(wiki, "Talk") == (some("Bo"), reply.own_text())
+  expect wiki.last_quote("Talk").words_of("Bo") == reply.own_text()
 
   for at, step in steps {
     match step {
@@ -173,7 +160,7 @@ test "a reply is just its author's lines below anyone else's, whatever is done t
     }
 
     _ = wiki.save(if step is :respace { "Mal" } else { "Bo" }, "Talk", reply.page())
-    expect last_quote(wiki, "Talk") == (some("Bo"), reply.own_text())
+    expect wiki.last_quote("Talk").words_of("Bo") == reply.own_text()
   }
 }
 
@@ -195,12 +182,12 @@ test "someone else's lines stay out of a reply, whatever characters they have" (
   lines = paddings.map(((start, end)) => ": {start.text()} I am {end.text()}.")
   _ = wiki.save("Mal", "Talk", [tea] + lines)
   _ = wiki.save("Bo", "Talk", [tea] + lines + [answer])
-  expect last_quote(wiki, "Talk") == (some("Bo"), answer[1..])
+  expect wiki.last_quote("Talk").words_of("Bo") == answer[1..]
 
   later = if is_rebroken { lines.map(line => line.replace(" I am", "\n:I\n:am")) } else { lines }
   _ = wiki.save("Mal", "Talk", [tea] + later + [answer])
   _ = wiki.save("Bo", "Talk", [tea] + later + [answer.replace("cold", "hot")])
-  expect last_quote(wiki, "Talk") == (some("Bo"), answer[1..].replace("cold", "hot"))
+  expect wiki.last_quote("Talk").words_of("Bo") == answer[1..].replace("cold", "hot")
 }
 
 // What follows draws who saves each line of a discussion, and what's done to it before it's signed.
@@ -281,7 +268,8 @@ test "of the same words that two people saved, a late signature takes just its s
     if signs_first { first + ending + second } else { first + second + ending },
   )
   is_own = (if signs_first { first } else { second }) == bos
-  expect last_quote(wiki, "Talk").1 == if is_own { "{stray[1..]}\n{signature}" } else { signature }
+  expect wiki.last_quote("Talk").text
+    == if is_own { "{stray[1..]}\n{signature}" } else { signature }
 }
 
 test "a line isn't taken for one's own if an earlier release saved it, or it came with a paste" {
@@ -296,7 +284,7 @@ test "a line isn't taken for one's own if an earlier release saved it, or it cam
 
   if each(true, false) { _ = wiki.save("Bo", title, ["Be kind."] + lines) }
   _ = wiki.save("Bo", title, lines + [":{signed("Bo", 1)}"])
-  expect last_quote(wiki, title) == (some("Bo"), signed("Bo", 1))
+  expect wiki.last_quote(title).words_of("Bo") == signed("Bo", 1)
 }
 
 type Paragraphs = Int where 0 <= it <= 2
@@ -346,16 +334,12 @@ test "a new comment has what was typed with it, and no line that anyone else sav
 const paragraph = ":Milk scalds."
 const retort = ":Nonsense. {signed("Cy", 2)}"
 
-fn texts(wiki: Wiki, title: Str) -> List<Text> {
-  wiki.page(title).comments.map(it => wiki.state.wording(it.fingerprint, it.id).text)
-}
-
 test "a reply keeps a first line that another comment has too" {
   var wiki = Wiki()
   (bos, cys): (List<Text>, List<Text>) = ([":Hello,", answer], [":Hello,", retort])
   _ = wiki.save("Bo", "Talk", [tea] + bos)
   _ = wiki.save("Cy", "Talk", [tea] + each(cys + bos, bos + cys))
-  expect texts(wiki, "Talk").all(text => text.starts_with("Hello,\n"))
+  expect wiki.quotes("Talk").all(it => it.text.starts_with("Hello,\n"))
 }
 
 test "an author doesn't take someone's paragraph by moving or copying their comment below it" {
@@ -364,7 +348,7 @@ test "an author doesn't take someone's paragraph by moving or copying their comm
   (title, lines): (Str, List<Text>) = each(("Talk", [tea, paragraph, answer]), ("Other", []))
   _ = wiki.save("Cy", title, lines + [retort])
   expect wiki.save("Cy", "Talk", [tea, paragraph, retort, answer]) == []
-  expect texts(wiki, "Talk") == [retort[1..], answer[1..]]
+  expect wiki.quotes("Talk").map(it => it.text) == [retort[1..], answer[1..]]
 }
 
 test "an author gets their paragraph back as they move a reply out of their comment" {
@@ -373,7 +357,7 @@ test "an author gets their paragraph back as they move a reply out of their comm
   _ = wiki.save("Cy", "Talk", [tea, paragraph, retort, answer])
   ending = each(answer, answer.replace("cold", "hot"))
   expect wiki.save("Bo", "Talk", [tea, paragraph, ending, retort]) == []
-  expect texts(wiki, "Talk") == ["{paragraph[1..]}\n{ending[1..]}", retort[1..]]
+  expect wiki.quotes("Talk").map(it => it.text) == ["{paragraph[1..]}\n{ending[1..]}", retort[1..]]
 }
 
 test "an author keeps the paragraphs of a comment that someone else has archived" {
@@ -382,7 +366,7 @@ test "an author keeps the paragraphs of a comment that someone else has archived
   _ = wiki.save("Cy", "Archive", [tea, paragraph, answer])
   _ = wiki.save("Mal", "Talk", [tea, answer.replace("cold", "cool")])
   _ = wiki.save("Bo", "Archive", [tea, paragraph, answer.replace("cold", "hot")])
-  expect texts(wiki, "Archive")[0].starts_with(paragraph[1..])
+  expect wiki.quotes("Archive")[0].text.starts_with(paragraph[1..])
 }
 
 test "an earlier release's comment shows who saved its lines" {
@@ -391,7 +375,7 @@ test "an earlier release's comment shows who saved its lines" {
   _ = wiki.state.pages.update("Talk", page => { page.saved_lines = none })
   editor = each("Bo", "Cy")
   _ = wiki.save(editor, "Talk", [tea, paragraph, ":{signed(editor, 5)}", answer])
-  expect texts(wiki, "Talk")[0].starts_with(paragraph[1..]) == (editor == "Bo")
+  expect wiki.quotes("Talk")[0].text.starts_with(paragraph[1..]) == (editor == "Bo")
 }
 
 test "a late signature gets lines that had run into the comment below them" {
@@ -399,7 +383,7 @@ test "a late signature gets lines that had run into the comment below them" {
   _ = wiki.save("Bo", "Talk", [tea, answer])
   _ = wiki.save("Cy", "Talk", [tea, ":One.", ":Nonsense.", answer])
   _ = wiki.save("Cy", "Talk", [tea, ":One.", retort, answer])
-  expect texts(wiki, "Talk") == ["One.\n{retort[1..]}", answer[1..]]
+  expect wiki.quotes("Talk").map(it => it.text) == ["One.\n{retort[1..]}", answer[1..]]
 }
 
 test "replies that break up someone's paragraph don't take its parts" (breaks: [Bool; 3]) {
@@ -424,5 +408,5 @@ test "a line that someone else has cut short isn't part of a late signature" {
   _ = wiki.save("Bo", "Talk", [tea, "I resign if this passes."])
   _ = wiki.save(editor, "Talk", [tea, "I resign"])
   _ = wiki.save("Bo", "Talk", [tea, "I resign", signed("Bo", 1)])
-  expect texts(wiki, "Talk")[0].starts_with("I resign") == (editor == "Bo")
+  expect wiki.quotes("Talk")[0].text.starts_with("I resign") == (editor == "Bo")
 }

@@ -1,40 +1,24 @@
 import error
-import ./attribution
-import ./samples { answer, signed, tea, Wiki }
+import ./samples { answer, question, signed, stray, tea, Wiki, with_stray_line }
 
-const stray = ":I am a teapot."
 const altered = ":I resign. {signed("Bo", 1)}"
 
-// Bo has answered below Mal's unsigned line.
-fn with_stray_line() -> Wiki {
-  var wiki = Wiki()
-  _ = wiki.save("Mal", "Talk", [tea, stray])
-  _ = wiki.save("Bo", "Talk", [tea, stray, answer])
-  wiki
-}
-
-// The author of the page's only comment, and whoever saved its words.
-fn credit(wiki: Wiki, title: Str) -> (Text?, Text) {
-  [standing] = wiki.page(title).comments else panic("the page has one comment")
-  wording = wiki.state.wording(standing.fingerprint, standing.id)
-  quote = attribution.quote(wiki.state.comment(standing.id), wording)
-  (quote.author, quote.saved_by)
-}
-
 test "altered words don't become their signer's when he removes the line above them" {
-  var wiki = with_stray_line()
-  _ = wiki.save("Mal", "Talk", [tea, stray, altered])
+  var wiki = with_stray_line("Mal")
+  _ = wiki.save("Mal", "Talk", [tea, question, stray, altered])
   line = each(altered, altered.replace("I ", "I  "))
-  _ = wiki.save("Mal", "Talk", [tea, stray, line])
+  _ = wiki.save("Mal", "Talk", [tea, question, stray, line])
   if line == altered { _ = wiki.save("Mal", "Sandbox", [stray, answer]) }
-  _ = wiki.save("Bo", "Talk", [tea, line])
-  expect credit(wiki, "Talk") == (none, "Mal")
+  _ = wiki.save("Bo", "Talk", [tea, question, line])
+  [_, reply] = wiki.quotes("Talk") else panic("the page has two comments")
+  expect reply.author is none and reply.saved_by == "Mal"
 }
 
 test "respacing a comment and removing the line above it doesn't alter it" {
-  var wiki = with_stray_line()
-  _ = wiki.save("Cy", "Talk", [tea, answer.replace("the cup", "the  cup")])
-  expect credit(wiki, "Talk") == (some("Bo"), "Bo") and wiki.state.edits.size() == 0
+  var wiki = with_stray_line("Mal")
+  _ = wiki.save("Cy", "Talk", [tea, question, answer.replace("the cup", "the  cup")])
+  [_, reply] = wiki.quotes("Talk") else panic("the page has two comments")
+  expect reply.author == "Bo" and reply.saved_by == "Bo" and wiki.state.edits.size() == 0
 }
 
 type Who = bo | cy | mal
@@ -45,17 +29,23 @@ data Step { editor: Who, page: Where, version: Version, has_stray: Bool, is_resp
 test "words are credited to whoever first saved them, however they're laid out later" (
   steps: List<Step>,
 ) {
-  var wiki = with_stray_line(), first_savers = Map<Int, Text>.of_pairs([(0, "Bo")])
-  _ = wiki.save("Bo", "talk", [tea, stray, answer])
-  _ = wiki.save("Bo", "archive", [tea, stray, answer])
+  var wiki = with_stray_line("Mal"), first_savers = Map<Int, Text>.of_pairs([(0, "Bo")])
+  _ = wiki.save("Bo", "talk", [tea, question, stray, answer])
+  _ = wiki.save("Bo", "archive", [tea, question, stray, answer])
   for step in steps {
     words = answer.replace("cold", "{"so ".repeat(step.version)}cold")
     line = if step.is_respaced { words.replace("the cup", "the  cup") } else { words }
     editor = ["Bo", "Cy", "Mal"][Int(step.editor)]
-    _ = wiki.save(editor, step.page.name, [tea, if step.has_stray { stray } else { "" }, line])
+    _ = wiki.save(editor, step.page.name, [
+      tea,
+      question,
+      if step.has_stray { stray } else { "" },
+      line,
+    ])
 
     saver = first_savers.get_or_insert(step.version, editor)
-    expect credit(wiki, step.page.name) == (if saver == "Bo" { some("Bo") } else { none }, saver)
+    [_, reply] = wiki.quotes(step.page.name) else panic("the page has two comments")
+    expect reply.saved_by == saver and reply.author == if saver == "Bo" { "Bo" } else { none }
   }
 }
 
@@ -80,8 +70,6 @@ test "a page's comments never take 2 MiB more to show than the page, and a reply
     padding_pasted += copies * gap.size
     lines = more + ["Stop that. {signed("Bo", at)}"]
     expect wiki.save("Bo", "Talk", lines).size == 1
-    page = wiki.page("Talk")
-    shown = page.comments.sum(it => wiki.state.wording(it.fingerprint, it.id).text.size)
-    expect shown <= page.text.size + (2 << 20)
+    expect wiki.quotes("Talk").sum(it => it.text.size) <= wiki.page("Talk").text.size + (2 << 20)
   }
 }
