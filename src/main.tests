@@ -6,7 +6,7 @@ import server/request_search
 import server/rules
 import server/scenarios { Reply, TestClient, anonymous, as_user, kill, start }
 import server/two_worlds
-import ./samples { answer, question, signed, tea }
+import ./samples { answer, question, signed, tea, today }
 import ./saving
 import ./signatures
 import ./state { Page, Person }
@@ -41,6 +41,25 @@ fn edit_page(editor: TestClient, title: Str, lines: [Text]) -> Reply {
   expect saved.status() == 200
   saved
 }
+
+// What a member's tildes become, this many minutes after the server starts.
+fn filled(name: Str, minute: Int = 0) -> Text {
+  signed("[[User:{name}|{name}]] ([[User talk:{name}|talk]])", today + minute)
+}
+
+data Cast { ann: TestClient, bo: TestClient, cy: TestClient, di: TestClient, mal: TestClient }
+
+// Five members have joined, and Ann has asked about milk on the page "P". Nobody subscribes,
+// watches or mutes.
+fn ann_has_asked() -> Cast {
+  (ann, bo, cy) = (sign_up("Ann"), sign_up("Bo"), sign_up("Cy"))
+  _ = edit_page(ann, "P", ["== Milk ==", "First or last? ~~~~"])
+  Cast { ann, bo, cy, di: sign_up("Di"), mal: sign_up("Mal") }
+}
+
+// That page's lines, as they're stored.
+const opening: List<Text> = ["== Milk ==", "First or last? {filled("Ann")}"]
+const bos_reply = ":Last. {signed("Bo", 5)}"
 
 // For each item of a list in the reply, these fields with spaces between them.
 fn fields(reply: Reply, list: Str, names: [Str]) -> List<Text> {
@@ -109,22 +128,23 @@ test "of two saves from the same revision, one wins and the other is told" with 
 
 test "a page shows who replied to whom, and flags words that aren't their signer's" with scenarios {
   with_server(() => {
-    (ann, bo, mal) = (sign_up("Ann"), sign_up("Bo"), sign_up("Mal"))
-    asked = edit_page(ann, "Talk", [tea, question]).json_at("new_comments.0")
-    _ = edit_page(bo, "Talk", [tea, question, answer])
+    Cast { bo, mal, .. } = ann_has_asked()
+    asked = anonymous().get("/pages/P").json_at("sections.0.comments.0.id")
+    _ = edit_page(bo, "P", opening + [bos_reply])
     forgery = "::I resign. {signed("Ann", 2)}"
-    saved = edit_page(mal, "Talk", [tea, question.replace("first", "last"), answer, forgery])
+    saved =
+      edit_page(mal, "P", [opening[0], opening[1].replace("last", "never"), bos_reply, forgery])
     expect saved.int_at("new_comments.size") == 0 and saved.int_at("forged_comments.size") == 1
 
-    page = anonymous().get("/pages/Talk")
+    page = anonymous().get("/pages/P")
     expect fields(page, "sections.0.comments", ["author", "flag", "signed_as", "saved_by"])
       == ["null altered Ann Mal", "Bo null Bo Bo", "null forged Ann Mal"]
     expect page.json_at("sections.0.comments.1.reply_to") == asked
 
     // Ann's own words are hers again, whoever puts them back. Moving Bo's doesn't change what he
     // was answering.
-    _ = edit_page(mal, "Talk", [tea, question, forgery[2..], answer])
-    moved = anonymous().get("/pages/Talk")
+    _ = edit_page(mal, "P", opening + [forgery[2..], bos_reply])
+    moved = anonymous().get("/pages/P")
     expect moved.text_at("sections.0.comments.0.author") == "Ann"
     expect moved.json_at("sections.0.comments.2.reply_to") == asked
     expect moved.json_at("sections.0.comments.2.parent") == saved.json_at("forged_comments.0")
@@ -140,15 +160,15 @@ fn subscribe(member: TestClient, section: Str) {
 
 test "a subscription follows its section's heading and page, until it's ended" with scenarios {
   with_server(() => {
-    (ann, bo) = (sign_up("Ann"), sign_up("Bo"))
+    Cast { ann, bo, .. } = ann_has_asked()
     expect ann.put("/subscriptions/nothing", "").status() == 404
-    _ = edit_page(ann, "Talk", [tea, question])
-    section = section_of("Talk")
+    section = section_of("P")
     for _ in 0..2 { subscribe(ann, section) }
 
-    _ = edit_page(bo, "Talk", [])
-    _ = edit_page(bo, "Archive", ["== Milk ==", question])
-    expect fields(ann.get("/subscriptions"), "items", ["heading", "now_on"]) == ["Milk [Archive]"]
+    _ = edit_page(bo, "P", [])
+    _ = edit_page(bo, "Archive", ["== Pouring ==", opening[1]])
+    expect fields(ann.get("/subscriptions"), "items", ["heading", "now_on"])
+      == ["Pouring [Archive]"]
     expect bo.get("/subscriptions").int_at("items.size") == 0
 
     for _ in 0..2 {
@@ -164,55 +184,48 @@ fn inbox_of(member: TestClient, query: Str = "") -> List<Text> {
   fields(member.get("/inbox{query}"), "items", ["text"]).map(text => copy text.cut(' ').0)
 }
 
-// Ann asks her question on the page "Talk", and subscribes to it.
-fn ann_asks() -> TestClient {
-  ann = sign_up("Ann")
-  _ = edit_page(ann, "Talk", [tea, question])
-  subscribe(ann, section_of("Talk"))
-  ann
-}
-
 test "a subscriber gets each real reply once, through renaming, archiving and restoring"
     with scenarios {
   with_server(() => {
-    (ann, bo, mal) = (ann_asks(), sign_up("Bo"), sign_up("Mal"))
-    var lines: List<Text> = ["== Milk ==", question, answer]
-    _ = edit_page(bo, "Talk", lines)
-    _ = edit_page(mal, "Talk", lines + [":Forged {signed("Bo", 2)}"])
+    Cast { ann, bo, mal, .. } = ann_has_asked()
+    subscribe(ann, section_of("P"))
+    var lines: List<Text> = ["== Pouring ==", opening[1], answer]
+    _ = edit_page(bo, "P", lines)
+    _ = edit_page(mal, "P", lines + [":Forged {signed("Bo", 2)}"])
     _ = edit_page(bo, "Archive", lines)
-    _ = edit_page(bo, "Talk", [])
+    _ = edit_page(bo, "P", [])
     _ = edit_page(bo, "Archive", [])
     lines[2] = answer.replace("Only", "Never")
-    _ = edit_page(mal, "Talk", lines + ["::Quite {signed("Mal", 3)}"])
-    _ = edit_page(ann, "Talk", lines + ["::Thanks {signed("Ann", 4)}"])
+    _ = edit_page(mal, "P", lines + ["::Quite {signed("Mal", 3)}"])
+    _ = edit_page(ann, "P", lines + ["::Thanks {signed("Ann", 4)}"])
 
     expect inbox_of(ann) == ["Quite", "Only"] and inbox_of(bo) == ["Thanks", "Quite"]
     expect fields(ann.get("/inbox"), "items", ["author", "is_reply_to_you", "heading", "now_on"])
-      == ["Mal false Milk []", "Bo true Milk [Talk]"]
+      == ["Mal false Pouring []", "Bo true Pouring [P]"]
   })
 }
 
 test "an answer to a forgery isn't a reply to the person it names" with scenarios {
   with_server(() => {
-    (ann, bo) = (ann_asks(), sign_up("Bo"))
-    _ = edit_page(bo, "Talk", [tea, question, "I resign. {signed("Ann", 1)}", answer])
+    Cast { ann, bo, .. } = ann_has_asked()
+    subscribe(ann, section_of("P"))
+    _ = append(bo, "P", ["I resign. {signed("Ann", 1)}", bos_reply])
     expect fields(ann.get("/inbox"), "items", ["author", "is_reply_to_you"]) == ["Bo false"]
   })
 }
 
 test "an inbox has what came while its owner subscribed, until it's cleared" with scenarios {
   with_server(() => {
-    (ann, bo) = (ann_asks(), sign_up("Bo"))
-    section = section_of("Talk")
-    var lines: List<Text> = [tea, question, "=== Part ==="]
+    Cast { ann, bo, .. } = ann_has_asked()
+    section = section_of("P")
+    subscribe(ann, section)
+    var lines = opening + ["=== Part ==="]
     for minute, word in ["a", "b", "missed", "c", "d"] {
       lines.push("{word} {signed("Bo", minute)}")
-      saved = edit_page(bo, "Talk", lines)
+      saved = edit_page(bo, "P", lines)
       if word == "b" { _ = ann.delete("/subscriptions/{section}") }
       if word == "missed" { subscribe(ann, section) }
-      if word == "c" {
-        subscribe(ann, ann.get("/pages/Talk").text_at("sections.1.id"))
-      }
+      if word == "c" { subscribe(ann, ann.get("/pages/P").text_at("sections.1.id")) }
 
       expect saved.int_at("new_comments.size") == 1
     }
@@ -232,11 +245,12 @@ test "an inbox has what came while its owner subscribed, until it's cleared" wit
 test "whatever fails, an acknowledged reply is announced, and a retry isn't announced again"
     with scenarios {
   with_server(() => {
-    ann = ann_asks()
-    editors = [sign_up("Bo"), sign_up("Cy")]
+    Cast { ann, bo, cy, .. } = ann_has_asked()
+    subscribe(ann, section_of("P"))
+    editors = [bo, cy]
     replies = editors[..].map(editor => "\n:{editor.name} agrees. {signed(editor.name, 1)}")
     saves = simulate(() => {
-      tasks.map_index(2, i => save(editors[i], "Talk", 1, "{tea}\n{question}{replies[i]}"))
+      tasks.map_index(2, i => save(editors[i], "P", 1, asked_and([]) + replies[i]))
     })
 
     for i, editor in editors {
@@ -244,8 +258,8 @@ test "whatever fails, an acknowledged reply is announced, and a retry isn't anno
     }
 
     for i, editor in editors {
-      text = editor.get("/pages/Talk").text_at("text")
-      _ = edit_page(editor, "Talk", [text.replace(replies[i], "") + replies[i]])
+      text = editor.get("/pages/P").text_at("text")
+      _ = edit_page(editor, "P", [text.replace(replies[i], "") + replies[i]])
     }
 
     expect inbox_of(ann).sorted() == ["Bo", "Cy"]
@@ -254,16 +268,17 @@ test "whatever fails, an acknowledged reply is announced, and a retry isn't anno
 
 test "only administrators see the edits to other people's words" with scenarios {
   with_server(() => {
-    (ann, mal, root) = (ann_asks(), sign_up("Mal"), log_in("Root"))
-    altered = question.replace("first", "last")
-    _ = edit_page(mal, "Talk", [tea, altered, answer])
-    _ = edit_page(mal, "Talk", [])
-    _ = edit_page(mal, "Archive", [tea, altered])
+    (Cast { ann, mal, .. }, root) = (ann_has_asked(), log_in("Root"))
+    subscribe(ann, section_of("P"))
+    altered = opening[1].replace("last", "never")
+    _ = edit_page(mal, "P", [opening[0], altered, bos_reply])
+    _ = edit_page(mal, "P", [])
+    _ = edit_page(mal, "Archive", [opening[0], altered])
 
     edits = root.get("/admin/edits")
     expect fields(edits, "items", ["editor", "kind", "page", "revision", "now_on"])
-      == ["Mal removed Talk 3 []", "Mal forged Talk 2 []", "Mal reworded Talk 2 [Archive]"]
-    expect edits.text_at("items.2.before.text") == question
+      == ["Mal removed P 3 []", "Mal forged P 2 []", "Mal reworded P 2 [Archive]"]
+    expect edits.text_at("items.2.before.text") == opening[1]
     expect edits.text_at("items.2.after.text") == altered
     next = root.get("/admin/edits?limit=2").text_at("next")
     expect fields(root.get("/admin/edits?from={next}"), "items", ["kind"]) == ["reworded"]
@@ -273,17 +288,6 @@ test "only administrators see the edits to other people's words" with scenarios 
       expect ann.get(path).status() == 403 and anonymous().get(path).status() == 401
     }
   })
-}
-
-const five_past = "09:05, 7 January 2027 (UTC)"
-const milk: List<Text> = ["== Milk ==", "First or last? Ann 09:00, 7 January 2027 (UTC)"]
-
-// Ann subscribes to her question, and the editor adds this line under it. Returns Ann and the save.
-fn reply_to_ann(editor: Str, line: Str) -> (TestClient, Reply) {
-  ann = sign_up("Ann")
-  _ = edit_page(ann, "Talk", milk)
-  subscribe(ann, section_of("Talk"))
-  (ann, edit_page(sign_up(editor), "Talk", milk + ["{line} {five_past}"]))
 }
 
 // How many of a save's comments are new, and how many are forged.
@@ -305,7 +309,9 @@ test "a reply with a decorated signature reaches the subscriber as its signer's"
     ":Thanks, <b>[[User:Ann|Ann]]</b> Bo",
   )
   with_server(() => {
-    (ann, saved) = reply_to_ann("Bo", line)
+    Cast { ann, bo, .. } = ann_has_asked()
+    subscribe(ann, section_of("P"))
+    saved = append(bo, "P", [signed(line, 5)])
     expect counts(saved) == (1, 0) and logged_edits() == []
     expect fields(ann.get("/inbox"), "items", ["author", "signed_as", "flag", "is_reply_to_you"])
       == ["Bo Bo null true"]
@@ -318,9 +324,11 @@ test "a signature whose links don't name its saver is forged" with scenarios {
     ("Bo", ":Last. [[Milk|see here]]", "here]]"),
   )
   with_server(() => {
-    (ann, saved) = reply_to_ann(editor, line)
+    Cast { ann, .. } = ann_has_asked()
+    subscribe(ann, section_of("P"))
+    saved = append(log_in(editor), "P", [signed(line, 5)])
     expect counts(saved) == (0, 1) and inbox_of(ann) == []
-    page = ann.get("/pages/Talk")
+    page = ann.get("/pages/P")
     expect fields(page, "sections.0.comments", ["author", "flag", "signed_as", "saved_by"])[1]
       == "null forged {signed_as} {editor}"
     expect logged_edits() == ["forged {editor}"]
@@ -330,18 +338,20 @@ test "a signature whose links don't name its saver is forged" with scenarios {
 test "a reply with a decorated signature isn't new when it's corrected or archived" with scenarios {
   with_server(() => {
     line = ":Last, so that it doesn't scald. '''[[User:Bo|Bo]]'''"
-    (ann, cy) = (reply_to_ann("Bo", line).0, sign_up("Cy"))
-    corrected = milk + ["{line.replace("scald", "burn")} {five_past}"]
-    expect counts(edit_page(cy, "Talk", corrected)) == (0, 0)
-    for title in each(["Talk", "Archive"], ["Archive", "Talk"]) {
-      expect counts(edit_page(cy, title, if title == "Talk" { [] } else { corrected })) == (0, 0)
+    Cast { ann, bo, cy, .. } = ann_has_asked()
+    subscribe(ann, section_of("P"))
+    _ = append(bo, "P", [signed(line, 5)])
+    corrected = opening + [signed(line.replace("scald", "burn"), 5)]
+    expect counts(edit_page(cy, "P", corrected)) == (0, 0)
+    for title in each(["P", "Archive"], ["Archive", "P"]) {
+      expect counts(edit_page(cy, title, if title == "P" { [] } else { corrected })) == (0, 0)
     }
 
     expect inbox_of(ann) == ["Last,"] and logged_edits() == ["reworded Cy"]
   })
 }
 
-const dashed = ":I resign. [[User:Bo|Bo]] -- {five_past}"
+const dashed = ":I resign. {signed("[[User:Bo|Bo]] --", 5)}"
 
 // Starts the server on a page from the release that didn't see that line's signature.
 fn main_on_old_data() -> u8 {
@@ -436,27 +446,12 @@ test "no sequence of requests breaks a rule" (seed: request_search.Seed) with sc
 test "copies of a comment that was saved with much spacing can't make a page unreadable"
     with scenarios {
   with_server(() => {
-    (ann, mal) = (ann_asks(), sign_up("Mal"))
+    Cast { ann, mal, .. } = ann_has_asked()
     _ = edit_page(mal, "Sandbox", ["a{" ".repeat(2_000_000)}b {signed("Mal")}"])
     copies = "\na b {signed("Mal")}".repeat(200)
-    expect save(mal, "Talk", 1, "{tea}\n{question}{copies}").status() == 422
-    expect ann.get("/pages/Talk").status() == 200
+    expect save(mal, "P", 1, asked_and([]) + copies).status() == 422
+    expect ann.get("/pages/P").status() == 200
   })
-}
-
-// A signature from this many minutes after nine, on a day that has passed.
-fn past(name: Str, minute: Int) -> Text { "{name} 09:{minute.zero_pad(2)}, 6 January 2027 (UTC)" }
-
-const opening: List<Text> = ["== Milk ==", "First or last? {past("Ann", 0)}"]
-const bos_reply = ":Last. {past("Bo", 5)}"
-
-data Cast { ann: TestClient, bo: TestClient, cy: TestClient, mal: TestClient }
-
-// Ann has asked about milk on the page "P", and Cy has subscribed.
-fn cy_follows_ann() -> Cast {
-  cast = ann_has_asked()
-  subscribe(cast.cy, section_of("P"))
-  cast
 }
 
 fn followed_by(member: TestClient) -> List<Text> {
@@ -465,12 +460,13 @@ fn followed_by(member: TestClient) -> List<Text> {
 
 test "a copy that loses the comments it came with doesn't take their subscribers" with scenarios {
   with_server(() => {
-    Cast { ann, bo, cy, mal } = cy_follows_ann()
-    note = ":Remember this. {past("Mal", 3)}"
+    Cast { ann, bo, cy, mal, .. } = ann_has_asked()
+    subscribe(cy, section_of("P"))
+    note = ":Remember this. {signed("Mal", 3)}"
     _ = edit_page(mal, "Sandbox", opening + [note])
     _ = edit_page(mal, "Sandbox", ["== Notes ==", note])
     expect section_of("Sandbox") != section_of("P") and followed_by(cy) == ["Milk [P]"]
-    _ = edit_page(mal, "Sandbox", ["== Notes ==", note, ":Buy eggs. {past("Mal", 4)}"])
+    _ = edit_page(mal, "Sandbox", ["== Notes ==", note, ":Buy eggs. {signed("Mal", 4)}"])
 
     for title in each(["P", "Archive"], ["Archive", "P"]) {
       _ = edit_page(ann, title, if title == "P" { [] } else { opening })
@@ -483,7 +479,8 @@ test "a copy that loses the comments it came with doesn't take their subscribers
 
 test "a subscription doesn't keep the heading of a copy that has gone" with scenarios {
   with_server(() => {
-    Cast { cy, mal, .. } = cy_follows_ann()
+    Cast { cy, mal, .. } = ann_has_asked()
+    subscribe(cy, section_of("P"))
     _ = edit_page(mal, "Sandbox", ["== Notes ==", opening[1]])
     _ = edit_page(mal, "Sandbox", [])
     expect followed_by(cy) == ["Milk [P]"]
@@ -493,26 +490,28 @@ test "a subscription doesn't keep the heading of a copy that has gone" with scen
 test "what's planted under a signature doesn't get its signer's replies refused" with scenarios {
   set_time_limit(120s)
   with_server(() => {
-    Cast { bo, cy, mal, .. } = cy_follows_ann()
-    _ = edit_page(mal, "Sandbox", List.filled_by(4_000, at => "No.{at} {past("Bo", 5)}"))
-    replies = List.filled_by(70, at => ":Done, {at}. {past("Bo", 5)}")
+    Cast { bo, cy, mal, .. } = ann_has_asked()
+    subscribe(cy, section_of("P"))
+    _ = edit_page(mal, "Sandbox", List.filled_by(4_000, at => "No.{at} {signed("Bo", 5)}"))
+    replies = List.filled_by(70, at => ":Done, {at}. {signed("Bo", 5)}")
     expect counts(edit_page(bo, "P", opening + replies)) == (70, 0)
     expect inbox_of(cy, "?limit=200").size == 70
   })
 }
 
-// The server's clock starts at the time that `signed` counts from.
 test "another's signature can't be given a time that's still to come" with scenarios {
   with_server(() => {
-    Cast { ann, bo, cy, mal } = cy_follows_ann()
-    refused = save(mal, "Sandbox", 0, "Support. {signed("Bo", 60)}")
+    Cast { ann, bo, cy, mal, .. } = ann_has_asked()
+    subscribe(cy, section_of("P"))
+    refused = save(mal, "Sandbox", 0, "Support. {signed("Bo", today + 60)}")
     expect refused.status() == 422 and mal.get("/pages/Sandbox").status() == 404
-    expect refused.text_at("message").contains(signed("Bo", 60))
+    expect refused.text_at("message").contains(signed("Bo", today + 60))
     expect refused.text_at("error") == "future_signature"
-    expect save(mal, "P", 1, "== Milk ==\nFirst or last? {signed("Ann", 60)}").status() == 422
-    expect counts(edit_page(mal, "Sandbox", ["Support. {signed("Bo", 2)}"])) == (0, 1)
+    expect save(mal, "P", 1, "== Milk ==\nFirst or last? {signed("Ann", today + 60)}").status()
+      == 422
+    expect counts(edit_page(mal, "Sandbox", ["Support. {signed("Bo", today + 2)}"])) == (0, 1)
 
-    lines = opening + [":Support. {signed("Bo", 60)}"]
+    lines = opening + [":Support. {signed("Bo", today + 60)}"]
     expect counts(edit_page(bo, "P", lines)) == (1, 0)
     _ = edit_page(ann, "P", [])
     expect counts(edit_page(ann, "Archive", lines)) == (0, 0) and inbox_of(cy) == ["Support."]
@@ -522,8 +521,9 @@ test "another's signature can't be given a time that's still to come" with scena
 test "a section that's renamed as its only comment is signed again keeps its subscribers"
     with scenarios {
   with_server(() => {
-    Cast { ann, bo, cy, .. } = cy_follows_ann()
-    renamed: List<Text> = ["== Pouring ==", "First or last? {past("Ann", 2)}"]
+    Cast { ann, bo, cy, .. } = ann_has_asked()
+    subscribe(cy, section_of("P"))
+    renamed: List<Text> = ["== Pouring ==", "First or last? {signed("Ann", 2)}"]
     expect counts(edit_page(ann, "P", renamed)) == (0, 0) and followed_by(cy) == ["Pouring [P]"]
     _ = edit_page(bo, "P", renamed + [bos_reply])
     expect inbox_of(cy) == ["Last."]
@@ -532,8 +532,9 @@ test "a section that's renamed as its only comment is signed again keeps its sub
 
 test "but unlike words under the new heading are a new section" with scenarios {
   with_server(() => {
-    Cast { ann, cy, .. } = cy_follows_ann()
-    saved = edit_page(ann, "P", ["== Sugar ==", "One lump or two? {past("Ann", 2)}"])
+    Cast { ann, cy, .. } = ann_has_asked()
+    subscribe(cy, section_of("P"))
+    saved = edit_page(ann, "P", ["== Sugar ==", "One lump or two? {signed("Ann", 2)}"])
     expect counts(saved) == (1, 0) and followed_by(cy) == ["Milk []"]
   })
 }
@@ -545,7 +546,8 @@ fn last_shown(names: [Str]) -> Text {
 
 test "joining an unsigned line onto a signed one alters it, until it's put back" with scenarios {
   with_server(() => {
-    Cast { bo, cy, mal, .. } = cy_follows_ann()
+    Cast { bo, cy, mal, .. } = ann_has_asked()
+    subscribe(cy, section_of("P"))
     _ = edit_page(mal, "P", opening + [":I am a fool."])
     _ = edit_page(bo, "P", opening + [":I am a fool.", bos_reply])
     _ = edit_page(mal, "P", opening + [":I am a fool. {bos_reply[1..]}"])
@@ -560,8 +562,9 @@ test "joining an unsigned line onto a signed one alters it, until it's put back"
 
 test "breaking one's own line so that it ends in another's link forges it" with scenarios {
   with_server(() => {
-    Cast { cy, mal, .. } = cy_follows_ann()
-    (own, link) = (":I am a fool. [[User:Mal]]", past("[[User talk:Bo|Bo]]", 5))
+    Cast { cy, mal, .. } = ann_has_asked()
+    subscribe(cy, section_of("P"))
+    (own, link) = (":I am a fool. [[User:Mal]]", signed("[[User talk:Bo|Bo]]", 5))
     expect counts(edit_page(mal, "P", opening + ["{own} {link}"])) == (1, 0)
     _ = edit_page(mal, "P", opening + [own, ":{link}"])
     expect last_shown(["signed_as", "flag", "author"]) == "Bo forged null"
@@ -571,8 +574,8 @@ test "breaking one's own line so that it ends in another's link forges it" with 
 
 test "a removal isn't a move because another page has the comment in unlike words" with scenarios {
   with_server(() => {
-    Cast { bo, mal, .. } = cy_follows_ann()
-    rewritten = "First, as the source that Mal gave is false. {past("Bo", 5)}"
+    Cast { bo, mal, .. } = ann_has_asked()
+    rewritten = "First, as the source that Mal gave is false. {signed("Bo", 5)}"
     _ = edit_page(bo, "P", opening + [bos_reply])
     _ = edit_page(mal, "Sandbox", [bos_reply])
     _ = edit_page(bo, "P", opening + [":{rewritten}"])
@@ -591,8 +594,9 @@ test "a signature that ends in an ornament or links to an anchor is its signer's
   )
   by_bo = each(true, false)
   with_server(() => {
-    Cast { bo, cy, mal, .. } = cy_follows_ann()
-    _ = edit_page(if by_bo { bo } else { mal }, "P", opening + [":Last. {past(signature, 5)}"])
+    Cast { bo, cy, mal, .. } = ann_has_asked()
+    subscribe(cy, section_of("P"))
+    _ = edit_page(if by_bo { bo } else { mal }, "P", opening + [":Last. {signed(signature, 5)}"])
     expect last_shown(["signed_as", "flag"]) == if by_bo { "Bo null" } else { "Bo forged" }
     expect inbox_of(cy).size == if by_bo { 1 } else { 0 }
   })
@@ -615,15 +619,8 @@ test "a name needs a letter or a digit outside any entity, and has no #" with sc
 test "a member whose name is now refused can still log in, and sign with it" with scenarios {
   name = each("★", "Bo#top")
   scenarios.run(main, settings: ["ADMIN_NAME={name}", "ADMIN_PASSWORD=a long password"], () => {
-    expect counts(edit_page(log_in(name), "P", ["Hello. {past(name, 0)}"])) == (1, 0)
+    expect counts(edit_page(log_in(name), "P", ["Hello. {signed(name, 0)}"])) == (1, 0)
   })
-}
-
-// Ann has asked about milk on the page "P", and nobody subscribes, watches or mutes.
-fn ann_has_asked() -> Cast {
-  cast = Cast { ann: sign_up("Ann"), bo: sign_up("Bo"), cy: sign_up("Cy"), mal: sign_up("Mal") }
-  _ = edit_page(cast.ann, "P", opening)
-  cast
 }
 
 // Adds these lines at the end of the page.
@@ -644,11 +641,11 @@ fn clear_through(member: TestClient, id: Str) {
 
 test "a reply reaches the member whom it answers, once" with scenarios {
   with_server(() => {
-    (Cast { ann, bo, cy, .. }, di) = (ann_has_asked(), sign_up("Di"))
+    Cast { ann, bo, cy, di, .. } = ann_has_asked()
     _ = append(bo, "P", [bos_reply])
-    _ = append(cy, "P", ["::Why? {past("Cy", 6)}"])
-    _ = append(bo, "P", [":::It scalds. {past("Bo", 7)}"])
-    _ = append(bo, "P", ["::::Or so I hear. {past("Bo", 8)}"])
+    _ = append(cy, "P", ["::Why? {signed("Cy", 6)}"])
+    _ = append(bo, "P", [":::It scalds. {signed("Bo", 7)}"])
+    _ = append(bo, "P", ["::::Or so I hear. {signed("Bo", 8)}"])
     expected = [["Last. [reply]"], ["Why? [reply]"], ["It [reply]"], []]
     expect [told(ann), told(bo), told(cy), told(di)] == expected
 
@@ -665,9 +662,9 @@ test "a reply reaches the member whom it answers, once" with scenarios {
 
 test "a forged reply reaches nobody, and nor does an answer to it" with scenarios {
   with_server(() => {
-    Cast { ann, bo, cy, mal } = ann_has_asked()
+    Cast { ann, bo, cy, mal, .. } = ann_has_asked()
     _ = append(mal, "P", [bos_reply])
-    _ = append(cy, "P", ["::Why? {past("Cy", 6)}"])
+    _ = append(cy, "P", ["::Why? {signed("Cy", 6)}"])
     expect [ann, bo, cy, mal].all(member => told(member) == [])
   })
 }
@@ -677,9 +674,9 @@ test "a reply keeps its reasons whatever is subscribed to later, and stays clear
     Cast { ann, bo, .. } = ann_has_asked()
     first = append(bo, "P", [bos_reply]).text_at("new_comments.0")
     subscribe(ann, section_of("P"))
-    second = append(bo, "P", [":Always. {past("Bo", 6)}"]).text_at("new_comments.0")
+    second = append(bo, "P", [":Always. {signed("Bo", 6)}"]).text_at("new_comments.0")
     _ = ann.delete("/subscriptions/{section_of("P")}")
-    _ = append(bo, "P", [":Truly. {past("Bo", 7)}"])
+    _ = append(bo, "P", [":Truly. {signed("Bo", 7)}"])
     expect told(ann) == ["Truly. [reply]", "Always. [reply,subscription]", "Last. [reply]"]
 
     for id in [second, first] { clear_through(ann, id) }
@@ -697,9 +694,9 @@ const names_nobody = "[] [] false"
 
 test "a mention reaches those who are members as it's first saved" with scenarios {
   with_server(() => {
-    (Cast { ann, bo, cy, .. }, di) = (ann_has_asked(), sign_up("Di"))
+    Cast { ann, bo, cy, di, .. } = ann_has_asked()
     subscribe(ann, section_of("P"))
-    line = `:{{Ping| cy |Zed|ann|label=Di}} See [[User:Cy#top|Cy]]. ` + past("[[User:Bo|Bo]]", 5)
+    line = `:{{Ping| cy |Zed|ann|label=Di}} See [[User:Cy#top|Cy]]. ` + signed("[[User:Bo|Bo]]", 5)
     expect named_in(append(bo, "P", [line])) == "[Cy,Ann] [Zed] false"
     expect fields(ann.get("/inbox"), "items", ["why"]) == ["[reply,mention,subscription]"]
     expect fields(cy.get("/inbox"), "items", ["why", "is_reply_to_you"]) == ["[mention] false"]
@@ -712,17 +709,17 @@ test "a mention reaches those who are members as it's first saved" with scenario
 
 test "a name that's hidden, in someone else's line or in a forgery tells nobody" with scenarios {
   with_server(() => {
-    (Cast { ann, bo, cy, mal }, di) = (ann_has_asked(), sign_up("Di"))
+    Cast { ann, bo, cy, di, mal } = ann_has_asked()
     hidden = `:Type <nowiki>{{ping|Cy}}</nowiki>, <!-- [[User:Cy]] --> as [[User:Cy/Tips]] and `
-    expect named_in(append(bo, "P", ["{hidden}[[User talk:Cy]] say. {past("Bo", 5)}"]))
+    expect named_in(append(bo, "P", ["{hidden}[[User talk:Cy]] say. {signed("Bo", 5)}"]))
       == names_nobody
     _ = append(mal, "P", [`:{{ping|Cy}} is a fool.`])
-    expect named_in(append(bo, "P", [":Last, I think. {past("Bo", 6)}"])) == names_nobody
-    forged = append(mal, "P", [`:{{ping|Cy}} I give up. ` + past("Di", 7)])
+    expect named_in(append(bo, "P", [":Last, I think. {signed("Bo", 6)}"])) == names_nobody
+    forged = append(mal, "P", [`:{{ping|Cy}} I give up. ` + signed("Di", 7)])
     expect counts(forged) == (0, 1) and named_in(forged) == names_nobody
     expect told(cy) == [] and told(di) == [] and inbox_of(ann) == ["Last,", "Type"]
 
-    _ = append(bo, "P", [`:An open <nowiki> and {{reply to|Cy}} here. ` + past("Bo", 8)])
+    _ = append(bo, "P", [`:An open <nowiki> and {{reply to|Cy}} here. ` + signed("Bo", 8)])
     expect told(cy) == ["An [mention]"]
   })
 }
@@ -731,7 +728,7 @@ test "someone else's unsigned line can't hide a mention" with scenarios {
   with_server(() => {
     Cast { bo, cy, mal, .. } = ann_has_asked()
     _ = append(mal, "P", [":<!--"])
-    _ = append(bo, "P", [":Ask [[User:Cy]].", ":--> Last. {past("Bo", 5)}"])
+    _ = append(bo, "P", [":Ask [[User:Cy]].", ":--> Last. {signed("Bo", 5)}"])
     expect told(cy) == ["Ask [mention]"]
   })
 }
@@ -744,14 +741,14 @@ fn numbered(first: Int, last: Int) -> List<Text> {
 
 test "a save that has over 50 names mentions nobody" with scenarios {
   with_server(() => {
-    (Cast { ann, bo, cy, .. }, di) = (ann_has_asked(), sign_up("Di"))
+    Cast { ann, bo, cy, di, .. } = ann_has_asked()
     fifty = ping(["Cy"] + numbered(1, 49) + ["Bo", "CY", "n1"])
-    expect named_in(append(bo, "P", [":Fifty {fifty} {past("Bo", 5)}"]))
+    expect named_in(append(bo, "P", [":Fifty {fifty} {signed("Bo", 5)}"]))
       == "[Cy] [{numbered(1, 49).join(",")}] false"
 
     saved = append(bo, "P", [
-      ":Some {ping(["Di"] + numbered(1, 25))} {past("Bo", 6)}",
-      ":Others {ping(numbered(26, 50))} {past("Bo", 7)}",
+      ":Some {ping(["Di"] + numbered(1, 25))} {signed("Bo", 6)}",
+      ":Others {ping(numbered(26, 50))} {signed("Bo", 7)}",
     ])
     expect named_in(saved) == "[] [] true" and told(di) == [] and told(cy) == ["Fifty [mention]"]
     expect told(ann) == ["Others [reply]", "Some [reply]", "Fifty [reply]"]
@@ -764,7 +761,7 @@ test "of the comments in one save, each reaches just those whom it names" with s
     saves = ["a:Cy b:Zed c:Mal|Cy d:Mal", "e:Ann", "f:Mal g:Cy"]
     for minute, comments in saves {
       _ = append(bo, "P", comments.words().map(comment => {
-        ":{comment[..1]} {ping([comment[2..]])} {past("Bo", minute)}"
+        ":{comment[..1]} {ping([comment[2..]])} {signed("Bo", minute)}"
       }))
     }
 
@@ -782,7 +779,7 @@ test "any member can be mentioned, and only ASCII case is ignored" with scenario
     Cast { bo, .. } = ann_has_asked()
     (jose, mailed, long) = (sign_up("José"), sign_up("di@example.com"), "x".repeat(40_000))
     names = ping(["JOSÉ", "JOSé", "DI@example.com", "root", long])
-    expect named_in(append(bo, "P", [":Look {names} {past("Bo", 5)}"]))
+    expect named_in(append(bo, "P", [":Look {names} {signed("Bo", 5)}"]))
       == "[José,di@example.com,Root] [JOSÉ,{long}] false"
     expect told(jose) == ["Look [mention]"] and told(mailed) == ["Look [mention]"]
   })
@@ -798,26 +795,26 @@ fn watched_by(member: TestClient, query: Str = "") -> List<Text> {
 
 test "a watcher gets the first comment of each section that's opened on the page" with scenarios {
   with_server(() => {
-    (Cast { ann, bo, cy, .. }, di) = (ann_has_asked(), sign_up("Di"))
+    Cast { ann, bo, cy, di, .. } = ann_has_asked()
     archive = "Talk:Tea%2FArchive"
     for title in ["P", archive] { turn_on(cy, "/watches/{title}") }
     expect watched_by(cy) == ["P", "Talk:Tea/Archive"] and watched_by(bo) == []
 
-    sugar: List<Text> = ["One lump? {past("Bo", 10)}", ":Or two, perhaps. {past("Bo", 11)}"]
+    sugar: List<Text> = ["One lump? {signed("Bo", 10)}", ":Or two, perhaps. {signed("Bo", 11)}"]
     _ = append(bo, "P", ["== Sugar =="] + sugar)
     expect told(cy) == ["One [watch]"]
-    cubes: List<Text> = ["=== Cubes ===", "Brown or white? {past("Di", 12)}"]
+    cubes: List<Text> = ["=== Cubes ===", "Brown or white? {signed("Di", 12)}"]
     for line in cubes { _ = append(di, "P", [line]) }
 
     renamed = ["== Sweetening =="] + sugar + cubes
     _ = edit_page(ann, "P", opening + renamed)
     _ = edit_page(ann, "P", opening)
     _ = edit_page(ann, archive, renamed)
-    _ = append(bo, archive, ["== Lemon ==", "A slice? {past("Bo", 20)}"])
+    _ = append(bo, archive, ["== Lemon ==", "A slice? {signed("Bo", 20)}"])
 
     turn_off(cy, "/watches/P")
     expect watched_by(cy) == ["Talk:Tea/Archive"] and followed_by(cy) == []
-    _ = append(bo, "P", ["== Honey ==", "A spoon? {past("Bo", 21)}"])
+    _ = append(bo, "P", ["== Honey ==", "A spoon? {signed("Bo", 21)}"])
     turn_on(cy, "/watches/P")
     expect told(cy) == ["A [watch]", "Brown [watch]", "One [watch]"]
     expect cy.get("/inbox").text_at("items.0.heading") == "Lemon"
@@ -828,10 +825,10 @@ test "a watcher gets no forgery, and none of their own comments" with scenarios 
   with_server(() => {
     Cast { bo, cy, mal, .. } = ann_has_asked()
     turn_on(cy, "/watches/P")
-    _ = append(mal, "P", ["== Sugar ==", "Never. {past("Bo", 10)}"])
-    _ = append(bo, "P", ["That wasn't me. {past("Bo", 11)}"])
-    _ = append(cy, "P", ["== Lemon ==", "A slice? {past("Cy", 12)}"])
-    _ = edit_page(bo, "P", ["Welcome. {past("Bo", 13)}"] + opening)
+    _ = append(mal, "P", ["== Sugar ==", "Never. {signed("Bo", 10)}"])
+    _ = append(bo, "P", ["That wasn't me. {signed("Bo", 11)}"])
+    _ = append(cy, "P", ["== Lemon ==", "A slice? {signed("Cy", 12)}"])
+    _ = edit_page(bo, "P", ["Welcome. {signed("Bo", 13)}"] + opening)
     expect told(cy) == ["Welcome. [watch]"]
   })
 }
@@ -863,13 +860,13 @@ test "watches are for members, need a valid title, and are listed in parts" with
 test "an inbox is one list, whatever brought its comments, and is cleared as one" with scenarios {
   with_server(() => {
     Cast { ann, bo, cy, .. } = ann_has_asked()
-    _ = edit_page(cy, "Q", ["== Cups ==", "China? {past("Cy", 1)}"])
+    _ = edit_page(cy, "Q", ["== Cups ==", "China? {signed("Cy", 1)}"])
     turn_on(ann, "/watches/P")
     subscribe(ann, section_of("Q"))
     _ = append(bo, "P", [bos_reply])
-    mention = edit_page(bo, "R", ["Ask [[User:Ann]]. {past("Bo", 6)}"]).text_at("new_comments.0")
-    _ = append(bo, "P", ["== Sugar ==", "One lump? {past("Bo", 7)}"])
-    _ = append(bo, "Q", [":Glass. {past("Bo", 8)}"])
+    mention = edit_page(bo, "R", ["Ask [[User:Ann]]. {signed("Bo", 6)}"]).text_at("new_comments.0")
+    _ = append(bo, "P", ["== Sugar ==", "One lump? {signed("Bo", 7)}"])
+    _ = append(bo, "Q", [":Glass. {signed("Bo", 8)}"])
 
     all: List<Text> = ["Glass. [subscription]", "One [watch]", "Ask [mention]", "Last. [reply]"]
     var from = ""
@@ -895,26 +892,26 @@ test "a muted member gets through only by a subscription" with scenarios {
   with_server(() => {
     Cast { ann, mal, .. } = ann_has_asked()
     turn_on(ann, "/watches/P")
-    var lines = opening + [":Neither. {past("Mal", 5)}"]
+    var lines = opening + [":Neither. {signed("Mal", 5)}"]
     _ = edit_page(mal, "P", lines)
     turn_on(ann, "/mutes/mal")
     expect muted_by(ann) == ["Mal"] and muted_by(mal) == []
 
-    lines.push(":{ping(["Ann"])} Answer me. {past("Mal", 6)}")
+    lines.push(":{ping(["Ann"])} Answer me. {signed("Mal", 6)}")
     expect named_in(edit_page(mal, "P", lines)) == "[Ann] [] false"
-    topic: List<Text> = ["== Manners ==", "She ignores me. {past("Mal", 7)}"]
+    topic: List<Text> = ["== Manners ==", "She ignores me. {signed("Mal", 7)}"]
     _ = edit_page(mal, "P", lines + topic)
     expect told(ann) == ["Neither. [reply]"]
 
     subscribe(ann, section_of("P"))
-    lines.push(":{ping(["Ann"])} Still waiting for you. {past("Mal", 8)}")
+    lines.push(":{ping(["Ann"])} Still waiting for you. {signed("Mal", 8)}")
     _ = edit_page(mal, "P", lines + topic)
     expected: List<Text> = ["{ping(["Ann"])} [subscription]", "Neither. [reply]"]
     expect told(ann) == expected and ann.get("/inbox").json_at("items.0.is_reply_to_you") == "true"
 
     turn_off(ann, "/mutes/MAL")
     expect told(ann) == expected and muted_by(ann) == []
-    _ = append(mal, "P", [":Sorry, [[User:Ann]]. {past("Mal", 9)}"])
+    _ = append(mal, "P", [":Sorry, [[User:Ann]]. {signed("Mal", 9)}"])
     expect told(ann) == ["Sorry, [mention]"] + expected
   })
 }
@@ -923,11 +920,11 @@ test "clearing part of an inbox doesn't let in what a mute kept out" with scenar
   with_server(() => {
     Cast { ann, bo, mal, .. } = ann_has_asked()
     turn_on(ann, "/mutes/Mal")
-    _ = append(mal, "P", [":Neither. {past("Mal", 4)}"])
+    _ = append(mal, "P", [":Neither. {signed("Mal", 4)}"])
     reply = append(bo, "P", [bos_reply]).text_at("new_comments.0")
-    _ = append(mal, "P", [":Never. {past("Mal", 6)}"])
+    _ = append(mal, "P", [":Never. {signed("Mal", 6)}"])
     turn_off(ann, "/mutes/Mal")
-    later = append(bo, "P", [":Always. {past("Bo", 7)}"]).text_at("new_comments.0")
+    later = append(bo, "P", [":Always. {signed("Bo", 7)}"]).text_at("new_comments.0")
     clear_through(ann, reply)
     expect inbox_of(ann) == ["Always."]
     for id in [later, reply] { clear_through(ann, id) }
@@ -972,11 +969,11 @@ test "nobody else can tell what Ann watches, or whom she has muted" with scenari
     })
 
     for editor in [bo, mal] {
-      line = "Well, [[User:Ann]]? {past(editor.name, 5)}"
+      line = "Well, [[User:Ann]]? {signed(editor.name, 5)}"
       _ = append(editor, "P", [":{line}", "== {editor.name} ==", "Again. {line}"])
     }
 
-    _ = edit_page(mal, "Q", ["Hello. {past("Mal", 6)}"])
+    _ = edit_page(mal, "Q", ["Hello. {signed("Mal", 6)}"])
     for outsider in outsiders {
       for name in ["Ann", "Bo", "Mal"] { _ = outsider.delete("/mutes/{name}") }
     }
@@ -990,8 +987,8 @@ test "a comment that's saved as its reader mutes, watches or clears is settled f
     read = append(bo, "P", [bos_reply]).text_at("new_comments.0")
     _ = simulate(only: [], () => {
       tasks.map_index(5, i => match i {
-        0 => _ = edit_page(mal, "Q", ["Hey, [[User:Ann]]. {past("Mal", 6)}"])
-        1 => _ = edit_page(bo, "R", ["Look, [[User:Ann]]. {past("Bo", 6)}"])
+        0 => _ = edit_page(mal, "Q", ["Hey, [[User:Ann]]. {signed("Mal", 6)}"])
+        1 => _ = edit_page(bo, "R", ["Look, [[User:Ann]]. {signed("Bo", 6)}"])
         2 => turn_on(ann, "/mutes/Mal")
         3 => turn_on(ann, "/watches/R")
         else => clear_through(ann, read)
@@ -1041,7 +1038,7 @@ fn Model.save(self, editor: Who, page: Size) -> Reply {
     lines.push("== Topic {topic[0].number} ==")
     for Post { number, signer, depth, pinged, .. } in topic {
       words = "{number} {"w{number} ".repeat(12)}{ping(pinged.map(who => copy who.name))}"
-      lines.push("{":".repeat(depth)}{words} {past(signer.name, number)}")
+      lines.push("{":".repeat(depth)}{words} {signed(signer.name, number)}")
     }
   }
 
@@ -1167,11 +1164,6 @@ test "each inbox agrees with a model that delivers comments as they're saved" (m
   })
 }
 
-// What a member's tildes become, this many minutes after the server starts.
-fn filled(name: Str, minute: Int = 0) -> Text {
-  signed("[[User:{name}|{name}]] ([[User talk:{name}|talk]])", minute)
-}
-
 fn text_of(title: Str) -> Text { anonymous().get("/pages/{title}").text_at("text") }
 
 // The text of the page "P", if these lines follow Ann's question.
@@ -1239,7 +1231,7 @@ test "a comment that's signed again with four tildes isn't new" with scenarios {
   with_server(() => {
     Cast { ann, bo, .. } = ann_has_asked()
     words = ":Last, so that it doesn't scald."
-    id = append(bo, "P", ["{words} {past("Bo", 5)}"]).text_at("new_comments.0")
+    id = append(bo, "P", ["{words} {signed("Bo", 5)}"]).text_at("new_comments.0")
     saved = edit_page(bo, "P", opening + ["{words} ~~~~"])
     expect saved.int_at("signed") == 1 and counts(saved) == (0, 0)
     expect last_shown(["id", "author"]) == "{id} Bo"
@@ -1332,14 +1324,6 @@ test "tildes that an earlier release stored don't become the next editor's signa
   })
 }
 
-// The page "P" has Ann's question, signed with tildes, and Cy has muted Mal.
-fn cy_mutes_mal() -> Cast {
-  cast = Cast { ann: sign_up("Ann"), bo: sign_up("Bo"), cy: sign_up("Cy"), mal: sign_up("Mal") }
-  _ = edit_page(cast.ann, "P", ["== Milk ==", "First or last? ~~~~"])
-  turn_on(cast.cy, "/mutes/Mal")
-  cast
-}
-
 // The whole text of each comment in the member's inbox, and why it's there.
 fn received(member: TestClient) -> List<Text> {
   fields(member.get("/inbox"), "items", ["text", "why"])
@@ -1347,11 +1331,12 @@ fn received(member: TestClient) -> List<Text> {
 
 test "an invisible character doesn't put someone's line into the reply below it" with scenarios {
   with_server(() => {
-    Cast { ann, bo, cy, mal } = cy_mutes_mal()
+    Cast { ann, bo, cy, di, mal } = ann_has_asked()
+    turn_on(cy, "/mutes/Mal")
     line = ":\u{feff}{ping(["Cy"])} I am a fraud."
     _ = append(mal, "P", [line])
     expect named_in(append(bo, "P", [":Last. ~~~~"])) == names_nobody
-    if each(false, true) { _ = append(sign_up("Di"), "P", [""]) }
+    if each(false, true) { _ = append(di, "P", [""]) }
     expect last_shown(["text", "author", "flag"]) == "Last. {filled("Bo")} Bo null"
     expect received(ann) == ["Last. {filled("Bo")} [reply]"] and received(cy) == []
     expect logged_edits() == [] and text_of("P").contains(line)
@@ -1361,7 +1346,8 @@ test "an invisible character doesn't put someone's line into the reply below it"
 test "signing a list doesn't make the item above the signer's" with scenarios {
   marker = each("#", "*", ":")
   with_server(() => {
-    Cast { ann, bo, cy, mal } = cy_mutes_mal()
+    Cast { ann, bo, cy, mal, .. } = ann_has_asked()
+    turn_on(cy, "/mutes/Mal")
     _ = append(mal, "P", ["{marker} {ping(["Cy"])} You are a liar and I quit."])
     expect named_in(append(bo, "P", ["{marker} ~~~~"])) == names_nobody
     expect last_shown(["text", "author"]) == "{filled("Bo")} Bo"
@@ -1373,9 +1359,9 @@ test "signing a list doesn't make the item above the signer's" with scenarios {
 test "someone who signs late gets their own lines, after other saves and a restart" with scenarios {
   gap = each(" ", "\n:")
   with_server(() => {
-    Cast { bo, cy, .. } = cy_mutes_mal()
+    Cast { bo, cy, di, .. } = ann_has_asked()
     _ = append(bo, "P", [":{ping(["Cy"])} One.", ":Two."])
-    _ = edit_page(sign_up("Di"), "P", ["Be kind.", text_of("P")])
+    _ = edit_page(di, "P", ["Be kind.", text_of("P")])
     kill()
     start([])
     _ = edit_page(bo, "P", ["{text_of("P")}{gap}~~~~"])
@@ -1387,7 +1373,7 @@ test "someone who signs late gets their own lines, after other saves and a resta
 
 test "a reply between two paragraphs doesn't take the first" with scenarios {
   with_server(() => {
-    (Cast { ann, bo, cy, .. }, di) = (cy_mutes_mal(), sign_up("Di"))
+    Cast { ann, bo, cy, di, .. } = ann_has_asked()
     _ = append(bo, "P", [":{ping(["Di"])} Milk scalds.", ":So pour it last. ~~~~"])
     saved = edit_page(cy, "P", [text_of("P").replace(":So", ":Nonsense. ~~~~\n:So")])
     expect named_in(saved) == names_nobody
@@ -1407,7 +1393,7 @@ fn only_new(saved: Reply) -> Text {
 
 // Ann and Cy have each asked something on the page "P", and Bo has answered Ann.
 fn bo_is_done_with_ann() -> (Cast, Text) {
-  cast = cy_mutes_mal()
+  cast = ann_has_asked()
   _ = append(cast.cy, "P", ["== Sugar ==", "One lump? ~~~~"])
   answered = text_of("P").replace("== Sugar", ":Done. ~~~~\n== Sugar")
   (cast, only_new(edit_page(cast.bo, "P", [answered])))
@@ -1435,7 +1421,7 @@ test "but not if it's pasted, or if it replaces the first" with scenarios {
 test "like notices on two pages each reach their member, and don't share subscribers"
     with scenarios {
   with_server(() => {
-    (Cast { ann, bo, cy, .. }, di) = (cy_mutes_mal(), sign_up("Di"))
+    Cast { ann, bo, cy, di, .. } = ann_has_asked()
     for (title, member, article) in [("Q", ann, "Tea"), ("R", cy, "Milk")] {
       words = "{ping([member.name])} I reverted your edit to {article}, please discuss it."
       _ = only_new(edit_page(bo, title, ["== Your edit ==", "{words} ~~~~"]))
@@ -1452,7 +1438,7 @@ test "like notices on two pages each reach their member, and don't share subscri
 test "identical notices are two comments, and moving one is only a move" with scenarios {
   (from, cuts_first) = (each("Q", "R"), each(true, false))
   with_server(() => {
-    (Cast { bo, cy, .. }, di) = (cy_mutes_mal(), sign_up("Di"))
+    Cast { bo, cy, di, .. } = ann_has_asked()
     for title in ["Q", "R"] {
       _ = only_new(edit_page(bo, title, ["== Meetup ==", "{ping(["Cy"])} Come along. ~~~~"]))
     }
@@ -1468,7 +1454,7 @@ test "identical notices are two comments, and moving one is only a move" with sc
 
 test "identical notices that are saved at the same time are each announced" with scenarios {
   with_server(() => {
-    Cast { bo, cy, .. } = cy_mutes_mal()
+    Cast { bo, cy, .. } = ann_has_asked()
     notice = "== Meetup ==\n{ping(["Cy"])} Come along. ~~~~"
     ids = simulate(only: [], () => tasks.map_index(3, i => only_new(save(bo, "Q{i}", 0, notice))))
     expect fields(cy.get("/inbox"), "items", ["id"]).sorted() == ids.sorted()
@@ -1478,7 +1464,7 @@ test "identical notices that are saved at the same time are each announced" with
 test "a subscription follows a discussion that's moved, and leaves a signed note" with scenarios {
   (cuts_first, heading) = (each(true, false), each("== Pouring ==", "== Milk =="))
   with_server(() => {
-    (Cast { bo, cy, mal, .. }, di) = (cy_mutes_mal(), sign_up("Di"))
+    Cast { bo, cy, di, mal, .. } = ann_has_asked()
     _ = append(bo, "P", [":Last. ~~~~"])
     subscribe(cy, section_of("P"))
     moved = text_of("P").replace("== Milk ==", heading)

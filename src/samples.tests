@@ -10,16 +10,21 @@ import ./state { CommentId, Page, Person, SectionId, State }
 import ./tildes
 import ./wikitext { Outline }
 
-// A signature from this many minutes after nine.
+// A signature from this many minutes after nine yesterday, so that anyone may save it.
 pub fn signed(name: Str, minute: Int = 0) -> Text {
-  "{name} {(9 + minute / 60).zero_pad(2)}:{(minute % 60).zero_pad(2)}, 1 March 2027 (UTC)"
+  (hours, minutes) = (9 + minute / 60, minute % 60)
+  day = ["28 February", "1 March"][hours / 24]
+  "{name} {(hours % 24).zero_pad(2)}:{minutes.zero_pad(2)}, {day} 2027 (UTC)"
 }
+
+// The minute at which a test's clock starts, as `signed` counts them.
+pub const today = 24 * 60
 
 // A wiki with no server around it. Each editor's id is their name.
 pub data Wiki { state: State, tx: Tx }
 
-// Its clock starts at the time of `signed(name, minute)`, which by default is the next day.
-pub fn Wiki.new(minute: Int = 24 * 60) -> Wiki {
+// Its clock starts at the time of `signed(name, minute)`.
+pub fn Wiki.new(minute: Int = today) -> Wiki {
   nine = wikitext.split(signed("Ann")).1.at
   Wiki { state: State {}, tx: saved_state.fake_tx("", nine + 1m * minute) }
 }

@@ -1,4 +1,5 @@
 import ./attribution { Quote }
+import ./layouts
 import ./samples { answer, question, signed, stray, tea, Wiki, with_stray_line }
 
 // Its text, if it's shown as this member's own.
@@ -185,7 +186,11 @@ test "someone else's lines stay out of a reply, whatever characters they have" (
   expect wiki.last_quote("Talk").words_of("Bo") == answer[1..]
 
   later = if is_rebroken { lines.map(line => line.replace(" I am", "\n:I\n:am")) } else { lines }
-  _ = wiki.save("Mal", "Talk", [tea] + later + [answer])
+
+  // A break may leave tildes at the end of a line. They stay as text, since signing isn't
+  // respacing.
+  text = ([tea] + later + [answer]).join("\n")
+  _ = wiki.save_as("Mal", "Talk", text, layouts.tell_apart(wiki.state, wikitext.parse(text)))
   _ = wiki.save("Bo", "Talk", [tea] + later + [answer.replace("cold", "hot")])
   expect wiki.last_quote("Talk").words_of("Bo") == answer[1..].replace("cold", "hot")
 }
