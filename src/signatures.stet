@@ -30,7 +30,7 @@ pub fn can_sign(name: Str) -> Bool {
 }
 
 // Whether sign-up allows this name. server/members doesn't offer its own part of the rule as a
-// function, so that's repeated here, and main.tests compares the two.
+// function, so that's repeated here, and scenes/accounts.tests compares the two.
 pub fn could_be_member(name: Str) -> Bool {
   1 <= name.size <= max_member_name_bytes
     and can_sign(name)
