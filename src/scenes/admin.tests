@@ -1,9 +1,9 @@
 // What the administrators see.
-import server/scenarios { anonymous }
+import server/scenarios { anonymous, kill, start }
 import ../samples { signed }
 import ./helpers {
-  ann_has_asked, bos_reply, Cast, edit_page, fields, log_in, opening, section_of, subscribe,
-  with_server,
+  ann_has_asked, append, bos_reply, Cast, edit_page, fields, log_in, logged_edits, opening,
+  section_of, subscribe, told, with_server,
 }
 
 test "only administrators see the edits to other people's words" with scenarios {
@@ -40,5 +40,26 @@ test "a removal isn't a move because another page has the comment in unlike word
     _ = edit_page(mal, "P", opening)
     expect fields(log_in("Root").get("/admin/edits"), "items", ["kind", "editor", "before.text"])
       == ["removed Mal {rewritten}"]
+  })
+}
+
+test "changing or removing an unsigned line isn't listed" with scenarios {
+  with_server(() => {
+    Cast { ann, bo, mal, .. } = ann_has_asked()
+    _ = append(bo, "P", [":Note to self."])
+    _ = edit_page(mal, "P", opening + [":Nonsense."])
+    _ = edit_page(mal, "P", opening)
+    expect logged_edits() == [] and log_in("Root").get("/admin/moves").int_at("items.size") == 0
+    expect told(ann) == []
+  })
+}
+
+test "starting with another ADMIN_NAME adds an administrator" with scenarios {
+  with_server(() => {
+    Cast { ann, .. } = ann_has_asked()
+    kill()
+    start(["ADMIN_NAME=Second"])
+    for name in ["Root", "Second"] { expect log_in(name).get("/admin/edits").status() == 200 }
+    expect ann.get("/admin/edits").status() == 403
   })
 }

@@ -4,8 +4,8 @@
 import server/scenarios { Reply, TestClient }
 import ../samples { signed }
 import ./helpers {
-  all_told, clear_through, edit_page, named_in, names_nobody, ping, sign_up,
-  turn_off, turn_on, with_server,
+  all_told, clear_through, edit_page, named_in, names_nobody, ping, sign_up, turn_off, turn_on,
+  with_server,
 }
 
 type Who = ann | bo | cy

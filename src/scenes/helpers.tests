@@ -138,8 +138,8 @@ pub fn all_told(member: TestClient) -> List<Text> {
 }
 
 // The whole text of each comment in the member's inbox, and why it's there.
-pub fn received(member: TestClient) -> List<Text> {
-  fields(member.get("/inbox"), "items", ["text", "why"])
+pub fn received(member: TestClient, query: Str = "") -> List<Text> {
+  fields(member.get("/inbox{query}"), "items", ["text", "why"])
 }
 
 pub fn followed_by(member: TestClient) -> List<Text> {

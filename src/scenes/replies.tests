@@ -3,8 +3,9 @@ import tasks
 import server/scenarios { kill, start }
 import ../samples { signed }
 import ./helpers {
-  ann_has_asked, append, asked_and, bos_reply, Cast, clear_through, edit_page, fields, inbox_of,
-  save, section_of, subscribe, told, turn_on, watched_by, with_server,
+  ann_has_asked, append, asked_and, bos_reply, Cast, clear_through, edit_page, fields, filled,
+  inbox_of, only_new, ping, received, save, section_of, subscribe, text_of, told, turn_on,
+  watched_by, with_server,
 }
 
 test "a reply reaches the member whom it answers, once" with scenarios {
@@ -109,5 +110,47 @@ test "an inbox is one list, whatever brought its comments, and is cleared as one
     kill()
     start([])
     expect told(ann) == all[..2] and watched_by(ann) == ["P"]
+  })
+}
+
+test "a part of an inbox ends once it has 4 MiB of text" with scenarios {
+  set_time_limit(120s)
+  with_server(() => {
+    Cast { bo, cy, .. } = ann_has_asked()
+    ids = ["a", "b", "c", "d"][..].map(letter => {
+      only_new(save(bo, letter, 0, "{ping(["Cy"])} {letter.repeat(1_500_000)} ~~~~"))
+    })
+
+    first = cy.get("/inbox")
+    expect fields(first, "items", ["id"]) == ids[1..].reversed()
+    second = cy.get("/inbox?from={first.text_at("next")}")
+    expect fields(second, "items", ["id"]) == ids[..1] and second.json_at("next") == "null"
+  })
+}
+
+test "a part of an inbox has 50 items, unless it's given a limit from 1 to 200" with scenarios {
+  with_server(() => {
+    Cast { ann, bo, .. } = ann_has_asked()
+    _ = append(bo, "P", List.filled_by(51, at => ":No. {at + 1} ~~~~"))
+    newest_first = List.filled_by(51, at => "No. {51 - at} {filled("Bo")} [reply]")
+    expect received(ann) == newest_first[..50]
+    expect received(ann, "?from={ann.get("/inbox").text_at("next")}") == newest_first[50..]
+    expect received(ann, "?limit=200") == newest_first
+    for limit in [0, 201] { expect ann.get("/inbox?limit={limit}").status() == 400 }
+  })
+}
+
+test "a comment keeps its first page when it's archived" with scenarios {
+  with_server(() => {
+    Cast { ann, bo, cy, di, .. } = ann_has_asked()
+    _ = append(bo, "P", [":Last. ~~~~"])
+    text = text_of("P")
+    _ = edit_page(di, "P", [])
+    _ = edit_page(di, "Archive", [text])
+    _ = append(cy, "Archive", ["::Why? ~~~~"])
+    expect fields(cy.get("/pages/Archive"), "sections.0.comments", ["first_page"])
+      == ["P", "P", "Archive"]
+    expect fields(ann.get("/inbox"), "items", ["first_page", "now_on"]) == ["P [Archive]"]
+    expect fields(bo.get("/inbox"), "items", ["first_page", "now_on"]) == ["Archive [Archive]"]
   })
 }

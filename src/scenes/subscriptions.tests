@@ -146,3 +146,33 @@ test "a subscription doesn't keep the heading of a copy that has gone" with scen
     expect followed_by(cy) == ["Milk [P]"]
   })
 }
+
+test "a section that's on many pages is announced once, and only 20 are named" with scenarios {
+  with_server(() => {
+    Cast { bo, cy, di, .. } = ann_has_asked()
+    subscribe(cy, section_of("P"))
+    _ = append(bo, "P", [":Last. ~~~~"])
+    titles = List.filled_by(25, at => "C{(at + 1).zero_pad(2)}")
+    for title in titles { _ = edit_page(di, title, [text_of("P")]) }
+
+    named = "[{titles[..20].join(",")}]"
+    expect fields(cy.get("/inbox"), "items", ["now_on"]) == [named]
+    expect followed_by(cy) == ["Milk {named}"] and logged_edits() == []
+  })
+}
+
+test "a subscription is quiet while its section is merged into another" with scenarios {
+  with_server(() => {
+    Cast { ann, bo, cy, di, mal } = ann_has_asked()
+    _ = append(bo, "P", ["== Sugar ==", "One lump? ~~~~"])
+    subscribe(cy, cy.get("/pages/P").text_at("sections.1.id"))
+    _ = edit_page(di, "P", [text_of("P").replace("== Sugar ==\n", "")])
+    _ = append(mal, "P", [":Two. ~~~~"])
+    expect told(bo) == ["Two. [reply]"] and told(cy) == [] and followed_by(cy) == ["Sugar []"]
+
+    _ = edit_page(di, "P", [text_of("P").replace("One lump?", "== Sugar ==\nOne lump?")])
+    _ = append(ann, "P", [":None. ~~~~"])
+    expect told(cy) == ["None. [subscription]"] and followed_by(cy) == ["Sugar [P]"]
+    expect logged_edits() == []
+  })
+}

@@ -2,8 +2,8 @@
 import server/scenarios { anonymous }
 import ../samples { signed }
 import ./helpers {
-  ann_has_asked, append, Cast, edit_page, followed_by, opening, sign_up, told, turn_off, turn_on,
-  watched_by, with_server,
+  ann_has_asked, append, Cast, edit_page, followed_by, logged_edits, opening, sign_up, told,
+  turn_off, turn_on, watched_by, with_server,
 }
 
 test "a watcher gets the first comment of each section that's opened on the page" with scenarios {
@@ -67,5 +67,16 @@ test "watches are for members, need a valid title, and are listed in parts" with
     for _ in 0..2 { turn_off(ann, "/watches/B") }
     expect watched_by(ann, "?limit=1") == ["A"]
     expect watched_by(ann, "?from={ann.get("/watches?limit=1").text_at("next")}") == ["a"]
+  })
+}
+
+test "a watcher gets a comment that's put at the top of a section, but not at its foot"
+    with scenarios {
+  with_server(() => {
+    Cast { ann, bo, cy, di, .. } = ann_has_asked()
+    turn_on(cy, "/watches/P")
+    _ = edit_page(bo, "P", [opening[0], "Summary: undecided. ~~~~", opening[1]])
+    _ = append(di, "P", ["Also, sugar? ~~~~"])
+    expect told(cy) == ["Summary: [watch]"] and told(ann) == [] and logged_edits() == []
   })
 }
