@@ -1,5 +1,6 @@
 // Records what a save did to comments that aren't its saver's.
 import server/saved_state { Tx }
+import ./cuts
 import ./edit_rule { has_moved, has_words, is_anothers, is_as_found, logs_gain, logs_loss }
 import ./moves
 import ./pairing { Pairing }
@@ -258,8 +259,7 @@ fn source_of(
 
   for row in state.edits.all_with_key(it => it.comment, id).reversed() {
     entry = row.value()
-    is_cut =
-      entry.kind is :removed | :moved and (entry.editor.id == editor.id or entry.page == title)
+    is_cut = cuts.reported_by(entry) is some(it) and it.is_undone_by(editor.id, title)
     if is_cut and entry.comment == id and entry.before is some(cut) { return cut }
   }
 

@@ -1,6 +1,7 @@
 // Works out which texts that may be new are edits of known comments. One that's signed with tildes
 // can only be an edit of a comment that it replaces, on this page and in this save.
 import error
+import ./cuts
 import ./likeness { Profile }
 import ./pairing { Pairing }
 import ./signatures { Signature }
@@ -345,6 +346,6 @@ fn suspect_elsewhere(
     is_forged: comment.is_forged(),
     is_fresh: is_fresh(comment, left.now),
     home: comment.sections[0],
-    was_cut: not twins.cut_in(state, id, left.saver.id, left.title).is_empty(),
+    was_cut: not cuts.undone_save(state, id, left.saver.id, left.title).is_empty(),
   }
 }

@@ -3,6 +3,7 @@ import error
 import server/saved_state { Tx }
 import ./comment_matching
 import ./copies
+import ./cuts
 import ./edit_log
 import ./edit_rule
 import ./forgery_rule
@@ -17,7 +18,6 @@ import ./state {
   Audience, Comment, CommentId, Cut, Page, Person, Removal, Section, SectionId, Standing,
   StandingSection, State, Trace,
 }
-import ./twins
 import ./unsigned_lines { Strays }
 import ./wikitext { Outline }
 import ./wordings
@@ -141,7 +141,7 @@ pub fn save(edit state: State, edit tx: Tx, saver: Person, draft: Draft) -> Outc
 
   edit_log.record(edit state, edit tx, saver, title, earlier, page, Set.of(added))
   remembered_bytes = remember(edit state, title, saver.id, earlier, outline, page)
-  twins.note_moves(
+  cuts.record(
     edit state,
     Removal { cut: Cut { editor: saver.id, page: title }, save: start },
     earlier,

@@ -1,6 +1,7 @@
 // Works out which known section each one in a save is. A heading can be renamed or reused, so a
 // section is known first by its comments, including those in its subsections.
 import ./copies
+import ./cuts
 import ./pairing { Pairing }
 import ./state { CommentId, Emptying, Page, Paste, SectionId, State }
 import ./wikitext { Outline }
@@ -280,7 +281,7 @@ fn arrivals(
       is_outer = emptying?.is_outer == true
       was_emptied = emptying?.cut.editor == editor and not is_outer
       same_opener = was.opener == opener or opened.has(id) or was_emptied
-      was_cut = was_emptied or copies.undone_cut(was, title, editor) is not none
+      was_cut = was_emptied or cuts.undone_cut(was, editor, title) is not none
 
       // A note that's left behind isn't the discussion, whether that's being moved or has been.
       is_stub = emptying is some(it) and (it.cut.editor == editor or pages > 1)

@@ -236,6 +236,7 @@ pub data Section {
   size: Int = 0,  // how many comments it has, with its subsections', or 0 if that isn't known
 }
 
+// Who took something off which page. cuts.stet says why three kinds of record have one.
 pub data Cut { editor: Text, page: Text }
 
 // Whether this editor's paste on this page would finish it as a move, or revert it.

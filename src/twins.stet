@@ -1,9 +1,10 @@
 // Tildes can sign the same words twice in a minute. Such twins are different comments with one
 // text, so when that's moved, something else has to say which of them it is.
 import sha256
+import ./cuts
 import ./edit_rule
 import ./moves
-import ./state { CommentId, Page, Person, Removal, SectionId, Standing, State, Trace }
+import ./state { CommentId, Person, SectionId, Standing, State }
 import ./wikitext { Fingerprint, Outline }
 
 // For each of the save's sections, the one that its comments were first saved in, if any shows
@@ -59,7 +60,7 @@ pub fn likeliest(
 ) -> Likeliest {
   var ranks = texts.map((id, had) => {
     Rank {
-      cut: cut_in(state, id, editor, title),
+      cut: cuts.undone_save(state, id, editor, title),
       is_on_a_page: state.is_on_a_page(id),
       has_last_text: had.has(state.trace(id).fingerprint),
       id,
@@ -89,23 +90,6 @@ pub fn likeliest(
 data Rank { cut: Text, is_on_a_page: Bool, has_last_text: Bool, id: CommentId }
 
 fn Rank.strength(self) -> (Str, Bool, Bool) { (@cut, @is_on_a_page, @has_last_text) }
-
-// The save whose cut of this comment a paste would finish or undo, or else "".
-pub fn cut_in(state: State, id: Str, editor: Str, title: Str) -> Text {
-  removal = state.trace(id).removal else return ""
-  if removal.cut.is_undone_by(editor, title) { removal.save } else { "" }
-}
-
-// Notes the comments that leave a page in this save, and the cuts that it finishes or undoes.
-pub fn note_moves(edit state: State, removal: Removal, earlier: Page, page: Page) {
-  before = Set.of(earlier.comments.map(standing => standing.id))
-  after = Set.of(page.comments.map(standing => standing.id))
-  for id in before.difference(after) { state.traces.put(id, Trace { ..state.trace(id), removal }) }
-  for id in after.difference(before) {
-    if cut_in(state, id, removal.cut.editor, removal.cut.page).is_empty() { continue }
-    state.traces.put(id, Trace { ..state.trace(id), removal: none })
-  }
-}
 
 // The twins of `holder` that have had its text below unsigned lines, which may have been left
 // behind.
