@@ -60,6 +60,33 @@ pub fn was_moved(state: State, id: Str, title: Str, paste: Paste) -> Bool {
   })
 }
 
+// What has become of a known section, as it bears on one editor's paste of its comments.
+pub data Departure {
+  was_emptied: Bool,  // This editor cut all of its comments, and the first was its own.
+  is_outer: Bool,  // It lost all of its comments, but the first was a subsection's.
+  was_cut: Bool,  // The paste would finish that move of its comments, or undo one of its `cuts`.
+  is_stub: Bool,  // What's left is only a note, since the discussion is being moved or has been.
+  goes_on: Bool,  // It's neither cut nor a stub, and still has comments on some page.
+}
+
+// `emptying` is the cut by which the pasted comments left it empty, if they did.
+pub fn Departure.new(
+  state: State,
+  id: Str,
+  original: Section,
+  emptying: read Emptying?,
+  editor: Str,
+  title: Str,
+) -> Departure {
+  pages = state.pages.count_by(it => it.section, id)
+  (is_editors, is_outer) = (emptying?.cut.editor == editor, emptying?.is_outer == true)
+  was_emptied = is_editors and not is_outer
+  was_cut = was_emptied or undone_cut(original, editor, title) is not none
+  is_stub = is_editors or (emptying is not none and pages > 1)
+  goes_on = original.opener is not none and pages > 0 and not was_cut and not is_stub
+  Departure { was_emptied, is_outer, was_cut, is_stub, goes_on }
+}
+
 // Updates the traces of the comments that leave or join a page, as `page` replaces `earlier`.
 pub fn record(edit state: State, removal: Removal, earlier: Page, page: Page) {
   before = Set.of(earlier.comments.map(standing => standing.id))

@@ -5,7 +5,7 @@
 // 1. Only a new comment tells anyone: comment_matching.stet, overlooked.stet and `State.rules`. A
 //    comment's `Audience` is fixed as it's first saved.
 // 2. A subscription stays with its discussion: it names a section's id, which
-//    section_matching.stet, renamings.stet and copies.stet keep.
+//    section_matching.stet keeps, with arrivals.stet, copies.stet, cuts.stet and renamings.stet.
 // 3. No words are put in anyone's mouth: signatures.stet, attribution.stet, forgeries.stet,
 //    layouts.stet, old_tildes.stet, wordings.stet, `State.rules` and `CommentIndexes`.
 // 4. Each new comment arrives once: inbox.stet merges the ways in, from rows that never change.

@@ -1,20 +1,20 @@
 // Works out which known section each one in a save is. A heading can be renamed or reused, so a
 // section is known first by its comments, including those in its subsections.
+import ./arrivals
 import ./copies
-import ./cuts
 import ./pairing { Pairing }
-import ./state { CommentId, Emptying, Page, Paste, SectionId, State }
+import ./state { CommentId, Page, Paste, SectionId, State }
 import ./wikitext { Outline }
 
 // A section in this save or the last, with those of its comments that aren't new.
-data Group {
+pub data Group {
   heading: Text,
   level: Int,
   comments: Set<CommentId> = Set(),
   opener: CommentId? = none,
 }
 
-fn Group.has(self, comment: CommentId?) -> Bool { comment is some(id) and @comments.has(id) }
+pub fn Group.has(self, comment: CommentId?) -> Bool { comment is some(id) and @comments.has(id) }
 
 // `id` is the known section that one in the save is, or none if it's new.
 pub data Match { id: SectionId?, paste: Paste? = none }
@@ -38,9 +38,9 @@ pub fn identify(
   for at, standing in earlier.sections { candidates[standing.id] = at }
   pair_by_comments(edit pairing, state, written, here, second_copies(earlier, here))
   pair_with_empty(edit pairing, written, here)
-  for (_, at, id) in arrivals(state, title, editor, written, pairing.free_items()) {
+  for offer in arrivals.offers(state, title, editor, written, pairing.free_items()) {
     next = candidates.size
-    pairing.pair(at, candidates.get_or_insert(id, next))
+    pairing.pair(offer.at, candidates.get_or_insert(offer.id, next))
   }
 
   // All of this section's comments have gone, but its heading has stayed.
@@ -242,65 +242,6 @@ fn neighbors(sections: [Group], is_upward: Bool, paired_as: fn(Size) -> Size?) -
   }
 
   found
-}
-
-type Rank = (Bool, Bool, Bool, Int, Bool, Bool)  // The lowest is the best.
-
-// The sections that these may have been moved or restored from, with the likeliest first. Taking a
-// few replies from a discussion that goes on doesn't count as moving it, but taking them all does,
-// whatever is left in their place.
-fn arrivals(
-  state: State,
-  title: Str,
-  editor: Str,
-  written: [Group],
-  free: [Size],
-) -> List<(Rank, Size, SectionId)> {
-  var offers = List<(Rank, Size, SectionId)>()
-  for at in free {
-    now = written[at]
-    opener = now.opener else continue
-    var shared = Map<SectionId, Int>(), birthplaces = Set<SectionId>()
-    var emptied = Map<SectionId, Emptying>()
-    for comment in now.comments {
-      trace = state.trace(comment)
-      for id in trace.sections { shared.increment(id) }
-      for it in trace.emptied {
-        if emptied.get(it.section)?.cut.editor != editor { emptied[it.section] = it }
-      }
-
-      birthplaces.extend(state.comment(comment).sections)
-    }
-
-    opened = state.trace(opener).opened
-    origin = state.section(state.comment(opener).sections[0])
-    for id, count in shared {
-      was = state.section(id)
-      same_heading = now.heading == was.heading
-      (emptying, pages) = (emptied.get(id), state.pages.count_by(it => it.section, id))
-      is_outer = emptying?.is_outer == true
-      was_emptied = emptying?.cut.editor == editor and not is_outer
-      same_opener = was.opener == opener or opened.has(id) or was_emptied
-      was_cut = was_emptied or cuts.undone_cut(was, editor, title) is not none
-
-      // A note that's left behind isn't the discussion, whether that's being moved or has been.
-      is_stub = emptying is some(it) and (it.cut.editor == editor or pages > 1)
-      goes_on = was.opener is not none and not was_cut and not is_stub and pages > 0
-      if not (same_heading or same_opener or now.has(was.opener) or not goes_on) { continue }
-
-      // Anyone can quote these comments in a section of their own, or make a copy open with one.
-      is_quotation =
-        not birthplaces.has(id) and (was.page != origin.page or not origin.cuts.is_empty())
-      is_displaced = is_outer or (same_opener and was.opener != opener and not is_stub)
-      is_borrowed = not was_cut and (is_quotation or is_displaced)
-      is_part = count < was.size
-      rank =
-        (not same_opener, is_borrowed, not same_heading, -count, is_part, now.level != was.level)
-      offers.push((rank, at, id))
-    }
-  }
-
-  offers.sorted()
 }
 
 // A section that had no comments when it was removed can only be known by its heading.
