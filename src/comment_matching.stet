@@ -7,7 +7,7 @@ import ./pairing { Pairing }
 import ./renamings
 import ./state { CommentId, Page, Person, SectionId, Standing, State }
 import ./twins { Homes }
-import ./unsigned_lines { Strays }
+import ./ownership { Ownership }
 import ./wikitext { Fingerprint, Outline }
 
 // A known comment that one in the save might be.
@@ -25,7 +25,7 @@ pub fn identify(
   title: Str,
   earlier: Page,
   outline: Outline,
-  strays: Strays,
+  ownership: Ownership,
   saver: Person,
   now: Moment,
 ) -> List<CommentId?> {
@@ -106,7 +106,7 @@ pub fn identify(
   }
 
   // A text is compared both whole and without any lines above it that may be nobody's.
-  trimmed = written.map(comment => strays.trim(comment))
+  trimmed = written.map(comment => ownership.trim(comment))
   was_here = copy left.accounted_for
   for at, comment in written {
     invariant every position in positions { position < known.size and known[position] is none }
@@ -135,7 +135,7 @@ pub fn identify(
   }
 
   // A forgery that its supposed signer signs again is a new comment.
-  for at, was in renamings.signed_again(state, earlier, outline, strays, known) {
+  for at, was in renamings.signed_again(state, earlier, outline, ownership, known) {
     invariant known.size == exact.size
       and every other, id in exact { id is none or known[other] == id }
 

@@ -68,15 +68,16 @@ fn own_lines(
   own
 }
 
-// For each line above the comment's signed one, whose it is.
-pub fn Savers.of_lines(self, written: wikitext.Comment) -> List<Whose> {
-  last = @ends.partition_point(end => end < written.end)
-  @origins[last - written.text.count("\n")..last].map(origin => match origin {
-    :this_save => Whose.own
+// The position of the line that ends here in the save's text.
+pub fn Savers.position_of(self, end: Size) -> Size { @ends.partition_point(other => other < end) }
+
+pub fn Savers.whose(self, position: Int) -> Whose {
+  match @origins[position] {
+    :this_save => :own
     :earlier(some(member), _) if @members[member] == @saver.id => :own
     :earlier(_, true) => :disputed
     :earlier(_, false) => :others
-  })
+  }
 }
 
 // What to store with `page`, which replaces `earlier`.
@@ -153,9 +154,9 @@ fn sources(before: [Line], after: [Line], numbers: Map<Text, u32>) -> List<Size?
 }
 
 // Several people may have saved the same words, so their surroundings say which copy is which.
-type Clue = between | over | under | anywhere
+type Surroundings = between | over | under | anywhere
 
-fn Clue.key(self, line: Line) -> (u32, u32, u32)? {
+fn Surroundings.key(self, line: Line) -> (u32, u32, u32)? {
   match self {
     :between => (line.words, line.above, line.below)
     :over => if line.below == no_line { none } else { (line.words, no_line, line.below) }
@@ -169,20 +170,20 @@ fn Clue.key(self, line: Line) -> (u32, u32, u32)? {
 fn partners(before: [Line], after: [Line]) -> (List<Size?>, List<Bool>) {
   var found = List<Size?>.filled(after.size, none), is_taken = List.filled(before.size, false)
   var next = List<Size?>.filled(before.size, none)  // the next line that has the same key
-  for clue in Clue.all {
+  for around in Surroundings.all {
     // Copies are counted from the line that they're known by.
     var first = Map<(u32, u32, u32), Size?>()
     for step in 0..before.size {
-      at = if clue is :over { step } else { before.size - 1 - step }
+      at = if around is :over { step } else { before.size - 1 - step }
       if is_taken[at] { continue }
-      key = clue.key(before[at]) else continue
+      key = around.key(before[at]) else continue
       next[at] = replace(edit first.get_or_insert(key, none), at)
     }
 
     for step in 0..after.size {
-      at = if clue is :over { after.size - 1 - step } else { step }
+      at = if around is :over { after.size - 1 - step } else { step }
       if found[at] is not none { continue }
-      edit waiting = first.get(clue.key(after[at]) else continue) else continue
+      edit waiting = first.get(around.key(after[at]) else continue) else continue
       partner = waiting else continue
       (found[at], is_taken[partner], waiting) = (partner, true, next[partner])
     }

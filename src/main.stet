@@ -16,7 +16,7 @@
 // 6. No save is lost: `saving.save` checks its base revision in the change that stores it.
 // 7. What decides an inbox is private: access.stet, the claim below and `State.rules`. A save never
 //    looks at it.
-// 8. Others' lines stay out of a new comment: unsigned_lines.stet and line_savers.stet.
+// 8. Others' lines stay out of a new comment: `verdict` in ownership.stet, and line_savers.stet.
 // 9. Others can't get a reply refused: allowance.stet, `pairing.counted` and
 //    `likeness.profile_against`.
 // 10. A mute holds: reasons.stet, and `may_receive` in inbox.stet.

@@ -4,7 +4,7 @@ import server/members { Members }
 import ./markup
 import ./signatures { name_key }
 import ./state { CommentId, Mention, Person, State }
-import ./unsigned_lines { Strays }
+import ./ownership { Ownership }
 import ./wikitext
 
 const max_names = 50
@@ -31,13 +31,13 @@ pub fn find(
   saver: Person,
   written: [wikitext.Comment],
   known: [CommentId?],
-  strays: Strays,
+  ownership: Ownership,
 ) -> Mentions {
   nobody = Mentions { by_comment: List.filled(written.size, List<u8>()) }
   var found = copy nobody, numbers = Map<Text, u8?>()  // by each name's key
   for at, comment in written {
     if known[at] is not none or not saver.is_named(comment.signature.name) { continue }
-    for name in own_names(comment, strays) {
+    for name in own_names(comment, ownership) {
       if saver.is_named(name) { continue }
       key = name_key(name)
       if not numbers.has(key) {
@@ -77,9 +77,9 @@ pub fn Mentions.record(self, edit state: State, saver: Person, start: Str, added
 }
 
 // Someone else may have left the unsigned lines above it.
-fn own_names(comment: wikitext.Comment, strays: Strays) -> List<Text> {
+fn own_names(comment: wikitext.Comment, ownership: Ownership) -> List<Text> {
   if not (comment.text.has('[') or comment.text.has('{')) { return [] }
-  markup.names_in(unsigned_lines.split_new(comment, strays).1)
+  markup.names_in(ownership.split_new(comment).1)
 }
 
 // The library ignores case in every script, and takes a name with an @ for an unconfirmed address.

@@ -4,7 +4,7 @@ import ./likeness { Profile }
 import ./section_matching
 import ./signatures { name_key }
 import ./state { CommentId, Page, State }
-import ./unsigned_lines { Strays }
+import ./ownership { Ownership }
 import ./wikitext { Outline }
 
 // `known` has the comment that each written one was matched with. For each that wasn't, returns the
@@ -13,7 +13,7 @@ pub fn signed_again(
   state: State,
   earlier: Page,
   outline: Outline,
-  strays: Strays,
+  ownership: Ownership,
   known: [CommentId?],
 ) -> List<CommentId?> {
   claim result.size == known.size
@@ -53,7 +53,7 @@ pub fn signed_again(
       if is_alike(
         state.wording(standing.fingerprint, standing.id).text,
         outline.comments[at],
-        strays,
+        ownership,
       ) {
         found[at] = standing.id
         taken.add(was)
@@ -105,9 +105,9 @@ fn spots(openings: [Opening?], is_upward: Bool, paired_as: fn(Size) -> Size?) ->
   found
 }
 
-fn is_alike(known: Str, written: wikitext.Comment, strays: Strays) -> Bool {
+fn is_alike(known: Str, written: wikitext.Comment, ownership: Ownership) -> Bool {
   profile = Profile(wikitext.words(known))
-  [strays.trim(written).text, written.text].any(text => {
+  [ownership.trim(written).text, written.text].any(text => {
     Profile(wikitext.words(text)).likeness(profile) is not none
   })
 }

@@ -8,7 +8,6 @@ import ./edit_log
 import ./edit_rule
 import ./forgery_rule
 import ./future_signatures
-import ./line_savers { Savers }
 import ./mentions
 import ./old_tildes
 import ./quota
@@ -18,7 +17,7 @@ import ./state {
   Audience, Comment, CommentId, Cut, Page, Person, Removal, Section, SectionId, Standing,
   StandingSection, State, Trace,
 }
-import ./unsigned_lines { Strays }
+import ./ownership { Ownership }
 import ./wikitext { Outline }
 import ./wordings
 
@@ -107,12 +106,11 @@ pub fn save(edit state: State, edit tx: Tx, saver: Person, draft: Draft) -> Outc
 
   future_signatures.check(state, outline.comments, saver, tx.now)
   rows_before = quota.row_count(state)
-  savers = Savers(state, earlier, draft.text, saver)
-  strays = Strays(state, earlier, outline, savers, saver)
-  known = comment_matching.identify(state, title, earlier, outline, strays, saver, tx.now)
+  ownership = Ownership(state, earlier, draft.text, outline, saver)
+  known = comment_matching.identify(state, title, earlier, outline, ownership, saver, tx.now)
 
   // A flagged comment that's signed again is new, but its section isn't.
-  replaced = renamings.signed_again(state, earlier, outline, strays, known)
+  replaced = renamings.signed_again(state, earlier, outline, ownership, known)
   clues = List.filled_by(known.size, at => known[at] else replaced[at])
   matches = section_matching.identify(state, title, saver.id, earlier, outline, clues)
   var page = Page { revision: earlier.revision + 1, text: draft.text, unsigned: outline.unsigned }
@@ -121,13 +119,13 @@ pub fn save(edit state: State, edit tx: Tx, saver: Person, draft: Draft) -> Outc
     page.sections.push(StandingSection { id: id else tx.new_id(), section, paste })
   }
 
-  named = mentions.find(tx.members, saver, outline.comments, known, strays)
+  named = mentions.find(tx.members, saver, outline.comments, known, ownership)
   start = tx.new_id()
   added = add_comments(edit state, edit tx, edit page, saver, draft, known, named.by_comment)
   named.record(edit state, saver, start, added)
-  wording_bytes = wordings.record(edit state, saver, strays, outline, page)
+  wording_bytes = wordings.record(edit state, saver, ownership, outline, page)
   wordings.check_spacing(state, outline, page)
-  page.saved_lines = savers.record(state, earlier, page)
+  page.saved_lines = ownership.savers.record(state, earlier, page)
   spec unlogged = state
   prove every now in page.comments {
     if edit_rule.is_as_found(state, state, now) { edit_rule.is_as_found(old state, state, now) }

@@ -2,14 +2,14 @@
 import error
 import ./allowance { Allowances }
 import ./state { CommentId, Page, Person, saver_of, Share, State, Wording }
-import ./unsigned_lines { Strays }
+import ./ownership { Ownership }
 import ./wikitext { Fingerprint, Outline }
 
 // Stores each text that its comment hasn't had before, and returns their total size.
 pub fn record(
   edit state: State,
   saver: Person,
-  strays: Strays,
+  ownership: Ownership,
   outline: Outline,
   page: Page,
 ) -> Int {
@@ -27,7 +27,7 @@ pub fn record(
   unrecorded = List.filled_by(outline.comments.size, at => {
     (written, id) = (outline.comments[at], page.comments[at].id)
     if state.wordings.has((written.fingerprint, id)) { return none }
-    some(new_wording(state, id, written, saver, strays))
+    some(new_wording(state, id, written, saver, ownership))
   })
 
   var bytes = 0, allowances = Allowances()
@@ -44,7 +44,7 @@ pub fn record(
     wording = unrecorded[at] else continue
     if state.wordings.has(key) { continue }  // The page has it twice.
     share = allowances.spend(state, written.signature, saver, written.text.size)
-      else beyond_allowance(state, written, wording, strays)
+      else beyond_allowance(state, written, wording, ownership)
     state.wordings.insert(key, Wording { ..wording, share })
     bytes += written.text.size
   }
@@ -57,12 +57,12 @@ fn beyond_allowance(
   state: State,
   written: wikitext.Comment,
   wording: Wording,
-  strays: Strays,
+  ownership: Ownership,
 ) -> Share {
   claim succeeds or fails error.Error { status: 422, .. }
 
   original = state.comment_with_words(wording.text, written.signature)
-    else state.comment_with_words(strays.trim(written).text, written.signature)
+    else state.comment_with_words(ownership.trim(written).text, written.signature)
   if original is none { fail allowance.refusal() }
   :surplus
 }
@@ -72,18 +72,18 @@ fn new_wording(
   id: Str,
   written: wikitext.Comment,
   saver: Person,
-  strays: Strays,
+  ownership: Ownership,
 ) -> Wording {
   claim result.above + result.text == written.text
   claim result.saver == true_saver(state, (written.fingerprint, id), result.text, saver)
 
   (comment, signature) = (state.comment(id), written.signature)
   if comment.fingerprint == written.fingerprint {
-    (above, text) = unsigned_lines.split_new(written, strays)
+    (above, text) = ownership.split_new(written)
     return Wording { above, text, signature, saver }
   }
 
-  (above, text) = unsigned_lines.split_known(state, id, written, strays)
+  (above, text) = ownership.split_known(state, id, written)
   Wording { above, text, signature, saver: saver_of(state.wordings, id, text) else saver }
 }
 
