@@ -5,7 +5,6 @@ import ./edit_rule { has_moved, has_words, is_anothers, is_as_found, logs_gain, 
 import ./moves
 import ./pairing { Pairing }
 import ./state { CommentId, Edit, EditKind, Page, Person, Standing, State }
-import ./twins
 import ./wikitext { Fingerprint }
 
 // `page` is the save that replaces `earlier`, and `added` is its new comments. Call this before the
@@ -216,7 +215,7 @@ fn moved_away(
     if is_move { moved.add(at) } else { lost.push(at) }
   }
 
-  moved.union(twins.with_stand_ins(state, editor, title, earlier, lost))
+  moved.union(moves.with_stand_ins(state, editor, title, earlier, lost))
 }
 
 // Those of the unpaired comments whose words another page has, or words like them.

@@ -6,6 +6,7 @@ import ./copies
 import ./cuts
 import ./edit_log
 import ./edit_rule
+import ./exact_matching
 import ./forgery_rule
 import ./future_signatures
 import ./mentions
@@ -74,7 +75,7 @@ pub fn save(edit state: State, edit tx: Tx, saver: Person, draft: Draft) -> Outc
   claim if succeeds {
     every at, standing in edit_rule.comments_on(state, draft.title) {
       (old state).may_be_new(draft.outline.comments[at])
-        or comment_matching.has_had(
+        or exact_matching.has_had(
           old state,
           (old state).pages.row(draft.title) else Page {},
           standing.id,
@@ -107,7 +108,8 @@ pub fn save(edit state: State, edit tx: Tx, saver: Person, draft: Draft) -> Outc
   future_signatures.check(state, outline.comments, saver, tx.now)
   rows_before = quota.row_count(state)
   ownership = Ownership(state, earlier, draft.text, outline, saver)
-  known = comment_matching.identify(state, title, earlier, outline, ownership, saver, tx.now)
+  compared = comment_matching.Save { title, saver, now: tx.now, earlier, outline }
+  known = comment_matching.identify(state, compared, ownership)
 
   // A flagged comment that's signed again is new, but its section isn't.
   replaced = renamings.signed_again(state, earlier, outline, ownership, known)

@@ -1,11 +1,122 @@
 // Tildes can sign the same words twice in a minute. Such twins are different comments with one
 // text, so when that's moved, something else has to say which of them it is.
 import sha256
+import ./candidates { are_exact, Candidate, pair_texts }
 import ./cuts
 import ./edit_rule
-import ./moves
-import ./state { CommentId, Person, SectionId, Standing, State }
+import ./pairing { Pairing }
+import ./state { CommentId, Page, SectionId, State }
 import ./wikitext { Fingerprint, Outline }
+
+// A section that's just as it was keeps its own twins. The candidates are the page's comments.
+pub fn pair_unchanged(
+  edit pairing: Pairing,
+  earlier: Page,
+  written: [wikitext.Comment],
+  candidates: [Candidate],
+) {
+  claim if are_exact(old pairing, written, candidates) { are_exact(pairing, written, candidates) }
+
+  if not has_twins(candidates) { return }
+  before = contents(earlier.comments.map(it => (it.section, it.fingerprint, it.place)))
+  after = contents(written.map(it => (it.section, it.fingerprint, it.place)))
+  pair_texts(
+    edit pairing,
+    written,
+    candidates,
+    comment => after.get(comment.section).map(contents => copy contents),
+    known => before[known.section else panic("it's on the page")],
+  )
+}
+
+// Given each comment's section, text and place, sums up each section that has any.
+fn contents(comments: [(Size, Fingerprint, Fingerprint)]) -> Map<Size, Fingerprint> {
+  var sums = Map<Size, Fingerprint>()
+  for (section, text, place) in comments {
+    edit sum = sums.get_or_insert(section, [0; 32])
+    sum = sha256.sha256(concat([sum, text, place]))
+  }
+
+  sums
+}
+
+// Where several candidates have the same "Done.", what's around each text breaks the tie.
+pub fn pair_by_surroundings(
+  edit pairing: Pairing,
+  state: State,
+  outline: Outline,
+  candidates: [Candidate],
+) {
+  claim if are_exact(old pairing, outline.comments, candidates) {
+    are_exact(pairing, outline.comments, candidates)
+  }
+
+  if not has_twins(candidates) { return }
+  written = outline.comments[..]
+  var homes = Homes(state, outline)
+  for tiebreak in Tiebreak.all {
+    tiebreak.pair(edit pairing, state, written, candidates, homes)
+
+    // The comments that open a section then show whose its replies are.
+    for at, partner in pairing.partners {
+      if partner is some(other) and homes.of(written[at]) is none {
+        homes.add(state, outline, written[at], candidates[other].id)
+      }
+    }
+  }
+}
+
+fn has_twins(candidates: [Candidate]) -> Bool {
+  var holders = Map<Fingerprint, CommentId>()
+  for candidate in candidates {
+    for text in candidate.fingerprints {
+      if holders.get_or_insert(text, candidate.id) != candidate.id { return true }
+    }
+  }
+
+  false
+}
+
+// What says which twin a text is, from the strongest sign to the weakest. A heading may be renamed.
+table Tiebreak     | is_reply: Bool | needs_place: Bool | needs_home: Bool {
+  heading_and_home | false          | true              | true
+  home             | false          | false             | true
+  heading          | false          | true              | false
+  parent_and_home  | true           | true              | true
+  parent           | true           | true              | false
+  home_of_reply    | true           | false             | true
+}
+
+fn Tiebreak.pair(
+  self,
+  edit pairing: Pairing,
+  state: State,
+  written: [wikitext.Comment],
+  candidates: [Candidate],
+  homes: Homes,
+) {
+  claim if are_exact(old pairing, written, candidates) { are_exact(pairing, written, candidates) }
+
+  pair_texts(
+    edit pairing,
+    written,
+    candidates,
+    comment => {
+      if (comment.parent is not none) != @is_reply { return none }
+      some(@key(@is_reply, comment.place, homes.of(comment)))
+    },
+    known => @key(known.is_reply, known.place, state.comment(known.id).sections[0]),
+  )
+}
+
+fn Tiebreak.key(
+  self,
+  is_reply: Bool,
+  place: Fingerprint,
+  home: SectionId?,
+) -> (Bool, Fingerprint?, SectionId?) {
+  (is_reply, if @needs_place { place } else { none }, if @needs_home { home } else { none })
+}
 
 // For each of the save's sections, the one that its comments were first saved in, if any shows
 // that.
@@ -25,7 +136,7 @@ pub fn Homes.new(state: State, outline: Outline) -> Homes {
 }
 
 // Notes that the written comment is this known one.
-pub fn Homes.add(edit self, state: State, outline: Outline, written: wikitext.Comment, id: Str) {
+fn Homes.add(edit self, state: State, outline: Outline, written: wikitext.Comment, id: Str) {
   born_in = state.comment(id).sections
   for step, section in wikitext.enclosing(outline.sections, written.section) {
     if @sections[section] is none and step < born_in.size { @sections[section] = born_in[step] }
@@ -34,30 +145,17 @@ pub fn Homes.add(edit self, state: State, outline: Outline, written: wikitext.Co
 
 pub fn Homes.of(self, written: wikitext.Comment) -> SectionId? { @sections[written.section] }
 
-// Given each comment's section, text and place, sums up each section that has any.
-pub fn contents(comments: [(Size, Fingerprint, Fingerprint)]) -> Map<Size, Fingerprint> {
-  var sums = Map<Size, Fingerprint>()
-  for (section, text, place) in comments {
-    edit sum = sums.get_or_insert(section, [0; 32])
-    sum = sha256.sha256(concat([sum, text, place]))
-  }
-
-  sums
-}
-
-// The first `cut_together` of the ids account for the whole paste.
-pub data Likeliest { ids: List<CommentId>, cut_together: Size }
-
 // `texts` has the comments that a paste may be, each with the pasted texts that it has had. Returns
 // them from the likeliest, which is the one that was last cut, by this editor or from this page, or
-// else the oldest that's on a page.
+// else the oldest that's on a page. They come in two rounds. If one cut accounts for the whole
+// paste, the first has just its comments.
 pub fn likeliest(
   state: State,
   pasted: [Fingerprint],
   texts: Map<CommentId, List<Fingerprint>>,
   editor: Str,
   title: Str,
-) -> Likeliest {
+) -> List<List<CommentId>> {
   var ranks = texts.map((id, had) => {
     Rank {
       cut: cuts.undone_save(state, id, editor, title),
@@ -81,10 +179,8 @@ pub fn likeliest(
   is_whole_cut = pasted.size > 1
     and last_cut.any(rank => not rank.is_on_a_page)
     and unexplained.all((_, count) => count <= 0)
-  Likeliest {
-    ids: ranks.map(rank => copy rank.id),
-    cut_together: if is_whole_cut { last_cut.size } else { 0 },
-  }
+  (ids, together) = (ranks.map(rank => copy rank.id), if is_whole_cut { last_cut.size } else { 0 })
+  [ids[..together], ids[together..]]
 }
 
 data Rank { cut: Text, is_on_a_page: Bool, has_last_text: Bool, id: CommentId }
@@ -104,7 +200,11 @@ pub spec fn has_words_of(state: State, id: Str, other: (Fingerprint, CommentId))
   any text: Fingerprint { edit_rule.are_twins(state, (text, id), other) }
 }
 
-fn are_twins(state: State, one: (Fingerprint, CommentId), other: (Fingerprint, CommentId)) -> Bool {
+pub fn are_twins(
+  state: State,
+  one: (Fingerprint, CommentId),
+  other: (Fingerprint, CommentId),
+) -> Bool {
   claim if result { edit_rule.are_twins(state, one, other) }
 
   (first, second) = (state.comment(one.1), state.comment(other.1))
@@ -113,71 +213,4 @@ fn are_twins(state: State, one: (Fingerprint, CommentId), other: (Fingerprint, C
     and first.is_forged() == second.is_forged()
     and a.saver == b.saver
     and a.text.words().list() == b.text.words().list()
-}
-
-// A paste may have been taken for the wrong twin, which only shows when the other is cut.
-// Returns those of the `lost` comments, by their positions, that such a paste stands in for.
-pub fn with_stand_ins(
-  state: State,
-  editor: Person,
-  title: Str,
-  earlier: [Standing],
-  lost: [Size],
-) -> Set<Size> {
-  claim every at in result {
-    at < earlier.size and edit_rule.has_stand_in(state, state, editor.id, title, earlier[at])
-  }
-
-  var found = Set<Size>(), spares = Map<Fingerprint, List<Spare>>()
-  for at in lost {
-    was = earlier[at]
-    words = wikitext.fingerprint_of(state.wording(was.fingerprint, was.id).text)
-    edit left = spares.get_or_insert_by(words, () => spares_of(state, editor, title, words))
-    spare = left.last() else continue
-    if spare.stands_in_for(state, editor, title, was) {
-      found.add(at)
-      _ = left.pop()
-    }
-  }
-
-  found
-}
-
-// The entry for a paste, and a wording that its comment has had.
-data Spare { entry: Text, wording: (Fingerprint, CommentId) }
-
-fn Spare.stands_in_for(self, state: State, editor: Person, title: Str, was: Standing) -> Bool {
-  claim if result { edit_rule.has_stand_in(state, state, editor.id, title, was) }
-
-  entry = state.edits.get(@entry) else panic("an entry is never removed")
-  entry.kind is :pasted
-    and entry.editor.id == editor.id
-    and entry.page != title
-    and entry.comment == @wording.1
-    and state.pages_with_comment(entry.comment).has(entry.page)
-    and are_twins(state, @wording, (was.fingerprint, was.id))
-}
-
-// The editor's pastes of comments with these words that still stand on other pages. There's at most
-// one for each paste that no cut has yet made into a move.
-fn spares_of(state: State, editor: Person, title: Str, words: Fingerprint) -> List<Spare> {
-  twins =
-    Map.of(state.wordings.all_by(it => it.words).under(words).keys(), key => (copy key.1, key.0))
-  if twins.size < 2 { return [] }
-  var spares = List<Spare>(), unfinished = 0
-  for id, text in twins {
-    for (entry_id, entry) in state.edits.all_with_key(it => it.comment, id).to_list() {
-      if entry.editor.id != editor.id { continue }
-      if entry.kind is :moved { unfinished -= 1 }
-      (:pasted, some(pasted)) = (entry.kind, entry.after) else continue
-      unfinished += 1
-      pages = state.pages.all_with_key(it => it.wording, (id, pasted)).from(entry.page)
-      still_stands = entry.page != title and pages.limit(1).keys() == [entry.page]
-      if still_stands and moves.is_kept_in(state, id, text, pasted) {
-        spares.push(Spare { entry: entry_id, wording: (text, id) })
-      }
-    }
-  }
-
-  spares.last_items(max(unfinished, 0))
 }
