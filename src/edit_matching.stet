@@ -1,11 +1,14 @@
-// Works out which texts that may be new are edits of known comments. One that's signed with tildes
-// can only be an edit of a comment that it replaces, on this page and in this save.
+// Works out which of the texts that exact matching has left are edits of known comments. This finds
+// the comments that they may be edits of, and edit_clues.stet weighs each pair.
 import error
+import ./comment_matching { Save }
 import ./cuts
+import ./edit_clues { Clue, Suspect, Unknown }
+import ./exact_matching { Exact }
 import ./likeness { Profile }
 import ./pairing { Pairing }
 import ./signatures { Signature }
-import ./state { Comment, CommentId, Person, SectionId, Standing, State }
+import ./state { Comment, CommentId, Standing, State }
 import ./twins { Homes }
 import ./wikitext { Fingerprint }
 
@@ -13,94 +16,24 @@ import ./wikitext { Fingerprint }
 // That allows for a clock that's a little off, and for an edit conflict.
 const same_signature_window = 10m
 
-// What the exact matches have left to explain.
-pub data Leftovers {
-  saver: Person,
-  now: Moment,
-  title: Text,
-  homes: Homes,
-  written: List<wikitext.Comment> = [],  // the texts that may be new
-  trimmed: List<Text> = [],  // each of those, less the lines above it that may be nobody's
-  missing: List<Standing> = [],  // what the page's last save had, and this one seems not to
-  // for a text that's put back, the one it replaces
-  replaced: Map<Fingerprint, Fingerprint> = Map(),
-  accounted_for: Set<CommentId> = Set(),  // what either save of the page is known to have
-  moved_into: Set<Size> = Set(),          // the sections that have a comment from another page
-  // each heading and text in the last save and in this one, if tildes may have replaced a comment
-  places_before: Set<Fingerprint> = Set(),
-  places_after: Set<Fingerprint> = Set(),
-}
-
-type Whereabouts = left_this_page | on_no_page | on_another_page
-
-// A known comment that may have been edited.
-data Suspect {
-  id: CommentId,
-  fingerprint: Fingerprint,
-  signature: Signature,
-  place: Fingerprint,
-  profile: Profile?,  // unless it's too long to be like any text in the save
-  whereabouts: Whereabouts,
-  is_forged: Bool,
-  is_fresh: Bool,
-  home: SectionId,               // the section that it was first saved in
-  was_cut: Bool = false,         // by the saver, or from this page, in an earlier save
-  is_self_signed: Bool = false,  // The person that `signature` names has saved it with that time.
-  is_reply: Bool = false,        // These two are only known of one that left this page.
-  has_lost_place: Bool = false,
-}
-
-data Unknown {
-  signature: Signature,
-  place: Fingerprint,
-  section: Size,
-  home: SectionId?,
-  profile: Profile,
-  trimmed: Profile?,  // if there are lines to leave out
-  is_savers: Bool,
-  has_tildes: Bool,
-  is_reply: Bool,
-  has_new_place: Bool,
-}
-
-// The words of the save's typed or pasted new texts, whole and trimmed, by signature.
-type Rivals = Map<(Text, Moment), List<Str>>
-
-fn Unknown.likeness(self, known: Profile) -> Int? {
-  (if @trimmed is some(trimmed) { trimmed.likeness(known) } else { none })
-    else @profile.likeness(known)
-}
-
-// For each of the written texts, returns the comment that it's an edit of, if any.
-pub fn identify(state: State, left: Leftovers) -> List<CommentId?> {
+// For each written comment, returns the known one that it is exactly, or else is an edit of, if
+// any. `trimmed` has each of them without the lines above it that may not be its own.
+pub fn identify(
+  state: State,
+  save: Save,
+  exact: Exact,
+  trimmed: [wikitext.Comment],
+) -> List<CommentId?> {
   claim succeeds or fails error.Error { status: 422, .. }
+  claim if succeeds { only_adds(exact.known, result) }
 
-  var unknown = List.filled_by(left.written.size, at => {
-    (comment, trimmed) = (left.written[at], left.trimmed[at])
-    Unknown {
-      signature: comment.signature,
-      place: comment.place,
-      section: comment.section,
-      home: left.homes.of(comment),
-      profile: Profile(wikitext.words(comment.text)),
-      trimmed: if trimmed == comment.text { none } else { Profile(wikitext.words(trimmed)) },
-      is_savers: left.saver.is_named(comment.signature.name),
-      has_tildes: comment.has_tildes,
-      is_reply: comment.parent is not none,
-      has_new_place: not left.places_before.has(comment.place),
-    }
-  })
+  var known = copy exact.known
+  if not known.has(none) { return known }
+  places = Places(save, exact)
+  var unknown = find_unknown(state, save, exact, trimmed, places)
+  suspects = find_suspects(state, save, exact, rivals_of(unknown), places)
 
-  var rivals = Map<(Text, Moment), List<Str>>()
-  for comment in unknown {
-    edit words = rivals.get_or_insert(comment.signature.key(), [])
-    if comment.has_tildes { continue }
-    words.push(comment.profile.text)
-    if comment.trimmed is some(trimmed) { words.push(trimmed.text) }
-  }
-
-  suspects = find_suspects(state, left, rivals)
-  var pairing = Pairing(unknown.size), moved_into = copy left.moved_into
+  var pairing = Pairing(unknown.size), moved_into = sections_with_arrivals(save, exact)
   for clue in Clue.all {
     clue.pair(edit pairing, unknown, suspects, moved_into)
     for at, partner in pairing.partners {
@@ -111,28 +44,123 @@ pub fn identify(state: State, left: Leftovers) -> List<CommentId?> {
   }
 
   // A place is a parent's text, so a reply to an edited parent can only now be seen to have stayed.
-  var replaced = copy left.replaced
-  for at, partner in pairing.partners {
-    if partner is some(suspect) {
-      replaced[left.written[at].fingerprint] = suspects[suspect].fingerprint
-    }
-  }
-
+  former = former_texts(exact, pairing, unknown, suspects)
   for edit comment in unknown {
-    if replaced.get(comment.place) is some(former) { comment.place = former }
+    if former.get(comment.place) is some(text) { comment.place = text }
   }
 
-  Clue.signed_again.pair(edit pairing, unknown, suspects, moved_into)
+  for clue in [Clue.signed_again, :signed_again_with_tildes] {
+    clue.pair(edit pairing, unknown, suspects, moved_into)
+  }
 
   // Words that are on record with other lines above them are a copy, however fresh they are.
   var matches = List.filled_by(unknown.size, at => {
     if pairing.partners[at] is some(suspect) { return some(copy suspects[suspect].id) }
     if unknown[at].has_tildes { return none }
-    state.comment_with_words(left.trimmed[at], unknown[at].signature)
+    state.comment_with_words(trimmed[unknown[at].position].text, unknown[at].signature)
   })
 
-  match_copies(edit matches, state, unknown, rivals, moved_into, left.now)
-  matches
+  match_copies(edit matches, state, unknown, rivals_of(unknown), moved_into, save.now)
+  for at, comment in unknown {
+    if known[comment.position] is none { known[comment.position] = matches[at] }
+  }
+
+  known
+}
+
+// No comment that was matched is matched differently.
+pub spec fn only_adds(before: [CommentId?], after: [CommentId?]) -> Bool {
+  after.size == before.size and every at, id in before { id is none or after[at] == id }
+}
+
+// Everywhere that a comment could stand, in the page's last save and in this one. That's each
+// heading and each text.
+data Places { before: Set<Fingerprint> = Set(), after: Set<Fingerprint> = Set() }
+
+// They're only worked out if tildes may have replaced a comment, since no other clue needs them.
+fn Places.new(save: Save, exact: Exact) -> Places {
+  (earlier, written) = (save.earlier, save.outline.comments[..])
+  if exact.missing.is_empty() or not written.any(it => it.has_tildes) { return Places {} }
+  headings_before = earlier.sections.map(it => wikitext.fingerprint_of(it.section.heading))
+  headings_after = save.outline.sections.map(it => wikitext.fingerprint_of(it.heading))
+  Places {
+    before: Set.of(headings_before + earlier.comments.map(it => it.fingerprint)),
+    after: Set.of(headings_after + written.map(it => it.fingerprint)),
+  }
+}
+
+fn find_unknown(
+  state: State,
+  save: Save,
+  exact: Exact,
+  trimmed: [wikitext.Comment],
+  places: Places,
+) -> List<Unknown> {
+  homes = Homes(state, save.outline)
+  var unknown = List<Unknown>()
+  for position, comment in save.outline.comments {
+    if exact.known[position] is not none { continue }
+    own_text = trimmed[position].text[..]
+    unknown.push(Unknown {
+      position,
+      fingerprint: comment.fingerprint,
+      signature: comment.signature,
+      place: comment.place,
+      section: comment.section,
+      home: homes.of(comment),
+      profile: Profile(wikitext.words(comment.text)),
+      trimmed: if own_text == comment.text { none } else { Profile(wikitext.words(own_text)) },
+      is_savers: save.saver.is_named(comment.signature.name),
+      has_tildes: comment.has_tildes,
+      is_reply: comment.parent is not none,
+      has_new_place: not places.before.has(comment.place),
+    })
+  }
+
+  unknown
+}
+
+// The words of the save's typed or pasted new texts, whole and trimmed, by signature.
+type Rivals = Map<(Text, Moment), List<Str>>
+
+fn rivals_of(unknown: [Unknown]) -> Rivals {
+  var rivals = Map<(Text, Moment), List<Str>>()
+  for comment in unknown {
+    edit words = rivals.get_or_insert(comment.signature.key(), [])
+    if comment.has_tildes { continue }
+    words.push(comment.profile.text)
+    if comment.trimmed is some(trimmed) { words.push(trimmed.text) }
+  }
+
+  rivals
+}
+
+// The save's sections that have an exact copy of a comment from another page.
+fn sections_with_arrivals(save: Save, exact: Exact) -> Set<Size> {
+  were_here = Set.of(save.earlier.comments.map(standing => standing.id))
+  var sections = Set<Size>()
+  for at, comment in save.outline.comments {
+    if exact.known[at] is some(id) and not were_here.has(id) { sections.add(comment.section) }
+  }
+
+  sections
+}
+
+// For each text that's an edit or is put back, the one that its comment had until now.
+fn former_texts(
+  exact: Exact,
+  pairing: Pairing,
+  unknown: [Unknown],
+  suspects: [Suspect],
+) -> Map<Fingerprint, Fingerprint> {
+  var former = copy exact.replaced
+  for at, partner in pairing.partners {
+    if partner is some(suspect) {
+      former[unknown[at].fingerprint] = suspects[suspect].fingerprint
+    }
+  }
+
+  former
 }
 
 // Pairing misses a corrected copy of a comment that this page has too, or that was last seen with
@@ -181,108 +209,15 @@ fn is_fresh(comment: Comment, now: Moment) -> Bool {
   now - comment.saved_at < same_signature_window
 }
 
-// The signs of an edit, from the strongest to the weakest. All but `signed_again` need the same
-// signature.
-type Clue =
-  | corrected               // One left this page, and the words are alike.
-  | rewritten               // One left the same place on this page.
-  | signed_again            // The same, with words that are alike and a new time.
-  | moved_and_corrected     // One from somewhere else has words that are alike.
-  | moved_with_others       // The same, where it might have been its author's second comment.
-  | restored_and_rewritten  // One that's on no page was last in the same place.
-  | moved_and_rewritten     // One left another place on this page.
-
-fn Clue.pair(
-  self,
-  edit pairing: Pairing,
-  unknown: [Unknown],
-  suspects: [Suspect],
-  moved_into: Set<Size>,
-) {
-  pairing.pair_by_score(
-    unknown,
-    suspects,
-    comment => if comment.has_tildes {
-      none
-    } else {
-      some(@group(comment.signature, comment.place))
-    },
-    suspect => some(@group(suspect.signature, suspect.place)),
-    (comment, suspect) => @score(comment, suspect, moved_into),
-  )
-
-  // A comment that keeps its signature hasn't been replaced, so those go first.
-  pairing.pair_by_score(
-    unknown,
-    suspects,
-    comment => if comment.has_tildes {
-      some(@group(comment.signature, comment.place))
-    } else {
-      none
-    },
-    suspect => {
-      if suspect.whereabouts is not :left_this_page { return none }
-      some(@group(suspect.signature, suspect.place))
-    },
-    (comment, suspect) => @score(comment, suspect, moved_into),
-  )
-}
-
-// Only a comment and a suspect in the same group are compared.
-fn Clue.group(self, signature: Signature, place: Fingerprint) -> (Text, Moment?, Fingerprint?) {
-  (name, at) = signature.key()
-  if self is :signed_again { (name, none, place) } else { (name, at, none) }
-}
-
-fn Clue.score(self, comment: Unknown, suspect: Suspect, moved_into: Set<Size>) -> Int? {
-  left_here = suspect.whereabouts is :left_this_page
-  same_place = comment.place == suspect.place
-
-  // Otherwise anyone could silence someone, by planting comments under their future signatures.
-  may_be_rewritten = suspect.is_self_signed or not comment.is_savers
-
-  // People do write much the same thing on two pages within a minute.
-  may_be_second = comment.is_savers
-    and not suspect.is_forged
-    and suspect.is_fresh
-    and suspect.whereabouts is :on_another_page
-    and not same_place
-
-  // It stands where the other did, under a heading that's renamed or a parent that's edited.
-  is_in_its_stead =
-    suspect.has_lost_place and comment.has_new_place and comment.is_reply == suspect.is_reply
-
-  (applies, needs_likeness) = match self {
-    // A comment that left along with its discussion hasn't been moved to somewhere else on the
-    // page.
-    :corrected if comment.has_tildes => (same_place or is_in_its_stead, true)
-    :moved_and_corrected if comment.has_tildes => (not suspect.has_lost_place, true)
-    :moved_and_rewritten if comment.has_tildes => (is_in_its_stead and may_be_rewritten, false)
-    :corrected => (left_here, true)
-    :rewritten => (left_here and same_place and may_be_rewritten, false)
-    :signed_again => (left_here and not suspect.is_forged, true)
-    :moved_and_corrected => (not left_here and not may_be_second, true)
-    :moved_with_others => (may_be_second and moved_into.has(comment.section), true)
-    :restored_and_rewritten =>
-      (suspect.whereabouts is :on_no_page and same_place and may_be_rewritten, false)
-    :moved_and_rewritten => (left_here and may_be_rewritten, false)
-  }
-
-  if not applies { return none }
-  likeness = if needs_likeness { try comment.likeness(try suspect.profile) } else { 0 }
-
-  // The last two only choose between twins.
-  var points = likeness
-  for sign in [same_place, comment.home == suspect.home, suspect.was_cut] {
-    points = 2 * points + if sign { 1 } else { 0 }
-  }
-
-  points
-}
-
-fn find_suspects(state: State, left: Leftovers, rivals: Rivals) -> List<Suspect> {
-  if left.written.is_empty() { return [] }
-  var suspects = left.missing.map(standing => {
+// The comments that have left the page, and those elsewhere that have a rival's signature.
+fn find_suspects(
+  state: State,
+  save: Save,
+  exact: Exact,
+  rivals: Rivals,
+  places: Places,
+) -> List<Suspect> {
+  var suspects = exact.missing.map(standing => {
     Standing { id, fingerprint, place, .. } = standing
     (comment, wording) = (state.comment(id), state.wording(fingerprint, id))
     (words, signature) = wikitext.split(wording.text)
@@ -294,20 +229,21 @@ fn find_suspects(state: State, left: Leftovers, rivals: Rivals) -> List<Suspect>
       profile: Profile(words),
       whereabouts: :left_this_page,
       is_forged: comment.is_forged(),
-      is_fresh: is_fresh(comment, left.now),
+      is_fresh: is_fresh(comment, save.now),
       home: comment.sections[0],
       is_reply: standing.parent is not none,
-      has_lost_place: not left.places_after.has(place),
+      has_lost_place: not places.after.has(place),
     }
   })
 
-  var seen = copy left.accounted_for, self_signed = Set<(CommentId, (Text, Moment))>()
+  var seen = Set.of(save.earlier.comments.map(it => it.id) + exact.known.filter_map(id => id))
+  var self_signed = Set<(CommentId, (Text, Moment))>()
   for key, words in rivals {
     for row in state.wordings.all_with_key(it => it.signature, key) {
       id = row.key().1
       if row.read(it => it.saver.is_named(key.0)) { self_signed.add((id, key)) }
       if not words.is_empty() and seen.add(id) {
-        suspects.push(suspect_elsewhere(state, row.key(), key, words, left))
+        suspects.push(suspect_elsewhere(state, row.key(), key, words, save))
       }
     }
   }
@@ -326,7 +262,7 @@ fn suspect_elsewhere(
   found: (Fingerprint, CommentId),
   signature: (Text, Moment),
   rivals: [Str],
-  left: Leftovers,
+  save: Save,
 ) -> Suspect {
   id = found.1
   (comment, trace) = (state.comment(id), state.trace(id))
@@ -344,8 +280,8 @@ fn suspect_elsewhere(
     profile: likeness.profile_against(wikitext.words(wording.text), rivals),
     whereabouts: if state.is_on_a_page(id) { :on_another_page } else { :on_no_page },
     is_forged: comment.is_forged(),
-    is_fresh: is_fresh(comment, left.now),
+    is_fresh: is_fresh(comment, save.now),
     home: comment.sections[0],
-    was_cut: not cuts.undone_save(state, id, left.saver.id, left.title).is_empty(),
+    was_cut: not cuts.undone_save(state, id, save.saver.id, save.title).is_empty(),
   }
 }

@@ -1,23 +1,24 @@
 // A comment that's signed again is known by its place, which for a section's first is its heading.
 // If that's renamed in the same save, only the section's neighbors say that it has stayed put.
+import ./comment_matching { Save }
 import ./likeness { Profile }
 import ./section_matching
 import ./signatures { name_key }
-import ./state { CommentId, Page, State }
-import ./ownership { Ownership }
-import ./wikitext { Outline }
+import ./state { CommentId, State }
+import ./wikitext
 
 // `known` has the comment that each written one was matched with. For each that wasn't, returns the
 // one that opened its section until now, if that has gone and had like words under the same name.
+// `trimmed` has the written ones without the lines above them that may not be their own.
 pub fn signed_again(
   state: State,
-  earlier: Page,
-  outline: Outline,
-  ownership: Ownership,
+  save: Save,
+  trimmed: [wikitext.Comment],
   known: [CommentId?],
 ) -> List<CommentId?> {
   claim result.size == known.size
 
+  Save { earlier, outline, .. } = save
   staying = Set.of(known.filter_map(id => id))
   fresh = openings(
     outline.sections.size,
@@ -50,11 +51,8 @@ pub fn signed_again(
       was = before.get(spot) else continue
       if found[at] is not none or taken.has(was) { continue }
       standing = earlier.comments[was]
-      if is_alike(
-        state.wording(standing.fingerprint, standing.id).text,
-        outline.comments[at],
-        ownership,
-      ) {
+      text = state.wording(standing.fingerprint, standing.id).text
+      if is_like_any(text, [trimmed[at].text, outline.comments[at].text]) {
         found[at] = standing.id
         taken.add(was)
       }
@@ -105,9 +103,7 @@ fn spots(openings: [Opening?], is_upward: Bool, paired_as: fn(Size) -> Size?) ->
   found
 }
 
-fn is_alike(known: Str, written: wikitext.Comment, ownership: Ownership) -> Bool {
+fn is_like_any(known: Str, texts: [Str]) -> Bool {
   profile = Profile(wikitext.words(known))
-  [ownership.trim(written).text, written.text].any(text => {
-    Profile(wikitext.words(text)).likeness(profile) is not none
-  })
+  texts.any(text => Profile(wikitext.words(text)).likeness(profile) is not none)
 }

@@ -112,7 +112,8 @@ pub fn save(edit state: State, edit tx: Tx, saver: Person, draft: Draft) -> Outc
   known = comment_matching.identify(state, compared, ownership)
 
   // A flagged comment that's signed again is new, but its section isn't.
-  replaced = renamings.signed_again(state, earlier, outline, ownership, known)
+  replaced =
+    renamings.signed_again(state, compared, outline.comments.map(it => ownership.trim(it)), known)
   clues = List.filled_by(known.size, at => known[at] else replaced[at])
   matches = section_matching.identify(state, title, saver.id, earlier, outline, clues)
   var page = Page { revision: earlier.revision + 1, text: draft.text, unsigned: outline.unsigned }
