@@ -38,8 +38,14 @@ pub fn is_adrift(state: State, id: Str, title: Str, paste: Paste, now: Set<Comme
       or (paste.source != title and state.section_on(paste.source, id) is not none))
 }
 
-// Notes how a section looks in this save, and returns its row if this page has the original.
-pub fn see(edit state: State, id: Str, seen: Section, editor: Str, is_arrival: Bool) -> Section? {
+// The section's row now that it's been seen like this, or none if this page has only a copy.
+pub fn as_original(
+  state: State,
+  id: Str,
+  seen: Section,
+  editor: Str,
+  is_arrival: Bool,
+) -> Section? {
   last = state.sections.get(id) else return seen
   if is_arrival and cuts.after_paste(last, editor, seen.page) is some(left) {
     return Section { ..seen, cuts: left }
@@ -49,7 +55,6 @@ pub fn see(edit state: State, id: Str, seen: Section, editor: Str, is_arrival: B
     return Section { ..seen, cuts: last.cuts }
   }
 
-  note_opener(edit state, id, seen)
   none
 }
 
@@ -93,7 +98,9 @@ fn leave(edit state: State, id: Str, title: Str, editor: Str, is_split: Bool) {
   state.sections.put(id, original)
 }
 
-fn note_opener(edit state: State, id: Str, seen: Section) {
+// The section's row won't have this opener, since it's a copy's or is leaving, so its trace says
+// so.
+pub fn note_opener(edit state: State, id: Str, seen: Section) {
   opener = seen.opener else return
   var trace = state.trace(opener)
   if trace.opened.has(id) or not trace.sections.has(id) { return }

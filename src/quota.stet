@@ -2,6 +2,7 @@
 // without it one member could fill the server.
 import error
 import time
+import ./sightings { Sightings }
 import ./state { Page, Section, State, Usage }
 
 const bytes_per_day = 100_000_000
@@ -11,10 +12,28 @@ const bytes_per_row = 500
 
 // The same for a comment's or a section's entry on a page, and for a section's id in a trace.
 const bytes_per_standing = 300
-pub const bytes_per_id = 64
+const bytes_per_id = 64
 const bytes_per_line = 8
 
-pub fn page_bytes(page: Page) -> Int {
+// How much larger a save makes its page, and the rows that it has seen change.
+pub fn growth(state: State, earlier: Page, page: Page, seen: Sightings) -> Int {
+  var bytes = max(page_bytes(page) - page_bytes(earlier), 0)
+  for id, trace in seen.traces {
+    bytes += (trace.sections.size - (state.traces.read(id, it => it.sections.size) else 0))
+      * bytes_per_id
+  }
+
+  for id, section in seen.originals {
+    bytes += max(
+      section_bytes(section) - (state.sections.read(id, it => section_bytes(it)) else 0),
+      0,
+    )
+  }
+
+  bytes
+}
+
+fn page_bytes(page: Page) -> Int {
   headings = page.sections.sum(standing => standing.section.heading.size)
   standings = page.comments.size + page.sections.size
   pastes = page.sections.sum(standing => {
@@ -29,7 +48,7 @@ pub fn page_bytes(page: Page) -> Int {
 }
 
 // Its names may be in an index as well as in its row.
-pub fn section_bytes(section: Section) -> Int { 2 * (section.heading.size + section.page.size) }
+fn section_bytes(section: Section) -> Int { 2 * (section.heading.size + section.page.size) }
 
 pub fn row_count(state: State) -> Int {
   state.pages.size()
@@ -42,8 +61,21 @@ pub fn row_count(state: State) -> Int {
     + state.old_tildes.size()
 }
 
-// Counts what a save has added, and fails if that's over the limit.
-pub fn charge(edit state: State, member: Str, now: Moment, rows: Int, text_bytes: Int) {
+// Counts these bytes, and the rows that a save of this page has added, and fails if that's over the
+// limit.
+pub fn charge_save(
+  edit state: State,
+  member: Str,
+  now: Moment,
+  title: Str,
+  rows_before: Int,
+  bytes: Int,
+) {
+  rows = row_count(state) - rows_before
+  charge(edit state, member, now, rows, bytes + rows * title.size)  // Most rows name their page.
+}
+
+fn charge(edit state: State, member: Str, now: Moment, rows: Int, text_bytes: Int) {
   claim succeeds or fails error.Error { status: 429, .. }
 
   day = time.date(now)

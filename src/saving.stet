@@ -14,9 +14,9 @@ import ./old_tildes
 import ./quota
 import ./renamings
 import ./section_matching
+import ./sightings { Sightings }
 import ./state {
-  Audience, Comment, CommentId, Cut, Page, Person, Removal, Section, SectionId, Standing,
-  StandingSection, State, Trace,
+  Audience, Comment, CommentId, Cut, Page, Person, Removal, Standing, StandingSection, State,
 }
 import ./ownership { Ownership }
 import ./wikitext { Outline }
@@ -141,7 +141,9 @@ pub fn save(edit state: State, edit tx: Tx, saver: Person, draft: Draft) -> Outc
   }
 
   edit_log.record(edit state, edit tx, saver, title, earlier, page, Set.of(added))
-  remembered_bytes = remember(edit state, title, saver.id, earlier, outline, page)
+  seen = Sightings(state, title, saver.id, earlier, page)
+  bytes = wording_bytes + quota.growth(state, earlier, page, seen)
+  seen.record(edit state)
   cuts.record(
     edit state,
     Removal { cut: Cut { editor: saver.id, page: title }, save: start },
@@ -150,13 +152,9 @@ pub fn save(edit state: State, edit tx: Tx, saver: Person, draft: Draft) -> Outc
   )
   copies.note_departures(edit state, title, saver.id, earlier, page, matches.split)
   old_tildes.remember(edit state, draft.text)
-  page_growth = max(quota.page_bytes(page) - quota.page_bytes(earlier), 0)
   state.pages.put(title, page)
 
-  rows = quota.row_count(state) - rows_before
-  title_bytes = rows * title.size  // Most rows name their page.
-  bytes = page_growth + wording_bytes + remembered_bytes + title_bytes
-  quota.charge(edit state, saver.id, tx.now, rows, bytes)
+  quota.charge_save(edit state, saver.id, tx.now, title, rows_before, bytes)
   prove every now in edit_rule.comments_on(state, title) {
     if edit_rule.is_as_found(old state, unlogged, now) {
       edit_rule.is_as_found(old state, state, now)
@@ -217,7 +215,7 @@ fn add_comments(
     id = known[at] else tx.new_id()
     page.comments.push(Standing { id, fingerprint, place, section, depth, parent })
     if known[at] is not none { continue }
-    sections = section_ids(draft.outline, page, section)
+    sections = wikitext.enclosing(draft.outline.sections, section).map(it => page.sections[it].id)
     reply_to = parent.map(above => page.comments[above].id)
     audience = Audience {
       answered: reply_to.map(parent_id => writer_of(state, parent_id)) else none,
@@ -287,53 +285,4 @@ spec fn adds_only_unknown(
           and before.wordings.row((standing.fingerprint, id)) is none
       })
   }
-}
-
-// The ids of a section and of those that it's nested in.
-fn section_ids(outline: Outline, page: Page, section: Size) -> List<SectionId> {
-  wikitext.enclosing(outline.sections, section).map(at => page.sections[at].id)
-}
-
-// Only a comment that's pasted far and wide reaches this, and the sections that it began in are
-// kept.
-const max_sections_traced = 50
-
-// Notes how each comment and section now looks, and returns how much those rows grew. It writes
-// only what has changed, since most of a page seldom does.
-fn remember(
-  edit state: State,
-  title: Str,
-  editor: Str,
-  earlier: Page,
-  outline: Outline,
-  page: Page,
-) -> Int {
-  var openers = Map<SectionId, CommentId>(), sizes = Map<SectionId, Int>(), bytes = 0
-  for standing in page.comments {
-    Standing { id, fingerprint, place, .. } = standing
-    last = state.traces.get(id)
-    var seen = Trace { ..(last else Trace { fingerprint, place }), fingerprint, place }
-    for section in section_ids(outline, page, standing.section) {
-      if seen.sections.size < max_sections_traced { seen.sections.push_unique(section) }
-      if not openers.has(section) { openers[section] = id }
-      sizes.increment(section)
-    }
-
-    bytes += (seen.sections.size - (last?.sections.size else 0)) * quota.bytes_per_id
-    if last != seen { state.traces.put(id, seen) }
-  }
-
-  were_here = Set.of(earlier.sections.map(standing => standing.id))
-  for standing in page.sections {
-    wikitext.Section { heading, level, .. } = standing.section
-    size = sizes.get(standing.id) else 0
-    here = Section { page: title, heading, level, opener: openers.get(standing.id), size }
-    is_arrival = not were_here.has(standing.id)
-    seen = copies.see(edit state, standing.id, here, editor, is_arrival) else continue
-    last = state.sections.get(standing.id)
-    bytes += max(quota.section_bytes(seen) - (last.map(was => quota.section_bytes(was)) else 0), 0)
-    if last != seen { state.sections.put(standing.id, seen) }
-  }
-
-  bytes
 }
