@@ -14,19 +14,26 @@ import ./wikitext { Outline }
 // `outline` is what `saver` is saving over `earlier`, the page's last save.
 pub data Save { title: Str, saver: Person, now: Moment, earlier: read Page, outline: read Outline }
 
-// For each written comment, returns the known one that it is, or none if it's truly new.
-pub fn identify(state: State, save: Save, ownership: Ownership) -> List<CommentId?> {
+// Both lists have an item for each written comment.
+pub data Matches {
+  known: List<CommentId?>,  // the known comment that it is, or none if it's truly new
+  // The same, but for finding sections. A flagged comment that's signed again is new, but the
+  // section that it opens isn't, so this has the comment that it replaces.
+  for_sections: List<CommentId?>,
+}
+
+pub fn identify(state: State, save: Save, ownership: Ownership) -> Matches {
   claim succeeds or fails error.Error { status: 422, .. }
   claim if succeeds {
-    result.size == save.outline.comments.size and every at in 0..save.outline.comments.size {
-      if result[at] is none { state.may_be_new(save.outline.comments[at]) }
+    result.known.size == save.outline.comments.size and every at in 0..save.outline.comments.size {
+      if result.known[at] is none { state.may_be_new(save.outline.comments[at]) }
     }
   }
 
   claim if succeeds {
     every at, comment in save.outline.comments {
       if not state.may_be_new(comment) {
-        result[at] is some(id)
+        result.known[at] is some(id)
           and exact_matching.has_had(state, save.earlier, id, comment.fingerprint)
       }
     }
@@ -35,7 +42,7 @@ pub fn identify(state: State, save: Save, ownership: Ownership) -> List<CommentI
   claim if succeeds {
     every at, comment in save.outline.comments {
       if forgery_rule.is_edited_forgery(state, comment) {
-        forgery_rule.is_safe_match(state, comment, result[at], save.saver)
+        forgery_rule.is_safe_match(state, comment, result.known[at], save.saver)
       }
     }
   }
@@ -44,12 +51,20 @@ pub fn identify(state: State, save: Save, ownership: Ownership) -> List<CommentI
   trimmed = written.map(comment => ownership.trim(comment))
   var known = edit_matching.identify(state, save, exact_matching.identify(state, save), trimmed)
 
-  add_signed_again(edit known, state, renamings.signed_again(state, save, trimmed, known))
+  var openers = renamings.signed_again(state, save, trimmed, known)
+  before = copy known
+  add_signed_again(edit known, state, openers)
 
   // A text is compared both without and with any lines above it that may not be its own.
   if trimmed != written { forgeries.recognize(edit known, state, trimmed, save.saver) }
   forgeries.recognize(edit known, state, written, save.saver)
-  known
+
+  // A renamed section is found by its neighbors, and any match that's been made since may be one.
+  if known != before {
+    openers = renamings.signed_again(state, save, trimmed, known)
+  }
+
+  Matches { for_sections: List.filled_by(known.size, at => known[at] else openers[at]), known }
 }
 
 // A forgery that its supposed signer signs again is a new comment, so those are left out.

@@ -68,3 +68,14 @@ test "a flagged comment that's signed again is new, though its renamed section i
   expect added.size == 1 and not wiki.state.comment(added[0]).is_forged()
   expect wiki.section_ids("Talk") == ids
 }
+
+test "that section may be known by a neighbor that's renamed and signed again too" {
+  var wiki = Wiki()
+  gone: List<Text> = ["== Cups ==", "China? {signed("Cy", 2)}"]
+  _ = wiki.save("Ann", "Talk", [tea, question])
+  _ = wiki.save("Mal", "Talk", gone + [tea, question] + other)
+  ids = wiki.section_ids("Talk")[1..].map(id => copy id)
+  later: List<Text> = ["== Lumps ==", other[1].replace("09:01", "09:03")]
+  added = wiki.save("Cy", "Talk", renamed + later + ["== Lemon ==", "A slice? {signed("Cy", 4)}"])
+  expect added.size == 2 and wiki.section_ids("Talk")[..2] == ids
+}

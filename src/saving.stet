@@ -12,7 +12,6 @@ import ./future_signatures
 import ./mentions
 import ./old_tildes
 import ./quota
-import ./renamings
 import ./section_matching
 import ./sightings { Sightings }
 import ./state {
@@ -109,13 +108,9 @@ pub fn save(edit state: State, edit tx: Tx, saver: Person, draft: Draft) -> Outc
   rows_before = quota.row_count(state)
   ownership = Ownership(state, earlier, draft.text, outline, saver)
   compared = comment_matching.Save { title, saver, now: tx.now, earlier, outline }
-  known = comment_matching.identify(state, compared, ownership)
-
-  // A flagged comment that's signed again is new, but its section isn't.
-  replaced =
-    renamings.signed_again(state, compared, outline.comments.map(it => ownership.trim(it)), known)
-  clues = List.filled_by(known.size, at => known[at] else replaced[at])
-  matches = section_matching.identify(state, title, saver.id, earlier, outline, clues)
+  comment_matching.Matches { known, for_sections } =
+    comment_matching.identify(state, compared, ownership)
+  matches = section_matching.identify(state, title, saver.id, earlier, outline, for_sections)
   var page = Page { revision: earlier.revision + 1, text: draft.text, unsigned: outline.unsigned }
   for at, section in outline.sections {
     section_matching.Match { id, paste } = matches.sections[at]
