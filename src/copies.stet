@@ -58,7 +58,7 @@ pub fn as_original(
   none
 }
 
-// Notes the sections that `page` no longer has. Call this before it's stored.
+// Notes the sections that `page` no longer has.
 pub fn note_departures(
   edit state: State,
   title: Str,
@@ -67,6 +67,8 @@ pub fn note_departures(
   page: Page,
   split: Set<SectionId>,
 ) {
+  proved require state.is_latest(title, earlier)
+
   staying = Set.of(page.sections.map(standing => standing.id))
   for standing in earlier.sections {
     id = standing.id

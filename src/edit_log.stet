@@ -1,14 +1,15 @@
 // Records what a save did to comments that aren't its saver's.
 import server/saved_state { Tx }
 import ./cuts
-import ./edit_rule { has_moved, has_words, is_anothers, is_as_found, logs_gain, logs_loss }
+import ./edit_rule {
+  comments_on, has_moved, has_words, is_anothers, is_as_found, logs_gain, logs_loss,
+}
 import ./moves
 import ./pairing { Pairing }
 import ./state { CommentId, Edit, EditKind, Page, Person, Standing, State }
 import ./wikitext { Fingerprint }
 
-// `page` is the save that replaces `earlier`, and `added` is its new comments. Call this before the
-// page and its traces are stored, since it reads where each comment was and what it said.
+// `page` is the save that replaces `earlier`, and `added` is its new comments.
 pub fn record(
   edit state: State,
   edit tx: Tx,
@@ -18,20 +19,8 @@ pub fn record(
   page: Page,
   added: Set<CommentId>,
 ) {
-  claim every was in earlier.comments {
-    if is_anothers(old state, was.id, editor.id)
-        and not added.has(was.id)
-        and not has_words(old state, page.comments, was) {
-      logs_loss(old state, state, editor.id, title, was)
-    }
-  }
-
-  claim every now in page.comments {
-    if is_anothers(old state, now.id, editor.id)
-        and is_gain(old state, earlier.comments, added, now) {
-      logs_gain(old state, state, title, now)
-    }
-  }
+  proved require state.is_latest(title, earlier)
+  claim is_complete(old state, state, editor.id, title, earlier.comments, page.comments, added)
 
   changes = compare(state, editor, title, earlier.comments, page.comments, added)
   spec var entries = SpecMap<Int, Text>()  // the id that each change was entered under
@@ -63,6 +52,79 @@ pub fn record(
       page: title,
       revision: page.revision,
     })
+  }
+}
+
+// Each change to someone else's words has a new entry. `unlogged` has the save's words on record.
+pub spec fn is_complete(
+  unlogged: State,
+  after: State,
+  editor: Str,
+  title: Str,
+  earlier: [Standing],
+  later: [Standing],
+  added: Set<CommentId>,
+) -> Bool {
+  losses_are_logged = every was in earlier {
+    if is_anothers(unlogged, was.id, editor)
+        and not added.has(was.id)
+        and not has_words(unlogged, later, was) {
+      logs_loss(unlogged, after, editor, title, was)
+    }
+  }
+
+  losses_are_logged and every now in later {
+    if is_anothers(unlogged, now.id, editor) and is_gain(unlogged, earlier, added, now) {
+      logs_gain(unlogged, after, title, now)
+    }
+  }
+}
+
+// A complete log is all that the rule asks of a save, which had first put its words on record.
+pub proof fn keeps_rule(
+  before: State,
+  unlogged: State,
+  after: State,
+  editor: Person,
+  title: Str,
+  added: Set<CommentId>,
+) {
+  require identical(unlogged, State {
+    ..before,
+    comments: unlogged.comments,
+    wordings: unlogged.wordings,
+    mentions: unlogged.mentions,
+  })
+
+  require identical(after.comments, unlogged.comments)
+    and identical(after.wordings, unlogged.wordings)
+  require every id: CommentId {
+    before.comments.row(id) is none or unlogged.comments.row(id) == before.comments.row(id)
+  }
+
+  require every id in added {
+    before.comments.row(id) is none and unlogged.comments.row(id)?.saver == editor
+  }
+
+  require is_complete(
+    unlogged,
+    after,
+    editor.id,
+    title,
+    comments_on(before, title),
+    comments_on(after, title),
+    added,
+  )
+  claim edit_rule.is_kept(before, after, editor.id, title)
+
+  prove every now in comments_on(after, title) {
+    if is_as_found(unlogged, unlogged, now) { is_as_found(before, after, now) }
+  }
+
+  prove every was in comments_on(before, title) {
+    if edit_rule.has_stand_in(unlogged, after, editor.id, title, was) {
+      edit_rule.has_stand_in(before, after, editor.id, title, was)
+    }
   }
 }
 

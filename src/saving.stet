@@ -1,4 +1,5 @@
-// Compares a save with what's known, and records what it did.
+// Compares a save with what's known, and records what it did. It first finds what the draft has,
+// which changes nothing, then puts its words on record, replaces the page and charges the saver.
 import error
 import server/saved_state { Tx }
 import ./comment_matching
@@ -9,13 +10,14 @@ import ./edit_rule
 import ./exact_matching
 import ./forgery_rule
 import ./future_signatures
-import ./mentions
+import ./mentions { Mentions }
 import ./old_tildes
 import ./quota
 import ./section_matching
 import ./sightings { Sightings }
 import ./state {
-  Audience, Comment, CommentId, Cut, Page, Person, Removal, Standing, StandingSection, State,
+  Audience, Comment, CommentId, Cut, Page, Person, Removal, SectionId, Standing, StandingSection,
+  State,
 }
 import ./ownership { Ownership }
 import ./wikitext { Outline }
@@ -98,87 +100,117 @@ pub fn save(edit state: State, edit tx: Tx, saver: Person, draft: Draft) -> Outc
   // The administrators get an entry for each change to someone else's words.
   claim if succeeds { edit_rule.is_kept(old state, state, saver.id, draft.title) }
 
-  Draft { title, outline, .. } = draft
-  earlier = state.pages.get(title) else Page {}
+  earlier = state.pages.get(draft.title) else Page {}
   if draft.base_revision != earlier.revision {
     fail error.conflict("base_revision isn't the page's latest revision", code: "edit_conflict")
   }
 
-  future_signatures.check(state, outline.comments, saver, tx.now)
+  future_signatures.check(state, draft.outline.comments, saver, tx.now)
+  found = identify(state, tx, saver, draft, earlier)
+
   rows_before = quota.row_count(state)
-  ownership = Ownership(state, earlier, draft.text, outline, saver)
+  revision = record_words(edit state, edit tx, saver, draft, earlier, found)
+  seen = Sightings(state, draft.title, saver.id, earlier, revision.page)
+  bytes = revision.wording_bytes + quota.growth(state, earlier, revision.page, seen)
+  added = copy revision.added
+  spec unlogged = state
+  replace_page(edit state, edit tx, saver, draft.title, earlier, revision, seen)
+  quota.charge_save(edit state, saver.id, tx.now, draft.title, rows_before, bytes)
+  proof edit_log.keeps_rule(old state, unlogged, state, saver, draft.title, Set.of(added))
+  Outcome { added, mentions: found.named.report }
+}
+
+// What a draft turns out to have. `known` has the known comment that each written one is, if any.
+data Findings {
+  ownership: Ownership,
+  known: List<CommentId?>,
+  sections: section_matching.Matches,
+  named: Mentions,
+}
+
+fn identify(state: State, tx: Tx, saver: Person, draft: Draft, earlier: Page) -> Findings {
+  Draft { title, text, outline, .. } = draft
+  ownership = Ownership(state, earlier, text, outline, saver)
   compared = comment_matching.Save { title, saver, now: tx.now, earlier, outline }
-  comment_matching.Matches { known, for_sections } =
-    comment_matching.identify(state, compared, ownership)
-  matches = section_matching.identify(state, title, saver.id, earlier, outline, for_sections)
+  comments = comment_matching.identify(state, compared, ownership)
+  sections =
+    section_matching.identify(state, title, saver.id, earlier, outline, comments.for_sections)
+  named = mentions.find(tx.members, saver, outline.comments, comments.known, ownership)
+  Findings { ownership, known: comments.known, sections, named }
+}
+
+// A page whose words are on record, but that's yet to take the place of the last.
+data Revision {
+  page: Page,
+  id: Text,                // It sorts before its new comments' ids, and after any earlier save's.
+  added: List<CommentId>,  // those comments
+  split: Set<SectionId>,   // the known sections whose copies here have become sections of their own
+  wording_bytes: Int,
+}
+
+// Builds the page, and stores its new comments, their mentions and its new wordings.
+fn record_words(
+  edit state: State,
+  edit tx: Tx,
+  saver: Person,
+  draft: Draft,
+  earlier: Page,
+  found: Findings,
+) -> Revision {
+  proved require found.known.size == draft.outline.comments.size
+
+  outline = draft.outline
   var page = Page { revision: earlier.revision + 1, text: draft.text, unsigned: outline.unsigned }
   for at, section in outline.sections {
-    section_matching.Match { id, paste } = matches.sections[at]
+    section_matching.Match { id, paste } = found.sections.sections[at]
     page.sections.push(StandingSection { id: id else tx.new_id(), section, paste })
   }
 
-  named = mentions.find(tx.members, saver, outline.comments, known, ownership)
-  start = tx.new_id()
-  added = add_comments(edit state, edit tx, edit page, saver, draft, known, named.by_comment)
-  named.record(edit state, saver, start, added)
-  wording_bytes = wordings.record(edit state, saver, ownership, outline, page)
+  id = tx.new_id()
+  added =
+    add_comments(edit state, edit tx, edit page, saver, draft, found.known, found.named.by_comment)
+  found.named.record(edit state, saver, id, added)
+  wording_bytes = wordings.record(edit state, saver, found.ownership, outline, page)
   wordings.check_spacing(state, outline, page)
-  page.saved_lines = ownership.savers.record(state, earlier, page)
-  spec unlogged = state
-  prove every now in page.comments {
-    if edit_rule.is_as_found(state, state, now) { edit_rule.is_as_found(old state, state, now) }
-  }
+  page.saved_lines = found.ownership.savers.record(state, earlier, page)
+  Revision { page, id, added, split: found.sections.split, wording_bytes }
+}
 
-  prove every was in earlier.comments {
-    if edit_rule.has_stand_in(state, state, saver.id, title, was) {
-      edit_rule.has_stand_in(old state, state, saver.id, title, was)
-    }
-  }
-
-  edit_log.record(edit state, edit tx, saver, title, earlier, page, Set.of(added))
-  seen = Sightings(state, title, saver.id, earlier, page)
-  bytes = wording_bytes + quota.growth(state, earlier, page, seen)
-  seen.record(edit state)
-  cuts.record(
-    edit state,
-    Removal { cut: Cut { editor: saver.id, page: title }, save: start },
-    earlier,
-    page,
+// Stores the page, with the administrators' entries and all that later saves need to know of it.
+fn replace_page(
+  edit state: State,
+  edit tx: Tx,
+  saver: Person,
+  title: Str,
+  earlier: Page,
+  take revision: Revision,
+  take seen: Sightings,
+) {
+  proved require state.is_latest(title, earlier)
+  claim state.pages.row(title) == (old revision).page
+  claim state.pages.differs_only_at((old state).pages, title)
+  claim edit_log.is_complete(
+    old state,
+    state,
+    saver.id,
+    title,
+    earlier.comments,
+    (old revision).page.comments,
+    Set.of((old revision).added),
   )
-  copies.note_departures(edit state, title, saver.id, earlier, page, matches.split)
-  old_tildes.remember(edit state, draft.text)
+
+  Revision { page, id, added, split, .. } = take revision
+
+  // The order matters. The log reads what each comment last said, so it goes before the sightings,
+  // which the cuts then add to. The log and the departures read where things stood, so the page
+  // goes last.
+  edit_log.record(edit state, edit tx, saver, title, earlier, page, Set.of(added))
+  seen.record(edit state)
+  removal = Removal { cut: Cut { editor: saver.id, page: title }, save: id }
+  cuts.record(edit state, removal, earlier, page)
+  copies.note_departures(edit state, title, saver.id, earlier, page, split)
+  old_tildes.remember(edit state, page.text)
   state.pages.put(title, page)
-
-  quota.charge_save(edit state, saver.id, tx.now, title, rows_before, bytes)
-  prove every now in edit_rule.comments_on(state, title) {
-    if edit_rule.is_as_found(old state, unlogged, now) {
-      edit_rule.is_as_found(old state, state, now)
-    }
-  }
-
-  prove every was in earlier.comments {
-    if edit_rule.has_stand_in(old state, unlogged, saver.id, title, was) {
-      edit_rule.has_stand_in(old state, state, saver.id, title, was)
-    }
-  }
-
-  // With these two, the last claim above doesn't need a long search.
-  prove every was in earlier.comments {
-    if edit_rule.is_anothers(old state, was.id, saver.id)
-        and not edit_rule.has_words(state, edit_rule.comments_on(state, title), was) {
-      edit_rule.logs_loss(old state, state, saver.id, title, was)
-    }
-  }
-
-  prove every now in edit_rule.comments_on(state, title) {
-    if edit_rule.is_anothers(state, now.id, saver.id)
-        and not edit_rule.has_words(state, earlier.comments, now)
-        and not edit_rule.is_as_found(old state, state, now) {
-      edit_rule.logs_gain(old state, state, title, now)
-    }
-  }
-
-  Outcome { added, mentions: named.report }
 }
 
 // Puts the draft's comments on the page, and stores and returns those that aren't `known`.

@@ -394,6 +394,11 @@ pub fn State.is_wording_on_a_page(self, fingerprint: Fingerprint, id: Str) -> Bo
   not @pages.all_with_key(it => it.wording, (id, fingerprint)).limit(1).keys().is_empty()
 }
 
+// No later save of this page has been stored.
+pub spec fn State.is_latest(self, title: Str, page: Page) -> Bool {
+  (@pages.row(title)?.revision else 0) == page.revision
+}
+
 // No comment has ever had this text.
 pub spec fn State.is_unseen(self, fingerprint: Fingerprint) -> Bool {
   claim if result {
