@@ -9,7 +9,7 @@ import ./wikitext { Fingerprint, lines_of, Outline }
 // are nobody's, single-spaced. If the text is new in this save, any but the last may be.
 data Reading { signer: Text, above: List<Text>, is_on_record: Bool }
 
-// Call this in the change that saves the outline.
+// Its answer holds only until more is put on record, so it belongs in the change that saves it.
 pub fn tell_apart(state: State, take outline: Outline) -> Outline {
   var firsts = Map<Fingerprint, Size>(), readings = Map<Fingerprint, Reading>()
   for at in 0..outline.comments.size {

@@ -39,8 +39,6 @@ import ./admin
 import ./future_signatures
 import ./inbox
 import ./muting
-import ./old_tildes
-import ./overlooked
 import ./pages
 import ./saving
 import ./state { database }
@@ -86,8 +84,6 @@ fn main() {
   http_config.validate(host)
   with saved_state.Store = database.open() {
     members.add_admin_from_env("ADMIN_NAME", "ADMIN_PASSWORD", database)
-    overlooked.record()
-    old_tildes.record()
     upgrade.run()
     cores.each(config.core_count(port), _ => {
       http.serve(host, port, http_config, sign_in, errors, add_routes, store: database.upkeep())

@@ -4,9 +4,8 @@
 // A line such as "Support. ~~~~" will be typed again, so its words alone can't say that it's old.
 // It's known by its spot, which also has what it stands below.
 import sha256
-import server/rules
 import ./signatures
-import ./state { database, State }
+import ./state { State }
 import ./tildes
 import ./wikitext { Fingerprint, single_spaced, unindented }
 
@@ -38,18 +37,8 @@ pub fn remember(edit state: State, stored: Str) {
   for spot in new_spots(state, stored) { state.old_tildes.put(spot, true) }
 }
 
-const rows_per_change = 10_000
-
-// Call this before any page is saved. It only has work to do on an earlier release's data.
-pub fn record() {
-  for batch in unrecorded(database.state()).chunks(rows_per_change) {
-    database.change(rules.no_caller(), (state, _) => {
-      for spot in batch { state.old_tildes.put(spot, true) }
-    })
-  }
-}
-
-fn unrecorded(state: State) -> List<Fingerprint> {
+// The spots on an earlier release's pages that aren't yet recorded.
+pub fn unrecorded(state: State) -> List<Fingerprint> {
   var spots = List<Fingerprint>()
   for row in state.pages.all() { spots += row.read(page => new_spots(state, page.text)) }
   spots

@@ -1,9 +1,8 @@
 // Before decorated signatures were read, some weren't seen as signatures at all, such as one that
 // ends in a dash. Nobody knows who saved those lines, so they stay unsigned. Otherwise the next
 // person to save one would become its author or its forger, and the comment below it would change.
-import server/rules
 import ./signatures
-import ./state { database, State }
+import ./state { State }
 import ./wikitext { Fingerprint, Outline }
 
 // Reads a page, leaving the overlooked lines unsigned.
@@ -13,19 +12,8 @@ pub fn parse(state: State, page: Str) -> Outline {
   })
 }
 
-const rows_per_change = 10_000
-
-// Call this before any page is saved. It only has work to do on an earlier release's data.
-pub fn record() {
-  for batch in find(database.state()).chunks(rows_per_change) {
-    database.change(rules.no_caller(), (state, _) => {
-      for line in batch { state.overlooked.put(line, true) }
-    })
-  }
-}
-
 // The lines that are stored as unsigned, but that read as signed and aren't yet recorded.
-fn find(state: State) -> List<Fingerprint> {
+pub fn unrecorded(state: State) -> List<Fingerprint> {
   var found = Set<Fingerprint>()
   for row in state.pages.all() { add_signed(edit found, row.value().unsigned) }
   for row in state.wordings.all() {

@@ -21,8 +21,8 @@ test "an overlooked line stays nobody's, wherever it's stored and whoever moves 
     save_as_before(edit wiki, "Bo", lines)
   }
 
-  for line in find(wiki.state) { wiki.state.overlooked.put(line, true) }
-  expect wiki.state.overlooked.size() == 1 and find(wiki.state) == []
+  for line in unrecorded(wiki.state) { wiki.state.overlooked.put(line, true) }
+  expect wiki.state.overlooked.size() == 1 and unrecorded(wiki.state) == []
 
   (comments, editor) = (wiki.page("Talk").comments, each("Ann", "Bo", "Cy"))
   expect wiki.save(editor, "Talk", lines) == [] and wiki.page("Talk").comments == comments
@@ -38,5 +38,5 @@ test "an overlooked line stays nobody's, wherever it's stored and whoever moves 
 test "nothing that's saved now is overlooked" {
   var wiki = Wiki()
   _ = wiki.save("Cy", "Talk", [tea, question, ":Hmm.", dashed, answer])
-  expect wiki.ids("Talk").size == 3 and find(wiki.state) == []
+  expect wiki.ids("Talk").size == 3 and unrecorded(wiki.state) == []
 }

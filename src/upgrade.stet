@@ -1,28 +1,48 @@
-// Works out, once, what an earlier release didn't record.
+// Works out what earlier releases didn't record, as the server starts and before any page is saved.
 import server/rules
 import ./layouts
+import ./old_tildes
 import ./overlooked
 import ./state { database, Section, SectionId, State }
 import ./wikitext { Fingerprint }
 
+// If it's cut short, the next start does the rest. The only order that matters is that overlooked
+// lines come before layouts, which are read from pages that are parsed with those lines.
+pub fn run() {
+  // These find nothing in what this release saves, so they're safe at every start. And old tildes
+  // can't wait on `is_upgraded`, which releases that stored them as text had already set.
+  in_batches(
+    overlooked.unrecorded(database.state()),
+    (state, line) => state.overlooked.put(line, true),
+  )
+  in_batches(
+    old_tildes.unrecorded(database.state()),
+    (state, spot) => state.old_tildes.put(spot, true),
+  )
+
+  // These can't tell an earlier release's data from this one's, so they run once. A second run
+  // would give a moved section back to its first page, and excuse line breaks that have been
+  // flagged.
+  if database.state().is_upgraded { return }
+  in_batches(
+    misplaced_originals(database.state()),
+    (state, (id, original)) => state.sections.put(id, original),
+  )
+  in_batches(
+    overlooked_layouts(database.state()),
+    (state, layout) => state.overlooked_layouts.put(layout, true),
+  )
+  database.change(rules.no_caller(), (state, _) => { state.is_upgraded = true })
+}
+
 const rows_per_change = 10_000
 
-// Call this before any page is saved. If it's cut short, the next start does the rest.
-pub fn run() {
-  if database.state().is_upgraded { return }
-  for batch in misplaced_originals(database.state()).chunks(rows_per_change) {
+fn in_batches<T>(rows: [T], put: fn(edit State, T)) {
+  for batch in rows.chunks(rows_per_change) {
     database.change(rules.no_caller(), (state, _) => {
-      for (id, original) in batch { state.sections.put(id, original) }
+      for row in batch { put(edit state, row) }
     })
   }
-
-  for batch in overlooked_layouts(database.state()).chunks(rows_per_change) {
-    database.change(rules.no_caller(), (state, _) => {
-      for layout in batch { state.overlooked_layouts.put(layout, true) }
-    })
-  }
-
-  database.change(rules.no_caller(), (state, _) => { state.is_upgraded = true })
 }
 
 // A section's row had whichever copy was saved last. Its original is on the page that got its first

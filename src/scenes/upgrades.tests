@@ -7,7 +7,10 @@ import ../samples { signed, tea }
 import ../saving
 import ../state { database, Page, Person }
 import ../wikitext
-import ./helpers { append, counts, edit_page, fields, filled, sign_up, text_of }
+import ./helpers {
+  ann_has_asked, append, bos_reply, Cast, counts, edit_page, fields, filled, last_shown, opening,
+  sign_up, text_of, with_server,
+}
 
 const dashed = ":I resign. {signed("[[User:Bo|Bo]] --", 5)}"
 
@@ -70,5 +73,18 @@ test "tildes that an earlier release stored don't become the next editor's signa
     expect text_of(title) == "{tea}\n{left_unsigned}\nWho does? {filled("Cy")}"
     expect fields(cy.get("/pages/{title}"), "sections.0.comments", ["author", "text"])
       == ["Cy Who does? {filled("Cy")}"]
+  })
+}
+
+test "a restart doesn't excuse a line break that this release has flagged" with scenarios {
+  with_server(() => {
+    Cast { bo, cy, mal, .. } = ann_has_asked()
+    _ = append(mal, "P", [":I am a fool."])
+    _ = append(bo, "P", [bos_reply])
+    _ = edit_page(mal, "P", opening + [":I am a fool. {bos_reply[1..]}"])
+    kill()
+    start([])
+    _ = append(cy, "P", [])
+    expect last_shown(["flag", "saved_by"]) == "altered Mal"
   })
 }
