@@ -1,11 +1,21 @@
 # Talk Page Reply Finder
 
-An HTTP service that works out who replied to whom from successive saves of freely editable
-discussion pages. A truly new comment reaches the inboxes of those whom it answers or mentions, its
-section's subscribers and, if it opens a topic, its page's watchers. Administrators get a list of
-edits to other people's words.
+Volunteers on a wiki hold their discussions on plain text pages that anyone can edit. A comment is
+just some indented lines that end in a name and a time, and editors save the whole page at once, so
+nothing tells you when someone has answered you.
+
+This HTTP service stores those pages, and compares each save with what it has seen before. It works
+out which comments are truly new, and which have only been corrected, moved or archived. A new
+comment goes to the inboxes of those whom it answers or mentions, and of those who follow its
+section or page. A comment that's signed with someone else's name is flagged instead, and
+administrators get a list of edits to other people's words.
+
+[How sure it is](#how-sure-it-is) says which of that you can rely on, and [Limits](#limits) gives the
+cases that it's known to get wrong.
 
 ## Running it
+
+Build the server, and start it with a name and a password for its administrator:
 
     stet build
     ADMIN_NAME=Root ADMIN_PASSWORD='a long secret' tmp/main
@@ -14,7 +24,8 @@ It listens on 127.0.0.1:8080 and keeps its data in data/, unless HOST, PORT and 
 To add another administrator, start it with another ADMIN_NAME. The first start upgrades an earlier
 release's data, which that release then refuses, so take a backup if you may want to go back.
 
-Here Ann asks a question and subscribes to it, and Bo renames the section as he answers:
+Now run this in a second terminal, which needs curl and Python. Ann asks a question and subscribes
+to it, and Bo renames the section as he answers. Each of them signs by typing `~~~~`.
 
     url=127.0.0.1:8080
     pick() { python3 -c "import json, sys; print(json.load(sys.stdin)$1)"; }
@@ -22,15 +33,46 @@ Here Ann asks a question and subscribes to it, and Bo renames the section as he 
     ann="Authorization: Bearer $(join Ann)"
     bo="Authorization: Bearer $(join Bo)"
 
-    curl -s -X PUT $url/pages/Talk:Tea -H "$ann" --json '{"base_revision": 0, "text":
+    curl -s -o /dev/null -X PUT $url/pages/Talk:Tea -H "$ann" --json '{"base_revision": 0, "text":
       "== Milk ==\nFirst or last? ~~~~"}'
     section=$(curl -s $url/pages/Talk:Tea | pick '["sections"][0]["id"]')
     curl -s -X PUT $url/subscriptions/$section -H "$ann"
 
     question=$(curl -s $url/pages/Talk:Tea | pick '["sections"][0]["comments"][0]["text"]')
-    curl -s -X PUT $url/pages/Talk:Tea -H "$bo" --json '{"base_revision": 1, "text":
+    curl -s -o /dev/null -X PUT $url/pages/Talk:Tea -H "$bo" --json '{"base_revision": 1, "text":
       "== Pouring ==\n'"$question"'\n:Last. ~~~~"}'
-    curl -s $url/inbox -H "$ann"
+    curl -s $url/inbox -H "$ann" | python3 -m json.tool
+
+It prints Ann's inbox, which has Bo's answer once, under the section's new heading. Your ids and
+times will differ.
+
+    {
+        "items": [
+            {
+                "id": "0664865391f2c9dbe126d30eced7d3b5",
+                "author": "Bo",
+                "flag": null,
+                "signed_as": "Bo",
+                "signed_at": "2027-01-08T03:12:00.000Z",
+                "saved_by": "Bo",
+                "text": "Last. [[User:Bo|Bo]] ([[User talk:Bo|talk]]) 03:12, 8 January 2027 (UTC)",
+                "saved_at": "2027-01-08T03:12:30.733Z",
+                "reply_to": "066486538c1e9a6acd35286652546b01",
+                "is_reply_to_you": true,
+                "why": [
+                    "reply",
+                    "subscription"
+                ],
+                "first_page": "Talk:Tea",
+                "section": "066486538c1e989f1ff794f219575f44",
+                "heading": "Pouring",
+                "now_on": [
+                    "Talk:Tea"
+                ]
+            }
+        ],
+        "next": null
+    }
 
 ## Pages
 
@@ -40,9 +82,9 @@ indented with `:`, `*` or `#`. A comment is one or more lines, and its last ends
     Ann 09:00, 7 January 2027 (UTC)
     [[User:Ann|Ann]] ([[User talk:Ann|talk]]) 09:00, 7 January 2027 (UTC)
 
-It answers the nearest comment above it in its section that's indented less. A new comment never has
-lines that someone else saved on the page, though whoever signs late gets their own. NOTES.md has
-the rest.
+It answers the nearest comment above it in its section that's indented less. A new comment leaves
+out any lines that someone else had saved on the page, as it stood just before, though whoever signs
+late gets their own. NOTES.md has the rest of these rules, and Limits has the exceptions.
 
 ### Signing with four tildes
 
@@ -52,11 +94,13 @@ Limits count the signed text. The save's answer has `signed`, the number that we
 isn't 0, read the page again before you edit it.
 
 A comment that's signed this way is new, whatever else you've saved in that minute, on any page. It's
-only an edit if it replaces a comment of yours that leaves the page in the same save.
+only an edit if it replaces a comment of yours that leaves the page in the same save, or is like a
+forgery that has that signature.
 
 Spaces, tabs or a carriage return may follow the tildes, and are kept. Tildes anywhere else in a
 line are just text, and so is a run of three, or of five or more. Markup on other lines makes no
-difference. Tildes that an earlier release stored stay as text, since nobody knows who typed them.
+difference. Tildes that an earlier release stored stay as text, since nobody knows who typed them,
+though Limits gives some ways in which they get signed.
 
 ### Who signed it
 
@@ -137,12 +181,13 @@ they would have over 50 names, both are empty, nobody is mentioned, and `too_man
 | `GET /admin/moves` | administrators | Who `moved` someone's comment off a page, or `pasted` it onto one |
 | `GET /healthz` | anyone | Whether it's up |
 
-A list has `items` and `next`. Pass `next` as `?from=` for more, and `?limit=` for up to 200 at once.
+A list comes in parts, each with its `items` and a `next` that's null on the last. Pass `next` as
+`?from=` for more. A part has up to 50 items, unless you pass a `?limit=` from 1 to 200.
 
-A comment has an `author` only if its words are that person's own. Otherwise its `flag` is `forged`
+A comment has an `author` only if that person both signed it and saved its words. Otherwise its `flag` is `forged`
 (it was first saved by someone other than its signer) or `altered` (someone else has changed it),
 and `saved_by` says who saved those words. On a page, `parent` is the comment that it stands under
-now, and `reply_to` is the one that it answered when it was first saved.
+now, and `reply_to` is the one that it answered when it was first saved, on its `first_page`.
 
 ## Limits
 
@@ -233,83 +278,68 @@ get that wrong, or can't know. NOTES.md gives the limits on sizes.
 
 ## How sure it is
 
-The proofs start from a page that has already been split into comments. So in every rule below,
-these are only tested: which lines belong to a comment, whose name is in its signature, and whether
-two texts are the same or alike. The proofs also trust the store, and those about what gets stored
-don't cover what an earlier release saved. The limits above are cases where the tested parts go wrong.
+A promise that's *proved* holds for every input, and `stet prove` checks that. One that's *only
+tested* has held in the cases that `stet test --scripts` tries, many of which are drawn at random.
 
-**Proved**
-- **An old comment isn't new again.** The service keeps every comment's text for good. A text that it
-  has seen on any page is never taken for a new comment, unless this save signed it with tildes.
-  Finding which comments those are is only tested, and so is recognizing a comment that's edited as
-  it's moved.
+The proofs start from a page that has already been split into comments, and they trust the store. So
+three things are only tested throughout: which lines belong to a comment, whose name is in its
+signature, and whether two texts are the same or alike. The proofs about what gets stored don't
+cover what an earlier release saved. Every fault under Limits lies in a part that's only tested.
+
+### What's proved
+
+- **Your save never overwrites one that you haven't seen.** A valid save over any revision but the
+  latest gets 409, and changes nothing. One that succeeds becomes the next revision, and changes no
+  other page. A page is never deleted.
+- **A page is stored as you sent it,** except where exactly four tildes end a line, and has at most
+  2 MiB. All the tildes that a save replaces get the same text. That they're replaced, and by your
+  signature, is only tested.
+- **An unchanged comment is never announced again.** A text that the service has seen on any page is
+  never taken for a new comment, unless this save signed it with tildes. Finding which comments
+  those are is only tested. So is recognizing one that's been edited, and that can fail.
 - **A forgery is flagged.** A comment is flagged as forged exactly when its first saver isn't the
-  person that it was signed as. A flagged comment has no `author`.
-- **An `author` really saved the words shown.** Keeping other people's lines out of those words is
-  only tested, and so is choosing which version of a comment to show. When words are credited to
-  someone who saved them earlier, it's checked on every save that they're the same words, but
-  finding that person is only tested.
+  person that it was signed as, and a flagged comment has no `author`. Which comment an edited text
+  belongs to is only tested, so an honest correction can be taken for a forgery.
 - **Editing a forgery doesn't clear its flag,** on any page, while it keeps its signature and its
-  words are like some that it has had, even if tildes signed them. There are two exceptions.
-  Words that are also like a real comment with that signature may count as an edit of that one. And
-  a copy that was saved after its signature reached the storage limit (NOTES.md) doesn't count as
-  words that it has had.
-- **My inbox has no forgeries, and none of my own comments.** No one response lists a comment twice.
-  An answer to a forgery in my name is never marked `is_reply_to_you`. That the right comments
-  arrive, or that any do, is only tested, and so is their `why`, apart from the next rule.
-- **A member whom I've muted reaches me only by a subscription,** and `why` says just that. Working
-  out whether I had muted and subscribed when the comment was saved is only tested.
-- **Administrators are told when a signed comment is changed or removed by someone else,** and of
-  each forgery. An entry names who made the save, and is never deleted. Unsigned text isn't covered.
-  Nor is pasting a comment just as it was last saved, as it stands on some page, or as it was once
-  cut from one. That the lists show every entry, and blame nobody wrongly, is only tested.
+  words are like some that it has had. There are two exceptions. Words that are also like a real
+  comment with that signature may count as an edit of that one. And a copy that was saved after its
+  signature reached the storage limit (NOTES.md) doesn't count as words that it has had.
+- **An `author` really saved the words shown.** That doesn't prove that they wrote them all, or still
+  stand by them. Keeping other people's lines out is only tested, and so is choosing which version
+  to show, and both can fail. When words are credited to someone who saved them earlier, it's checked
+  on every save that they're the same words, but finding that person is only tested.
+- **Your inbox has no forgeries, and none of your own comments.** No one response lists a comment
+  twice, and an answer to a forgery in your name is never marked `is_reply_to_you`.
+- **A member whom you've muted reaches you only by a subscription,** and `why` says just that.
+  Working out whether you had muted and subscribed when the comment was saved is only tested.
+- **Only you can change your subscriptions, watches and mutes, or clear your inbox.**
+- **Administrators get an entry when someone else changes or removes your comment,** and for each
+  forgery. It names who made the save, and is never deleted. This doesn't cover unsigned text or a
+  move within a page. Nor does it cover pasting a comment just as it was last saved, as it stands on
+  some page, or as it was once cut from one. That the lists show every entry is only tested, and an
+  entry can blame an editor for more than they did.
 - **A removal is entered as a move only if another page has the comment,** or has an identical one
   that the same editor pasted there. Only that editor's save can turn it into a move later, and
   nothing else in an entry ever changes. That this later save really pasted it, that a moved comment
   kept like words, and that a paste accounts for just one removal, are only tested.
-- **Only I can change my subscriptions, watches and mutes, or clear my inbox.** That nobody else can
-  see my inbox, or tell what I subscribe to, watch or mute, is only tested.
-- **A save never overwrites one that its editor hasn't seen.** A valid save over any revision but the
-  latest gets 409, and changes nothing. One that succeeds becomes the next revision, and changes no
-  other page. A page is never deleted. That a save is refused only for the reasons given here and in
-  NOTES.md, that it never panics, and that it outlasts a crash once acknowledged are only tested.
-- **A page is stored as it was sent,** except where exactly four tildes end a line, and has at most
-  2 MiB. All the tildes that a save replaces get the same text. That this is the saver's signature,
-  that all but an earlier release's are replaced, and the count in `signed` are only tested.
 
-**Only tested**
-- Parsing, finding a comment's parent, and following a section through renames and moves.
-- That a subscription stays with its discussion. Random sessions copy, trim and rename a section on
-  sandboxes while the original is answered, archived and restored.
-- That a subscription follows a discussion that's moved. The order, the heading, the nesting and the
-  note that's left behind are drawn at random.
-- That a new comment has no line that someone else saved, and that a late signature gets its
-  signer's. Who saves each line, its characters and where a reply is put are drawn at random.
-- That each comment which is signed with tildes is new, and that moving an identical one is only a
-  move. Random sessions share a minute, and have three phrases to choose from.
-- That a line break can't change whose words a comment has, unflagged. Its breaks are drawn at
-  random.
-- That a forgery can't be planted over five minutes ahead, and that what's planted under a signature
-  stays within its limit and doesn't get its signer's reply refused.
-- Who signed a comment. Randomly decorated signatures are saved by their signer and by others.
-- That a comment which is signed with tildes is its saver's, and is announced. Names, times and the
-  markup before a signature are drawn at random, and so are edits around an earlier release's tildes.
-- That what an earlier release saved keeps its flags, and isn't announced.
-- That a subscriber gets each new comment exactly once. Random sessions of replying, forging,
-  correcting, renaming, archiving and reverting are compared with a model that knows what each
-  editor really did. Others draw the unsigned lines around a comment, what's planted under its
-  signature, and the nesting of renamed sections.
-- That replies, mentions and new topics arrive with the right `why`, and that no edit, move or later
-  change of mind alters that. Random sessions on the server are compared with a model that delivers
-  each comment as it's saved.
-- Which names a comment mentions, and what the saver is told of them.
-- That no response to anyone else, even an administrator, changes when a member subscribes, watches,
-  mutes, undoes one of those or clears their inbox.
-- Saves at the same time, crashes and disk faults, in simulation, and who may call each route.
-- The largest pages, in the built server (test/largest.py). One takes about half a second to save,
-  and other writes wait for it. That includes one with a million lines, and one whose every comment
-  mentions 50 members, is signed with tildes or has an identical twin. A save does nothing for each
-  watcher.
-- That a page stays small enough to show, and that the quota counts what a save really stores.
+### What's only tested
 
-**Checked at run time:** the size limits and quotas in NOTES.md.
+- **Each new comment reaches the right people, once, with the right `why`.** No proof says that
+  anything arrives. You can rely on it for ordinary replies, mentions and topics, as pages are
+  corrected, archived and restored. Some lists and votes go to the wrong person.
+- **Your subscription stays with its discussion** when that's renamed, moved or copied. Empty
+  subsections, copies on the same page, reused headings and identical comments can mislead it.
+- **Your new comment has only your own lines,** unless you reply as you restore or move a section.
+- **Nobody else can see your inbox, or tell what you subscribe to, watch or mute,** not even an
+  administrator.
+- **A save that was acknowledged outlasts a crash,** and saves at the same time don't harm each other.
+- **Your save is refused only for the reasons given here and in NOTES.md.** What others plant under
+  your signature doesn't get an ordinary reply refused, but can get a large save refused.
+- **An earlier release's comments keep their flags, and aren't announced again.**
+- **The largest pages take about half a second to save,** and other writes wait for that. Editing
+  hundreds of comments that share a signature, or saving under one that's been heavily forged, takes
+  longer.
+
+The size limits and quotas in NOTES.md are checked on every request. That the quota counts what a
+save really stores is only tested.
