@@ -5,7 +5,13 @@ import ./state { Page, Person, SavedLines, State }
 import ./wikitext
 
 // For each line of a save, where it ends and who had saved it.
-pub type Savers { saver: Person, ends: List<Size>, origins: List<Origin>, members: List<Text> }
+pub type Savers {
+  saver: Person,
+  ends: List<Size>,
+  origins: List<Origin>,
+  members: List<Text>,
+  is_saver: List<Bool>,  // for each of `members`, so that a million lines don't each compare ids
+}
 
 // `member` is a position in `members`, unless nobody knows who saved the line.
 type Origin = this_save | earlier(member: u32?, was_over_own_signature: Bool)
@@ -30,6 +36,7 @@ pub fn Savers.new(state: State, earlier: Page, text: Str, saver: Person) -> Save
     }
   }
 
+  is_saver = saved.members.map(id => id == saver.id)
   var is_own_signature = Map<u32, Bool>.of_pairs([(no_line, false)])
   found = sources(before, after, numbers)
   origins = List.filled_by(after.size, now => {
@@ -41,11 +48,11 @@ pub fn Savers.new(state: State, earlier: Page, text: Str, saver: Person) -> Save
 
     // Part of someone else's line is neither the saver's words nor what the other person saved.
     member = saved.savers[at]
-    is_kept = after[now].words == words or (member is some(it) and saved.members[it] == saver.id)
+    is_kept = after[now].words == words or (member is some(it) and is_saver[it])
     :earlier(if is_kept { member } else { none }, was_over_own)
   })
 
-  Savers { saver, ends: after.map(line => line.end), origins, members: saved.members }
+  Savers { saver, ends: after.map(line => line.end), origins, members: saved.members, is_saver }
 }
 
 // A comment that's as it was first saved shows whose its lines are, whoever put it on this page.
@@ -74,7 +81,7 @@ pub fn Savers.position_of(self, end: Size) -> Size { @ends.partition_point(other
 pub fn Savers.whose(self, position: Int) -> Whose {
   match @origins[position] {
     :this_save => :own
-    :earlier(some(member), _) if @members[member] == @saver.id => :own
+    :earlier(some(member), _) if @is_saver[member] => :own
     :earlier(_, true) => :disputed
     :earlier(_, false) => :others
   }

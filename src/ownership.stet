@@ -185,8 +185,14 @@ fn Ownership.split(
   var own = text[written.known_above..], rest = own, copies = Map<Text, Int>()
   var position = @savers.position_of(written.end) - rest.count("\n")
   while rest.cut('\n') is (first, some(after)) {
-    line = single_spaced(first)
-    history = @history_of(line, look_up(line), edit copies)
+    // A late signature goes only by who saved its lines, and there may be a million to look up.
+    history: History = if reading is :late_signature {
+      :unrecorded
+    } else {
+      line = single_spaced(first)
+      @history_of(line, look_up(line), edit copies)
+    }
+
     match verdict(reading, history, @savers.whose(position)) {
       :left_out => own = after
       :undecided => {}
