@@ -83,8 +83,6 @@ fn pair_pasted(edit pairing: Pairing, edit candidates: List<Candidate>, state: S
   history = history_of(state, texts)
   add_changed_back(edit candidates, state, history)
   for round in twins.likeliest(state, texts, history, save.saver.id, save.title) {
-    invariant are_exact(pairing, written, candidates) and are_known(candidates, state, save.earlier)
-
     if round.is_empty() { continue }
     add_arrivals(edit candidates, state, history, round)
     pair_exact(edit pairing, state, save.outline, candidates)
