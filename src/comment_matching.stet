@@ -6,9 +6,9 @@ import ./edit_matching
 import ./exact_matching
 import ./forgeries
 import ./forgery_rule
+import ./ownership { Ownership }
 import ./renamings
 import ./state { CommentId, Page, Person, State }
-import ./ownership { Ownership }
 import ./wikitext { Outline }
 
 // `outline` is what `saver` is saving over `earlier`, the page's last save.

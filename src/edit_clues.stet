@@ -45,23 +45,35 @@ pub data Suspect {
   has_lost_place: Bool = false,
 }
 
-// The signs of an edit, from the strongest to the weakest, and `applies` says what else each needs.
-// One is either for texts that this save signed with tildes, or for those that it didn't. Of two
-// like signs, the one without tildes goes first, since a comment that keeps its signature hasn't
-// been replaced.
-pub table Clue                   | has_tildes: Bool | needs_like_words: Bool | needs_same_time: Bool {
-  corrected                      | false            | true                   | true
-  corrected_with_tildes          | true             | true                   | true
-  rewritten                      | false            | false                  | true
-  rewritten_with_tildes          | true             | false                  | true
-  signed_again                   | false            | true                   | false
-  signed_again_with_tildes       | true             | true                   | false
-  moved_and_corrected            | false            | true                   | true
-  moved_with_tildes              | true             | true                   | true
-  moved_with_others              | false            | true                   | true
-  restored_and_rewritten         | false            | false                  | true
-  moved_and_rewritten            | false            | false                  | true
-  rewritten_in_stead_with_tildes | true             | false                  | true
+// The signs of an edit, from the strongest to the weakest. Each needs the same name, and is either
+// for texts that this save signed with tildes, or for those that it didn't. In each pair, the one
+// without tildes goes first, since a comment that keeps its signature hasn't been replaced.
+pub table Clue             | has_tildes: Bool | needs_like_words: Bool | needs_same_time: Bool {
+  // One left this page. With tildes, it left this place, or one that this place stands in for.
+  corrected                | false            | true                   | true
+  corrected_with_tildes    | true             | true                   | true
+
+  // One left this very place, so any words will do, and so will like words with a new time.
+  rewritten                | false            | false                  | true
+  rewritten_with_tildes    | true             | false                  | true
+  signed_again             | false            | true                   | false
+  signed_again_with_tildes | true             | true                   | false
+
+  // One is on another page or on none, and this isn't just its author's second comment.
+  moved_and_corrected      | false            | true                   | true
+
+  // One left another place on this page, which is still there.
+  moved_with_tildes        | true             | true                   | true
+
+  // This might have been a second comment, but other moved comments have come with it.
+  moved_with_others        | false            | true                   | true
+
+  // One that's on no page was last in this place.
+  restored_and_rewritten   | false            | false                  | true
+
+  // One left another place on this page. With tildes, it's one that this place stands in for.
+  moved_and_rewritten      | false            | false                  | true
+  replaced_with_tildes     | true             | false                  | true
 }
 
 // `moved_into` has the save's sections that have a comment from another page.
@@ -76,7 +88,7 @@ fn Clue.applies(self, comment: Unknown, suspect: Suspect, moved_into: Set<Size>)
     :moved_with_others => may_be_second(comment, suspect) and moved_into.has(comment.section)
     :restored_and_rewritten => suspect.whereabouts is :on_no_page and same_place
     :corrected_with_tildes => same_place or is_in_stead(comment, suspect)
-    :rewritten_in_stead_with_tildes => is_in_stead(comment, suspect)
+    :replaced_with_tildes => is_in_stead(comment, suspect)
 
     // A comment that left along with its discussion hasn't been moved elsewhere on the page.
     :moved_with_tildes => not suspect.has_lost_place

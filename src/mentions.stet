@@ -2,9 +2,9 @@
 import json { Json }
 import server/members { Members }
 import ./markup
+import ./ownership { Ownership }
 import ./signatures { name_key }
 import ./state { CommentId, Mention, Person, State }
-import ./ownership { Ownership }
 import ./wikitext
 
 const max_names = 50

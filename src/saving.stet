@@ -12,6 +12,7 @@ import ./forgery_rule
 import ./future_signatures
 import ./mentions { Mentions }
 import ./old_tildes
+import ./ownership { Ownership }
 import ./quota
 import ./section_matching
 import ./sightings { Sightings }
@@ -19,7 +20,6 @@ import ./state {
   Audience, Comment, CommentId, Cut, Page, Person, Removal, SectionId, Standing, StandingSection,
   State,
 }
-import ./ownership { Ownership }
 import ./wikitext { Outline }
 import ./wordings
 

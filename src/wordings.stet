@@ -1,8 +1,8 @@
 // Puts the texts of a save's comments on record, each with whoever saved its words.
 import error
 import ./allowance { Allowances }
-import ./state { CommentId, Page, Person, saver_of, Share, State, Wording }
 import ./ownership { Ownership }
+import ./state { CommentId, Page, Person, saver_of, Share, State, Wording }
 import ./wikitext { Fingerprint, Outline }
 
 // Stores each text that its comment hasn't had before, and returns their total size.
