@@ -1,10 +1,9 @@
 # Notes
 
-There are no open questions.
+There are no open questions. README.md's limits give the known cases in which the program falls
+short of the rules below.
 
 ## What must always hold
-
-README.md's limits give the known cases in which the program falls short of these.
 
 1. Only a truly new comment tells me of anything. A forgery or an edit doesn't, and moving,
    archiving or restoring a comment never announces it as new.
@@ -112,7 +111,8 @@ with or without the unsigned lines above them that were already there.
   comment.
 - An author who edits their altered comment makes all of its words their own again.
 - Of identical comments, one that's moved is known by the comments that come with it, or by its
-  parent or heading. Failing those, it's the one that was last cut, by this editor or from this page.
+  parent or heading. Failing those, it's the one that was last cut, by this editor or from this
+  page.
 
 **Sections and inboxes**
 - A section is known by its comments, then by its heading, and if it has no comments by its

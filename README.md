@@ -10,8 +10,8 @@ comment goes to the inboxes of those whom it answers or mentions, and of those w
 section or page. A comment that's signed with someone else's name is flagged instead, and
 administrators get a list of edits to other people's words.
 
-[How sure it is](#how-sure-it-is) says which of that you can rely on, and [Limits](#limits) gives the
-cases that it's known to get wrong.
+[How sure it is](#how-sure-it-is) says which of that you can rely on, and [Limits](#limits) gives
+the cases that it's known to get wrong.
 
 ## Running it
 
@@ -93,9 +93,9 @@ has your name as you joined, and the server's time in UTC, which is the same thr
 Limits count the signed text. The save's answer has `signed`, the number that were filled in. If it
 isn't 0, read the page again before you edit it.
 
-A comment that's signed this way is new, whatever else you've saved in that minute, on any page. It's
-only an edit if it replaces a comment of yours that leaves the page in the same save, or is like a
-forgery that has that signature.
+A comment that's signed this way is new, whatever else you've saved in that minute, on any page.
+It's only an edit if it replaces a comment of yours that leaves the page in the same save, or is
+like a forgery that has that signature.
 
 Spaces, tabs or a carriage return may follow the tildes, and are kept. Tildes anywhere else in a
 line are just text, and so is a run of three, or of five or more. Markup on other lines makes no
@@ -104,13 +104,13 @@ though Limits gives some ways in which they get signed.
 
 ### Who signed it
 
-1. If the plain word before the time could be a member's name, that's the signer. A name has a letter
-   or a digit outside any entity, and no `#`.
+1. If the plain word before the time could be a member's name, that's the signer. A name has a
+   letter or a digit outside any entity, and no `#`.
 2. Otherwise, take the stretch just before the time that has only `[[links]]`, `<tags>`, entities
    such as `&nbsp;`, and characters that are neither letters nor digits. The signer is the target of
    its last `User:` link, or, if it has none, of its last `User talk:` link. Those two prefixes may
-   be in any ASCII case, with `_` for the space. A label never counts. The name ends at a `#`, unless
-   it begins with one.
+   be in any ASCII case, with `_` for the space. A label never counts. The name ends at a `#`,
+   unless it begins with one.
 3. If that stretch has no such link, or the name in it is empty or over 255 bytes, the line is read
    as if it had no decoration. That usually makes its last word the name, and so gets it flagged. A
    name that's empty or over 255 bytes leaves the line unsigned.
@@ -184,10 +184,11 @@ they would have over 50 names, both are empty, nobody is mentioned, and `too_man
 A list comes in parts, each with its `items` and a `next` that's null on the last. Pass `next` as
 `?from=` for more. A part has up to 50 items, unless you pass a `?limit=` from 1 to 200.
 
-A comment has an `author` only if that person both signed it and saved its words. Otherwise its `flag` is `forged`
-(it was first saved by someone other than its signer) or `altered` (someone else has changed it),
-and `saved_by` says who saved those words. On a page, `parent` is the comment that it stands under
-now, and `reply_to` is the one that it answered when it was first saved, on its `first_page`.
+A comment has an `author` only if that person both signed it and saved its words. Otherwise its
+`flag` is `forged` (it was first saved by someone other than its signer) or `altered` (someone else
+has changed it), and `saved_by` says who saved those words. On a page, `parent` is the comment that
+it stands under now, and `reply_to` is the one that it answered when it was first saved, on its
+`first_page`.
 
 ## Limits
 
@@ -201,8 +202,8 @@ get that wrong, or can't know. NOTES.md gives the limits on sizes.
 - A comment that replaces someone else's loses a leading line that both have, such as
   `{{ping|Cy}}`, and any lines above that.
 - Whoever signs late gets only the lines that they're known to have saved on that page. That leaves
-  out an earlier release's, and those that came with a discussion that was moved or restored. Signing
-  late with `--~~~~` gets only the last line, so mentions above it tell nobody.
+  out an earlier release's, and those that came with a discussion that was moved or restored.
+  Signing late with `--~~~~` gets only the last line, so mentions above it tell nobody.
 - Removing a comment, even your own, can leave an unsigned line or a banner just above the next one.
   That comment then takes in the line and is flagged `altered`, and you're listed as rewording it.
   Striking out your whole signed line with `<s>…</s>` does the same.
@@ -284,7 +285,7 @@ tested* has held in the cases that `stet test --scripts` tries, many of which ar
 The proofs start from a page that has already been split into comments, and they trust the store. So
 three things are only tested throughout: which lines belong to a comment, whose name is in its
 signature, and whether two texts are the same or alike. The proofs about what gets stored don't
-cover what an earlier release saved. Every fault under Limits lies in a part that's only tested.
+cover what an earlier release saved. The cases under Limits show where the proofs stop.
 
 ### What's proved
 
@@ -304,10 +305,10 @@ cover what an earlier release saved. Every fault under Limits lies in a part tha
   words are like some that it has had. There are two exceptions. Words that are also like a real
   comment with that signature may count as an edit of that one. And a copy that was saved after its
   signature reached the storage limit (NOTES.md) doesn't count as words that it has had.
-- **An `author` really saved the words shown.** That doesn't prove that they wrote them all, or still
-  stand by them. Keeping other people's lines out is only tested, and so is choosing which version
-  to show, and both can fail. When words are credited to someone who saved them earlier, it's checked
-  on every save that they're the same words, but finding that person is only tested.
+- **An `author` really saved the words shown.** That doesn't prove that they wrote them all, or
+  still stand by them. Keeping other people's lines out is only tested, and so is choosing which
+  version to show, and both can fail. When words are credited to someone who saved them earlier,
+  it's checked on every save that they're the same words, but finding that person is only tested.
 - **Your inbox has no forgeries, and none of your own comments.** No one response lists a comment
   twice, and an answer to a forgery in your name is never marked `is_reply_to_you`.
 - **A member whom you've muted reaches you only by a subscription,** and `why` says just that.
@@ -333,7 +334,8 @@ cover what an earlier release saved. Every fault under Limits lies in a part tha
 - **Your new comment has only your own lines,** unless you reply as you restore or move a section.
 - **Nobody else can see your inbox, or tell what you subscribe to, watch or mute,** not even an
   administrator.
-- **A save that was acknowledged outlasts a crash,** and saves at the same time don't harm each other.
+- **A save that was acknowledged outlasts a crash,** and saves at the same time don't harm each
+  other.
 - **Your save is refused only for the reasons given here and in NOTES.md.** What others plant under
   your signature doesn't get an ordinary reply refused, but can get a large save refused.
 - **An earlier release's comments keep their flags, and aren't announced again.**
