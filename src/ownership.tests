@@ -103,6 +103,15 @@ test "a reply keeps its own lines, though they quote an unsigned one or happen t
   expect wiki.last_quote("Talk").words_of("Bo") == "Hmm.\nYou said:\n{stray[1..]}\n{answer[1..]}"
 }
 
+test "a signer's earlier note stays out of a reply, though the page has its words further up" {
+  var wiki = Wiki()
+  further_up: List<Text> = each([stray, tea], [tea, stray, retort], [tea, stray[1..]])
+  _ = wiki.save("Cy", "Talk", further_up)
+  _ = wiki.save("Bo", "Talk", further_up + [stray, stray])
+  _ = wiki.save("Bo", "Talk", further_up + [stray, stray, ":I said:", stray, answer])
+  expect wiki.last_quote("Talk").words_of("Bo") == "I said:\n{stray[1..]}\n{answer[1..]}"
+}
+
 test "an author keeps their comment when they move its signature below an unsigned postscript" {
   var wiki = Wiki()
   _ = wiki.save("Bo", "Talk", [tea, "No. {signed("Bo")}", "P.S.", "Sorry."])

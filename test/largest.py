@@ -195,6 +195,35 @@ def sign_below_many_lines():
         assert comment["text"].startswith("[[User:Bo")
 
 
+def reply_below_long_lists():
+    """A reply below a page's worth of Di's unsigned lines has none of them, even once it's edited."""
+    di, bo, cy, root = join("DiList"), join("BoList"), join("CyList"), log_in_root()
+    edits, items = count(root, "/admin/edits"), [f"line {n}" for n in range(150_000)]
+    shapes = {
+        "Items": (":", items, bo, "BoList"),
+        "Numbers": ("", range(290_000), bo, "BoList"),
+        "OwnItems": (":", items, di, "DiList"),
+        "SameItems": ("", ["x"] * 1_040_000, bo, "BoList"),
+    }
+    for title, (indent, lines, replier, name) in shapes.items():
+        text = "== List ==\n" + "".join(f"{indent}{line}\n" for line in lines)
+        save(di, title, text)
+        [section] = call(None, "GET", "/pages/" + title)["sections"]
+        call(cy, "PUT", "/subscriptions/" + section["id"], expected=204)
+        assert save(replier, title, f"{text}{indent}Yes. ~~~~") == 1
+        stored = call(None, "GET", "/pages/" + title)["text"]
+        signature = stored.split("Yes. ")[1]
+
+        assert save(replier, title, stored.replace("Yes.", "Yes, please.")) == 0
+        [comment] = call(None, "GET", "/pages/" + title)["sections"][0]["comments"]
+        assert (comment["author"], comment["text"]) == (name, "Yes, please. " + signature)
+        [item] = call(cy, "GET", "/inbox")["items"]
+        assert (item["author"], item["flag"], item["why"]) == (name, None, ["subscription"])
+        assert item["text"] == "Yes. " + signature
+        call(cy, "POST", "/inbox/clear", {"through": item["id"]}, 204)
+    assert count(root, "/admin/edits") == edits
+
+
 def main():
     server = start()
     try:
@@ -279,6 +308,7 @@ def main():
         sign_with_tildes()
         repeat_within_a_minute()
         sign_below_many_lines()
+        reply_below_long_lists()
 
         server.terminate()
         assert server.wait(timeout=20) == 0
