@@ -1,3 +1,4 @@
+import sim
 import ./attribution { Quote }
 import ./layouts
 import ./samples { answer, question, signed, stray, tea, Wiki, with_stray_line }
@@ -423,4 +424,22 @@ test "a line that someone else has cut short isn't part of a late signature" {
   _ = wiki.save(editor, "Talk", [tea, "I resign"])
   _ = wiki.save("Bo", "Talk", [tea, "I resign", signed("Bo", 1)])
   expect wiki.quotes("Talk")[0].text.starts_with("I resign") == (editor == "Bo")
+}
+
+// What it takes to split Bo's reply from Di's list above it. Reading a line's words allocates, and
+// so does keeping count of them, so the bytes show that work without a clock.
+fn bytes_to_split(list: [Text], reply: [Text]) -> Int {
+  var wiki = Wiki()
+  _ = wiki.save("Di", "Talk", list)
+  (text, bo) = ((list + reply).join("\n"), Person { id: "Bo", name: "Bo" })
+  outline = wikitext.parse(text)
+  ownership = Ownership(wiki.state, wiki.page("Talk"), text, outline, bo)
+  (written, own) = (outline.comments[0], reply.map(line => wikitext.unindented(line)).join("\n"))
+  expect ownership.trim(written).text == own and ownership.split_new(written).1 == own
+  sim.bytes_allocated(() => _ = (ownership.trim(written), ownership.split_new(written)))
+}
+
+test "someone else's list takes no more work to leave out of a reply when its lines differ" {
+  list = List.filled_by(1_000, number => ":line {number.zero_pad(3)}")
+  expect bytes_to_split(list, [answer]) == bytes_to_split(List.filled(1_000, list[0]), [answer])
 }
