@@ -443,3 +443,14 @@ test "someone else's list takes no more work to leave out of a reply when its li
   list = List.filled_by(1_000, number => ":line {number.zero_pad(3)}")
   expect bytes_to_split(list, [answer]) == bytes_to_split(List.filled(1_000, list[0]), [answer])
 }
+
+test "nor does that work depend on anything else that the list says" (
+  items: List<List<u8>>,
+  paragraphs: Paragraphs,
+) {
+  marker = each("", ":", "*")
+  lines = items.map(words => "Item" + words.map(word => " {word}").join(""))
+  reply = List.filled_by(paragraphs, at => "{marker}Point {at}.") + ["{marker}{answer[1..]}"]
+  expect bytes_to_split(lines.map(line => marker + line), reply)
+    == bytes_to_split(lines.map(line => marker + "x".repeat(line.size)), reply)
+}
