@@ -2,12 +2,12 @@
 // and indentation. Blank lines aren't counted.
 import ./signatures
 import ./state { Page, Person, SavedLines, State }
-import ./wikitext
+import ./wikitext { Outline }
 
-// For each line of a save, where it ends and who had saved it.
+// The lines of a save, and who had saved each.
 pub type Savers {
   saver: Person,
-  ends: List<Size>,
+  lines: List<Line>,
   origins: List<Origin>,
   members: List<Text>,
   is_saver: List<Bool>,  // for each of `members`, so that a million lines don't each compare ids
@@ -22,7 +22,14 @@ pub type Whose =
   | others
   | disputed  // It's someone else's doing, but was already above the saver's signature.
 
-pub fn Savers.new(state: State, earlier: Page, text: Str, saver: Person) -> Savers {
+// `outline` is what `text` parses as.
+pub fn Savers.new(
+  state: State,
+  earlier: Page,
+  text: Str,
+  outline: Outline,
+  saver: Person,
+) -> Savers {
   var numbers = Map<Text, u32>()
   (before, after) = (lines_in(earlier.text, edit numbers), lines_in(text, edit numbers))
   var saved = copy earlier.saved_lines else SavedLines { savers: List.filled(before.size, none) }
@@ -52,7 +59,8 @@ pub fn Savers.new(state: State, earlier: Page, text: Str, saver: Person) -> Save
     :earlier(if is_kept { member } else { none }, was_over_own)
   })
 
-  Savers { saver, ends: after.map(line => line.end), origins, members: saved.members, is_saver }
+  lines = with_copies_counted(after, outline, numbers)
+  Savers { saver, lines, origins, members: saved.members, is_saver }
 }
 
 // A comment that's as it was first saved shows whose its lines are, whoever put it on this page.
@@ -76,7 +84,10 @@ fn own_lines(
 }
 
 // The position of the line that ends here in the save's text.
-pub fn Savers.position_of(self, end: Size) -> Size { @ends.partition_point(other => other < end) }
+pub fn Savers.position_of(self, end: Size) -> Size { position_in(@lines, end) }
+
+// How many of the lines above this one, in the comment that it's parsed with, have the same words.
+pub fn Savers.copies_above(self, position: Int) -> Int { @lines[position].copies_above }
 
 pub fn Savers.whose(self, position: Int) -> Whose {
   match @origins[position] {
@@ -111,7 +122,7 @@ pub fn Savers.record(self, state: State, earlier: Page, page: Page) -> SavedLine
 
 // Lines that have the same words have the same number. `above` is that of the nearest heading or
 // signed line, and `below` is that of the next signed line in the section.
-data Line { end: Size, words: u32, above: u32, below: u32 = no_line }
+data Line { end: Size, words: u32, above: u32, below: u32 = no_line, copies_above: u32 = 0 }
 
 const no_line: u32 = 0
 
@@ -136,6 +147,28 @@ fn lines_in(text: Str, edit numbers: Map<Text, u32>) -> List<Line> {
     if is_signed or wikitext.read_heading(raw) is not none {
       (above, run_start) = (words, lines.size)
     }
+  }
+
+  lines
+}
+
+fn position_in(lines: [Line], end: Size) -> Size { lines.partition_point(line => line.end < end) }
+
+fn with_copies_counted(
+  take lines: List<Line>,
+  outline: Outline,
+  numbers: Map<Text, u32>,
+) -> List<Line> {
+  var counts = List<u32>.filled(numbers.size + 1, 0)
+  for comment in outline.comments {
+    signed = position_in(lines, comment.end)
+    edit leading = lines[signed - comment.text.count("\n")..signed]
+    for edit line in leading {
+      line.copies_above = counts[line.words]
+      counts[line.words] += 1
+    }
+
+    for line in leading { counts[line.words] = 0 }
   }
 
   lines

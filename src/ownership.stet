@@ -35,6 +35,14 @@ type Verdict =
   | kept       // It's the comment's, and so is everything below it.
 
 table verdict(reading: Reading, history: History, whose: Whose) -> Verdict {
+  // Nobody is quoted as saying a line that someone else saved, unless it was already above their
+  // signature, and they edit that comment.
+  :new_comment or :late_signature     | _            | :others or :disputed => :left_out
+  :unmatched_own                      | _            | :others              => :left_out
+
+  // Whoever signs late gets their own lines, strays included.
+  :late_signature                     | _            | _                    => :undecided
+
   // A line stays on the side of its comment's beginning that it was on.
   _                                   | :stood_above | _                    => :left_out
   :edit_by_author or :edit_by_another | :repeat      | _                    => :undecided
@@ -43,15 +51,14 @@ table verdict(reading: Reading, history: History, whose: Whose) -> Verdict {
   // Any other line that's put above someone else's comment is an edit of it, and gets it flagged.
   :edit_by_another                    | _            | _                    => :kept
 
-  // Nobody is quoted as saying a line that someone else saved, unless it was already above their
-  // signature, and they edit that comment.
-  :new_comment or :late_signature     | _            | :others or :disputed => :left_out
-  :unmatched_own or :edit_by_author   | _            | :others              => :left_out
-
-  // A stray joins a comment only when its saver signs it late.
-  :late_signature                     | _            | _                    => :undecided
+  // Otherwise, a comment doesn't gain someone else's line, or a stray.
+  :edit_by_author                     | _            | :others              => :left_out
   _                                   | :stray       | _                    => :left_out
   _                                   | _            | _                    => :undecided
+}
+
+fn depends_on_history(reading: Reading, whose: Whose) -> Bool {
+  History.all.any(it => verdict(reading, it, whose) != verdict(reading, :unrecorded, whose))
 }
 
 // What one save needs to know of its lines.
@@ -89,7 +96,7 @@ pub fn Ownership.new(
   for signature, lines in wanted { above[signature] = lines_above(state, signature, lines) }
   Ownership {
     saver,
-    savers: Savers(state, earlier, text, saver),
+    savers: Savers(state, earlier, text, outline, saver),
     strays: Strays(state, earlier, in_new_texts, elsewhere),
     above,
   }
@@ -182,18 +189,20 @@ fn Ownership.split(
   claim result.0 + result.1 == written.text
 
   text = written.text[..]
-  var own = text[written.known_above..], rest = own, copies = Map<Text, Int>()
+  needs_history = Whose.all.map(whose => depends_on_history(reading, whose))
+  var own = text[written.known_above..], rest = own
   var position = @savers.position_of(written.end) - rest.count("\n")
   while rest.cut('\n') is (first, some(after)) {
-    // A late signature goes only by who saved its lines, and there may be a million to look up.
-    history: History = if reading is :late_signature {
-      :unrecorded
-    } else {
+    // There may be a million lines, so one is only read if it isn't enough to know who saved it.
+    whose = @savers.whose(position)
+    history: History = if needs_history[Int(whose)] {
       line = single_spaced(first)
-      @history_of(line, look_up(line), edit copies)
+      @history_of(line, look_up(line), @savers.copies_above(position))
+    } else {
+      :unrecorded
     }
 
-    match verdict(reading, history, @savers.whose(position)) {
+    match verdict(reading, history, whose) {
       :left_out => own = after
       :undecided => {}
       :kept => break
@@ -207,20 +216,12 @@ fn Ownership.split(
 }
 
 // A comment may quote a line that's also above it. So of a text's lines that have the same words,
-// only the first are taken for old ones, and `copies` counts them.
-fn Ownership.history_of(
-  self,
-  line: Str,
-  of_words: History,
-  edit copies: Map<Text, Int>,
-) -> History {
+// only the first are taken for old ones.
+fn Ownership.history_of(self, line: Str, of_words: History, copies_above: Int) -> History {
   if of_words is :in_comment { return :in_comment }
   (displaced, stood_above) = (@strays.displaced(line), of_words is :stood_above)
   old_copies = max(displaced, if stood_above { 1 } else { 0 })
-  if old_copies == 0 { return :unrecorded }
-  edit met = copies.get_or_insert(line, 0)
-  met += 1
-  match (stood_above, met <= old_copies) {
+  match (stood_above, copies_above < old_copies) {
     (true, true) => :stood_above
     (true, false) => :repeat
     (false, true) => :stray

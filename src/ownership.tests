@@ -175,6 +175,21 @@ test "a reply is just its author's lines below anyone else's, whatever is done t
   }
 }
 
+test "a reply keeps whichever lines it quotes from a list, and none of the list's own" (
+  items: List<(Writer, Bool)>,
+  quotes: List<Bool>,
+) {
+  var wiki = Wiki(), list: List<Text> = [tea]
+  for (writer, is_yes) in items {
+    list.push(if is_yes { ":I  agree." } else { ":No." })
+    _ = wiki.save(if writer is :bo { "Bo" } else { "Mal" }, "Talk", list)
+  }
+
+  own = quotes.map(is_yes => copy if is_yes { "I agree." } else { "No." }) + [copy answer[1..]]
+  _ = wiki.save("Bo", "Talk", list + own.map(line => ":{line}"))
+  expect wiki.last_quote("Talk").words_of("Bo") == own.join("\n")
+}
+
 // Characters that one way of splitting or trimming a text drops, and another keeps.
 const slippery = "\u{feff}\u{b}\u{c}\r\t \u{0}\u{85}\u{a0}\u{200b}\u{2028}\u{3000}:"
 
